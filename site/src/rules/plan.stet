@@ -1,0 +1,24 @@
+// A plan is a trip as the engineer writes it down: the stops, and the stages in between.
+import ./units { Seconds, SetSpeed }
+
+pub const max_stages = 24
+
+pub type StageTime = Seconds where 0.1 <= it <= 300, "Enter a time from 0.1 to 300 s."
+pub type Pause = Seconds where 0 <= it <= 300, "Enter a time from 0 to 300 s."
+
+// A change of speed. The acceleration builds up during `easing`, and dies away over the same time.
+pub data Ramp { to: SetSpeed, time: StageTime, easing: Pause = 0 }
+
+// A hold keeps the speed that it's given for a set time. The cruise keeps it for as long as it
+// takes to fill the shaft.
+pub type Move = ramp(Ramp) | hold(StageTime) | cruise
+
+pub data Stage { key id: Int, move: Move }
+
+pub fn Stage.is_cruise(self) -> Bool { @move is :cruise }
+
+pub type Stages = List<Stage>
+  where it.size <= max_stages and it.count(stage => stage.is_cruise()) == 1
+
+// The changeover is the wait after dumping, until the next skip is ready to load.
+pub data Plan { loading: StageTime, stages: Stages, dumping: StageTime, changeover: Pause }

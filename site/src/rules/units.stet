@@ -1,0 +1,36 @@
+// What people type is a decimal, and the motion is worked out from it in whole numbers of small
+// units. Nothing is lost to rounding, so "at the dumping level" can mean exactly that.
+
+pub type Seconds = Decimal(1)
+pub type Meters = Decimal(1)
+pub type MetersPerSecond = Decimal(2)
+
+// These ranges are well beyond any hoist that has been built.
+pub type Depth = Meters where 0 <= it <= 4000, "Enter a depth from 0 to 4000 m."
+pub type ShaftDepth = Meters where 20 <= it <= 4000, "Enter a depth from 20 to 4000 m."
+pub type SetSpeed = MetersPerSecond where 0 <= it <= 30, "Enter a speed from 0 to 30 m/s."
+
+// Time is counted in ticks, which are the tenths that `Seconds.units` gives.
+pub const ticks_per_second = 10
+pub const ticks_per_hour = 3600 * ticks_per_second
+
+// A speed is in tenths of a millimeter per second.
+pub type Speed = Int where 0 <= it <= 300_000
+
+// A length is in units of 5 micrometers. That makes the length that's covered in one tick the sum
+// of the speeds at the tick's two ends.
+const lengths_per_meter = 200_000
+
+pub fn speed_of(speed: SetSpeed) -> Speed { speed.units * 100 }
+
+pub fn length_of(depth: Depth) -> Int { depth.units * (lengths_per_meter / 10) }
+
+pub fn in_seconds(ticks: Int) -> F64 { F64(ticks) / F64(ticks_per_second) }
+
+pub fn in_meters(length: Int) -> F64 { F64(length) / F64(lengths_per_meter) }
+
+pub fn in_meters_per_second(speed: Int) -> F64 { F64(speed) / 10_000.0 }
+
+// One second at 1 m/s covers one meter.
+expect 2 * speed_of(1) * ticks_per_second == length_of(1)
+expect in_meters(length_of(12.5)) == 12.5 and in_meters_per_second(speed_of(0.25)) == 0.25
