@@ -1,5 +1,6 @@
 // Turns a plan's stages into the motion of the hoist, and sizes the cruise to fit the shaft.
 import ./plan { Ramp, Stage, Stages }
+import ./ramps { covered, ends_balance, ramp_speed }
 import ./units { ShaftDepth, Speed, length_of, speed_of }
 
 // A piece of one stage in which the acceleration is constant. `bottom` and `top` are heights above
@@ -35,18 +36,62 @@ pub type Motion {
     @height == 0 and @speed == 0
   }
 
+// The speed that these stages leave the skip at.
+pub spec fn speed_after(stages: [Stage]) -> Int {
+  claim result % 2 == 0
+
+  last = stages.last() else return 0
+  if last.move is :ramp(ramp) { speed_of(ramp.to) } else { speed_after(stages[..stages.size - 1]) }
+}
+
+// What all but the cruise cover, as it's worked out by hand: each one's mean speed times its time.
+pub spec fn timed_length(stages: [Stage]) -> Int {
+  last = stages.last() else return 0
+  earlier = stages[..stages.size - 1]
+  ticks = match last.move {
+    :ramp(ramp) => ramp.time.units
+    :hold(time) => time.units
+    :cruise => 0
+  }
+
+  timed_length(earlier) + (speed_after(earlier) + speed_after(stages)) * ticks
+}
+
+// How many cruises begin with the skip under way. For a plan, that's 1 or 0.
+pub spec fn moving_cruises(stages: [Stage]) -> Int {
+  claim 0 <= result <= stages.count(stage => stage.is_cruise())
+
+  last = stages.last() else return 0
+  earlier = stages[..stages.size - 1]
+  moving_cruises(earlier) + (if last.is_cruise() and speed_after(earlier) > 0 { 1 } else { 0 })
+}
+
 // The cruise gets whatever the other stages leave of the shaft. It gets nothing if they leave
 // nothing, or if it has no speed, and the motion may then miss the dumping level.
 pub fn fit(stages: Stages, depth: ShaftDepth) -> Motion {
+  claim result.speed == speed_after(stages)
+  claim result.height
+    == if moving_cruises(stages) == 1 {
+      max(timed_length(stages), length_of(depth))
+    } else {
+      timed_length(stages)
+    }
+
   room = length_of(depth) - lay_out(stages, 0).height
   lay_out(stages, max(room, 0))
 }
 
 fn lay_out(stages: [Stage], cruise_length: Int) -> Motion {
   require cruise_length >= 0
+  claim result.speed == speed_after(stages)
+  claim result.height == timed_length(stages) + cruise_length * moving_cruises(stages)
 
   var motion = Motion {}
-  for stage in stages {
+  for at, stage in stages {
+    invariant motion.speed == speed_after(stages[..at])
+    invariant motion.height
+      == timed_length(stages[..at]) + cruise_length * moving_cruises(stages[..at])
+
     match stage.move {
       :ramp(ramp) => motion.ramp(stage.id, ramp)
       :hold(time) => motion.advance(stage.id, motion.speed, time.units)
@@ -76,32 +121,17 @@ fn Motion.cruise(edit self, stage: Int, length: Int) {
 }
 
 fn Motion.ramp(edit self, stage: Int, ramp: Ramp) {
+  proved require @speed % 2 == 0
+  claim @speed == speed_of(ramp.to)
+  claim @height == old @height + (old @speed + @speed) * ramp.time.units
+
   from = @speed
-  for tick in 1..=ramp.time.units { @advance(stage, ramp_speed(ramp, from, tick), 1) }
-}
+  for tick in 0..ramp.time.units {
+    invariant @speed == ramp_speed(ramp, from, tick)
+    invariant @height == old @height + covered(ramp, from, tick)
 
-// The second half of a ramp mirrors the first, so their roundings cancel, and the ramp is exactly
-// as long with easing as without.
-fn ramp_speed(ramp: Ramp, from: Speed, tick: Int) -> Speed {
-  require 0 <= tick <= ramp.time.units
-
-  (to, ticks) = (speed_of(ramp.to), ramp.time.units)
-  if 2 * tick < ticks {
-    from + early_change(ramp, to - from, tick)
-  } else if 2 * tick > ticks {
-    to - early_change(ramp, to - from, ticks - tick)
-  } else {
-    (from + to) / 2
+    @advance(stage, ramp_speed(ramp, from, tick + 1), 1)
   }
-}
 
-// How much of a ramp's change of speed has been made by a tick in its first half.
-fn early_change(ramp: Ramp, change: Int, tick: Int) -> Int {
-  ticks = ramp.time.units
-  easing = min(ramp.easing.units, ticks / 2)
-  if tick < easing {
-    change * tick * tick / (2 * easing * (ticks - easing))
-  } else {
-    change * (2 * tick - easing) / (2 * (ticks - easing))
-  }
+  proof ends_balance(ramp, from, ramp.time.units)
 }
