@@ -1,0 +1,22 @@
+// The shaft, and the speed limits in it. Depths are measured down from the dumping level.
+import ./units { Depth, MetersPerSecond, ShaftDepth }
+
+pub const max_zones = 12
+
+pub type SpeedLimit = MetersPerSecond where 0.1 <= it <= 30, "Enter a speed from 0.1 to 30 m/s."
+
+// A zone includes both of its ends. They may be in either order, so that they can be edited one at
+// a time.
+pub data Zone { key id: Int, name: Text, from: Depth, to: Depth, limit: SpeedLimit }
+
+pub fn Zone.shallow_end(self) -> Depth { min(@from, @to) }
+
+pub fn Zone.deep_end(self) -> Depth { max(@from, @to) }
+
+// `depth` is that of the loading pocket.
+pub data Shaft { depth: ShaftDepth, top_speed: SpeedLimit, zones: List<Zone> }
+
+// The hoist's top speed is checked as one more zone, which covers the whole shaft.
+pub fn Shaft.limits(self) -> List<Zone> {
+  @zones + [Zone { id: 0, name: "Open shaft", from: 0, to: @depth, limit: @top_speed }]
+}

@@ -1,0 +1,85 @@
+// Checks a motion against a speed limit. The check goes by height alone and never by time, and it
+// covers every height, including those that are passed between two ticks.
+import ./motion { Motion, Stretch }
+import ./shaft { Zone }
+import ./units { MetersPerSecond, ShaftDepth, length_of, speed_of }
+
+// The skip's highest speed in a zone that's slower than that, with its stage and depth.
+pub data Breach { zone: Zone, stage: Int, depth: Int, speed: MetersPerSecond }
+
+// Under constant acceleration, the square of the speed changes evenly with height.
+pub spec fn is_faster_at(stretch: Stretch, height: Int, limit: Int) -> Bool {
+  (below, above) = (height - stretch.bottom, stretch.top - height)
+  below >= 0
+    and above >= 0
+    and stretch.from * stretch.from * above + stretch.to * stretch.to * below
+      > limit * limit * (below + above)
+}
+
+pub spec fn is_in_zone(height: Int, zone: Zone, depth: ShaftDepth) -> Bool {
+  (here, from, to) = (length_of(depth) - height, length_of(zone.from), length_of(zone.to))
+  from <= here <= to or to <= here <= from
+}
+
+pub spec fn keeps_to(stretch: Stretch, zone: Zone, depth: ShaftDepth) -> Bool {
+  every height: Int {
+    not (is_in_zone(height, zone, depth) and is_faster_at(stretch, height, speed_of(zone.limit)))
+  }
+}
+
+pub fn find_breach(motion: Motion, zone: Zone, depth: ShaftDepth) -> Breach? {
+  claim (result is none) == every stretch in motion.stretches { keeps_to(stretch, zone, depth) }
+
+  var worst: Breach? = none
+  for stretch in motion.stretches {
+    breach = breach_by(stretch, zone, depth) else continue
+    if worst is some(other) and other.speed >= breach.speed { continue }
+    worst = breach
+  }
+
+  worst
+}
+
+fn breach_by(stretch: Stretch, zone: Zone, depth: ShaftDepth) -> Breach? {
+  claim (result is none) == keeps_to(stretch, zone, depth)
+
+  limit = speed_of(zone.limit)
+  entry = max(stretch.bottom, length_of(depth) - length_of(zone.deep_end()))
+  exit = min(stretch.top, length_of(depth) - length_of(zone.shallow_end()))
+  if entry > exit { return none }
+
+  // A stretch only gains speed or only loses it, so it's fastest at one end of its part in the
+  // zone.
+  fastest = if stretch.from < stretch.to { exit } else { entry }
+  square = squared_speed(stretch, fastest)
+  prove (square > limit * limit) == is_faster_at(stretch, fastest, limit)
+  prove every height in entry..=exit {
+    if is_faster_at(stretch, height, limit) { is_faster_at(stretch, fastest, limit) }
+  } by {
+    stays_faster(stretch, height, fastest, limit)
+  }
+
+  if square <= limit * limit { return none }
+  Breach { zone, stage: stretch.stage, depth: length_of(depth) - fastest, speed: root_of(square) }
+}
+
+// A stretch that's too fast at one height is too fast from there to its faster end.
+proof fn stays_faster(stretch: Stretch, height: Int, other: Int, limit: Int) {
+  require stretch.bottom <= other <= stretch.top
+  require if stretch.from < stretch.to { height <= other } else { other <= height }
+  claim if is_faster_at(stretch, height, limit) { is_faster_at(stretch, other, limit) }
+
+  prove (stretch.to * stretch.to - stretch.from * stretch.from) * (other - height) >= 0
+}
+
+// This is rounded up. A stretch with no length passes no height, and so has no speed to judge.
+fn squared_speed(stretch: Stretch, height: Int) -> Int {
+  require stretch.bottom <= height <= stretch.top
+
+  if stretch.bottom == stretch.top { return 0 }
+  (start, end) = (stretch.from * stretch.from, stretch.to * stretch.to)
+  start + ((end - start) * (height - stretch.bottom)).ceil_div(stretch.top - stretch.bottom)
+}
+
+// This is rounded up too, so that a speed just over a limit isn't shown as equal to it.
+fn root_of(square: Int) -> MetersPerSecond { MetersPerSecond.units((square - 1).isqrt() / 100 + 1) }
