@@ -13,8 +13,10 @@ pub fn Zone.shallow_end(self) -> Depth { min(@from, @to) }
 
 pub fn Zone.deep_end(self) -> Depth { max(@from, @to) }
 
+pub type Zones = List<Zone> where it.size <= max_zones
+
 // `depth` is that of the loading pocket.
-pub data Shaft { depth: ShaftDepth, top_speed: SpeedLimit, zones: List<Zone> }
+pub data Shaft { depth: ShaftDepth, top_speed: SpeedLimit, zones: Zones }
 
 // The hoist's top speed is checked as one more zone, which covers the whole shaft.
 pub fn Shaft.limits(self) -> List<Zone> {

@@ -1,0 +1,18 @@
+import ./helpers { open_shaft, plan_of, ramp }
+import ./plan { Pause, Plan }
+import ./trip { judge }
+
+// The cycle is 127 s and the changeover.
+fn output_with(changeover: Pause) -> Output {
+  plan = Plan { ..plan_of([ramp(10, 10), :cruise, ramp(0, 10)]), changeover }
+  :accepted(trip) = judge(plan, open_shaft) else panic("the plan keeps every rule")
+  hourly_output(trip, 20.5)
+}
+
+test "a trip that ends on the hour counts" {
+  expect output_with(23) == Output { trips: 24, tonnes: 492, spare: 0, to_next: 60 }
+}
+
+test "a trip that's nearly done doesn't" {
+  expect output_with(23.1) == Output { trips: 23, tonnes: 471.5, spare: 1477, to_next: 1 }
+}

@@ -1,0 +1,95 @@
+// Decides whether a plan is accepted. Only this file can make a `Trip`, so whatever has one has a
+// trip that keeps the rules.
+import ./motion { Motion, Stretch, fit, moving_cruises, speed_after, timed_length }
+import ./plan { Plan }
+import ./shaft { Shaft, Zone }
+import ./speeding { Breach, find_breach, is_faster_at, is_in_zone, keeps_to }
+import ./units { Speed, length_of, speed_of, ticks_per_hour }
+
+// An accepted trip. `cycle` is the ticks from the start of its loading to the start of the next.
+pub type Trip { pub readonly shaft: Shaft, pub readonly motion: Motion, pub readonly cycle: Int }
+  claim @motion.speed == 0 and @motion.height == length_of(@shaft.depth)
+  claim keeps_limits(@motion, @shaft)
+  claim 1 <= @cycle <= ticks_per_hour
+
+pub type Fault =
+  | overshoots(length: Int)
+  | falls_short(length: Int)
+  | still_moving(Speed)
+  | speeding(Breach)
+  | over_an_hour
+
+pub type Verdict = accepted(Trip) | refused(List<Fault>)
+
+pub spec fn keeps_limits(motion: Motion, shaft: Shaft) -> Bool {
+  every zone in shaft.limits() {
+    every stretch in motion.stretches { keeps_to(stretch, zone, shaft.depth) }
+  }
+}
+
+pub fn cycle_of(plan: Plan, motion: Motion) -> Int {
+  stops = plan.loading.units + plan.dumping.units + plan.changeover.units
+  stops + motion.stretches.sum(stretch => stretch.ticks)
+}
+
+pub fn judge(plan: Plan, shaft: Shaft) -> Verdict {
+  spec fitted = fit(plan.stages, shaft.depth)
+  spec ends_well = fitted.speed == 0 and fitted.height == length_of(shaft.depth)
+  claim (result is :accepted(_))
+    == (ends_well and keeps_limits(fitted, shaft) and cycle_of(plan, fitted) <= ticks_per_hour)
+  claim match result {
+    :accepted(trip) =>
+      trip.shaft == shaft and trip.motion == fitted and trip.cycle == cycle_of(plan, fitted)
+    :refused(faults) => not faults.is_empty()
+  }
+
+  motion = fit(plan.stages, shaft.depth)
+  (cycle, miss) = (cycle_of(plan, motion), motion.height - length_of(shaft.depth))
+
+  var faults = List<Fault>()
+  if miss > 0 { faults.push(:overshoots(miss)) }
+  if miss < 0 { faults.push(:falls_short(-miss)) }
+  if motion.speed > 0 { faults.push(:still_moving(motion.speed)) }
+  if cycle > ticks_per_hour { faults.push(:over_an_hour) }
+  faults.append(speeding_faults(motion, shaft))
+
+  if faults.is_empty() { :accepted(Trip { shaft, motion, cycle }) } else { :refused(faults) }
+}
+
+fn speeding_faults(motion: Motion, shaft: Shaft) -> List<Fault> {
+  claim result.is_empty() == keeps_limits(motion, shaft)
+
+  var faults = List<Fault>()
+  for zone in shaft.limits() {
+    if find_breach(motion, zone, shaft.depth) is some(breach) { faults.push(:speeding(breach)) }
+  }
+
+  faults
+}
+
+// The skip is never wound past the dumping level into the headframe, even for a moment.
+pub proof fn never_overwinds(trip: Trip) {
+  claim every stretch in trip.motion.stretches { stretch.top <= length_of(trip.shaft.depth) }
+}
+
+// Whoever reads the hoist's dials at the end of a stretch never sees a speed that's too high for
+// the depth. This uses neither the formula nor the list of limits that the check does.
+pub proof fn dials_never_show_speeding(trip: Trip, stretch: Stretch) {
+  require trip.motion.stretches.has(stretch) and stretch.top > stretch.bottom
+
+  spec depth = length_of(trip.shaft.depth) - stretch.top
+  claim stretch.to <= speed_of(trip.shaft.top_speed)
+  claim every zone in trip.shaft.zones {
+    if length_of(zone.from) <= depth <= length_of(zone.to) { stretch.to <= speed_of(zone.limit) }
+  }
+
+  prove every zone in trip.shaft.limits() {
+    if is_in_zone(stretch.top, zone, trip.shaft.depth) { stretch.to <= speed_of(zone.limit) }
+  } by {
+    prove if stretch.to > speed_of(zone.limit) {
+      is_faster_at(stretch, stretch.top, speed_of(zone.limit))
+    }
+  }
+
+  prove is_in_zone(stretch.top, trip.shaft.limits()[trip.shaft.zones.size], trip.shaft.depth)
+}
