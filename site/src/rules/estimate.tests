@@ -1,0 +1,78 @@
+import ./helpers { plan_of, ramp }
+import ./motion { fit }
+import ./plan { Pause }
+
+// In a shaft of 960 m there are 1000 m of rope. So 150 t move in all, and at the bottom 50 t hang
+// on a spring of 316 kN/m, whose period is 2.5 s.
+const machine = Hoist {
+  payload: 20,
+  skip_mass: 20,
+  turning_mass: 30,
+  rope_mass: 30,
+  rope_stiffness: 316,
+  damping: 0,
+  rated_pull: 200,
+  peak_pull: 400,
+  allowed_bounce: 100,
+}
+
+fn played(plan: Plan, hoist: Hoist = machine) -> Estimate {
+  estimate(plan, fit(plan.stages, 960), hoist, 960.0)
+}
+
+fn lift(easing: Pause = 0) -> Plan { plan_of([ramp(10, 10, easing), :cruise, ramp(0, 10)]) }
+
+// The frames from when the skip moves off. It has the same mass, but so little of that is loaded,
+// and so gently, that it starts still.
+fn from_stillness(easing: Pause) -> List<Frame> {
+  hoist = Hoist { ..machine, payload: 1, skip_mass: 39 }
+  played(Plan { ..lift(easing), loading: 300 }, hoist).frames[3000..]
+}
+
+test "the rope's period shortens as the skip rises" {
+  expect (machine.spring(0.0, 960.0).period() - 2.499).abs() < 0.001
+
+  // At the top, 69.2 t hang on 7900 kN/m.
+  expect (machine.spring(960.0, 960.0).period() - 0.588).abs() < 0.001
+}
+
+test "heating is the mean square of the pull over the whole cycle" {
+  // The pull is 365.82 kN for 10 s, 215.82 for 86 s, 65.82 for 10 s, and nothing for 20 s.
+  found = played(lift())
+  expect (found.peak_pull - 365.82).abs() < 0.001
+  expect (found.rms_pull - 206.78).abs() < 0.01
+  expect (found.heating - 1.069).abs() < 0.001
+}
+
+test "a sudden start bounces the skip by its mass times the acceleration over the stiffness" {
+  first_swing = from_stillness(0)[..25]
+  expect (peak(first_swing, frame => frame.bounce) - 50.0 / 316.0).abs() < 0.001
+  expect first_swing[0].bounce > 0.15 and first_swing[12].bounce < -0.15
+}
+
+test "easing for one period of the rope leaves it almost still, and half a period doesn't" {
+  expect peak(from_stillness(2.5)[30..70], frame => frame.bounce) < 0.002
+  expect peak(from_stillness(1.2)[30..70], frame => frame.bounce) > 0.1
+}
+
+test "the swing that loading leaves is carried up the shaft" {
+  expect peak(played(lift(2.5)).frames[130..170], frame => frame.bounce) > 0.04
+}
+
+test "ore that's dropped in at once bounces the skip by its weight over the stiffness" {
+  plan = Plan { ..plan_of([:hold(10), :cruise]), loading: 0.1 }
+  frames = played(plan, Hoist { ..machine, damping: 5 }).frames
+  expect (frames[1].bounce - 196.2 / 316.0).abs() < 0.001
+
+  // With 5% damping, each swing is exp(-0.1 π) of the one before.
+  expect (frames[26].bounce / frames[1].bounce - 0.730).abs() < 0.002
+}
+
+test "any hoist gives an estimate" (hoist: Hoist) {
+  found = played(lift(), hoist)
+  expect found.peak_bounce.is_finite() and found.heating.is_finite()
+}
+
+test "only the first hour of a crawl is played" {
+  expect played(plan_of([ramp(0.01, 1), :cruise, ramp(0, 1)])).frames.size == 36_000
+}

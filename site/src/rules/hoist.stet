@@ -1,0 +1,57 @@
+// The machine: a friction hoist with two like skips and tail ropes. Those balance one another, so
+// the motor lifts only the ore, though it has to accelerate everything.
+import math { tau }
+import ./units { Tonnes }
+
+pub const gravity = 9.81
+
+// Friction in the shaft adds this share to the weight of the ore.
+pub const friction_share = 0.1
+
+// The meters of rope between the dumping level and the wheel.
+pub const headroom = 40.0
+
+pub type Mass = Tonnes where 1 <= it <= 1000, "Enter a mass from 1 to 1000 t."
+pub type Tenths = Decimal(1)
+pub type RopeMass = Tenths where 0.1 <= it <= 500, "Enter a mass from 0.1 to 500 kg/m."
+pub type Damping = Tenths where 0 <= it <= 50, "Enter a share from 0 to 50%."
+pub type Rating = Int where 1 <= it <= 10_000, "Enter a whole number from 1 to 10000."
+
+pub data Hoist {
+  payload: Mass,
+  skip_mass: Mass,
+  turning_mass: Mass,      // The wheel and the motor, as a mass that moves with the rope.
+  rope_mass: RopeMass,     // In kg/m, for all the head ropes together.
+  rope_stiffness: Rating,  // Their modulus times their area, in MN.
+  damping: Damping,        // As a percentage of critical damping.
+  rated_pull: Rating,      // What the motor can give all day, in kN at the rope.
+  peak_pull: Rating,       // What it can give for a moment, in kN.
+  allowed_bounce: Rating,  // In mm.
+}
+
+// The motor's pull in kN, with a full skip.
+pub fn Hoist.pull(self, acceleration: F64, depth: F64) -> F64 {
+  ropes = 2.0 * (depth + headroom) * F64(@rope_mass) / 1000.0
+  moving = F64(@payload + @skip_mass * 2 + @turning_mass) + ropes
+  F64(@payload) * gravity * (1.0 + friction_share) + moving * acceleration
+}
+
+// The skip and its rope, as one mass in tonnes on one spring in kN/m.
+pub data Spring { mass: F64, stiffness: F64 }
+
+// The tail rope hangs from the skip, and a third of a spring's own mass swings with its load.
+pub fn Hoist.spring(self, height: F64, depth: F64, fill: F64 = 1.0) -> Spring {
+  // A refused trip may overshoot, and is still previewed.
+  above = max(depth - height, 0.0) + headroom
+  below = min(height, depth)
+  ropes = (below + above / 3.0) * F64(@rope_mass) / 1000.0
+  Spring {
+    mass: F64(@skip_mass) + fill * F64(@payload) + ropes,
+    stiffness: F64(@rope_stiffness) * 1000.0 / above,
+  }
+}
+
+// In radians a second.
+pub fn Spring.frequency(self) -> F64 { (@stiffness / @mass).sqrt() }
+
+pub fn Spring.period(self) -> F64 { tau / @frequency() }
