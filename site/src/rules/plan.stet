@@ -22,3 +22,6 @@ pub type Stages = List<Stage>
 
 // The changeover is the wait after dumping, until the next skip is ready to load.
 pub data Plan { loading: StageTime, stages: Stages, dumping: StageTime, changeover: Pause }
+
+// Names one of a plan's stops, or one of its stages by id.
+pub type Part = loading | stage(Int) | dumping | changeover

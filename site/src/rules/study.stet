@@ -1,0 +1,51 @@
+// A study is everything that the engineer has entered, and its analysis is all that follows.
+import ./estimate { Estimate, estimate }
+import ./hoist { Hoist }
+import ./legs { Leg, legs_of }
+import ./motion { fit }
+import ./output { Output, hourly_output }
+import ./plan { Part, Plan }
+import ./shaft { Shaft }
+import ./speeding { Breach }
+import ./trip { Fault, cycle_of, judge }
+
+pub data Study { plan: Plan, shaft: Shaft, hoist: Hoist }
+
+// A refused trip is still timed and previewed, so that its faults can be seen and mended.
+pub data Analysis {
+  cycle: Int,
+  legs: List<Leg>,
+  estimate: Estimate,
+  faults: List<Fault> = [],
+  output: Output? = none,
+}
+
+pub fn analyze(study: Study) -> Analysis {
+  claim match judge(study.plan, study.shaft) {
+    :accepted(trip) =>
+      result.output == hourly_output(trip, study.hoist.payload) and result.cycle == trip.cycle
+    :refused(_) => result.output is none
+  }
+
+  claim result.faults.is_empty() == (result.output is not none)
+
+  motion = fit(study.plan.stages, study.shaft.depth)
+  var analysis = Analysis {
+    cycle: cycle_of(study.plan, motion),
+    legs: legs_of(study.plan, motion),
+    estimate: estimate(study.plan, motion, study.hoist, F64(study.shaft.depth)),
+  }
+
+  match judge(study.plan, study.shaft) {
+    :accepted(trip) => analysis.output = hourly_output(trip, study.hoist.payload)
+    :refused(faults) => analysis.faults = faults
+  }
+
+  analysis
+}
+
+pub fn Analysis.breaches(self) -> List<Breach> {
+  @faults.filter_map(fault => if fault is :speeding(breach) { some(breach) } else { none })
+}
+
+pub fn Analysis.leg(self, part: Part) -> Leg? { @legs.first_where(leg => leg.part == part) }

@@ -1,0 +1,31 @@
+import ./example
+import ./helpers { open_shaft, plan_of, ramp }
+import ./units { in_meters }
+
+test "the example's timetable is the one that's worked out by hand" {
+  analysis = analyze(example.today)
+  expect analysis.legs.map(leg => (leg.title(), leg.end(), in_meters(leg.top))) == [
+    ("1. Load", 120, 0.0),
+    ("2. Accelerate", 140, 0.5),
+    ("3. Creep", 180, 2.5),
+    ("4. Accelerate", 320, 76.0),
+    ("5. Hold", 550, 306.0),
+    ("6. Accelerate", 620, 390.0),
+    ("7. Cruise", 945, 844.8),
+    ("8. Brake", 1145, 992.8),
+    ("9. Creep", 1225, 999.2),
+    ("10. Brake", 1245, 1000.0),
+    ("11. Dump", 1345, 1000.0),
+    ("12. Changeover", 1375, 1000.0),
+  ]
+  expect analysis.cycle == 1375 and analysis.estimate.frames.size == 1375
+  expect analysis.output == Output { trips: 26, tonnes: 780, spare: 250, to_next: 42 }
+}
+
+test "a refused trip has a timetable, but no output" {
+  plan = plan_of([:hold(5), :cruise, ramp(1, 2)])
+  analysis = analyze(Study { ..example.today, plan, shaft: open_shaft })
+  expect analysis.legs.map(leg => leg.phase)
+    == [:load, :wait, :cruise, :accelerate, :dump, :changeover]
+  expect analysis.output is none and analysis.faults.size == 2
+}
