@@ -1,0 +1,19 @@
+// How figures are written.
+import ../rules/units { Seconds, in_meters }
+
+pub fn seconds(ticks: Int) -> Text { "{Seconds.units(ticks)} s" }
+
+pub fn meters(length: Int) -> Text { "{short(in_meters(length), 1)} m" }
+
+// Rounds to this many places, and leaves off any zeros at the end.
+pub fn short(number: F64, places: Int = 2) -> Text {
+  var text = (number.round_to(places) + 0.0).to_fixed(places)
+  while text.has('.') and (text.ends_with("0") or text.ends_with(".")) {
+    text.truncate(text.size - 1)
+  }
+
+  text
+}
+
+expect [short(100.0), short(0.5), short(-0.001), short(12.346), short(120.0, 0)]
+  == ["100", "0.5", "0", "12.35", "120"]

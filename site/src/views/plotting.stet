@@ -1,0 +1,42 @@
+// What the plots share: round numbers for their axes, and the points of a line.
+import ../rules/estimate { Frame }
+import ./format { short }
+
+const most_points = 3000
+
+// Round numbers from 0 up to `top`, with at most `count` steps between them.
+pub fn axis_marks(top: F64, count: Int) -> List<F64> {
+  least = top / F64(count)
+  power = F64(10).pow(least.log10().floor())
+  step = power * ([1.0, 2.0, 5.0].first_where(times => times * power >= least) else 10.0)
+  List.filled_by((top / step + 1e-9).to_int_clamped(0, count) + 1, i => F64(i) * step)
+}
+
+// The ticks to draw. A long cycle is thinned to the lowest and highest of each run of frames, so
+// that no peak is lost.
+pub fn ticks_to_draw(frames: [Frame], measure: fn(Frame) -> F64) -> List<Int> {
+  if frames.size <= most_points { return List.filled_by(frames.size, tick => tick) }
+
+  run_size = frames.size.ceil_div(most_points / 2)
+  var ticks = List<Int>()
+  for start in 0..frames.size by run_size {
+    var run = List.filled_by(min(run_size, frames.size - start), i => start + i)
+    run.sort_by(tick => measure(frames[tick]))
+    ticks.extend([run[0], run[run.size - 1]].sorted())
+  }
+
+  ticks
+}
+
+pub fn point(x: F64, y: F64) -> Text { "{short(x)},{short(y)}" }
+
+expect axis_marks(1000.0, 5) == [0.0, 200.0, 400.0, 600.0, 800.0, 1000.0]
+expect axis_marks(17.0, 4) == [0.0, 5.0, 10.0, 15.0]
+
+test "thinning keeps a peak of a single tick" {
+  var frames = List.filled(36_000, Frame { height: 0.0, fill: 0.0 })
+  frames[12_345].pull = 9.0
+  frames[12_346].pull = -9.0
+  ticks = ticks_to_draw(frames, frame => frame.pull)
+  expect ticks.size == 3000 and ticks.has(12_345) and ticks.has(12_346)
+}

@@ -1,0 +1,42 @@
+import test_tabs { css, open_tab, wait }
+
+with test_tabs
+
+test "the preview plays by itself, pauses, and starts over at the end" {
+  tab = open_tab("/")
+  tab.set_frame_rate(5)
+  wait(10s)
+  expect tab.texts(css(".readings dt"))[0] == "5. Hold"
+
+  tab.click("Pause")
+  paused = tab.texts(css(".readings dd"))
+  wait(5s)
+  expect tab.texts(css(".readings dd")) == paused
+
+  tab.click("12×")
+  tab.click("Play")
+  wait(9s)
+  expect tab.texts(css(".readings dt"))[0] == "1. Load"
+}
+
+test "the slider shows any moment, in figures and in the picture" {
+  tab = open_tab("/")
+  tab.type("Time in the cycle", "60")
+  expect tab.texts(css(".readings dd")) == ["6.0 s", "1000.0 m", "0.0 m/s"]
+  expect tab.attribute(css(".skip .ore"), "height") == "11.5"
+
+  // The cruise began at 62 s and 390 m up. The picture has 2 m, or 0.114 m/s, to a unit.
+  tab.type("Time in the cycle", "770")
+  expect tab.texts(css(".readings dd")) == ["77.0 s", "400.0 m", "14.0 m/s"]
+  expect tab.attribute(css(".marker"), "cy") == "318"
+  expect (tab.attribute(css(".by-depth"), "points") else "").contains(" 298.5,318 ")
+
+  tab.type("Time in the cycle", "1374")
+  expect tab.texts(css(".readings dd")) == ["137.4 s", "0.0 m", "0.0 m/s"]
+  expect tab.attribute(css(".skip .ore"), "height") == "0"
+}
+
+test "a zone is drawn at its depths" {
+  tab = open_tab("/")
+  expect tab.count(css(".zone rect[y='468'][height='80'][x='263.5']")) == 1
+}
