@@ -3,4 +3,4 @@ header { display: flex; flex-wrap: wrap; align-items: center; justify-content: s
 h1 { font-size: 1.3rem; }
 hgroup p { margin: 0; color: var(--muted-foreground); }
 
-.bench { display: grid; grid-template-columns: 21rem; gap: 1rem; }
+.bench { display: grid; grid-template-columns: 19.5rem 28rem; gap: 1rem; }

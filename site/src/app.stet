@@ -1,4 +1,5 @@
 import ./views/preview { Preview }
+import ./views/stages { Stages }
 
 view Page() {
   <main>
@@ -10,6 +11,7 @@ view Page() {
     </header>
     <div class="bench">
       <div class="picture"><Preview/></div>
+      <section class="editor panel" aria-label="Editor"><Stages/></section>
     </div>
   </main>
 }

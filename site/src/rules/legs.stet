@@ -76,5 +76,9 @@ fn phase_of(move: Move, from: Speed, to: Speed) -> Phase {
     return if from < to { :accelerate } else { :brake }
   }
 
-  if to == 0 { :wait } else if to <= creep_speed { :creep } else { :hold }
+  steady_phase(to)
+}
+
+pub fn steady_phase(speed: Speed) -> Phase {
+  if speed == 0 { :wait } else if speed <= creep_speed { :creep } else { :hold }
 }

@@ -9,6 +9,9 @@ pub type Pause = Seconds where 0 <= it <= 300, "Enter a time from 0 to 300 s."
 // A change of speed. The acceleration builds up during `easing`, and dies away over the same time.
 pub data Ramp { to: SetSpeed, time: StageTime, easing: Pause = 0 }
 
+// A ramp has room for no more easing than half its time.
+pub fn Ramp.easing_ticks(self) -> Int { min(@easing.units, @time.units / 2) }
+
 // A hold keeps the speed that it's given for a set time. The cruise keeps it for as long as it
 // takes to fill the shaft.
 pub type Move = ramp(Ramp) | hold(StageTime) | cruise
@@ -18,7 +21,9 @@ pub data Stage { key id: Int, move: Move }
 pub fn Stage.is_cruise(self) -> Bool { @move is :cruise }
 
 pub type Stages = List<Stage>
-  where it.size <= max_stages and it.count(stage => stage.is_cruise()) == 1
+  where it.size <= max_stages
+    and it.count(stage => stage.is_cruise()) == 1
+    and it.all(stage => it.count(other => other.id == stage.id) == 1)
 
 // The changeover is the wait after dumping, until the next skip is ready to load.
 pub data Plan { loading: StageTime, stages: Stages, dumping: StageTime, changeover: Pause }

@@ -21,8 +21,7 @@ pub fn ramp_speed(ramp: Ramp, from: Speed, tick: Int) -> Int {
 
 // How much of a ramp's change of speed has been made by a tick in its first half.
 fn early_change(ramp: Ramp, change: Int, tick: Int) -> Int {
-  ticks = ramp.time.units
-  easing = min(ramp.easing.units, ticks / 2)
+  (ticks, easing) = (ramp.time.units, ramp.easing_ticks())
   if tick < easing {
     change * tick * tick / (2 * easing * (ticks - easing))
   } else {

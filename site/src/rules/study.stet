@@ -4,10 +4,11 @@ import ./hoist { Hoist }
 import ./legs { Leg, legs_of }
 import ./motion { fit }
 import ./output { Output, hourly_output }
-import ./plan { Part, Plan }
+import ./plan { Part, Pause, Plan }
 import ./shaft { Shaft }
 import ./speeding { Breach }
 import ./trip { Fault, cycle_of, judge }
+import ./units { Seconds, in_meters, ticks_per_second }
 
 pub data Study { plan: Plan, shaft: Shaft, hoist: Hoist }
 
@@ -49,3 +50,10 @@ pub fn Analysis.breaches(self) -> List<Breach> {
 }
 
 pub fn Analysis.leg(self, part: Part) -> Leg? { @legs.first_where(leg => leg.part == part) }
+
+// The rope's period where a leg starts, which is where its rope is longest. Easing for just this
+// long sets off almost no swing there.
+pub fn Study.rope_period(self, leg: Leg) -> Pause {
+  period = @hoist.spring(in_meters(leg.bottom), F64(@shaft.depth)).period()
+  Seconds.units((period * F64(ticks_per_second)).round().to_int_clamped(0, 3000))
+}

@@ -24,6 +24,9 @@ const lengths_per_meter = 200_000
 
 pub fn speed_of(speed: SetSpeed) -> Speed { speed.units * 100 }
 
+// This is exact for the speed at either end of a stage.
+pub fn set_speed_of(speed: Speed) -> SetSpeed { MetersPerSecond.units(speed / 100) }
+
 pub fn length_of(depth: Depth) -> Int { depth.units * (lengths_per_meter / 10) }
 
 pub fn in_seconds(ticks: Int) -> F64 { F64(ticks) / F64(ticks_per_second) }

@@ -1,0 +1,60 @@
+// The changes that can be made to a plan. One that names a stage that has gone does nothing.
+import ./plan { Move, Part, Plan, Ramp, Stage, StageTime, max_stages }
+
+pub fn move_of(plan: Plan, part: Part) -> Move? {
+  plan.stages.first_where(stage => part == :stage(stage.id))?.move
+}
+
+// The cruise stays the cruise, and there's never a second.
+fn set_move(edit plan: Plan, id: Int, move: Move) {
+  require move is not :cruise
+
+  plan.stages =
+    plan.stages.map(it => if it.id == id and not it.is_cruise() { Stage { id, move } } else { it })
+}
+
+pub fn change_ramp(edit plan: Plan, part: Part, change: fn(edit Ramp)) {
+  if part is :stage(id) and move_of(plan, part) is some(:ramp(before)) {
+    var ramp = before
+    change(edit ramp)
+    set_move(edit plan, id, :ramp(ramp))
+  }
+}
+
+pub fn set_time(edit plan: Plan, part: Part, time: StageTime) {
+  match part {
+    :loading => plan.loading = time
+    :stage(id) if move_of(plan, part) is some(:hold(_)) => set_move(edit plan, id, :hold(time))
+    :stage(_) => change_ramp(edit plan, part, ramp => ramp.time = time)
+    :dumping => plan.dumping = time
+    :changeover => plan.changeover = time
+  }
+}
+
+pub fn can_add(plan: Plan) -> Bool { plan.stages.size < max_stages }
+
+pub fn add_after(edit plan: Plan, part: Part, move: Move) {
+  require move is not :cruise
+
+  if not can_add(plan) { return }
+  at = match part {
+    :loading => 0
+    :stage(id) => (plan.stages.find_where(stage => stage.id == id) else return) + 1
+    :dumping | :changeover => plan.stages.size
+  }
+
+  added = Stage { id: unused_id(plan.stages.map(stage => stage.id)), move }
+  plan.stages = plan.stages[..at] + [added] + plan.stages[at..]
+}
+
+pub fn remove(edit plan: Plan, part: Part) {
+  plan.stages = plan.stages.filter(stage => stage.is_cruise() or part != :stage(stage.id))
+}
+
+pub fn unused_id(ids: [Int]) -> Int {
+  claim result >= 1 and not ids.has(result)
+
+  var id = 1
+  while ids.has(id) { id += 1 }
+  id
+}

@@ -1,0 +1,21 @@
+// Steps that the page tests share.
+import test_tabs { BrowserTab, css, open_tab }
+
+// The preview is paused, so that a test doesn't pay for its frames.
+pub fn open_page() -> BrowserTab {
+  tab = open_tab("/")
+  tab.click("Pause")
+  tab
+}
+
+pub fn enter(tab: BrowserTab, field: Str, text: Str) {
+  tab.type(field, text)
+  tab.press("enter")
+}
+
+pub fn pick(tab: BrowserTab, leg: Str, item: Str) {
+  tab.click("More for {leg}")
+  tab.click(item)
+}
+
+pub fn cruise_time(tab: BrowserTab) -> Text { tab.texts(css(".fitted"))[0] }

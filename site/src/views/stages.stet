@@ -1,0 +1,160 @@
+// The list of stops and stages, with a field for each figure that can be changed.
+import icons { Icon }
+import extra/sortable { Sortable }
+import widgets/menus { Menu, MenuItem }
+import ../rules/edits
+import ../rules/legs { Leg, steady_phase }
+import ../rules/plan { Move, Part, Ramp, StageTime }
+import ../rules/units { Seconds, in_meters, in_meters_per_second, length_of, set_speed_of }
+import ../state/draft
+import ./format
+
+pub view Stages() {
+  live legs = draft.analysis.legs
+
+  <div class="headings" aria-hidden="true">
+    <span>"Speed" <small>"m/s"</small></span>
+    <span>"Time" <small>"s"</small></span>
+    <span>"Easing" <small>"s"</small></span>
+  </div>
+  <div class="fixed"><Row leg={@legs[0]}/></div>
+  <Sortable
+    items={@legs.filter(leg => leg.part is :stage(_))}
+    id={leg => leg.part}
+    name={leg => leg.title()}
+    label="Stages"
+    by_handle_only
+    class="stages"
+    on.move={reorder(value)}
+  >
+    view row(leg) { <Row leg={leg}/> }
+  </Sortable>
+  for leg in @legs[@legs.size - 2..] {
+    <div class="fixed"><Row leg={leg}/></div>
+  }
+}
+
+fn reorder(move: sortable.Move<Part>) {
+  var stages = draft.current.plan.stages
+  move.apply(edit stages, stage => Part.stage(stage.id))
+  draft.change(it => it.plan.stages = stages)
+}
+
+view Row(leg: Leg) {
+  live is_speeding = draft.analysis.breaches().any(breach => leg.part == :stage(breach.stage))
+
+  <div class="leg phase-{leg.phase.name}" class.speeding={@is_speeding}>
+    <div class="title">
+      <strong>{leg.title()}</strong>
+      <small>
+        if @is_speeding { "too fast" } else { {whereabouts(leg)} }
+      </small>
+    </div>
+    <Fields leg={leg}/>
+    if leg.part is :loading | :stage(_) { <Actions leg={leg}/> }
+    if edits.move_of(draft.current.plan, leg.part) is some(:ramp(ramp))
+        and ramp.easing_ticks() < ramp.easing.units {
+      <small class="remark warning">
+        "Only {format.seconds(ramp.easing_ticks())} of easing fits at each end."
+      </small>
+    }
+  </div>
+}
+
+fn whereabouts(leg: Leg) -> Text {
+  if leg.part is :changeover { return "until the next load" }
+  pocket = length_of(draft.current.shaft.depth)
+  if leg.bottom == leg.top { return "at {format.meters(pocket - leg.top)}" }
+  "{format.short(in_meters(pocket - leg.bottom), 1)} → {format.meters(pocket - leg.top)}"
+}
+
+view Fields(leg: Leg) {
+  live plan = draft.current.plan
+
+  match edits.move_of(@plan, leg.part) {
+    some(:ramp(ramp)) => <RampFields leg={leg} ramp={ramp}/>
+    some(:hold(time)) => {
+      <HeldSpeed leg={leg}/>
+      <TimeField leg={leg} time={time}/>
+    }
+    some(:cruise) => {
+      <HeldSpeed leg={leg}/>
+      <span class="time fitted">"{Seconds.units(leg.ticks)}"</span>
+      <small class="note">"fits the shaft"</small>
+    }
+    none if leg.part is :changeover => <input
+      type="number"
+      step="0.1"
+      class="time"
+      aria-label="{leg.title()} time"
+      value={@plan.changeover}
+      on.change={draft.change(it => it.plan.changeover = value)}
+    />
+    none => <TimeField leg={leg} time={Seconds.units(leg.ticks)}/>
+  }
+}
+
+view HeldSpeed(leg: Leg) {
+  <span class="speed">{in_meters_per_second(leg.to).to_fixed(2)}</span>
+}
+
+view TimeField(leg: Leg, time: StageTime) {
+  <input
+    type="number"
+    step="0.1"
+    class="time"
+    aria-label="{leg.title()} time"
+    value={time}
+    on.change={draft.change(it => edits.set_time(edit it.plan, leg.part, value))}
+  />
+}
+
+view RampFields(leg: Leg, ramp: Ramp) {
+  <input
+    type="number"
+    step="any"
+    class="speed"
+    aria-label="{leg.title()} speed"
+    value={ramp.to}
+    on.change={draft.change_ramp(leg.part, it => it.to = value)}
+  />
+  <TimeField leg={leg} time={ramp.time}/>
+  <input
+    type="number"
+    step="0.1"
+    class="easing"
+    aria-label="{leg.title()} easing"
+    value={ramp.easing}
+    on.change={draft.change_ramp(leg.part, it => it.easing = value)}
+  />
+}
+
+view Actions(leg: Leg) {
+  live move = edits.move_of(draft.current.plan, leg.part)
+  live is_full = not edits.can_add(draft.current.plan)
+
+  fn add(added: Move) {
+    draft.change(it => edits.add_after(edit it.plan, leg.part, added))
+  }
+
+  <Menu class="actions ghost icon small" aria-label="More for {leg.title()}">
+    view label() { <Icon name={icons.ellipsis_vertical}/> }
+    if @move is some(:ramp(_)) {
+      period = draft.current.rope_period(leg)
+      <MenuItem on.click={draft.change_ramp(leg.part, it => it.easing = period)}>
+        "Ease for one swing of the rope ({period} s)"
+      </MenuItem>
+    }
+    <MenuItem disabled={@is_full} on.click={add(:ramp(Ramp { to: set_speed_of(leg.to), time: 2 }))}>
+      "Add a change of speed below"
+    </MenuItem>
+    <MenuItem disabled={@is_full} on.click={add(:hold(2))}>
+      "Add a {steady_phase(leg.to).name} below"
+    </MenuItem>
+    if @move is some(:ramp(_) | :hold(_)) {
+      <MenuItem on.click={draft.change(it => edits.remove(edit it.plan, leg.part))}>
+        "Remove"
+      </MenuItem>
+    }
+  </Menu>
+}

@@ -1,0 +1,59 @@
+import test_tabs { css }
+import ./helpers { cruise_time, enter, open_page, pick }
+
+with test_tabs
+
+test "each leg shows where it is in the shaft" {
+  expect open_page().texts(css(".leg .title small")) == [
+    "at 1000 m", "1000 → 999.5 m", "999.5 → 997.5 m", "997.5 → 924 m", "924 → 694 m", "694 → 610 m",
+    "610 → 155.2 m", "155.2 → 7.2 m", "7.2 → 0.8 m", "0.8 → 0 m", "at 0 m", "until the next load",
+  ]
+}
+
+test "the cruise is resized as the stages are edited" {
+  tab = open_page()
+  expect cruise_time(tab) == "32.5"
+
+  // 70 m more at the lower speed leave 384.8 m.
+  enter(tab, "5. Hold time", "30")
+  expect cruise_time(tab) == "27.5"
+
+  // The ramps on either side take 27 m more.
+  enter(tab, "6. Accelerate speed", "16")
+  expect cruise_time(tab) == "22.4"
+}
+
+test "an entry that's out of range or isn't a number changes nothing" {
+  tab = open_page()
+  enter(tab, "5. Hold time", each("0", "-3", "301", "", "2.55"))
+  expect cruise_time(tab) == "32.5"
+  tab.click("4×")
+  expect tab.value("5. Hold time") == "23.0"
+}
+
+test "a stage can be added and removed" {
+  tab = open_page()
+  pick(tab, "5. Hold", "Add a change of speed below")
+  expect tab.value("6. Hold speed") == "10.00" and cruise_time(tab) == "31.1"
+  pick(tab, "1. Load", "Add a wait below")
+  expect tab.value("2. Wait time") == "2.0"
+  pick(tab, "7. Hold", "Remove")
+  expect cruise_time(tab) == "32.5" and tab.count(css(".leg")) == 13
+}
+
+test "a stage can be moved, and then runs at the speed of its new place" {
+  tab = open_page()
+  tab.focus(css(".stages > li:nth-child(4) > button"))
+  for key in ["space", "down", "space"] { tab.press(key) }
+  expect tab.value("6. Hold time") == "23.0" and cruise_time(tab) == "26.0"
+  expect tab.count(css(".leg.speeding")) == 1
+}
+
+test "easing can be matched to the rope, and says when it doesn't fit" {
+  tab = open_page()
+  pick(tab, "2. Accelerate", "Ease for one swing of the rope (2.6 s)")
+  expect tab.value("2. Accelerate easing") == "2.6" and cruise_time(tab) == "32.5"
+  expect tab.texts(css(".remark")) == ["Only 1.0 s of easing fits at each end."]
+  enter(tab, "2. Accelerate easing", "1")
+  expect tab.count(css(".remark")) == 0
+}
