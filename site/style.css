@@ -2,7 +2,7 @@
 
 @palette { color: #0b7a8f; gray: warm }
 
-:root { --font-size: 14px; }
+:root { --font-size: 14px; --ore: #ee8a72; }
 
 html { background: light-dark(#f5f1ec, #111010); }
 
@@ -13,7 +13,7 @@ input[type="number"] { width: 100%; min-width: 0; padding-inline: 0.4rem; appear
 input::-webkit-inner-spin-button { display: none; }
 input:invalid { border-color: var(--destructive); }
 
-.phase-load, .phase-dump { --phase: #ee8a72; }
+.phase-load, .phase-dump { --phase: var(--ore); }
 .phase-accelerate { --phase: #4aa876; }
 .phase-brake { --phase: #9a7fd1; }
 .phase-creep, .phase-hold { --phase: #86b9d6; }

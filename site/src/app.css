@@ -3,4 +3,5 @@ header { display: flex; flex-wrap: wrap; align-items: center; justify-content: s
 h1 { font-size: 1.3rem; }
 hgroup p { margin: 0; color: var(--muted-foreground); }
 
-.bench { display: grid; grid-template-columns: 19.5rem 28rem; gap: 1rem; }
+.bench { display: grid; grid-template-columns: 20.5rem minmax(0, 1fr) 26rem; align-items: start; gap: 0.8rem; }
+.results { display: grid; gap: 0.6rem; }

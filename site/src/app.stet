@@ -1,5 +1,7 @@
+import ./views/figures { Figures }
 import ./views/preview { Preview }
 import ./views/stages { Stages }
+import ./views/verdict { Verdict }
 
 view Page() {
   <main>
@@ -11,6 +13,10 @@ view Page() {
     </header>
     <div class="bench">
       <div class="picture"><Preview/></div>
+      <div class="results">
+        <Figures/>
+        <Verdict/>
+      </div>
       <section class="editor panel" aria-label="Editor"><Stages/></section>
     </div>
   </main>

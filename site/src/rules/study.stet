@@ -7,6 +7,7 @@ import ./output { Output, hourly_output }
 import ./plan { Part, Pause, Plan }
 import ./shaft { Shaft }
 import ./speeding { Breach }
+import ./strain { Strain, strain_of }
 import ./trip { Fault, cycle_of, judge }
 import ./units { Seconds, in_meters, ticks_per_second }
 
@@ -17,6 +18,7 @@ pub data Analysis {
   cycle: Int,
   legs: List<Leg>,
   estimate: Estimate,
+  strain: Strain,
   faults: List<Fault> = [],
   output: Output? = none,
 }
@@ -31,10 +33,12 @@ pub fn analyze(study: Study) -> Analysis {
   claim result.faults.is_empty() == (result.output is not none)
 
   motion = fit(study.plan.stages, study.shaft.depth)
+  played = estimate(study.plan, motion, study.hoist, F64(study.shaft.depth))
   var analysis = Analysis {
     cycle: cycle_of(study.plan, motion),
     legs: legs_of(study.plan, motion),
-    estimate: estimate(study.plan, motion, study.hoist, F64(study.shaft.depth)),
+    strain: strain_of(played, study.hoist),
+    estimate: played,
   }
 
   match judge(study.plan, study.shaft) {

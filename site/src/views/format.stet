@@ -1,9 +1,14 @@
 // How figures are written.
-import ../rules/units { Seconds, in_meters }
+import ../rules/units { Seconds, Tonnes, in_meters }
 
 pub fn seconds(ticks: Int) -> Text { "{Seconds.units(ticks)} s" }
 
 pub fn meters(length: Int) -> Text { "{short(in_meters(length), 1)} m" }
+
+// A trip can miss the dumping level by as little as half a millimeter.
+pub fn exact_meters(length: Int) -> Text { "{short(in_meters(length), 4)} m" }
+
+pub fn tonnes(mass: Tonnes) -> Text { short(F64(mass), 1) }
 
 // Rounds to this many places, and leaves off any zeros at the end.
 pub fn short(number: F64, places: Int = 2) -> Text {

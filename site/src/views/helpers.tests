@@ -19,3 +19,8 @@ pub fn pick(tab: BrowserTab, leg: Str, item: Str) {
 }
 
 pub fn cruise_time(tab: BrowserTab) -> Text { tab.texts(css(".fitted"))[0] }
+
+// The output, the cycle time, the heating and the bounce.
+pub fn figures(tab: BrowserTab) -> List<Text> { tab.texts(css(".figures .value")) }
+
+pub fn faults(tab: BrowserTab) -> List<Text> { tab.texts(css(".fault")) }

@@ -1,0 +1,46 @@
+// The four figures that a trip is judged by.
+import ../rules/strain { Gauge }
+import ../state/draft
+import ./format
+import ./verdict { headline }
+
+pub view Figures() {
+  live strain = draft.analysis.strain
+  live standing = draft.analysis.legs.sum(leg => if leg.bottom == leg.top { leg.ticks } else { 0 })
+
+  <dl class="figures">
+    <div class="panel output" class.refused={draft.analysis.output is none}>
+      <dt>"Hourly output"</dt>
+      if draft.analysis.output is some(output) {
+        <dd class="value">"{format.tonnes(output.tonnes)} t/h"</dd>
+        <dd class="detail">
+          "{output.trips.with_noun("trip")} of {format.tonnes(draft.current.hoist.payload)} t"
+        </dd>
+      } else {
+        <dd class="value">"Refused"</dd>
+        <dd class="detail">{headline(draft.analysis.faults[0])}</dd>
+      }
+    </div>
+    <div class="panel">
+      <dt>"Cycle time"</dt>
+      <dd class="value">{format.seconds(draft.analysis.cycle)}</dd>
+      <dd class="detail">"{format.seconds(@standing)} at rest"</dd>
+    </div>
+    <Dial label="Motor heating" unit="%" gauge={@strain.heating}/>
+    <Dial label="Peak bounce" unit=" mm" gauge={@strain.bounce}/>
+  </dl>
+}
+
+// The limit is marked two thirds of the way along the bar.
+view Dial(label: Str, unit: Str, gauge: Gauge) {
+  <div class="panel" class.over={gauge.is_over()}>
+    <dt>{label}</dt>
+    <dd class="value">"{gauge.value}{unit}"</dd>
+    <dd class="detail gauge">
+      <span class="bar">
+        <span style.width="{min(200 * gauge.value / (3 * gauge.limit), 100)}%"></span>
+      </span>
+      "max {gauge.limit}"
+    </dd>
+  </div>
+}

@@ -1,0 +1,90 @@
+// Says whether the trip is accepted, and what's wrong with it if anything is.
+import icons { Icon }
+import ../rules/output { Output }
+import ../rules/trip { Fault }
+import ../rules/units { set_speed_of, ticks_per_hour }
+import ../state/draft
+import ./format
+
+pub view Verdict() {
+  <section class="verdict panel" class.refused={draft.analysis.output is none} role="status">
+    if draft.analysis.output is some(output) {
+      <p class="success">
+        <Icon name={icons.circle_check}/>
+        <span>
+          <strong>"Accepted. "</strong>
+          "It ends at rest at the dumping level, within every speed limit."
+        </span>
+      </p>
+      <Cautions/>
+      <Hour output={output} cycle={draft.analysis.cycle}/>
+    }
+    for i, fault in draft.analysis.faults key i {
+      <p class="danger fault">
+        <Icon name={icons.octagon_x}/>
+        <span><strong>"{headline(fault)}. "</strong>{explanation(fault)}</span>
+      </p>
+    }
+  </section>
+}
+
+pub fn headline(fault: Fault) -> Text {
+  match fault {
+    :overshoots(_) => "Overshoots"
+    :falls_short(_) => "Falls short"
+    :still_moving(_) => "Doesn't stop"
+    :speeding(breach) => "Too fast in {breach.zone.name}"
+    :over_an_hour => "Takes over an hour"
+  }
+}
+
+fn explanation(fault: Fault) -> Text {
+  match fault {
+    :overshoots(length) => "With no cruise at all, the skip ends {format.exact_meters(length)} above the dumping level. Shorten or slow a stage."
+    :falls_short(length) => "The cruise starts at rest, so the skip ends {format.exact_meters(length)} below the dumping level. Accelerate before the cruise."
+    :still_moving(speed) =>
+      "The last stage ends at {set_speed_of(speed)} m/s. Finish with a change of speed to 0."
+    :speeding(breach) => {
+      leg = draft.analysis.leg(:stage(breach.stage)) else panic("every stage has a leg")
+      "Stage {leg.number} runs at {breach.speed} m/s at a depth of {format.meters(breach.depth)}, where the limit is {breach.zone.limit} m/s."
+    }
+    :over_an_hour =>
+      "Not one trip would be completed, and only the first hour's travel is previewed."
+  }
+}
+
+view Cautions() {
+  live strain = draft.analysis.strain
+
+  if @strain.heating.is_over() {
+    <Caution>"Trip after trip, the motor would overheat."</Caution>
+  }
+  if @strain.pull.is_over() {
+    <Caution>
+      "It needs a pull of {@strain.pull.value} kN, and the motor's peak is {@strain.pull.limit} kN."
+    </Caution>
+  }
+  if @strain.bounce.is_over() {
+    <Caution>"The skip would bounce more than the {@strain.bounce.limit} mm allowed."</Caution>
+  }
+}
+
+view Caution(children: view()) {
+  <p class="warning caution"><Icon name={icons.triangle_alert}/><span>children()</span></p>
+}
+
+// An hour as a bar, with a block for each whole trip.
+view Hour(output: Output, cycle: Int) {
+  live used = 100.0 * F64(output.trips * cycle) / F64(ticks_per_hour)
+
+  <div class="hour" aria-hidden="true">
+    <div
+      style.width="{@used.round_to(2)}%"
+      style.background-size="{100.0 / F64(output.trips)}% 100%"
+    ></div>
+  </div>
+  <small class="next">
+    "An hour fits {output.trips.with_noun("whole trip")}, with {format.seconds(output.spare)} left over. "
+    <strong>"Cut {format.seconds(output.to_next)} from the cycle to fit one more."</strong>
+  </small>
+}

@@ -1,0 +1,74 @@
+import test_tabs { css }
+import ./helpers { enter, faults, figures, open_page, pick }
+
+with test_tabs
+
+// The heating and the bounce are from a separate integration, in steps of a millisecond. It gave
+// 94.8% and 126.99 mm.
+test "the example is accepted, with its figures" {
+  tab = open_page()
+  expect figures(tab) == ["780 t/h", "137.5 s", "95%", "127 mm"]
+  expect tab.texts(css(".figures .detail"))
+    == ["26 trips of 30 t", "25.0 s at rest", "max 100", "max 150"]
+  expect tab.is_visible("Accepted.") and tab.count(css(".caution")) == 0
+  expect (tab.attribute(css(".hour > div"), "style") else "").contains("99.31%")
+}
+
+test "cutting what the page says gains a trip, and a tenth less gains nothing" {
+  tab = open_page()
+  expect tab.texts(css(".next")) == [
+    "An hour fits 26 whole trips, with 25.0 s left over. Cut 4.2 s from the cycle to fit one more.",
+  ]
+  enter(tab, "11. Dump time", "5.9")
+  expect figures(tab)[..2] == ["780 t/h", "133.4 s"]
+  enter(tab, "12. Changeover time", "2.9")
+  expect figures(tab)[..2] == ["810 t/h", "133.3 s"]
+}
+
+test "retiming that slips a fast stretch into a slow zone is refused" {
+  tab = open_page()
+  enter(tab, "5. Hold time", "22.4")
+  expect faults(tab) == []
+
+  enter(tab, "5. Hold time", "22.3")
+  expect faults(tab)[0].contains("10.01 m/s")
+
+  enter(tab, "5. Hold time", "20")
+  expect faults(tab) == [
+    "Too fast in Worn guides. Stage 6 runs at 11.25 m/s at a depth of 700 m, where the limit is 10.00 m/s.",
+  ]
+  expect figures(tab)[0] == "Refused" and not tab.is_visible("Accepted.")
+  expect tab.texts(css(".speeding strong")) == ["6. Accelerate"]
+  expect tab.texts(css(".zone.broken text")) == ["Worn guides"]
+}
+
+test "a trip that doesn't stop is refused" {
+  tab = open_page()
+  pick(tab, "10. Brake", "Remove")
+  expect faults(tab)
+    == ["Doesn't stop. The last stage ends at 0.80 m/s. Finish with a change of speed to 0."]
+}
+
+test "a trip that misses the dumping level says by how much" {
+  tab = open_page()
+  enter(tab, "5. Hold time", "70")
+  expect faults(tab)[0].contains("ends 15.2 m above")
+
+  // That's 776 m to the end of the hold, and then 35 m, 8 m and 7.2 m.
+  enter(tab, "6. Accelerate speed", "0")
+  expect faults(tab)[0].contains("ends 173.8 m below")
+}
+
+test "a harsh trip is accepted with warnings" {
+  tab = open_page()
+  enter(tab, "6. Accelerate easing", "0")
+  enter(tab, "6. Accelerate time", "0.5")
+  expect tab.is_visible("Accepted.") and tab.count(css(".figures .over")) == 2
+
+  // The pull is 323.7 kN for the ore, and 200.88 t at 8 m/s².
+  expect tab.texts(css(".caution")) == [
+    "Trip after trip, the motor would overheat.",
+    "It needs a pull of 1931 kN, and the motor's peak is 560 kN.",
+    "The skip would bounce more than the 150 mm allowed.",
+  ]
+}
