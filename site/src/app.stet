@@ -1,3 +1,4 @@
+import ./views/charts { Charts }
 import ./views/figures { Figures }
 import ./views/preview { Preview }
 import ./views/stages { Stages }
@@ -15,6 +16,7 @@ view Page() {
       <div class="picture"><Preview/></div>
       <div class="results">
         <Figures/>
+        <Charts/>
         <Verdict/>
       </div>
       <section class="editor panel" aria-label="Editor"><Stages/></section>

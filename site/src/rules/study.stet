@@ -5,7 +5,7 @@ import ./legs { Leg, legs_of }
 import ./motion { fit }
 import ./output { Output, hourly_output }
 import ./plan { Part, Pause, Plan }
-import ./shaft { Shaft }
+import ./shaft { Shaft, Zone }
 import ./speeding { Breach }
 import ./strain { Strain, strain_of }
 import ./trip { Fault, cycle_of, judge }
@@ -52,6 +52,8 @@ pub fn analyze(study: Study) -> Analysis {
 pub fn Analysis.breaches(self) -> List<Breach> {
   @faults.filter_map(fault => if fault is :speeding(breach) { some(breach) } else { none })
 }
+
+pub fn Analysis.breaks(self, zone: Zone) -> Bool { @breaches().any(breach => breach.zone == zone) }
 
 pub fn Analysis.leg(self, part: Part) -> Leg? { @legs.first_where(leg => leg.part == part) }
 

@@ -45,9 +45,8 @@ view Limit(zone: Zone) {
   live x = x_of(F64(zone.limit))
   live y = y_at(F64(zone.shallow_end()))
   live height = max(y_at(F64(zone.deep_end())) - @y, 2.5)
-  live is_broken = draft.analysis.breaches().any(breach => breach.zone == zone)
 
-  <g class="zone" class.broken={@is_broken}>
+  <g class="zone" class.broken={draft.analysis.breaks(zone)}>
     <rect x={@x} y={@y} width={right - @x} height={@height}/>
     if @height >= 16.0 and draft.current.shaft.zones.has(zone) {
       <text x={right - 4.0} y={@y + min(@height / 2.0 + 4.0, 16.0)} text-anchor="end">

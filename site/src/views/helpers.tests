@@ -24,3 +24,12 @@ pub fn cruise_time(tab: BrowserTab) -> Text { tab.texts(css(".fitted"))[0] }
 pub fn figures(tab: BrowserTab) -> List<Text> { tab.texts(css(".figures .value")) }
 
 pub fn faults(tab: BrowserTab) -> List<Text> { tab.texts(css(".fault")) }
+
+// The value that a line in a chart has at each time.
+pub fn line(tab: BrowserTab, selector: Str) -> Map<Text, F64> {
+  points = tab.attribute(css(selector), "points") else panic("that isn't a line")
+  Map.of(points.split(' ').list(), point => {
+    (time, value) = point.cut(',')
+    (Text(time), value?.to_float() else panic("that isn't a point"))
+  })
+}

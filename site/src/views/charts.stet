@@ -1,0 +1,59 @@
+// The speed, the bounce and the motor's pull, on one time axis.
+import ../rules/estimate { peak }
+import ../rules/units { in_seconds }
+import ../state/draft
+import ./chart { Chart, Scale, TimeAxis, line_of }
+import ./speed_chart { SpeedChart }
+
+// Each axis goes this much further than what it has to show.
+const margin = 1.12
+
+live frames = draft.analysis.estimate.frames
+live duration = in_seconds((@frames.size + 1).round_up(100))
+live fastest = max(peak(@frames, frame => frame.speed), F64(draft.current.shaft.top_speed))
+
+pub view Charts() {
+  live scale = Scale { seconds: @duration, high: margin * @fastest }
+
+  <section class="charts panel" aria-label="Charts">
+    <SpeedChart scale={@scale}/>
+    <BounceChart seconds={@scale.seconds}/>
+    <PullChart seconds={@scale.seconds}/>
+    <TimeAxis scale={@scale}/>
+  </section>
+}
+
+view BounceChart(seconds: F64) {
+  live bounce = draft.analysis.strain.bounce
+  live high = margin * F64(max(@bounce.value, @bounce.limit))
+
+  <Chart name="Bounce, mm" scale={Scale { seconds, low: -@high, high: @high }} class="bounce-chart">
+    view caption() { "Dashes mark the {@bounce.limit} mm allowed" }
+    view drawing() {
+      <path class="rating" d="M0 {@bounce.limit} H{seconds} M0 {-@bounce.limit} H{seconds}"/>
+      <polyline class="line bounce" points={line_of(@frames, frame => frame.bounce * 1000.0)}/>
+    }
+  </Chart>
+}
+
+view PullChart(seconds: F64) {
+  live rated = draft.current.hoist.rated_pull
+  live rms = draft.analysis.estimate.rms_pull
+  live high = margin * F64(max(draft.analysis.strain.pull.value, @rated))
+  live low = -margin * peak(@frames, frame => min(frame.pull, 0.0))
+
+  <Chart
+    name="Motor pull, kN"
+    scale={Scale { seconds, low: @low, high: @high }}
+    mark_count={3}
+    class="pull-chart"
+  >
+    view caption() {
+      "Peak {draft.analysis.strain.pull.value}, RMS {@rms.to_fixed(0)}. Dashes mark the rated {@rated}"
+    }
+    view drawing() {
+      <polyline class="line pull" points={line_of(@frames, frame => frame.pull)}/>
+      <path class="rating" d="M0 {@rated} H{seconds}"/>
+    }
+  </Chart>
+}

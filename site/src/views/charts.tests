@@ -1,0 +1,40 @@
+import test_tabs { css }
+import ./helpers { enter, line, open_page }
+
+with test_tabs
+
+test "each chart draws its own measure, and follows an edit" {
+  tab = open_page()
+  speed = line(tab, ".speed-chart .line")
+  expect ["5", "16", "25", "40", "80", "120", "130"].map(time => speed[time])
+    == [0.0, 0.5, 5.25, 10.0, 14.0, 0.8, 0.0]
+
+  // In stage 4, 200.88 t gain 9.5 m/s in 14 - 0.5 s.
+  pull = line(tab, ".pull-chart .line")
+  expect ["5", "25", "80", "130"].map(time => pull[time].round()) == [0.0, 465.0, 324.0, 0.0]
+  expect tab.is_visible("Peak 466, RMS 302. Dashes mark the rated 310")
+
+  bounce = line(tab, ".bounce-chart .line").values()
+  expect bounce.all(mm => mm.abs() <= 127.0) and bounce.any(mm => mm.abs() > 126.0)
+
+  enter(tab, "6. Accelerate speed", "15")
+  expect line(tab, ".speed-chart .line")["80"] == 15.0
+}
+
+test "a limit is shaded while the skip is in its zone, wherever retiming puts that" {
+  tab = open_page()
+
+  // The hold starts at 32 s, 64 m short of the worn guides, which are 160 m long.
+  expect tab.attribute(css(".limit[y='10']"), "x") == "38.4"
+  enter(tab, "1. Load time", "7")
+  expect tab.attribute(css(".limit[y='10']"), "x") == "33.4"
+  expect tab.count(css(".limit.broken")) == 0
+  enter(tab, "5. Hold time", "20")
+  expect tab.attribute(css(".limit.broken"), "y") == "10"
+}
+
+test "a click on a chart shows that moment" {
+  tab = open_page()
+  tab.click(css(".bounce-chart svg"))
+  expect tab.texts(css(".readings dt"))[0] == "7. Cruise"
+}

@@ -1,0 +1,19 @@
+.speed-chart { --plot-height: clamp(12rem, 24vh, 20rem); }
+.limit { fill: light-dark(#fbeac4, #453719); }
+.limit.broken { fill: light-dark(#fbb9b3, #7a2828); }
+.area { fill: var(--phase); opacity: 0.45; }
+.line { fill: none; stroke: var(--primary-text); stroke-width: 2; stroke-linejoin: round; }
+
+.limit-name {
+  position: absolute;
+  top: 0.25rem;
+  max-height: 2.4em;
+  overflow: hidden;
+  color: var(--warning);
+  font-size: 0.68rem;
+  line-height: 1.2;
+  text-align: center;
+  text-overflow: ellipsis;
+  overflow-wrap: normal;
+  pointer-events: none;
+}
