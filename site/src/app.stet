@@ -1,7 +1,7 @@
 import ./views/charts { Charts }
+import ./views/editor { Editor }
 import ./views/figures { Figures }
 import ./views/preview { Preview }
-import ./views/stages { Stages }
 import ./views/verdict { Verdict }
 
 view Page() {
@@ -19,7 +19,7 @@ view Page() {
         <Charts/>
         <Verdict/>
       </div>
-      <section class="editor panel" aria-label="Editor"><Stages/></section>
+      <div class="editor"><Editor/></div>
     </div>
   </main>
 }

@@ -1,5 +1,6 @@
-// The changes that can be made to a plan. One that names a stage that has gone does nothing.
+// The changes that can be made to a plan or a shaft. One whose stage or zone has gone does nothing.
 import ./plan { Move, Part, Plan, Ramp, Stage, StageTime, max_stages }
+import ./shaft { Shaft, Zone, max_zones }
 
 pub fn move_of(plan: Plan, part: Part) -> Move? {
   plan.stages.first_where(stage => part == :stage(stage.id))?.move
@@ -58,3 +59,19 @@ pub fn unused_id(ids: [Int]) -> Int {
   while ids.has(id) { id += 1 }
   id
 }
+
+// A new zone is in the middle of the shaft, and limits nothing until its speed is lowered.
+pub fn add_zone(edit shaft: Shaft) {
+  if shaft.zones.size == max_zones { return }
+  id = unused_id(shaft.zones.map(zone => zone.id))
+  (from, to) = (shaft.depth.div(5, :down) * 2, shaft.depth.div(2, :down))
+  shaft.zones.push(Zone { id, name: "New zone", from, to, limit: shaft.top_speed })
+}
+
+pub fn change_zone(edit shaft: Shaft, id: Int, change: fn(edit Zone)) {
+  var zones: List<Zone> = shaft.zones
+  if edit zones.first_where(zone => zone.id == id) is some(zone) { change(edit zone) }
+  shaft.zones = zones
+}
+
+pub fn remove_zone(edit shaft: Shaft, id: Int) { shaft.zones.retain(zone => zone.id != id) }

@@ -1,0 +1,81 @@
+import test_tabs { css }
+import ./helpers { cruise_time, enter, faults, figures, line, open_page }
+
+with test_tabs
+
+test "a new zone refuses the trip once its limit is lowered, until it's moved or removed" {
+  tab = open_page()
+  tab.click("Shaft and limits")
+  tab.click("Add a zone")
+  expect faults(tab) == []
+
+  enter(tab, "Zone 5 name", " Wet ground ")
+  enter(tab, "Zone 5 name", "  ")
+  enter(tab, "Zone 5 limit", "12")
+  expect faults(tab) == [
+    "Too fast in Wet ground. Stage 7 runs at 14.00 m/s at a depth of 500 m, where the limit is 12.00 m/s.",
+  ]
+  expect tab.count(css(".zone-row.broken")) == 1
+
+  enter(tab, "Zone 5 from", "800")
+  expect faults(tab).size == 1
+  enter(tab, "Zone 5 to", "900")
+  expect faults(tab) == []
+
+  enter(tab, "Zone 5 limit", "5")
+  tab.click("Remove Wet ground")
+  expect faults(tab) == [] and tab.count(css(".zone-row")) == 4
+}
+
+test "a lower top speed refuses the cruise" {
+  tab = open_page()
+  tab.click("Shaft and limits")
+  enter(tab, "Top speed, m/s", "13.99")
+  expect faults(tab)[0].starts_with("Too fast in Open shaft.")
+}
+
+test "moving the pocket resizes the cruise, and leaves the zones where they are" {
+  tab = open_page()
+  tab.click("Shaft and limits")
+  enter(tab, "Loading pocket's depth, m", "1050")
+  expect tab.texts(css(".fault strong"))
+    == ["Too fast in Worn guides.", "Too fast in Loading pocket."]
+
+  enter(tab, "Loading pocket's depth, m", "860")
+  expect faults(tab) == [] and tab.is_visible("The skip never passes through this zone.")
+  tab.click("Stages")
+  expect cruise_time(tab) == "22.5"
+}
+
+test "there's room for twelve zones" {
+  tab = open_page()
+  tab.click("Shaft and limits")
+  for _ in 0..8 { tab.click("Add a zone") }
+  expect tab.is_disabled("Add a zone") and tab.count(css(".zone-row")) == 12
+}
+
+test "the hoist's masses reach the output and the pull" {
+  tab = open_page()
+  tab.click("Hoist")
+  enter(tab, "Ore in each trip, t", "20.5")
+  enter(tab, "Empty skip, t", "10")
+  enter(tab, "Mass, kg/m", "25")
+  enter(tab, "Wheel and motor, t", "42.5")
+  expect figures(tab)[0] == "533 t/h"
+
+  // That's 221.2 kN for the ore, and 135 t at 9.5 / 13.5 m/s².
+  expect line(tab, ".pull-chart .line")["25"].round() == 316.0
+}
+
+test "the hoist's ratings and rope reach the warnings" {
+  tab = open_page()
+  tab.click("Hoist")
+  enter(tab, "Rated pull, kN", "155")
+  enter(tab, "Peak pull, kN", "465")
+  enter(tab, "Bounce allowed, mm", "126")
+  expect figures(tab)[2] == "380%" and tab.count(css(".caution")) == 3
+
+  (field, entry) = each(("Stiffness EA, MN", "4000"), ("Damping, % of critical", "30"))
+  enter(tab, field, entry)
+  expect tab.count(css(".caution")) == 2
+}

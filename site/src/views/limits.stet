@@ -1,0 +1,96 @@
+// The fields for the shaft's depth and its speed limits.
+import icons { Icon }
+import ../rules/edits
+import ../rules/shaft { Zone, max_zones }
+import ../state/draft
+
+pub view Limits() {
+  live shaft = draft.current.shaft
+
+  <div class="field-pairs">
+    <label>
+      "Loading pocket's depth, m"
+      <input
+        type="number"
+        step="any"
+        value={@shaft.depth}
+        on.change={draft.change(it => it.shaft.depth = value)}
+      />
+    </label>
+    <label>
+      "Top speed, m/s"
+      <input
+        type="number"
+        step="any"
+        value={@shaft.top_speed}
+        on.change={draft.change(it => it.shaft.top_speed = value)}
+      />
+    </label>
+  </div>
+  <h2>"Slow zones"</h2>
+  <p class="hint">
+    "Depths are below the dumping level. A zone stays at its depths however the trip is retimed, and even if the pocket is moved."
+  </p>
+  if @shaft.zones.is_empty() {
+    <p class="hint">"There are none, so only the top speed applies."</p>
+  } else {
+    <div class="headings" aria-hidden="true">
+      <span>"Name"</span><span>"From, m"</span><span>"To, m"</span><span>"Limit, m/s"</span>
+    </div>
+  }
+  <ul tabindex="-1">
+    for i, zone in @shaft.zones { <ZoneRow zone={zone} label="Zone {i + 1}"/> }
+  </ul>
+  <button
+    disabled={@shaft.zones.size == max_zones}
+    on.click={draft.change(it => edits.add_zone(edit it.shaft))}
+  >
+    <Icon name={icons.plus}/>"Add a zone"
+  </button>
+}
+
+view ZoneRow(zone: Zone, label: Str) {
+  fn change(make_change: fn(edit Zone)) {
+    draft.change(it => edits.change_zone(edit it.shaft, zone.id, make_change))
+  }
+
+  <li class="zone-row" class.broken={draft.analysis.breaks(zone)}>
+    <input
+      aria-label="{label} name"
+      maxlength="40"
+      value={zone.name}
+      on.change={if not value.is_blank() { change(it => it.name = value.trim()) }}
+    />
+    <input
+      type="number"
+      step="any"
+      aria-label="{label} from"
+      value={zone.from}
+      on.change={change(it => it.from = value)}
+    />
+    <input
+      type="number"
+      step="any"
+      aria-label="{label} to"
+      value={zone.to}
+      on.change={change(it => it.to = value)}
+    />
+    <input
+      type="number"
+      step="any"
+      aria-label="{label} limit"
+      value={zone.limit}
+      on.change={change(it => it.limit = value)}
+    />
+    <button
+      class="ghost icon small"
+      aria-label="Remove {zone.name}"
+      on.click={draft.change(it => edits.remove_zone(edit it.shaft, zone.id))}
+    >
+      <Icon name={icons.x}/>
+    </button>
+    if zone.shallow_end() >= draft.current.shaft.depth {
+      <small class="warning">"The skip never passes through this zone."</small>
+    }
+  </li>
+}
