@@ -1,17 +1,40 @@
+import icons { Icon }
+import widgets/shortcuts { Command }
+import widgets/tooltips
+import ./state/draft
+import ./state/playback
 import ./views/charts { Charts }
 import ./views/editor { Editor }
 import ./views/figures { Figures }
 import ./views/preview { Preview }
 import ./views/verdict { Verdict }
 
+type Action = undo | redo | play
+
+const commands: List<Command<Action>> = [
+  Command { id: :undo, label: "Undo", keys: "mod+z" },
+  Command { id: :redo, label: "Redo", keys: "mod+shift+z" },
+  Command { id: :play, label: "Play or pause", keys: "p" },
+]
+
+fn perform(chosen: Action) {
+  match chosen {
+    :undo => draft.step_back()
+    :redo => draft.step_forward()
+    :play => playback.toggle()
+  }
+}
+
 view Page() {
-  <main>
-    <header>
-      <hgroup>
-        <h1>"Mine Hoist Trip Shaper"</h1>
-        <p>"Take seconds off a lift, and see what they cost the motor and the rope."</p>
-      </hgroup>
-    </header>
+  var listener = shortcuts.Listener()
+
+  <main on.keydown={if @listener.press(event, commands) is some(chosen) { perform(chosen) }}>
+    <Header/>
+    if draft.is_unreadable {
+      <p class="alert warning">
+        "The trip that this browser kept couldn't be read, so this is the example."
+      </p>
+    }
     <div class="bench">
       <div class="picture"><Preview/></div>
       <div class="results">
@@ -21,5 +44,35 @@ view Page() {
       </div>
       <div class="editor"><Editor/></div>
     </div>
+    <tooltips.Tooltips/>
   </main>
+}
+
+view Header() {
+  <header>
+    <hgroup>
+      <h1>"Mine Hoist Trip Shaper"</h1>
+      <p>"Take seconds off a lift, and see what they cost the motor and the rope."</p>
+    </hgroup>
+    <div class="row">
+      <button
+        class="ghost icon"
+        aria-label="Undo"
+        data-tip="Undo"
+        disabled={not draft.can_undo}
+        on.click={draft.step_back()}
+      >
+        <Icon name={icons.undo_2}/>
+      </button>
+      <button
+        class="ghost icon"
+        aria-label="Redo"
+        data-tip="Redo"
+        disabled={not draft.can_redo}
+        on.click={draft.step_forward()}
+      >
+        <Icon name={icons.redo_2}/>
+      </button>
+    </div>
+  </header>
 }

@@ -1,5 +1,6 @@
 // The machine: a friction hoist with two like skips and tail ropes. Those balance one another, so
 // the motor lifts only the ore, though it has to accelerate everything.
+import json { Json }
 import math { tau }
 import ./units { Tonnes }
 
@@ -17,7 +18,7 @@ pub type RopeMass = Tenths where 0.1 <= it <= 500, "Enter a mass from 0.1 to 500
 pub type Damping = Tenths where 0 <= it <= 50, "Enter a share from 0 to 50%."
 pub type Rating = Int where 1 <= it <= 10_000, "Enter a whole number from 1 to 10000."
 
-pub data Hoist {
+pub data Hoist is Json {
   payload: Mass,
   skip_mass: Mass,
   turning_mass: Mass,      // The wheel and the motor, as a mass that moves with the rope.

@@ -1,4 +1,5 @@
 // A plan is a trip as the engineer writes it down: the stops, and the stages in between.
+import json { Json }
 import ./units { Seconds, SetSpeed }
 
 pub const max_stages = 24
@@ -7,7 +8,7 @@ pub type StageTime = Seconds where 0.1 <= it <= 300, "Enter a time from 0.1 to 3
 pub type Pause = Seconds where 0 <= it <= 300, "Enter a time from 0 to 300 s."
 
 // A change of speed. The acceleration builds up during `easing`, and dies away over the same time.
-pub data Ramp { to: SetSpeed, time: StageTime, easing: Pause = 0 }
+pub data Ramp is Json { to: SetSpeed, time: StageTime, easing: Pause = 0 }
 
 // A ramp has room for no more easing than half its time.
 pub fn Ramp.easing_ticks(self) -> Int { min(@easing.units, @time.units / 2) }
@@ -15,8 +16,9 @@ pub fn Ramp.easing_ticks(self) -> Int { min(@easing.units, @time.units / 2) }
 // A hold keeps the speed that it's given for a set time. The cruise keeps it for as long as it
 // takes to fill the shaft.
 pub type Move = ramp(Ramp) | hold(StageTime) | cruise
+pub Move is Json
 
-pub data Stage { key id: Int, move: Move }
+pub data Stage is Json { key id: Int, move: Move }
 
 pub fn Stage.is_cruise(self) -> Bool { @move is :cruise }
 
@@ -26,7 +28,7 @@ pub type Stages = List<Stage>
     and it.all(stage => it.count(other => other.id == stage.id) == 1)
 
 // The changeover is the wait after dumping, until the next skip is ready to load.
-pub data Plan { loading: StageTime, stages: Stages, dumping: StageTime, changeover: Pause }
+pub data Plan is Json { loading: StageTime, stages: Stages, dumping: StageTime, changeover: Pause }
 
 // Names one of a plan's stops, or one of its stages by id.
 pub type Part = loading | stage(Int) | dumping | changeover

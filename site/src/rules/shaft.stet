@@ -1,4 +1,5 @@
 // The shaft, and the speed limits in it. Depths are measured down from the dumping level.
+import json { Json }
 import ./units { Depth, MetersPerSecond, ShaftDepth }
 
 pub const max_zones = 12
@@ -7,16 +8,18 @@ pub type SpeedLimit = MetersPerSecond where 0.1 <= it <= 30, "Enter a speed from
 
 // A zone includes both of its ends. They may be in either order, so that they can be edited one at
 // a time.
-pub data Zone { key id: Int, name: Text, from: Depth, to: Depth, limit: SpeedLimit }
+pub data Zone is Json { key id: Int, name: Text, from: Depth, to: Depth, limit: SpeedLimit }
 
 pub fn Zone.shallow_end(self) -> Depth { min(@from, @to) }
 
 pub fn Zone.deep_end(self) -> Depth { max(@from, @to) }
 
-pub type Zones = List<Zone> where it.size <= max_zones
+pub type Zones = List<Zone>
+  where it.size <= max_zones
+    and it.all(zone => zone.id > 0 and it.count(other => other.id == zone.id) == 1)
 
 // `depth` is that of the loading pocket.
-pub data Shaft { depth: ShaftDepth, top_speed: SpeedLimit, zones: Zones }
+pub data Shaft is Json { depth: ShaftDepth, top_speed: SpeedLimit, zones: Zones }
 
 // The hoist's top speed is checked as one more zone, which covers the whole shaft.
 pub fn Shaft.limits(self) -> List<Zone> {

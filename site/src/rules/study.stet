@@ -1,4 +1,5 @@
 // A study is everything that the engineer has entered, and its analysis is all that follows.
+import json { Json }
 import ./estimate { Estimate, estimate }
 import ./hoist { Hoist }
 import ./legs { Leg, legs_of }
@@ -11,7 +12,7 @@ import ./strain { Strain, strain_of }
 import ./trip { Fault, cycle_of, judge }
 import ./units { Seconds, in_meters, ticks_per_second }
 
-pub data Study { plan: Plan, shaft: Shaft, hoist: Hoist }
+pub data Study is Json { plan: Plan, shaft: Shaft, hoist: Hoist }
 
 // A refused trip is still timed and previewed, so that its faults can be seen and mended.
 pub data Analysis {

@@ -1,14 +1,38 @@
-// The study that's being edited.
+// The study that's being edited. It's kept in the browser, and each change can be undone.
+import storage
+import extra/undo
 import ../rules/edits
 import ../rules/example
 import ../rules/plan { Part, Ramp }
 import ../rules/study { Study, analyze }
 
-pub var current: Study = example.today
-pub live analysis = analyze(@current)
+var history = undo.History<Study>.new()
 
-pub fn change(make_change: fn(edit Study)) { make_change(edit @current) }
+// Undo mustn't erase what another tab has done.
+live kept = storage.slot("draft", example.today, on.outside_change: @history.clear())
+
+pub live current = @kept.value
+pub live analysis = analyze(@current)
+pub live is_unreadable = @kept.is_unreadable
+pub live can_undo = @history.can_undo()
+pub live can_redo = @history.can_redo()
+
+pub fn change(make_change: fn(edit Study)) {
+  var changed = copy @kept.value
+  @history.change(edit changed, make_change)
+  @kept.set(changed)
+}
 
 pub fn change_ramp(part: Part, make_change: fn(edit Ramp)) {
   change(it => edits.change_ramp(edit it.plan, part, make_change))
+}
+
+pub fn step_back() {
+  var changed = copy @kept.value
+  if @history.undo(edit changed) { @kept.set(changed) }
+}
+
+pub fn step_forward() {
+  var changed = copy @kept.value
+  if @history.redo(edit changed) { @kept.set(changed) }
 }

@@ -1,0 +1,51 @@
+import test_tabs { css }
+import ./views/helpers { cruise_time, enter, figures, open_page }
+
+with test_tabs
+
+test "edits can be undone and redone, by the buttons or the keys" {
+  tab = open_page()
+  expect tab.is_disabled("Undo")
+  enter(tab, "5. Hold time", "30")
+  enter(tab, "6. Accelerate speed", "16")
+  tab.click("Undo")
+  expect cruise_time(tab) == "27.5" and tab.value("6. Accelerate speed") == "14.00"
+  tab.press("ctrl+z")
+  expect cruise_time(tab) == "32.5" and tab.is_disabled("Undo")
+  tab.click("Redo")
+  tab.press("ctrl+shift+z")
+  expect cruise_time(tab) == "22.4" and tab.is_disabled("Redo")
+}
+
+test "the trip outlasts a reload, even if it's refused" {
+  tab = open_page()
+  enter(tab, "5. Hold time", "20")
+  tab.reload()
+  expect tab.value("5. Hold time") == "20.0" and figures(tab)[0] == "Refused"
+}
+
+test "two tabs edit one trip, and neither can undo the other's work" {
+  (first, second) = (open_page(), open_page())
+  enter(first, "1. Load time", "10")
+  enter(second, "11. Dump time", "9")
+  expect figures(first)[1] == "134.5 s" and first.is_disabled("Undo")
+}
+
+test "a damaged trip gives way to the example, with a notice" {
+  tab = open_page()
+  enter(tab, "1. Load time", "10")
+  kept = tab.stored(:local, "draft") else panic("the trip was just kept")
+  (sound, damaged) =
+    each((`"cruise"`, `{"hold":1}`), (`"id":2,"name"`, `"id":1,"name"`), ("23.0", "0"))
+  tab.store(:local, "draft", kept.replace(sound, damaged))
+  tab.reload()
+  expect figures(tab)[1] == "137.5 s" and tab.has_text(css(".alert"), "couldn't be read")
+}
+
+test "editing goes on when the browser's storage is full" {
+  tab = open_page()
+  tab.set_storage_full(true)
+  enter(tab, "1. Load time", "10")
+  enter(tab, "11. Dump time", "9")
+  expect figures(tab)[1] == "134.5 s"
+}
