@@ -6,15 +6,17 @@ import ./state/playback
 import ./views/charts { Charts }
 import ./views/editor { Editor }
 import ./views/figures { Figures }
+import ./views/handles
 import ./views/preview { Preview }
 import ./views/verdict { Verdict }
 
-type Action = undo | redo | play
+type Action = undo | redo | play | cancel_drag
 
 const commands: List<Command<Action>> = [
   Command { id: :undo, label: "Undo", keys: "mod+z" },
   Command { id: :redo, label: "Redo", keys: "mod+shift+z" },
   Command { id: :play, label: "Play or pause", keys: "p" },
+  Command { id: :cancel_drag, label: "Cancel a drag", keys: "escape" },
 ]
 
 fn perform(chosen: Action) {
@@ -22,6 +24,7 @@ fn perform(chosen: Action) {
     :undo => draft.step_back()
     :redo => draft.step_forward()
     :play => playback.toggle()
+    :cancel_drag => handles.cancel_drag()
   }
 }
 

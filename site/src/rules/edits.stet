@@ -1,6 +1,7 @@
 // The changes that can be made to a plan or a shaft. One whose stage or zone has gone does nothing.
 import ./plan { Move, Part, Plan, Ramp, Stage, StageTime, max_stages }
 import ./shaft { Shaft, Zone, max_zones }
+import ./units { SetSpeed }
 
 pub fn move_of(plan: Plan, part: Part) -> Move? {
   plan.stages.first_where(stage => part == :stage(stage.id))?.move
@@ -30,6 +31,14 @@ pub fn set_time(edit plan: Plan, part: Part, time: StageTime) {
     :dumping => plan.dumping = time
     :changeover => plan.changeover = time
   }
+}
+
+// A new time for a part, and a new speed too if it's a ramp.
+pub data Setting { part: Part, time: StageTime, speed: SetSpeed }
+
+pub fn apply(edit plan: Plan, setting: Setting) {
+  set_time(edit plan, setting.part, setting.time)
+  change_ramp(edit plan, setting.part, ramp => ramp.to = setting.speed)
 }
 
 pub fn can_add(plan: Plan) -> Bool { plan.stages.size < max_stages }

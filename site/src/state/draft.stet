@@ -1,7 +1,7 @@
 // The study that's being edited. It's kept in the browser, and each change can be undone.
 import storage
 import extra/undo
-import ../rules/edits
+import ../rules/edits { Setting }
 import ../rules/example
 import ../rules/plan { Part, Ramp }
 import ../rules/study { Study, analyze }
@@ -11,11 +11,25 @@ var history = undo.History<Study>.new()
 // Undo mustn't erase what another tab has done.
 live kept = storage.slot("draft", example.today, on.outside_change: @history.clear())
 
-pub live current = @kept.value
+// What a drag has got to. It's shown, but isn't kept until the drag ends.
+var trial: Setting? = none
+
+pub live current = with_trial(@kept.value)
 pub live analysis = analyze(@current)
 pub live is_unreadable = @kept.is_unreadable
 pub live can_undo = @history.can_undo()
 pub live can_redo = @history.can_redo()
+
+fn with_trial(take study: Study) -> Study {
+  if @trial is some(setting) { edits.apply(edit study.plan, setting) }
+  study
+}
+
+pub fn try_out(setting: Setting?) { @trial = setting }
+
+pub fn keep_trial() {
+  if @trial.take() is some(setting) { change(it => edits.apply(edit it.plan, setting)) }
+}
 
 pub fn change(make_change: fn(edit Study)) {
   var changed = copy @kept.value

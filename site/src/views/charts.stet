@@ -3,6 +3,7 @@ import ../rules/estimate { peak }
 import ../rules/units { in_seconds }
 import ../state/draft
 import ./chart { Chart, Scale, TimeAxis, line_of }
+import ./handles
 import ./speed_chart { SpeedChart }
 
 // Each axis goes this much further than what it has to show.
@@ -13,7 +14,7 @@ live duration = in_seconds((@frames.size + 1).round_up(100))
 live fastest = max(peak(@frames, frame => frame.speed), F64(draft.current.shaft.top_speed))
 
 pub view Charts() {
-  live scale = Scale { seconds: @duration, high: margin * @fastest }
+  live scale = handles.held_scale else Scale { seconds: @duration, high: margin * @fastest }
 
   <section class="charts panel" aria-label="Charts">
     <SpeedChart scale={@scale}/>

@@ -4,13 +4,14 @@ import ../rules/shaft { Zone }
 import ../rules/units { in_seconds }
 import ../state/draft
 import ./chart { Chart, Scale, line_of }
+import ./handles { Handles }
 import ./plotting { point }
 
 live frames = draft.analysis.estimate.frames
 
 pub view SpeedChart(scale: Scale) {
   <Chart name="Speed, m/s" scale={scale} mark_count={5} class="speed-chart">
-    view caption() { "The shaded speeds are over a limit." }
+    view caption() { "Drag a corner, and keep out of the amber" }
     view drawing() {
       for zone in draft.current.shaft.limits().sorted_by(zone => draft.analysis.breaks(zone)) {
         <Limit zone={zone} scale={scale}/>
@@ -24,6 +25,7 @@ pub view SpeedChart(scale: Scale) {
     }
     view overlay() {
       for zone in draft.current.shaft.zones { <LimitName zone={zone} scale={scale}/> }
+      <Handles scale={scale}/>
     }
   </Chart>
 }

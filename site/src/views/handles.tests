@@ -1,0 +1,80 @@
+import test_tabs { BrowserTab, css }
+import ./helpers { figures, open_page }
+
+with test_tabs
+
+const plot = css(".speed-chart .plot")
+
+// The example's chart is 140 s wide, and 17.92 m/s high.
+fn place(tab: BrowserTab, seconds: F64, speed: F64) -> (F64, F64) {
+  box = tab.bounding_box(plot)
+  (box.width * seconds / 140.0, box.height * (1.0 - speed / 17.92))
+}
+
+fn move_to(tab: BrowserTab, seconds: F64, speed: F64) {
+  (x, y) = place(tab, seconds, speed)
+  tab.point_at(plot, x, y)
+}
+
+fn hold_at(seconds: F64, speed: F64) -> BrowserTab {
+  tab = open_page()
+  tab.resize(1800, 1000)
+  move_to(tab, seconds, speed)
+  tab.pointer_down()
+  tab
+}
+
+test "a drag shows its effect as it goes, and is undone in one step" {
+  tab = hold_at(62.0, 14.0)
+  move_to(tab, 64.0, 17.0)
+  expect figures(tab)[0] == "Refused"
+  move_to(tab, 67.0, 15.0)
+  tab.pointer_up()
+  move_to(tab, 80.0, 5.0)
+  expect (tab.value("6. Accelerate time"), tab.value("6. Accelerate speed")) == ("12.0", "15.00")
+
+  tab.click("Undo")
+  expect figures(tab)[1] == "137.5 s" and tab.is_disabled("Undo")
+}
+
+test "a slightly unsteady hand changes only the time" {
+  tab = hold_at(32.0, 10.0)
+  move_to(tab, 36.0, 10.25)
+  tab.pointer_up()
+  expect (tab.value("4. Accelerate time"), tab.value("4. Accelerate speed")) == ("18.0", "10.00")
+}
+
+test "dragging the end of the cruise retimes the braking, and the corner follows the pointer" {
+  tab = hold_at(94.5, 14.0)
+  move_to(tab, 90.8, 12.0)
+  tab.pointer_up()
+  expect (tab.value("8. Brake time"), tab.value("8. Brake speed")) == ("27.0", "0.80")
+  expect tab.texts(css(".fitted")) == ["28.8"]
+}
+
+test "Escape abandons a drag" {
+  tab = hold_at(62.0, 14.0)
+  move_to(tab, 70.0, 14.0)
+  tab.press("escape")
+  move_to(tab, 75.0, 14.0)
+  tab.pointer_up()
+  expect figures(tab)[1] == "137.5 s" and tab.is_disabled("Undo")
+}
+
+test "a touch that's interrupted changes nothing" {
+  tab = open_page()
+  (x, y) = place(tab, 62.0, 14.0)
+  tab.finger_down(plot, x, y)
+  tab.finger_move(plot, x + 40.0, y)
+  expect figures(tab)[1] != "137.5 s"
+  tab.cancel_touch()
+  expect figures(tab)[1] == "137.5 s"
+}
+
+test "the arrow keys move a corner, and stop at the end of its range" {
+  tab = open_page()
+  for key in ["right", "shift+right", "up"] { tab.press_in("End of 6. Accelerate", key) }
+  expect (tab.value("6. Accelerate time"), tab.value("6. Accelerate speed")) == ("8.1", "14.10")
+  for _ in 0..5 { tab.press_in("End of 3. Creep", "shift+left") }
+  expect tab.value("3. Creep time") == "0.1"
+}
