@@ -1,5 +1,6 @@
 import icons { Icon }
 import widgets/shortcuts { Command }
+import widgets/toasts
 import widgets/tooltips
 import ./state/draft
 import ./state/playback
@@ -8,7 +9,9 @@ import ./views/editor { Editor }
 import ./views/figures { Figures }
 import ./views/handles
 import ./views/preview { Preview }
+import ./views/saving { SaveButton }
 import ./views/verdict { Verdict }
+import ./views/versions { Versions }
 
 type Action = undo | redo | play | cancel_drag
 
@@ -47,12 +50,14 @@ view Page() {
       </div>
       <div class="editor"><Editor/></div>
     </div>
+    <Versions/>
+    <toasts.ToastList/>
     <tooltips.Tooltips/>
   </main>
 }
 
 view Header() {
-  <header>
+  <header id="top">
     <hgroup>
       <h1>"Mine Hoist Trip Shaper"</h1>
       <p>"Take seconds off a lift, and see what they cost the motor and the rope."</p>
@@ -76,6 +81,7 @@ view Header() {
       >
         <Icon name={icons.redo_2}/>
       </button>
+      <SaveButton/>
     </div>
   </header>
 }

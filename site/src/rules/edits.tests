@@ -1,4 +1,5 @@
-import ./helpers { plan_of, ramp }
+import ./helpers { plan_of }
+import ./plan { ramp }
 
 test "a new stage goes just after the part that's named, with an id of its own" {
   var plan = plan_of([ramp(5, 5), :cruise, ramp(0, 5)])

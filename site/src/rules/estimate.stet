@@ -3,6 +3,7 @@
 import ./hoist { Hoist, gravity }
 import ./motion { Motion, Stretch }
 import ./plan { Plan }
+import ./spring { Spring, Swing }
 import ./units { in_meters, in_meters_per_second, in_seconds, ticks_per_hour }
 
 // How things stand at the start of a tick, in meters, seconds and kN. `fill` runs from 0 for an
@@ -10,6 +11,7 @@ import ./units { in_meters, in_meters_per_second, in_seconds, ticks_per_hour }
 pub data Frame {
   height: F64,
   fill: F64,
+  flow: F64 = 0.0,  // How fast `fill` is changing.
   speed: F64 = 0.0,
   acceleration: F64 = 0.0,
   pull: F64 = 0.0,
@@ -28,12 +30,12 @@ pub data Estimate {
 pub fn estimate(plan: Plan, motion: Motion, hoist: Hoist, depth: F64) -> Estimate {
   var frames = cycle_frames(plan, motion)
   add_pull(edit frames, hoist, depth)
-  add_bounce(edit frames, hoist, depth)
+  peak_bounce = add_bounce(edit frames, hoist, depth)
 
   // Heat goes by the square of the current, and the current goes by the pull.
   mean_square = frames.sum(frame => frame.pull * frame.pull) / F64(frames.size)
   Estimate {
-    peak_bounce: peak(frames, frame => frame.bounce),
+    peak_bounce,
     peak_pull: peak(frames, frame => frame.pull),
     rms_pull: mean_square.sqrt(),
     heating: mean_square / F64(hoist.rated_pull).powi(2),
@@ -49,9 +51,7 @@ pub fn peak(frames: [Frame], measure: fn(Frame) -> F64) -> F64 {
 
 // A crawl up a deep shaft can take days. It's refused, and only its first hour is played.
 fn cycle_frames(plan: Plan, motion: Motion) -> List<Frame> {
-  (loading, dumping) = (plan.loading.units, plan.dumping.units)
-  var frames =
-    List.filled_by(loading, tick => Frame { height: 0.0, fill: F64(tick) / F64(loading) })
+  var frames = standing_frames(0.0, plan.loading.units, 0.0, 1.0)
   for stretch in motion.stretches {
     for tick in 0..stretch.ticks {
       if frames.size == ticks_per_hour { return frames }
@@ -60,11 +60,16 @@ fn cycle_frames(plan: Plan, motion: Motion) -> List<Frame> {
   }
 
   height = in_meters(motion.height)
-  for tick in 0..dumping + plan.changeover.units {
-    frames.push(Frame { height, fill: max(1.0 - F64(tick) / F64(dumping), 0.0) })
-  }
-
+  frames.append(standing_frames(height, plan.dumping.units, 1.0, 0.0))
+  frames.append(standing_frames(height, plan.changeover.units, 0.0, 0.0))
   frames
+}
+
+fn standing_frames(height: F64, ticks: Int, first_fill: F64, last_fill: F64) -> List<Frame> {
+  List.filled_by(ticks, tick => {
+    flow = (last_fill - first_fill) / in_seconds(ticks)
+    Frame { height, fill: first_fill + flow * in_seconds(tick), flow }
+  })
 }
 
 fn moving_frame(stretch: Stretch, tick: Int) -> Frame {
@@ -88,31 +93,27 @@ fn add_pull(edit frames: List<Frame>, hoist: Hoist, depth: F64) {
   }
 }
 
-// Each change in the rope's load moves the point where the skip would hang still. The skip can't
-// jump there, so it's left that far off, and swings.
-fn add_bounce(edit frames: List<Frame>, hoist: Hoist, depth: F64) {
-  var swing = Swing {}, last_fill = 0.0, last_acceleration = 0.0
+// A change in acceleration moves the point where the skip would hang still. The skip can't jump
+// there, so it's left that far off, and swings. Flowing ore moves that point steadily, so when the
+// flow starts or stops, it's the skip's speed that's left off. Returns the widest swing.
+fn add_bounce(edit frames: List<Frame>, hoist: Hoist, depth: F64) -> F64 {
+  var swing = Swing {}, widest = 0.0, last_flow = 0.0, last_acceleration = 0.0
   for edit frame in frames {
-    spring = hoist.spring(frame.height, depth, fill: frame.fill)
-    from_ore = (frame.fill - last_fill) * F64(hoist.payload) * gravity
-    from_drive = (frame.acceleration - last_acceleration) * spring.mass
-    swing.offset += (from_ore + from_drive) / spring.stiffness
+    spring = spring_during(frame, hoist, depth)
+    swing.offset += (frame.acceleration - last_acceleration) * spring.mass / spring.stiffness
+    swing.rate += (frame.flow - last_flow) * F64(hoist.payload) * gravity / spring.stiffness
     frame.bounce = swing.offset
 
-    swing = swing.after_tick(spring.frequency(), F64(hoist.damping) / 100.0)
-    (last_fill, last_acceleration) = (frame.fill, frame.acceleration)
+    widest = max(widest, spring.widest_swing(swing, in_seconds(1)))
+    swing = spring.swing_after(swing, in_seconds(1))
+    (last_flow, last_acceleration) = (frame.flow, frame.acceleration)
   }
+
+  widest
 }
 
-type Swing { offset: F64 = 0.0, rate: F64 = 0.0 }
-
-// This is the exact solution for a damped spring, so it's stable however short the rope gets.
-fn Swing.after_tick(self, frequency: F64, damping: F64) -> Swing {
-  (decay, damped) = (damping * frequency, frequency * (1.0 - damping * damping).sqrt())
-  (fade, angle) = ((-decay * in_seconds(1)).exp(), damped * in_seconds(1))
-  (along, across) = (fade * angle.cos(), fade * angle.sin() / damped)
-  Swing {
-    offset: along * @offset + across * (@rate + decay * @offset),
-    rate: along * @rate - across * (decay * @rate + frequency * frequency * @offset),
-  }
+// For the whole of a tick, the rope is taken to be as it is halfway through.
+fn spring_during(frame: Frame, hoist: Hoist, depth: F64) -> Spring {
+  half = in_seconds(1) / 2.0
+  hoist.spring(frame.height + frame.speed * half, depth, fill: frame.fill + frame.flow * half)
 }

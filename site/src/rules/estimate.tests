@@ -1,6 +1,7 @@
-import ./helpers { plan_of, ramp }
+import ./example
+import ./helpers { plan_of }
 import ./motion { fit }
-import ./plan { Pause }
+import ./plan { Pause, ramp }
 
 // In a shaft of 960 m there are 1000 m of rope. So 150 t move in all, and at the bottom 50 t hang
 // on a spring of 316 kN/m, whose period is 2.5 s.
@@ -62,7 +63,9 @@ test "the swing that loading leaves is carried up the shaft" {
 test "ore that's dropped in at once bounces the skip by its weight over the stiffness" {
   plan = Plan { ..plan_of([:hold(10), :cruise]), loading: 0.1 }
   frames = played(plan, Hoist { ..machine, damping: 5 }).frames
-  expect (frames[1].bounce - 196.2 / 316.0).abs() < 0.001
+
+  // While it pours, the skip already follows by (ω t)² / 6 + ζ ω t of that, which is 2.7% at 40 t.
+  expect (frames[1].bounce - 0.973 * 196.2 / 316.0).abs() < 0.001
 
   // With 5% damping, each swing is exp(-0.1 π) of the one before.
   expect (frames[26].bounce / frames[1].bounce - 0.730).abs() < 0.002
@@ -75,4 +78,34 @@ test "any hoist gives an estimate" (hoist: Hoist) {
 
 test "only the first hour of a crawl is played" {
   expect played(plan_of([ramp(0.01, 1), :cruise, ramp(0, 1)])).frames.size == 36_000
+}
+
+// A slow, plain model of the example's rope, which follows the skip's sag in steps of a
+// millisecond.
+fn plain_peak_bounce(frames: [Frame]) -> F64 {
+  var sag = 0.0, sinking = 0.0, still_sag = 0.0, last_acceleration = 0.0, widest = 0.0
+  for frame in frames {
+    for step in 0..100 {
+      time = F64(step) / 1000.0
+      (height, ore) = (frame.height + frame.speed * time, 30.0 * (frame.fill + frame.flow * time))
+      rope = 1040.0 - height
+      (mass, stiffness) = (28.0 + ore + 0.036 * (height + rope / 3.0), 440_000.0 / rope)
+      settling = 30.0 * 9.81 * frame.flow / stiffness
+      still_sag += settling / 1000.0 + mass * (frame.acceleration - last_acceleration) / stiffness
+      last_acceleration = frame.acceleration
+
+      drag = 0.04 * (stiffness * mass).sqrt() * (sinking - settling)
+      sinking -= (stiffness * (sag - still_sag) + drag) / mass / 1000.0
+      sag += sinking / 1000.0
+      widest = max(widest, (sag - still_sag).abs())
+    }
+  }
+
+  widest
+}
+
+test "each example's bounce is within 0.3 mm of the plain model's" {
+  study = example.first_shelf.versions[each(0..3)].study
+  found = estimate(study.plan, fit(study.plan.stages, 1000), study.hoist, 1000.0)
+  expect (found.peak_bounce - plain_peak_bounce(found.frames)).abs() < 0.0003
 }

@@ -1,23 +1,24 @@
-// The made-up mine that the page opens with.
+// The made-up mine that the page opens with, and three ways to run it.
 import ./hoist { Hoist }
-import ./plan { Plan, Ramp, Stage }
+import ./plan { Plan, numbered, ramp }
 import ./shaft { Shaft, Zone }
+import ./shelf { Shelf, Version }
 import ./study { Study }
 
 pub const today = Study {
   plan: Plan {
     loading: 12,
-    stages: [
-      Stage { id: 1, move: :ramp(Ramp { to: 0.5, time: 2 }) },
-      Stage { id: 2, move: :hold(4) },
-      Stage { id: 3, move: :ramp(Ramp { to: 10, time: 14, easing: 0.5 }) },
-      Stage { id: 4, move: :hold(23) },
-      Stage { id: 5, move: :ramp(Ramp { to: 14, time: 7, easing: 0.5 }) },
-      Stage { id: 6, move: :cruise },
-      Stage { id: 7, move: :ramp(Ramp { to: 0.8, time: 20, easing: 0.5 }) },
-      Stage { id: 8, move: :hold(8) },
-      Stage { id: 9, move: :ramp(Ramp { to: 0, time: 2 }) },
-    ],
+    stages: numbered([
+      ramp(0.5, 2),
+      :hold(4),
+      ramp(10, 14, easing: 0.5),
+      :hold(23),
+      ramp(14, 7, easing: 0.5),
+      :cruise,
+      ramp(0.8, 20, easing: 0.5),
+      :hold(8),
+      ramp(0, 2),
+    ]),
     dumping: 10,
     changeover: 3,
   },
@@ -42,4 +43,39 @@ pub const today = Study {
     peak_pull: 560,
     allowed_bounce: 150,
   },
+}
+
+// Each large change of speed eases for one period of the rope.
+const tuned = Plan {
+  ..today.plan,
+  stages: numbered([
+    ramp(0.8, 2.6),
+    :hold(1.5),
+    ramp(10, 13, easing: 2.6),
+    :hold(23),
+    ramp(14, 7, easing: 2.3),
+    :cruise,
+    ramp(0.9, 20, easing: 1.3),
+    :hold(5.5),
+    ramp(0, 2),
+  ]),
+}
+
+const flat_out = Plan {
+  loading: 10,
+  stages: numbered([
+    ramp(0.8, 2), :hold(1.6), ramp(10, 7), :hold(26.1), ramp(16, 5), :cruise, ramp(1, 21),
+    :hold(4.1), ramp(0, 2),
+  ]),
+  dumping: 9,
+  changeover: 2,
+}
+
+pub const first_shelf = Shelf {
+  versions: [
+    Version { id: 1, name: "Today", study: today },
+    Version { id: 2, name: "Tuned to the rope", study: Study { ..today, plan: tuned } },
+    Version { id: 3, name: "Flat out", study: Study { ..today, plan: flat_out } },
+  ],
+  next_id: 4,
 }

@@ -1,7 +1,7 @@
 // The machine: a friction hoist with two like skips and tail ropes. Those balance one another, so
 // the motor lifts only the ore, though it has to accelerate everything.
 import json { Json }
-import math { tau }
+import ./spring { Spring }
 import ./units { Tonnes }
 
 pub const gravity = 9.81
@@ -37,10 +37,8 @@ pub fn Hoist.pull(self, acceleration: F64, depth: F64) -> F64 {
   F64(@payload) * gravity * (1.0 + friction_share) + moving * acceleration
 }
 
-// The skip and its rope, as one mass in tonnes on one spring in kN/m.
-pub data Spring { mass: F64, stiffness: F64 }
-
-// The tail rope hangs from the skip, and a third of a spring's own mass swings with its load.
+// The skip and its rope, as one mass on one spring. The tail rope hangs from the skip, and a third
+// of a spring's own mass swings with its load.
 pub fn Hoist.spring(self, height: F64, depth: F64, fill: F64 = 1.0) -> Spring {
   // A refused trip may overshoot, and is still previewed.
   above = max(depth - height, 0.0) + headroom
@@ -49,10 +47,6 @@ pub fn Hoist.spring(self, height: F64, depth: F64, fill: F64 = 1.0) -> Spring {
   Spring {
     mass: F64(@skip_mass) + fill * F64(@payload) + ropes,
     stiffness: F64(@rope_stiffness) * 1000.0 / above,
+    damping: F64(@damping) / 100.0,
   }
 }
-
-// In radians a second.
-pub fn Spring.frequency(self) -> F64 { (@stiffness / @mass).sqrt() }
-
-pub fn Spring.period(self) -> F64 { tau / @frequency() }

@@ -1,5 +1,5 @@
-import ./helpers { open_shaft, plan_of, ramp }
-import ./plan { Pause, Plan }
+import ./helpers { open_shaft, plan_of }
+import ./plan { Pause, Plan, ramp }
 import ./trip { judge }
 
 // The cycle is 127 s and the changeover.

@@ -18,6 +18,10 @@ pub fn Ramp.easing_ticks(self) -> Int { min(@easing.units, @time.units / 2) }
 pub type Move = ramp(Ramp) | hold(StageTime) | cruise
 pub Move is Json
 
+pub fn ramp(to: SetSpeed, time: StageTime, easing: Pause = 0) -> Move {
+  :ramp(Ramp { to, time, easing })
+}
+
 pub data Stage is Json { key id: Int, move: Move }
 
 pub fn Stage.is_cruise(self) -> Bool { @move is :cruise }
@@ -26,6 +30,11 @@ pub type Stages = List<Stage>
   where it.size <= max_stages
     and it.count(stage => stage.is_cruise()) == 1
     and it.all(stage => it.count(other => other.id == stage.id) == 1)
+
+// Gives the moves ids, which count from 1.
+pub fn numbered(moves: [Move]) -> Stages {
+  List.filled_by(moves.size, i => Stage { id: i + 1, move: moves[i] })
+}
 
 // The changeover is the wait after dumping, until the next skip is ready to load.
 pub data Plan is Json { loading: StageTime, stages: Stages, dumping: StageTime, changeover: Pause }

@@ -1,4 +1,4 @@
-import ./helpers { ramp, stages }
+import ./plan { numbered, ramp }
 import ./motion { fit }
 import ./shaft { SpeedLimit }
 import ./units { Depth }
@@ -6,7 +6,7 @@ import ./units { Depth }
 // The skip reaches 10 m/s at 1 m/s², and stops in the same way. So within 50 m of either end, the
 // square of its speed is twice its distance from that end.
 fn breach_in(from: Depth, to: Depth, limit: SpeedLimit) -> (Int, Int, MetersPerSecond)? {
-  motion = fit(stages([ramp(10, 10), :cruise, ramp(0, 10)]), 1000)
+  motion = fit(numbered([ramp(10, 10), :cruise, ramp(0, 10)]), 1000)
   breach = try find_breach(motion, Zone { id: 1, name: "Slow", from, to, limit }, 1000)
   (breach.stage, breach.depth, breach.speed)
 }

@@ -1,14 +1,15 @@
 // How hard a trip is on the machine. These are estimates, so they warn and never refuse.
+import fields
 import ./estimate { Estimate }
 import ./hoist { Hoist }
 
 // The value is rounded up, so that one that's just over its limit doesn't read as equal to it.
-pub data Gauge { value: Int, limit: Int }
+pub data Gauge is fields.Fields { value: Int, limit: Int }
 
 pub fn Gauge.is_over(self) -> Bool { @value > @limit }
 
 // In percent, mm and kN.
-pub data Strain { heating: Gauge, bounce: Gauge, pull: Gauge }
+pub data Strain is fields.Fields { heating: Gauge, bounce: Gauge, pull: Gauge }
 
 pub fn strain_of(estimate: Estimate, hoist: Hoist) -> Strain {
   Strain {
@@ -17,8 +18,6 @@ pub fn strain_of(estimate: Estimate, hoist: Hoist) -> Strain {
     pull: gauge(estimate.peak_pull, hoist.peak_pull),
   }
 }
-
-pub fn Strain.is_over(self) -> Bool { @heating.is_over() or @bounce.is_over() or @pull.is_over() }
 
 fn gauge(value: F64, limit: Int) -> Gauge { Gauge { value: value.ceil().to_int_clamped(), limit } }
 

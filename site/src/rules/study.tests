@@ -1,5 +1,6 @@
 import ./example
-import ./helpers { open_shaft, plan_of, ramp }
+import ./helpers { open_shaft, plan_of }
+import ./plan { ramp }
 import ./units { in_meters }
 
 test "the example's timetable is the one that's worked out by hand" {

@@ -1,5 +1,5 @@
-import ./helpers { open_shaft, plan_of, ramp }
-import ./plan { Move }
+import ./helpers { open_shaft, plan_of }
+import ./plan { Move, ramp }
 
 fn faults(moves: [Move], shaft: Shaft = open_shaft) -> List<Fault> {
   match judge(plan_of(moves), shaft) {

@@ -1,10 +1,11 @@
 // Steps that the page tests share.
-import test_tabs { BrowserTab, css, open_tab }
+import test_tabs { BrowserTab, css, open_blank_tab }
 
-// The preview is paused, so that a test doesn't pay for its frames.
+// With reduced motion the preview starts paused, so that a test doesn't pay for its frames.
 pub fn open_page() -> BrowserTab {
-  tab = open_tab("/")
-  tab.click("Pause")
+  tab = open_blank_tab()
+  tab.set_reduced_motion(true)
+  tab.visit("/")
   tab
 }
 

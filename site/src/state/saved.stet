@@ -1,0 +1,34 @@
+// The saved versions, which are kept in the browser.
+import storage
+import widgets/toasts
+import ../rules/comparison { summary_of }
+import ../rules/example
+import ./draft
+
+live kept = storage.slot("versions", example.first_shelf)
+
+pub live shelf = @kept.value
+pub live summaries = @shelf.versions.map(summary_of)
+pub live is_unreadable = @kept.is_unreadable
+
+pub fn save_draft(name: Str) -> Bool {
+  study = draft.current
+  @kept.change(it => it.save(name, study))
+}
+
+pub fn open(id: Int) {
+  version = @shelf.find(id) else return
+  draft.change(it => it = version.study)
+  toasts.show("Opened “{version.name}”. Undo brings back the trip that you had.")
+  Window.scroll_into_view("top")
+}
+
+pub action delete(id: Int) {
+  overlap if running
+
+  version = @shelf.find(id) else return
+  @kept.change(it => it.remove(id))
+  if await toasts.show_with_button("Deleted “{version.name}”.", "Put it back") {
+    @kept.change(it => it.put_back(version))
+  }
+}

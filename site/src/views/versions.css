@@ -1,0 +1,11 @@
+header { display: flex; flex-wrap: wrap; align-items: center; gap: 0.75rem; margin-bottom: 0.5rem; }
+hgroup { flex: 1 1 20rem; }
+h2 { font-size: 1.05rem; }
+hgroup p { margin: 0; color: var(--muted-foreground); }
+
+.name { overflow-wrap: anywhere; }
+.tonnage, .reading, .buttons { display: inline-flex; align-items: center; gap: 0.5rem; }
+.reading > span { display: flex; }
+.bar { width: clamp(4rem, 14vw, 16rem); }
+.bar > span { display: block; height: 0.7rem; border-radius: 2px; background: var(--ore); }
+.tonnage strong { min-width: 3em; }

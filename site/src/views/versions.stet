@@ -1,0 +1,111 @@
+// The table of saved versions, with the most tonnes per hour first.
+import icons { Icon }
+import extra/data_table { column }
+import ../rules/comparison { Summary }
+import ../rules/strain { Gauge }
+import ../state/draft
+import ../state/saved
+import ./format
+
+live columns = [
+  column("name", "Version", cell_class: "wrap"),
+  column("tonnes", "Tonnes per hour"),
+  column("trips", "Whole trips"),
+  column("cycle", "Cycle"),
+  column("strain.heating.value", "Heating"),
+  column("strain.bounce.value", "Bounce"),
+  column("strain.pull.value", "Peak pull"),
+  data_table.actions_column("Actions", width: 130),
+]
+
+live most_tonnes = saved.summaries.filter_map(summary => summary.tonnes).max()
+
+pub view Versions() {
+  live table = data_table.table(
+    saved.summaries,
+    summary => "{summary.id}",
+    @columns,
+    default_sort: "-tonnes,cycle",
+  )
+
+  <section id="versions" class="panel" aria-labelledby="versions-title">
+    <header>
+      <hgroup>
+        <h2 id="versions-title">"Saved versions"</h2>
+        <p>"Only whole trips count, so a few seconds may be worth a full skip, or nothing."</p>
+      </hgroup>
+    </header>
+    if saved.is_unreadable {
+      <p class="alert warning">
+        "The versions that this browser kept couldn't be read, so these are the examples."
+      </p>
+    }
+    <data_table.Table
+      table={@table}
+      label="Versions"
+      empty="There are none. Shape a trip, and press Save version."
+      class="versions"
+    >
+      view cell(summary, field) {
+        match field {
+          "name" => <strong class="name">{summary.name}</strong>
+          "tonnes" => <Tonnage summary={summary}/>
+          "cycle" => "{summary.cycle} s"
+          "strain.heating.value" => <Reading gauge={summary.strain.heating} unit="%"/>
+          "strain.bounce.value" => <Reading gauge={summary.strain.bounce} unit=" mm"/>
+          "strain.pull.value" => <Reading gauge={summary.strain.pull} unit=" kN"/>
+          "actions" => <Buttons summary={summary}/>
+          else => "{@table.cell_text(summary, field)}"
+        }
+      }
+    </data_table.Table>
+    if saved.summaries.size > 10 { <data_table.Footer table={@table}/> }
+  </section>
+}
+
+view Tonnage(summary: Summary) {
+  if summary.tonnes is some(tonnes) and @most_tonnes is some(most) {
+    <span class="tonnage">
+      <span class="bar">
+        <span style.width="{(100.0 * F64(tonnes) / F64(most)).round_to(1)}%"></span>
+      </span>
+      <strong>{format.tonnes(tonnes)}</strong>
+    </span>
+  } else {
+    <span class="danger">"Refused"</span>
+  }
+}
+
+view Reading(gauge: Gauge, unit: Str) {
+  <span class="reading" class.warning={gauge.is_over()}>
+    if gauge.is_over() {
+      <span role="img" aria-label="Over its limit" data-tip="The limit is {gauge.limit}{unit}">
+        <Icon name={icons.triangle_alert}/>
+      </span>
+    }
+    "{gauge.value}{unit}"
+  </span>
+}
+
+view Buttons(summary: Summary) {
+  live is_open = saved.shelf.find(summary.id)?.study == draft.current
+
+  <span class="buttons">
+    <button
+      class="small"
+      aria-label="Open {summary.name}"
+      disabled={@is_open}
+      on.click={saved.open(summary.id)}
+    >
+      if @is_open { "Shown" } else { "Open" }
+    </button>
+    <button
+      class="ghost icon small"
+      aria-label="Delete {summary.name}"
+      data-tip="Delete"
+      on.click={saved.delete(summary.id)}
+    >
+      <Icon name={icons.trash_2}/>
+    </button>
+  </span>
+}

@@ -1,0 +1,97 @@
+import test_tabs { BrowserTab, css }
+import ./helpers { enter, figures, open_page }
+
+with test_tabs
+
+fn names(tab: BrowserTab) -> List<Text> { tab.texts(css(".versions .name")) }
+
+fn cells(tab: BrowserTab, column: Int) -> List<Text> {
+  tab.texts(css(".versions tbody tr:has(.name) > :nth-child({column})"))
+}
+
+fn save_as(tab: BrowserTab, name: Str) {
+  tab.click("Save version")
+  enter(tab, css("dialog input"), name)
+}
+
+// The heating and the pull were worked out separately, and estimate.tests checks the bounces.
+test "the examples are ranked by tonnes per hour" {
+  tab = open_page()
+  expect names(tab) == ["Flat out", "Tuned to the rope", "Today"]
+  expect cells(tab, 2) == ["900", "810", "780"]
+  expect cells(tab, 3) == ["30", "27", "26"]
+  expect cells(tab, 4) == ["118.0 s", "132.4 s", "137.5 s"]
+  expect cells(tab, 5) == ["101%", "95%", "95%"]
+  expect cells(tab, 6) == ["220 mm", "63 mm", "127 mm"]
+  expect cells(tab, 7) == ["588 kN", "502 kN", "466 kN"]
+  expect tab.texts(css(".reading.warning")) == ["101%", "220 mm", "588 kN"]
+}
+
+test "a saved version takes its place by tonnes and then by time, and doesn't follow later edits" {
+  tab = open_page()
+  enter(tab, "11. Dump time", "9")
+  save_as(tab, " Quick dump ")
+  tab.click("Hoist")
+  enter(tab, "Ore in each trip, t", "33")
+  save_as(tab, "")
+  tab.reload()
+  expect names(tab) == ["Flat out", "Version 5", "Tuned to the rope", "Quick dump", "Today"]
+  expect cells(tab, 2) == ["900", "858", "810", "780", "780"]
+}
+
+test "a refused trip isn't saved, even if the entry that spoils it was still being typed" {
+  tab = open_page()
+  tab.type("5. Hold time", "20")
+  tab.click("Save version")
+  expect tab.is_visible("Only an accepted trip can be saved.") and tab.count(css("dialog")) == 0
+}
+
+test "a name can't be used twice" {
+  tab = open_page()
+  save_as(tab, "Today")
+  expect tab.is_visible("Another version has that name.")
+  tab.click("Cancel")
+  expect names(tab).size == 3
+}
+
+test "opening a version can be undone" {
+  tab = open_page()
+  enter(tab, "11. Dump time", "9")
+  tab.click("Open Flat out")
+  expect figures(tab) == ["900 t/h", "118.0 s", "101%", "220 mm"]
+    and tab.is_disabled("Open Flat out")
+  tab.click("Undo")
+  expect figures(tab)[1] == "136.5 s"
+}
+
+test "a deleted version can be put back, even once its name has been taken" {
+  tab = open_page()
+  tab.click("Delete Flat out")
+  save_as(tab, "Flat out")
+  tab.click("Put it back")
+  expect names(tab) == ["Flat out (restored)", "Tuned to the rope", "Today", "Flat out"]
+}
+
+test "with every version deleted, the table says what to do" {
+  tab = open_page()
+  for name in names(tab) { tab.click("Delete {name}") }
+  tab.reload()
+  expect tab.is_visible("There are none. Shape a trip, and press Save version.")
+}
+
+test "two tabs that are naming a version at once both keep theirs" {
+  (first, second) = (open_page(), open_page())
+  first.click("Save version")
+  second.click("Save version")
+  first.click("Save")
+  second.click("Save")
+  expect names(first)[3..] == ["Version 4", "Version 5"]
+}
+
+test "a version that was made too fast in storage has no output" {
+  tab = open_page()
+  tab.click("Delete Tuned to the rope")
+  kept = tab.stored(:local, "versions") else panic("the versions were just kept")
+  tab.store(:local, "versions", kept.replace(`"to":16.00`, `"to":17.00`))
+  expect names(tab) == ["Today", "Flat out"] and cells(tab, 2) == ["780", "Refused"]
+}
