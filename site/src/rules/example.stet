@@ -78,4 +78,5 @@ pub const first_shelf = Shelf {
     Version { id: 3, name: "Flat out", study: Study { ..today, plan: flat_out } },
   ],
   next_id: 4,
+  baseline: 1,
 }

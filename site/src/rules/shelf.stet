@@ -6,8 +6,9 @@ import ./trip { judge }
 // A version keeps only what was entered. Its figures are always worked out afresh.
 pub data Version is Json { key id: Int, name: Text, study: Study }
 
-// An id is never used twice, so a deleted version can always be put back.
-pub data Shelf is Json { versions: List<Version>, next_id: Int }
+// An id is never used twice, so a deleted version can always be put back. `baseline` is the id of
+// the one that the others are compared with.
+pub data Shelf is Json { versions: List<Version>, next_id: Int, baseline: Int? = none }
 
 pub table Refusal | reason: Str {
   not_accepted    | "Only an accepted trip can be saved."

@@ -3,6 +3,7 @@ import storage
 import widgets/toasts
 import ../rules/comparison { summary_of }
 import ../rules/example
+import ../rules/study { analyze }
 import ./draft
 
 live kept = storage.slot("versions", example.first_shelf)
@@ -10,6 +11,11 @@ live kept = storage.slot("versions", example.first_shelf)
 pub live shelf = @kept.value
 pub live summaries = @shelf.versions.map(summary_of)
 pub live is_unreadable = @kept.is_unreadable
+
+pub live baseline = @shelf.versions.first_where(version => version.id == @shelf.baseline)
+pub live baseline_analysis = @baseline.map(version => analyze(version.study))
+
+pub fn compare_with(id: Int?) { @kept.change(it => it.baseline = id) }
 
 pub fn save_draft(name: Str) -> Bool {
   study = draft.current

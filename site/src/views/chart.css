@@ -14,4 +14,4 @@ figcaption small { color: var(--muted-foreground); font-size: 0.75rem; text-alig
 .time-axis { height: 0.9rem; margin-top: -0.4rem; }
 .time-axis span { translate: -50%; }
 
-.playhead { position: absolute; inset-block: 0; width: 1px; background: var(--foreground); opacity: 0.55; pointer-events: none; }
+.playhead { position: absolute; inset-block: 0; width: 1px; background: var(--foreground); opacity: 0.55; will-change: transform; pointer-events: none; }

@@ -45,8 +45,7 @@ pub view Chart(
       <svg
         viewBox="0 {-scale.high} {scale.seconds} {scale.high - scale.low}"
         preserveAspectRatio="none"
-        role="img"
-        aria-label="{name}, through one cycle"
+        role="presentation"
         on.click={seek(event)}
       >
         <g transform="scale(1 -1)">

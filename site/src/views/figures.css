@@ -3,7 +3,8 @@
 
 /* No line wraps, so the chart below stays put while it's dragged. */
 dt, dd { margin: 0; overflow: hidden; text-overflow: ellipsis; white-space: nowrap; }
-dt, .detail { color: var(--muted-foreground); font-size: 0.78rem; }
+.change strong { color: var(--foreground); }
+dt, .detail, .change { color: var(--muted-foreground); font-size: 0.78rem; }
 .value { font-size: 1.6rem; font-weight: 700; letter-spacing: -0.02em; line-height: 1.25; font-variant-numeric: tabular-nums; }
 
 .output .value { color: var(--primary-text); }

@@ -1,6 +1,8 @@
 // The four figures that a trip is judged by.
 import ../rules/strain { Gauge }
+import ../rules/units { in_seconds }
 import ../state/draft
+import ../state/saved
 import ./format
 import ./verdict { headline }
 
@@ -16,6 +18,7 @@ pub view Figures() {
         <dd class="detail">
           "{output.trips.with_noun("trip")} of {format.tonnes(draft.current.hoist.payload)} t"
         </dd>
+        <Change amount={saved.baseline_analysis?.output.map(it => F64(output.tonnes - it.tonnes))}/>
       } else {
         <dd class="value">"Refused"</dd>
         <dd class="detail">{headline(draft.analysis.faults[0])}</dd>
@@ -25,14 +28,27 @@ pub view Figures() {
       <dt>"Cycle time"</dt>
       <dd class="value">{format.seconds(draft.analysis.cycle)}</dd>
       <dd class="detail">"{format.seconds(@standing)} at rest"</dd>
+      <Change
+        amount={saved.baseline_analysis.map(it => in_seconds(draft.analysis.cycle - it.cycle))}
+      />
     </div>
-    <Dial label="Motor heating" unit="%" gauge={@strain.heating}/>
-    <Dial label="Peak bounce" unit=" mm" gauge={@strain.bounce}/>
+    <Dial
+      label="Motor heating"
+      unit="%"
+      gauge={@strain.heating}
+      baseline={saved.baseline_analysis?.strain.heating}
+    />
+    <Dial
+      label="Peak bounce"
+      unit=" mm"
+      gauge={@strain.bounce}
+      baseline={saved.baseline_analysis?.strain.bounce}
+    />
   </dl>
 }
 
 // The limit is marked two thirds of the way along the bar.
-view Dial(label: Str, unit: Str, gauge: Gauge) {
+view Dial(label: Str, unit: Str, gauge: Gauge, baseline: Gauge?) {
   <div class="panel" class.over={gauge.is_over()}>
     <dt>{label}</dt>
     <dd class="value">"{gauge.value}{unit}"</dd>
@@ -42,5 +58,12 @@ view Dial(label: Str, unit: Str, gauge: Gauge) {
       </span>
       "max {gauge.limit}"
     </dd>
+    <Change amount={baseline.map(it => F64(gauge.value - it.value))}/>
   </div>
+}
+
+view Change(amount: F64?) {
+  if amount is some(more) and saved.baseline is some(version) {
+    <dd class="change"><strong>{format.change(more)}</strong>" vs {version.name}"</dd>
+  }
 }

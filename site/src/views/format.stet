@@ -10,6 +10,10 @@ pub fn exact_meters(length: Int) -> Text { "{short(in_meters(length), 4)} m" }
 
 pub fn tonnes(mass: Tonnes) -> Text { short(F64(mass), 1) }
 
+pub fn change(amount: F64) -> Text {
+  "{if amount > 0.0 { "+" } else if amount < 0.0 { "−" } else { "±" }}{short(amount.abs(), 1)}"
+}
+
 // Rounds to this many places, and leaves off any zeros at the end.
 pub fn short(number: F64, places: Int = 2) -> Text {
   var text = (number.round_to(places) + 0.0).to_fixed(places)

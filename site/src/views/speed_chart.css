@@ -2,6 +2,7 @@
 .limit { fill: light-dark(#fbeac4, #453719); }
 .limit.broken { fill: light-dark(#fbb9b3, #7a2828); }
 .area { fill: var(--phase); opacity: 0.45; }
+.baseline { fill: none; stroke: var(--muted-foreground); stroke-width: 1.5; stroke-dasharray: 2 3; }
 .line { fill: none; stroke: var(--primary-text); stroke-width: 2; stroke-linejoin: round; }
 
 .limit-name {

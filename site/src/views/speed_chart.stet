@@ -3,6 +3,7 @@ import ../rules/legs { Leg }
 import ../rules/shaft { Zone }
 import ../rules/units { in_seconds }
 import ../state/draft
+import ../state/saved
 import ./chart { Chart, Scale, line_of }
 import ./handles { Handles }
 import ./plotting { point }
@@ -11,7 +12,12 @@ live frames = draft.analysis.estimate.frames
 
 pub view SpeedChart(scale: Scale) {
   <Chart name="Speed, m/s" scale={scale} mark_count={5} class="speed-chart">
-    view caption() { "Drag a corner, and keep out of the amber" }
+    view caption() {
+      "Drag a corner, and keep out of the amber"
+      if saved.baseline is some(version) {
+        <span class="wide-only">". Dots mark {version.name}"</span>
+      }
+    }
     view drawing() {
       for zone in draft.current.shaft.limits().sorted_by(zone => draft.analysis.breaks(zone)) {
         <Limit zone={zone} scale={scale}/>
@@ -21,6 +27,7 @@ pub view SpeedChart(scale: Scale) {
           <polygon class="area phase-{leg.phase.name}" points={area_of(leg)}/>
         }
       }
+      <Baseline/>
       <polyline class="line" points={line_of(@frames, frame => frame.speed)}/>
     }
     view overlay() {
@@ -28,6 +35,12 @@ pub view SpeedChart(scale: Scale) {
       <Handles scale={scale}/>
     }
   </Chart>
+}
+
+view Baseline() {
+  if saved.baseline_analysis is some(baseline) {
+    <polyline class="baseline" points={line_of(baseline.estimate.frames, frame => frame.speed)}/>
+  }
 }
 
 fn area_of(leg: Leg) -> Text {

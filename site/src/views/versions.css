@@ -3,6 +3,11 @@ hgroup { flex: 1 1 20rem; }
 h2 { font-size: 1.05rem; }
 hgroup p { margin: 0; color: var(--muted-foreground); }
 
+label { flex-wrap: nowrap; white-space: nowrap; }
+select { width: 11rem; }
+
+.versions { --background: var(--card); }
+.badge { margin-inline-start: 0.5rem; }
 .name { overflow-wrap: anywhere; }
 .tonnage, .reading, .buttons { display: inline-flex; align-items: center; gap: 0.5rem; }
 .reading > span { display: flex; }

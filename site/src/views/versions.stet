@@ -10,6 +10,7 @@ import ./format
 live columns = [
   column("name", "Version", cell_class: "wrap"),
   column("tonnes", "Tonnes per hour"),
+  column("gain", "Gain, t/h", numeric: true, has_data: false),
   column("trips", "Whole trips"),
   column("cycle", "Cycle"),
   column("strain.heating.value", "Heating"),
@@ -34,6 +35,7 @@ pub view Versions() {
         <h2 id="versions-title">"Saved versions"</h2>
         <p>"Only whole trips count, so a few seconds may be worth a full skip, or nothing."</p>
       </hgroup>
+      if not saved.summaries.is_empty() { <Tools/> }
     </header>
     if saved.is_unreadable {
       <p class="alert warning">
@@ -48,7 +50,8 @@ pub view Versions() {
     >
       view cell(summary, field) {
         match field {
-          "name" => <strong class="name">{summary.name}</strong>
+          "name" => <Name summary={summary}/>
+          "gain" => <Gain summary={summary}/>
           "tonnes" => <Tonnage summary={summary}/>
           "cycle" => "{summary.cycle} s"
           "strain.heating.value" => <Reading gauge={summary.strain.heating} unit="%"/>
@@ -61,6 +64,33 @@ pub view Versions() {
     </data_table.Table>
     if saved.summaries.size > 10 { <data_table.Footer table={@table}/> }
   </section>
+}
+
+view Tools() {
+  <label class="row">
+    "Compare with"
+    <select value={saved.baseline?.id} on.change={saved.compare_with(value)}>
+      <option value="">"Nothing"</option>
+      for summary in saved.summaries { <option value="{summary.id}">{summary.name}</option> }
+    </select>
+  </label>
+}
+
+// A gain that comes from a looser limit or a larger skip shouldn't pass for better timing.
+view Name(summary: Summary) {
+  <strong class="name">{summary.name}</strong>
+  if saved.shelf.find(summary.id) is some(version) and saved.baseline is some(baseline) {
+    if version.study.shaft != baseline.study.shaft {
+      <span class="badge">"Other shaft or limits"</span>
+    }
+    if version.study.hoist != baseline.study.hoist { <span class="badge">"Other hoist"</span> }
+  }
+}
+
+view Gain(summary: Summary) {
+  if summary.tonnes is some(tonnes) and saved.baseline_analysis?.output is some(baseline) {
+    {format.change(F64(tonnes - baseline.tonnes))}
+  }
 }
 
 view Tonnage(summary: Summary) {

@@ -1,5 +1,5 @@
 import test_tabs { BrowserTab, css }
-import ./helpers { enter, figures, open_page }
+import ./helpers { enter, figures, line, open_page }
 
 with test_tabs
 
@@ -19,11 +19,11 @@ test "the examples are ranked by tonnes per hour" {
   tab = open_page()
   expect names(tab) == ["Flat out", "Tuned to the rope", "Today"]
   expect cells(tab, 2) == ["900", "810", "780"]
-  expect cells(tab, 3) == ["30", "27", "26"]
-  expect cells(tab, 4) == ["118.0 s", "132.4 s", "137.5 s"]
-  expect cells(tab, 5) == ["101%", "95%", "95%"]
-  expect cells(tab, 6) == ["220 mm", "63 mm", "127 mm"]
-  expect cells(tab, 7) == ["588 kN", "502 kN", "466 kN"]
+  expect cells(tab, 4) == ["30", "27", "26"]
+  expect cells(tab, 5) == ["118.0 s", "132.4 s", "137.5 s"]
+  expect cells(tab, 6) == ["101%", "95%", "95%"]
+  expect cells(tab, 7) == ["220 mm", "63 mm", "127 mm"]
+  expect cells(tab, 8) == ["588 kN", "502 kN", "466 kN"]
   expect tab.texts(css(".reading.warning")) == ["101%", "220 mm", "588 kN"]
 }
 
@@ -94,4 +94,32 @@ test "a version that was made too fast in storage has no output" {
   kept = tab.stored(:local, "versions") else panic("the versions were just kept")
   tab.store(:local, "versions", kept.replace(`"to":16.00`, `"to":17.00`))
   expect names(tab) == ["Today", "Flat out"] and cells(tab, 2) == ["780", "Refused"]
+}
+
+test "the trip and the versions are compared with the chosen version" {
+  tab = open_page()
+  tab.click("Open Tuned to the rope")
+  expect cells(tab, 3) == ["+120", "+30", "±0"]
+  expect tab.texts(css(".change"))
+    == ["+30 vs Today", "−5.1 vs Today", "±0 vs Today", "−64 vs Today"]
+
+  tab.type("Compare with", "Flat out")
+  expect cells(tab, 3) == ["±0", "−90", "−120"]
+  expect tab.texts(css(".change strong")) == ["−90", "+14.4", "−6", "−157"]
+  expect line(tab, ".baseline")["70"] == 16.0
+
+  if each(true, false) { tab.click("Delete Flat out") } else { tab.type("Compare with", "Nothing") }
+  expect tab.count(css(".change")) == 0 and tab.count(css(".baseline")) == 0
+}
+
+test "a version with other limits or another hoist says so" {
+  tab = open_page()
+  tab.click("Shaft and limits")
+  tab.click("Remove Worn guides")
+  save_as(tab, "New guides")
+  tab.click("Hoist")
+  enter(tab, "Ore in each trip, t", "33")
+  save_as(tab, "New skips too")
+  expect tab.texts(css(".badge"))
+    == ["Other shaft or limits", "Other hoist", "Other shaft or limits"]
 }
