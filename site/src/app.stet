@@ -8,6 +8,7 @@ import ./views/charts { Charts }
 import ./views/editor { Editor }
 import ./views/figures { Figures }
 import ./views/handles
+import ./views/help { HelpButton }
 import ./views/preview { Preview }
 import ./views/saving { SaveButton }
 import ./views/verdict { Verdict }
@@ -81,6 +82,7 @@ view Header() {
       >
         <Icon name={icons.redo_2}/>
       </button>
+      <HelpButton><shortcuts.Sheet commands={commands}/></HelpButton>
       <SaveButton/>
     </div>
   </header>

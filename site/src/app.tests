@@ -49,3 +49,19 @@ test "editing goes on when the browser's storage is full" {
   enter(tab, "11. Dump time", "9")
   expect figures(tab)[1] == "134.5 s"
 }
+
+test "the help opens, and Escape closes it" {
+  tab = open_page()
+  tab.click("How it works")
+  expect tab.has_text(css("dialog"), "with 10% more for friction")
+  tab.press("escape")
+  expect tab.count(css("dialog")) == 0
+}
+
+test "the page fits a phone, a tablet and a laptop" {
+  tab = open_page()
+  for width in [360, 800, 1280] {
+    tab.resize(width, 800)
+    expect not tab.overflows_horizontally(css("html"))
+  }
+}

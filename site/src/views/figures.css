@@ -5,7 +5,7 @@
 dt, dd { margin: 0; overflow: hidden; text-overflow: ellipsis; white-space: nowrap; }
 .change strong { color: var(--foreground); }
 dt, .detail, .change { color: var(--muted-foreground); font-size: 0.78rem; }
-.value { font-size: 1.6rem; font-weight: 700; letter-spacing: -0.02em; line-height: 1.25; font-variant-numeric: tabular-nums; }
+.value { font-size: clamp(1.35rem, 4cqi, 1.7rem); font-weight: 700; letter-spacing: -0.02em; line-height: 1.25; font-variant-numeric: tabular-nums; }
 
 .output .value { color: var(--primary-text); }
 .figures > .refused { border-color: var(--destructive); background: var(--destructive-soft); }
@@ -18,6 +18,6 @@ dt, .detail, .change { color: var(--muted-foreground); font-size: 0.78rem; }
 .over .bar > span { background: var(--warning-mark); }
 .bar::after { content: ""; position: absolute; inset: -3px auto -3px 66.7%; width: 1.5px; background: var(--foreground); }
 
-@media (width < 36rem) {
+@container (width < 31rem) {
   .figures { grid-template-columns: repeat(2, minmax(0, 1fr)); }
 }

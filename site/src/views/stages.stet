@@ -32,6 +32,7 @@ pub view Stages() {
   for leg in @legs[@legs.size - 2..] {
     <div class="fixed"><Row leg={leg}/></div>
   }
+  <p class="hint">"Easing softens both ends of a change of speed, and costs no time. A stage's menu can match it to the rope."</p>
 }
 
 fn reorder(move: sortable.Move<Part>) {

@@ -1,0 +1,50 @@
+// Says how the figures are worked out, and what they leave out.
+import icons { Icon }
+import widgets/dialog { Dialog }
+import ../rules/hoist { friction_share, headroom }
+import ./format { short }
+
+pub view HelpButton(children: view()) {
+  var is_open = false
+
+  <button class="ghost" on.click={@is_open = true}><Icon name={icons.info}/>"How it works"</button>
+  if @is_open {
+    <Dialog aria-label="How it works" class="help" on.close={@is_open = false}>
+      <h2 tabindex="-1" autofocus>"How it works"</h2>
+      <p>"This is for a first planning study, and not for designing or certifying a hoist. The mine that it opens with is made up."</p>
+      <Explanation/>
+      <h3>"Keys"</h3>
+      <p>"The arrow keys move a corner of the speed chart, and Shift makes their steps larger."</p>
+      children()
+      <footer><button on.click={@is_open = false}>"Close"</button></footer>
+    </Dialog>
+  }
+}
+
+view Explanation() {
+  <h3>"The trip"</h3>
+  <p>
+    "The skip is the container that carries the ore. Each of its stages has a set time, apart "
+    "from the cruise, which takes whatever is left of the shaft. A trip is accepted if it ends at "
+    "rest at the dumping level, keeps to the limit at every depth, and fits in an hour."
+  </p>
+  <h3>"The hoist"</h3>
+  <p>
+    "Two skips balance each other on a friction wheel {short(headroom)} m above the dumping level, so the "
+    "empty one goes down as the full one rises. The limits are checked for the rising skip alone, "
+    "at the speed that the wheel drives it. If loading and dumping overlap at your mine, enter only "
+    "the time that each adds."
+  </p>
+  <h3>"Bounce"</h3>
+  <p>
+    "The skip is treated as one mass on a spring that stiffens as the rope shortens. Bounce is how "
+    "far it swings from where a steady pull would hold it. Easing brings an acceleration in and out "
+    "gradually, and if it lasts for one swing of the rope, the bounce that it starts nearly cancels."
+  </p>
+  <h3>"Motor heating"</h3>
+  <p>
+    "The motor lifts the ore, with {short(100.0 * friction_share)}% more for friction, and accelerates all that moves. Heating "
+    "is the mean square of that pull through the cycle, over the square of the rated pull. At rest "
+    "the brake holds the load, and a fan keeps cooling the motor."
+  </p>
+}
