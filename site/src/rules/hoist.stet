@@ -12,11 +12,11 @@ pub const friction_share = 0.1
 // The meters of rope between the dumping level and the wheel.
 pub const headroom = 40.0
 
-pub type Mass = Tonnes where 1 <= it <= 1000, "Enter a mass from 1 to 1000 t."
+pub type Mass = Tonnes where 1 <= it <= 1000
 pub type Tenths = Decimal(1)
-pub type RopeMass = Tenths where 0.1 <= it <= 500, "Enter a mass from 0.1 to 500 kg/m."
-pub type Damping = Tenths where 0 <= it <= 50, "Enter a share from 0 to 50%."
-pub type Rating = Int where 1 <= it <= 10_000, "Enter a whole number from 1 to 10000."
+pub type RopeMass = Tenths where 0.1 <= it <= 500
+pub type Damping = Tenths where 0 <= it <= 50
+pub type Rating = Int where 1 <= it <= 10_000
 
 pub data Hoist is Json {
   payload: Mass,

@@ -4,8 +4,8 @@ import ./units { Seconds, SetSpeed }
 
 pub const max_stages = 24
 
-pub type StageTime = Seconds where 0.1 <= it <= 300, "Enter a time from 0.1 to 300 s."
-pub type Pause = Seconds where 0 <= it <= 300, "Enter a time from 0 to 300 s."
+pub type StageTime = Seconds where 0.1 <= it <= 300
+pub type Pause = Seconds where 0 <= it <= 300
 
 // A change of speed. The acceleration builds up during `easing`, and dies away over the same time.
 pub data Ramp is Json { to: SetSpeed, time: StageTime, easing: Pause = 0 }

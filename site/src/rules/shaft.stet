@@ -4,7 +4,7 @@ import ./units { Depth, MetersPerSecond, ShaftDepth }
 
 pub const max_zones = 12
 
-pub type SpeedLimit = MetersPerSecond where 0.1 <= it <= 30, "Enter a speed from 0.1 to 30 m/s."
+pub type SpeedLimit = MetersPerSecond where 0.1 <= it <= 30
 
 // A zone includes both of its ends. They may be in either order, so that they can be edited one at
 // a time.

@@ -7,9 +7,9 @@ pub type MetersPerSecond = Decimal(2)
 pub type Tonnes = Decimal(1)
 
 // These ranges are well beyond any hoist that has been built.
-pub type Depth = Meters where 0 <= it <= 4000, "Enter a depth from 0 to 4000 m."
-pub type ShaftDepth = Meters where 20 <= it <= 4000, "Enter a depth from 20 to 4000 m."
-pub type SetSpeed = MetersPerSecond where 0 <= it <= 30, "Enter a speed from 0 to 30 m/s."
+pub type Depth = Meters where 0 <= it <= 4000
+pub type ShaftDepth = Meters where 20 <= it <= 4000
+pub type SetSpeed = MetersPerSecond where 0 <= it <= 30
 
 // Time is counted in ticks, which are the tenths that `Seconds.units` gives.
 pub const ticks_per_second = 10

@@ -11,7 +11,9 @@ pub view HelpButton(children: view()) {
   if @is_open {
     <Dialog aria-label="How it works" class="help" on.close={@is_open = false}>
       <h2 tabindex="-1" autofocus>"How it works"</h2>
-      <p>"This is for a first planning study, and not for designing or certifying a hoist. The mine that it opens with is made up."</p>
+      <p>
+        "This is for a first planning study, and not for designing or certifying a hoist. The mine that it opens with is made up."
+      </p>
       <Explanation/>
       <h3>"Keys"</h3>
       <p>"The arrow keys move a corner of the speed chart, and Shift makes their steps larger."</p>

@@ -12,7 +12,9 @@ pub view Limits() {
       "Loading pocket's depth, m"
       <input
         type="number"
-        step="any"
+        min="20"
+        max="4000"
+        step="0.1"
         value={@shaft.depth}
         on.change={draft.change(it => it.shaft.depth = value)}
       />
@@ -21,7 +23,9 @@ pub view Limits() {
       "Top speed, m/s"
       <input
         type="number"
-        step="any"
+        min="0.1"
+        max="30"
+        step="0.01"
         value={@shaft.top_speed}
         on.change={draft.change(it => it.shaft.top_speed = value)}
       />
@@ -63,21 +67,27 @@ view ZoneRow(zone: Zone, label: Str) {
     />
     <input
       type="number"
-      step="any"
+      min="0"
+      max="4000"
+      step="0.1"
       aria-label="{label} from"
       value={zone.from}
       on.change={change(it => it.from = value)}
     />
     <input
       type="number"
-      step="any"
+      min="0"
+      max="4000"
+      step="0.1"
       aria-label="{label} to"
       value={zone.to}
       on.change={change(it => it.to = value)}
     />
     <input
       type="number"
-      step="any"
+      min="0.1"
+      max="30"
+      step="0.01"
       aria-label="{label} limit"
       value={zone.limit}
       on.change={change(it => it.limit = value)}

@@ -26,7 +26,9 @@ pub view Machine() {
       "Mass, kg/m"
       <input
         type="number"
-        step="any"
+        min="0.1"
+        max="500"
+        step="0.1"
         value={@hoist.rope_mass}
         on.change={change(it => it.rope_mass = value)}
       />
@@ -40,7 +42,9 @@ pub view Machine() {
       "Damping, % of critical"
       <input
         type="number"
-        step="any"
+        min="0"
+        max="50"
+        step="0.1"
         value={@hoist.damping}
         on.change={change(it => it.damping = value)}
       />
@@ -72,9 +76,27 @@ pub view Machine() {
 }
 
 view MassField(label: Str, mass: Mass, on.change: Mass) {
-  <label>{label} <input type="number" step="any" value={mass} on.change={on.change(value)}/></label>
+  <label>
+    {label} <input
+      type="number"
+      min="1"
+      max="1000"
+      step="0.1"
+      value={mass}
+      on.change={on.change(value)}
+    />
+  </label>
 }
 
 view RatingField(label: Str, rating: Rating, on.change: Rating) {
-  <label>{label} <input type="number" value={rating} on.change={on.change(value)}/></label>
+  <label>
+    {label} <input
+      type="number"
+      min="1"
+      max="10000"
+      step="1"
+      value={rating}
+      on.change={on.change(value)}
+    />
+  </label>
 }

@@ -32,7 +32,9 @@ pub view Stages() {
   for leg in @legs[@legs.size - 2..] {
     <div class="fixed"><Row leg={leg}/></div>
   }
-  <p class="hint">"Easing softens both ends of a change of speed, and costs no time. A stage's menu can match it to the rope."</p>
+  <p class="hint">
+    "Easing softens both ends of a change of speed, and costs no time. A stage's menu can match it to the rope."
+  </p>
 }
 
 fn reorder(move: sortable.Move<Part>) {
@@ -85,6 +87,8 @@ view Fields(leg: Leg) {
     }
     none if leg.part is :changeover => <input
       type="number"
+      min="0"
+      max="300"
       step="0.1"
       class="time"
       aria-label="{leg.title()} time"
@@ -102,6 +106,8 @@ view HeldSpeed(leg: Leg) {
 view TimeField(leg: Leg, time: StageTime) {
   <input
     type="number"
+    min="0.1"
+    max="300"
     step="0.1"
     class="time"
     aria-label="{leg.title()} time"
@@ -113,7 +119,9 @@ view TimeField(leg: Leg, time: StageTime) {
 view RampFields(leg: Leg, ramp: Ramp) {
   <input
     type="number"
-    step="any"
+    min="0"
+    max="30"
+    step="0.01"
     class="speed"
     aria-label="{leg.title()} speed"
     value={ramp.to}
@@ -122,6 +130,8 @@ view RampFields(leg: Leg, ramp: Ramp) {
   <TimeField leg={leg} time={ramp.time}/>
   <input
     type="number"
+    min="0"
+    max="300"
     step="0.1"
     class="easing"
     aria-label="{leg.title()} easing"

@@ -23,12 +23,15 @@ test "the cruise is resized as the stages are edited" {
   expect cruise_time(tab) == "22.4"
 }
 
-test "an entry that's out of range or isn't a number changes nothing" {
+test "an entry that's out of range or isn't a number changes nothing, and says why" {
   tab = open_page()
-  enter(tab, "5. Hold time", each("0", "-3", "301", "", "2.55"))
-  expect cruise_time(tab) == "32.5"
-  tab.click("4×")
-  expect tab.value("5. Hold time") == "23.0"
+  for entry in ["0", "-3", "301", "", "2.55"] {
+    enter(tab, "5. Hold time", entry)
+    expect cruise_time(tab) == "32.5"
+    if entry == "301" { expect tab.screen().contains("less than or equal to 300") }
+    tab.click("4×")
+    expect tab.value("5. Hold time") == "23.0"
+  }
 }
 
 test "a stage can be added and removed" {
