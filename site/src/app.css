@@ -5,7 +5,7 @@ h1 { font-size: 1.3rem; }
 hgroup p { margin: 0; color: var(--muted-foreground); }
 
 .bench { display: grid; grid-template-columns: minmax(0, 1fr); gap: 0.8rem; }
-.results { display: grid; grid-template-columns: minmax(0, 1fr); align-content: start; gap: 0.6rem; container-type: inline-size; }
+.results { display: grid; grid-template-columns: minmax(0, 1fr); grid-template-rows: auto auto 1fr; gap: 0.6rem; container-type: inline-size; }
 .editor { display: grid; }
 .picture { width: 100%; max-width: 24rem; margin-inline: auto; }
 

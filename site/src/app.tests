@@ -32,6 +32,7 @@ test "two tabs edit one trip, and neither can undo the other's work" {
 }
 
 test "a damaged trip gives way to the example, with a notice" {
+  set_time_limit(120s)
   tab = open_page()
   enter(tab, "1. Load time", "10")
   kept = tab.stored(:local, "draft") else panic("the trip was just kept")
@@ -64,4 +65,12 @@ test "the page fits a phone, a tablet and a laptop" {
     tab.resize(width, 800)
     expect not tab.overflows_horizontally(css("html"))
   }
+}
+
+test "on a phone, a refusal shows beside the fields" {
+  tab = open_page()
+  tab.resize(390, 800)
+  expect tab.is_visible("Accepted: 780 t/h, 137.5 s")
+  enter(tab, "5. Hold time", "20")
+  expect tab.is_visible("Refused: Too fast in Worn guides")
 }

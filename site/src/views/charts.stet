@@ -2,15 +2,18 @@
 import ../rules/estimate { peak }
 import ../rules/units { in_seconds }
 import ../state/draft
+import ../state/saved
 import ./chart { Chart, Scale, TimeAxis, line_of }
 import ./handles
+import ./plotting { point }
 import ./speed_chart { SpeedChart }
 
 // Each axis goes this much further than what it has to show.
 const margin = 1.12
 
 live frames = draft.analysis.estimate.frames
-live duration = in_seconds((@frames.size + 1).round_up(100))
+live longest = max(@frames.size, saved.baseline_analysis?.estimate.frames.size else 0)
+live duration = in_seconds((@longest + 1).round_up(100))
 live fastest = max(peak(@frames, frame => frame.speed), F64(draft.current.shaft.top_speed))
 
 pub view Charts() {
@@ -53,7 +56,10 @@ view PullChart(seconds: F64) {
       "Peak {draft.analysis.strain.pull.value}, RMS {@rms.to_fixed(0)}. Dashes mark the rated {@rated}"
     }
     view drawing() {
-      <polyline class="line pull" points={line_of(@frames, frame => frame.pull)}/>
+      <polyline
+        class="line pull"
+        points="{line_of(@frames, frame => frame.pull)} {point(in_seconds(@frames.size), 0.0)}"
+      />
       <path class="rating" d="M0 {@rated} H{seconds}"/>
     }
   </Chart>

@@ -1,8 +1,11 @@
 // Everything that can be edited, in three tabs.
 import widgets/tabs
+import ../state/draft
+import ./format
 import ./limits { Limits }
 import ./machine { Machine }
 import ./stages { Stages }
+import ./verdict { headline }
 
 table Sheet | label: Str {
   stages    | "Stages"
@@ -30,5 +33,12 @@ pub view Editor() {
         :machine => <Machine/>
       }
     </tabs.Panel>
+    if draft.analysis.output is some(output) {
+      <p class="gist success">
+        "Accepted: {format.tonnes(output.tonnes)} t/h, {format.seconds(draft.analysis.cycle)}"
+      </p>
+    } else {
+      <p class="gist danger">"Refused: {headline(draft.analysis.faults[0])}"</p>
+    }
   </section>
 }

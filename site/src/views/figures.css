@@ -1,7 +1,7 @@
 .figures { display: grid; grid-template-columns: repeat(4, minmax(0, 1fr)); gap: 0.6rem; margin: 0; }
 .figures > div { padding: 0.65rem 0.85rem; }
 
-/* No line wraps, so the chart below stays put while it's dragged. */
+/* These keep their height, so the chart below stays put while it's dragged. */
 dt, dd { margin: 0; overflow: hidden; text-overflow: ellipsis; white-space: nowrap; }
 .change strong { color: var(--foreground); }
 dt, .detail, .change { color: var(--muted-foreground); font-size: 0.78rem; }
@@ -10,6 +10,8 @@ dt, .detail, .change { color: var(--muted-foreground); font-size: 0.78rem; }
 .output .value { color: var(--primary-text); }
 .figures > .refused { border-color: var(--destructive); background: var(--destructive-soft); }
 .refused .value, .refused .detail { color: var(--destructive); }
+.refused .detail { max-height: 2lh; white-space: normal; }
+.figures:not(:has(.change)) .detail { white-space: nowrap; }
 .over .value { color: var(--warning); }
 
 .gauge { display: flex; align-items: center; gap: 0.5rem; }

@@ -1,7 +1,10 @@
 // How figures are written.
-import ../rules/units { Seconds, Tonnes, in_meters }
+import ../rules/units { Seconds, Tonnes, in_meters, ticks_per_hour }
 
-pub fn seconds(ticks: Int) -> Text { "{Seconds.units(ticks)} s" }
+pub fn seconds(ticks: Int) -> Text {
+  if ticks >= 2 * ticks_per_hour { return "{short(F64(ticks) / F64(ticks_per_hour), 1)} h" }
+  "{Seconds.units(ticks)} s"
+}
 
 pub fn meters(length: Int) -> Text { "{short(in_meters(length), 1)} m" }
 

@@ -53,6 +53,13 @@ pub view Machinery(frame: Frame, depth: F64) {
     <circle r="16"/>
     <path d="M-16 0 H16 M-8 -14 L8 14 M8 -14 L-8 14"/>
   </g>
+  if frame.flow != 0.0 {
+    <path
+      class="pour"
+      d={if frame.flow > 0.0 { "M40 597 Q62 562 72 606" } else { "M64 {@y - 4.0} Q46 90 33 106" }}
+      stroke-dashoffset={-90.0 * frame.fill * frame.flow.sign()}
+    />
+  }
   <polyline class="rope" points={coil(@skip_y - skip_height)}/>
   <g class="skip" transform="translate({point(skip_x, @skip_y)})">
     <path class="body" d="M-12 -31 V-6 l5 6 h14 l5 -6 V-31"/>
@@ -63,7 +70,7 @@ pub view Machinery(frame: Frame, depth: F64) {
 
 // The rope is drawn as a spring, whose turns close up as it shortens.
 fn coil(end_y: F64) -> Text {
-  (start_y, bends) = (wheel_y + 12.0, 56)
+  (start_y, bends) = (wheel_y + 12.0, 40)
   pitch = (end_y - 4.0 - start_y) / F64(bends)
   zigzag = List.filled_by(bends, i => {
     point(skip_x + (if i % 2 == 0 { 5.0 } else { -5.0 }), start_y + (F64(i) + 0.5) * pitch)

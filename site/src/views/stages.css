@@ -30,3 +30,10 @@ small { color: var(--muted-foreground); font-size: 0.72rem; font-weight: 400; }
 span.speed, .fitted { padding-inline: 0.45rem; text-align: end; font-variant-numeric: tabular-nums; }
 span.speed { color: var(--muted-foreground); }
 .fitted { color: var(--primary-text); font-weight: 700; }
+
+@media (width < 27rem) {
+  .headings, .leg { grid-template-columns: minmax(0, 1fr) 3.5rem 3.3rem 2.7rem 1.3rem; column-gap: 0.2rem; }
+  .title { padding-inline-start: 0.3rem; font-size: 0.8rem; }
+  .title small { font-size: 0.66rem; }
+  .leg input { padding-inline: 0.2rem; }
+}

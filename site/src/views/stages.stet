@@ -83,7 +83,9 @@ view Fields(leg: Leg) {
     some(:cruise) => {
       <HeldSpeed leg={leg}/>
       <span class="time fitted">"{Seconds.units(leg.ticks)}"</span>
-      <small class="note">"fits the shaft"</small>
+      <small class="note">
+        if leg.ticks > 0 { "fits the shaft" } else if leg.to == 0 { "no speed" } else { "no room" }
+      </small>
     }
     none if leg.part is :changeover => <input
       type="number"

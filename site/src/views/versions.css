@@ -6,7 +6,7 @@ hgroup p { margin: 0; color: var(--muted-foreground); }
 label { flex-wrap: nowrap; white-space: nowrap; }
 select { width: 11rem; }
 
-.versions { --background: var(--card); }
+.versions :global(:is(table, thead, tr, th)) { --row-background: var(--card); background-color: var(--card); }
 .badge { margin-inline-start: 0.5rem; }
 .name { overflow-wrap: anywhere; }
 .tonnage, .reading, .buttons { display: inline-flex; align-items: center; gap: 0.5rem; }
