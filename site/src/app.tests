@@ -1,5 +1,5 @@
 import test_tabs { css }
-import ./views/helpers { cruise_time, enter, figures, open_page }
+import ./views/helpers { cruise_time, enter, faults, figures, open_page }
 
 with test_tabs
 
@@ -73,4 +73,30 @@ test "on a phone, a refusal shows beside the fields" {
   expect tab.is_visible("Accepted: 780 t/h, 137.5 s")
   enter(tab, "5. Hold time", "20")
   expect tab.is_visible("Refused: Too fast in Worn guides")
+}
+
+test "the hardest jolt that can be entered is still judged exactly" {
+  tab = open_page()
+  enter(tab, "2. Accelerate speed", "30")
+  enter(tab, "2. Accelerate time", "0.1")
+  tab.click("Shaft and limits")
+  enter(tab, "Zone 4 from", "999")
+
+  // A meter up at 300 m/s², the speed is the root of 600.
+  expect faults(tab).any(fault => fault.contains("24.50 m/s at a depth of 999 m"))
+}
+
+test "a crawl is refused, and the preview copes when it's undone" {
+  set_time_limit(120s)
+  tab = open_page()
+  enter(tab, "6. Accelerate speed", "0.01")
+  expect figures(tab)[..2] == ["Refused", "17.9 h"]
+  tab.type("Time in the cycle", "35999")
+  tab.click("Undo")
+  expect tab.texts(css(".readings dd")) == ["137.4 s", "0.0 m", "0.0 m/s"]
+}
+
+test "random use never breaks the page" {
+  set_time_limit(180s)
+  open_page().run_random_steps(120)
 }

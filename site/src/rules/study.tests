@@ -1,7 +1,8 @@
 import ./example
 import ./helpers { open_shaft, plan_of }
-import ./plan { ramp }
-import ./units { in_meters }
+import ./plan { Move, Ramp, ramp }
+import ./shaft { SpeedLimit }
+import ./units { Depth, ShaftDepth, in_meters }
 
 test "the example's timetable is the one that's worked out by hand" {
   analysis = analyze(example.today)
@@ -29,4 +30,28 @@ test "a refused trip has a timetable, but no output" {
   expect analysis.legs.map(leg => leg.phase)
     == [:load, :wait, :cruise, :accelerate, :dump, :changeover]
   expect analysis.output is none and analysis.faults.size == 2
+}
+
+// The preview is worked out apart from the proved checks, so this compares the two.
+test "any plan can be analyzed, and an accepted one's preview keeps the rules too" (
+  start: Ramp,
+  finish: Ramp,
+  depth: ShaftDepth,
+  from: Depth,
+  to: Depth,
+  limit: SpeedLimit,
+) {
+  set_time_limit(120s)
+  plan = plan_of([:ramp(start), :cruise, :ramp(Ramp { ..finish, to: 0 })])
+  zone = Zone { id: 1, name: "Slow", from, to, limit }
+  analysis =
+    analyze(Study { ..example.today, plan, shaft: Shaft { depth, top_speed: 30, zones: [zone] } })
+  expect analysis.legs.sum(leg => leg.ticks) == analysis.cycle
+  if analysis.output is none { return }
+
+  frames = analysis.estimate.frames
+  expect frames.size == analysis.cycle
+  expect frames.last() is some(last) and last.speed == 0.0 and last.height == F64(depth)
+  (entry, exit) = (F64(depth - zone.deep_end()), F64(depth - zone.shallow_end()))
+  expect not frames.any(frame => entry < frame.height < exit and frame.speed > F64(limit))
 }
