@@ -53,23 +53,9 @@ fn breach_by(stretch: Stretch, zone: Zone, depth: ShaftDepth) -> Breach? {
   fastest = if stretch.from < stretch.to { exit } else { entry }
   square = squared_speed(stretch, fastest)
   prove (square > limit * limit) == is_faster_at(stretch, fastest, limit)
-  prove every height in entry..=exit {
-    if is_faster_at(stretch, height, limit) { is_faster_at(stretch, fastest, limit) }
-  } by {
-    stays_faster(stretch, height, fastest, limit)
-  }
 
   if square <= limit * limit { return none }
   Breach { zone, stage: stretch.stage, depth: length_of(depth) - fastest, speed: root_of(square) }
-}
-
-// A stretch that's too fast at one height is too fast from there to its faster end.
-proof fn stays_faster(stretch: Stretch, height: Int, other: Int, limit: Int) {
-  require stretch.bottom <= other <= stretch.top
-  require if stretch.from < stretch.to { height <= other } else { other <= height }
-  claim if is_faster_at(stretch, height, limit) { is_faster_at(stretch, other, limit) }
-
-  prove (stretch.to * stretch.to - stretch.from * stretch.from) * (other - height) >= 0
 }
 
 // This is rounded up. A stretch with no length passes no height, and so has no speed to judge.

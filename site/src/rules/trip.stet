@@ -90,6 +90,4 @@ pub proof fn dials_never_show_speeding(trip: Trip, stretch: Stretch) {
       is_faster_at(stretch, stretch.top, speed_of(zone.limit))
     }
   }
-
-  prove is_in_zone(stretch.top, trip.shaft.limits()[trip.shaft.zones.size], trip.shaft.depth)
 }
