@@ -1,5 +1,5 @@
 import test_tabs { css }
-import ./helpers { enter, line, open_page }
+import ./helpers { enter, line, open_page, style }
 
 with test_tabs
 
@@ -37,4 +37,15 @@ test "a click on a chart shows that moment" {
   tab = open_page()
   tab.click(css(".bounce-chart svg"))
   expect tab.texts(css(".readings dt"))[0] == "7. Cruise"
+}
+
+test "the stages' colors and the axes' labels are in their places" {
+  tab = open_page()
+  cruise = line(tab, ".area.phase-cruise").keys()
+  expect cruise[..2] == ["62", "62.1"] and cruise.last() == "94.5"
+
+  // The chart is 140 s wide, and 17.92 m/s high.
+  expect style(tab, css(".speed-chart .mark", text: "10")).contains("top: 44.19")
+  expect style(tab, css(".time-axis span", text: "100 s")).contains("left: 71.42")
+  expect tab.texts(css(".speed-chart .mark")) == ["0", "5", "10", "15"]
 }

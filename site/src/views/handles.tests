@@ -78,3 +78,10 @@ test "the arrow keys move a corner, and stop at the end of its range" {
   for _ in 0..5 { tab.press_in("End of 3. Creep", "shift+left") }
   expect tab.value("3. Creep time") == "0.1"
 }
+
+test "a corner after the cruise follows the pointer too, though the cruise shrinks" {
+  tab = hold_at(114.5, 0.8)
+  move_to(tab, 117.8, 0.8)
+  tab.pointer_up()
+  expect tab.value("8. Brake time") == "27.0" and figures(tab)[1] == "140.8 s"
+}

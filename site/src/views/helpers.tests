@@ -34,3 +34,5 @@ pub fn line(tab: BrowserTab, selector: Str) -> Map<Text, F64> {
     (Text(time), value?.to_float() else panic("that isn't a point"))
   })
 }
+
+pub fn style(tab: BrowserTab, target: Str) -> Text { tab.attribute(target, "style") else "" }

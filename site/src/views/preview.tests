@@ -1,4 +1,5 @@
 import test_tabs { css, open_tab, wait }
+import ./helpers { open_page }
 
 with test_tabs
 
@@ -39,4 +40,15 @@ test "the slider shows any moment, in figures and in the picture" {
 test "a zone is drawn at its depths" {
   tab = open_tab("/")
   expect tab.count(css(".zone rect[y='468'][height='80'][x='263.5']")) == 1
+}
+
+test "the skip is drawn at its depth, and moved by its bounce" {
+  tab = open_page()
+
+  // At 33 s it's 86 m up, which is at 575 in the picture. It has also bounced up by over 100 mm,
+  // which is drawn as 7 or 8 more.
+  tab.type("Time in the cycle", "330")
+  place = tab.attribute(css(".skip"), "transform") else ""
+  y = place.replace("translate(72,", "").replace(")", "").to_float() else panic("no place")
+  expect 566.5 < y < 568.5
 }

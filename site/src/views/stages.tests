@@ -59,4 +59,8 @@ test "easing can be matched to the rope, and says when it doesn't fit" {
   expect tab.texts(css(".remark")) == ["Only 1.0 s of easing fits at each end."]
   enter(tab, "2. Accelerate easing", "1")
   expect tab.count(css(".remark")) == 0
+
+  // Where the braking starts, 90.8 t hang on 2254 kN/m.
+  pick(tab, "8. Brake", "Ease for one swing of the rope (1.3 s)")
+  expect tab.value("8. Brake easing") == "1.3"
 }

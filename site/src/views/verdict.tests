@@ -1,5 +1,5 @@
 import test_tabs { css }
-import ./helpers { enter, faults, figures, open_page, pick }
+import ./helpers { enter, faults, figures, open_page, pick, style }
 
 with test_tabs
 
@@ -11,7 +11,8 @@ test "the example is accepted, with its figures" {
   expect tab.texts(css(".figures .detail"))
     == ["26 trips of 30 t", "25.0 s at rest", "max 100", "max 150"]
   expect tab.is_visible("Accepted.") and tab.count(css(".caution")) == 0
-  expect (tab.attribute(css(".hour > div"), "style") else "").contains("99.31%")
+  expect style(tab, css(".hour > div")).contains("99.31%")
+  expect style(tab, css(".figures > :nth-child(3) .bar > span")).contains("63%")
 }
 
 test "cutting what the page says gains a trip, and a tenth less gains nothing" {

@@ -1,5 +1,5 @@
 import test_tabs { BrowserTab, css }
-import ./helpers { enter, figures, line, open_page }
+import ./helpers { enter, figures, line, open_page, style }
 
 with test_tabs
 
@@ -25,6 +25,7 @@ test "the examples are ranked by tonnes per hour" {
   expect cells(tab, 7) == ["220 mm", "63 mm", "127 mm"]
   expect cells(tab, 8) == ["588 kN", "502 kN", "466 kN"]
   expect tab.texts(css(".reading.warning")) == ["101%", "220 mm", "588 kN"]
+  expect style(tab, css("tbody tr:nth-child(2) .bar > span")).contains(" 90%")
 }
 
 test "a saved version takes its place by tonnes and then by time, and doesn't follow later edits" {
