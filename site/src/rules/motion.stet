@@ -7,13 +7,14 @@ import ./units { ShaftDepth, Speed, length_of, speed_of }
 // the loading pocket.
 pub data Stretch { stage: Int, from: Speed, to: Speed, ticks: Int, bottom: Int, top: Int }
 
-// Its time is the fewest whole ticks in which its speeds cover its length. So the skip never jumps,
-// and never goes down.
+// Its time is the fewest whole ticks in which its speeds cover its length, so the skip never jumps
+// in height, and never goes down. A change of speed takes time, which is never rounded.
 spec fn is_physical(stretch: Stretch) -> Bool {
   (length, step) = (stretch.top - stretch.bottom, stretch.from + stretch.to)
   stretch.ticks >= 0
     and 0 <= length <= step * stretch.ticks
     and (step == 0 or length > step * (stretch.ticks - 1))
+    and (stretch.from == stretch.to or (stretch.ticks >= 1 and length == step * stretch.ticks))
 }
 
 // Stretches that start from rest at the loading pocket, each where the one before it ended and at
@@ -104,6 +105,7 @@ fn lay_out(stages: [Stage], cruise_length: Int) -> Motion {
 
 fn Motion.advance(edit self, stage: Int, to: Speed, ticks: Int) {
   require ticks >= 0
+  proved require ticks >= 1 or to == @speed
 
   top = @height + (@speed + to) * ticks
   @stretches.push(Stretch { stage, from: @speed, to, ticks, bottom: @height, top })

@@ -72,15 +72,35 @@ pub proof fn never_overwinds(trip: Trip) {
   claim every stretch in trip.motion.stretches { stretch.top <= length_of(trip.shaft.depth) }
 }
 
+// Neither the speed nor the height ever changes in no time, within a stretch or between two.
+pub proof fn never_jumps(trip: Trip) {
+  spec stretches = trip.motion.stretches
+  claim every stretch in stretches {
+    if stretch.from != stretch.to or stretch.bottom != stretch.top { stretch.ticks >= 1 }
+  }
+
+  claim every i in 1..stretches.size {
+    stretches[i].from == stretches[i - 1].to and stretches[i].bottom == stretches[i - 1].top
+  }
+}
+
 // Whoever reads the hoist's dials at the end of a stretch never sees a speed that's too high for
 // the depth. This uses neither the formula nor the list of limits that the check does.
-pub proof fn dials_never_show_speeding(trip: Trip, stretch: Stretch) {
-  require trip.motion.stretches.has(stretch) and stretch.top > stretch.bottom
+pub proof fn dials_never_show_speeding(trip: Trip, at: Int) {
+  require 0 <= at < trip.motion.stretches.size
 
+  spec stretch = trip.motion.stretches[at]
   spec depth = length_of(trip.shaft.depth) - stretch.top
   claim stretch.to <= speed_of(trip.shaft.top_speed)
   claim every zone in trip.shaft.zones {
-    if length_of(zone.from) <= depth <= length_of(zone.to) { stretch.to <= speed_of(zone.limit) }
+    (from, to) = (length_of(zone.from), length_of(zone.to))
+    if min(from, to) <= depth <= max(from, to) { stretch.to <= speed_of(zone.limit) }
+  }
+
+  // The check passes over a stretch with no length, but that leaves the dials as they were.
+  if stretch.top == stretch.bottom {
+    if at > 0 { dials_never_show_speeding(trip, at - 1) }
+    return
   }
 
   prove every zone in trip.shaft.limits() {
