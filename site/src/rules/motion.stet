@@ -1,6 +1,6 @@
 // Turns a plan's stages into the motion of the hoist, and sizes the cruise to fit the shaft.
 import ./plan { Ramp, Stage, Stages }
-import ./ramps { covered, ends_balance, ramp_speed }
+import ./ramps { covered, ends_balance, goes_one_way, is_on_the_way, ramp_speed }
 import ./units { ShaftDepth, Speed, length_of, speed_of }
 
 // A piece of one stage in which the acceleration is constant. `bottom` and `top` are heights above
@@ -67,6 +67,16 @@ pub spec fn moving_cruises(stages: [Stage]) -> Int {
   moving_cruises(earlier) + (if last.is_cruise() and speed_after(earlier) > 0 { 1 } else { 0 })
 }
 
+// In each stage, the speed goes one way, from the one that it's given to the one that it leaves.
+pub spec fn keeps_to_set_speeds(stretches: [Stretch], stages: [Stage]) -> Bool {
+  every stretch in stretches {
+    any at, stage in stages {
+      (from, to) = (speed_after(stages[..at]), speed_after(stages[..at + 1]))
+      stretch.stage == stage.id and is_on_the_way(from, stretch.from, stretch.to, to)
+    }
+  }
+}
+
 // The cruise gets whatever the other stages leave of the shaft. It gets nothing if they leave
 // nothing, or if it has no speed, and the motion may then miss the dumping level.
 pub fn fit(stages: Stages, depth: ShaftDepth) -> Motion {
@@ -78,6 +88,8 @@ pub fn fit(stages: Stages, depth: ShaftDepth) -> Motion {
       timed_length(stages)
     }
 
+  claim keeps_to_set_speeds(result.stretches, stages)
+
   room = length_of(depth) - lay_out(stages, 0).height
   lay_out(stages, max(room, 0))
 }
@@ -86,21 +98,36 @@ fn lay_out(stages: [Stage], cruise_length: Int) -> Motion {
   require cruise_length >= 0
   claim result.speed == speed_after(stages)
   claim result.height == timed_length(stages) + cruise_length * moving_cruises(stages)
+  claim keeps_to_set_speeds(result.stretches, stages)
 
   var motion = Motion {}
   for at, stage in stages {
     invariant motion.speed == speed_after(stages[..at])
     invariant motion.height
       == timed_length(stages[..at]) + cruise_length * moving_cruises(stages[..at])
+    invariant keeps_to_set_speeds(motion.stretches, stages)
 
-    match stage.move {
-      :ramp(ramp) => motion.ramp(stage.id, ramp)
-      :hold(time) => motion.advance(stage.id, motion.speed, time.units)
-      :cruise => motion.cruise(stage.id, cruise_length)
-    }
+    motion.add(stage, cruise_length)
   }
 
   motion
+}
+
+fn Motion.add(edit self, stage: Stage, cruise_length: Int) {
+  require cruise_length >= 0
+  proved require @speed % 2 == 0
+
+  spec known = old @stretches.size
+  claim @stretches.size > known and @stretches[..known] == old @stretches
+  claim every stretch in @stretches[known..] {
+    stretch.stage == stage.id and is_on_the_way(old @speed, stretch.from, stretch.to, @speed)
+  }
+
+  match stage.move {
+    :ramp(ramp) => @ramp(stage.id, ramp)
+    :hold(time) => @advance(stage.id, @speed, time.units)
+    :cruise => @cruise(stage.id, cruise_length)
+  }
 }
 
 fn Motion.advance(edit self, stage: Int, to: Speed, ticks: Int) {
@@ -127,11 +154,22 @@ fn Motion.ramp(edit self, stage: Int, ramp: Ramp) {
   claim @speed == speed_of(ramp.to)
   claim @height == old @height + (old @speed + @speed) * ramp.time.units
 
+  spec known = old @stretches.size
+  claim @stretches.size > known and @stretches[..known] == old @stretches
+  claim every stretch in @stretches[known..] {
+    stretch.stage == stage and is_on_the_way(old @speed, stretch.from, stretch.to, @speed)
+  }
+
   from = @speed
   for tick in 0..ramp.time.units {
     invariant @speed == ramp_speed(ramp, from, tick)
     invariant @height == old @height + covered(ramp, from, tick)
+    invariant @stretches.size == known + tick and @stretches[..known] == old @stretches
+    invariant every stretch in @stretches[known..] {
+      stretch.stage == stage and is_on_the_way(from, stretch.from, stretch.to, speed_of(ramp.to))
+    }
 
+    proof goes_one_way(ramp, from, tick)
     @advance(stage, ramp_speed(ramp, from, tick + 1), 1)
   }
 
