@@ -1,5 +1,5 @@
 // Turns a plan's stages into the motion of the hoist, and sizes the cruise to fit the shaft.
-import ./plan { Ramp, Stage, Stages }
+import ./plan { Move, Ramp, Stage, Stages }
 import ./ramps { covered, ends_balance, goes_one_way, is_on_the_way, ramp_speed }
 import ./units { ShaftDepth, Speed, length_of, speed_of }
 
@@ -67,6 +67,30 @@ pub spec fn moving_cruises(stages: [Stage]) -> Int {
   moving_cruises(earlier) + (if last.is_cruise() and speed_after(earlier) > 0 { 1 } else { 0 })
 }
 
+// What the other stages leave of the shaft.
+pub spec fn cruise_room(stages: [Stage], depth: ShaftDepth) -> Int {
+  max(length_of(depth) - timed_length(stages), 0)
+}
+
+// The time that's written down for a move that starts at this speed. A cruise's is its length over
+// its speed, rounded up.
+pub spec fn planned_ticks(move: Move, speed: Int, cruise_length: Int) -> Int {
+  match move {
+    :ramp(ramp) => ramp.time.units
+    :hold(time) => time.units
+    :cruise => if speed > 0 { cruise_length.ceil_div(2 * speed) } else { 0 }
+  }
+}
+
+pub spec fn travel_ticks(stages: [Stage], cruise_length: Int) -> Int {
+  last = stages.last() else return 0
+  earlier = stages[..stages.size - 1]
+  travel_ticks(earlier, cruise_length)
+    + planned_ticks(last.move, speed_after(earlier), cruise_length)
+}
+
+pub spec fn ticks_in(stretches: [Stretch]) -> Int { stretches.sum(stretch => stretch.ticks) }
+
 // In each stage, the speed goes one way, from the one that it's given to the one that it leaves.
 pub spec fn keeps_to_set_speeds(stretches: [Stretch], stages: [Stage]) -> Bool {
   every stretch in stretches {
@@ -89,6 +113,7 @@ pub fn fit(stages: Stages, depth: ShaftDepth) -> Motion {
     }
 
   claim keeps_to_set_speeds(result.stretches, stages)
+  claim ticks_in(result.stretches) == travel_ticks(stages, cruise_room(stages, depth))
 
   room = length_of(depth) - lay_out(stages, 0).height
   lay_out(stages, max(room, 0))
@@ -99,6 +124,7 @@ fn lay_out(stages: [Stage], cruise_length: Int) -> Motion {
   claim result.speed == speed_after(stages)
   claim result.height == timed_length(stages) + cruise_length * moving_cruises(stages)
   claim keeps_to_set_speeds(result.stretches, stages)
+  claim ticks_in(result.stretches) == travel_ticks(stages, cruise_length)
 
   var motion = Motion {}
   for at, stage in stages {
@@ -106,6 +132,7 @@ fn lay_out(stages: [Stage], cruise_length: Int) -> Motion {
     invariant motion.height
       == timed_length(stages[..at]) + cruise_length * moving_cruises(stages[..at])
     invariant keeps_to_set_speeds(motion.stretches, stages)
+    invariant ticks_in(motion.stretches) == travel_ticks(stages[..at], cruise_length)
 
     motion.add(stage, cruise_length)
   }
@@ -122,6 +149,9 @@ fn Motion.add(edit self, stage: Stage, cruise_length: Int) {
   claim every stretch in @stretches[known..] {
     stretch.stage == stage.id and is_on_the_way(old @speed, stretch.from, stretch.to, @speed)
   }
+
+  claim ticks_in(@stretches)
+    == ticks_in(old @stretches) + planned_ticks(stage.move, old @speed, cruise_length)
 
   match stage.move {
     :ramp(ramp) => @ramp(stage.id, ramp)
@@ -160,6 +190,8 @@ fn Motion.ramp(edit self, stage: Int, ramp: Ramp) {
     stretch.stage == stage and is_on_the_way(old @speed, stretch.from, stretch.to, @speed)
   }
 
+  claim ticks_in(@stretches) == ticks_in(old @stretches) + ramp.time.units
+
   from = @speed
   for tick in 0..ramp.time.units {
     invariant @speed == ramp_speed(ramp, from, tick)
@@ -168,6 +200,8 @@ fn Motion.ramp(edit self, stage: Int, ramp: Ramp) {
     invariant every stretch in @stretches[known..] {
       stretch.stage == stage and is_on_the_way(from, stretch.from, stretch.to, speed_of(ramp.to))
     }
+
+    invariant ticks_in(@stretches) == ticks_in(old @stretches) + tick
 
     proof goes_one_way(ramp, from, tick)
     @advance(stage, ramp_speed(ramp, from, tick + 1), 1)

@@ -1,10 +1,10 @@
 // Decides whether a plan is accepted. Only this file can make a `Trip`, so whatever has one has a
 // trip that keeps the rules.
-import ./motion { Motion, Stretch, fit, moving_cruises, speed_after, timed_length }
+import ./motion { Motion, cruise_room, fit, ticks_in, travel_ticks }
 import ./plan { Plan }
 import ./shaft { Shaft, Zone }
 import ./speeding { Breach, find_breach, is_faster_at, is_in_zone, keeps_to }
-import ./units { Speed, length_of, speed_of, ticks_per_hour }
+import ./units { ShaftDepth, Speed, length_of, speed_of, ticks_per_hour }
 
 // An accepted trip. `cycle` is the ticks from the start of its loading to the start of the next.
 pub type Trip { pub readonly shaft: Shaft, pub readonly motion: Motion, pub readonly cycle: Int }
@@ -27,7 +27,17 @@ pub spec fn keeps_limits(motion: Motion, shaft: Shaft) -> Bool {
   }
 }
 
+// The cycle as it's worked out by hand from what was entered, without laying out any motion.
+pub spec fn planned_cycle(plan: Plan, depth: ShaftDepth) -> Int {
+  travel = travel_ticks(plan.stages, cruise_room(plan.stages, depth))
+  plan.loading.units + travel + plan.dumping.units + plan.changeover.units
+}
+
 pub fn cycle_of(plan: Plan, motion: Motion) -> Int {
+  claim every depth: ShaftDepth {
+    if motion == fit(plan.stages, depth) { result == planned_cycle(plan, depth) }
+  }
+
   stops = plan.loading.units + plan.dumping.units + plan.changeover.units
   stops + motion.stretches.sum(stretch => stretch.ticks)
 }
@@ -35,11 +45,11 @@ pub fn cycle_of(plan: Plan, motion: Motion) -> Int {
 pub fn judge(plan: Plan, shaft: Shaft) -> Verdict {
   spec fitted = fit(plan.stages, shaft.depth)
   spec ends_well = fitted.speed == 0 and fitted.height == length_of(shaft.depth)
+  spec planned = planned_cycle(plan, shaft.depth)
   claim (result is :accepted(_))
-    == (ends_well and keeps_limits(fitted, shaft) and cycle_of(plan, fitted) <= ticks_per_hour)
+    == (ends_well and keeps_limits(fitted, shaft) and planned <= ticks_per_hour)
   claim match result {
-    :accepted(trip) =>
-      trip.shaft == shaft and trip.motion == fitted and trip.cycle == cycle_of(plan, fitted)
+    :accepted(trip) => trip.shaft == shaft and trip.motion == fitted and trip.cycle == planned
     :refused(faults) => not faults.is_empty()
   }
 
@@ -70,6 +80,33 @@ fn speeding_faults(motion: Motion, shaft: Shaft) -> List<Fault> {
 // The skip is never wound past the dumping level into the headframe, even for a moment.
 pub proof fn never_overwinds(trip: Trip) {
   claim every stretch in trip.motion.stretches { stretch.top <= length_of(trip.shaft.depth) }
+}
+
+// Output is never overstated by a cycle that leaves too little time, after the stops, to run the
+// whole shaft at the top speed. This doesn't use the stages' times.
+pub proof fn never_beats_the_top_speed(plan: Plan, shaft: Shaft, trip: Trip) {
+  require judge(plan, shaft) == :accepted(trip)
+
+  spec travel = trip.cycle - plan.loading.units - plan.dumping.units - plan.changeover.units
+  claim 2 * speed_of(shaft.top_speed) * travel >= length_of(shaft.depth)
+
+  height_takes_time(trip, trip.motion.stretches.size - 1)
+}
+
+proof fn height_takes_time(trip: Trip, at: Int) {
+  require 0 <= at < trip.motion.stretches.size
+
+  spec stretch = trip.motion.stretches[at]
+  spec most_per_tick = 2 * speed_of(trip.shaft.top_speed)
+  claim stretch.top <= most_per_tick * ticks_in(trip.motion.stretches[..at + 1])
+
+  dials_never_show_speeding(trip, at)
+  if at > 0 {
+    dials_never_show_speeding(trip, at - 1)
+    height_takes_time(trip, at - 1)
+  }
+
+  scaling_keeps_order(stretch.from + stretch.to, most_per_tick, stretch.ticks)
 }
 
 // Neither the speed nor the height ever changes in no time, within a stretch or between two.
