@@ -1,7 +1,11 @@
 // The timetable of a cycle, with one leg for each stop and each stage.
-import ./motion { Motion, Stretch }
-import ./plan { Move, Part, Plan }
-import ./units { Speed, speed_of }
+import ./motion {
+  Motion, Stretch, cruise_room, height_after, planned_ticks, runs_stage, runs_stages, speed_after,
+  travel_ticks,
+}
+import ./plan { Move, Part, Plan, Stage }
+import ./trip { planned_cycle }
+import ./units { ShaftDepth, Speed, speed_of }
 
 // A hold at this speed or less is called a creep.
 const creep_speed = speed_of(2)
@@ -35,22 +39,75 @@ pub fn Leg.end(self) -> Int { @start + @ticks }
 
 pub fn Leg.title(self) -> Text { "{@number}. {@phase.label}" }
 
-pub fn legs_of(plan: Plan, motion: Motion) -> List<Leg> {
-  var legs: List<Leg> = [stop(:loading, :load, plan.loading.units, 0)]
-  for stage in plan.stages {
-    legs.push(travel(stage.move, motion.stretches.filter(stretch => stretch.stage == stage.id)))
+// The legs are numbered in order, and follow one another from tick 0 with no gap or overlap.
+spec fn are_consecutive(legs: [Leg]) -> Bool {
+  every i, leg in legs {
+    leg.number == i + 1
+      and leg.start == if i == 0 { 0 } else { legs[i - 1].start + legs[i - 1].ticks }
+  }
+}
+
+spec fn shows_stop(leg: Leg, part: Part, ticks: Int, height: Int) -> Bool {
+  leg.part == part
+    and leg.ticks == ticks
+    and leg.bottom == height
+    and leg.top == height
+    and leg.from == 0
+    and leg.to == 0
+}
+
+spec fn shows_stage(leg: Leg, stages: [Stage], at: Int, cruise_length: Int) -> Bool {
+  require 0 <= at < stages.size
+
+  (earlier, so_far) = (stages[..at], stages[..at + 1])
+  leg.part == :stage(stages[at].id)
+    and leg.ticks == planned_ticks(stages[at].move, speed_after(earlier), cruise_length)
+    and leg.from == speed_after(earlier)
+    and leg.to == speed_after(so_far)
+    and leg.bottom == height_after(earlier, cruise_length)
+    and leg.top == height_after(so_far, cruise_length)
+}
+
+// Each leg has the time, speeds and heights of its stop or stage, and together they fill the cycle.
+pub spec fn is_timetable(legs: [Leg], plan: Plan, depth: ShaftDepth) -> Bool {
+  (count, room) = (plan.stages.size, cruise_room(plan.stages, depth))
+  top = height_after(plan.stages, room)
+  legs.size == count + 3
+    and shows_stop(legs[0], :loading, plan.loading.units, 0)
+    and every at in 0..count { shows_stage(legs[at + 1], plan.stages, at, room) }
+    and shows_stop(legs[count + 1], :dumping, plan.dumping.units, top)
+    and shows_stop(legs[count + 2], :changeover, plan.changeover.units, top)
+    and are_consecutive(legs)
+    and legs[count + 2].start + legs[count + 2].ticks == planned_cycle(plan, depth)
+}
+
+pub fn legs_of(plan: Plan, motion: Motion, depth: ProofOnly<ShaftDepth>) -> List<Leg> {
+  spec room = cruise_room(plan.stages, depth)
+  proved require runs_stages(motion, plan.stages, room)
+  claim is_timetable(result, plan, depth)
+
+  var legs = List<Leg>()
+  append(edit legs, stop(:loading, :load, plan.loading.units, 0))
+  for at, stage in plan.stages {
+    invariant legs.size == at + 1 and are_consecutive(legs)
+    invariant shows_stop(legs[0], :loading, plan.loading.units, 0)
+    invariant every done in 0..at { shows_stage(legs[done + 1], plan.stages, done, room) }
+    invariant legs[at].start + legs[at].ticks
+      == plan.loading.units + travel_ticks(plan.stages[..at], room)
+
+    leg = travel(stage.move, motion.stretches.filter(stretch => stretch.stage == stage.id))
+    prove runs_stage(motion.stretches, plan.stages, at, room)
+    prove shows_stage(leg, plan.stages, at, room)
+    append(edit legs, leg)
   }
 
-  legs.push(stop(:dumping, :dump, plan.dumping.units, motion.height))
-  legs.push(stop(:changeover, :changeover, plan.changeover.units, motion.height))
-
-  var start = 0
-  for i, edit leg in legs {
-    (leg.number, leg.start) = (i + 1, start)
-    start += leg.ticks
-  }
-
+  append(edit legs, stop(:dumping, :dump, plan.dumping.units, motion.height))
+  append(edit legs, stop(:changeover, :changeover, plan.changeover.units, motion.height))
   legs
+}
+
+fn append(edit legs: List<Leg>, leg: Leg) {
+  legs.push(Leg { ..leg, number: legs.size + 1, start: legs.last()?.end() else 0 })
 }
 
 fn stop(part: Part, phase: Phase, ticks: Int, height: Int) -> Leg {

@@ -101,6 +101,30 @@ pub spec fn keeps_to_set_speeds(stretches: [Stretch], stages: [Stage]) -> Bool {
   }
 }
 
+pub spec fn height_after(stages: [Stage], cruise_length: Int) -> Int {
+  timed_length(stages) + cruise_length * moving_cruises(stages)
+}
+
+// The stretches that bear a stage's id take its time, and go from its start to its end.
+pub spec fn runs_stage(stretches: [Stretch], stages: [Stage], at: Int, cruise_length: Int) -> Bool {
+  require 0 <= at < stages.size
+
+  own = stretches.filter(stretch => stretch.stage == stages[at].id)
+  (earlier, so_far) = (stages[..at], stages[..at + 1])
+  own.size > 0
+    and ticks_in(own) == planned_ticks(stages[at].move, speed_after(earlier), cruise_length)
+    and own[0].from == speed_after(earlier)
+    and own[0].bottom == height_after(earlier, cruise_length)
+    and own[own.size - 1].to == speed_after(so_far)
+    and own[own.size - 1].top == height_after(so_far, cruise_length)
+}
+
+pub spec fn runs_stages(motion: Motion, stages: [Stage], cruise_length: Int) -> Bool {
+  motion.height == height_after(stages, cruise_length)
+    and ticks_in(motion.stretches) == travel_ticks(stages, cruise_length)
+    and every at in 0..stages.size { runs_stage(motion.stretches, stages, at, cruise_length) }
+}
+
 // The cruise gets whatever the other stages leave of the shaft. It gets nothing if they leave
 // nothing, or if it has no speed, and the motion may then miss the dumping level.
 pub fn fit(stages: Stages, depth: ShaftDepth) -> Motion {
@@ -113,36 +137,84 @@ pub fn fit(stages: Stages, depth: ShaftDepth) -> Motion {
     }
 
   claim keeps_to_set_speeds(result.stretches, stages)
-  claim ticks_in(result.stretches) == travel_ticks(stages, cruise_room(stages, depth))
+  claim runs_stages(result, stages, cruise_room(stages, depth))
 
   room = length_of(depth) - lay_out(stages, 0).height
   lay_out(stages, max(room, 0))
 }
 
-fn lay_out(stages: [Stage], cruise_length: Int) -> Motion {
+fn lay_out(stages: Stages, cruise_length: Int) -> Motion {
   require cruise_length >= 0
   claim result.speed == speed_after(stages)
-  claim result.height == timed_length(stages) + cruise_length * moving_cruises(stages)
   claim keeps_to_set_speeds(result.stretches, stages)
-  claim ticks_in(result.stretches) == travel_ticks(stages, cruise_length)
+  claim runs_stages(result, stages, cruise_length)
 
   var motion = Motion {}
   for at, stage in stages {
     invariant motion.speed == speed_after(stages[..at])
-    invariant motion.height
-      == timed_length(stages[..at]) + cruise_length * moving_cruises(stages[..at])
+    invariant motion.height == height_after(stages[..at], cruise_length)
     invariant keeps_to_set_speeds(motion.stretches, stages)
     invariant ticks_in(motion.stretches) == travel_ticks(stages[..at], cruise_length)
+    invariant has_run(motion.stretches, stages, at, cruise_length)
 
+    spec before = motion
     motion.add(stage, cruise_length)
+    prove motion.speed == speed_after(stages[..at + 1])
+    prove motion.height == height_after(stages[..at + 1], cruise_length)
+    spec added = motion.stretches[before.stretches.size..]
+    prove motion.stretches == before.stretches + added
+    prove added[0].from == before.speed and added[0].bottom == before.height
+    prove added[added.size - 1].to == motion.speed and added[added.size - 1].top == motion.height
+    proof filter_all(added, stretch => stretch.stage == stages[at].id)
+    proof runs_one_more(before.stretches, added, stages, at, cruise_length)
   }
 
   motion
 }
 
+// The first `count` stages have their stretches, and the rest have none yet.
+spec fn has_run(stretches: [Stretch], stages: [Stage], count: Int, cruise_length: Int) -> Bool {
+  every at, stage in stages {
+    if at < count {
+      runs_stage(stretches, stages, at, cruise_length)
+    } else {
+      every stretch in stretches { stretch.stage != stage.id }
+    }
+  }
+}
+
+// No two stages have the same id, so one's stretches are never taken for another's.
+proof fn runs_one_more(
+  before: [Stretch],
+  added: [Stretch],
+  stages: Stages,
+  at: Int,
+  cruise_length: Int,
+) {
+  require 0 <= at < stages.size and has_run(before, stages, at, cruise_length)
+  require every stretch in added { stretch.stage == stages[at].id }
+  require runs_stage(added, stages, at, cruise_length)
+  claim has_run(before + added, stages, at + 1, cruise_length)
+
+  prove every other in 0..stages.size { other == at or stages[other].id != stages[at].id }
+  prove every other in 0..=at { runs_stage(before + added, stages, other, cruise_length) } by {
+    filter_join(before, added, stretch => stretch.stage == stages[other].id)
+    filter_none(
+      if other == at { before } else { added },
+      stretch => stretch.stage == stages[other].id,
+    )
+  }
+}
+
 fn Motion.add(edit self, stage: Stage, cruise_length: Int) {
   require cruise_length >= 0
   proved require @speed % 2 == 0
+  claim @speed == if stage.move is :ramp(ramp) { speed_of(ramp.to) } else { old @speed }
+  claim @height - old @height == match stage.move {
+    :ramp(ramp) => (old @speed + @speed) * ramp.time.units
+    :hold(time) => 2 * @speed * time.units
+    :cruise => if @speed > 0 { cruise_length } else { 0 }
+  }
 
   spec known = old @stretches.size
   claim @stretches.size > known and @stretches[..known] == old @stretches

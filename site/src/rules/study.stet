@@ -2,14 +2,14 @@
 import json { Json }
 import ./estimate { Estimate, estimate }
 import ./hoist { Hoist }
-import ./legs { Leg, legs_of }
+import ./legs { Leg, is_timetable, legs_of }
 import ./motion { fit }
 import ./output { Output, hourly_output }
 import ./plan { Part, Pause, Plan }
 import ./shaft { Shaft, Zone }
 import ./speeding { Breach }
 import ./strain { Strain, strain_of }
-import ./trip { Fault, cycle_of, judge }
+import ./trip { Fault, cycle_of, judge, planned_cycle }
 import ./units { Seconds, in_meters, ticks_per_second }
 
 pub data Study is Json { plan: Plan, shaft: Shaft, hoist: Hoist }
@@ -28,16 +28,18 @@ pub fn analyze(study: Study) -> Analysis {
   claim match judge(study.plan, study.shaft) {
     :accepted(trip) =>
       result.output == hourly_output(trip, study.hoist.payload) and result.cycle == trip.cycle
-    :refused(_) => result.output is none
+    :refused(faults) => result.output is none and result.faults == faults
   }
 
   claim result.faults.is_empty() == (result.output is not none)
+  claim result.cycle == planned_cycle(study.plan, study.shaft.depth)
+  claim is_timetable(result.legs, study.plan, study.shaft.depth)
 
   motion = fit(study.plan.stages, study.shaft.depth)
   played = estimate(study.plan, motion, study.hoist, F64(study.shaft.depth))
   var analysis = Analysis {
     cycle: cycle_of(study.plan, motion),
-    legs: legs_of(study.plan, motion),
+    legs: legs_of(study.plan, motion, proof_only(study.shaft.depth)),
     strain: strain_of(played, study.hoist),
     estimate: played,
   }
