@@ -3,6 +3,7 @@ import fields
 import ./shelf { Version }
 import ./strain { Strain }
 import ./study { analyze }
+import ./trip { judge, planned_cycle }
 import ./units { Seconds, Tonnes }
 
 pub data Summary {
@@ -18,6 +19,21 @@ pub Summary is fields.Fields
 
 // A version that was tampered with in storage may be refused, and then has no output.
 pub fn summary_of(version: Version) -> Summary {
+  spec study = version.study
+  spec is_accepted = judge(study.plan, study.shaft) is :accepted(_)
+  claim result.id == version.id and result.name == version.name
+  claim result.cycle.units == planned_cycle(study.plan, study.shaft.depth)
+  claim result.strain == analyze(study).strain
+  claim (result.trips is not none) == is_accepted and (result.tonnes is not none) == is_accepted
+
+  // A row's own figures agree: its trips all end within the hour, one more wouldn't, and each
+  // delivers one payload. The hour is written out, so as not to share the code's.
+  spec hour = Seconds(3600)
+  claim if result.trips is some(trips) and result.tonnes is some(tonnes) {
+    trips * result.cycle.units <= hour.units < (trips + 1) * result.cycle.units
+      and tonnes.units == trips * study.hoist.payload.units
+  }
+
   analysis = analyze(version.study)
   Summary {
     id: version.id,
@@ -26,5 +42,14 @@ pub fn summary_of(version: Version) -> Summary {
     trips: analysis.output?.trips,
     cycle: Seconds.units(analysis.cycle),
     strain: analysis.strain,
+  }
+}
+
+// A version never shows more tonnes than one that's as quick and carries as much.
+pub proof fn worse_never_ranks_higher(better: Version, worse: Version) {
+  require summary_of(better).cycle <= summary_of(worse).cycle
+  require better.study.hoist.payload >= worse.study.hoist.payload
+  claim if summary_of(better).tonnes is some(more) and summary_of(worse).tonnes is some(fewer) {
+    fewer <= more
   }
 }
