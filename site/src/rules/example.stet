@@ -2,7 +2,7 @@
 import ./hoist { Hoist }
 import ./plan { Plan, numbered, ramp }
 import ./shaft { Shaft, Zone }
-import ./shelf { Shelf, Version }
+import ./shelf { Shelf, StoredShelf, Version }
 import ./study { Study }
 
 pub const today = Study {
@@ -71,7 +71,7 @@ const flat_out = Plan {
   changeover: 2,
 }
 
-pub const first_shelf = Shelf {
+pub const first_shelf = Shelf(StoredShelf {
   versions: [
     Version { id: 1, name: "Today", study: today },
     Version { id: 2, name: "Tuned to the rope", study: Study { ..today, plan: tuned } },
@@ -79,4 +79,4 @@ pub const first_shelf = Shelf {
   ],
   next_id: 4,
   baseline: 1,
-}
+})

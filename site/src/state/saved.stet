@@ -15,7 +15,7 @@ pub live is_unreadable = @kept.is_unreadable
 pub live baseline = @shelf.versions.first_where(version => version.id == @shelf.baseline)
 pub live baseline_analysis = @baseline.map(version => analyze(version.study))
 
-pub fn compare_with(id: Int?) { @kept.change(it => it.baseline = id) }
+pub fn compare_with(id: Int?) { @kept.change(it => it.compare_with(id)) }
 
 pub fn save_draft(name: Str) -> Bool {
   study = draft.current

@@ -14,6 +14,12 @@ fn save_as(tab: BrowserTab, name: Str) {
   enter(tab, css("dialog input"), name)
 }
 
+fn tamper(tab: BrowserTab, sound: Str, damaged: Str) {
+  kept = tab.stored(:local, "versions") else panic("nothing has been kept")
+  if not kept.contains(sound) { panic("there's nothing to tamper with") }
+  tab.store(:local, "versions", kept.replace(sound, damaged))
+}
+
 // The heating and the pull were worked out separately, and estimate.tests checks the bounces.
 test "the examples are ranked by tonnes per hour" {
   tab = open_page()
@@ -92,9 +98,44 @@ test "two tabs that are naming a version at once both keep theirs" {
 test "a version that was made too fast in storage has no output" {
   tab = open_page()
   tab.click("Delete Tuned to the rope")
-  kept = tab.stored(:local, "versions") else panic("the versions were just kept")
-  tab.store(:local, "versions", kept.replace(`"to":16.00`, `"to":17.00`))
+  tamper(tab, `"to":16.00`, `"to":17.00`)
   expect names(tab) == ["Today", "Flat out"] and cells(tab, 2) == ["780", "Refused"]
+}
+
+test "a stored count that's too low doesn't give a new version the id of an old one" {
+  tab = open_page()
+  tab.click("Delete Tuned to the rope")
+  tamper(tab, `"next_id":4`, `"next_id":1`)
+  save_as(tab, "Mine")
+  tab.press_in("Delete Mine", "enter")  // A toast is in the pointer's way.
+  expect names(tab) == ["Flat out", "Today"]
+}
+
+test "stored versions that share an id and a name are both kept, and told apart" {
+  tab = open_page()
+  tab.click("Delete Tuned to the rope")
+  tamper(tab, `"id":3,"name":"Flat out"`, `"id":1,"name":"Today"`)
+  expect names(tab) == ["Today (restored)", "Today"] and cells(tab, 3) == ["+120", "±0"]
+  tab.click("Delete Today")
+  tab.reload()
+  expect names(tab) == ["Today (restored)"] and cells(tab, 2) == ["900"]
+}
+
+test "a version can be put back after the storage has been cleared, before or after the next save" {
+  tab = open_page()
+  save_as(tab, "First")
+  tab.click("Delete First")
+  tab.store(:local, "versions", none)
+  if each(true, false) {
+    tab.click("Put it back")
+    save_as(tab, "Second")
+  } else {
+    save_as(tab, "Second")
+    tab.click("Put it back")
+  }
+
+  tab.click("Delete Second")
+  expect names(tab)[3..] == ["First"]
 }
 
 test "the trip and the versions are compared with the chosen version" {
