@@ -2,7 +2,7 @@
 // covers every height, including those that are passed between two ticks.
 import ./motion { Motion, Stretch }
 import ./shaft { Zone }
-import ./units { MetersPerSecond, ShaftDepth, length_of, speed_of }
+import ./units { MetersPerSecond, ShaftDepth, Speed, length_of, speed_of }
 
 // The skip's highest speed in a zone that's slower than that, with its stage and depth.
 pub data Breach { zone: Zone, stage: Int, depth: Int, speed: MetersPerSecond }
@@ -16,6 +16,18 @@ pub spec fn is_faster_at(stretch: Stretch, height: Int, limit: Int) -> Bool {
       > limit * limit * (below + above)
 }
 
+// A stretch that's over a limit at both of its ends is over it all the way.
+pub proof fn is_faster_between(stretch: Stretch, height: Int, limit: Speed) {
+  claim if stretch.bottom < height < stretch.top and min(stretch.from, stretch.to) > limit {
+    is_faster_at(stretch, height, limit)
+  }
+
+  if stretch.bottom < height < stretch.top {
+    scaling_keeps_order(limit * limit, stretch.from * stretch.from, stretch.top - height)
+    scaling_keeps_order(limit * limit, stretch.to * stretch.to, height - stretch.bottom)
+  }
+}
+
 pub spec fn is_in_zone(height: Int, zone: Zone, depth: ShaftDepth) -> Bool {
   (here, from, to) = (length_of(depth) - height, length_of(zone.from), length_of(zone.to))
   from <= here <= to or to <= here <= from
@@ -27,8 +39,15 @@ pub spec fn keeps_to(stretch: Stretch, zone: Zone, depth: ShaftDepth) -> Bool {
   }
 }
 
+// It names a depth that's in its zone, and a speed that's over that zone's limit.
+pub spec fn is_over_its_limit(breach: Breach) -> Bool {
+  (from, to) = (length_of(breach.zone.from), length_of(breach.zone.to))
+  min(from, to) <= breach.depth <= max(from, to) and breach.speed > breach.zone.limit
+}
+
 pub fn find_breach(motion: Motion, zone: Zone, depth: ShaftDepth) -> Breach? {
   claim (result is none) == every stretch in motion.stretches { keeps_to(stretch, zone, depth) }
+  claim if result is some(breach) { breach.zone == zone and is_over_its_limit(breach) }
 
   var worst: Breach? = none
   for stretch in motion.stretches {
@@ -42,6 +61,7 @@ pub fn find_breach(motion: Motion, zone: Zone, depth: ShaftDepth) -> Breach? {
 
 fn breach_by(stretch: Stretch, zone: Zone, depth: ShaftDepth) -> Breach? {
   claim (result is none) == keeps_to(stretch, zone, depth)
+  claim if result is some(breach) { breach.zone == zone and is_over_its_limit(breach) }
 
   limit = speed_of(zone.limit)
   entry = max(stretch.bottom, length_of(depth) - length_of(zone.deep_end()))

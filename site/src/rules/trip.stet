@@ -1,10 +1,10 @@
 // Decides whether a plan is accepted. Only this file can make a `Trip`, so whatever has one has a
 // trip that keeps the rules.
-import ./motion { Motion, cruise_room, fit, ticks_in, travel_ticks }
+import ./motion { Motion, Stretch, cruise_room, fit, ticks_in, travel_ticks }
 import ./plan { Plan }
 import ./shaft { Shaft, Zone }
-import ./speeding { Breach, find_breach, is_faster_at, is_in_zone, keeps_to }
-import ./units { ShaftDepth, Speed, length_of, speed_of, ticks_per_hour }
+import ./speeding { Breach, find_breach, is_faster_at, is_faster_between, is_in_zone, keeps_to }
+import ./units { Depth, ShaftDepth, Speed, length_of, speed_of, ticks_per_hour }
 
 // An accepted trip. `cycle` is the ticks from the start of its loading to the start of the next.
 pub type Trip { pub readonly shaft: Shaft, pub readonly motion: Motion, pub readonly cycle: Int }
@@ -24,6 +24,14 @@ pub type Verdict = accepted(Trip) | refused(List<Fault>)
 pub spec fn keeps_limits(motion: Motion, shaft: Shaft) -> Bool {
   every zone in shaft.limits() {
     every stretch in motion.stretches { keeps_to(stretch, zone, shaft.depth) }
+  }
+}
+
+// Each limit that the motion breaks has a fault, and one that it keeps to has none.
+pub spec fn names_broken_limits(faults: [Fault], motion: Motion, shaft: Shaft) -> Bool {
+  every zone in shaft.limits() {
+    is_named = any fault in faults { fault is :speeding(breach) and breach.zone == zone }
+    is_named != every stretch in motion.stretches { keeps_to(stretch, zone, shaft.depth) }
   }
 }
 
@@ -50,7 +58,7 @@ pub fn judge(plan: Plan, shaft: Shaft) -> Verdict {
     == (ends_well and keeps_limits(fitted, shaft) and planned <= ticks_per_hour)
   claim match result {
     :accepted(trip) => trip.shaft == shaft and trip.motion == fitted and trip.cycle == planned
-    :refused(faults) => not faults.is_empty()
+    :refused(faults) => not faults.is_empty() and names_broken_limits(faults, fitted, shaft)
   }
 
   motion = fit(plan.stages, shaft.depth)
@@ -68,6 +76,7 @@ pub fn judge(plan: Plan, shaft: Shaft) -> Verdict {
 
 fn speeding_faults(motion: Motion, shaft: Shaft) -> List<Fault> {
   claim result.is_empty() == keeps_limits(motion, shaft)
+  claim names_broken_limits(result, motion, shaft)
 
   var faults = List<Fault>()
   for zone in shaft.limits() {
@@ -147,4 +156,19 @@ pub proof fn dials_never_show_speeding(trip: Trip, at: Int) {
       is_faster_at(stretch, stretch.top, speed_of(zone.limit))
     }
   }
+}
+
+// Nor can a short zone be missed between two such readings, as in the middle of the cruise.
+pub proof fn never_rushes_through(trip: Trip, stretch: Stretch, zone: Zone, depth: Depth) {
+  require trip.motion.stretches.has(stretch) and trip.shaft.zones.has(zone)
+  require min(zone.from, zone.to) <= depth <= max(zone.from, zone.to)
+
+  spec height = length_of(trip.shaft.depth) - length_of(depth)
+  claim if stretch.bottom < height < stretch.top {
+    min(stretch.from, stretch.to) <= speed_of(zone.limit)
+  }
+
+  prove is_in_zone(height, zone, trip.shaft.depth)
+  prove not is_faster_at(stretch, height, speed_of(zone.limit))
+  is_faster_between(stretch, height, speed_of(zone.limit))
 }
