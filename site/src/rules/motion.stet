@@ -37,6 +37,9 @@ pub type Motion {
     @height == 0 and @speed == 0
   }
 
+  // A ramp is laid out tick by tick, which keeps the check on speeds from overflowing.
+  claim every stretch in @stretches { stretch.from == stretch.to or stretch.ticks == 1 }
+
 // The speed that these stages leave the skip at.
 pub spec fn speed_after(stages: [Stage]) -> Int {
   claim result % 2 == 0
@@ -47,6 +50,8 @@ pub spec fn speed_after(stages: [Stage]) -> Int {
 
 // What all but the cruise cover, as it's worked out by hand: each one's mean speed times its time.
 pub spec fn timed_length(stages: [Stage]) -> Int {
+  claim result >= 0
+
   last = stages.last() else return 0
   earlier = stages[..stages.size - 1]
   ticks = match last.move {
@@ -83,6 +88,8 @@ pub spec fn planned_ticks(move: Move, speed: Int, cruise_length: Int) -> Int {
 }
 
 pub spec fn travel_ticks(stages: [Stage], cruise_length: Int) -> Int {
+  claim if 0 <= cruise_length <= length_of(4000) { 0 <= result <= stages.size * length_of(4000) }
+
   last = stages.last() else return 0
   earlier = stages[..stages.size - 1]
   travel_ticks(earlier, cruise_length)
@@ -128,6 +135,7 @@ pub spec fn runs_stages(motion: Motion, stages: [Stage], cruise_length: Int) -> 
 // The cruise gets whatever the other stages leave of the shaft. It gets nothing if they leave
 // nothing, or if it has no speed, and the motion may then miss the dumping level.
 pub fn fit(stages: Stages, depth: ShaftDepth) -> Motion {
+  claim never panics
   claim result.speed == speed_after(stages)
   claim result.height
     == if moving_cruises(stages) == 1 {
@@ -234,7 +242,7 @@ fn Motion.add(edit self, stage: Stage, cruise_length: Int) {
 
 fn Motion.advance(edit self, stage: Int, to: Speed, ticks: Int) {
   require ticks >= 0
-  proved require ticks >= 1 or to == @speed
+  proved require ticks == 1 or to == @speed
 
   top = @height + (@speed + to) * ticks
   @stretches.push(Stretch { stage, from: @speed, to, ticks, bottom: @height, top })

@@ -51,6 +51,9 @@ pub fn cycle_of(plan: Plan, motion: Motion) -> Int {
 }
 
 pub fn judge(plan: Plan, shaft: Shaft) -> Verdict {
+  claim never panics
+  claim terminates
+
   spec fitted = fit(plan.stages, shaft.depth)
   spec ends_well = fitted.speed == 0 and fitted.height == length_of(shaft.depth)
   spec planned = planned_cycle(plan, shaft.depth)
