@@ -46,6 +46,18 @@ test "a saved version takes its place by tonnes and then by time, and doesn't fo
   expect cells(tab, 2) == ["900", "858", "810", "780", "780"]
 }
 
+test "tonnes are ranked as numbers, whatever their digits, and to the tenth" {
+  tab = open_page()
+  tab.click("Hoist")
+  for payload in ["3.7", "40", "34.6"] {
+    enter(tab, "Ore in each trip, t", payload)
+    save_as(tab, "{payload} t")
+  }
+
+  expect names(tab) == ["40 t", "Flat out", "34.6 t", "Tuned to the rope", "Today", "3.7 t"]
+  expect cells(tab, 2) == ["1040", "900", "899.6", "810", "780", "96.2"]
+}
+
 test "a refused trip isn't saved, even if the entry that spoils it was still being typed" {
   tab = open_page()
   tab.type("5. Hold time", "20")
