@@ -52,4 +52,11 @@ pub proof fn worse_never_ranks_higher(better: Version, worse: Version) {
   claim if summary_of(better).tonnes is some(more) and summary_of(worse).tonnes is some(fewer) {
     fewer <= more
   }
+
+  // It makes no more trips, and carries no more in each.
+  if summary_of(better).trips is some(many) and summary_of(worse).trips is some(few) {
+    prove 0 <= few <= many
+    scaling_keeps_order(few, many, better.study.hoist.payload.units)
+    scaling_keeps_order(worse.study.hoist.payload.units, better.study.hoist.payload.units, few)
+  }
 }

@@ -89,9 +89,6 @@ pub fn legs_of(plan: Plan, motion: Motion, depth: ProofOnly<ShaftDepth>) -> List
   var legs = List<Leg>()
   append(edit legs, stop(:loading, :load, plan.loading.units, 0))
   for at, stage in plan.stages {
-    invariant legs.size == at + 1 and are_consecutive(legs)
-    invariant shows_stop(legs[0], :loading, plan.loading.units, 0)
-    invariant every done in 0..at { shows_stage(legs[done + 1], plan.stages, done, room) }
     invariant legs[at].start + legs[at].ticks
       == plan.loading.units + travel_ticks(plan.stages[..at], room)
 

@@ -191,7 +191,6 @@ spec fn has_run(stretches: [Stretch], stages: [Stage], count: Int, cruise_length
   }
 }
 
-// No two stages have the same id, so one's stretches are never taken for another's.
 proof fn runs_one_more(
   before: [Stretch],
   added: [Stretch],
@@ -204,9 +203,9 @@ proof fn runs_one_more(
   require runs_stage(added, stages, at, cruise_length)
   claim has_run(before + added, stages, at + 1, cruise_length)
 
+  // No two stages have the same id, so one's stretches are never taken for another's.
   prove every other in 0..stages.size { other == at or stages[other].id != stages[at].id }
   prove every other in 0..=at { runs_stage(before + added, stages, other, cruise_length) } by {
-    filter_join(before, added, stretch => stretch.stage == stages[other].id)
     filter_none(
       if other == at { before } else { added },
       stretch => stretch.stage == stages[other].id,

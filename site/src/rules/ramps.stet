@@ -86,7 +86,6 @@ proof fn shares_keep_order(amount: Int, part: Int, whole: Int, next_part: Int, n
   least = size * part / whole
   prove least * whole <= size * part
   scaling_keeps_order(least * whole, size * part, next_whole)
-  scaling_keeps_order(part * next_whole, next_part * whole, size)
   scaling_keeps_order(least * next_whole, size * next_part, whole)
   prove least * next_whole <= size * next_part
   quotient_bound(size * next_part, next_whole, least)

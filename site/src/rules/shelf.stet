@@ -58,7 +58,6 @@ pub fn Shelf.new(stored: StoredShelf) -> Shelf {
   var shelf = Shelf {}
   for at, version in stored.versions {
     invariant shelf.versions.size == at
-    invariant every i in 0..at { is_restored(shelf.versions[i], stored.versions[i]) }
 
     shelf.restore(Version { ..version, id: shelf.next_id })
   }
@@ -181,11 +180,7 @@ fn Shelf.restore(edit self, version: Version) {
     @next_id += 1
   }
 
-  while @has_name(name) {
-    invariant name.starts_with(version.name) and (name == version.name or @has_name(version.name))
-
-    name.add(" (restored)")
-  }
+  while @has_name(name) { name.add(" (restored)") }
 
   @versions.push(Version { ..version, id, name })
 }

@@ -21,11 +21,6 @@ pub proof fn is_faster_between(stretch: Stretch, height: Int, limit: Speed) {
   claim if stretch.bottom < height < stretch.top and min(stretch.from, stretch.to) > limit {
     is_faster_at(stretch, height, limit)
   }
-
-  if stretch.bottom < height < stretch.top {
-    scaling_keeps_order(limit * limit, stretch.from * stretch.from, stretch.top - height)
-    scaling_keeps_order(limit * limit, stretch.to * stretch.to, height - stretch.bottom)
-  }
 }
 
 pub spec fn is_in_zone(height: Int, zone: Zone, depth: ShaftDepth) -> Bool {

@@ -117,8 +117,6 @@ proof fn height_takes_time(trip: Trip, at: Int) {
     dials_never_show_speeding(trip, at - 1)
     height_takes_time(trip, at - 1)
   }
-
-  scaling_keeps_order(stretch.from + stretch.to, most_per_tick, stretch.ticks)
 }
 
 // Neither the speed nor the height ever changes in no time, within a stretch or between two.
@@ -171,7 +169,5 @@ pub proof fn never_rushes_through(trip: Trip, stretch: Stretch, zone: Zone, dept
     min(stretch.from, stretch.to) <= speed_of(zone.limit)
   }
 
-  prove is_in_zone(height, zone, trip.shaft.depth)
-  prove not is_faster_at(stretch, height, speed_of(zone.limit))
   is_faster_between(stretch, height, speed_of(zone.limit))
 }
