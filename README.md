@@ -25,29 +25,59 @@ only in Chromium.
 ## The rules, and what's proved
 
 The rules are in site/src/rules, which has no vars or views. The motion is worked out in whole
-numbers, as stretches of constant acceleration, so these hold exactly. Each is proved for every call
-that returns. That the calls don't panic is only tested.
+numbers, as stretches of constant acceleration, so these hold exactly.
 
 - **Every accepted trip ends at rest at the dumping level.** It starts from rest at the loading
-  pocket, never jumps in speed or height, and never goes above the dumping level.
+  pocket, and never goes down, or above the dumping level. It never jumps: any change of speed or
+  height takes at least a tenth of a second.
+- **Each stage's speed goes one way,** and stays between its two ends, whatever its easing.
 - **No accepted trip is over a speed limit at any depth** in that limit's zone, or over the top speed
   anywhere. Depths are told apart to 5 micrometers.
-- **A trip is refused only if it breaks one of those rules, or takes over an hour.** A refused trip
-  has no output, and can't be saved as a version.
+- **Every plan gets a verdict, and is refused only if it misses the dumping level, doesn't stop,
+  speeds, or takes over an hour.** A refusal names each limit that's broken, and none that's kept. A
+  refused trip has no output, and can't be saved as a version.
 - **The cruise fills the shaft** whenever it has speed and the other stages leave room. Each of
   those covers its mean speed times its time, whatever its easing.
-- **Hourly output counts only whole trips,** and as many as fit. With the same payload, a longer
-  cycle never delivers more. The cut that's said to fit one more trip is the least that does.
-  Adding up the stops and the stages into a cycle time is only tested.
+- **The cycle is the sum of the times that were entered and the cruise's,** which is its length over
+  its speed, rounded up. No accepted trip is quicker than the top speed allows.
+- **The timetable fills the cycle,** with no gap or overlap. It has a leg for each stop and stage, in
+  order, with that one's time, speeds and heights.
+- **Hourly output counts only whole trips,** and as many as fit. The cut that's said to fit one more
+  trip is the least that does.
+- **A saved version's tonnes per hour are its own whole trips times its own payload.** It never has
+  more than an accepted version that's as quick and carries as much.
+- **No two versions have the same id or name,** whatever was in storage. Saving, deleting or putting
+  back a version changes no other. One that's put back has the study that it had, and its name and
+  id too if those are free. If stored ids or names clash, they're changed, and every study is kept.
 
-These are only tested too:
+### Where the proofs stop
 
-- The bounce, the heating and the motor's pull, against sums done by hand. The examples' bounce is
-  also compared with a slow model that makes the same assumptions. None has been compared with
-  measurements from a real hoist.
-- The shape of the easing, and the stage, speed and depth that a refusal names.
-- All that the page shows and does: its figures, charts and preview, the ranking, editing, dragging,
-  undo and storage.
+- Only fitting and judging a trip are proved never to panic. The rest is proved for calls that return.
+- The claims and the code share the conversions of meters and m/s to whole units, which are tested.
+- Nothing limits how hard a change of speed may be. A harsh one can only get a warning.
+- Names are compared exactly, so "Today" and "today" are two names.
+- No claim covers the page, which passes the entries to these rules and shows their answers.
+
+### Checked at run time
+
+Each entry's range is checked when it's edited or read from storage. So are the limits on how many
+stages and zones there are, that their ids differ, and that a plan has one cruise. A stored trip or
+set of versions that fails gives way to the examples, with a notice.
+
+### Only tested
+
+- The preview's speed, height and load, and so the shape of the easing, against a plain model on
+  generated plans. The pull and the heating are tested on generated hoists too.
+- The bounce, against a slow model that makes the same assumptions, on generated trips and hoists
+  from the whole of the fields' ranges. They agree to 0.1% of the peak at every tick. Those trips
+  have two ramps of up to 20 s, and reach 10 m/s or more.
+- The estimate holds the rope's length and load fixed for each tenth of a second. On usual hoists,
+  its peak is within 2% of a smoothly wound rope's. On extreme ones it can be further off: it read
+  about 20% low, or 0.7 mm, for a very stiff rope and a skip that was filled in 0.1 s.
+- All three estimates also match sums done by hand. None has been compared with a real hoist.
+- The stage, speed and depth that a refusal names, and how far it says that a trip misses by.
+- All that the page shows and does: its figures, charts and preview, the order of the ranking,
+  editing, dragging, undo and storage.
 
 ## What's assumed
 
@@ -62,6 +92,7 @@ The brief left these open.
 - Times are in tenths of a second. The cruise's is rounded up, so output is never overstated.
 - The skip is one mass on one damped spring, and heating goes by the mean square of the pull. Those
   are estimates, so too much of either gives a warning, and doesn't refuse the trip.
+- A version that's put back, or read from storage, gets " (restored)" after a name that's taken.
 
 ## Stet's parts
 
