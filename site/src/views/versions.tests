@@ -177,3 +177,13 @@ test "a version with other limits or another hoist says so" {
   expect tab.texts(css(".badge"))
     == ["Other shaft or limits", "Other hoist", "Other shaft or limits"]
 }
+
+test "a look at a version doesn't cost her the mine that she entered" {
+  tab = open_page()
+  tab.click("Shaft and limits")
+  enter(tab, "Loading pocket's depth, m", "1050")
+  tab.click("Open Flat out")
+  tab.reload()
+  tab.click("Shaft and limits")
+  expect tab.value("Loading pocket's depth, m") == "1050.0"
+}
