@@ -187,3 +187,38 @@ test "a look at a version doesn't cost her the mine that she entered" {
   tab.click("Shaft and limits")
   expect tab.value("Loading pocket's depth, m") == "1050.0"
 }
+
+// Each kind of work that no version holds.
+type Work = stage | refused_stage | limit | zone_name | hoist | deleted_version
+
+fn Work.make(self, tab: BrowserTab) {
+  if self is :limit | :zone_name { tab.click("Shaft and limits") }
+  if self is :hoist { tab.click("Hoist") }
+  match self {
+    :stage => enter(tab, "4. Accelerate easing", "2")
+    :refused_stage => enter(tab, "5. Hold time", "20")
+    :limit => enter(tab, "Zone 3 limit", "11")
+    :zone_name => enter(tab, "Zone 3 name", "Wet ground")
+    :hoist => enter(tab, "Peak pull, kN", "600")
+    :deleted_version => {
+      tab.click("Open Tuned to the rope")
+      tab.press_in("Delete Tuned to the rope", "enter")
+    }
+  }
+}
+
+test "no control among the versions replaces unsaved work, unless she agrees" {
+  set_time_limit(180s)
+  tab = open_page()
+  Work.all[each(0..Work.all.size)].make(tab)
+  work = tab.stored(:local, "draft") else panic("the work was just kept")
+
+  tab.type("Compare with", "Flat out")
+  for name in names(tab) {
+    for button in ["Open {name}", "Delete {name}"] {
+      tab.press_in(button, "enter")
+      tab.press("escape")
+      expect tab.stored(:local, "draft") == work
+    }
+  }
+}
