@@ -20,7 +20,8 @@ only in Chromium.
 - **Describe your mine** under "Shaft and limits" and "Hoist".
 - **Watch the skip** in the preview, or click a chart to see that moment.
 - **Save versions,** which are ranked by tonnes per hour and compared with one that you choose. They
-  and the trip that you're editing are kept in this browser only.
+  and the trip that you're editing are kept in this browser only. Opening a version replaces the
+  stages, the shaft and the hoist, so it asks first if those aren't saved.
 
 ## The rules, and what's proved
 

@@ -1,5 +1,6 @@
 // The saved versions, which are kept in the browser.
 import storage
+import widgets/dialog
 import widgets/toasts
 import ../rules/comparison { summary_of }
 import ../rules/example
@@ -22,8 +23,22 @@ pub fn save_draft(name: Str) -> Bool {
   @kept.change(it => it.save(name, study))
 }
 
-pub fn open(id: Int) {
+// Undo doesn't outlast the page, so a draft that no version holds is only replaced by consent.
+fn may_replace_draft(name: Str) -> Bool {
+  if @shelf.versions.any(version => version.study == draft.current) { return true }
+  await dialog.confirm(
+    "Replace your unsaved work with “{name}”?",
+    detail: "No version has the stages, shaft and hoist that you're editing. Undo can bring them back, but not once this page is closed or reloaded.",
+    accept: "Replace",
+    is_destructive: true,
+  )
+}
+
+pub action open(id: Int) {
+  skip if running
+
   version = @shelf.find(id) else return
+  if not await may_replace_draft(version.name) { return }
   draft.change(it => it = version.study)
   toasts.show("Opened “{version.name}”. Undo brings back the trip that you had.")
   Window.scroll_into_view("top")

@@ -77,6 +77,7 @@ test "opening a version can be undone" {
   tab = open_page()
   enter(tab, "11. Dump time", "9")
   tab.click("Open Flat out")
+  tab.click("Replace")
   expect figures(tab) == ["900 t/h", "118.0 s", "101%", "220 mm"]
     and tab.is_disabled("Open Flat out")
   tab.click("Undo")
