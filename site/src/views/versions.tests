@@ -223,3 +223,22 @@ test "no control among the versions replaces unsaved work, unless she agrees" {
     }
   }
 }
+
+test "opening an older version doesn't lift a new speed limit unnoticed" {
+  tab = open_page()
+  tab.click("Shaft and limits")
+  enter(tab, "Top speed, m/s", "14")
+  save_as(tab, "Derated")
+  tab.click("Stages")
+  tab.press_in("Open Flat out", "enter")
+  expect tab.screen().contains("Opened “Flat out”, which changes the shaft or its limits.")
+}
+
+test "a version with looser limits is still marked once the baseline has gone" {
+  tab = open_page()
+  tab.click("Shaft and limits")
+  enter(tab, "Top speed, m/s", "14")
+  save_as(tab, "Derated")
+  tab.press_in("Delete Today", "enter")
+  expect tab.texts(css("tr:has(.badge) .name")) == ["Flat out", "Tuned to the rope"]
+}
