@@ -1,4 +1,6 @@
-import test_tabs { BrowserTab, css }
+import json
+import test_tabs { BrowserTab, css, wait }
+import ../rules/example
 import ./helpers { enter, figures, line, open_page, style }
 
 with test_tabs
@@ -241,4 +243,38 @@ test "a version with looser limits is still marked once the baseline has gone" {
   save_as(tab, "Derated")
   tab.press_in("Delete Today", "enter")
   expect tab.texts(css("tr:has(.badge) .name")) == ["Flat out", "Tuned to the rope"]
+}
+
+// Each copy has a 7 as the last digit of one of the numbers in this JSON, other than an id.
+fn with_each_number_changed(text: Str) -> List<Text> {
+  var copies = List<Text>()
+  for end in 1..text.size {
+    if text[..end - 1].ends_with(`"id":`) { continue }
+    if text[end - 1].is_digit() and text[end] is ',' | '}' {
+      copies.push("{text[..end - 1]}7{text[end..]}")
+    }
+  }
+
+  copies
+}
+
+test "a difference in any entry for the shaft or the hoist is marked, and is told on opening" {
+  set_time_limit(240s)
+  tab = open_page()
+  (part, badge, news) = each(
+    (json.encode(example.today.shaft), "Other shaft or limits", "the shaft or its limits"),
+    (json.encode(example.today.hoist), "Other hoist", "the hoist"),
+  )
+  tab.type("Compare with", "Nothing")
+  tab.press_in("Open Flat out", "enter")
+  expect tab.count(css(".badge")) == 0 and not tab.screen().contains("which changes")
+
+  for changed in with_each_number_changed(part) {
+    wait(1m)  // The last toast goes.
+    tab.store(:local, "draft", json.encode(example.today).replace(part, changed))
+    expect tab.texts(css(".badge")) == [badge, badge, badge]
+    tab.click("Open Today")
+    tab.click("Replace")
+    expect tab.screen().contains("Opened “Today”, which changes {news}.")
+  }
 }
