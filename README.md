@@ -22,6 +22,9 @@ only in Chromium.
 - **Save versions,** which are ranked by tonnes per hour and compared with one that you choose. They
   and the trip that you're editing are kept in this browser only. Opening a version replaces the
   stages, the shaft and the hoist, so it asks first if those aren't saved.
+- **Each version keeps its own shaft and hoist.** A badge shows where they differ from the chosen
+  version's, or from the trip that you're editing if none is chosen. You're told when opening a
+  version changes them.
 
 ## The rules, and what's proved
 

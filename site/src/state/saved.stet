@@ -39,9 +39,27 @@ pub action open(id: Int) {
 
   version = @shelf.find(id) else return
   if not await may_replace_draft(version.name) { return }
-  draft.change(it => it = version.study)
-  toasts.show("Opened “{version.name}”. Undo brings back the trip that you had.")
+  (had, opened) = (copy draft.current, version.study)
+  draft.change(it => it = opened)
+  if other_changes(opened.shaft != had.shaft, opened.hoist != had.hoist) is some(changes) {
+    toasts.show(
+      "Opened “{version.name}”, which changes {changes}. Undo brings back what you had.",
+      kind: :warning,
+      duration: 15s,
+    )
+  } else {
+    toasts.show("Opened “{version.name}”. Undo brings back the trip that you had.")
+  }
+
   Window.scroll_into_view("top")
+}
+
+// These are on tabs that she may not look at, and a trip is judged by whichever limits it has.
+table other_changes(in_shaft: Bool, in_hoist: Bool) -> Str? {
+  true  | true  => "the hoist, and the shaft or its limits"
+  true  | false => "the shaft or its limits"
+  false | true  => "the hoist"
+  false | false => none
 }
 
 pub action delete(id: Int) {

@@ -78,12 +78,14 @@ view Tools() {
 
 // A gain that comes from a looser limit or a larger skip shouldn't pass for better timing.
 view Name(summary: Summary) {
+  live usual = saved.baseline?.study else draft.current
+
   <strong class="name">{summary.name}</strong>
-  if saved.shelf.find(summary.id) is some(version) and saved.baseline is some(baseline) {
-    if version.study.shaft != baseline.study.shaft {
+  if saved.shelf.find(summary.id) is some(version) {
+    if version.study.shaft != @usual.shaft {
       <span class="badge">"Other shaft or limits"</span>
     }
-    if version.study.hoist != baseline.study.hoist { <span class="badge">"Other hoist"</span> }
+    if version.study.hoist != @usual.hoist { <span class="badge">"Other hoist"</span> }
   }
 }
 
