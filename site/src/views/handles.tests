@@ -85,3 +85,14 @@ test "a corner after the cruise follows the pointer too, though the cruise shrin
   tab.pointer_up()
   expect tab.value("8. Brake time") == "27.0" and figures(tab)[1] == "140.8 s"
 }
+
+test "a speed that has just been typed outlasts a sideways drag of its corner" {
+  tab = open_page()
+  tab.resize(1800, 1000)
+  tab.type("6. Accelerate speed", "13")
+  move_to(tab, 62.0, 14.0)
+  tab.pointer_down()
+  move_to(tab, 67.0, 14.0)
+  tab.pointer_up()
+  expect (tab.value("6. Accelerate time"), tab.value("6. Accelerate speed")) == ("12.0", "13.00")
+}
