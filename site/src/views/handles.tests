@@ -1,5 +1,7 @@
+import json
 import test_tabs { BrowserTab, css }
-import ./helpers { figures, open_page }
+import ../rules/example
+import ./helpers { enter, figures, open_page }
 
 with test_tabs
 
@@ -95,4 +97,33 @@ test "a speed that has just been typed outlasts a sideways drag of its corner" {
   move_to(tab, 67.0, 14.0)
   tab.pointer_up()
   expect (tab.value("6. Accelerate time"), tab.value("6. Accelerate speed")) == ("12.0", "13.00")
+}
+
+type Timing = just_before | in_another_tab | undone_meanwhile
+
+test "a drag adds its own move to a stage, however that stage has just been changed" {
+  set_time_limit(180s)
+  (timing, field) = (Timing.all[each(0..Timing.all.size)], each("time", "speed"))
+  tab = open_page()
+  tab.resize(1800, 1000)
+  if timing is not :in_another_tab { tab.type("6. Accelerate {field}", "13") }
+  if timing is :undone_meanwhile {
+    tab.press("enter")
+    enter(tab, "6. Accelerate {field}", if field == "time" { "7" } else { "14" })
+  }
+
+  move_to(tab, 62.0, 14.0)
+  tab.pointer_down()
+  move_to(tab, 67.0, 15.0)
+  if timing is :in_another_tab {
+    (usual, entered) = if field == "time" { (":7.0", ":13.0") } else { (":14.00", ":13.00") }
+    tab.store(:local, "draft", json.encode(example.today).replace(usual, entered))
+  }
+
+  if timing is :undone_meanwhile { tab.press("ctrl+z") }
+  tab.pointer_up()
+
+  // The drag was by 5 s and 1 m/s.
+  expect (tab.value("6. Accelerate time"), tab.value("6. Accelerate speed"))
+    == if field == "time" { ("18.0", "15.00") } else { ("12.0", "14.00") }
 }
