@@ -1,7 +1,7 @@
 // The corners of the speed chart, and what it means to move one.
-import ./edits { Setting }
+import ./edits { Nudge }
 import ./legs { Leg }
-import ./units { MetersPerSecond, Seconds, Speed, set_speed_of }
+import ./units { MetersPerSecond, Seconds, Speed }
 
 // A corner adjusts the leg that ends at it. The cruise can't be adjusted, so the corner at its end
 // is the start of the next leg. `pace` is how far the corner moves for each tick that the leg
@@ -42,12 +42,8 @@ pub fn corners_of(legs: [Leg]) -> List<Corner> {
   corners
 }
 
-// The leg's setting with this much more time and speed, as far as their ranges go.
-pub fn Corner.adjusted(self, ticks: Int, tenths_of_speed: Int) -> Setting {
+// The speed at a leg's start belongs to an earlier leg, so that corner only changes a time.
+pub fn Corner.nudge(self, ticks: Int, tenths_of_speed: Int) -> Nudge {
   gain = if @is_start { 0 } else { 10 * tenths_of_speed }
-  Setting {
-    part: @leg.part,
-    time: Seconds.units((@leg.ticks + ticks).clamp(1, 3000)),
-    speed: MetersPerSecond.units((set_speed_of(@leg.to).units + gain).clamp(0, 3000)),
-  }
+  Nudge { part: @leg.part, time: Seconds.units(ticks), speed: MetersPerSecond.units(gain) }
 }

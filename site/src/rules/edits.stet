@@ -1,7 +1,7 @@
 // The changes that can be made to a plan or a shaft. One whose stage or zone has gone does nothing.
 import ./plan { Move, Part, Plan, Ramp, Stage, StageTime, max_stages }
 import ./shaft { Shaft, Zone, max_zones }
-import ./units { SetSpeed }
+import ./units { MetersPerSecond, Seconds }
 
 pub fn move_of(plan: Plan, part: Part) -> Move? {
   plan.stages.first_where(stage => part == :stage(stage.id))?.move
@@ -33,12 +33,28 @@ pub fn set_time(edit plan: Plan, part: Part, time: StageTime) {
   }
 }
 
-// A new time for a part, and a new speed too if it's a ramp.
-pub data Setting { part: Part, time: StageTime, speed: SetSpeed }
+fn time_of(plan: Plan, part: Part) -> Seconds? {
+  match part {
+    :loading => plan.loading
+    :stage(_) => match try move_of(plan, part) {
+      :ramp(ramp) => ramp.time
+      :hold(time) => time
+      :cruise => none
+    }
+    :dumping => plan.dumping
+    :changeover => plan.changeover
+  }
+}
 
-pub fn apply(edit plan: Plan, setting: Setting) {
-  set_time(edit plan, setting.part, setting.time)
-  change_ramp(edit plan, setting.part, ramp => ramp.to = setting.speed)
+// More or less time for a part, and speed too if it's a ramp. It holds none of the part's own
+// figures, so it can't bring back one that has since been changed.
+pub data Nudge { part: Part, time: Seconds, speed: MetersPerSecond }
+
+// Each figure stops at the end of its range.
+pub fn apply(edit plan: Plan, nudge: Nudge) {
+  time = time_of(plan, nudge.part) else return
+  set_time(edit plan, nudge.part, (time + nudge.time).clamp(0.1, 300))
+  change_ramp(edit plan, nudge.part, ramp => ramp.to = (ramp.to + nudge.speed).clamp(0, 30))
 }
 
 pub fn can_add(plan: Plan) -> Bool { plan.stages.size < max_stages }

@@ -1,7 +1,7 @@
 // The study that's being edited. It's kept in the browser, and each change can be undone.
 import storage
 import extra/undo
-import ../rules/edits { Setting }
+import ../rules/edits { Nudge }
 import ../rules/example
 import ../rules/plan { Part, Ramp }
 import ../rules/study { Study, analyze }
@@ -12,7 +12,7 @@ var history = undo.History<Study>.new()
 live kept = storage.slot("draft", example.today, on.outside_change: @history.clear())
 
 // What a drag has got to. It's shown, but isn't kept until the drag ends.
-var trial: Setting? = none
+var trial: Nudge? = none
 
 pub live current = with_trial(@kept.value)
 pub live analysis = analyze(@current)
@@ -21,14 +21,14 @@ pub live can_undo = @history.can_undo()
 pub live can_redo = @history.can_redo()
 
 fn with_trial(take study: Study) -> Study {
-  if @trial is some(setting) { edits.apply(edit study.plan, setting) }
+  if @trial is some(nudge) { edits.apply(edit study.plan, nudge) }
   study
 }
 
-pub fn try_out(setting: Setting?) { @trial = setting }
+pub fn try_out(nudge: Nudge?) { @trial = nudge }
 
 pub fn keep_trial() {
-  if @trial.take() is some(setting) { change(it => edits.apply(edit it.plan, setting)) }
+  if @trial.take() is some(nudge) { change(it => edits.apply(edit it.plan, nudge)) }
 }
 
 pub fn change(make_change: fn(edit Study)) {

@@ -28,7 +28,7 @@ fn follow(event: PointerEvent) {
   (right, up) = (event.client_x - held.x, held.y - event.client_y)
   seconds = right / event.width * held.scale.seconds / held.corner.pace
   speed = if up.abs() < steady_pixels { 0.0 } else { up / event.height * held.scale.high }
-  draft.try_out(held.corner.adjusted(tenths(seconds), tenths(speed)))
+  draft.try_out(held.corner.nudge(tenths(seconds), tenths(speed)))
 }
 
 fn tenths(amount: F64) -> Int {
@@ -54,19 +54,19 @@ task cancel_on_blur {
   cancel_drag()
 }
 
-fn nudge(corner: Corner, event: KeyEvent) {
+fn move_by_key(corner: Corner, event: KeyEvent) {
   step = if event.shift { 10 } else { 1 }
   later = if corner.is_start { -step } else { step }
-  setting = match event.key {
-    "ArrowLeft" => corner.adjusted(-later, 0)
-    "ArrowRight" => corner.adjusted(later, 0)
-    "ArrowUp" => corner.adjusted(0, step)
-    "ArrowDown" => corner.adjusted(0, -step)
+  nudge = match event.key {
+    "ArrowLeft" => corner.nudge(-later, 0)
+    "ArrowRight" => corner.nudge(later, 0)
+    "ArrowUp" => corner.nudge(0, step)
+    "ArrowDown" => corner.nudge(0, -step)
     else => return
   }
 
   event.prevent_default()
-  draft.change(it => edits.apply(edit it.plan, setting))
+  draft.change(it => edits.apply(edit it.plan, nudge))
 }
 
 pub view Handles(scale: Scale) {
@@ -85,7 +85,7 @@ pub view Handles(scale: Scale) {
         style.top="{max(scale.down(in_meters_per_second(corner.speed())), 0.0)}%"
         on.pointerdown={grab(corner, scale, event)}
         on.pointermove={}
-        on.keydown={nudge(corner, event)}
+        on.keydown={move_by_key(corner, event)}
       >
         <span class.leftward={scale.across(in_seconds(corner.tick())) > 50.0}>
           "{corner.leg.title()}: {format.seconds(corner.leg.ticks)}"

@@ -96,6 +96,7 @@ test "a speed that has just been typed outlasts a sideways drag of its corner" {
   tab.pointer_down()
   move_to(tab, 67.0, 14.0)
   tab.pointer_up()
+  tab.reload()
   expect (tab.value("6. Accelerate time"), tab.value("6. Accelerate speed")) == ("12.0", "13.00")
 }
 
