@@ -100,3 +100,33 @@ test "random use never breaks the page" {
   set_time_limit(180s)
   open_page().run_random_steps(120)
 }
+
+test "a tab that missed another's edit doesn't erase it, whatever it does next" {
+  set_time_limit(120s)
+  tab = open_page()
+  enter(tab, "1. Load time", "10")
+  enter(tab, "1. Load time", "11")
+  tab.click("Undo")
+  kept = tab.stored(:local, "draft") else panic("the trip was just kept")
+  tab.store(:local, "draft", kept.replace(`"hold":8.0`, `"hold":9.0`), is_heard: false)
+
+  step = each("type", "nudge", "reorder", "Undo", "Redo")
+  match step {
+    "type" => enter(tab, "11. Dump time", "10.1")
+    "nudge" => tab.press_in("End of 11. Dump", "right")
+    "reorder" => {
+      tab.focus("Move 5. Hold")
+      for key in ["space", "down", "space"] { tab.press(key) }
+    }
+    else => tab.click(step)
+  }
+
+  expect tab.value("9. Creep time") == "9.0"
+  expect (tab.value("11. Dump time") == "10.1") == (step is "type" | "nudge")
+  expect tab.is_visible("6. Hold") == (step == "reorder")
+
+  while tab.is_enabled("Undo") { tab.click("Undo") }
+  tab.reload()
+  expect ["1. Load", "5. Hold", "9. Creep", "11. Dump"].map(leg => tab.value("{leg} time"))
+    == ["10.0", "23.0", "9.0", "10.0"]
+}
