@@ -49,6 +49,10 @@ test "editing goes on when the browser's storage is full" {
   enter(tab, "1. Load time", "10")
   enter(tab, "11. Dump time", "9")
   expect figures(tab)[1] == "134.5 s"
+  tab.press_in("Open Flat out", "enter")
+  tab.click("Cancel")
+  tab.click("Undo")
+  expect figures(tab)[1] == "135.5 s"
 }
 
 test "the help opens, and Escape closes it" {

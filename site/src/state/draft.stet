@@ -25,28 +25,41 @@ fn with_trial(take study: Study) -> Study {
   study
 }
 
+// A frozen tab misses the others' edits, so `current` may be behind what's kept.
+pub fn catch_up() { @kept.read_again() }
+
 pub fn try_out(nudge: Nudge?) { @trial = nudge }
 
 pub fn keep_trial() {
   if @trial.take() is some(nudge) { change(it => edits.apply(edit it.plan, nudge)) }
 }
 
-pub fn change(make_change: fn(edit Study)) {
-  var changed = copy @kept.value
-  @history.change(edit changed, make_change)
-  @kept.set(changed)
+pub fn change(make_change: pure fn(edit Study)) {
+  before = @kept.change(it => {
+    unchanged = copy it
+    make_change(edit it)
+    unchanged
+  })
+
+  if before != @kept.value { @history.record(before) }
 }
 
-pub fn change_ramp(part: Part, make_change: fn(edit Ramp)) {
+pub fn change_ramp(part: Part, make_change: pure fn(edit Ramp)) {
   change(it => edits.change_ramp(edit it.plan, part, make_change))
 }
 
 pub fn step_back() {
-  var changed = copy @kept.value
-  if @history.undo(edit changed) { @kept.set(changed) }
+  var study = copy @kept.value
+  if @history.undo(edit study) { step_to(study) }
 }
 
 pub fn step_forward() {
-  var changed = copy @kept.value
-  if @history.redo(edit changed) { @kept.set(changed) }
+  var study = copy @kept.value
+  if @history.redo(edit study) { step_to(study) }
+}
+
+// If this tab has missed another's edit, its history has no say.
+fn step_to(study: Study) {
+  seen = copy @kept.value
+  @kept.change(it => if it == seen { it = study })
 }

@@ -25,6 +25,8 @@ pub fn save_draft(name: Str) -> Bool {
 
 // Undo doesn't outlast the page, so a draft that no version holds is only replaced by consent.
 fn may_replace_draft(name: Str) -> Bool {
+  draft.catch_up()
+  @kept.read_again()
   if @shelf.versions.any(version => version.study == draft.current) { return true }
   await dialog.confirm(
     "Replace your unsaved work with “{name}”?",

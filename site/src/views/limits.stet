@@ -54,8 +54,9 @@ pub view Limits() {
 }
 
 view ZoneRow(zone: Zone, label: Str) {
-  fn change(make_change: fn(edit Zone)) {
-    draft.change(it => edits.change_zone(edit it.shaft, zone.id, make_change))
+  fn change(make_change: pure fn(edit Zone)) {
+    id = zone.id
+    draft.change(it => edits.change_zone(edit it.shaft, id, make_change))
   }
 
   <li class="zone-row" class.broken={draft.analysis.breaks(zone)}>

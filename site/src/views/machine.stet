@@ -2,7 +2,7 @@
 import ../rules/hoist { Hoist, Mass, Rating }
 import ../state/draft
 
-fn change(make_change: fn(edit Hoist)) { draft.change(it => make_change(edit it.hoist)) }
+fn change(make_change: pure fn(edit Hoist)) { draft.change(it => make_change(edit it.hoist)) }
 
 pub view Machine() {
   live hoist = draft.current.hoist

@@ -38,9 +38,11 @@ pub view Stages() {
 }
 
 fn reorder(move: sortable.Move<Part>) {
-  var stages = draft.current.plan.stages
-  move.apply(edit stages, stage => Part.stage(stage.id))
-  draft.change(it => it.plan.stages = stages)
+  draft.change(it => {
+    var stages = it.plan.stages
+    move.apply(edit stages, stage => Part.stage(stage.id))
+    it.plan.stages = stages
+  })
 }
 
 view Row(leg: Leg) {
@@ -147,7 +149,8 @@ view Actions(leg: Leg) {
   live is_full = not edits.can_add(draft.current.plan)
 
   fn add(added: Move) {
-    draft.change(it => edits.add_after(edit it.plan, leg.part, added))
+    part = leg.part
+    draft.change(it => edits.add_after(edit it.plan, part, added))
   }
 
   <Menu class="actions ghost icon small" aria-label="More for {leg.title()}">

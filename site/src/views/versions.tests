@@ -278,3 +278,12 @@ test "a difference in any entry for the shaft or the hoist is marked, and is tol
     expect tab.screen().contains("Opened “Today”, which changes {news}.")
   }
 }
+
+test "a tab that missed another's unsaved work still asks before replacing it" {
+  tab = open_page()
+  work = json.encode(example.today).replace(`"hold":8.0`, `"hold":9.0`)
+  tab.store(:local, "draft", work, is_heard: false)
+  tab.click("Open Flat out")
+  tab.click("Cancel")
+  expect tab.stored(:local, "draft") == work
+}
