@@ -287,3 +287,21 @@ test "a tab that missed another's unsaved work still asks before replacing it" {
   tab.click("Cancel")
   expect tab.stored(:local, "draft") == work
 }
+
+test "one version that can't be read doesn't take the others with it" {
+  tab = open_page()
+  save_as(tab, "Mine")
+  tamper(tab, `"to":16.00`, `"to":31.00`)
+  damaged = tab.stored(:local, "versions")
+  tab.reload()
+  expect names(tab) == ["Tuned to the rope", "Today", "Mine"] and cells(tab, 3)[0] == "+30"
+  expect tab.texts(css(".alert"))
+    == ["Some of the saved versions' data couldn't be read. These are the ones that could."]
+
+  // The next save leaves it out, but what was stored is set aside first.
+  tab.type("Compare with", "Mine")
+  expect tab.count(css(".alert")) == 0
+  tab.reload()
+  expect names(tab) == ["Tuned to the rope", "Today", "Mine"]
+  expect tab.stored_keys(:local).any(key => tab.stored(:local, key) == damaged)
+}
