@@ -305,3 +305,28 @@ test "one version that can't be read doesn't take the others with it" {
   expect names(tab) == ["Tuned to the rope", "Today", "Mine"]
   expect tab.stored_keys(:local).any(key => tab.stored(:local, key) == damaged)
 }
+
+test "damage to any stored field costs only the version that it's in" {
+  set_time_limit(240s)
+  study = json.encode(example.today)
+
+  // Each piece comes with the versions that outlast its damage. The space before a colon spares the
+  // list itself.
+  pieces = [
+    ("A B", `{"next_id":3,"baseline":1,`),
+    ("B", `"versions" : [{"id":1,"name":"A","study":` + study + `},`),
+    ("A", `{"id":2,"name":"B","study":` + study + `}]}`),
+  ]
+
+  tab = open_page()
+  sound = pieces.map(piece => piece.1).join("")
+  for (left, piece) in pieces {
+    for at in 0..piece.size {
+      if not piece[..at].ends_with(`":`) { continue }
+      damaged = piece[..at] + `true,"was":` + piece[at..]
+      tab.store(:local, "versions", sound.replace(piece, damaged))
+      expect names(tab).join(" ") == left
+      expect tab.count(css(".alert")) == 1
+    }
+  }
+}
