@@ -65,8 +65,10 @@ numbers, as stretches of constant acceleration, so these hold exactly.
 ### Checked at run time
 
 Each entry's range is checked when it's edited or read from storage. So are the limits on how many
-stages and zones there are, that their ids differ, and that a plan has one cruise. A stored trip or
-set of versions that fails gives way to the examples, with a notice.
+stages and zones there are, that their ids differ, and that a plan has one cruise. A stored trip that
+fails gives way to the example, with a notice. A stored version that fails is left out, with a
+notice, and the others are kept. The next save sets the damaged text aside, under the storage key
+"versions.replaced", if there's room.
 
 ### Only tested
 

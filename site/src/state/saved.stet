@@ -4,14 +4,19 @@ import widgets/dialog
 import widgets/toasts
 import ../rules/comparison { summary_of }
 import ../rules/example
+import ../rules/salvage { salvage }
 import ../rules/study { analyze }
 import ./draft
 
-live kept = storage.slot("versions", example.first_shelf)
+live kept = storage.slot("versions", example.first_shelf, from_text: salvage)
+
+// This reads the same text strictly, just to tell whether any of it had to be left out.
+live whole = storage.slot("versions", example.first_shelf)
 
 pub live shelf = @kept.value
 pub live summaries = @shelf.versions.map(summary_of)
 pub live is_unreadable = @kept.is_unreadable
+pub live is_damaged = @whole.is_unreadable
 
 pub live baseline = @shelf.versions.first_where(version => version.id == @shelf.baseline)
 pub live baseline_analysis = @baseline.map(version => analyze(version.study))

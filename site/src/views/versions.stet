@@ -41,6 +41,10 @@ pub view Versions() {
       <p class="alert warning">
         "The versions that this browser kept couldn't be read, so these are the examples."
       </p>
+    } else if saved.is_damaged {
+      <p class="alert warning">
+        "Some of the saved versions' data couldn't be read. These are the ones that could."
+      </p>
     }
     <data_table.Table
       table={@table}

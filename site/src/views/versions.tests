@@ -303,7 +303,14 @@ test "one version that can't be read doesn't take the others with it" {
   expect tab.count(css(".alert")) == 0
   tab.reload()
   expect names(tab) == ["Tuned to the rope", "Today", "Mine"]
-  expect tab.stored_keys(:local).any(key => tab.stored(:local, key) == damaged)
+  tab.click("Delete Today")
+  expect tab.stored(:local, "versions.replaced") == damaged
+}
+
+test "stored versions that aren't a list give way to the examples, with a notice" {
+  tab = open_page()
+  tab.store(:local, "versions", "[")
+  expect names(tab).size == 3 and tab.has_text(css(".alert"), "these are the examples")
 }
 
 test "damage to any stored field costs only the version that it's in" {
