@@ -337,3 +337,14 @@ test "damage to any stored field costs only the version that it's in" {
     }
   }
 }
+
+test "the page says that a version is saved only if it outlasts a reload" {
+  tab = open_page()
+  is_full = each(true, false)
+  tab.set_storage_full(is_full)
+  save_as(tab, "Mine")
+  is_said_saved = tab.is_visible("Saved “Mine”.")
+  expect tab.screen().contains("“Mine” couldn't be stored") == is_full
+  tab.reload()
+  expect is_said_saved == names(tab).has("Mine") and is_said_saved != is_full
+}
