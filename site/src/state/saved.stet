@@ -17,6 +17,7 @@ pub live shelf = @kept.value
 pub live summaries = @shelf.versions.map(summary_of)
 pub live is_unreadable = @kept.is_unreadable
 pub live is_damaged = @whole.is_unreadable
+pub live is_stored = not @kept.has_failed
 
 pub live baseline = @shelf.versions.first_where(version => version.id == @shelf.baseline)
 pub live baseline_analysis = @baseline.map(version => analyze(version.study))

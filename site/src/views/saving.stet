@@ -29,7 +29,12 @@ view NameDialog(on.close) {
   fn save() {
     chosen = @name
     if not saved.save_draft(chosen) { return }
-    toasts.show("Saved “{chosen}”.", kind: :success)
+    if saved.is_stored {
+      toasts.show("Saved “{chosen}”.", kind: :success)
+    } else {
+      toasts.show("“{chosen}” couldn't be stored, and may be lost when this page is closed.", kind: :error, duration: 0s)
+    }
+
     on.close()
     Window.scroll_into_view("versions")
   }
