@@ -348,3 +348,9 @@ test "the page says that a version is saved only if it outlasts a reload" {
   tab.reload()
   expect is_said_saved == names(tab).has("Mine") and is_said_saved != is_full
 }
+
+test "spaces that don't show can't make a name that's taken into a new one" {
+  tab = open_page()
+  save_as(tab, each("Flat  out", "Flat\u{a0}out", "Today\u{a0}", "\u{3000}Today"))
+  expect tab.is_visible("Another version has that name.")
+}
