@@ -59,7 +59,8 @@ numbers, as stretches of constant acceleration, so these hold exactly.
 - Only fitting and judging a trip are proved never to panic. The rest is proved for calls that return.
 - The claims and the code share the conversions of meters and m/s to whole units, which are tested.
 - Nothing limits how hard a change of speed may be. A harsh one can only get a warning.
-- Names are compared exactly, so "Today" and "today" are two names.
+- Names are compared exactly, so "Today" and "today" are two names. Tidying the spaces in a typed
+  name is only tested.
 - No claim covers the page, which passes the entries to these rules and shows their answers.
 
 ### Checked at run time

@@ -1,5 +1,6 @@
 // The button that saves the trip as a version, and the dialog that asks for its name.
 import icons { Icon }
+import unicode
 import widgets/dialog { Dialog }
 import widgets/toasts
 import ../rules/shelf { Refusal }
@@ -23,7 +24,10 @@ pub view SaveButton() {
 
 view NameDialog(on.close) {
   var typed = ""
-  live name = if @typed.is_blank() { saved.shelf.unused_name() } else { Text(@typed.trim()) }
+
+  // The page shows any run of spaces as one, so names mustn't differ only in those.
+  live tidied = unicode.words(@typed).join(" ")
+  live name = if @tidied.is_empty() { saved.shelf.unused_name() } else { @tidied }
   live refusal = saved.shelf.refusal(@name, draft.current)
 
   fn save() {
