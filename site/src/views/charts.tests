@@ -49,3 +49,12 @@ test "the stages' colors and the axes' labels are in their places" {
   expect style(tab, css(".time-axis span", text: "100 s")).contains("left: 71.42")
   expect tab.texts(css(".speed-chart .mark")) == ["0", "5", "10", "15"]
 }
+
+test "a zone that's passed between two ticks is shaded too" {
+  tab = open_page()
+  tab.click("Shaft and limits")
+  tab.click("Add a zone")
+  enter(tab, "Zone 5 from", "499.5")
+  enter(tab, "Zone 5 limit", "5")
+  expect tab.attribute(css(".limit.broken"), "width") != "0"
+}
