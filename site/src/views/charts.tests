@@ -1,4 +1,8 @@
-import test_tabs { css }
+import json
+import test_tabs { BrowserTab, css }
+import ../rules/example
+import ../rules/shaft { Zone }
+import ../rules/units { Depth, Meters }
 import ./helpers { enter, line, open_page, style }
 
 with test_tabs
@@ -57,4 +61,29 @@ test "a zone that's passed between two ticks is shaded too" {
   enter(tab, "Zone 5 from", "499.5")
   enter(tab, "Zone 5 limit", "5")
   expect tab.attribute(css(".limit.broken"), "width") != "0"
+}
+
+test "a zone of any length can be seen on the speed chart, if the skip passes through it" {
+  set_time_limit(120s)
+  tab = open_page()
+  tab.resize(each(360, 1280), 800)
+  shade = css(".limit[y='0.1']")
+
+  // These are the times at which the example's skip is at each depth.
+  for (depth, time) in [(Meters(999), 15.0), (924, 32.0), (500, 69.86), (470, 72.0), (4, 118.5)] {
+    for length in [Meters(0), 0.1, 1, 4] {
+      show_zone(tab, depth - length, depth)
+      start = tab.attribute(shade, "x")?.to_float() else panic("it has no place")
+      expect (start - time).abs() < 0.11 and tab.bounding_box(shade).width >= 1.0
+    }
+  }
+
+  show_zone(tab, 1100, 1200)
+  expect tab.attribute(shade, "width") == "0"
+}
+
+fn show_zone(tab: BrowserTab, from: Depth, to: Depth) {
+  var study = example.today
+  study.shaft.zones = [Zone { id: 1, name: "Slow", from, to, limit: 0.1 }]
+  tab.store(:local, "draft", json.encode(study))
 }
