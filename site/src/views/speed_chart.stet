@@ -57,15 +57,18 @@ fn time_in(zone: Zone) -> (F64, F64) {
   (in_seconds(entry), in_seconds(exit))
 }
 
+// A zone that's soon passed is widened, so that it can be seen.
 view Limit(zone: Zone, scale: Scale) {
   (entry, exit) = time_in(zone)
+  is_reached = exit > 0.0 and entry < in_seconds(@frames.size)
+  least_width = if is_reached { scale.seconds / 200.0 } else { 0.0 }
 
   <rect
     class="limit"
     class.broken={draft.analysis.breaks(zone)}
     x={entry}
     y={F64(zone.limit)}
-    width={(exit - entry).round_to(1)}
+    width={max((exit - entry).round_to(1), least_width)}
     height={scale.high}
   />
 }
