@@ -4,7 +4,7 @@ import ./motion { Motion, Stretch, cruise_room, fit, ticks_in, travel_ticks }
 import ./plan { Plan }
 import ./shaft { Shaft, Zone }
 import ./speeding { Breach, find_breach, is_faster_at, is_faster_between, is_in_zone, keeps_to }
-import ./units { Depth, ShaftDepth, Speed, length_of, speed_of, ticks_per_hour }
+import ./units { Depth, Seconds, ShaftDepth, Speed, length_of, speed_of, ticks_per_hour }
 
 // An accepted trip. `cycle` is the ticks from the start of its loading to the start of the next.
 pub type Trip { pub readonly shaft: Shaft, pub readonly motion: Motion, pub readonly cycle: Int }
@@ -64,6 +64,20 @@ pub fn judge(plan: Plan, shaft: Shaft) -> Verdict {
     :refused(faults) => not faults.is_empty() and names_broken_limits(faults, fitted, shaft)
   }
 
+  // A refusal gives each of its other reasons just when it's true, and with the right figure.
+  spec excess = fitted.height - length_of(shaft.depth)
+  claim if result is :refused(faults) {
+    every fault: Fault {
+      match fault {
+        :overshoots(length) => faults.has(fault) == (0 < length and length == excess)
+        :falls_short(length) => faults.has(fault) == (0 < length and length == -excess)
+        :still_moving(speed) => faults.has(fault) == (0 < speed and speed == fitted.speed)
+        :over_an_hour => faults.has(fault) == (planned > Seconds(3600).units)
+        :speeding(breach) => if faults.has(fault) { shaft.limits().has(breach.zone) }
+      }
+    }
+  }
+
   motion = fit(plan.stages, shaft.depth)
   (cycle, miss) = (cycle_of(plan, motion), motion.height - length_of(shaft.depth))
 
@@ -80,6 +94,9 @@ pub fn judge(plan: Plan, shaft: Shaft) -> Verdict {
 fn speeding_faults(motion: Motion, shaft: Shaft) -> List<Fault> {
   claim result.is_empty() == keeps_limits(motion, shaft)
   claim names_broken_limits(result, motion, shaft)
+  claim every fault in result {
+    fault is :speeding(breach) and shaft.limits().has(breach.zone)
+  }
 
   var faults = List<Fault>()
   for zone in shaft.limits() {

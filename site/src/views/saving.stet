@@ -36,7 +36,11 @@ view NameDialog(on.close) {
     if saved.is_stored {
       toasts.show("Saved “{chosen}”.", kind: :success)
     } else {
-      toasts.show("“{chosen}” couldn't be stored, and may be lost when this page is closed.", kind: :error, duration: 0s)
+      toasts.show(
+        "“{chosen}” couldn't be stored, and may be lost when this page is closed.",
+        kind: :error,
+        duration: 0s,
+      )
     }
 
     on.close()
