@@ -23,5 +23,12 @@ pub data Shaft is Json { depth: ShaftDepth, top_speed: SpeedLimit, zones: Zones 
 
 // The hoist's top speed is checked as one more zone, which covers the whole shaft.
 pub fn Shaft.limits(self) -> List<Zone> {
+  // The claims about speeding go by this list, so it has to be what she entered, and nothing more.
+  claim result.size == @zones.size + 1 and result[..@zones.size] == @zones
+  claim result.last() is some(open)
+    and open.from == 0
+    and open.to == @depth
+    and open.limit == @top_speed
+
   @zones + [Zone { id: 0, name: "Open shaft", from: 0, to: @depth, limit: @top_speed }]
 }

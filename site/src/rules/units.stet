@@ -35,6 +35,19 @@ pub fn in_meters(length: Int) -> F64 { F64(length) / F64(lengths_per_meter) }
 
 pub fn in_meters_per_second(speed: Int) -> F64 { F64(speed) / 10_000.0 }
 
+// Every other claim goes by these conversions. They keep order, and a speed times a time is still
+// the same distance in whole units, whose own size doesn't matter.
+pub proof fn conversions_agree(speed: SetSpeed, time: Seconds, distance: Depth) {
+  claim every faster: SetSpeed { (speed < faster) == (speed_of(speed) < speed_of(faster)) }
+  claim every further: Depth {
+    (distance < further) == (length_of(distance) < length_of(further))
+  }
+
+  // Hundredths of a m/s times tenths of a second are millimeters.
+  claim (speed.units * time.units == 100 * distance.units)
+    == (2 * speed_of(speed) * time.units == length_of(distance))
+}
+
 // One second at 1 m/s covers one meter.
 expect 2 * speed_of(1) * ticks_per_second == length_of(1)
 expect in_meters(length_of(12.5)) == 12.5 and in_meters_per_second(speed_of(0.25)) == 0.25
