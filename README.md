@@ -12,6 +12,23 @@ only in Chromium.
     stet test           # runs the tests
     stet release        # writes the site to site/dist
 
+## Open questions for the owner
+
+1. **Should the limits apply to the descending skip too?** Settle this before a release. The output
+   counts on two skips, but only the rising one is judged, as the brief is about a trip up. In
+   "Today", the other goes down through the worn guides at 14 m/s, where the limit is 10. Judging
+   both would refuse all three examples.
+2. **Should a harsh change of speed be refused?** Nothing limits it, and rope slip isn't modeled.
+   Ending "Today" with a stop at 4 m/s² is accepted with no warning. A limit could be an entry.
+3. **Should old versions be judged by today's limits?** Each keeps its own, so tightening a limit
+   leaves a version that breaks it in the ranking. The alternative is one shaft for them all.
+4. **Is a trip complete once it's dumped, or after the changeover?** The page takes the second, which
+   can be kept up hour after hour. A cycle of 133.4 s with a changeover of 3 s counts as 26 trips,
+   though a 27th is dumped just within the hour.
+5. **Do versions need safer keeping?** A browser that's killed can lose its last minute of saves, and
+   clearing its data loses them all. They could be downloaded as a file, or moved to storage that
+   outlasts a crash, where an earlier release wouldn't find them.
+
 ## Using it
 
 - **Shape the trip** by dragging the speed chart's corners, or by typing in the list of stages. The
@@ -38,8 +55,9 @@ numbers, as stretches of constant acceleration, so these hold exactly.
 - **No accepted trip is over a speed limit at any depth** in that limit's zone, or over the top speed
   anywhere. Depths are told apart to 5 micrometers.
 - **Every plan gets a verdict, and is refused only if it misses the dumping level, doesn't stop,
-  speeds, or takes over an hour.** A refusal names each limit that's broken, and none that's kept. A
-  refused trip has no output, and can't be saved as a version.
+  speeds, or takes over an hour.** A refusal gives just those reasons that are true, with how far
+  the trip misses by and the speed that it ends at. It names each limit that's broken, and none
+  that's kept. A refused trip has no output, and can't be saved as a version.
 - **The cruise fills the shaft** whenever it has speed and the other stages leave room. Each of
   those covers its mean speed times its time, whatever its easing.
 - **The cycle is the sum of the times that were entered and the cruise's,** which is its length over
@@ -57,7 +75,8 @@ numbers, as stretches of constant acceleration, so these hold exactly.
 ### Where the proofs stop
 
 - Only fitting and judging a trip are proved never to panic. The rest is proved for calls that return.
-- The claims and the code share the conversions of meters and m/s to whole units, which are tested.
+- The conversions of meters and m/s to whole units are proved to agree. Those back again are tested.
+- No limit applies above the dumping level, where a trip is already refused for overshooting.
 - Nothing limits how hard a change of speed may be. A harsh one can only get a warning.
 - Names are compared exactly, so "Today" and "today" are two names. Tidying the spaces in a typed
   name is only tested.
@@ -79,10 +98,11 @@ notice, and the others are kept. The next save sets the damaged text aside, unde
   from the whole of the fields' ranges. They agree to 0.1% of the peak at every tick. Those trips
   have two ramps of up to 20 s, and reach 10 m/s or more.
 - The estimate holds the rope's length and load fixed for each tenth of a second. On usual hoists,
-  its peak is within 2% of a smoothly wound rope's. On extreme ones it can be further off: it read
-  about 20% low, or 0.7 mm, for a very stiff rope and a skip that was filled in 0.1 s.
+  its peak is within 2% of a smoothly wound rope's. On extreme ones it can be further off: it has
+  read about 20% low (0.7 mm) and 20% high (10 mm) for a very stiff rope and a skip filled in 0.1 s.
 - All three estimates also match sums done by hand. None has been compared with a real hoist.
-- The stage, speed and depth that a refusal names, and how far it says that a trip misses by.
+- The stage, speed and depth that are named for a broken limit. Only its fastest stage is marked.
+- Reading the versions from storage, and keeping the rest when one is damaged.
 - All that the page shows and does: its figures, charts and preview, the order of the ranking,
   editing, dragging, undo and storage.
 
