@@ -1,7 +1,7 @@
 import json
 import test_tabs { BrowserTab, css }
 import ../rules/example
-import ./helpers { enter, figures, open_page }
+import ./helpers { enter, figures, open_page, pick }
 
 with test_tabs
 
@@ -127,4 +127,18 @@ test "a drag adds its own move to a stage, however that stage has just been chan
   // The drag was by 5 s and 1 m/s.
   expect (tab.value("6. Accelerate time"), tab.value("6. Accelerate speed"))
     == if field == "time" { ("18.0", "15.00") } else { ("12.0", "14.00") }
+}
+
+test "a drag doesn't stick once its stage has been undone" {
+  tab = open_page()
+  tab.resize(1800, 1000)
+  pick(tab, "5. Hold", "Add a hold below")
+  move_to(tab, 57.0, 10.0)
+  tab.pointer_down()
+  move_to(tab, 60.0, 10.0)
+  tab.press("ctrl+z")
+  move_to(tab, 60.0, 25.0)
+  tab.pointer_up()
+  tab.click("Redo")
+  expect tab.value("6. Hold time") == "2.0"
 }
