@@ -142,3 +142,27 @@ test "a drag doesn't stick once its stage has been undone" {
   tab.click("Redo")
   expect tab.value("6. Hold time") == "2.0"
 }
+
+test "once the button is up, the page shows what's kept, whatever became of the held corner" {
+  set_time_limit(120s)
+  tab = hold_at(94.5, 14.0)
+  move_to(tab, 90.0, 14.0)
+
+  // The corner is the start of the braking, which is removed, moved, or no longer after the cruise.
+  var study = example.today
+  stages = copy study.plan.stages
+  study.plan.stages = each(
+    stages[..6] + stages[7..],
+    stages[6..7] + stages[..6] + stages[7..],
+    stages[..4] + stages[5..6] + stages[4..5] + stages[6..],
+    stages[..1] + stages[5..7] + stages[1..5] + stages[7..],
+  )
+  tab.store(:local, "draft", json.encode(study))
+  move_to(tab, 90.0, 25.0)
+  tab.pointer_up()
+
+  shown = figures(tab)
+  expect tab.count(css(".handles.dragging")) == 0
+  tab.reload()
+  expect figures(tab) == shown
+}
