@@ -54,6 +54,18 @@ task cancel_on_blur {
   cancel_drag()
 }
 
+// Nor is one that's let go outside the chart, once the held corner has gone.
+task cancel_without_corner {
+  run while @grip is some(held) and not is_drawn(held.corner)
+
+  cancel_drag()
+}
+
+fn is_drawn(corner: Corner) -> Bool {
+  corners_of(draft.analysis.legs)
+    .any(it => it.leg.part == corner.leg.part and it.is_start == corner.is_start)
+}
+
 fn move_by_key(corner: Corner, event: KeyEvent) {
   step = if event.shift { 10 } else { 1 }
   later = if corner.is_start { -step } else { step }
