@@ -1,5 +1,5 @@
 import test_tabs { css }
-import ./views/helpers { cruise_time, enter, faults, figures, open_page }
+import ./views/helpers { cruise_time, enter, faults, figures, open_new_page, open_page }
 
 with test_tabs
 
@@ -102,7 +102,7 @@ test "a crawl is refused, and the preview copes when it's undone" {
 
 test "random use never breaks the page" {
   set_time_limit(180s)
-  open_page().run_random_steps(120)
+  open_new_page().run_random_steps(120)
 }
 
 test "a tab that missed another's edit doesn't erase it, whatever it does next" {

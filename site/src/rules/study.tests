@@ -1,11 +1,12 @@
 import ./example
 import ./helpers { open_shaft, plan_of }
+import ./old_mine { old_today }
 import ./plan { Move, Ramp, ramp }
 import ./shaft { SpeedLimit }
 import ./units { Depth, ShaftDepth, in_meters }
 
-test "the example's timetable is the one that's worked out by hand" {
-  analysis = analyze(example.today)
+test "Old Today's timetable is the one that's worked out by hand" {
+  analysis = analyze(old_today())
   expect analysis.legs.map(leg => (leg.title(), leg.end(), in_meters(leg.top))) == [
     ("1. Load", 120, 0.0),
     ("2. Accelerate", 140, 0.5),

@@ -1,6 +1,6 @@
 import json
 import test_tabs { BrowserTab, css }
-import ../rules/example
+import ../rules/old_mine { old_today }
 import ../rules/shaft { Zone }
 import ../rules/units { Depth, Meters }
 import ./helpers { enter, line, open_page, style }
@@ -69,7 +69,7 @@ test "a zone of any length can be seen on the speed chart, if the skip passes th
   tab.resize(each(360, 1280), 800)
   shade = css(".limit[y='0.1']")
 
-  // These are the times at which the example's skip is at each depth.
+  // These are the times at which Old Today's skip is at each depth.
   for (depth, time) in [(Meters(999), 15.0), (924, 32.0), (500, 69.86), (470, 72.0), (4, 118.5)] {
     for length in [Meters(0), 0.1, 1, 4] {
       show_zone(tab, depth - length, depth)
@@ -83,7 +83,7 @@ test "a zone of any length can be seen on the speed chart, if the skip passes th
 }
 
 fn show_zone(tab: BrowserTab, from: Depth, to: Depth) {
-  var study = example.today
+  var study = old_today()
   study.shaft.zones = [Zone { id: 1, name: "Slow", from, to, limit: 0.1 }]
   tab.store(:local, "draft", json.encode(study))
 }

@@ -1,13 +1,13 @@
 import json
 import test_tabs { BrowserTab, css }
-import ../rules/example
+import ../rules/old_mine { old_today }
 import ./helpers { enter, figures, open_page, pick }
 
 with test_tabs
 
 const plot = css(".speed-chart .plot")
 
-// The example's chart is 140 s wide, and 17.92 m/s high.
+// Old Today's chart is 140 s wide, and 17.92 m/s high.
 fn place(tab: BrowserTab, seconds: F64, speed: F64) -> (F64, F64) {
   box = tab.bounding_box(plot)
   (box.width * seconds / 140.0, box.height * (1.0 - speed / 17.92))
@@ -118,7 +118,7 @@ test "a drag adds its own move to a stage, however that stage has just been chan
   move_to(tab, 67.0, 15.0)
   if timing is :in_another_tab {
     (usual, entered) = if field == "time" { (":7.0", ":13.0") } else { (":14.00", ":13.00") }
-    tab.store(:local, "draft", json.encode(example.today).replace(usual, entered))
+    tab.store(:local, "draft", json.encode(old_today()).replace(usual, entered))
   }
 
   if timing is :undone_meanwhile { tab.press("ctrl+z") }
@@ -149,7 +149,7 @@ test "once the button is up, the page shows what's kept, whatever became of the 
   move_to(tab, 90.0, 14.0)
 
   // The corner is the start of the braking, which is removed, moved, or no longer after the cruise.
-  var study = example.today
+  var study = old_today()
   stages = copy study.plan.stages
   study.plan.stages = each(
     stages[..6] + stages[7..],

@@ -1,8 +1,23 @@
 // Steps that the page tests share.
 import test_tabs { BrowserTab, css, open_blank_tab }
+import ../rules/old_mine { stored_draft, stored_versions }
 
-// With reduced motion the preview starts paused, so that a test doesn't pay for its frames.
-pub fn open_page() -> BrowserTab {
+// Opens Old Today and its versions, unless another tab has stored something. Most figures in the
+// tests were worked out by hand for those. With reduced motion the preview starts paused, so that a
+// test doesn't pay for its frames.
+pub fn open_page(is_playing: Bool = false) -> BrowserTab {
+  tab = open_blank_tab()
+  for (key, text) in [("draft", stored_draft), ("versions", stored_versions)] {
+    if tab.stored(:local, key) is none { tab.store(:local, key, text) }
+  }
+
+  if not is_playing { tab.set_reduced_motion(true) }
+  tab.visit("/")
+  tab
+}
+
+// Opens the examples, as a browser with nothing stored does.
+pub fn open_new_page() -> BrowserTab {
   tab = open_blank_tab()
   tab.set_reduced_motion(true)
   tab.visit("/")

@@ -1,10 +1,10 @@
-import test_tabs { css, open_tab, wait }
+import test_tabs { css, wait }
 import ./helpers { open_page }
 
 with test_tabs
 
 test "the preview plays by itself, pauses, and starts over at the end" {
-  tab = open_tab("/")
+  tab = open_page(is_playing: true)
   tab.set_frame_rate(5)
   wait(10s)
   expect tab.texts(css(".readings dt"))[0] == "5. Hold"
@@ -21,7 +21,7 @@ test "the preview plays by itself, pauses, and starts over at the end" {
 }
 
 test "the slider shows any moment, in figures and in the picture" {
-  tab = open_tab("/")
+  tab = open_page(is_playing: true)
   tab.type("Time in the cycle", "60")
   expect tab.texts(css(".readings dd")) == ["6.0 s", "1000.0 m", "0.0 m/s"]
   expect tab.attribute(css(".skip .ore"), "height") == "11.5"
@@ -38,7 +38,7 @@ test "the slider shows any moment, in figures and in the picture" {
 }
 
 test "a zone is drawn at its depths" {
-  tab = open_tab("/")
+  tab = open_page(is_playing: true)
   expect tab.count(css(".zone rect[y='468'][height='80'][x='263.5']")) == 1
 }
 

@@ -5,7 +5,7 @@ with test_tabs
 
 // The heating and the bounce are from a separate integration, in steps of a millisecond. It gave
 // 94.8% and 126.99 mm.
-test "the example is accepted, with its figures" {
+test "Old Today is accepted, with its figures" {
   tab = open_page()
   expect figures(tab) == ["780 t/h", "137.5 s", "95%", "127 mm"]
   expect tab.texts(css(".figures .detail"))

@@ -1,6 +1,6 @@
 import json
 import test_tabs { BrowserTab, css, wait }
-import ../rules/example
+import ../rules/old_mine { old_today }
 import ./helpers { enter, figures, line, open_page, style }
 
 with test_tabs
@@ -23,7 +23,7 @@ fn tamper(tab: BrowserTab, sound: Str, damaged: Str) {
 }
 
 // The heating and the pull were worked out separately, and estimate.tests checks the bounces.
-test "the examples are ranked by tonnes per hour" {
+test "the old examples are ranked by tonnes per hour" {
   tab = open_page()
   expect names(tab) == ["Flat out", "Tuned to the rope", "Today"]
   expect cells(tab, 2) == ["900", "810", "780"]
@@ -262,8 +262,8 @@ test "a difference in any entry for the shaft or the hoist is marked, and is tol
   set_time_limit(240s)
   tab = open_page()
   (part, badge, news) = each(
-    (json.encode(example.today.shaft), "Other shaft or limits", "the shaft or its limits"),
-    (json.encode(example.today.hoist), "Other hoist", "the hoist"),
+    (json.encode(old_today().shaft), "Other shaft or limits", "the shaft or its limits"),
+    (json.encode(old_today().hoist), "Other hoist", "the hoist"),
   )
   tab.type("Compare with", "Nothing")
   tab.press_in("Open Flat out", "enter")
@@ -271,7 +271,7 @@ test "a difference in any entry for the shaft or the hoist is marked, and is tol
 
   for changed in with_each_number_changed(part) {
     wait(1m)  // The last toast goes.
-    tab.store(:local, "draft", json.encode(example.today).replace(part, changed))
+    tab.store(:local, "draft", json.encode(old_today()).replace(part, changed))
     expect tab.texts(css(".badge")) == [badge, badge, badge]
     tab.click("Open Today")
     tab.click("Replace")
@@ -281,7 +281,7 @@ test "a difference in any entry for the shaft or the hoist is marked, and is tol
 
 test "a tab that missed another's unsaved work still asks before replacing it" {
   tab = open_page()
-  work = json.encode(example.today).replace(`"hold":8.0`, `"hold":9.0`)
+  work = json.encode(old_today()).replace(`"hold":8.0`, `"hold":9.0`)
   tab.store(:local, "draft", work, is_heard: false)
   tab.click("Open Flat out")
   tab.click("Cancel")
@@ -315,7 +315,7 @@ test "stored versions that aren't a list give way to the examples, with a notice
 
 test "damage to any stored field costs only the version that it's in" {
   set_time_limit(240s)
-  study = json.encode(example.today)
+  study = json.encode(old_today())
 
   // Each piece comes with the versions that outlast its damage. The space before a colon spares the
   // list itself.

@@ -1,0 +1,58 @@
+// The three examples as the first release stored them. This is what her browser holds, so it's
+// never to be brought up to date.
+import json
+import ./comparison { summary_of }
+import ./salvage { salvage }
+import ./study { Study }
+
+const mine = `"shaft":{"depth":1000.0,"top_speed":16.00,"zones":[`
+  + `{"id":1,"name":"Dump scrolls","from":0.0,"to":5.0,"limit":1.00},`
+  + `{"id":2,"name":"Collar","from":5.0,"to":60.0,"limit":9.00},`
+  + `{"id":3,"name":"Worn guides","from":700.0,"to":860.0,"limit":10.00},`
+  + `{"id":4,"name":"Loading pocket","from":998.0,"to":1000.0,"limit":1.00}]},`
+  + `"hoist":{"payload":30.0,"skip_mass":28.0,"turning_mass":40.0,"rope_mass":36.0,`
+  + `"rope_stiffness":440,"damping":2.0,"rated_pull":310,"peak_pull":560,"allowed_bounce":150}`
+
+const today_plan = `{"loading":12.0,"stages":[`
+  + `{"id":1,"move":{"ramp":{"to":0.50,"time":2.0,"easing":0.0}}},{"id":2,"move":{"hold":4.0}},`
+  + `{"id":3,"move":{"ramp":{"to":10.00,"time":14.0,"easing":0.5}}},{"id":4,"move":{"hold":23.0}},`
+  + `{"id":5,"move":{"ramp":{"to":14.00,"time":7.0,"easing":0.5}}},{"id":6,"move":"cruise"},`
+  + `{"id":7,"move":{"ramp":{"to":0.80,"time":20.0,"easing":0.5}}},{"id":8,"move":{"hold":8.0}},`
+  + `{"id":9,"move":{"ramp":{"to":0.00,"time":2.0,"easing":0.0}}}],"dumping":10.0,"changeover":3.0}`
+
+const tuned_plan = `{"loading":12.0,"stages":[`
+  + `{"id":1,"move":{"ramp":{"to":0.80,"time":2.6,"easing":0.0}}},{"id":2,"move":{"hold":1.5}},`
+  + `{"id":3,"move":{"ramp":{"to":10.00,"time":13.0,"easing":2.6}}},{"id":4,"move":{"hold":23.0}},`
+  + `{"id":5,"move":{"ramp":{"to":14.00,"time":7.0,"easing":2.3}}},{"id":6,"move":"cruise"},`
+  + `{"id":7,"move":{"ramp":{"to":0.90,"time":20.0,"easing":1.3}}},{"id":8,"move":{"hold":5.5}},`
+  + `{"id":9,"move":{"ramp":{"to":0.00,"time":2.0,"easing":0.0}}}],"dumping":10.0,"changeover":3.0}`
+
+const flat_out_plan = `{"loading":10.0,"stages":[`
+  + `{"id":1,"move":{"ramp":{"to":0.80,"time":2.0,"easing":0.0}}},{"id":2,"move":{"hold":1.6}},`
+  + `{"id":3,"move":{"ramp":{"to":10.00,"time":7.0,"easing":0.0}}},{"id":4,"move":{"hold":26.1}},`
+  + `{"id":5,"move":{"ramp":{"to":16.00,"time":5.0,"easing":0.0}}},{"id":6,"move":"cruise"},`
+  + `{"id":7,"move":{"ramp":{"to":1.00,"time":21.0,"easing":0.0}}},{"id":8,"move":{"hold":4.1}},`
+  + `{"id":9,"move":{"ramp":{"to":0.00,"time":2.0,"easing":0.0}}}],"dumping":9.0,"changeover":2.0}`
+
+fn study_with(plan: Str) -> Text { `{"plan":` + plan + "," + mine + `}` }
+
+pub const stored_draft = study_with(today_plan)
+
+pub const stored_versions = `{"versions":[{"id":1,"name":"Today","study":`
+  + stored_draft
+  + `},{"id":2,"name":"Tuned to the rope","study":`
+  + study_with(tuned_plan)
+  + `},{"id":3,"name":"Flat out","study":`
+  + study_with(flat_out_plan)
+  + `}],"next_id":4,"baseline":1}`
+
+pub fn old_today() -> Study {
+  json.try_decode<Study>(stored_draft) else panic("it can't be read")
+}
+
+test "the versions that the first release stored keep their cycles and their tonnes" {
+  shelf = salvage(stored_versions) else panic("they can't be read")
+  summaries = shelf.versions.map(summary_of)
+  expect summaries.map(it => it.cycle) == [137.5, 132.4, 118.0]
+  expect summaries.filter_map(it => it.tonnes) == [780, 810, 900]
+}
