@@ -1,0 +1,15 @@
+import ./study { analyze }
+
+// The descending skip is as far below the dumping level as the rising one is above the pocket.
+test "each example is accepted, and its preview takes neither skip through a zone too fast" {
+  study = first_shelf.versions[each(0..3)].study
+  analysis = analyze(study)
+  expect analysis.output is not none
+  for zone in study.shaft.zones {
+    for frame in analysis.estimate.frames {
+      for depth in [1000.0 - frame.height, frame.height] {
+        if F64(zone.from) <= depth <= F64(zone.to) { expect frame.speed <= F64(zone.limit) }
+      }
+    }
+  }
+}
