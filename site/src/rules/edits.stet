@@ -87,10 +87,12 @@ pub fn unused_id(ids: [Int]) -> Int {
 
 // A new zone is in the middle of the shaft, and limits nothing until its speed is lowered.
 pub fn add_zone(edit shaft: Shaft) {
+  claim every zone in shaft.zones { (old shaft.zones).has(zone) or zone.binds == :both }
+
   if shaft.zones.size == max_zones { return }
   id = unused_id(shaft.zones.map(zone => zone.id))
   (from, to) = (shaft.depth.div(5, :down) * 2, shaft.depth.div(2, :down))
-  shaft.zones.push(Zone { id, name: "New zone", from, to, limit: shaft.top_speed })
+  shaft.zones.push(Zone { id, name: "New zone", from, to, limit: shaft.top_speed, binds: :both })
 }
 
 pub fn change_zone(edit shaft: Shaft, id: Int, change: fn(edit Zone)) {

@@ -26,10 +26,10 @@ pub const today = Study {
     depth: 1000,
     top_speed: 16,
     zones: [
-      Zone { id: 1, name: "Dump scrolls", from: 0, to: 5, limit: 1 },
-      Zone { id: 2, name: "Collar", from: 5, to: 60, limit: 9 },
-      Zone { id: 3, name: "Worn guides", from: 700, to: 860, limit: 10 },
-      Zone { id: 4, name: "Loading pocket", from: 998, to: 1000, limit: 1 },
+      Zone { id: 1, name: "Dump scrolls", from: 0, to: 5, limit: 1, binds: :both },
+      Zone { id: 2, name: "Collar", from: 5, to: 60, limit: 9, binds: :both },
+      Zone { id: 3, name: "Worn guides", from: 700, to: 860, limit: 10, binds: :both },
+      Zone { id: 4, name: "Loading pocket", from: 998, to: 1000, limit: 1, binds: :both },
     ],
   },
   hoist: Hoist {

@@ -6,9 +6,27 @@ pub const max_zones = 12
 
 pub type SpeedLimit = MetersPerSecond where 0.1 <= it <= 30
 
+// The two skips move at one speed. The descending one is as far below the dumping level as the
+// rising one is above the pocket.
+pub type Skip = rising | descending
+
+// The skips that a zone's limit applies to.
+pub table Binding is Json | label: Str {
+  both                    | "Both skips"
+  rising                  | "Rising only"
+  descending              | "Descending only"
+}
+
 // A zone includes both of its ends. They may be in either order, so that they can be edited one at
 // a time.
-pub data Zone is Json { key id: Int, name: Text, from: Depth, to: Depth, limit: SpeedLimit }
+pub data Zone is Json {
+  key id: Int,
+  name: Text,
+  from: Depth,
+  to: Depth,
+  limit: SpeedLimit,
+  binds: Binding = :rising,  // This default is for zones that were stored without the choice.
+}
 
 pub fn Zone.shallow_end(self) -> Depth { min(@from, @to) }
 
@@ -21,7 +39,8 @@ pub type Zones = List<Zone>
 // `depth` is that of the loading pocket.
 pub data Shaft is Json { depth: ShaftDepth, top_speed: SpeedLimit, zones: Zones }
 
-// The hoist's top speed is checked as one more zone, which covers the whole shaft.
+// The hoist's top speed is checked as one more zone, which covers the whole shaft. The skips have
+// one speed, so checking the rising one is enough, and gives one reason for a refusal.
 pub fn Shaft.limits(self) -> List<Zone> {
   // The claims about speeding go by this list, so it has to be what she entered, and nothing more.
   claim result.size == @zones.size + 1 and result[..@zones.size] == @zones
@@ -29,6 +48,8 @@ pub fn Shaft.limits(self) -> List<Zone> {
     and open.from == 0
     and open.to == @depth
     and open.limit == @top_speed
+    and open.binds == :rising
 
-  @zones + [Zone { id: 0, name: "Open shaft", from: 0, to: @depth, limit: @top_speed }]
+  @zones
+    + [Zone { id: 0, name: "Open shaft", from: 0, to: @depth, limit: @top_speed, binds: :rising }]
 }

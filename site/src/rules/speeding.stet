@@ -1,7 +1,7 @@
 // Checks a motion against a speed limit. The check goes by height alone and never by time, and it
 // covers every height, including those that are passed between two ticks.
 import ./motion { Motion, Stretch }
-import ./shaft { Zone }
+import ./shaft { Binding, Skip, Zone }
 import ./units { MetersPerSecond, ShaftDepth, Speed, length_of, speed_of }
 
 // The skip's highest speed in a zone that's slower than that, with its stage and depth.
@@ -23,14 +23,23 @@ pub proof fn is_faster_between(stretch: Stretch, height: Int, limit: Speed) {
   }
 }
 
-pub spec fn is_in_zone(height: Int, zone: Zone, depth: ShaftDepth) -> Bool {
-  (here, from, to) = (length_of(depth) - height, length_of(zone.from), length_of(zone.to))
-  from <= here <= to or to <= here <= from
+// A skip's own depth, when the rising one is at this height.
+pub spec fn depth_at(height: Int, skip: Skip, depth: ShaftDepth) -> Int {
+  if skip == :rising { length_of(depth) - height } else { height }
 }
 
-pub spec fn keeps_to(stretch: Stretch, zone: Zone, depth: ShaftDepth) -> Bool {
+// Whether a zone's limit applies to a skip, when the rising one is at this height. None applies
+// below the pocket.
+pub spec fn is_bound_at(height: Int, zone: Zone, skip: Skip, depth: ShaftDepth) -> Bool {
+  (here, from, to) = (depth_at(height, skip, depth), length_of(zone.from), length_of(zone.to))
+  is_for_the_other = zone.binds == if skip == :rising { Binding.descending } else { Binding.rising }
+  not is_for_the_other and here <= length_of(depth) and (from <= here <= to or to <= here <= from)
+}
+
+pub spec fn keeps_to(stretch: Stretch, zone: Zone, skip: Skip, depth: ShaftDepth) -> Bool {
   every height: Int {
-    not (is_in_zone(height, zone, depth) and is_faster_at(stretch, height, speed_of(zone.limit)))
+    not (is_bound_at(height, zone, skip, depth)
+      and is_faster_at(stretch, height, speed_of(zone.limit)))
   }
 }
 
@@ -41,7 +50,8 @@ pub spec fn is_over_its_limit(breach: Breach) -> Bool {
 }
 
 pub fn find_breach(motion: Motion, zone: Zone, depth: ShaftDepth) -> Breach? {
-  claim (result is none) == every stretch in motion.stretches { keeps_to(stretch, zone, depth) }
+  claim (result is none)
+    == every stretch in motion.stretches { keeps_to(stretch, zone, :rising, depth) }
   claim if result is some(breach) { breach.zone == zone and is_over_its_limit(breach) }
 
   var worst: Breach? = none
@@ -55,7 +65,8 @@ pub fn find_breach(motion: Motion, zone: Zone, depth: ShaftDepth) -> Breach? {
 }
 
 fn breach_by(stretch: Stretch, zone: Zone, depth: ShaftDepth) -> Breach? {
-  claim (result is none) == keeps_to(stretch, zone, depth)
+  require stretch.bottom >= 0
+  claim (result is none) == keeps_to(stretch, zone, :rising, depth)
   claim if result is some(breach) { breach.zone == zone and is_over_its_limit(breach) }
 
   limit = speed_of(zone.limit)

@@ -2,8 +2,8 @@
 // trip that keeps the rules.
 import ./motion { Motion, Stretch, cruise_room, fit, ticks_in, travel_ticks }
 import ./plan { Plan }
-import ./shaft { Shaft, Zone }
-import ./speeding { Breach, find_breach, is_faster_at, is_faster_between, is_in_zone, keeps_to }
+import ./shaft { Shaft, Skip, Zone }
+import ./speeding { Breach, find_breach, is_faster_at, is_faster_between, is_bound_at, keeps_to }
 import ./units { Depth, Seconds, ShaftDepth, Speed, length_of, speed_of, ticks_per_hour }
 
 // An accepted trip. `cycle` is the ticks from the start of its loading to the start of the next.
@@ -23,7 +23,9 @@ pub type Verdict = accepted(Trip) | refused(List<Fault>)
 
 pub spec fn keeps_limits(motion: Motion, shaft: Shaft) -> Bool {
   every zone in shaft.limits() {
-    every stretch in motion.stretches { keeps_to(stretch, zone, shaft.depth) }
+    every skip: Skip {
+      every stretch in motion.stretches { keeps_to(stretch, zone, skip, shaft.depth) }
+    }
   }
 }
 
@@ -31,7 +33,7 @@ pub spec fn keeps_limits(motion: Motion, shaft: Shaft) -> Bool {
 pub spec fn names_broken_limits(faults: [Fault], motion: Motion, shaft: Shaft) -> Bool {
   every zone in shaft.limits() {
     is_named = any fault in faults { fault is :speeding(breach) and breach.zone == zone }
-    is_named != every stretch in motion.stretches { keeps_to(stretch, zone, shaft.depth) }
+    is_named != every stretch in motion.stretches { keeps_to(stretch, zone, :rising, shaft.depth) }
   }
 }
 
@@ -149,7 +151,7 @@ pub proof fn never_jumps(trip: Trip) {
 }
 
 // Whoever reads the hoist's dials at the end of a stretch never sees a speed that's too high for
-// the depth. This uses neither the formula nor the list of limits that the check does.
+// either skip's depth. This uses neither the formula nor the list of limits that the check does.
 pub proof fn dials_never_show_speeding(trip: Trip, at: Int) {
   require 0 <= at < trip.motion.stretches.size
 
@@ -158,7 +160,9 @@ pub proof fn dials_never_show_speeding(trip: Trip, at: Int) {
   claim stretch.to <= speed_of(trip.shaft.top_speed)
   claim every zone in trip.shaft.zones {
     (from, to) = (length_of(zone.from), length_of(zone.to))
-    if min(from, to) <= depth <= max(from, to) { stretch.to <= speed_of(zone.limit) }
+    has_rising = zone.binds != :descending and min(from, to) <= depth <= max(from, to)
+    has_descending = zone.binds != :rising and min(from, to) <= stretch.top <= max(from, to)
+    if has_rising or has_descending { stretch.to <= speed_of(zone.limit) }
   }
 
   // The check passes over a stretch with no length, but that leaves the dials as they were.
@@ -168,7 +172,11 @@ pub proof fn dials_never_show_speeding(trip: Trip, at: Int) {
   }
 
   prove every zone in trip.shaft.limits() {
-    if is_in_zone(stretch.top, zone, trip.shaft.depth) { stretch.to <= speed_of(zone.limit) }
+    every skip: Skip {
+      if is_bound_at(stretch.top, zone, skip, trip.shaft.depth) {
+        stretch.to <= speed_of(zone.limit)
+      }
+    }
   } by {
     prove if stretch.to > speed_of(zone.limit) {
       is_faster_at(stretch, stretch.top, speed_of(zone.limit))
@@ -182,9 +190,10 @@ pub proof fn never_rushes_through(trip: Trip, stretch: Stretch, zone: Zone, dept
   require min(zone.from, zone.to) <= depth <= max(zone.from, zone.to)
 
   spec height = length_of(trip.shaft.depth) - length_of(depth)
-  claim if stretch.bottom < height < stretch.top {
-    min(stretch.from, stretch.to) <= speed_of(zone.limit)
-  }
+  spec has_rising = zone.binds != :descending and stretch.bottom < height < stretch.top
+  spec has_descending = zone.binds != :rising and stretch.bottom < length_of(depth) < stretch.top
+  claim if has_rising or has_descending { min(stretch.from, stretch.to) <= speed_of(zone.limit) }
 
   is_faster_between(stretch, height, speed_of(zone.limit))
+  is_faster_between(stretch, length_of(depth), speed_of(zone.limit))
 }
