@@ -14,18 +14,14 @@ only in Chromium.
 
 ## Open questions for the owner
 
-1. **Should the limits apply to the descending skip too?** Settle this before a release. The output
-   counts on two skips, but only the rising one is judged, as the brief is about a trip up. In
-   "Today", the other goes down through the worn guides at 14 m/s, where the limit is 10. Judging
-   both would refuse all three examples.
-2. **Should a harsh change of speed be refused?** Nothing limits it, and rope slip isn't modeled.
+1. **Should a harsh change of speed be refused?** Nothing limits it, and rope slip isn't modeled.
    Ending "Today" with a stop at 4 m/s² is accepted with no warning. A limit could be an entry.
-3. **Should old versions be judged by today's limits?** Each keeps its own, so tightening a limit
+2. **Should old versions be judged by today's limits?** Each keeps its own, so tightening a limit
    leaves a version that breaks it in the ranking. The alternative is one shaft for them all.
-4. **Is a trip complete once it's dumped, or after the changeover?** The page takes the second, which
+3. **Is a trip complete once it's dumped, or after the changeover?** The page takes the second, which
    can be kept up hour after hour. A cycle of 133.4 s with a changeover of 3 s counts as 26 trips,
    though a 27th is dumped just within the hour.
-5. **Do versions need safer keeping?** A browser that's killed can lose its last minute of saves, and
+4. **Do versions need safer keeping?** A browser that's killed can lose its last minute of saves, and
    clearing its data loses them all. They could be downloaded as a file, or moved to storage that
    outlasts a crash, where an earlier release wouldn't find them.
 
@@ -35,6 +31,8 @@ only in Chromium.
   cruise resizes itself to fit the shaft. A stage's menu adds or removes stages, and can match its
   easing to one swing of the rope, which cancels most of the bounce that it starts.
 - **Describe your mine** under "Shaft and limits" and "Hoist".
+- **Zones from an earlier release open as "Rising only",** which is how they were judged, so their
+  trips keep their verdicts and figures.
 - **Watch the skip** in the preview, or click a chart to see that moment.
 - **Save versions,** which are ranked by tonnes per hour and compared with one that you choose. They
   and the trip that you're editing are kept in this browser only. Opening a version replaces the
@@ -52,12 +50,13 @@ numbers, as stretches of constant acceleration, so these hold exactly.
   pocket, and never goes down, or above the dumping level. It never jumps: any change of speed or
   height takes at least a tenth of a second.
 - **Each stage's speed goes one way,** and stays between its two ends, whatever its easing.
-- **No accepted trip is over a speed limit at any depth** in that limit's zone, or over the top speed
-  anywhere. Depths are told apart to 5 micrometers.
+- **No accepted trip has either skip over a limit that binds it, at any depth** in that limit's zone,
+  or over the top speed anywhere. Depths are told apart to 5 micrometers. A new zone binds both.
 - **Every plan gets a verdict, and is refused only if it misses the dumping level, doesn't stop,
   speeds, or takes over an hour.** A refusal gives just those reasons that are true, with how far
-  the trip misses by and the speed that it ends at. It names each limit that's broken, and none
-  that's kept. A refused trip has no output, and can't be saved as a version.
+  the trip misses by and the speed that it ends at. It names each zone and skip that's over, and
+  none that keeps to its limit or isn't bound by it. A refused trip has no output, and can't be
+  saved as a version.
 - **The cruise fills the shaft** whenever it has speed and the other stages leave room. Each of
   those covers its mean speed times its time, whatever its easing.
 - **The cycle is the sum of the times that were entered and the cruise's,** which is its length over
@@ -76,7 +75,8 @@ numbers, as stretches of constant acceleration, so these hold exactly.
 
 - Only fitting and judging a trip are proved never to panic. The rest is proved for calls that return.
 - The conversions of meters and m/s to whole units are proved to agree. Those back again are tested.
-- No limit applies above the dumping level, where a trip is already refused for overshooting.
+- No limit binds the rising skip above the dumping level, or the descending one below the pocket.
+  Such a trip is already refused for overshooting.
 - Nothing limits how hard a change of speed may be. A harsh one can only get a warning.
 - Names are compared exactly, so "Today" and "today" are two names. Tidying the spaces in a typed
   name is only tested.
@@ -113,8 +113,10 @@ The brief left these open.
 - Two skips balance each other on a friction hoist with tail ropes, so each cycle delivers a load.
   For a single skip, its return can be entered as the changeover, but the motor is then taken to
   rest meanwhile, so the heating reads low.
-- Limits apply to the rising skip, at the speed that the wheel drives it. The descending skip and
-  the bounce aren't counted, and "at rest" likewise means that the wheel has stopped.
+- Limits apply at the speed that the wheel drives the skips. The bounce isn't counted, and "at rest"
+  likewise means that the wheel has stopped.
+- The descending skip is as far below the dumping level as the rising one is above the pocket. They
+  have one speed, so a broken top speed is reported once, at the rising skip's depth.
 - Depths are below the dumping level. A zone includes its ends, and stays put if the pocket moves.
 - Times are in tenths of a second. The cruise's is rounded up, so output is never overstated.
 - The skip is one mass on one damped spring, and heating goes by the mean square of the pull. Those

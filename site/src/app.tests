@@ -40,7 +40,7 @@ test "a damaged trip gives way to the example, with a notice" {
     each((`"cruise"`, `{"hold":1}`), (`"id":2,"name"`, `"id":1,"name"`), ("23.0", "0"))
   tab.store(:local, "draft", kept.replace(sound, damaged))
   tab.reload()
-  expect figures(tab)[1] == "137.5 s" and tab.has_text(css(".alert"), "couldn't be read")
+  expect figures(tab)[1] == "147.4 s" and tab.has_text(css(".alert"), "couldn't be read")
 }
 
 test "editing goes on when the browser's storage is full" {

@@ -5,18 +5,21 @@ import ./shaft { Shaft, Zone }
 import ./shelf { Shelf, StoredShelf, Version }
 import ./study { Study }
 
+// Each trip slows twice for the worn guides, since the two skips pass them at different times.
 pub const today = Study {
   plan: Plan {
     loading: 12,
     stages: numbered([
       ramp(0.5, 2),
-      :hold(4),
+      :hold(9.5),
       ramp(10, 14, easing: 0.5),
-      :hold(23),
+      :hold(22.5),
       ramp(14, 7, easing: 0.5),
       :cruise,
-      ramp(0.8, 20, easing: 0.5),
-      :hold(8),
+      ramp(10, 7, easing: 0.5),
+      :hold(22.5),
+      ramp(0.8, 14, easing: 0.5),
+      :hold(6),
       ramp(0, 2),
     ]),
     dumping: 10,
@@ -50,12 +53,14 @@ const tuned = Plan {
   ..today.plan,
   stages: numbered([
     ramp(0.8, 2.6),
-    :hold(1.5),
-    ramp(10, 13, easing: 2.6),
-    :hold(23),
+    :hold(5),
+    ramp(10, 15, easing: 2.6),
+    :hold(21.5),
     ramp(14, 7, easing: 2.3),
     :cruise,
-    ramp(0.9, 20, easing: 1.3),
+    ramp(10, 7, easing: 1.8),
+    :hold(22),
+    ramp(0.9, 14, easing: 1),
     :hold(5.5),
     ramp(0, 2),
   ]),
@@ -64,8 +69,8 @@ const tuned = Plan {
 const flat_out = Plan {
   loading: 10,
   stages: numbered([
-    ramp(0.8, 2), :hold(1.6), ramp(10, 7), :hold(26.1), ramp(16, 5), :cruise, ramp(1, 21),
-    :hold(4.1), ramp(0, 2),
+    ramp(1, 2), :hold(4.1), ramp(10, 12.5), :hold(22.7), ramp(16, 4), :cruise, ramp(10, 4),
+    :hold(22.7), ramp(1, 12.5), :hold(4.1), ramp(0, 2),
   ]),
   dumping: 9,
   changeover: 2,

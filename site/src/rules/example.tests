@@ -13,3 +13,17 @@ test "each example is accepted, and its preview takes neither skip through a zon
     }
   }
 }
+
+test "the opening mine's zones bind both skips" {
+  zones = first_shelf.versions[each(0..3)].study.shaft.zones
+  expect zones.size == 4 and zones.all(zone => zone.binds == :both)
+}
+
+test "the tuned example eases each large change of speed for one period of the rope" {
+  study = first_shelf.versions[1].study
+  legs = analyze(study).legs
+  for at in [2, 4, 6, 8] {
+    expect study.plan.stages[at].move is :ramp(change)
+      and change.easing == study.rope_period(legs[at + 1])
+  }
+}

@@ -55,4 +55,5 @@ test "the versions that the first release stored keep their cycles and their ton
   summaries = shelf.versions.map(summary_of)
   expect summaries.map(it => it.cycle) == [137.5, 132.4, 118.0]
   expect summaries.filter_map(it => it.tonnes) == [780, 810, 900]
+  expect shelf.versions.all(it => it.study.shaft.zones.all(zone => zone.binds == :rising))
 }

@@ -1,6 +1,6 @@
 // The shaft, and the speed limits in it. Depths are measured down from the dumping level.
 import json { Json }
-import ./units { Depth, MetersPerSecond, ShaftDepth }
+import ./units { Depth, MetersPerSecond, ShaftDepth, length_of }
 
 pub const max_zones = 12
 
@@ -31,6 +31,25 @@ pub data Zone is Json {
 pub fn Zone.shallow_end(self) -> Depth { min(@from, @to) }
 
 pub fn Zone.deep_end(self) -> Depth { max(@from, @to) }
+
+pub fn Zone.applies_to(self, skip: Skip) -> Bool {
+  match @binds {
+    :both => true
+    :rising => skip == :rising
+    :descending => skip == :descending
+  }
+}
+
+// The rising skip's heights when this skip enters the zone and when it leaves. No limit applies
+// below the pocket, so a zone that's wholly there gives an entry above its exit.
+pub fn Zone.heights(self, skip: Skip, depth: ShaftDepth) -> (Int, Int) {
+  pocket = length_of(depth)
+  (shallow, deep) = (length_of(@shallow_end()), min(length_of(@deep_end()), pocket))
+  match skip {
+    :rising => (pocket - deep, pocket - shallow)
+    :descending => (shallow, deep)
+  }
+}
 
 pub type Zones = List<Zone>
   where it.size <= max_zones

@@ -4,8 +4,8 @@ import ./motion { Motion, Stretch }
 import ./shaft { Binding, Skip, Zone }
 import ./units { MetersPerSecond, ShaftDepth, Speed, length_of, speed_of }
 
-// The skip's highest speed in a zone that's slower than that, with its stage and depth.
-pub data Breach { zone: Zone, stage: Int, depth: Int, speed: MetersPerSecond }
+// A skip's highest speed in a zone that's slower than that, with its stage and its own depth.
+pub data Breach { zone: Zone, skip: Skip, stage: Int, depth: Int, speed: MetersPerSecond }
 
 // Under constant acceleration, the square of the speed changes evenly with height.
 pub spec fn is_faster_at(stretch: Stretch, height: Int, limit: Int) -> Bool {
@@ -24,7 +24,7 @@ pub proof fn is_faster_between(stretch: Stretch, height: Int, limit: Speed) {
 }
 
 // A skip's own depth, when the rising one is at this height.
-pub spec fn depth_at(height: Int, skip: Skip, depth: ShaftDepth) -> Int {
+spec fn depth_at(height: Int, skip: Skip, depth: ShaftDepth) -> Int {
   if skip == :rising { length_of(depth) - height } else { height }
 }
 
@@ -49,14 +49,25 @@ pub spec fn is_over_its_limit(breach: Breach) -> Bool {
   min(from, to) <= breach.depth <= max(from, to) and breach.speed > breach.zone.limit
 }
 
-pub fn find_breach(motion: Motion, zone: Zone, depth: ShaftDepth) -> Breach? {
+// The stretch is in the stage that's named, and is over the limit as the skip passes that depth.
+spec fn is_made_by(breach: Breach, stretch: Stretch, depth: ShaftDepth) -> Bool {
+  height = if breach.skip == :rising { length_of(depth) - breach.depth } else { breach.depth }
+  stretch.stage == breach.stage and is_faster_at(stretch, height, speed_of(breach.zone.limit))
+}
+
+pub fn find_breach(motion: Motion, zone: Zone, skip: Skip, depth: ShaftDepth) -> Breach? {
   claim (result is none)
-    == every stretch in motion.stretches { keeps_to(stretch, zone, :rising, depth) }
-  claim if result is some(breach) { breach.zone == zone and is_over_its_limit(breach) }
+    == every stretch in motion.stretches { keeps_to(stretch, zone, skip, depth) }
+  claim if result is some(breach) {
+    breach.zone == zone
+      and breach.skip == skip
+      and is_over_its_limit(breach)
+      and any stretch in motion.stretches { is_made_by(breach, stretch, depth) }
+  }
 
   var worst: Breach? = none
   for stretch in motion.stretches {
-    breach = breach_by(stretch, zone, depth) else continue
+    breach = breach_by(stretch, zone, skip, depth) else continue
     if worst is some(other) and other.speed >= breach.speed { continue }
     worst = breach
   }
@@ -64,32 +75,49 @@ pub fn find_breach(motion: Motion, zone: Zone, depth: ShaftDepth) -> Breach? {
   worst
 }
 
-fn breach_by(stretch: Stretch, zone: Zone, depth: ShaftDepth) -> Breach? {
-  require stretch.bottom >= 0
-  claim (result is none) == keeps_to(stretch, zone, :rising, depth)
-  claim if result is some(breach) { breach.zone == zone and is_over_its_limit(breach) }
+fn breach_by(stretch: Stretch, zone: Zone, skip: Skip, depth: ShaftDepth) -> Breach? {
+  proved require is_short_or_steady(stretch)
+  claim (result is none) == keeps_to(stretch, zone, skip, depth)
+  claim if result is some(breach) {
+    breach.zone == zone
+      and breach.skip == skip
+      and is_over_its_limit(breach)
+      and is_made_by(breach, stretch, depth)
+  }
 
+  if not zone.applies_to(skip) { return none }
   limit = speed_of(zone.limit)
-  entry = max(stretch.bottom, length_of(depth) - length_of(zone.deep_end()))
-  exit = min(stretch.top, length_of(depth) - length_of(zone.shallow_end()))
+  (lowest, highest) = zone.heights(skip, depth)
+  (entry, exit) = (max(stretch.bottom, lowest), min(stretch.top, highest))
   if entry > exit { return none }
 
   // A stretch only gains speed or only loses it, so it's fastest at one end of its part in the
   // zone.
   fastest = if stretch.from < stretch.to { exit } else { entry }
   square = squared_speed(stretch, fastest)
+  prove is_bound_at(fastest, zone, skip, depth)
   prove (square > limit * limit) == is_faster_at(stretch, fastest, limit)
 
   if square <= limit * limit { return none }
-  Breach { zone, stage: stretch.stage, depth: length_of(depth) - fastest, speed: root_of(square) }
+  own_depth = if skip == :rising { length_of(depth) - fastest } else { fastest }
+  Breach { zone, skip, stage: stretch.stage, depth: own_depth, speed: root_of(square) }
+}
+
+// A speed only changes within a tick's length, so `squared_speed` can't overflow.
+spec fn is_short_or_steady(stretch: Stretch) -> Bool {
+  stretch.from == stretch.to or stretch.top - stretch.bottom <= 2 * speed_of(30)
 }
 
 // This is rounded up. A stretch with no length passes no height, and so has no speed to judge.
 fn squared_speed(stretch: Stretch, height: Int) -> Int {
   require stretch.bottom <= height <= stretch.top
+  proved require is_short_or_steady(stretch)
 
   if stretch.bottom == stretch.top { return 0 }
   (start, end) = (stretch.from * stretch.from, stretch.to * stretch.to)
+  prove (end - start).abs() <= speed_of(30) * speed_of(30)
+  prove (end - start).abs() * (height - stretch.bottom)
+    <= speed_of(30) * speed_of(30) * 2 * speed_of(30)
   start + ((end - start) * (height - stretch.bottom)).ceil_div(stretch.top - stretch.bottom)
 }
 

@@ -7,7 +7,7 @@ import ./units { Depth }
 // square of its speed is twice its distance from that end.
 fn breach_in(from: Depth, to: Depth, limit: SpeedLimit) -> (Int, Int, MetersPerSecond)? {
   motion = fit(numbered([ramp(10, 10), :cruise, ramp(0, 10)]), 1000)
-  breach = try find_breach(motion, Zone { id: 1, name: "Slow", from, to, limit }, 1000)
+  breach = try find_breach(motion, Zone { id: 1, name: "Slow", from, to, limit }, :rising, 1000)
   (breach.stage, breach.depth, breach.speed)
 }
 

@@ -2,7 +2,7 @@ import ./example
 import ./helpers { open_shaft, plan_of }
 import ./old_mine { old_today }
 import ./plan { Move, Ramp, ramp }
-import ./shaft { SpeedLimit }
+import ./shaft { Binding, SpeedLimit }
 import ./units { Depth, ShaftDepth, in_meters }
 
 test "Old Today's timetable is the one that's worked out by hand" {
@@ -41,10 +41,11 @@ test "any plan can be analyzed, and an accepted one's preview keeps the rules to
   from: Depth,
   to: Depth,
   limit: SpeedLimit,
+  binds: Binding,
 ) {
   set_time_limit(120s)
   plan = plan_of([:ramp(start), :cruise, :ramp(Ramp { ..finish, to: 0 })])
-  zone = Zone { id: 1, name: "Slow", from, to, limit }
+  zone = Zone { id: 1, name: "Slow", from, to, limit, binds }
   analysis =
     analyze(Study { ..example.today, plan, shaft: Shaft { depth, top_speed: 30, zones: [zone] } })
   expect analysis.legs.sum(leg => leg.ticks) == analysis.cycle
@@ -54,5 +55,10 @@ test "any plan can be analyzed, and an accepted one's preview keeps the rules to
   expect frames.size == analysis.cycle
   expect frames.last() is some(last) and last.speed == 0.0 and last.height == F64(depth)
   (entry, exit) = (F64(depth - zone.deep_end()), F64(depth - zone.shallow_end()))
-  expect not frames.any(frame => entry < frame.height < exit and frame.speed > F64(limit))
+  for frame in frames.filter(it => it.speed > F64(limit)) {
+    if binds != :descending { expect not (entry < frame.height < exit) }
+    if binds != :rising {
+      expect not (F64(zone.shallow_end()) < frame.height < F64(zone.deep_end()))
+    }
+  }
 }

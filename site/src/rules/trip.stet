@@ -29,11 +29,16 @@ pub spec fn keeps_limits(motion: Motion, shaft: Shaft) -> Bool {
   }
 }
 
-// Each limit that the motion breaks has a fault, and one that it keeps to has none.
+// Each skip has a fault for each limit that it breaks, and none for one that it keeps to.
 pub spec fn names_broken_limits(faults: [Fault], motion: Motion, shaft: Shaft) -> Bool {
   every zone in shaft.limits() {
-    is_named = any fault in faults { fault is :speeding(breach) and breach.zone == zone }
-    is_named != every stretch in motion.stretches { keeps_to(stretch, zone, :rising, shaft.depth) }
+    every skip: Skip {
+      is_named = any fault in faults {
+        fault is :speeding(breach) and breach.zone == zone and breach.skip == skip
+      }
+
+      is_named != every stretch in motion.stretches { keeps_to(stretch, zone, skip, shaft.depth) }
+    }
   }
 }
 
@@ -100,11 +105,33 @@ fn speeding_faults(motion: Motion, shaft: Shaft) -> List<Fault> {
     fault is :speeding(breach) and shaft.limits().has(breach.zone)
   }
 
-  var faults = List<Fault>()
-  for zone in shaft.limits() {
-    if find_breach(motion, zone, shaft.depth) is some(breach) { faults.push(:speeding(breach)) }
+  faults = shaft.limits().flat_map(zone => zone_faults(motion, zone, shaft.depth))
+  prove every zone in shaft.limits() {
+    every fault in zone_faults(motion, zone, shaft.depth) { faults.has(fault) }
   }
 
+  prove every fault in faults {
+    fault is :speeding(breach) and zone_faults(motion, breach.zone, shaft.depth).has(fault)
+  }
+
+  faults
+}
+
+// There's one fault for each skip that's over the zone's limit, with the rising one's first.
+fn zone_faults(motion: Motion, zone: Zone, depth: ShaftDepth) -> List<Fault> {
+  claim every fault in result { fault is :speeding(breach) and breach.zone == zone }
+  claim every skip: Skip {
+    is_named = any fault in result { fault is :speeding(breach) and breach.skip == skip }
+    is_named != every stretch in motion.stretches { keeps_to(stretch, zone, skip, depth) }
+  }
+
+  claim every skip: Skip {
+    result.count(fault => fault is :speeding(breach) and breach.skip == skip) <= 1
+  }
+
+  var faults = List<Fault>()
+  if find_breach(motion, zone, :rising, depth) is some(up) { faults.push(:speeding(up)) }
+  if find_breach(motion, zone, :descending, depth) is some(down) { faults.push(:speeding(down)) }
   faults
 }
 
@@ -193,6 +220,12 @@ pub proof fn never_rushes_through(trip: Trip, stretch: Stretch, zone: Zone, dept
   spec has_rising = zone.binds != :descending and stretch.bottom < height < stretch.top
   spec has_descending = zone.binds != :rising and stretch.bottom < length_of(depth) < stretch.top
   claim if has_rising or has_descending { min(stretch.from, stretch.to) <= speed_of(zone.limit) }
+
+  prove trip.shaft.limits().has(zone)
+  prove if has_rising { is_bound_at(height, zone, :rising, trip.shaft.depth) }
+  prove if has_descending {
+    is_bound_at(length_of(depth), zone, :descending, trip.shaft.depth)
+  }
 
   is_faster_between(stretch, height, speed_of(zone.limit))
   is_faster_between(stretch, length_of(depth), speed_of(zone.limit))

@@ -43,3 +43,20 @@ test "quickening an early stage can move a later one into a zone, and that's not
 test "a trip of over an hour is refused" {
   expect faults([ramp(0.25, 1), :cruise, ramp(0, 1)]) == [:over_an_hour]
 }
+
+test "the top speed is one reason, though both skips are over it" {
+  expect faults([ramp(13, 10), :cruise, ramp(0, 10)]) is [:speeding(breach)]
+    and breach.skip == :rising
+}
+
+// The skips overshoot by 100 m, and pass the end of the shaft at 10 m/s.
+fn overshoot_with(from: Depth, to: Depth) -> List<Fault> {
+  zone = Zone { id: 1, name: "Sump", from, to, limit: 1, binds: :descending }
+  faults([ramp(10, 10), :hold(100), :cruise, ramp(0, 10)], Shaft { ..open_shaft, zones: [zone] })
+}
+
+test "a limit binds the descending skip down to the pocket, and no further" {
+  expect overshoot_with(1000.1, 1200) == [:overshoots(length_of(100))]
+  expect overshoot_with(1000, 1200) is [:overshoots(_), :speeding(breach)]
+    and breach.depth == length_of(1000)
+}

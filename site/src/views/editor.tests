@@ -13,13 +13,18 @@ test "a new zone refuses the trip once its limit is lowered, until it's moved or
   enter(tab, "Zone 5 name", "  ")
   enter(tab, "Zone 5 limit", "12")
   expect faults(tab) == [
-    "Too fast in Wet ground. Stage 7 runs at 14.00 m/s at a depth of 500 m, where the limit is 12.00 m/s.",
+    "Too fast in Wet ground. Stage 7 runs the rising skip at 14.00 m/s at a depth of 500 m, where the limit is 12.00 m/s.",
+    "Too fast in Wet ground. Stage 7 runs the descending skip at 14.00 m/s at a depth of 400 m, where the limit is 12.00 m/s.",
   ]
   expect tab.count(css(".zone-row.broken")) == 1
 
   enter(tab, "Zone 5 from", "800")
-  expect faults(tab).size == 1
+  expect faults(tab).size == 2
+
+  // The rising skip is now clear of it, and the descending one is once it starts at 900 m.
   enter(tab, "Zone 5 to", "900")
+  expect faults(tab).size == 1
+  enter(tab, "Zone 5 from", "900")
   expect faults(tab) == []
 
   enter(tab, "Zone 5 limit", "5")

@@ -28,13 +28,14 @@ view Explanation() {
   <p>
     "The skip is the container that carries the ore. Each of its stages has a set time, apart "
     "from the cruise, which takes whatever is left of the shaft. A trip is accepted if it ends at "
-    "rest at the dumping level, keeps to the limit at every depth, and fits in an hour."
+    "rest at the dumping level, keeps both skips to their limits at every depth, and fits in an hour."
   </p>
   <h3>"The hoist"</h3>
   <p>
     "Two skips balance each other on a friction wheel {short(headroom)} m above the dumping level, so the "
-    "empty one goes down as the full one rises. The limits are checked for the rising skip alone, "
-    "at the speed that the wheel drives it. If loading and dumping overlap at your mine, enter only "
+    "empty one goes down as the full one rises. A zone's limit binds both skips, or just the one "
+    "that you choose, at the speed that the wheel drives them. "
+    "If loading and dumping overlap at your mine, enter only "
     "the time that each adds."
   </p>
   <h3>"Bounce"</h3>

@@ -46,7 +46,7 @@ fn explanation(fault: Fault) -> Text {
       "The last stage ends at {set_speed_of(speed)} m/s. Finish with a change of speed to 0."
     :speeding(breach) => {
       leg = draft.analysis.leg(:stage(breach.stage)) else panic("every stage has a leg")
-      "Stage {leg.number} runs at {breach.speed} m/s at a depth of {format.meters(breach.depth)}, where the limit is {breach.zone.limit} m/s."
+      "Stage {leg.number} runs the {breach.skip.name} skip at {breach.speed} m/s at a depth of {format.meters(breach.depth)}, where the limit is {breach.zone.limit} m/s."
     }
     :over_an_hour =>
       "Not one trip would be completed, and only the first hour's travel is previewed."

@@ -36,7 +36,7 @@ test "retiming that slips a fast stretch into a slow zone is refused" {
 
   enter(tab, "5. Hold time", "20")
   expect faults(tab) == [
-    "Too fast in Worn guides. Stage 6 runs at 11.25 m/s at a depth of 700 m, where the limit is 10.00 m/s.",
+    "Too fast in Worn guides. Stage 6 runs the rising skip at 11.25 m/s at a depth of 700 m, where the limit is 10.00 m/s.",
   ]
   expect figures(tab)[0] == "Refused" and not tab.is_visible("Accepted.")
   expect tab.texts(css(".speeding strong")) == ["6. Accelerate"]

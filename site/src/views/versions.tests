@@ -1,7 +1,7 @@
 import json
 import test_tabs { BrowserTab, css, wait }
 import ../rules/old_mine { old_today }
-import ./helpers { enter, figures, line, open_page, style }
+import ./helpers { enter, figures, line, open_new_page, open_page, style }
 
 with test_tabs
 
@@ -34,6 +34,16 @@ test "the old examples are ranked by tonnes per hour" {
   expect cells(tab, 8) == ["588 kN", "502 kN", "466 kN"]
   expect tab.texts(css(".reading.warning")) == ["101%", "220 mm", "588 kN"]
   expect style(tab, css("tbody tr:nth-child(2) .bar > span")).contains(" 90%")
+}
+
+// By hand, the cruises are 222.05 m and 228.81 m at 14 m/s, and 294.3 m at 16 m/s.
+test "of the opening examples, tuning gains a trip and halves the bounce, and flat out strains" {
+  tab = open_new_page()
+  expect names(tab) == ["Flat out", "Tuned to the rope", "Today"]
+  expect cells(tab, 2) == ["810", "750", "720"]
+  expect cells(tab, 5) == ["130.0 s", "143.0 s", "147.4 s"]
+  expect cells(tab, 7) == ["210 mm", "63 mm", "119 mm"]
+  expect tab.texts(css(".reading.warning")) == ["102%", "210 mm", "626 kN"]
 }
 
 test "a saved version takes its place by tonnes and then by time, and doesn't follow later edits" {
@@ -150,7 +160,7 @@ test "a version can be put back after the storage has been cleared, before or af
   }
 
   tab.click("Delete Second")
-  expect names(tab)[3..] == ["First"]
+  expect names(tab) == ["Flat out", "First", "Tuned to the rope", "Today"]
 }
 
 test "the trip and the versions are compared with the chosen version" {
