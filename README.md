@@ -30,7 +30,8 @@ only in Chromium.
 - **Shape the trip** by dragging the speed chart's corners, or by typing in the list of stages. The
   cruise resizes itself to fit the shaft. A stage's menu adds or removes stages, and can match its
   easing to one swing of the rope, which cancels most of the bounce that it starts.
-- **Describe your mine** under "Shaft and limits" and "Hoist".
+- **Describe your mine** under "Shaft and limits" and "Hoist". Each zone binds both skips, or just
+  the rising or the descending one. An accepted verdict names those that bind just one.
 - **Zones from an earlier release open as "Rising only",** which is how they were judged, so their
   trips keep their verdicts and figures.
 - **Watch the skip** in the preview, or click a chart to see that moment.

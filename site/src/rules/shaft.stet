@@ -40,6 +40,15 @@ pub fn Zone.applies_to(self, skip: Skip) -> Bool {
   }
 }
 
+// This is none for a zone that binds both.
+pub fn Zone.only_skip(self) -> Skip? {
+  match @binds {
+    :both => none
+    :rising => :rising
+    :descending => :descending
+  }
+}
+
 // The rising skip's heights when this skip enters the zone and when it leaves. No limit applies
 // below the pocket, so a zone that's wholly there gives an entry above its exit.
 pub fn Zone.heights(self, skip: Skip, depth: ShaftDepth) -> (Int, Int) {

@@ -1,6 +1,11 @@
 // Steps that the page tests share.
+import json
 import test_tabs { BrowserTab, css, open_blank_tab }
+import ../rules/example
 import ../rules/old_mine { stored_draft, stored_versions }
+import ../rules/plan { Plan, numbered, ramp }
+import ../rules/shaft { Shaft, Zone }
+import ../rules/study { Study }
 
 // Opens Old Today and its versions, unless another tab has stored something. Most figures in the
 // tests were worked out by hand for those. With reduced motion the preview starts paused, so that a
@@ -21,6 +26,16 @@ pub fn open_new_page() -> BrowserTab {
   tab = open_blank_tab()
   tab.set_reduced_motion(true)
   tab.visit("/")
+  tab
+}
+
+// The skips gain 1 m/s² for the first 50 m, and lose 0.5 m/s² for the last 100 m.
+pub fn open_plain_trip(zones: List<Zone> = []) -> BrowserTab {
+  stages = numbered([ramp(10, 10), :cruise, ramp(0, 20)])
+  plan = Plan { loading: 10, stages, dumping: 10, changeover: 0 }
+  study = Study { ..example.today, plan, shaft: Shaft { depth: 1000, top_speed: 16, zones } }
+  tab = open_new_page()
+  tab.store(:local, "draft", json.encode(study))
   tab
 }
 

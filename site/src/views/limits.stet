@@ -1,7 +1,7 @@
 // The fields for the shaft's depth and its speed limits.
 import icons { Icon }
 import ../rules/edits
-import ../rules/shaft { Zone, max_zones }
+import ../rules/shaft { Binding, Zone, max_zones }
 import ../state/draft
 
 pub view Limits() {
@@ -100,6 +100,16 @@ view ZoneRow(zone: Zone, label: Str) {
     >
       <Icon name={icons.x}/>
     </button>
+    <label class="binds">
+      "Binds"
+      <select
+        aria-label="{label} binds"
+        value={zone.binds}
+        on.change={change(it => it.binds = value)}
+      >
+        for choice in Binding.all { <option value={choice.name}>{choice.label}</option> }
+      </select>
+    </label>
     if zone.shallow_end() >= draft.current.shaft.depth {
       <small class="warning">"The skip never passes through this zone."</small>
     }

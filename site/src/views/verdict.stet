@@ -1,6 +1,7 @@
 // Says whether the trip is accepted, and what's wrong with it if anything is.
 import icons { Icon }
 import ../rules/output { Output }
+import ../rules/shaft { Skip }
 import ../rules/trip { Fault }
 import ../rules/units { set_speed_of, ticks_per_hour }
 import ../state/draft
@@ -16,6 +17,7 @@ pub view Verdict() {
           "It ends at rest at the dumping level, within every speed limit."
         </span>
       </p>
+      for skip in Skip.all { <OneSkipZones skip={skip}/> }
       <Cautions/>
       <Hour output={output} cycle={draft.analysis.cycle}/>
     }
@@ -50,6 +52,19 @@ fn explanation(fault: Fault) -> Text {
     }
     :over_an_hour =>
       "Not one trip would be completed, and only the first hour's travel is previewed."
+  }
+}
+
+// "Every speed limit" says nothing of the other skip in these zones.
+view OneSkipZones(skip: Skip) {
+  live names =
+    draft.current.shaft.zones.filter(zone => zone.only_skip() == skip).map(zone => zone.name)
+
+  if not @names.is_empty() {
+    <p class="one-skip">
+      <Icon name={icons.info}/>
+      <span>"For the {skip.name} skip only: {@names.join(", ")}."</span>
+    </p>
   }
 }
 
