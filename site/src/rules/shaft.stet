@@ -8,7 +8,10 @@ pub type SpeedLimit = MetersPerSecond where 0.1 <= it <= 30
 
 // The two skips move at one speed. The descending one is as far below the dumping level as the
 // rising one is above the pocket.
-pub type Skip = rising | descending
+pub table Skip | label: Str | arrow: Str {
+  rising | "Rising" | "↑"
+  descending | "Descending" | "↓"
+}
 
 // The skips that a zone's limit applies to.
 pub table Binding is Json | label: Str {

@@ -1,9 +1,9 @@
 import json
-import test_tabs { BrowserTab, css }
+import test_tabs { BoundingBox, BrowserTab, css }
 import ../rules/old_mine { old_today }
-import ../rules/shaft { Zone }
+import ../rules/shaft { Binding, Zone }
 import ../rules/units { Depth, Meters }
-import ./helpers { enter, line, open_page, style }
+import ./helpers { enter, line, open_new_page, open_page, open_plain_trip, style }
 
 with test_tabs
 
@@ -60,7 +60,7 @@ test "a zone that's passed between two ticks is shaded too" {
   tab.click("Add a zone")
   enter(tab, "Zone 5 from", "499.5")
   enter(tab, "Zone 5 limit", "5")
-  expect tab.attribute(css(".limit.broken"), "width") != "0"
+  expect tab.count(css(".limit.broken")) == 2 and tab.count(css(".limit[width='0']")) == 0
 }
 
 test "a zone of any length can be seen on the speed chart, if the skip passes through it" {
@@ -86,4 +86,51 @@ fn show_zone(tab: BrowserTab, from: Depth, to: Depth) {
   var study = old_today()
   study.shaft.zones = [Zone { id: 1, name: "Slow", from, to, limit: 0.1 }]
   tab.store(:local, "draft", json.encode(study))
+}
+
+test "the amber covers each skip's time in a zone that binds it, and is red if that skip is over" {
+  binds = Binding.all[each(0..3)]
+  tab = open_plain_trip([Zone { id: 1, name: "Top", from: 8, to: 32, limit: 7, binds }])
+  expect tab.count(css(".limit[y='7']")) == if binds == :both { 2 } else { 1 }
+
+  // The descending skip is there from 4 s to 8 s after it starts, and reaches 8 m/s.
+  expect tab.count(css(".limit.broken")) == if binds == :rising { 0 } else { 1 }
+  if binds != :rising {
+    expect tab.attribute(css(".limit.broken[x='14']"), "width") == "4.1"
+  }
+
+  // The rising one is there from 11.3 s to 5.7 s before it stops, at 125 s.
+  if binds != :descending {
+    expect tab.attribute(css(".limit[y='7'][x='113.7']"), "width") == "5.7"
+  }
+}
+
+test "an overshoot draws no amber for the descending skip below the pocket" {
+  zone = Zone { id: 1, name: "Sump", from: 1010, to: 1050, limit: 7, binds: :descending }
+  tab = open_plain_trip([zone])
+  enter(tab, "4. Brake time", "220")
+  expect tab.is_visible("Overshoots.") and tab.attribute(css(".limit[y='7']"), "width") == "0"
+}
+
+// Whether any two of these are drawn over one another, by more than a rounding.
+fn any_overlap(tab: BrowserTab, target: Str) -> Bool {
+  boxes = tab.bounding_boxes(target).map(box => {
+    BoundingBox { x: box.x + 0.5, y: box.y + 0.5, width: box.width - 1.0, height: box.height - 1.0 }
+  })
+
+  for i, box in boxes {
+    if boxes[..i].any(other => other.overlaps(box)) { return true }
+  }
+
+  false
+}
+
+test "a band's name says whose it is, and is clear of the other skip's" {
+  tab = open_new_page()
+  tab.resize(each(360, 1280), 800)
+  expect tab.texts(css(".limit-name"))
+      .filter(name => name.starts_with("Worn"))
+      .map(name => name.ends_with("↑"))
+    == [true, false]
+  expect not any_overlap(tab, css(".limit-name"))
 }

@@ -5,9 +5,17 @@
 .baseline { fill: none; stroke: var(--muted-foreground); stroke-width: 1.5; stroke-dasharray: 2 3; }
 .line { fill: none; stroke: var(--primary-text); stroke-width: 2; stroke-linejoin: round; }
 
-.limit-name {
+.limit-names {
   position: absolute;
-  top: 0.25rem;
+  inset: 0.25rem 0 auto;
+  display: grid;
+  grid-template-columns: repeat(100, 1%);
+  grid-auto-flow: dense;
+  align-items: start;
+  pointer-events: none;
+}
+
+.limit-name {
   max-height: 2.4em;
   overflow: hidden;
   color: var(--warning);
@@ -16,5 +24,4 @@
   text-align: center;
   text-overflow: ellipsis;
   overflow-wrap: normal;
-  pointer-events: none;
 }

@@ -1,14 +1,35 @@
-// Speed against time, with each stage in its color, and the limits where the skip meets them.
+// Speed against time, with each stage in its color, and the limits where the skips meet them.
 import ../rules/legs { Leg }
-import ../rules/shaft { Zone }
-import ../rules/units { in_seconds }
+import ../rules/shaft { Skip, Zone }
+import ../rules/units { in_meters, in_seconds }
 import ../state/draft
 import ../state/saved
 import ./chart { Chart, Scale, line_of }
 import ./handles { Handles }
 import ./plotting { point }
 
+// The seconds at which a skip enters a zone that binds it, and leaves. Retiming moves these.
+data Band { zone: Zone, skip: Skip, entry: F64, exit: F64, is_broken: Bool }
+
 live frames = draft.analysis.estimate.frames
+
+live bands = draft.current.shaft.limits().flat_map(zone => {
+  Skip.all.filter(skip => zone.applies_to(skip)).map(skip => band_of(zone, skip))
+})
+
+fn band_of(zone: Zone, skip: Skip) -> Band {
+  (lowest, highest) = zone.heights(skip, draft.current.shaft.depth)
+  if lowest > highest { return Band { zone, skip, entry: 0.0, exit: 0.0, is_broken: false } }
+  Band {
+    zone,
+    skip,
+    entry: in_seconds(@frames.partition_point(frame => frame.height < in_meters(lowest))),
+    exit: in_seconds(@frames.partition_point(frame => frame.height <= in_meters(highest))),
+    is_broken: draft.analysis.breaches().any(breach => breach.zone == zone and breach.skip == skip),
+  }
+}
+
+fn Band.is_reached(self) -> Bool { @exit > 0.0 and @entry < in_seconds(draft.analysis.estimate.frames.size) }
 
 pub view SpeedChart(scale: Scale) {
   <Chart name="Speed, m/s" scale={scale} mark_count={5} class="speed-chart">
@@ -19,8 +40,8 @@ pub view SpeedChart(scale: Scale) {
       }
     }
     view drawing() {
-      for zone in draft.current.shaft.limits().sorted_by(zone => draft.analysis.breaks(zone)) {
-        <Limit zone={zone} scale={scale}/>
+      for band in @bands.sorted_by(band => band.is_broken) key (band.zone.id, band.skip) {
+        <Limit band={band} scale={scale}/>
       }
       for leg in draft.analysis.legs {
         if leg.top > leg.bottom {
@@ -31,7 +52,9 @@ pub view SpeedChart(scale: Scale) {
       <polyline class="line" points={line_of(@frames, frame => frame.speed)}/>
     }
     view overlay() {
-      for zone in draft.current.shaft.zones { <LimitName zone={zone} scale={scale}/> }
+      <div class="limit-names">
+        for band in @bands key (band.zone.id, band.skip) { <LimitName band={band} scale={scale}/> }
+      </div>
       <Handles scale={scale}/>
     }
   </Chart>
@@ -49,38 +72,33 @@ fn area_of(leg: Leg) -> Text {
   "{point(in_seconds(leg.start), 0.0)} {outline} {point(in_seconds(leg.end()), 0.0)}"
 }
 
-// The seconds at which the skip enters a zone and leaves it. Retiming moves these.
-fn time_in(zone: Zone) -> (F64, F64) {
-  pocket = draft.current.shaft.depth
-  entry = @frames.partition_point(frame => frame.height < F64(pocket - zone.deep_end()))
-  exit = @frames.partition_point(frame => frame.height <= F64(pocket - zone.shallow_end()))
-  (in_seconds(entry), in_seconds(exit))
-}
-
 // A zone that's soon passed is widened, so that it can be seen.
-view Limit(zone: Zone, scale: Scale) {
-  (entry, exit) = time_in(zone)
-  is_reached = exit > 0.0 and entry < in_seconds(@frames.size)
-  least_width = if is_reached { scale.seconds / 200.0 } else { 0.0 }
+view Limit(band: Band, scale: Scale) {
+  least_width = if band.is_reached() { scale.seconds / 200.0 } else { 0.0 }
 
   <rect
     class="limit"
-    class.broken={draft.analysis.breaks(zone)}
-    x={entry}
-    y={F64(zone.limit)}
-    width={max((exit - entry).round_to(1), least_width)}
+    class.broken={band.is_broken}
+    x={band.entry}
+    y={F64(band.zone.limit)}
+    width={max((band.exit - band.entry).round_to(1), least_width)}
     height={scale.high}
   />
 }
 
-// A zone is named only where there's room.
-view LimitName(zone: Zone, scale: Scale) {
-  (entry, exit) = time_in(zone)
-  (width, height) = (scale.across(min(exit, scale.seconds) - entry), scale.down(F64(zone.limit)))
+// A zone is named only where there's room. Each name takes some of a hundred columns, and the
+// browser moves it down a row if another has those.
+view LimitName(band: Band, scale: Scale) {
+  (start, end) = (column_at(band.entry, scale), column_at(band.exit, scale))
+  has_room = end - start >= 9 and scale.down(F64(band.zone.limit)) >= 25.0
 
-  if width >= 9.0 and height >= 25.0 {
-    <span class="limit-name" style.left="{scale.across(entry)}%" style.width="{width}%">
-      {zone.name}
+  if has_room and draft.current.shaft.zones.has(band.zone) {
+    <span class="limit-name" style.grid-column="{start + 1} / {end + 1}">
+      "{band.zone.name}\u{a0}{band.skip.arrow}"
     </span>
   }
+}
+
+fn column_at(seconds: F64, scale: Scale) -> Int {
+  scale.across(seconds).round().to_int_clamped(0, 100)
 }
