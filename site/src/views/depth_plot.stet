@@ -3,7 +3,7 @@ import ../rules/estimate { Frame, peak }
 import ../rules/shaft { Zone }
 import ../state/draft
 import ./format { short }
-import ./mine { dump_y, pocket_y, y_of }
+import ./mine { dump_y, overshoot_y, pocket_y, y_of }
 import ./plotting { axis_marks, point, ticks_to_draw }
 
 const left = 176.0
@@ -25,7 +25,7 @@ fn line_through(frames: [Frame]) -> Text {
 
 pub view DepthPlot() {
   <rect class="backing" x={left} y={dump_y} width={right - left} height={pocket_y - dump_y}/>
-  <text class="heading" x={left} y={dump_y - 24.0}>"Speed by depth, m/s"</text>
+  <text class="heading" x={left} y={overshoot_y - 12.0}>"Speed by depth, m/s"</text>
   for i, speed in axis_marks(@full_scale, 4) key i {
     <path class="grid" d="M{x_of(speed)} {dump_y} V{pocket_y}"/>
     <text x={x_of(speed)} y={dump_y - 7.0} text-anchor="middle">{short(speed)}</text>

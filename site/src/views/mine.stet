@@ -6,6 +6,9 @@ import ./plotting { point }
 pub const dump_y = 118.0
 pub const pocket_y = 618.0
 
+// A skip that overshoots is drawn no higher than this, which is short of the wheel.
+pub const overshoot_y = dump_y - 24.0
+
 const wheel_y = 32.0
 const skip_x = 72.0
 const skip_height = 38.0
@@ -14,9 +17,8 @@ const skip_height = 38.0
 const bounce_scale = 70.0
 const most_bounce = 22.0
 
-// A skip that overshoots is drawn no higher than the wheel.
 pub fn y_of(height: F64, depth: F64) -> F64 {
-  max(pocket_y - (pocket_y - dump_y) * height / depth, dump_y - 24.0)
+  max(pocket_y - (pocket_y - dump_y) * height / depth, overshoot_y)
 }
 
 pub view Ground() {
