@@ -34,7 +34,8 @@ only in Chromium.
   the rising or the descending one. An accepted verdict names those that bind just one.
 - **Zones from an earlier release open as "Rising only",** which is how they were judged, so their
   trips keep their verdicts and figures.
-- **Watch the skip** in the preview, or click a chart to see that moment.
+- **Watch the skip** in the preview, or click a chart to see that moment. In the plots, ↑ is the
+  rising skip and ↓ the descending one.
 - **Save versions,** which are ranked by tonnes per hour and compared with one that you choose. They
   and the trip that you're editing are kept in this browser only. Opening a version replaces the
   stages, the shaft and the hoist, so it asks first if those aren't saved.

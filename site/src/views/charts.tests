@@ -1,9 +1,9 @@
 import json
-import test_tabs { BoundingBox, BrowserTab, css }
+import test_tabs { BrowserTab, css }
 import ../rules/old_mine { old_today }
 import ../rules/shaft { Binding, Zone }
 import ../rules/units { Depth, Meters }
-import ./helpers { enter, line, open_new_page, open_page, open_plain_trip, style }
+import ./helpers { any_overlap, enter, line, open_new_page, open_page, open_plain_trip, style }
 
 with test_tabs
 
@@ -110,19 +110,6 @@ test "an overshoot draws no amber for the descending skip below the pocket" {
   tab = open_plain_trip([zone])
   enter(tab, "4. Brake time", "220")
   expect tab.is_visible("Overshoots.") and tab.attribute(css(".limit[y='7']"), "width") == "0"
-}
-
-// Whether any two of these are drawn over one another, by more than a rounding.
-fn any_overlap(tab: BrowserTab, target: Str) -> Bool {
-  boxes = tab.bounding_boxes(target).map(box => {
-    BoundingBox { x: box.x + 0.5, y: box.y + 0.5, width: box.width - 1.0, height: box.height - 1.0 }
-  })
-
-  for i, box in boxes {
-    if boxes[..i].any(other => other.overlaps(box)) { return true }
-  }
-
-  false
 }
 
 test "a band's name says whose it is, and is clear of the other skip's" {

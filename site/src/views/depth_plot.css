@@ -5,6 +5,11 @@ text { fill: #c3ccd6; font-size: 11px; }
 .zone rect { fill: #e9b13c40; stroke: #e9b13c; stroke-width: 0.75; }
 .zone text { fill: #ffdf9b; paint-order: stroke; stroke: #1c1a16; stroke-width: 3; }
 .broken rect { fill: #ff4d4d70; stroke: #ff6b6b; stroke-width: 1.5; }
-.by-depth { fill: none; stroke: #5fd6e8; stroke-width: 2; stroke-linejoin: round; }
+.rising { --skip: #5fd6e8; }
+.descending { --skip: #ec8fff; --dashes: 5 3; }
+.by-depth, .key path { fill: none; stroke: var(--skip); stroke-width: 2; stroke-dasharray: var(--dashes, none); stroke-linejoin: round; }
+.key text, .zone tspan { fill: var(--skip); font-weight: 400; }
+.key text { font-size: 10px; }
+.other-marker { fill: #14181e; stroke: #ec8fff; stroke-width: 1.5; }
 .leader { stroke: #f2f6fa; stroke-dasharray: 2 3; }
 .marker { fill: #f58f78; stroke: #fff; stroke-width: 1.5; }

@@ -1,31 +1,46 @@
-// Speed against depth, drawn beside the shaft and at its scale, with the limits shaded.
+// Each skip's speed against its depth, drawn beside the shaft and at its scale, with the limits
+// shaded.
 import ../rules/estimate { Frame, peak }
-import ../rules/shaft { Zone }
+import ../rules/shaft { Skip, Zone }
 import ../state/draft
 import ./format { short }
 import ./mine { dump_y, overshoot_y, pocket_y, y_of }
-import ./plotting { axis_marks, point, ticks_to_draw }
+import ./plotting { axis_marks, point, spread, ticks_to_draw }
 
 const left = 176.0
 const right = 330.0
+const name_height = 13.0
 
 live depth = F64(draft.current.shaft.depth)
 live fastest = peak(draft.analysis.estimate.frames, frame => frame.speed)
 live full_scale = 1.1 * max(@fastest, F64(draft.current.shaft.top_speed))
-live line = line_through(draft.analysis.estimate.frames)
+live ticks = ticks_to_draw(draft.analysis.estimate.frames, frame => frame.speed)
+live zones = draft.current.shaft.limits().filter(zone => F64(zone.shallow_end()) <= @depth)
 
 fn x_of(speed: F64) -> F64 { left + (right - left) * min(speed / @full_scale, 1.0) }
 
 fn y_at(meters_down: F64) -> F64 { y_of(max(@depth - meters_down, 0.0), @depth) }
 
-fn line_through(frames: [Frame]) -> Text {
-  ticks = ticks_to_draw(frames, frame => frame.speed)
-  ticks.map(tick => point(x_of(frames[tick].speed), y_of(frames[tick].height, @depth))).join(" ")
+// Where a skip is drawn when the rising one is at this height.
+fn y_of_skip(skip: Skip, height: F64) -> F64 {
+  match skip {
+    :rising => y_of(height, @depth)
+    :descending => dump_y + pocket_y - y_of(height, @depth)
+  }
+}
+
+fn line_of(skip: Skip) -> Text {
+  frames = draft.analysis.estimate.frames
+  @ticks
+    .map(tick => point(x_of(frames[tick].speed), y_of_skip(skip, frames[tick].height)))
+    .join(" ")
 }
 
 pub view DepthPlot() {
   <rect class="backing" x={left} y={dump_y} width={right - left} height={pocket_y - dump_y}/>
-  <text class="heading" x={left} y={overshoot_y - 12.0}>"Speed by depth, m/s"</text>
+  <text class="heading" x={left} y={overshoot_y - 27.0}>"Speed by depth, m/s"</text>
+  <Key skip={:rising} x={left}/>
+  <Key skip={:descending} x={left + 65.0}/>
   for i, speed in axis_marks(@full_scale, 4) key i {
     <path class="grid" d="M{x_of(speed)} {dump_y} V{pocket_y}"/>
     <text x={x_of(speed)} y={dump_y - 7.0} text-anchor="middle">{short(speed)}</text>
@@ -34,31 +49,66 @@ pub view DepthPlot() {
     <path class="grid" d="M{left} {y_at(mark)} H{right}"/>
     <text x={left - 6.0} y={y_at(mark) + 4.0} text-anchor="end">"{short(mark)} m"</text>
   }
-  for zone in draft.current.shaft.limits().reversed() {
-    if F64(zone.shallow_end()) <= @depth { <Limit zone={zone}/> }
+  for zone in @zones.reversed() { <Limit zone={zone}/> }
+  for skip in Skip.all {
+    <polyline class="by-depth {skip.name}" points={line_of(skip)}/>
   }
-  <polyline class="by-depth" points={@line}/>
+  <Names/>
 }
 
-// The speeds that a zone forbids. A thin one is thickened, so that it can be seen.
+view Key(skip: Skip, x: F64) {
+  <g class="heading key {skip.name}" transform="translate({point(x, overshoot_y - 12.0)})">
+    <path d="M0 -4 h13"/>
+    <text x="16">"{skip.label} {skip.arrow}"</text>
+  </g>
+}
+
+// A thin zone is thickened, so that it can be seen.
+fn height_of(zone: Zone) -> F64 {
+  max(y_at(F64(zone.deep_end())) - y_at(F64(zone.shallow_end())), 2.5)
+}
+
+// The speeds that a zone forbids.
 view Limit(zone: Zone) {
   live x = x_of(F64(zone.limit))
-  live y = y_at(F64(zone.shallow_end()))
-  live height = max(y_at(F64(zone.deep_end())) - @y, 2.5)
 
   <g class="zone" class.broken={draft.analysis.breaks(zone)}>
-    <rect x={@x} y={@y} width={right - @x} height={@height}/>
-    if @height >= 16.0 and draft.current.shaft.zones.has(zone) {
-      <text x={right - 4.0} y={@y + min(@height / 2.0 + 4.0, 16.0)} text-anchor="end">
-        {zone.name}
-      </text>
-    }
+    <rect x={@x} y={y_at(F64(zone.shallow_end()))} width={right - @x} height={height_of(zone)}/>
   </g>
+}
+
+// A thin zone is named only if there's something to tell about it.
+fn is_named(zone: Zone) -> Bool {
+  draft.current.shaft.zones.has(zone) and (height_of(zone) >= 16.0 or zone.only_skip() is not none)
+}
+
+fn name_y(zone: Zone) -> F64 {
+  y_at(F64(zone.shallow_end())) + (height_of(zone) / 2.0 + 4.0).clamp(12.0, 16.0)
+}
+
+view Names() {
+  live named = @zones.filter(zone => is_named(zone)).sorted_by(zone => zone.shallow_end())
+  live places = spread(@named.map(zone => name_y(zone)), name_height, pocket_y + name_height)
+
+  for i, zone in @named {
+    <g class="zone" class.broken={draft.analysis.breaks(zone)}>
+      <text x={right - 4.0} y={@places[i]} text-anchor="end">
+        {zone.name}
+        if zone.only_skip() is some(skip) { <tspan class={skip.name}>" {skip.arrow} only"</tspan> }
+      </text>
+    </g>
+  }
 }
 
 pub view DepthMarker(frame: Frame) {
   live y = y_of(frame.height, @depth)
 
+  <circle
+    class="other-marker"
+    cx={x_of(frame.speed)}
+    cy={y_of_skip(:descending, frame.height)}
+    r="3.5"
+  />
   <path class="leader" d="M{left} {@y} H{x_of(frame.speed)}"/>
   <circle class="marker" cx={x_of(frame.speed)} cy={@y} r="4.5"/>
 }

@@ -1,6 +1,6 @@
 // Steps that the page tests share.
 import json
-import test_tabs { BrowserTab, css, open_blank_tab }
+import test_tabs { BoundingBox, BrowserTab, css, open_blank_tab }
 import ../rules/example
 import ../rules/old_mine { stored_draft, stored_versions }
 import ../rules/plan { Plan, numbered, ramp }
@@ -66,3 +66,16 @@ pub fn line(tab: BrowserTab, selector: Str) -> Map<Text, F64> {
 }
 
 pub fn style(tab: BrowserTab, target: Str) -> Text { tab.attribute(target, "style") else "" }
+
+// Whether any two of these are drawn over one another, by more than a rounding.
+pub fn any_overlap(tab: BrowserTab, target: Str) -> Bool {
+  boxes = tab.bounding_boxes(target).map(box => {
+    BoundingBox { x: box.x + 0.5, y: box.y + 0.5, width: box.width - 1.0, height: box.height - 1.0 }
+  })
+
+  for i, box in boxes {
+    if boxes[..i].any(other => other.overlaps(box)) { return true }
+  }
+
+  false
+}

@@ -1,4 +1,4 @@
-// What the plots share: round numbers for their axes, and the points of a line.
+// What the plots share: round numbers for their axes, the points of a line, and room for labels.
 import ../rules/estimate { Frame }
 import ./format { short }
 
@@ -28,10 +28,23 @@ pub fn ticks_to_draw(frames: [Frame], measure: fn(Frame) -> F64) -> List<Int> {
   ticks
 }
 
+// Moves labels down until each is `gap` below the one before, and then up until none is past
+// `last`.
+pub fn spread(wanted: [F64], gap: F64, last: F64) -> List<F64> {
+  var places = List<F64>()
+  for i, place in wanted {
+    lowered = if places.last() is some(above) { max(place, above + gap) } else { place }
+    places.push(min(lowered, last - gap * F64(wanted.size - 1 - i)))
+  }
+
+  places
+}
+
 pub fn point(x: F64, y: F64) -> Text { "{short(x)},{short(y)}" }
 
 expect axis_marks(1000.0, 5) == [0.0, 200.0, 400.0, 600.0, 800.0, 1000.0]
 expect axis_marks(17.0, 4) == [0.0, 5.0, 10.0, 15.0]
+expect spread([10.0, 11.0, 50.0, 98.0, 99.0], 5.0, 100.0) == [10.0, 15.0, 50.0, 95.0, 100.0]
 
 test "thinning keeps a peak of a single tick" {
   var frames = List.filled(36_000, Frame { height: 0.0, fill: 0.0 })

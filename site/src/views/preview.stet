@@ -13,7 +13,7 @@ pub view Preview() {
     <svg
       viewBox="0 0 340 650"
       role="img"
-      aria-label="The skip in the shaft, beside its speed at each depth"
+      aria-label="The skips in the shaft, beside their speeds at each depth"
     >
       <Ground/>
       <DepthPlot/>

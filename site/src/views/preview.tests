@@ -30,7 +30,7 @@ test "the slider shows any moment, in figures and in the picture" {
   tab.type("Time in the cycle", "770")
   expect tab.texts(css(".readings dd")) == ["77.0 s", "400.0 m", "14.0 m/s"]
   expect tab.attribute(css(".marker"), "cy") == "318"
-  expect (tab.attribute(css(".by-depth"), "points") else "").contains(" 298.5,318 ")
+  expect (tab.attribute(css(".by-depth.rising"), "points") else "").contains(" 298.5,318 ")
 
   tab.type("Time in the cycle", "1374")
   expect tab.texts(css(".readings dd")) == ["137.4 s", "0.0 m", "0.0 m/s"]

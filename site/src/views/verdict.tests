@@ -40,7 +40,7 @@ test "retiming that slips a fast stretch into a slow zone is refused" {
   ]
   expect figures(tab)[0] == "Refused" and not tab.is_visible("Accepted.")
   expect tab.texts(css(".speeding strong")) == ["6. Accelerate"]
-  expect tab.texts(css(".zone.broken text")) == ["Worn guides"]
+  expect tab.texts(css(".zone.broken text")) == ["Worn guides ↑ only"]
 }
 
 test "a trip that doesn't stop is refused" {
