@@ -121,3 +121,9 @@ test "a band's name says whose it is, and is clear of the other skip's" {
     == [true, false]
   expect not any_overlap(tab, css(".limit-name"))
 }
+
+test "the zones that an overshoot rushes through are named" {
+  tab = open_page()
+  enter(tab, "5. Hold time", "80")
+  for name in ["Collar", "Dump scrolls"] { expect tab.has_text(css(".limit-names"), name) }
+}
