@@ -1,9 +1,11 @@
 import json
 import test_tabs { BrowserTab, css }
 import ../rules/old_mine { old_today }
-import ../rules/shaft { Binding, Zone }
+import ../rules/shaft { Binding, SpeedLimit, Zone }
 import ../rules/units { Depth, Meters }
-import ./helpers { any_overlap, enter, line, open_new_page, open_page, open_plain_trip, style }
+import ./helpers {
+  any_overlap, enter, faults, line, open_new_page, open_page, open_plain_trip, style,
+}
 
 with test_tabs
 
@@ -126,4 +128,37 @@ test "the zones that an overshoot rushes through are named" {
   tab = open_page()
   enter(tab, "5. Hold time", "80")
   for name in ["Collar", "Dump scrolls"] { expect tab.has_text(css(".limit-names"), name) }
+}
+
+// Both skips break each of these. Some are close together, some are at the ends of the travel, and
+// one's limit is near the top of the chart.
+const broken_zones: List<(Depth, Depth, SpeedLimit)> = [
+  (1, 1, 0.1), (2, 3, 0.1), (300, 300, 5), (300, 310, 9), (400, 700, 5), (500, 500, 15.8),
+  (999, 999, 1),
+]
+
+test "every broken limit is named in both plots, whole and clear of the others, however narrow" {
+  set_time_limit(120s)
+  zones = List.filled_by(broken_zones.size, i => {
+    (from, to, limit) = broken_zones[i]
+    Zone { id: i + 1, name: "Bad joint {i}", from, to, limit, binds: :both }
+  })
+
+  tab = open_plain_trip(zones)
+  tab.resize(each(360, 1280), 800)
+  enter(tab, "2. Accelerate speed", "16.1")
+  expect faults(tab).size == 2 * zones.size + 1
+
+  for name in zones.map(zone => zone.name) + ["Open shaft"] {
+    bands = if name == "Open shaft" { 1 } else { 2 }
+    expect tab.texts(css(".limit-name")).count(text => text.starts_with(name)) == bands
+    expect tab.texts(css(".zone text")).count(text => text == name) == 1
+  }
+
+  expect not any_overlap(tab, css(".limit-name")) and not any_overlap(tab, css(".zone text"))
+  expect not tab.overflows_horizontally(css(".limit-names, .limit-name"))
+  plot = tab.bounding_box(css(".speed-chart .plot"))
+  for box in tab.bounding_boxes(css(".limit-name")) {
+    expect box.y + box.height <= plot.y + plot.height
+  }
 }
