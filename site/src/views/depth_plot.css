@@ -4,6 +4,7 @@ text { fill: #c3ccd6; font-size: 11px; }
 .grid { stroke: #ffffff1c; }
 .zone rect { fill: #e9b13c40; stroke: #e9b13c; stroke-width: 0.75; }
 .zone text { fill: #ffdf9b; paint-order: stroke; stroke: #1c1a16; stroke-width: 3; }
+.broken text { fill: #ffb3b3; }
 .broken rect { fill: #ff4d4d70; stroke: #ff6b6b; stroke-width: 1.5; }
 .rising { --skip: #5fd6e8; }
 .descending { --skip: #ec8fff; --dashes: 5 3; }

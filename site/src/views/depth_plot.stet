@@ -77,9 +77,13 @@ view Limit(zone: Zone) {
   </g>
 }
 
+// The top speed is among the limits too, but isn't one of her zones.
+fn is_hers(zone: Zone) -> Bool { draft.current.shaft.zones.has(zone) }
+
 // A thin zone is named only if there's something to tell about it.
 fn is_named(zone: Zone) -> Bool {
-  draft.current.shaft.zones.has(zone) and (height_of(zone) >= 16.0 or zone.only_skip() is not none)
+  draft.analysis.breaks(zone)
+    or (is_hers(zone) and (height_of(zone) >= 16.0 or zone.only_skip() is not none))
 }
 
 fn name_y(zone: Zone) -> F64 {
@@ -94,7 +98,9 @@ view Names() {
     <g class="zone" class.broken={draft.analysis.breaks(zone)}>
       <text x={right - 4.0} y={@places[i]} text-anchor="end">
         {zone.name}
-        if zone.only_skip() is some(skip) { <tspan class={skip.name}>" {skip.arrow} only"</tspan> }
+        if is_hers(zone) and zone.only_skip() is some(skip) {
+          <tspan class={skip.name}>" {skip.arrow} only"</tspan>
+        }
       </text>
     </g>
   }

@@ -25,3 +25,14 @@
   text-overflow: ellipsis;
   overflow-wrap: normal;
 }
+
+.limit-name.broken {
+  justify-self: center;
+  max-height: none;
+  padding-inline: 0.2rem;
+  border-radius: 3px;
+  background: color-mix(in srgb, var(--card) 85%, transparent);
+  color: var(--destructive);
+  font-weight: 600;
+  overflow-wrap: anywhere;
+}

@@ -8,6 +8,9 @@ import ./chart { Chart, Scale, line_of }
 import ./handles { Handles }
 import ./plotting { point }
 
+// A broken limit's name has this many hundredths of the chart's width, however narrow its band.
+const broken_name_columns = 28
+
 // The seconds at which a skip enters a zone that binds it, and leaves. Retiming moves these.
 data Band { zone: Zone, skip: Skip, entry: F64, exit: F64, is_broken: Bool }
 
@@ -53,7 +56,7 @@ pub view SpeedChart(scale: Scale) {
     }
     view overlay() {
       <div class="limit-names">
-        for band in @bands key (band.zone.id, band.skip) { <LimitName band={band} scale={scale}/> }
+        for band in @bands.sorted_by(band => not band.is_broken) key (band.zone.id, band.skip) { <LimitName band={band} scale={scale}/> }
       </div>
       <Handles scale={scale}/>
     }
@@ -86,16 +89,18 @@ view Limit(band: Band, scale: Scale) {
   />
 }
 
-// A zone is named only where there's room. Each name takes some of a hundred columns, and the
-// browser moves it down a row if another has those.
+// Each name takes some of a hundred columns, and the browser moves it down a row if another has
+// those. A limit that's kept is named only where its band has room.
 view LimitName(band: Band, scale: Scale) {
   (start, end) = (column_at(band.entry, scale), column_at(band.exit, scale))
-  has_room = end - start >= 9 and scale.down(F64(band.zone.limit)) >= 25.0
+  is_zone = draft.current.shaft.zones.has(band.zone)
+  name = if is_zone { "{band.zone.name}\u{a0}{band.skip.arrow}" } else { band.zone.name }
 
-  if has_room and draft.current.shaft.zones.has(band.zone) {
-    <span class="limit-name" style.grid-column="{start + 1} / {end + 1}">
-      "{band.zone.name}\u{a0}{band.skip.arrow}"
-    </span>
+  if band.is_broken and band.is_reached() {
+    first = ((start + end - broken_name_columns) / 2).clamp(0, 100 - broken_name_columns)
+    <span class="limit-name broken" style.grid-column="{first + 1} / span {broken_name_columns}">{name}</span>
+  } else if is_zone and end - start >= 9 and scale.down(F64(band.zone.limit)) >= 25.0 {
+    <span class="limit-name" style.grid-column="{start + 1} / {end + 1}">{name}</span>
   }
 }
 
