@@ -1,5 +1,5 @@
 import test_tabs { css }
-import ./helpers { cruise_time, enter, open_page, pick }
+import ./helpers { cruise_time, enter, faults, open_page, pick }
 
 with test_tabs
 
@@ -63,4 +63,22 @@ test "easing can be matched to the rope, and says when it doesn't fit" {
   // Where the braking starts, 90.8 t hang on 2254 kN/m.
   pick(tab, "8. Brake", "Ease for one swing of the rope (1.3 s)")
   expect tab.value("8. Brake easing") == "1.3"
+}
+
+test "every stage that's over a limit is marked, and one that's at the limit isn't" {
+  tab = open_page()
+  enter(tab, "5. Hold time", "10")
+  expect faults(tab) is [reason]
+    and reason.starts_with("Too fast in Worn guides.")
+    and reason.contains("the rising skip")
+  expect tab.texts(css(".speeding strong")) == ["6. Accelerate", "7. Cruise"]
+  expect tab.texts(css(".speeding .title small")) == ["too fast", "too fast"]
+}
+
+test "the stages in which the descending skip is over a limit are marked too" {
+  tab = open_page()
+  tab.click("Shaft and limits")
+  tab.type("Zone 3 binds", "Both skips")
+  tab.click("Stages")
+  expect tab.texts(css(".speeding strong")) == ["7. Cruise", "8. Brake"]
 }
