@@ -8,9 +8,9 @@ pub type SpeedLimit = MetersPerSecond where 0.1 <= it <= 30
 
 // The two skips move at one speed. The descending one is as far below the dumping level as the
 // rising one is above the pocket.
-pub table Skip | label: Str | arrow: Str {
-  rising | "Rising" | "↑"
-  descending | "Descending" | "↓"
+pub table Skip | label: Str   | arrow: Str {
+  rising       | "Rising"     | "↑"
+  descending   | "Descending" | "↓"
 }
 
 // The skips that a zone's limit applies to.

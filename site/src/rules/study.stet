@@ -9,7 +9,7 @@ import ./plan { Part, Pause, Plan }
 import ./shaft { Shaft, Zone }
 import ./speeding { Breach }
 import ./strain { Strain, strain_of }
-import ./trip { Fault, cycle_of, judge, planned_cycle }
+import ./trip { Fault, cycle_of, judge, marks_speeding, planned_cycle }
 import ./units { Seconds, in_meters, ticks_per_second }
 
 pub data Study is Json { plan: Plan, shaft: Shaft, hoist: Hoist }
@@ -21,6 +21,7 @@ pub data Analysis {
   estimate: Estimate,
   strain: Strain,
   faults: List<Fault> = [],
+  too_fast: List<Int> = [],  // The ids of the stages that are over a limit.
   output: Output? = none,
 }
 
@@ -34,6 +35,7 @@ pub fn analyze(study: Study) -> Analysis {
   claim result.faults.is_empty() == (result.output is not none)
   claim result.cycle == planned_cycle(study.plan, study.shaft.depth)
   claim is_timetable(result.legs, study.plan, study.shaft.depth)
+  claim marks_speeding(result.too_fast, fit(study.plan.stages, study.shaft.depth), study.shaft)
 
   motion = fit(study.plan.stages, study.shaft.depth)
   played = estimate(study.plan, motion, study.hoist, F64(study.shaft.depth))
@@ -49,6 +51,7 @@ pub fn analyze(study: Study) -> Analysis {
     :refused(faults) => analysis.faults = faults
   }
 
+  analysis.too_fast = analysis.breaches().map(breach => breach.stage)
   analysis
 }
 

@@ -22,7 +22,10 @@ live bands = draft.current.shaft.limits().flat_map(zone => {
 
 fn band_of(zone: Zone, skip: Skip) -> Band {
   (lowest, highest) = zone.heights(skip, draft.current.shaft.depth)
-  if lowest > highest { return Band { zone, skip, entry: 0.0, exit: 0.0, is_broken: false } }
+  if lowest > highest {
+    return Band { zone, skip, entry: 0.0, exit: 0.0, is_broken: false }
+  }
+
   Band {
     zone,
     skip,
@@ -32,7 +35,9 @@ fn band_of(zone: Zone, skip: Skip) -> Band {
   }
 }
 
-fn Band.is_reached(self) -> Bool { @exit > 0.0 and @entry < in_seconds(draft.analysis.estimate.frames.size) }
+fn Band.is_reached(self) -> Bool {
+  @exit > 0.0 and @entry < in_seconds(draft.analysis.estimate.frames.size)
+}
 
 pub view SpeedChart(scale: Scale) {
   <Chart name="Speed, m/s" scale={scale} mark_count={5} class="speed-chart">
@@ -56,7 +61,9 @@ pub view SpeedChart(scale: Scale) {
     }
     view overlay() {
       <div class="limit-names">
-        for band in @bands.sorted_by(band => not band.is_broken) key (band.zone.id, band.skip) { <LimitName band={band} scale={scale}/> }
+        for band in @bands.sorted_by(band => not band.is_broken) key (band.zone.id, band.skip) {
+          <LimitName band={band} scale={scale}/>
+        }
       </div>
       <Handles scale={scale}/>
     }
@@ -98,7 +105,9 @@ view LimitName(band: Band, scale: Scale) {
 
   if band.is_broken and band.is_reached() {
     first = ((start + end - broken_name_columns) / 2).clamp(0, 100 - broken_name_columns)
-    <span class="limit-name broken" style.grid-column="{first + 1} / span {broken_name_columns}">{name}</span>
+    <span class="limit-name broken" style.grid-column="{first + 1} / span {broken_name_columns}">
+      {name}
+    </span>
   } else if is_zone and end - start >= 9 and scale.down(F64(band.zone.limit)) >= 25.0 {
     <span class="limit-name" style.grid-column="{start + 1} / {end + 1}">{name}</span>
   }

@@ -46,7 +46,7 @@ fn reorder(move: sortable.Move<Part>) {
 }
 
 view Row(leg: Leg) {
-  live is_speeding = draft.analysis.breaches().any(breach => leg.part == :stage(breach.stage))
+  live is_speeding = leg.part is :stage(id) and draft.analysis.too_fast.has(id)
 
   <div class="leg phase-{leg.phase.name}" class.speeding={@is_speeding}>
     <div class="title">
