@@ -59,6 +59,8 @@ numbers, as stretches of constant acceleration, so these hold exactly.
   the trip misses by and the speed that it ends at. It names each zone and skip that's over, and
   none that keeps to its limit or isn't bound by it. A refused trip has no output, and can't be
   saved as a version.
+- **The stages that are too fast are all those in which either skip is over a limit,** and no others.
+  A cruise with no room passes no depth, so it's never one.
 - **The cruise fills the shaft** whenever it has speed and the other stages leave room. Each of
   those covers its mean speed times its time, whatever its easing.
 - **The cycle is the sum of the times that were entered and the cruise's,** which is its length over
@@ -103,7 +105,8 @@ notice, and the others are kept. The next save sets the damaged text aside, unde
   its peak is within 2% of a smoothly wound rope's. On extreme ones it can be further off: it has
   read about 20% low (0.7 mm) and 20% high (10 mm) for a very stiff rope and a skip filled in 0.1 s.
 - All three estimates also match sums done by hand. None has been compared with a real hoist.
-- The stage, speed and depth that are named for a broken limit. Only its fastest stage is marked.
+- That a reason for speeding gives the highest speed in the zone, with its stage and depth, and that
+  no reason is given twice.
 - Reading the versions from storage, and keeping the rest when one is damaged.
 - All that the page shows and does: its figures, charts and preview, the order of the ranking,
   editing, dragging, undo and storage.

@@ -1,7 +1,7 @@
 // Checks a motion against a speed limit. The check goes by height alone and never by time, and it
 // covers every height, including those that are passed between two ticks.
 import ./motion { Motion, Stretch }
-import ./shaft { Binding, Skip, Zone }
+import ./shaft { Binding, Shaft, Skip, Zone }
 import ./units { MetersPerSecond, ShaftDepth, Speed, length_of, speed_of }
 
 // A skip's highest speed in a zone that's slower than that, with its stage and its own depth.
@@ -73,6 +73,41 @@ pub fn find_breach(motion: Motion, zone: Zone, skip: Skip, depth: ShaftDepth) ->
   }
 
   worst
+}
+
+spec fn is_speeding(stretch: Stretch, shaft: Shaft) -> Bool {
+  any zone in shaft.limits() {
+    any skip: Skip { not keeps_to(stretch, zone, skip, shaft.depth) }
+  }
+}
+
+// These are the ids of all the stages in which either skip is over a limit, and of no others.
+pub spec fn marks_speeding(stages: [Int], motion: Motion, shaft: Shaft) -> Bool {
+  every id: Int {
+    stages.has(id)
+      == any stretch in motion.stretches { stretch.stage == id and is_speeding(stretch, shaft) }
+  }
+}
+
+pub fn speeding_stages(motion: Motion, shaft: Shaft) -> List<Int> {
+  claim marks_speeding(result, motion, shaft)
+
+  limits = shaft.limits()
+  var stages = List<Int>()
+  for stretch in motion.stretches {
+    if stages.has(stretch.stage) { continue }
+    if limits.any(zone => is_over(stretch, zone, shaft.depth)) { stages.push(stretch.stage) }
+  }
+
+  stages
+}
+
+fn is_over(stretch: Stretch, zone: Zone, depth: ShaftDepth) -> Bool {
+  proved require is_short_or_steady(stretch)
+  claim result == any skip: Skip { not keeps_to(stretch, zone, skip, depth) }
+
+  breach_by(stretch, zone, :rising, depth) is not none
+    or breach_by(stretch, zone, :descending, depth) is not none
 }
 
 fn breach_by(stretch: Stretch, zone: Zone, skip: Skip, depth: ShaftDepth) -> Breach? {

@@ -7,9 +7,9 @@ import ./motion { fit }
 import ./output { Output, hourly_output }
 import ./plan { Part, Pause, Plan }
 import ./shaft { Shaft, Zone }
-import ./speeding { Breach }
+import ./speeding { Breach, marks_speeding, speeding_stages }
 import ./strain { Strain, strain_of }
-import ./trip { Fault, cycle_of, judge, marks_speeding, planned_cycle }
+import ./trip { Fault, cycle_of, judge, planned_cycle }
 import ./units { Seconds, in_meters, ticks_per_second }
 
 pub data Study is Json { plan: Plan, shaft: Shaft, hoist: Hoist }
@@ -48,10 +48,12 @@ pub fn analyze(study: Study) -> Analysis {
 
   match judge(study.plan, study.shaft) {
     :accepted(trip) => analysis.output = hourly_output(trip, study.hoist.payload)
-    :refused(faults) => analysis.faults = faults
+    :refused(faults) => {
+      analysis.faults = faults
+      analysis.too_fast = speeding_stages(motion, study.shaft)
+    }
   }
 
-  analysis.too_fast = analysis.breaches().map(breach => breach.stage)
   analysis
 }
 

@@ -42,20 +42,6 @@ pub spec fn names_broken_limits(faults: [Fault], motion: Motion, shaft: Shaft) -
   }
 }
 
-spec fn is_speeding(stretch: Stretch, shaft: Shaft) -> Bool {
-  any zone in shaft.limits() {
-    any skip: Skip { not keeps_to(stretch, zone, skip, shaft.depth) }
-  }
-}
-
-// These are the ids of all the stages in which either skip is over a limit, and of no others.
-pub spec fn marks_speeding(stages: [Int], motion: Motion, shaft: Shaft) -> Bool {
-  every id: Int {
-    stages.has(id)
-      == any stretch in motion.stretches { stretch.stage == id and is_speeding(stretch, shaft) }
-  }
-}
-
 // The cycle as it's worked out by hand from what was entered, without laying out any motion.
 pub spec fn planned_cycle(plan: Plan, depth: ShaftDepth) -> Int {
   travel = travel_ticks(plan.stages, cruise_room(plan.stages, depth))

@@ -49,7 +49,7 @@ test "a stage can be moved, and then runs at the speed of its new place" {
   tab.focus(css(".stages > li:nth-child(4) > button"))
   for key in ["space", "down", "space"] { tab.press(key) }
   expect tab.value("6. Hold time") == "23.0" and cruise_time(tab) == "26.0"
-  expect tab.count(css(".leg.speeding")) == 1
+  expect tab.texts(css(".speeding strong")) == ["5. Accelerate", "6. Hold"]
 }
 
 test "easing can be matched to the rope, and says when it doesn't fit" {
