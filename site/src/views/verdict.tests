@@ -73,3 +73,10 @@ test "a harsh trip is accepted with warnings" {
     "The skip would bounce more than the 150 mm allowed.",
   ]
 }
+
+test "a stop that could slip the ropes is accepted, with a warning" {
+  tab = open_page()
+  enter(tab, "10. Brake time", "0.2")
+  expect tab.is_visible("Accepted.") and figures(tab)[..2] == ["780 t/h", "135.8 s"]
+  expect tab.texts(css(".caution")) == ["Stage 10 reaches 4.00 m/s², where 1.20 m/s² is allowed."]
+}
