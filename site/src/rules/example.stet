@@ -45,6 +45,7 @@ pub const today = Study {
     rated_pull: 310,
     peak_pull: 560,
     allowed_bounce: 150,
+    allowed_acceleration: 1.2,
   },
 }
 

@@ -2,7 +2,7 @@
 // the motor lifts only the ore, though it has to accelerate everything.
 import json { Json }
 import ./spring { Spring }
-import ./units { Tonnes }
+import ./units { MetersPerSecondSquared, Tonnes }
 
 pub const gravity = 9.81
 
@@ -17,6 +17,7 @@ pub type Tenths = Decimal(1)
 pub type RopeMass = Tenths where 0.1 <= it <= 500
 pub type Damping = Tenths where 0 <= it <= 50
 pub type Rating = Int where 1 <= it <= 10_000
+pub type AllowedAcceleration = MetersPerSecondSquared where 0.1 <= it <= 10
 
 pub data Hoist is Json {
   payload: Mass,
@@ -28,6 +29,9 @@ pub data Hoist is Json {
   rated_pull: Rating,      // What the motor can give all day, in kN at the rope.
   peak_pull: Rating,       // What it can give for a moment, in kN.
   allowed_bounce: Rating,  // In mm.
+
+  // This covers braking too. The default is for hoists that were stored without it.
+  allowed_acceleration: AllowedAcceleration = 1.2,
 }
 
 // The motor's pull in kN, with a full skip.

@@ -8,6 +8,7 @@ import ./output { Output, hourly_output }
 import ./plan { Part, Pause, Plan }
 import ./shaft { Shaft, Zone }
 import ./speeding { Breach, marks_speeding, speeding_stages }
+import ./steepness { is_steeper }
 import ./strain { Strain, strain_of }
 import ./trip { Fault, cycle_of, judge, planned_cycle }
 import ./units { Seconds, in_meters, ticks_per_second }
@@ -22,6 +23,7 @@ pub data Analysis {
   strain: Strain,
   faults: List<Fault> = [],
   too_fast: List<Int> = [],  // The ids of the stages that are over a limit.
+  is_too_steep: Bool = false,
   output: Output? = none,
 }
 
@@ -36,6 +38,9 @@ pub fn analyze(study: Study) -> Analysis {
   claim result.cycle == planned_cycle(study.plan, study.shaft.depth)
   claim is_timetable(result.legs, study.plan, study.shaft.depth)
   claim marks_speeding(result.too_fast, fit(study.plan.stages, study.shaft.depth), study.shaft)
+  claim result.is_too_steep == any at in 0..study.plan.stages.size {
+    is_steeper(study.plan.stages, at, study.hoist.allowed_acceleration.units)
+  }
 
   motion = fit(study.plan.stages, study.shaft.depth)
   played = estimate(study.plan, motion, study.hoist, F64(study.shaft.depth))

@@ -4,6 +4,7 @@
 pub type Seconds = Decimal(1)
 pub type Meters = Decimal(1)
 pub type MetersPerSecond = Decimal(2)
+pub type MetersPerSecondSquared = Decimal(2)
 pub type Tonnes = Decimal(1)
 
 // These ranges are well beyond any hoist that has been built.
