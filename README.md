@@ -14,14 +14,12 @@ only in Chromium.
 
 ## Open questions for the owner
 
-1. **Should a harsh change of speed be refused?** Nothing limits it, and rope slip isn't modeled.
-   Ending "Today" with a stop at 4 m/s² is accepted with no warning. A limit could be an entry.
-2. **Should old versions be judged by today's limits?** Each keeps its own, so tightening a limit
+1. **Should old versions be judged by today's limits?** Each keeps its own, so tightening a limit
    leaves a version that breaks it in the ranking. The alternative is one shaft for them all.
-3. **Is a trip complete once it's dumped, or after the changeover?** The page takes the second, which
+2. **Is a trip complete once it's dumped, or after the changeover?** The page takes the second, which
    can be kept up hour after hour. A cycle of 133.4 s with a changeover of 3 s counts as 26 trips,
    though a 27th is dumped just within the hour.
-4. **Do versions need safer keeping?** A browser that's killed can lose its last minute of saves, and
+3. **Do versions need safer keeping?** A browser that's killed can lose its last minute of saves, and
    clearing its data loses them all. They could be downloaded as a file, or moved to storage that
    outlasts a crash, where an earlier release wouldn't find them.
 
@@ -61,6 +59,10 @@ numbers, as stretches of constant acceleration, so these hold exactly.
   saved as a version.
 - **The stages that are too fast are all those in which either skip is over a limit,** and no others.
   A cruise with no room passes no depth, so it's never one.
+- **A trip is found too steep just when some change of speed is above the allowed acceleration,**
+  braking included. Equal passes, and it never refuses a trip. A stage's steepest acceleration is
+  its change of speed, over its time less the easing that fits, rounded up to 0.01 m/s². The stage
+  that's named has the highest such figure, and is the earliest that does.
 - **The cruise fills the shaft** whenever it has speed and the other stages leave room. Each of
   those covers its mean speed times its time, whatever its easing.
 - **The cycle is the sum of the times that were entered and the cruise's,** which is its length over
@@ -81,7 +83,7 @@ numbers, as stretches of constant acceleration, so these hold exactly.
 - The conversions of meters and m/s to whole units are proved to agree. Those back again are tested.
 - No limit binds the rising skip above the dumping level, or the descending one below the pocket.
   Such a trip is already refused for overshooting.
-- Nothing limits how hard a change of speed may be. A harsh one can only get a warning.
+- A change of speed that's too steep only gets a warning. Rope slip itself isn't modeled.
 - Names are compared exactly, so "Today" and "today" are two names. Tidying the spaces in a typed
   name is only tested.
 - No claim covers the page, which passes the entries to these rules and shows their answers.
@@ -98,6 +100,7 @@ notice, and the others are kept. The next save sets the damaged text aside, unde
 
 - The preview's speed, height and load, and so the shape of the easing, against a plain model on
   generated plans. The pull and the heating are tested on generated hoists too.
+- That a stage's steepest acceleration is the most that its preview reaches, on generated plans.
 - The bounce, against a slow model that makes the same assumptions, on generated trips and hoists
   from the whole of the fields' ranges. They agree to 0.1% of the peak at every tick. Those trips
   have two ramps of up to 20 s, and reach 10 m/s or more.

@@ -79,6 +79,13 @@ test "on a phone, a refusal shows beside the fields" {
   expect tab.is_visible("Refused: Too fast in Worn guides")
 }
 
+test "on a phone, a trip that's too steep isn't called accepted without a warning" {
+  tab = open_page()
+  tab.resize(390, 800)
+  enter(tab, "10. Brake time", "0.2")
+  expect tab.texts(css(".gist")) == ["Accepted: 780 t/h, 135.8 s. Stage 10 is too steep."]
+}
+
 test "the hardest jolt that can be entered is still judged exactly" {
   tab = open_page()
   enter(tab, "2. Accelerate speed", "30")

@@ -4,8 +4,9 @@ import ./motion {
   travel_ticks,
 }
 import ./plan { Move, Part, Plan, Stage }
+import ./steepness { is_steepest_of, steepest_acceleration }
 import ./trip { planned_cycle }
-import ./units { ShaftDepth, Speed, speed_of }
+import ./units { MetersPerSecondSquared, ShaftDepth, Speed, speed_of }
 
 // A hold at this speed or less is called a creep.
 const creep_speed = speed_of(2)
@@ -31,6 +32,7 @@ pub data Leg {
   top: Int,
   from: Speed = 0,
   to: Speed = 0,
+  acceleration: MetersPerSecondSquared = 0,  // At its steepest, and positive for braking too.
   number: Int = 0,
   start: Int = 0,
 }
@@ -54,6 +56,7 @@ spec fn shows_stop(leg: Leg, part: Part, ticks: Int, height: Int) -> Bool {
     and leg.top == height
     and leg.from == 0
     and leg.to == 0
+    and leg.acceleration == 0
 }
 
 spec fn shows_stage(leg: Leg, stages: [Stage], at: Int, cruise_length: Int) -> Bool {
@@ -66,9 +69,11 @@ spec fn shows_stage(leg: Leg, stages: [Stage], at: Int, cruise_length: Int) -> B
     and leg.to == speed_after(so_far)
     and leg.bottom == height_after(earlier, cruise_length)
     and leg.top == height_after(so_far, cruise_length)
+    and is_steepest_of(stages, at, leg.acceleration)
 }
 
-// Each leg has the time, speeds and heights of its stop or stage, and together they fill the cycle.
+// Each leg has the time, speeds, heights and acceleration of its stop or stage, and together they
+// fill the cycle.
 pub spec fn is_timetable(legs: [Leg], plan: Plan, depth: ShaftDepth) -> Bool {
   (count, room) = (plan.stages.size, cruise_room(plan.stages, depth))
   top = height_after(plan.stages, room)
@@ -103,6 +108,25 @@ pub fn legs_of(plan: Plan, motion: Motion, depth: ProofOnly<ShaftDepth>) -> List
   legs
 }
 
+// No leg is steeper, and no earlier one is as steep.
+pub spec fn is_first_steepest(leg: Leg, legs: [Leg]) -> Bool {
+  any at, found in legs {
+    found == leg and every i, other in legs {
+      if i < at {
+        other.acceleration < leg.acceleration
+      } else {
+        other.acceleration <= leg.acceleration
+      }
+    }
+  }
+}
+
+pub fn steepest_leg(legs: [Leg]) -> Leg {
+  claim is_first_steepest(result, legs)
+
+  legs.max_by(leg => leg.acceleration) else panic("a cycle has legs")
+}
+
 fn append(edit legs: List<Leg>, leg: Leg) {
   legs.push(Leg { ..leg, number: legs.size + 1, start: legs.last()?.end() else 0 })
 }
@@ -121,6 +145,7 @@ fn travel(move: Move, stretches: [Stretch]) -> Leg {
     top: last.top,
     from: first.from,
     to: last.to,
+    acceleration: steepest_acceleration(move, first.from, last.to),
   }
 }
 

@@ -2,7 +2,7 @@
 import json { Json }
 import ./estimate { Estimate, estimate }
 import ./hoist { Hoist }
-import ./legs { Leg, is_timetable, legs_of }
+import ./legs { Leg, is_first_steepest, is_timetable, legs_of, steepest_leg }
 import ./motion { fit }
 import ./output { Output, hourly_output }
 import ./plan { Part, Pause, Plan }
@@ -19,11 +19,12 @@ pub data Study is Json { plan: Plan, shaft: Shaft, hoist: Hoist }
 pub data Analysis {
   cycle: Int,
   legs: List<Leg>,
+  steepest: Leg,
+  is_too_steep: Bool,
   estimate: Estimate,
   strain: Strain,
   faults: List<Fault> = [],
   too_fast: List<Int> = [],  // The ids of the stages that are over a limit.
-  is_too_steep: Bool = false,
   output: Output? = none,
 }
 
@@ -42,11 +43,18 @@ pub fn analyze(study: Study) -> Analysis {
     is_steeper(study.plan.stages, at, study.hoist.allowed_acceleration.units)
   }
 
+  claim is_first_steepest(result.steepest, result.legs)
+  claim result.is_too_steep == (result.steepest.acceleration > study.hoist.allowed_acceleration)
+
   motion = fit(study.plan.stages, study.shaft.depth)
   played = estimate(study.plan, motion, study.hoist, F64(study.shaft.depth))
+  legs = legs_of(study.plan, motion, proof_only(study.shaft.depth))
+  steepest = steepest_leg(legs)
   var analysis = Analysis {
     cycle: cycle_of(study.plan, motion),
-    legs: legs_of(study.plan, motion, proof_only(study.shaft.depth)),
+    legs,
+    steepest,
+    is_too_steep: study.is_too_steep(steepest),
     strain: strain_of(played, study.hoist),
     estimate: played,
   }
@@ -61,6 +69,8 @@ pub fn analyze(study: Study) -> Analysis {
 
   analysis
 }
+
+pub fn Study.is_too_steep(self, leg: Leg) -> Bool { leg.acceleration > @hoist.allowed_acceleration }
 
 pub fn Analysis.breaches(self) -> List<Breach> {
   @faults.filter_map(fault => if fault is :speeding(breach) { some(breach) } else { none })

@@ -1,5 +1,6 @@
 // Compares the preview and the motor's figures with a plain model, on generated plans whose stages
 // are in any order. The model works from what was entered, and shares no code with the analysis.
+import ./estimate { peak }
 import ./example
 import ./helpers { Brief, open_shaft }
 import ./hoist { Hoist }
@@ -126,6 +127,24 @@ test "the preview shows the plain model's speed, height and load at every tick" 
     speed = if is_last_of_travel { last_set_speed(study.plan) } else { next.speed }
     expect (frame.speed + frame.acceleration / 10.0 - speed).abs() < 1e-9
     expect (frame.fill + frame.flow / 10.0 - next.fill).abs() < 1e-9
+  }
+}
+
+// Rounding a ramp's speeds to 0.1 mm/s can add that much to a tick's gain, or take it off.
+test "a stage's steepest acceleration is the most that its preview reaches" (sketch: Sketch) {
+  set_time_limit(120s)
+  study = sketch.study(1000, example.today.hoist)
+  analysis = analyze(study)
+  frames = analysis.estimate.frames
+  for at, stage in study.plan.stages {
+    leg = analysis.legs[at + 1]
+    if leg.end() > frames.size { break }
+    reached = peak(frames[leg.start..leg.end()], frame => frame.acceleration)
+    expect reached < F64(leg.acceleration) + 0.0011
+
+    // A ramp that's all easing is at its steepest for just an instant, which no tick shows.
+    if stage.move is :ramp(change) and 2 * change.easing >= change.time { continue }
+    expect reached > F64(leg.acceleration) - 0.0111
   }
 }
 

@@ -7,6 +7,7 @@ section.panel { padding-top: 0.4rem; }
 
 /* On a small screen the verdict is out of sight, so its gist stays beside the fields. */
 .gist { position: sticky; bottom: 0.5rem; margin: 0.75rem 0 0; padding: 0.45rem 0.75rem; border-radius: 8px; background: var(--success-soft); font-weight: 600; }
+.gist.warning { background: var(--warning-soft); }
 .gist.danger { background: var(--destructive-soft); }
 
 @media (width >= 78rem) { .gist { display: none; } }

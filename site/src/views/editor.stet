@@ -34,8 +34,9 @@ pub view Editor() {
       }
     </tabs.Panel>
     if draft.analysis.output is some(output) {
-      <p class="gist success">
+      <p class="gist {if draft.analysis.is_too_steep { "warning" } else { "success" }}">
         "Accepted: {format.tonnes(output.tonnes)} t/h, {format.seconds(draft.analysis.cycle)}"
+        if draft.analysis.is_too_steep { ". Stage {draft.analysis.steepest.number} is too steep." }
       </p>
     } else {
       <p class="gist danger">"Refused: {headline(draft.analysis.faults[0])}"</p>

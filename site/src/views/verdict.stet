@@ -27,6 +27,7 @@ pub view Verdict() {
         <span><strong>"{headline(fault)}. "</strong>{explanation(fault)}</span>
       </p>
     }
+    if draft.analysis.output is none { <Steepness/> }
   </section>
 }
 
@@ -71,6 +72,7 @@ view OneSkipZones(skip: Skip) {
 view Cautions() {
   live strain = draft.analysis.strain
 
+  <Steepness/>
   if @strain.heating.is_over() {
     <Caution>"Trip after trip, the motor would overheat."</Caution>
   }
@@ -81,6 +83,17 @@ view Cautions() {
   }
   if @strain.bounce.is_over() {
     <Caution>"The skip would bounce more than the {@strain.bounce.limit} mm allowed."</Caution>
+  }
+}
+
+view Steepness() {
+  live leg = draft.analysis.steepest
+  live allowed = draft.current.hoist.allowed_acceleration
+
+  if draft.analysis.is_too_steep {
+    <Caution>
+      "Stage {@leg.number} reaches {@leg.acceleration} m/s², where {@allowed} m/s² is allowed."
+    </Caution>
   }
 }
 

@@ -68,6 +68,7 @@ test "a harsh trip is accepted with warnings" {
 
   // The pull is 323.7 kN for the ore, and 200.88 t at 8 m/s².
   expect tab.texts(css(".caution")) == [
+    "Stage 6 reaches 8.00 m/s², where 1.20 m/s² is allowed.",
     "Trip after trip, the motor would overheat.",
     "It needs a pull of 1931 kN, and the motor's peak is 560 kN.",
     "The skip would bounce more than the 150 mm allowed.",
@@ -79,4 +80,16 @@ test "a stop that could slip the ropes is accepted, with a warning" {
   enter(tab, "10. Brake time", "0.2")
   expect tab.is_visible("Accepted.") and figures(tab)[..2] == ["780 t/h", "135.8 s"]
   expect tab.texts(css(".caution")) == ["Stage 10 reaches 4.00 m/s², where 1.20 m/s² is allowed."]
+}
+
+test "the warning names the steepest stage, and the earliest on a tie, even in a refused trip" {
+  tab = open_page()
+  enter(tab, "2. Accelerate time", "0.3")
+  enter(tab, "10. Brake time", "0.4")
+  expect tab.texts(css(".caution"))[0].starts_with("Stage 10 reaches 2.00 m/s²")
+  enter(tab, "2. Accelerate speed", "0.6")
+  expect tab.texts(css(".caution"))[0].starts_with("Stage 2 reaches 2.00 m/s²")
+  enter(tab, "5. Hold time", "10")
+  expect faults(tab).size == 1
+  expect tab.texts(css(".caution")) == ["Stage 2 reaches 2.00 m/s², where 1.20 m/s² is allowed."]
 }
