@@ -31,7 +31,7 @@ only in Chromium.
 - **Describe your mine** under "Shaft and limits" and "Hoist". Each zone binds both skips, or just
   the rising or the descending one. An accepted verdict names those that bind just one.
 - **Zones from an earlier release open as "Rising only",** which is how they were judged, so their
-  trips keep their verdicts and figures.
+  trips keep their verdicts and figures. Its hoists are allowed an acceleration of 1.20 m/s².
 - **Watch the skip** in the preview, or click a chart to see that moment. In the plots, ↑ is the
   rising skip and ↓ the descending one.
 - **Save versions,** which are ranked by tonnes per hour and compared with one that you choose. They

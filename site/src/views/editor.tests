@@ -84,3 +84,14 @@ test "the hoist's ratings and rope reach the warnings" {
   enter(tab, field, entry)
   expect tab.count(css(".caution")) == 2
 }
+
+test "an old hoist is allowed 1.20 m/s², and can be allowed from 0.10 to 10.00" {
+  tab = open_page()
+  tab.click("Hoist")
+  field = "Allowed acceleration, m/s²"
+  for (entry, kept) in [("0.09", "1.20"), ("0.10", "0.10"), ("10.01", "0.10"), ("10.00", "10.00")] {
+    enter(tab, field, entry)
+    tab.click("4×")
+    expect tab.value(field) == kept
+  }
+}

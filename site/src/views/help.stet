@@ -38,6 +38,12 @@ view Explanation() {
     "If loading and dumping overlap at your mine, enter only "
     "the time that each adds."
   </p>
+  <h3>"Acceleration"</h3>
+  <p>
+    "A change of speed's steepest acceleration is its size, over its time less its easing. One "
+    "that's above what the hoist allows, in braking too, could slip the ropes. It gets a warning, "
+    "and doesn't refuse the trip."
+  </p>
   <h3>"Bounce"</h3>
   <p>
     "The skip is treated as one mass on a spring that stiffens as the rope shortens. Bounce is how "

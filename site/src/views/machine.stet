@@ -72,6 +72,17 @@ pub view Machine() {
       mass={@hoist.turning_mass}
       on.change={change(it => it.turning_mass = value)}
     />
+    <label>
+      "Allowed acceleration, m/s²"
+      <input
+        type="number"
+        min="0.1"
+        max="10"
+        step="0.01"
+        value={@hoist.allowed_acceleration}
+        on.change={change(it => it.allowed_acceleration = value)}
+      />
+    </label>
   </div>
 }
 

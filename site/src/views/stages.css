@@ -15,8 +15,10 @@ small { color: var(--muted-foreground); font-size: 0.72rem; font-weight: 400; }
 .stages > :global(li > button) { width: 1.5rem; min-width: 0; height: 2rem; margin: 0; padding: 7px 6px; opacity: 0.6; }
 .fixed { padding-inline-start: 1.5rem; }
 
-.leg { flex: 1; min-width: 0; padding-block: 0.42rem; border-top: 1px solid var(--border); }
+.leg { flex: 1; min-width: 0; padding-block: 0.3rem; border-top: 1px solid var(--border); }
 .title { display: grid; padding-inline-start: 0.5rem; border-inline-start: 4px solid var(--phase); line-height: 1.3; }
+.steep { background: var(--warning-soft); }
+.steep .steepest { color: var(--warning); font-weight: 600; }
 .speeding { background: var(--destructive-soft); }
 .speeding .title small { color: var(--destructive); font-weight: 600; }
 
@@ -25,6 +27,7 @@ small { color: var(--muted-foreground); font-size: 0.72rem; font-weight: 400; }
 .easing { grid-column: 4; }
 .note { grid-column: 4; line-height: 1.1; }
 .actions { grid-column: 5; }
+.steepest { grid-column: 1 / 5; margin-bottom: -0.2rem; line-height: 1.3; text-align: end; font-variant-numeric: tabular-nums; }
 .remark { grid-column: 1 / -1; color: var(--warning); text-align: end; }
 
 span.speed, .fitted { padding-inline: 0.45rem; text-align: end; font-variant-numeric: tabular-nums; }

@@ -48,7 +48,11 @@ fn reorder(move: sortable.Move<Part>) {
 view Row(leg: Leg) {
   live is_speeding = leg.part is :stage(id) and draft.analysis.too_fast.has(id)
 
-  <div class="leg phase-{leg.phase.name}" class.speeding={@is_speeding}>
+  <div
+    class="leg phase-{leg.phase.name}"
+    class.steep={draft.current.is_too_steep(leg)}
+    class.speeding={@is_speeding}
+  >
     <div class="title">
       <strong>{leg.title()}</strong>
       <small>
@@ -57,11 +61,16 @@ view Row(leg: Leg) {
     </div>
     <Fields leg={leg}/>
     if leg.part is :loading | :stage(_) { <Actions leg={leg}/> }
-    if edits.move_of(draft.current.plan, leg.part) is some(:ramp(ramp))
-        and ramp.easing_ticks() < ramp.easing.units {
-      <small class="remark warning">
-        "Only {format.seconds(ramp.easing_ticks())} of easing fits at each end."
+    if edits.move_of(draft.current.plan, leg.part) is some(:ramp(ramp)) {
+      <small class="steepest">
+        if draft.current.is_too_steep(leg) { "too steep: " } else { "steepest " }
+        "{leg.acceleration} m/s²"
       </small>
+      if ramp.easing_ticks() < ramp.easing.units {
+        <small class="remark warning">
+          "Only {format.seconds(ramp.easing_ticks())} of easing fits at each end."
+        </small>
+      }
     }
   </div>
 }

@@ -1,5 +1,5 @@
-import test_tabs { css }
-import ./helpers { cruise_time, enter, faults, open_page, pick }
+import test_tabs { BrowserTab, css }
+import ./helpers { cruise_time, enter, faults, figures, open_page, open_plain_trip, pick }
 
 with test_tabs
 
@@ -81,4 +81,36 @@ test "the stages in which the descending skip is over a limit are marked too" {
   tab.type("Zone 3 binds", "Both skips")
   tab.click("Stages")
   expect tab.texts(css(".speeding strong")) == ["7. Cruise", "8. Brake"]
+}
+
+fn steepest(tab: BrowserTab) -> List<Text> { tab.texts(css(".steepest")) }
+
+test "each change of speed shows its steepest acceleration, and is marked if that's too much" {
+  tab = open_page()
+  expect steepest(tab) == ["0.25", "0.71", "0.62", "0.68", "0.40"].map(it => "steepest {it} m/s²")
+  expect tab.count(css(".leg.steep")) == 0
+
+  enter(tab, "2. Accelerate time", "0.4")
+  enter(tab, "10. Brake time", "0.2")
+  expect tab.texts(css(".steep strong")) == ["2. Accelerate", "10. Brake"]
+  expect tab.texts(css(".steep .steepest")) == ["too steep: 1.25 m/s²", "too steep: 4.00 m/s²"]
+}
+
+test "easing steepens a stage by as much of it as fits, and just what's allowed passes" {
+  tab = open_plain_trip()
+  warning = css(".caution", text: "Stage 2 reaches 1.25 m/s², where 1.20 m/s² is allowed.")
+  expect steepest(tab) == ["steepest 1.00 m/s²", "steepest 0.50 m/s²"]
+  expect not tab.has_text(css(".verdict"), "m/s²")
+
+  enter(tab, "2. Accelerate easing", "2")
+  expect steepest(tab)[0] == "too steep: 1.25 m/s²" and tab.is_visible(warning)
+  expect figures(tab)[1] == "135.0 s"
+
+  tab.click("Hoist")
+  enter(tab, "Allowed acceleration, m/s²", "1.25")
+  tab.click("Stages")
+  expect steepest(tab)[0] == "steepest 1.25 m/s²" and not tab.has_text(css(".verdict"), "m/s²")
+
+  enter(tab, "2. Accelerate easing", "9")
+  expect steepest(tab)[0] == "too steep: 2.00 m/s²" and figures(tab)[..2] == ["780 t/h", "135.0 s"]
 }
