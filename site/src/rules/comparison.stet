@@ -4,7 +4,7 @@ import ./shelf { Version }
 import ./strain { Strain }
 import ./study { analyze }
 import ./trip { judge, planned_cycle }
-import ./units { Seconds, Tonnes }
+import ./units { MetersPerSecondSquared, Seconds, Tonnes }
 
 pub data Summary {
   key id: Int,
@@ -13,6 +13,9 @@ pub data Summary {
   trips: Int?,
   cycle: Seconds,
   strain: Strain,
+  acceleration: MetersPerSecondSquared,  // That of its steepest stage.
+  allowed_acceleration: MetersPerSecondSquared,
+  is_too_steep: Bool,
 }
 
 pub Summary is fields.Fields
@@ -24,6 +27,9 @@ pub fn summary_of(version: Version) -> Summary {
   claim result.id == version.id and result.name == version.name
   claim result.cycle.units == planned_cycle(study.plan, study.shaft.depth)
   claim result.strain == analyze(study).strain
+  claim result.acceleration == analyze(study).steepest.acceleration
+  claim result.allowed_acceleration == study.hoist.allowed_acceleration
+  claim result.is_too_steep == (result.acceleration > result.allowed_acceleration)
   claim (result.trips is not none) == is_accepted and (result.tonnes is not none) == is_accepted
 
   // A row's own figures agree: its trips all end within the hour, one more wouldn't, and each
@@ -42,6 +48,9 @@ pub fn summary_of(version: Version) -> Summary {
     trips: analysis.output?.trips,
     cycle: Seconds.units(analysis.cycle),
     strain: analysis.strain,
+    acceleration: analysis.steepest.acceleration,
+    allowed_acceleration: version.study.hoist.allowed_acceleration,
+    is_too_steep: analysis.is_too_steep,
   }
 }
 

@@ -16,6 +16,7 @@ live columns = [
   column("strain.heating.value", "Heating"),
   column("strain.bounce.value", "Bounce"),
   column("strain.pull.value", "Peak pull"),
+  column("acceleration", "Steepest"),
   data_table.actions_column("Actions", width: 130),
 ]
 
@@ -58,9 +59,15 @@ pub view Versions() {
           "gain" => <Gain summary={summary}/>
           "tonnes" => <Tonnage summary={summary}/>
           "cycle" => "{summary.cycle} s"
-          "strain.heating.value" => <Reading gauge={summary.strain.heating} unit="%"/>
-          "strain.bounce.value" => <Reading gauge={summary.strain.bounce} unit=" mm"/>
-          "strain.pull.value" => <Reading gauge={summary.strain.pull} unit=" kN"/>
+          "strain.heating.value" => <GaugeReading gauge={summary.strain.heating} unit="%"/>
+          "strain.bounce.value" => <GaugeReading gauge={summary.strain.bounce} unit=" mm"/>
+          "strain.pull.value" => <GaugeReading gauge={summary.strain.pull} unit=" kN"/>
+          "acceleration" => <Reading
+            value="{summary.acceleration}"
+            limit="{summary.allowed_acceleration}"
+            unit=" m/s²"
+            is_over={summary.is_too_steep}
+          />
           "actions" => <Buttons summary={summary}/>
           else => "{@table.cell_text(summary, field)}"
         }
@@ -112,14 +119,18 @@ view Tonnage(summary: Summary) {
   }
 }
 
-view Reading(gauge: Gauge, unit: Str) {
-  <span class="reading" class.warning={gauge.is_over()}>
-    if gauge.is_over() {
-      <span role="img" aria-label="Over its limit" data-tip="The limit is {gauge.limit}{unit}">
+view GaugeReading(gauge: Gauge, unit: Str) {
+  <Reading value="{gauge.value}" limit="{gauge.limit}" unit={unit} is_over={gauge.is_over()}/>
+}
+
+view Reading(value: Str, limit: Str, unit: Str, is_over: Bool) {
+  <span class="reading" class.warning={is_over}>
+    if is_over {
+      <span role="img" aria-label="Over its limit" data-tip="The limit is {limit}{unit}">
         <Icon name={icons.triangle_alert}/>
       </span>
     }
-    "{gauge.value}{unit}"
+    "{value}{unit}"
   </span>
 }
 

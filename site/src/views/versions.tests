@@ -32,7 +32,8 @@ test "the old examples are ranked by tonnes per hour" {
   expect cells(tab, 6) == ["101%", "95%", "95%"]
   expect cells(tab, 7) == ["220 mm", "63 mm", "127 mm"]
   expect cells(tab, 8) == ["588 kN", "502 kN", "466 kN"]
-  expect tab.texts(css(".reading.warning")) == ["101%", "220 mm", "588 kN"]
+  expect cells(tab, 9) == ["1.32 m/s²", "0.89 m/s²", "0.71 m/s²"]
+  expect tab.texts(css(".reading.warning")) == ["101%", "220 mm", "588 kN", "1.32 m/s²"]
   expect style(tab, css("tbody tr:nth-child(2) .bar > span")).contains(" 90%")
 }
 
@@ -43,7 +44,7 @@ test "of the opening examples, tuning gains a trip and halves the bounce, and fl
   expect cells(tab, 2) == ["810", "750", "720"]
   expect cells(tab, 5) == ["130.0 s", "143.0 s", "147.4 s"]
   expect cells(tab, 7) == ["210 mm", "63 mm", "119 mm"]
-  expect tab.texts(css(".reading.warning")) == ["102%", "210 mm", "626 kN"]
+  expect tab.texts(css(".reading.warning")) == ["102%", "210 mm", "626 kN", "1.50 m/s²"]
 }
 
 test "a saved version takes its place by tonnes and then by time, and doesn't follow later edits" {
@@ -75,6 +76,18 @@ test "a refused trip isn't saved, even if the entry that spoils it was still bei
   tab.type("5. Hold time", "20")
   tab.click("Save version")
   expect tab.is_visible("Only an accepted trip can be saved.") and tab.count(css("dialog")) == 0
+}
+
+test "a version's steepest acceleration is marked if it's over what its own hoist allows" {
+  tab = open_page()
+  enter(tab, "10. Brake time", "0.2")
+  save_as(tab, "Hard stop")
+  tab.click("Hoist")
+  enter(tab, "Allowed acceleration, m/s²", "4")
+  save_as(tab, "New linings")
+  expect names(tab)[2..4] == ["Hard stop", "New linings"]
+  expect cells(tab, 9)[2..4] == ["4.00 m/s²", "4.00 m/s²"]
+  expect tab.texts(css("tr:has(> :nth-child(9) .warning) .name")) == ["Flat out", "Hard stop"]
 }
 
 test "a name can't be used twice" {
