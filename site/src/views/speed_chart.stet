@@ -101,7 +101,7 @@ view Limit(band: Band, scale: Scale) {
 view LimitName(band: Band, scale: Scale) {
   (start, end) = (column_at(band.entry, scale), column_at(band.exit, scale))
   is_zone = draft.current.shaft.zones.has(band.zone)
-  name = if is_zone { "{band.zone.name}\u{a0}{band.skip.arrow}" } else { band.zone.name }
+  name = if is_zone { "{band.zone.name} {band.skip.arrow}" } else { band.zone.name }
 
   if band.is_broken and band.is_reached() {
     first = ((start + end - broken_name_columns) / 2).clamp(0, 100 - broken_name_columns)
