@@ -12,17 +12,6 @@ only in Chromium.
     stet test           # runs the tests
     stet release        # writes the site to site/dist
 
-## Open questions for the owner
-
-1. **Should old versions be judged by today's limits?** Each keeps its own, so tightening a limit
-   leaves a version that breaks it in the ranking. The alternative is one shaft for them all.
-2. **Is a trip complete once it's dumped, or after the changeover?** The page takes the second, which
-   can be kept up hour after hour. A cycle of 133.4 s with a changeover of 3 s counts as 26 trips,
-   though a 27th is dumped just within the hour.
-3. **Do versions need safer keeping?** A browser that's killed can lose its last minute of saves, and
-   clearing its data loses them all. They could be downloaded as a file, or moved to storage that
-   outlasts a crash, where an earlier release wouldn't find them.
-
 ## Using it
 
 - **Shape the trip** by dragging the speed chart's corners, or by typing in the list of stages. The
@@ -37,9 +26,13 @@ only in Chromium.
 - **Save versions,** which are ranked by tonnes per hour and compared with one that you choose. They
   and the trip that you're editing are kept in this browser only. Opening a version replaces the
   stages, the shaft and the hoist, so it asks first if those aren't saved.
-- **Each version keeps its own shaft and hoist.** A badge shows where they differ from the chosen
-  version's, or from the trip that you're editing if none is chosen. You're told when opening a
-  version changes them.
+- **Versions can be lost,** as the browser's storage is their only copy. Clearing the site's data
+  loses them all, as does closing a private window, and the browser may clear that data itself. A
+  browser that's killed can lose its last minute of saves. Another browser, or the page at another
+  address, doesn't have them. If the storage is full, the page says that a save wasn't stored.
+- **Each version keeps its own shaft and hoist,** and is judged by those. A badge shows where they
+  differ from the chosen version's, or from the trip that you're editing if none is chosen. You're
+  told when opening a version changes them.
 
 ## The rules, and what's proved
 
@@ -68,7 +61,7 @@ numbers, as stretches of constant acceleration, so these hold exactly.
 - **The cycle is the sum of the times that were entered and the cruise's,** which is its length over
   its speed, rounded up. No accepted trip is quicker than the top speed allows.
 - **The timetable fills the cycle,** with no gap or overlap. It has a leg for each stop and stage, in
-  order, with that one's time, speeds and heights.
+  order, with that one's time, speeds, heights and steepest acceleration.
 - **Hourly output counts only whole trips,** and as many as fit. The cut that's said to fit one more
   trip is the least that does.
 - **A saved version's tonnes per hour are its own whole trips times its own payload.** It never has
@@ -110,14 +103,17 @@ notice, and the others are kept. The next save sets the damaged text aside, unde
 - All three estimates also match sums done by hand. None has been compared with a real hoist.
 - That a reason for speeding gives the highest speed in the zone, with its stage and depth, and that
   no reason is given twice.
-- Reading the versions from storage, and keeping the rest when one is damaged.
+- Reading the versions from storage, and keeping the rest when one is damaged. That what the first
+  release stored keeps its verdicts and figures is tested on its three examples.
 - All that the page shows and does: its figures, charts and preview, the order of the ranking,
-  editing, dragging, undo and storage.
+  its marks and warnings, editing, dragging, undo and storage.
 
 ## What's assumed
 
 The brief left these open.
 
+- A trip is complete after its changeover. So a cycle of 133.4 s counts as 26 trips, though a 27th
+  may be dumped just within the hour.
 - Two skips balance each other on a friction hoist with tail ropes, so each cycle delivers a load.
   For a single skip, its return can be entered as the changeover, but the motor is then taken to
   rest meanwhile, so the heating reads low.
@@ -129,6 +125,7 @@ The brief left these open.
 - Times are in tenths of a second. The cruise's is rounded up, so output is never overstated.
 - The skip is one mass on one damped spring, and heating goes by the mean square of the pull. Those
   are estimates, so too much of either gives a warning, and doesn't refuse the trip.
+- The warning of a steep change of speed is given for a refused trip too. It isn't among the reasons.
 - A version that's put back, or read from storage, gets " (restored)" after a name that's taken.
 
 ## Stet's parts
