@@ -34,6 +34,28 @@ only in Chromium.
   differ from the chosen version's, or from the trip that you're editing if none is chosen. You're
   told when opening a version changes them.
 
+## Find the seconds
+
+A trip is **clean** if it's accepted, with no warning of heating, pull, bounce or acceleration. The
+button by the verdict searches for clean trips, and changes nothing until you use one.
+
+- **The search needn't find the best possible trip.** It tries a limited number of retimings, so if
+  it finds none, one may still exist. The same entries and locks always give the same offers.
+- **It changes only the stages' times, speeds and easing,** to values that you could type. It never
+  changes loading, dumping, the changeover, a wait, a speed of 0, the shaft or the hoist.
+- **A locked stage keeps its time, its easing and the speeds at both its ends.** A locked cruise
+  keeps its speed, and still resizes. A lock changes no figure, and doesn't stop you editing. It's
+  part of its stage, so it's moved, undone and saved with it. Stages from an earlier release, and
+  new ones, are unlocked.
+- **A clean trip gets up to two offers,** both with more whole trips: "One more trip" has the fewest
+  extra that were found, and "The most" has the most. If there's none, you're told the quickest
+  clean cycle that was found, and the cycle that one more trip needs.
+- **A trip that's refused or warned of gets only "The most",** even if that has fewer whole trips.
+- **No change in an offer is needless.** Putting back any one entry would lose a whole trip, or
+  leave the trip not clean.
+- **"Use this" is one step for Undo,** and saves no version. Once any entry or lock changes, the
+  offers go, and a search that's under way is dropped.
+
 ## The rules, and what's proved
 
 The rules are in site/src/rules, which has no vars or views. The motion is worked out in whole
