@@ -1,4 +1,4 @@
-.verdict { display: grid; align-content: center; gap: 0.45rem; }
+.verdict { display: grid; align-content: start; gap: 0.45rem; }
 .refused { border-color: var(--destructive); background: var(--destructive-soft); }
 p { display: flex; gap: 0.5rem; margin: 0; overflow-wrap: anywhere; }
 p > :global(svg) { flex: none; margin-top: 0.15rem; }

@@ -93,3 +93,11 @@ test "the warning names the steepest stage, and the earliest on a tie, even in a
   expect faults(tab).size == 1
   expect tab.texts(css(".caution")) == ["Stage 2 reaches 2.00 m/s², where 1.20 m/s² is allowed."]
 }
+
+test "the verdict starts at the top of its panel, however tall that is" {
+  tab = open_page()
+  tab.resize(1440, 900)
+  for _ in 0..3 { pick(tab, "1. Load", "Add a wait below") }
+  panel = tab.bounding_box(css(".verdict"))
+  expect panel.height > 200.0 and tab.bounding_box(css(".verdict .success")).y - panel.y < 20.0
+}
