@@ -80,11 +80,7 @@ view Limit(zone: Zone) {
 // The top speed is among the limits too, but isn't one of her zones.
 fn is_hers(zone: Zone) -> Bool { draft.current.shaft.zones.has(zone) }
 
-// A thin zone is named only if there's something to tell about it.
-fn is_named(zone: Zone) -> Bool {
-  draft.analysis.breaks(zone)
-    or (is_hers(zone) and (height_of(zone) >= 16.0 or zone.only_skip() is not none))
-}
+fn is_named(zone: Zone) -> Bool { is_hers(zone) or draft.analysis.breaks(zone) }
 
 fn name_y(zone: Zone) -> F64 {
   y_at(F64(zone.shallow_end())) + (height_of(zone) / 2.0 + 4.0).clamp(12.0, 16.0)

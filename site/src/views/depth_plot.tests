@@ -1,5 +1,5 @@
 import test_tabs { css }
-import ./helpers { any_overlap, enter, open_page }
+import ./helpers { any_overlap, enter, open_new_page, open_page }
 
 with test_tabs
 
@@ -48,4 +48,15 @@ test "a zone that binds one skip says which, however thin it is" {
   expect tab.texts(css(".zone text"))
     == ["Dump scrolls ↑ only", "Collar", "Worn guides ↑ only", "Loading pocket ↓ only"]
   expect not any_overlap(tab, css(".zone text"))
+}
+
+test "every zone is named, however thin, clear of the others and inside the picture" {
+  tab = open_new_page()
+  tab.resize(each(360, 1280), 800)
+  expect tab.texts(css(".zone text")) == ["Dump scrolls", "Collar", "Worn guides", "Loading pocket"]
+  expect not any_overlap(tab, css(".zone text"))
+  picture = tab.bounding_box(css(".preview > svg"))
+  for name in tab.bounding_boxes(css(".zone text")) {
+    expect name.y + name.height < picture.y + picture.height
+  }
 }
