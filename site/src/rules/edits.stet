@@ -11,8 +11,20 @@ pub fn move_of(plan: Plan, part: Part) -> Move? {
 fn set_move(edit plan: Plan, id: Int, move: Move) {
   require move is not :cruise
 
+  plan.stages = plan.stages.map(it => if it.id == id and not it.is_cruise() {
+    Stage { ..it, move }
+  } else {
+    it
+  })
+}
+
+pub fn is_locked(plan: Plan, part: Part) -> Bool {
+  plan.stages.any(stage => stage.is_locked and part == :stage(stage.id))
+}
+
+pub fn set_lock(edit plan: Plan, part: Part, is_locked: Bool) {
   plan.stages =
-    plan.stages.map(it => if it.id == id and not it.is_cruise() { Stage { id, move } } else { it })
+    plan.stages.map(it => if part == :stage(it.id) { Stage { ..it, is_locked } } else { it })
 }
 
 pub fn change_ramp(edit plan: Plan, part: Part, change: fn(edit Ramp)) {

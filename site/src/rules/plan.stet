@@ -22,7 +22,8 @@ pub fn ramp(to: SetSpeed, time: StageTime, easing: Pause = 0) -> Move {
   :ramp(Ramp { to, time, easing })
 }
 
-pub data Stage is Json { key id: Int, move: Move }
+// A lock binds only the search for a better trip. It has no say in the motion.
+pub data Stage is Json { key id: Int, move: Move, is_locked: Bool = false }
 
 pub fn Stage.is_cruise(self) -> Bool { @move is :cruise }
 

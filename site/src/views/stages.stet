@@ -47,11 +47,13 @@ fn reorder(move: sortable.Move<Part>) {
 
 view Row(leg: Leg) {
   live is_speeding = leg.part is :stage(id) and draft.analysis.too_fast.has(id)
+  live is_locked = edits.is_locked(draft.current.plan, leg.part)
 
   <div
     class="leg phase-{leg.phase.name}"
     class.steep={draft.current.is_too_steep(leg)}
     class.speeding={@is_speeding}
+    class.locked={@is_locked}
   >
     <div class="title">
       <strong>{leg.title()}</strong>
@@ -60,6 +62,7 @@ view Row(leg: Leg) {
       </small>
     </div>
     <Fields leg={leg}/>
+    if leg.part is :stage(_) { <Lock leg={leg} is_locked={@is_locked}/> }
     if leg.part is :loading | :stage(_) { <Actions leg={leg}/> }
     if edits.move_of(draft.current.plan, leg.part) is some(:ramp(ramp)) {
       <small class="steepest">
@@ -151,6 +154,20 @@ view RampFields(leg: Leg, ramp: Ramp) {
     value={ramp.easing}
     on.change={draft.change_ramp(leg.part, it => it.easing = value)}
   />
+}
+
+view Lock(leg: Leg, is_locked: Bool) {
+  <button
+    class="lock ghost icon small"
+    aria-label="Lock {leg.title()}"
+    aria-pressed={is_locked}
+    data-tip={
+      if is_locked { "Locked: a search keeps it" } else { "Lock, so that a search keeps it" }
+    }
+    on.click={draft.change(it => edits.set_lock(edit it.plan, leg.part, not is_locked))}
+  >
+    <Icon name={if is_locked { icons.lock } else { icons.lock_open }}/>
+  </button>
 }
 
 view Actions(leg: Leg) {

@@ -1,5 +1,7 @@
 import test_tabs { BrowserTab, css }
-import ./helpers { cruise_time, enter, faults, figures, open_page, open_plain_trip, pick }
+import ./helpers {
+  cruise_time, enter, faults, figures, open_new_page, open_page, open_plain_trip, pick,
+}
 
 with test_tabs
 
@@ -113,4 +115,51 @@ test "easing steepens a stage by as much of it as fits, and just what's allowed 
 
   enter(tab, "2. Accelerate easing", "9")
   expect steepest(tab)[0] == "too steep: 2.00 m/s²" and figures(tab)[..2] == ["780 t/h", "135.0 s"]
+}
+
+fn locked(tab: BrowserTab) -> List<Text> { tab.texts(css(".locked strong")) }
+
+test "any stage can be locked, which changes no figure, and it can still be edited" {
+  tab = open_new_page()
+  expect tab.count(css(".lock")) == 11 and locked(tab) == []
+  for leg in ["4. Accelerate", "7. Cruise", "11. Creep"] { tab.click("Lock {leg}") }
+  expect figures(tab) == ["720 t/h", "147.4 s", "96%", "119 mm"]
+  expect tab.attribute("Lock 7. Cruise", "aria-pressed") == "true"
+
+  enter(tab, "4. Accelerate easing", "1.5")
+  enter(tab, "11. Creep time", "7")
+  tab.press_in("End of 11. Creep", "right")
+  expect tab.value("11. Creep time") == "7.1" and tab.value("4. Accelerate easing") == "1.5"
+  expect locked(tab) == ["4. Accelerate", "7. Cruise", "11. Creep"]
+  tab.click("Lock 7. Cruise")
+  expect locked(tab) == ["4. Accelerate", "11. Creep"]
+}
+
+test "a lock moves with its stage, is undone like any edit, and isn't given to a new stage" {
+  tab = open_page()
+  tab.click("Lock 5. Hold")
+  tab.focus("Move 5. Hold")
+  for key in ["space", "down", "space"] { tab.press(key) }
+  pick(tab, "6. Hold", "Add a hold below")
+  expect locked(tab) == ["6. Hold"]
+
+  for _ in 0..2 { tab.click("Undo") }
+  expect locked(tab) == ["5. Hold"]
+  tab.click("Undo")
+  expect locked(tab) == [] and tab.is_disabled("Undo")
+  tab.click("Redo")
+  expect locked(tab) == ["5. Hold"]
+}
+
+test "locks are kept with the trip and with each version" {
+  tab = open_new_page()
+  for leg in ["7. Cruise", "11. Creep"] { tab.click("Lock {leg}") }
+  tab.click("Save version")
+  enter(tab, "Name", "Locked")
+  tab.reload()
+  expect locked(tab) == ["7. Cruise", "11. Creep"]
+  tab.press_in("Open Today", "enter")
+  expect locked(tab) == []
+  tab.press_in("Open Locked", "enter")
+  expect locked(tab) == ["7. Cruise", "11. Creep"]
 }
