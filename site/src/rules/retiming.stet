@@ -155,7 +155,7 @@ pub fn changes_between(mine: [Stage], other: [Stage]) -> List<Change> {
 
 pub fn put_back(stages: Stages, change: Change) -> Stages {
   (at, field) = (change.entry.at, change.entry.field)
-  var restored: List<Stage> = stages
+  var restored: List<Stage> = copy stages
   restored[at].move = with_value(stages[at].move, field, change.before)
   restored
 }

@@ -1,0 +1,133 @@
+// Decides what's offered. A search only proposes stages, and nothing here takes its word for them.
+import ./plan { Plan, Stages }
+import ./retiming {
+  Change, changes_between, is_retiming, keeps_what_it_must, lists_changes, put_back,
+}
+import ./study { Study, analyze }
+import ./trip { judge, planned_cycle }
+
+pub fn with_stages(study: Study, stages: Stages) -> Study {
+  Study { ..study, plan: Plan { ..study.plan, stages: copy stages } }
+}
+
+// It's accepted, with no warning of heating, pull, bounce or acceleration.
+pub spec fn is_clean(study: Study) -> Bool {
+  (strain, hoist) = (analyze(study).strain, study.hoist)
+  judge(study.plan, study.shaft) is :accepted(_)
+    and strain.heating.value <= 100
+    and strain.pull.value <= hoist.peak_pull
+    and strain.bounce.value <= hoist.allowed_bounce
+    and analyze(study).steepest.acceleration <= hoist.allowed_acceleration
+}
+
+// A trip's whole trips in an hour, or none if it isn't clean.
+pub fn clean_trips(study: Study) -> Int? {
+  claim result == if is_clean(study) { analyze(study).output?.trips } else { none }
+  claim (result is not none) == is_clean(study)
+
+  analysis = analyze(study)
+  strain = analysis.strain
+  is_strained = strain.heating.is_over() or strain.pull.is_over() or strain.bounce.is_over()
+  if is_strained or analysis.is_too_steep { none } else { analysis.output?.trips }
+}
+
+pub data Offer { study: Study, trips: Int, changes: List<Change> }
+
+// It's a clean trip in her own mine, with her stops and all that her locks keep. It lists what it
+// changes, and putting any one of those back would lose a whole trip or leave it not clean.
+pub spec fn is_sound(offer: Offer, mine: Study) -> Bool {
+  plan = offer.study.plan
+  is_clean(offer.study)
+    and analyze(offer.study).output?.trips == offer.trips
+    and offer.study.shaft == mine.shaft
+    and offer.study.hoist == mine.hoist
+    and plan.loading == mine.plan.loading
+    and plan.dumping == mine.plan.dumping
+    and plan.changeover == mine.plan.changeover
+    and keeps_what_it_must(mine.plan.stages, plan.stages)
+    and lists_changes(offer.changes, mine.plan.stages, plan.stages)
+    and every change in offer.changes {
+      without = with_stages(mine, put_back(plan.stages, change))
+      if is_clean(without) {
+        analyze(without).output is some(output) and output.trips < offer.trips
+      }
+    }
+}
+
+spec fn is_usable(proposal: Stages, mine: Study) -> Bool {
+  keeps_what_it_must(mine.plan.stages, proposal) and is_clean(with_stages(mine, proposal))
+}
+
+// Puts back needless changes until none is left.
+fn offer_of(mine: Study, proposal: Stages) -> Offer? {
+  claim (result is not none) == is_usable(proposal, mine)
+  claim if result is some(offer) {
+    is_sound(offer, mine) and offer.trips >= (clean_trips(with_stages(mine, proposal)) else 0)
+  }
+
+  if not is_retiming(mine.plan.stages, proposal) { return none }
+  var stages = proposal, trips = try clean_trips(with_stages(mine, proposal))
+  loop {
+    changes = changes_between(mine.plan.stages, stages)
+    needless = changes.first_where(change => has_trips(mine, put_back(stages, change), trips))
+      else return Offer { study: with_stages(mine, stages), trips, changes }
+    stages = put_back(stages, needless)
+    trips = clean_trips(with_stages(mine, stages)) else panic("it was just found clean")
+  }
+}
+
+fn has_trips(mine: Study, stages: Stages, least: Int) -> Bool {
+  clean_trips(with_stages(mine, stages)) is some(trips) and trips >= least
+}
+
+// The offer with the fewest trips comes first. Of two that have as many, the one with fewer changes
+// is taken.
+pub fn choose_offers(mine: Study, proposals: [Stages]) -> List<Offer> {
+  spec to_beat = clean_trips(mine) else 0
+  claim every offer in result { is_sound(offer, mine) and offer.trips > to_beat }
+  claim result.size <= if is_clean(mine) { 2 } else { 1 }
+  claim if result.size == 2 { result[0].trips < result[1].trips }
+
+  // Whatever was found that's better lies between the first offer and the last.
+  claim every proposal in proposals {
+    if offer_of(mine, proposal) is some(found) and found.trips > to_beat {
+      result.size > 0
+        and found.trips <= result[result.size - 1].trips
+        and (if is_clean(mine) { result[0].trips <= found.trips })
+    }
+  }
+
+  own_trips = clean_trips(mine)
+  better = proposals
+    .filter_map(proposal => offer_of(mine, proposal))
+    .filter(offer => offer.trips > (own_trips else 0))
+  most = better.min_by(offer => (-offer.trips, offer.changes.size)) else return []
+  fewest = better.min_by(offer => (offer.trips, offer.changes.size)) else return []
+  if own_trips is none or fewest.trips == most.trips { [most] } else { [fewest, most] }
+}
+
+// The quickest clean cycle among her own trip's and the proposals', in ticks.
+pub fn quickest_cycle(mine: Study, proposals: [Stages]) -> Int? {
+  spec found = proposals + [mine.plan.stages]
+  claim if result is some(cycle) {
+    any stages in found {
+      is_usable(stages, mine)
+        and cycle == planned_cycle(with_stages(mine, stages).plan, mine.shaft.depth)
+    }
+  }
+
+  claim every stages in found {
+    if is_usable(stages, mine) {
+      result is some(cycle)
+        and cycle <= planned_cycle(with_stages(mine, stages).plan, mine.shaft.depth)
+    }
+  }
+
+  (proposals + [mine.plan.stages]).filter_map(stages => usable_cycle(mine, stages)).min()
+}
+
+fn usable_cycle(mine: Study, stages: Stages) -> Int? {
+  study = with_stages(mine, stages)
+  if not is_retiming(mine.plan.stages, stages) or clean_trips(study) is none { return none }
+  analyze(study).cycle
+}
