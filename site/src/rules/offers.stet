@@ -66,7 +66,7 @@ fn offer_of(mine: Study, proposal: Stages) -> Offer? {
   }
 
   if not is_retiming(mine.plan.stages, proposal) { return none }
-  var stages = proposal, trips = try clean_trips(with_stages(mine, proposal))
+  var stages: Stages = proposal, trips = try clean_trips(with_stages(mine, proposal))
   loop {
     changes = changes_between(mine.plan.stages, stages)
     needless = changes.first_where(change => has_trips(mine, put_back(stages, change), trips))

@@ -1,0 +1,62 @@
+// Finds the seconds: first the quickest clean trip, and then the least change that's as good.
+import ./annealing { Candidate, anneal }
+import ./offers { Offer, choose_offers, clean_trips, is_clean, is_sound, quickest_cycle }
+import ./plan { Stage, Stages }
+import ./retiming { Entry, free_entries, with_value }
+import ./study { Study }
+import ./trip { planned_cycle }
+import ./units { ticks_per_hour }
+
+// `quickest` is the shortest clean cycle that was found, in ticks.
+pub data Findings { offers: List<Offer>, quickest: Int? }
+
+export fn search(mine: Study) -> Findings {
+  claim every offer in result.offers {
+    is_sound(offer, mine) and offer.trips > (clean_trips(mine) else 0)
+  }
+
+  claim result.offers.size <= if is_clean(mine) { 2 } else { 1 }
+  claim if result.offers.size == 2 { result.offers[0].trips < result.offers[1].trips }
+  claim if is_clean(mine) {
+    result.quickest is some(cycle) and cycle <= planned_cycle(mine.plan, mine.shaft.depth)
+  }
+
+  proposals = propose(mine)
+  Findings { offers: choose_offers(mine, proposals), quickest: quickest_cycle(mine, proposals) }
+}
+
+fn propose(mine: Study) -> List<Stages> {
+  quickest = find_quickest(mine)
+  if quickest.excess > 0.0 { return [] }
+
+  most = ticks_per_hour / quickest.cycle
+  goals: List<Int> = match clean_trips(mine) {
+    some(own) if most <= own => []
+    some(own) if most > own + 1 => [own + 1, most]
+    else => [most]
+  }
+
+  goals.map(trips => anneal(mine, quickest.stages, :least_change(trips), seed: 5).stages)
+    + [quickest.stages]
+}
+
+// A strict walk soon gets to something clean, and a lax one can cross to something better.
+fn find_quickest(mine: Study) -> Candidate {
+  start = brought_to_rest(mine.plan.stages)
+  var best = anneal(mine, start, :quickest, seed: 1, strictness: 10.0)
+  for (seed, strictness) in [(2, 0.3), (3, 0.1)] {
+    found = anneal(mine, start, :quickest, seed, strictness)
+    if found.rank() < best.rank() { best = found }
+  }
+
+  anneal(mine, best.stages, :quickest, seed: 4)
+}
+
+// A trip has to end at rest, and no tweak sets a speed to 0.
+fn brought_to_rest(stages: Stages) -> Stages {
+  at = stages.find_last_where(stage => stage.move is :ramp(_)) else return stages
+  if not free_entries(stages).has(Entry { at, field: :speed }) { return stages }
+  var stopped: List<Stage> = stages
+  stopped[at].move = with_value(stages[at].move, :speed, 0)
+  stopped
+}

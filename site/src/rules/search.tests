@@ -1,0 +1,134 @@
+import ./edits
+import ./example
+import ./helpers { roomy_trip }
+import ./plan { Move, numbered, ramp }
+import ./retiming { Change, Field, is_retiming, value_of }
+import ./study { analyze }
+
+// Checks each offer as she would, by the verdict and by typing each old value back.
+fn trips_offered(mine: Study) -> List<Int> {
+  search(mine).offers.map(offer => {
+    expect clean_trips(offer.study) == offer.trips
+    var restored: List<Stage> = offer.study.plan.stages
+    for change in offer.changes {
+      (at, field) = (change.entry.at, change.entry.field)
+      restored[at].move = with_value(restored[at].move, field, change.before)
+
+      var without = copy offer.study, stages: List<Stage> = offer.study.plan.stages
+      stages[at].move = with_value(stages[at].move, field, change.before)
+      without.plan.stages = stages
+      expect (clean_trips(without) else 0) < offer.trips
+    }
+
+    var undone = copy offer.study
+    undone.plan.stages = restored
+    expect undone == mine
+    offer.trips
+  })
+}
+
+test "Today gains one trip, or at least two" {
+  set_time_limit(120s)
+  expect trips_offered(example.today) is [25, most] and most >= 26
+}
+
+test "Today gains a trip with its cruise and its last creep locked, and keeps them" {
+  set_time_limit(120s)
+  var mine = copy example.today
+  for id in [6, 10] { edits.set_lock(edit mine.plan, :stage(id), true) }
+  offers = search(mine).offers
+  expect offers[0].trips == 25
+  for offer in offers {
+    stages = offer.study.plan.stages
+    expect value_of(stages[4].move, :speed) == 1400 and value_of(stages[8].move, :speed) == 80
+    expect stages[9].move == :hold(6)
+  }
+}
+
+test "a trip that's refused or warned of gets one offer" {
+  set_time_limit(120s)
+  var mine = copy example.today
+  match each("too fast", "flat out", "overshoots") {
+    "too fast" => edits.set_time(edit mine.plan, :stage(3), 10)
+    "flat out" => mine = example.first_shelf.versions[2].study
+    else => edits.set_time(edit mine.plan, :stage(4), 80)
+  }
+
+  expect trips_offered(mine) is [most] and most >= 26
+}
+
+test "the most is offered for a trip that isn't clean, even if it's fewer than it has" {
+  var mine = roomy_trip(braking: 2)
+  expect analyze(mine).output?.trips == 28 and trips_offered(mine) == [27]
+}
+
+test "the roomy trip gains one trip by its braking's time alone" {
+  expect search(roomy_trip()).offers is [offer]
+    and offer.trips == 27
+    and offer.changes is [Change { entry: Entry { at: 2, field: :time }, after, .. }]
+    and 84 <= after <= 166
+}
+
+test "a hundredth of a m/s² decides whether the roomy trip can gain two" {
+  var mine = roomy_trip()
+  mine.hoist.allowed_acceleration = 1.43
+  expect search(mine).offers is [fewest, most]
+    and (fewest.trips, most.trips) == (27, 28)
+    and most.changes == [Change { entry: Entry { at: 2, field: :time }, before: 200, after: 70 }]
+
+  mine.hoist.allowed_acceleration = 1.42
+  expect trips_offered(mine) == [27]
+}
+
+test "a quicker cycle that gains no trip is reported, and isn't offered" {
+  var mine = roomy_trip(braking: 16.6)
+  expect search(mine) == Findings { offers: [], quickest: 1292 }
+  edits.set_lock(edit mine.plan, :stage(3), true)
+  expect search(mine) == Findings { offers: [], quickest: 1333 }
+}
+
+test "a motor that can't lift the ore gets no offer" {
+  set_time_limit(120s)
+  var mine = copy example.today
+  mine.hoist.peak_pull = 300
+  expect search(mine) == Findings { offers: [], quickest: none }
+}
+
+fn roomy_with(moves: [Move]) -> Study {
+  var study = roomy_trip()
+  study.plan.stages = numbered(moves)
+  study
+}
+
+test "a trip that doesn't stop is brought to rest, unless a lock keeps its last speed" {
+  set_time_limit(120s)
+  var mine = roomy_with([ramp(10, 10), :cruise, ramp(1, 20)])
+  expect trips_offered(mine) == [37]
+  edits.set_lock(edit mine.plan, :stage(3), true)
+  expect trips_offered(mine) == []
+}
+
+test "a trip whose cruise is at rest can gain trips, though its other stages must fill the shaft" {
+  set_time_limit(120s)
+  expect trips_offered(roomy_with([ramp(10, 10), :hold(85), ramp(0, 20), :cruise])) is [27, _]
+}
+
+test "waits are left as they are, and so is a stop on the way" {
+  set_time_limit(120s)
+  mine =
+    roomy_with([:hold(5), ramp(2, 9), ramp(0, 9), ramp(0, 7), ramp(10, 10), :cruise, ramp(0, 20)])
+  offers = search(mine).offers
+  expect offers.size == 2
+  for offer in offers {
+    stages = offer.study.plan.stages
+    expect [stages[0].move, stages[3].move] == [:hold(5), ramp(0, 7)]
+    expect value_of(stages[2].move, :speed) == 0
+  }
+}
+
+test "the stages' ids have no say in the offers" {
+  var renumbered = roomy_trip()
+  renumbered.plan.stages = renumbered.plan.stages.map(stage => Stage { ..stage, id: 9 - stage.id })
+  expect search(renumbered).offers.map(it => it.changes)
+    == search(roomy_trip()).offers.map(it => it.changes)
+}
