@@ -1,4 +1,5 @@
 import icons { Icon }
+import site
 import widgets/dialog
 import widgets/shortcuts { Command }
 import widgets/toasts
@@ -14,6 +15,9 @@ import ./views/preview { Preview }
 import ./views/saving { SaveButton }
 import ./views/verdict { Verdict }
 import ./views/versions { Versions }
+
+// The search takes less than half as long as Wasm.
+const config = site.Config { wasm: ["site/src/rules/search"] }
 
 type Action = undo | redo | play | cancel_drag
 

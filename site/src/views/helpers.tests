@@ -33,7 +33,10 @@ pub fn open_new_page() -> BrowserTab {
 pub fn open_plain_trip(zones: List<Zone> = []) -> BrowserTab {
   stages = numbered([ramp(10, 10), :cruise, ramp(0, 20)])
   plan = Plan { loading: 10, stages, dumping: 10, changeover: 0 }
-  study = Study { ..example.today, plan, shaft: Shaft { depth: 1000, top_speed: 16, zones } }
+  open_study(Study { ..example.today, plan, shaft: Shaft { depth: 1000, top_speed: 16, zones } })
+}
+
+pub fn open_study(study: Study) -> BrowserTab {
   tab = open_new_page()
   tab.store(:local, "draft", json.encode(study))
   tab

@@ -6,9 +6,18 @@ import ../rules/trip { Fault }
 import ../rules/units { set_speed_of, ticks_per_hour }
 import ../state/draft
 import ./format
+import ./offers { FindButton, Search }
 
 pub view Verdict() {
-  <section class="verdict panel" class.refused={draft.analysis.output is none} role="status">
+  <section class="verdict panel" class.refused={draft.analysis.output is none} tabindex="-1">
+    <Judgment/>
+    <FindButton/>
+    <Search/>
+  </section>
+}
+
+view Judgment() {
+  <div class="judgment" role="status">
     if draft.analysis.output is some(output) {
       <p class="success">
         <Icon name={icons.circle_check}/>
@@ -28,7 +37,7 @@ pub view Verdict() {
       </p>
     }
     if draft.analysis.output is none { <Steepness/> }
-  </section>
+  </div>
 }
 
 pub fn headline(fault: Fault) -> Text {

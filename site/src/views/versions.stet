@@ -62,12 +62,7 @@ pub view Versions() {
           "strain.heating.value" => <GaugeReading gauge={summary.strain.heating} unit="%"/>
           "strain.bounce.value" => <GaugeReading gauge={summary.strain.bounce} unit=" mm"/>
           "strain.pull.value" => <GaugeReading gauge={summary.strain.pull} unit=" kN"/>
-          "acceleration" => <Reading
-            value="{summary.acceleration}"
-            limit="{summary.allowed_acceleration}"
-            unit=" m/s²"
-            is_over={summary.is_too_steep}
-          />
+          "acceleration" => <SteepestReading summary={summary}/>
           "actions" => <Buttons summary={summary}/>
           else => "{@table.cell_text(summary, field)}"
         }
@@ -119,7 +114,16 @@ view Tonnage(summary: Summary) {
   }
 }
 
-view GaugeReading(gauge: Gauge, unit: Str) {
+pub view SteepestReading(summary: Summary) {
+  <Reading
+    value="{summary.acceleration}"
+    limit="{summary.allowed_acceleration}"
+    unit=" m/s²"
+    is_over={summary.is_too_steep}
+  />
+}
+
+pub view GaugeReading(gauge: Gauge, unit: Str) {
   <Reading value="{gauge.value}" limit="{gauge.limit}" unit={unit} is_over={gauge.is_over()}/>
 }
 
