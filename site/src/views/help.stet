@@ -15,6 +15,7 @@ pub view HelpButton(children: view()) {
         "This is for a first planning study, and not for designing or certifying a hoist. The mine that it opens with is made up."
       </p>
       <Explanation/>
+      <Searching/>
       <h3>"Keys"</h3>
       <p>"The arrow keys move a corner of the speed chart, and Shift makes their steps larger."</p>
       children()
@@ -55,5 +56,28 @@ view Explanation() {
     "The motor lifts the ore, with {short(100.0 * friction_share)}% more for friction, and accelerates all that moves. Heating "
     "is the mean square of that pull through the cycle, over the square of the rated pull. At rest "
     "the brake holds the load, and a fan keeps cooling the motor."
+  </p>
+}
+
+view Searching() {
+  <h3>"Find the seconds"</h3>
+  <p>
+    "A trip is clean if it's accepted, with no warning. The search tries thousands of other times, "
+    "speeds and easings for your stages, and offers only clean trips. It never changes loading, "
+    "dumping, the changeover, a wait, a speed of 0, the shaft or the hoist. It may miss the best "
+    "trip, but the same entries and locks always give the same offers."
+  </p>
+  <p>
+    "If your trip is clean, “One more trip” has the fewest extra whole trips that were found, and "
+    "“The most” has the most. If it isn't, there's only “The most”, which may have fewer than yours. "
+    "Putting back any one of an offer's changes would lose a whole trip, or leave it not clean. "
+    "“Use this” puts an offer in the editor, and Undo takes it back. Any edit clears the offers."
+  </p>
+  <h3>"Locks"</h3>
+  <p>
+    "The padlock beside a stage has every offer keep its time, its easing and the speeds at both "
+    "its ends. So locking a creep also fixes the speed that leads into it. A locked cruise keeps its "
+    "speed, and still resizes. A lock changes no figure, and you can still edit the stage by hand. "
+    "Locks are kept with the trip and with each version."
   </p>
 }
