@@ -2,6 +2,7 @@
 import ./plan { Plan, Stages }
 import ./retiming {
   Change, changes_between, is_retiming, keeps_what_it_must, lists_changes, put_back,
+  putting_back_keeps,
 }
 import ./study { Study, analyze }
 import ./trip { judge, planned_cycle }
@@ -68,9 +69,14 @@ fn offer_of(mine: Study, proposal: Stages) -> Offer? {
   if not is_retiming(mine.plan.stages, proposal) { return none }
   var stages: Stages = proposal, trips = try clean_trips(with_stages(mine, proposal))
   loop {
+    invariant keeps_what_it_must(mine.plan.stages, stages)
+    invariant clean_trips(with_stages(mine, stages)) == trips
+    invariant trips >= (clean_trips(with_stages(mine, proposal)) else 0)
+
     changes = changes_between(mine.plan.stages, stages)
     needless = changes.first_where(change => has_trips(mine, put_back(stages, change), trips))
       else return Offer { study: with_stages(mine, stages), trips, changes }
+    proof putting_back_keeps(mine.plan.stages, stages, needless)
     stages = put_back(stages, needless)
     trips = clean_trips(with_stages(mine, stages)) else panic("it was just found clean")
   }
@@ -130,4 +136,22 @@ fn usable_cycle(mine: Study, stages: Stages) -> Int? {
   study = with_stages(mine, stages)
   if not is_retiming(mine.plan.stages, stages) or clean_trips(study) is none { return none }
   analyze(study).cycle
+}
+
+// Whoever uses an offer sees each locked stage and each wait in the timetable as it was, apart from
+// the cruise's time. If her trip was clean, she also gets more ore.
+pub proof fn never_costs_her(mine: Study, offer: Offer, at: Int) {
+  require is_sound(offer, mine) and offer.trips > (clean_trips(mine) else 0)
+  require 0 <= at < mine.plan.stages.size
+
+  spec stage = mine.plan.stages[at]
+  spec was = analyze(mine).legs[at + 1]
+  spec now = analyze(offer.study).legs[at + 1]
+  claim if stage.is_locked or (was.from == 0 and was.to == 0) {
+    now.from == was.from and now.to == was.to and (stage.is_cruise() or now.ticks == was.ticks)
+  }
+
+  claim if is_clean(mine) and analyze(mine).output is some(had) {
+    analyze(offer.study).output is some(output) and output.tonnes > had.tonnes
+  }
 }

@@ -154,8 +154,53 @@ pub fn changes_between(mine: [Stage], other: [Stage]) -> List<Change> {
 }
 
 pub fn put_back(stages: Stages, change: Change) -> Stages {
+  claim result.size == stages.size
+  claim every at, stage in stages {
+    result[at]
+      == if at == change.entry.at {
+        Stage { ..stage, move: with_value(stage.move, change.entry.field, change.before) }
+      } else {
+        stage
+      }
+  }
+
   (at, field) = (change.entry.at, change.entry.field)
   var restored: List<Stage> = copy stages
   restored[at].move = with_value(stages[at].move, field, change.before)
   restored
+}
+
+// Putting back an entry never breaks a lock, even one on a later stage.
+pub proof fn putting_back_keeps(mine: Stages, other: Stages, change: Change) {
+  require keeps_what_it_must(mine, other) and 0 <= change.entry.at < mine.size
+  require value_of(mine[change.entry.at].move, change.entry.field) == change.before
+  claim keeps_what_it_must(mine, put_back(other, change))
+
+  restored = put_back(other, change)
+  prove every at in 0..=mine.size { has_either_speed(restored, mine, other, at) } by {
+    speeds_come_from_either(restored, mine, other, at)
+  }
+}
+
+spec fn has_either_speed(mixed: [Stage], mine: [Stage], other: [Stage], at: Int) -> Bool {
+  require 0 <= at <= mixed.size and mixed.size == mine.size and mixed.size == other.size
+
+  speed = speed_after(mixed[..at])
+  speed == speed_after(mine[..at]) or speed == speed_after(other[..at])
+}
+
+proof fn speeds_come_from_either(mixed: [Stage], mine: [Stage], other: [Stage], at: Int) {
+  require 0 <= at <= mixed.size and mixed.size == mine.size and mixed.size == other.size
+  require every i, stage in mixed {
+    (speed, hers, theirs) = (
+      value_of(stage.move, :speed),
+      value_of(mine[i].move, :speed),
+      value_of(other[i].move, :speed),
+    )
+    (hers is none) == (theirs is none) and (speed == hers or speed == theirs)
+  }
+
+  claim has_either_speed(mixed, mine, other, at)
+
+  if at > 0 { speeds_come_from_either(mixed, mine, other, at - 1) }
 }
