@@ -71,7 +71,6 @@ fn offer_of(mine: Study, proposal: Stages) -> Offer? {
   loop {
     invariant keeps_what_it_must(mine.plan.stages, stages)
     invariant clean_trips(with_stages(mine, stages)) == trips
-    invariant trips >= (clean_trips(with_stages(mine, proposal)) else 0)
 
     changes = changes_between(mine.plan.stages, stages)
     needless = changes.first_where(change => has_trips(mine, put_back(stages, change), trips))

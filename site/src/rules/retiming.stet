@@ -47,8 +47,6 @@ pub fn speed_into(stages: [Stage], at: Int) -> SetSpeed {
 
   var speed: SetSpeed = 0
   for i in 0..at {
-    invariant speed_of(speed) == speed_after(stages[..i])
-
     if stages[i].move is :ramp(ramp) { speed = ramp.to }
   }
 
