@@ -1,7 +1,7 @@
 import ./example
 import ./helpers { open_shaft, plan_of }
 import ./old_mine { old_today }
-import ./plan { Move, Ramp, ramp }
+import ./plan { Move, Ramp, Stage, ramp }
 import ./shaft { Binding, SpeedLimit }
 import ./units { Depth, ShaftDepth, in_meters }
 
@@ -61,4 +61,12 @@ test "any plan can be analyzed, and an accepted one's preview keeps the rules to
       expect not (F64(zone.shallow_end()) < frame.height < F64(zone.deep_end()))
     }
   }
+}
+
+test "locking any stage of any example changes nothing in its analysis" {
+  study = example.first_shelf.versions[each(0..3)].study
+  id = each(1..=11)
+  var locked = copy study
+  locked.plan.stages = study.plan.stages.map(stage => Stage { ..stage, is_locked: stage.id == id })
+  expect analyze(locked) == analyze(study)
 }

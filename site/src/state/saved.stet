@@ -36,7 +36,7 @@ fn may_replace_draft(name: Str) -> Bool {
   if @shelf.versions.any(version => version.study == draft.current) { return true }
   await dialog.confirm(
     "Replace your unsaved work with “{name}”?",
-    detail: "No version has the stages, shaft and hoist that you're editing. Undo can bring them back, but not once this page is closed or reloaded.",
+    detail: "No version has the stages, locks, shaft and hoist that you're editing. Undo can bring them back, but not once this page is closed or reloaded.",
     accept: "Replace",
     is_destructive: true,
   )
