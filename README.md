@@ -9,7 +9,7 @@ only in Chromium.
 
     stet run --watch    # serves it at http://127.0.0.1:8080, and needs Node 22.15 or later
     stet prove          # proves the claims
-    stet test           # runs the tests
+    stet test           # runs the tests, and with --scripts also times a search in Chromium
     stet release        # writes the site to site/dist
 
 ## Using it
@@ -40,21 +40,26 @@ A trip is **clean** if it's accepted, with no warning of heating, pull, bounce o
 button by the verdict searches for clean trips, and changes nothing until you use one.
 
 - **The search needn't find the best possible trip.** It tries a limited number of retimings, so if
-  it finds none, one may still exist. The same entries and locks always give the same offers.
+  it finds none, one may still exist. The same entries and locks always give the same offers. The
+  examples take about 2 s, and the largest study about 20 s. You can cancel, or go on working.
 - **It changes only the stages' times, speeds and easing,** to values that you could type. It never
-  changes loading, dumping, the changeover, a wait, a speed of 0, the shaft or the hoist.
+  changes loading, dumping, the changeover, a wait, a speed of 0, the shaft or the hoist. A
+  change of speed from 0 to 0 is a wait too. The only speed that it sets to 0 is the last, in a
+  trip that doesn't stop.
 - **A locked stage keeps its time, its easing and the speeds at both its ends.** A locked cruise
   keeps its speed, and still resizes. A lock changes no figure, and doesn't stop you editing. It's
   part of its stage, so it's moved, undone and saved with it. Stages from an earlier release, and
   new ones, are unlocked.
 - **A clean trip gets up to two offers,** both with more whole trips: "One more trip" has the fewest
-  extra that were found, and "The most" has the most. If there's none, you're told the quickest
-  clean cycle that was found, and the cycle that one more trip needs.
+  extra that were found, and "The most" has the most. If those are equal there's one offer, which
+  is called "One more trip" if it gains just one. If there's none, you're told the quickest clean
+  cycle that was found, and the cycle that one more trip needs.
 - **A trip that's refused or warned of gets only "The most",** even if that has fewer whole trips.
 - **No change in an offer is needless.** Putting back any one entry would lose a whole trip, or
-  leave the trip not clean.
+  leave the trip not clean. The search favors few and small changes, so an offer often only just
+  fits its trips in the hour, and may be right at a limit.
 - **"Use this" is one step for Undo,** and saves no version. Once any entry or lock changes, the
-  offers go, and a search that's under way is dropped.
+  offers go, and a search that's under way is dropped. Undoing the change doesn't bring them back.
 
 ## The rules, and what's proved
 
@@ -91,9 +96,22 @@ numbers, as stretches of constant acceleration, so these hold exactly.
 - **No two versions have the same id or name,** whatever was in storage. Saving, deleting or putting
   back a version changes no other. One that's put back has the study that it had, and its name and
   id too if those are free. If stored ids or names clash, they're changed, and every study is kept.
+- **Every offer is a clean trip, with the whole trips that it's said to have.** It has your shaft,
+  hoist, loading, dumping and changeover, and your stages in their order, with their locks. A
+  locked stage or a wait keeps its entries and the speeds at both its ends, and a speed of 0 stays 0.
+  The search only proposes trips, and each is put through these checks before it's offered.
+- **An offer lists just the entries that it changes,** with their old and new values. Putting back
+  any one of them loses a whole trip, or leaves the trip not clean.
+- **A clean trip gets at most two offers, each with more whole trips and more tonnes,** and any other
+  trip gets at most one. Among the proposals that pass, with their needless changes put back, the
+  last offer has the most trips, and a clean trip's first has the fewest extra. The quickest cycle
+  that's reported is that of a clean trip that keeps your locks, and is no longer than a clean
+  trip's own.
 
 ### Where the proofs stop
 
+- That the search proposes anything good, or ends, is only tested. "Clean" goes by the same
+  estimates of heating, pull and bounce as the verdict does, and those are only tested too.
 - Only fitting and judging a trip are proved never to panic. The rest is proved for calls that return.
 - The conversions of meters and m/s to whole units are proved to agree. Those back again are tested.
 - No limit binds the rising skip above the dumping level, or the descending one below the pocket.
@@ -126,9 +144,15 @@ notice, and the others are kept. The next save sets the damaged text aside, unde
 - That a reason for speeding gives the highest speed in the zone, with its stage and depth, and that
   no reason is given twice.
 - Reading the versions from storage, and keeping the rest when one is damaged. That what the first
-  release stored keeps its verdicts and figures is tested on its three examples.
+  release stored keeps its verdicts and figures is tested on its three examples, and what the
+  release before locks stored, on Today.
+- How well the search does, on the examples and on some small trips that were worked out by hand,
+  and that it repeats its offers. That a lock changes no figure, and stays with its stage.
+- That a search of Today takes under 10 s, and that the page answers and can cancel during the
+  largest study's. test/search.py tries those on the built site, and needs Python.
 - All that the page shows and does: its figures, charts and preview, the order of the ranking,
-  its marks and warnings, editing, dragging, undo and storage.
+  its marks and warnings, editing, dragging, undo and storage. An offer's figures are worked out
+  from the very study that "Use this" puts in the editor.
 
 ## What's assumed
 
