@@ -4,7 +4,7 @@ fn version(id: Int, name: Str) -> Version { Version { id, name, study: example.t
 
 fn Shelf.labels(self) -> List<Text> { @versions.map(it => "{it.id} {it.name}") }
 
-test "a shelf is read as the first release wrote it, and gains only the new entry when it's written" {
+test "a shelf is read as the first release wrote it, and gains only the new entries when it's written" {
   stored = [
     `{"versions":[{"id":7,"name":"Old","study":{"plan":{"loading":12.0,"stages":[`,
     `{"id":1,"move":{"ramp":{"to":0.50,"time":2.0,"easing":0.0}}},{"id":2,"move":{"hold":4.0}},`,
@@ -16,7 +16,13 @@ test "a shelf is read as the first release wrote it, and gains only the new entr
   ].join("")
   shelf = json.decode<Shelf>(stored)
   expect shelf.labels() == ["7 Old"] and shelf.next_id == 9 and shelf.baseline == 7
-  expect json.encode(shelf) == stored.replace(`:150}`, `:150,"allowed_acceleration":1.20}`)
+
+  var written = stored.replace(`:150}`, `:150,"allowed_acceleration":1.20}`)
+  for move in [`"easing":0.0}}`, `{"hold":4.0}`, `"cruise"`] {
+    written = written.replace(move, move + `,"is_locked":false`)
+  }
+
+  expect json.encode(shelf) == written
 }
 
 test "a shelf that's numbered afresh keeps its baseline" {

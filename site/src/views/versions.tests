@@ -353,7 +353,8 @@ test "damage to any stored field costs only the version that it's in" {
   for (left, piece) in pieces {
     for at in 0..piece.size {
       if not piece[..at].ends_with(`":`) { continue }
-      damaged = piece[..at] + `true,"was":` + piece[at..]
+      wrong = if piece[..at].ends_with(`"is_locked":`) { "1" } else { "true" }
+      damaged = piece[..at] + wrong + `,"was":` + piece[at..]
       tab.store(:local, "versions", sound.replace(piece, damaged))
       expect names(tab).join(" ") == left
       expect tab.count(css(".alert")) == 1
