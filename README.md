@@ -34,6 +34,26 @@ only in Chromium.
   differ from the chosen version's, or from the trip that you're editing if none is chosen. You're
   told when opening a version changes them.
 
+## Availability
+
+"Availability, %", at the top of the page, is the share of each hour in which the hoist is free to
+lift ore. It's a whole number from 10 to 100, and starts at 100.
+
+- **Tonnes per hour count the whole trips that fit in that share of the hour.** 75% leaves 2700 s,
+  which fits 18 of Today's 147.4 s trips, or 540 t/h. It fits only 18 of Tuned to the rope's too, so
+  that also gives 540 t/h, and not 75% of 750. A figure can be a little above or below what scaling
+  it by hand would give, since a part of a trip never counts.
+- **All that counts trips goes by it:** the hourly output, the versions, the gains, the time that's
+  left over, the cut that fits one more trip, and the search. Below 100, the hourly output and the
+  table of versions say what it is.
+- **It changes no verdict or warning,** nor a trip's cycle, bounce, pull or acceleration. Heating is
+  still that of trips run back to back. An accepted trip that's longer than the available time is
+  still accepted and can be saved, and gives 0 t/h.
+- **It's one figure for the whole page,** and no part of a version. Opening a version and Undo leave
+  it alone, and changing it isn't unsaved work and earns no badge.
+- **It's kept in this browser,** apart from the trip and the versions. If it's missing or can't be
+  read, it's 100.
+
 ## Find the seconds
 
 A trip is **clean** if it's accepted, with no warning of heating, pull, bounce or acceleration. The
@@ -54,12 +74,15 @@ button by the verdict searches for clean trips, and changes nothing until you us
   extra that were found, and "The most" has the most. If those are equal there's one offer, which
   is called "One more trip" if it gains just one. If there's none, you're told the quickest clean
   cycle that was found, and the cycle that one more trip needs.
-- **A trip that's refused or warned of gets only "The most",** even if that has fewer whole trips.
+- **A trip that's refused or warned of gets only "The most",** even if that has fewer whole trips,
+  or none in the available time.
+- **Whole trips are counted at your availability,** so another availability may give other offers.
 - **No change in an offer is needless.** Putting back any one entry would lose a whole trip, or
   leave the trip not clean. The search favors few and small changes, so an offer often only just
-  fits its trips in the hour, and may be right at a limit.
-- **"Use this" is one step for Undo,** and saves no version. Once any entry or lock changes, the
-  offers go, and a search that's under way is dropped. Undoing the change doesn't bring them back.
+  fits its trips in the available time, and may be right at a limit.
+- **"Use this" is one step for Undo,** and saves no version. Once any entry, a lock or the
+  availability changes, the offers go, and a search that's under way is dropped. Undoing the change
+  doesn't bring them back.
 
 ## The rules, and what's proved
 
@@ -160,6 +183,9 @@ The brief left these open.
 
 - A trip is complete after its changeover. So a cycle of 133.4 s counts as 26 trips, though a 27th
   may be dumped just within the hour.
+- The available part of an hour is one unbroken stretch, and no trip is carried over to the next
+  hour. The ticket's cases would also fit scaling the tonnes by the availability, but that counts
+  parts of trips, and the brief counts only whole ones.
 - Two skips balance each other on a friction hoist with tail ropes, so each cycle delivers a load.
   For a single skip, its return can be entered as the changeover, but the motor is then taken to
   rest meanwhile, so the heating reads low.
