@@ -32,6 +32,20 @@ test "Today gains one trip, or at least two" {
   expect trips_offered(example.today) is [25, most] and most >= 26
 }
 
+// These are from the release before availability. Each change is a stage's place, a field and its
+// new value.
+test "the examples' offers are those that they always had" {
+  set_time_limit(120s)
+  offered = example.first_shelf.versions.flat_map(version => search(version.study).offers)
+  expect offered.map(offer => offer.trips) == [25, 26, 26, 27]
+  expect offered.map(offer => offer.changes.map(it => (it.entry.at, it.entry.field, it.after))) == [
+    [(0, :speed, 71), (1, :time, 62)],
+    [(0, :speed, 98), (1, :time, 45), (4, :speed, 1592), (9, :time, 49)],
+    [(4, :speed, 1595), (4, :time, 76), (9, :time, 47), (10, :time, 9)],
+    [(4, :time, 67), (6, :time, 53)],
+  ]
+}
+
 test "Today gains a trip with its cruise and its last creep locked, and keeps them" {
   set_time_limit(120s)
   var mine = copy example.today
