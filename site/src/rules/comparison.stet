@@ -1,5 +1,6 @@
 // The figures by which versions are compared.
 import fields
+import ./output { Availability }
 import ./shelf { Version }
 import ./strain { Strain }
 import ./study { analyze }
@@ -21,7 +22,7 @@ pub data Summary {
 pub Summary is fields.Fields
 
 // A version that was tampered with in storage may be refused, and then has no output.
-pub fn summary_of(version: Version) -> Summary {
+pub fn summary_of(version: Version, availability: Availability) -> Summary {
   spec study = version.study
   spec is_accepted = judge(study.plan, study.shaft) is :accepted(_)
   claim result.id == version.id and result.name == version.name
@@ -32,20 +33,22 @@ pub fn summary_of(version: Version) -> Summary {
   claim result.is_too_steep == (result.acceleration > result.allowed_acceleration)
   claim (result.trips is not none) == is_accepted and (result.tonnes is not none) == is_accepted
 
-  // A row's own figures agree: its trips all end within the hour, one more wouldn't, and each
-  // delivers one payload. The hour is written out, so as not to share the code's.
-  spec hour = Seconds(3600)
+  // A row's own figures agree: its trips all end within the available time, one more wouldn't, and
+  // each delivers one payload. A hundredth of an hour is written out, so as not to share the
+  // code's.
+  spec available = Seconds(36).units * availability
   claim if result.trips is some(trips) and result.tonnes is some(tonnes) {
-    trips * result.cycle.units <= hour.units < (trips + 1) * result.cycle.units
+    trips * result.cycle.units <= available < (trips + 1) * result.cycle.units
       and tonnes.units == trips * study.hoist.payload.units
   }
 
   analysis = analyze(version.study)
+  output = analysis.output(availability)
   Summary {
     id: version.id,
     name: version.name,
-    tonnes: analysis.output?.tonnes,
-    trips: analysis.output?.trips,
+    tonnes: output?.tonnes,
+    trips: output?.trips,
     cycle: Seconds.units(analysis.cycle),
     strain: analysis.strain,
     acceleration: analysis.steepest.acceleration,
@@ -55,15 +58,17 @@ pub fn summary_of(version: Version) -> Summary {
 }
 
 // A version never shows more tonnes than one that's as quick and carries as much.
-pub proof fn worse_never_ranks_higher(better: Version, worse: Version) {
-  require summary_of(better).cycle <= summary_of(worse).cycle
+pub proof fn worse_never_ranks_higher(better: Version, worse: Version, availability: Availability) {
+  require summary_of(better, availability).cycle <= summary_of(worse, availability).cycle
   require better.study.hoist.payload >= worse.study.hoist.payload
-  claim if summary_of(better).tonnes is some(more) and summary_of(worse).tonnes is some(fewer) {
+  claim if summary_of(better, availability).tonnes is some(more)
+      and summary_of(worse, availability).tonnes is some(fewer) {
     fewer <= more
   }
 
   // It makes no more trips, and carries no more in each.
-  if summary_of(better).trips is some(many) and summary_of(worse).trips is some(few) {
+  if summary_of(better, availability).trips is some(many)
+      and summary_of(worse, availability).trips is some(few) {
     prove 0 <= few <= many
     scaling_keeps_order(few, many, better.study.hoist.payload.units)
     scaling_keeps_order(worse.study.hoist.payload.units, better.study.hoist.payload.units, few)

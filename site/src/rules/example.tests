@@ -4,7 +4,7 @@ import ./study { analyze }
 test "each example is accepted, and its preview takes neither skip through a zone too fast" {
   study = first_shelf.versions[each(0..3)].study
   analysis = analyze(study)
-  expect analysis.output is not none
+  expect analysis.output(100) is not none
   for zone in study.shaft.zones {
     for frame in analysis.estimate.frames {
       for depth in [1000.0 - frame.height, frame.height] {

@@ -1,4 +1,5 @@
 // Decides what's offered. A search only proposes stages, and nothing here takes its word for them.
+import ./output { full_availability }
 import ./plan { Plan, Stages }
 import ./retiming {
   Change, changes_between, is_retiming, keeps_what_it_must, lists_changes, put_back,
@@ -23,13 +24,18 @@ pub spec fn is_clean(study: Study) -> Bool {
 
 // A trip's whole trips in an hour, or none if it isn't clean.
 pub fn clean_trips(study: Study) -> Int? {
-  claim result == if is_clean(study) { analyze(study).output?.trips } else { none }
+  claim result
+    == if is_clean(study) { analyze(study).output(full_availability)?.trips } else { none }
   claim (result is not none) == is_clean(study)
 
   analysis = analyze(study)
   strain = analysis.strain
   is_strained = strain.heating.is_over() or strain.pull.is_over() or strain.bounce.is_over()
-  if is_strained or analysis.is_too_steep { none } else { analysis.output?.trips }
+  if is_strained or analysis.is_too_steep {
+    none
+  } else {
+    analysis.output(full_availability)?.trips
+  }
 }
 
 pub data Offer { study: Study, trips: Int, changes: List<Change> }
@@ -39,7 +45,7 @@ pub data Offer { study: Study, trips: Int, changes: List<Change> }
 pub spec fn is_sound(offer: Offer, mine: Study) -> Bool {
   plan = offer.study.plan
   is_clean(offer.study)
-    and analyze(offer.study).output?.trips == offer.trips
+    and analyze(offer.study).output(full_availability)?.trips == offer.trips
     and offer.study.shaft == mine.shaft
     and offer.study.hoist == mine.hoist
     and plan.loading == mine.plan.loading
@@ -50,7 +56,7 @@ pub spec fn is_sound(offer: Offer, mine: Study) -> Bool {
     and every change in offer.changes {
       without = with_stages(mine, put_back(plan.stages, change))
       if is_clean(without) {
-        analyze(without).output is some(output) and output.trips < offer.trips
+        analyze(without).output(full_availability) is some(output) and output.trips < offer.trips
       }
     }
 }
@@ -150,7 +156,7 @@ pub proof fn never_costs_her(mine: Study, offer: Offer, at: Int) {
     now.from == was.from and now.to == was.to and (stage.is_cruise() or now.ticks == was.ticks)
   }
 
-  claim if is_clean(mine) and analyze(mine).output is some(had) {
-    analyze(offer.study).output is some(output) and output.tonnes > had.tonnes
+  claim if is_clean(mine) and analyze(mine).output(full_availability) is some(had) {
+    analyze(offer.study).output(full_availability) is some(output) and output.tonnes > had.tonnes
   }
 }

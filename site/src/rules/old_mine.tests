@@ -53,7 +53,7 @@ pub fn old_today() -> Study {
 
 test "the versions that the first release stored keep their cycles and their tonnes" {
   shelf = salvage(stored_versions) else panic("they can't be read")
-  summaries = shelf.versions.map(summary_of)
+  summaries = shelf.versions.map(version => summary_of(version, 100))
   expect summaries.map(it => it.cycle) == [137.5, 132.4, 118.0]
   expect summaries.filter_map(it => it.tonnes) == [780, 810, 900]
   expect shelf.versions.all(it => it.study.shaft.zones.all(zone => zone.binds == :rising))
@@ -81,7 +81,7 @@ test "a version from before locks opens unlocked, with the figures that it had" 
   shelf = json.try_decode<Shelf>(stored) else panic("it can't be read")
   expect shelf.versions[0].study.plan.stages.count(stage => not stage.is_locked) == 11
 
-  summary = summary_of(shelf.versions[0])
+  summary = summary_of(shelf.versions[0], 100)
   expect summary.cycle == 147.4 and summary.tonnes == 720 and summary.acceleration == 0.71
   strain = summary.strain
   expect [strain.heating.value, strain.bounce.value, strain.pull.value] == [96, 119, 466]

@@ -73,7 +73,7 @@ test "a trip that's refused or warned of gets one offer" {
 
 test "the most is offered for a trip that isn't clean, even if it's fewer than it has" {
   var mine = roomy_trip(braking: 2)
-  expect analyze(mine).output?.trips == 28 and trips_offered(mine) == [27]
+  expect analyze(mine).output(100)?.trips == 28 and trips_offered(mine) == [27]
 }
 
 test "the roomy trip gains one trip by its braking's time alone" {

@@ -4,14 +4,14 @@ import ./estimate { Estimate, estimate }
 import ./hoist { Hoist }
 import ./legs { Leg, is_first_steepest, is_timetable, legs_of, steepest_leg }
 import ./motion { fit }
-import ./output { Output, hourly_output }
+import ./output { Availability, Output, hourly_output }
 import ./plan { Part, Pause, Plan }
 import ./shaft { Shaft, Zone }
 import ./speeding { Breach, marks_speeding, speeding_stages }
 import ./steepness { is_steeper }
 import ./strain { Strain, strain_of }
-import ./trip { Fault, cycle_of, judge, planned_cycle }
-import ./units { Seconds, in_meters, ticks_per_second }
+import ./trip { Fault, Trip, cycle_of, judge, planned_cycle }
+import ./units { Seconds, Tonnes, in_meters, ticks_per_second }
 
 pub data Study is Json { plan: Plan, shaft: Shaft, hoist: Hoist }
 
@@ -23,19 +23,20 @@ pub data Analysis {
   is_too_steep: Bool,
   estimate: Estimate,
   strain: Strain,
+  payload: Tonnes,
   faults: List<Fault> = [],
   too_fast: List<Int> = [],  // The ids of the stages that are over a limit.
-  output: Output? = none,
+  trip: Trip? = none,        // This is none if it's refused.
 }
 
 pub fn analyze(study: Study) -> Analysis {
   claim match judge(study.plan, study.shaft) {
-    :accepted(trip) =>
-      result.output == hourly_output(trip, study.hoist.payload) and result.cycle == trip.cycle
-    :refused(faults) => result.output is none and result.faults == faults
+    :accepted(trip) => result.trip == trip and result.cycle == trip.cycle
+    :refused(faults) => result.trip is none and result.faults == faults
   }
 
-  claim result.faults.is_empty() == (result.output is not none)
+  claim result.faults.is_empty() == (result.trip is not none)
+  claim result.payload == study.hoist.payload
   claim result.cycle == planned_cycle(study.plan, study.shaft.depth)
   claim is_timetable(result.legs, study.plan, study.shaft.depth)
   claim marks_speeding(result.too_fast, fit(study.plan.stages, study.shaft.depth), study.shaft)
@@ -57,10 +58,11 @@ pub fn analyze(study: Study) -> Analysis {
     is_too_steep: study.is_too_steep(steepest),
     strain: strain_of(played, study.hoist),
     estimate: played,
+    payload: study.hoist.payload,
   }
 
   match judge(study.plan, study.shaft) {
-    :accepted(trip) => analysis.output = hourly_output(trip, study.hoist.payload)
+    :accepted(trip) => analysis.trip = trip
     :refused(faults) => {
       analysis.faults = faults
       analysis.too_fast = speeding_stages(motion, study.shaft)
@@ -71,6 +73,11 @@ pub fn analyze(study: Study) -> Analysis {
 }
 
 pub fn Study.is_too_steep(self, leg: Leg) -> Bool { leg.acceleration > @hoist.allowed_acceleration }
+
+// Nothing else in an analysis depends on the availability.
+pub fn Analysis.output(self, availability: Availability) -> Output? {
+  @trip.map(trip => hourly_output(trip, @payload, availability))
+}
 
 pub fn Analysis.breaches(self) -> List<Breach> {
   @faults.filter_map(fault => if fault is :speeding(breach) { some(breach) } else { none })

@@ -22,7 +22,7 @@ test "Old Today's timetable is the one that's worked out by hand" {
     ("12. Changeover", 1375, 1000.0),
   ]
   expect analysis.cycle == 1375 and analysis.estimate.frames.size == 1375
-  expect analysis.output == Output { trips: 26, tonnes: 780, spare: 250, to_next: 42 }
+  expect analysis.output(100) == Output { trips: 26, tonnes: 780, spare: 250, to_next: 42 }
 }
 
 test "a refused trip has a timetable, but no output" {
@@ -30,7 +30,7 @@ test "a refused trip has a timetable, but no output" {
   analysis = analyze(Study { ..example.today, plan, shaft: open_shaft })
   expect analysis.legs.map(leg => leg.phase)
     == [:load, :wait, :cruise, :accelerate, :dump, :changeover]
-  expect analysis.output is none and analysis.faults.size == 2
+  expect analysis.output(100) is none and analysis.faults.size == 2
 }
 
 // The preview is worked out apart from the proved checks, so this compares the two.
@@ -49,7 +49,7 @@ test "any plan can be analyzed, and an accepted one's preview keeps the rules to
   analysis =
     analyze(Study { ..example.today, plan, shaft: Shaft { depth, top_speed: 30, zones: [zone] } })
   expect analysis.legs.sum(leg => leg.ticks) == analysis.cycle
-  if analysis.output is none { return }
+  if analysis.trip is none { return }
 
   frames = analysis.estimate.frames
   expect frames.size == analysis.cycle

@@ -4,6 +4,7 @@ import widgets/dialog
 import widgets/toasts
 import ../rules/comparison { summary_of }
 import ../rules/example
+import ../rules/output { full_availability }
 import ../rules/salvage { salvage }
 import ../rules/study { analyze }
 import ./draft
@@ -14,13 +15,14 @@ live kept = storage.slot("versions", example.first_shelf, from_text: salvage)
 live whole = storage.slot("versions", example.first_shelf)
 
 pub live shelf = @kept.value
-pub live summaries = @shelf.versions.map(summary_of)
+pub live summaries = @shelf.versions.map(version => summary_of(version, full_availability))
 pub live is_unreadable = @kept.is_unreadable
 pub live is_damaged = @whole.is_unreadable
 pub live is_stored = not @kept.has_failed
 
 pub live baseline = @shelf.versions.first_where(version => version.id == @shelf.baseline)
 pub live baseline_analysis = @baseline.map(version => analyze(version.study))
+pub live baseline_output = @baseline_analysis?.output(full_availability)
 
 pub fn compare_with(id: Int?) { @kept.change(it => it.compare_with(id)) }
 

@@ -33,7 +33,7 @@ pub view Editor() {
         :machine => <Machine/>
       }
     </tabs.Panel>
-    if draft.analysis.output is some(output) {
+    if draft.output is some(output) {
       <p class="gist {if draft.analysis.is_too_steep { "warning" } else { "success" }}">
         "Accepted: {format.tonnes(output.tonnes)} t/h, {format.seconds(draft.analysis.cycle)}"
         if draft.analysis.is_too_steep { ". Stage {draft.analysis.steepest.number} is too steep." }

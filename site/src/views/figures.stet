@@ -11,14 +11,14 @@ pub view Figures() {
   live standing = draft.analysis.legs.sum(leg => if leg.bottom == leg.top { leg.ticks } else { 0 })
 
   <dl class="figures">
-    <div class="panel output" class.refused={draft.analysis.output is none}>
+    <div class="panel output" class.refused={draft.output is none}>
       <dt>"Hourly output"</dt>
-      if draft.analysis.output is some(output) {
+      if draft.output is some(output) {
         <dd class="value">"{format.tonnes(output.tonnes)} t/h"</dd>
         <dd class="detail">
           "{output.trips.with_noun("trip")} of {format.tonnes(draft.current.hoist.payload)} t"
         </dd>
-        <Change amount={saved.baseline_analysis?.output.map(it => F64(output.tonnes - it.tonnes))}/>
+        <Change amount={saved.baseline_output.map(it => F64(output.tonnes - it.tonnes))}/>
       } else {
         <dd class="value">"Refused"</dd>
         <dd class="detail">{headline(draft.analysis.faults[0])}</dd>

@@ -4,6 +4,7 @@ import icons { Icon }
 import extra/data_table { column }
 import ../rules/comparison { Summary, summary_of }
 import ../rules/offers { Offer, clean_trips }
+import ../rules/output { full_availability }
 import ../rules/retiming { Change, Field }
 import ../rules/search { Findings }
 import ../rules/shelf { Version }
@@ -53,7 +54,7 @@ view Outcome(findings: Findings) {
   <strong>"No offer was found. "</strong>
   "The search can't try every trip, so one may still exist."
   if clean_trips(draft.current) is not none
-      and draft.analysis.output is some(output)
+      and draft.output is some(output)
       and findings.quickest is some(quickest) {
     needed = draft.analysis.cycle - output.to_next
     " The quickest clean cycle that it found is {format.seconds(quickest)}, and one more trip needs {format.seconds(needed)}."
@@ -68,12 +69,16 @@ fn name_of(offers: [Offer], at: Int) -> Str {
 
 view Offers(offers: List<Offer>) {
   live summaries = List.filled_by(offers.size, at => {
-    summary_of(Version { id: at + 1, name: name_of(offers, at), study: offers[at].study })
+    summary_of(
+      Version { id: at + 1, name: name_of(offers, at), study: offers[at].study },
+      full_availability,
+    )
   })
 
   <Comparison
     summaries={
-      [summary_of(Version { id: 0, name: "Your trip", study: draft.current })] + @summaries
+      [summary_of(Version { id: 0, name: "Your trip", study: draft.current }, full_availability)]
+        + @summaries
     }
   />
   <div class="offers">

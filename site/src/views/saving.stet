@@ -11,7 +11,7 @@ pub view SaveButton() {
   var is_naming = false
 
   fn ask() {
-    if draft.analysis.output is none {
+    if draft.output is none {
       return toasts.show(Refusal.not_accepted.reason, kind: :warning)
     }
 

@@ -9,7 +9,7 @@ import ./format
 import ./offers { FindButton, Search }
 
 pub view Verdict() {
-  <section class="verdict panel" class.refused={draft.analysis.output is none} tabindex="-1">
+  <section class="verdict panel" class.refused={draft.output is none} tabindex="-1">
     <Judgment/>
     <FindButton/>
     <Search/>
@@ -18,7 +18,7 @@ pub view Verdict() {
 
 view Judgment() {
   <div class="judgment" role="status">
-    if draft.analysis.output is some(output) {
+    if draft.output is some(output) {
       <p class="success">
         <Icon name={icons.circle_check}/>
         <span>
@@ -36,7 +36,7 @@ view Judgment() {
         <span><strong>"{headline(fault)}. "</strong>{explanation(fault)}</span>
       </p>
     }
-    if draft.analysis.output is none { <Steepness/> }
+    if draft.output is none { <Steepness/> }
   </div>
 }
 

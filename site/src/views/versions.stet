@@ -96,7 +96,7 @@ view Name(summary: Summary) {
 }
 
 view Gain(summary: Summary) {
-  if summary.tonnes is some(tonnes) and saved.baseline_analysis?.output is some(baseline) {
+  if summary.tonnes is some(tonnes) and saved.baseline_output is some(baseline) {
     {format.change(F64(tonnes - baseline.tonnes))}
   }
 }
