@@ -9,10 +9,10 @@ import ./scoring { excess_of, share_over }
 import ./study { Study }
 import ./trip { cycle_of }
 import ./tweaks { Tweaker }
-import ./units { ticks_per_hour }
 
-// The shortest cycle, or the least change from her trip that makes this many whole trips.
-pub type Goal = quickest | least_change(trips: Int)
+// The shortest cycle, or the least change from her trip that fits this many whole trips in the
+// available ticks.
+pub type Goal = quickest | least_change(trips: Int, available: Int)
 
 // `excess` is 0 if the trip is clean and meets its goal, and then a lower `cost` is better.
 pub data Candidate { stages: Stages, cycle: Int, excess: F64, cost: F64 }
@@ -81,9 +81,9 @@ fn weigh(
   cycle = cycle_of(study.plan, motion)
   (cost, lateness) = match goal {
     :quickest => (F64(cycle).ln(), 0.0)
-    :least_change(trips) => (
-      size_of_change(mine, stages) + 0.01 * F64(max(ticks_per_hour / cycle - trips, 0)),
-      2.0 * share_over(F64(cycle), F64(ticks_per_hour / trips)),
+    :least_change(trips, available) => (
+      size_of_change(mine, stages) + 0.01 * F64(max(available / cycle - trips, 0)),
+      if trips == 0 { 0.0 } else { 2.0 * share_over(F64(cycle), F64(available / trips)) },
     )
   }
 

@@ -1,5 +1,5 @@
 // Decides what's offered. A search only proposes stages, and nothing here takes its word for them.
-import ./output { full_availability }
+import ./output { Availability, full_availability }
 import ./plan { Plan, Stages }
 import ./retiming {
   Change, changes_between, is_retiming, keeps_what_it_must, lists_changes, put_back,
@@ -22,30 +22,25 @@ pub spec fn is_clean(study: Study) -> Bool {
     and analyze(study).steepest.acceleration <= hoist.allowed_acceleration
 }
 
-// A trip's whole trips in an hour, or none if it isn't clean.
-pub fn clean_trips(study: Study) -> Int? {
-  claim result
-    == if is_clean(study) { analyze(study).output(full_availability)?.trips } else { none }
+// A trip's whole trips in the available time, or none if it isn't clean.
+pub fn clean_trips(study: Study, availability: Availability) -> Int? {
+  claim result == if is_clean(study) { analyze(study).output(availability)?.trips } else { none }
   claim (result is not none) == is_clean(study)
 
   analysis = analyze(study)
   strain = analysis.strain
   is_strained = strain.heating.is_over() or strain.pull.is_over() or strain.bounce.is_over()
-  if is_strained or analysis.is_too_steep {
-    none
-  } else {
-    analysis.output(full_availability)?.trips
-  }
+  if is_strained or analysis.is_too_steep { none } else { analysis.output(availability)?.trips }
 }
 
 pub data Offer { study: Study, trips: Int, changes: List<Change> }
 
 // It's a clean trip in her own mine, with her stops and all that her locks keep. It lists what it
 // changes, and putting any one of those back would lose a whole trip or leave it not clean.
-pub spec fn is_sound(offer: Offer, mine: Study) -> Bool {
+pub spec fn is_sound(offer: Offer, mine: Study, availability: Availability) -> Bool {
   plan = offer.study.plan
   is_clean(offer.study)
-    and analyze(offer.study).output(full_availability)?.trips == offer.trips
+    and analyze(offer.study).output(availability)?.trips == offer.trips
     and offer.study.shaft == mine.shaft
     and offer.study.hoist == mine.hoist
     and plan.loading == mine.plan.loading
@@ -56,7 +51,7 @@ pub spec fn is_sound(offer: Offer, mine: Study) -> Bool {
     and every change in offer.changes {
       without = with_stages(mine, put_back(plan.stages, change))
       if is_clean(without) {
-        analyze(without).output(full_availability) is some(output) and output.trips < offer.trips
+        analyze(without).output(availability) is some(output) and output.trips < offer.trips
       }
     }
 }
@@ -66,52 +61,63 @@ spec fn is_usable(proposal: Stages, mine: Study) -> Bool {
 }
 
 // Puts back needless changes until none is left.
-fn offer_of(mine: Study, proposal: Stages) -> Offer? {
+fn offer_of(mine: Study, proposal: Stages, availability: Availability) -> Offer? {
   claim (result is not none) == is_usable(proposal, mine)
   claim if result is some(offer) {
-    is_sound(offer, mine) and offer.trips >= (clean_trips(with_stages(mine, proposal)) else 0)
+    is_sound(offer, mine, availability)
+      and offer.trips >= (clean_trips(with_stages(mine, proposal), availability) else 0)
   }
 
   if not is_retiming(mine.plan.stages, proposal) { return none }
-  var stages: Stages = proposal, trips = try clean_trips(with_stages(mine, proposal))
+  var stages: Stages = proposal, trips = try clean_trips(with_stages(mine, proposal), availability)
   loop {
     invariant keeps_what_it_must(mine.plan.stages, stages)
-    invariant clean_trips(with_stages(mine, stages)) == trips
+    invariant clean_trips(with_stages(mine, stages), availability) == trips
 
     changes = changes_between(mine.plan.stages, stages)
-    needless = changes.first_where(change => has_trips(mine, put_back(stages, change), trips))
-      else return Offer { study: with_stages(mine, stages), trips, changes }
+    needless = changes.first_where(
+      change => has_trips(mine, put_back(stages, change), trips, availability)
+    ) else return Offer { study: with_stages(mine, stages), trips, changes }
     proof putting_back_keeps(mine.plan.stages, stages, needless)
     stages = put_back(stages, needless)
-    trips = clean_trips(with_stages(mine, stages)) else panic("it was just found clean")
+    trips =
+      clean_trips(with_stages(mine, stages), availability) else panic("it was just found clean")
   }
 }
 
-fn has_trips(mine: Study, stages: Stages, least: Int) -> Bool {
-  clean_trips(with_stages(mine, stages)) is some(trips) and trips >= least
+fn has_trips(mine: Study, stages: Stages, least: Int, availability: Availability) -> Bool {
+  clean_trips(with_stages(mine, stages), availability) is some(trips) and trips >= least
+}
+
+// Any clean trip is better than one that isn't, even if it's too long for the available time.
+pub spec fn trips_to_beat(mine: Study, availability: Availability) -> Int {
+  clean_trips(mine, availability) else -1
 }
 
 // The offer with the fewest trips comes first. Of two that have as many, the one with fewer changes
 // is taken.
-pub fn choose_offers(mine: Study, proposals: [Stages]) -> List<Offer> {
-  spec to_beat = clean_trips(mine) else 0
-  claim every offer in result { is_sound(offer, mine) and offer.trips > to_beat }
+pub fn choose_offers(mine: Study, proposals: [Stages], availability: Availability) -> List<Offer> {
+  spec to_beat = trips_to_beat(mine, availability)
+  claim every offer in result {
+    is_sound(offer, mine, availability) and offer.trips > to_beat
+  }
+
   claim result.size <= if is_clean(mine) { 2 } else { 1 }
   claim if result.size == 2 { result[0].trips < result[1].trips }
 
   // Whatever was found that's better lies between the first offer and the last.
   claim every proposal in proposals {
-    if offer_of(mine, proposal) is some(found) and found.trips > to_beat {
+    if offer_of(mine, proposal, availability) is some(found) and found.trips > to_beat {
       result.size > 0
         and found.trips <= result[result.size - 1].trips
         and (if is_clean(mine) { result[0].trips <= found.trips })
     }
   }
 
-  own_trips = clean_trips(mine)
+  own_trips = clean_trips(mine, availability)
   better = proposals
-    .filter_map(proposal => offer_of(mine, proposal))
-    .filter(offer => offer.trips > (own_trips else 0))
+    .filter_map(proposal => offer_of(mine, proposal, availability))
+    .filter(offer => offer.trips > (own_trips else -1))
   most = better.min_by(offer => (-offer.trips, offer.changes.size)) else return []
   fewest = better.min_by(offer => (offer.trips, offer.changes.size)) else return []
   if own_trips is none or fewest.trips == most.trips { [most] } else { [fewest, most] }
@@ -139,14 +145,17 @@ pub fn quickest_cycle(mine: Study, proposals: [Stages]) -> Int? {
 
 fn usable_cycle(mine: Study, stages: Stages) -> Int? {
   study = with_stages(mine, stages)
-  if not is_retiming(mine.plan.stages, stages) or clean_trips(study) is none { return none }
+  if not is_retiming(mine.plan.stages, stages) or clean_trips(study, full_availability) is none {
+    return none
+  }
+
   analyze(study).cycle
 }
 
 // Whoever uses an offer sees each locked stage and each wait in the timetable as it was, apart from
 // the cruise's time. If her trip was clean, she also gets more ore.
-pub proof fn never_costs_her(mine: Study, offer: Offer, at: Int) {
-  require is_sound(offer, mine) and offer.trips > (clean_trips(mine) else 0)
+pub proof fn never_costs_her(mine: Study, offer: Offer, at: Int, availability: Availability) {
+  require is_sound(offer, mine, availability) and offer.trips > trips_to_beat(mine, availability)
   require 0 <= at < mine.plan.stages.size
 
   spec stage = mine.plan.stages[at]
@@ -156,7 +165,7 @@ pub proof fn never_costs_her(mine: Study, offer: Offer, at: Int) {
     now.from == was.from and now.to == was.to and (stage.is_cruise() or now.ticks == was.ticks)
   }
 
-  claim if is_clean(mine) and analyze(mine).output(full_availability) is some(had) {
-    analyze(offer.study).output(full_availability) is some(output) and output.tonnes > had.tonnes
+  claim if is_clean(mine) and analyze(mine).output(availability) is some(had) {
+    analyze(offer.study).output(availability) is some(output) and output.tonnes > had.tonnes
   }
 }

@@ -15,6 +15,6 @@ test "a trip has no excess just when it's clean, for tweaks of each example" {
     study.plan.stages = tweaker.tweak(mine.plan.stages, edit rng)
     motion = fit(study.plan.stages, study.shaft.depth)
     excess = excess_of(study, motion, cycle_of(study.plan, motion), 0.0, edit work)
-    expect (excess == 0.0) == (clean_trips(study) is not none)
+    expect (excess == 0.0) == (clean_trips(study, 100) is not none)
   }
 }

@@ -1,18 +1,20 @@
 // Finds the seconds: first the quickest clean trip, and then the least change that's as good.
 import ./annealing { Candidate, anneal }
-import ./offers { Offer, choose_offers, clean_trips, is_clean, is_sound, quickest_cycle }
+import ./offers {
+  Offer, choose_offers, clean_trips, is_clean, is_sound, quickest_cycle, trips_to_beat,
+}
+import ./output { Availability, available_ticks }
 import ./plan { Stage, Stages }
 import ./retiming { Entry, free_entries, with_value }
 import ./study { Study }
 import ./trip { planned_cycle }
-import ./units { ticks_per_hour }
 
 // `quickest` is the shortest clean cycle that was found, in ticks.
 pub data Findings { offers: List<Offer>, quickest: Int? }
 
-export fn search(mine: Study) -> Findings {
+export fn search(mine: Study, availability: Availability) -> Findings {
   claim every offer in result.offers {
-    is_sound(offer, mine) and offer.trips > (clean_trips(mine) else 0)
+    is_sound(offer, mine, availability) and offer.trips > trips_to_beat(mine, availability)
   }
 
   claim result.offers.size <= if is_clean(mine) { 2 } else { 1 }
@@ -21,22 +23,26 @@ export fn search(mine: Study) -> Findings {
     result.quickest is some(cycle) and cycle <= planned_cycle(mine.plan, mine.shaft.depth)
   }
 
-  proposals = propose(mine)
-  Findings { offers: choose_offers(mine, proposals), quickest: quickest_cycle(mine, proposals) }
+  proposals = propose(mine, availability)
+  Findings {
+    offers: choose_offers(mine, proposals, availability),
+    quickest: quickest_cycle(mine, proposals),
+  }
 }
 
-fn propose(mine: Study) -> List<Stages> {
+fn propose(mine: Study, availability: Availability) -> List<Stages> {
   quickest = find_quickest(mine)
   if quickest.excess > 0.0 { return [] }
 
-  most = ticks_per_hour / quickest.cycle
-  goals: List<Int> = match clean_trips(mine) {
+  available = available_ticks(availability)
+  most = available / quickest.cycle
+  goals: List<Int> = match clean_trips(mine, availability) {
     some(own) if most <= own => []
     some(own) if most > own + 1 => [own + 1, most]
     else => [most]
   }
 
-  goals.map(trips => anneal(mine, quickest.stages, :least_change(trips), seed: 5).stages)
+  goals.map(trips => anneal(mine, quickest.stages, :least_change(trips, available), seed: 5).stages)
     + [quickest.stages]
 }
 

@@ -6,9 +6,9 @@ import ./retiming { Change, Field, is_retiming, value_of }
 import ./study { analyze }
 
 // Checks each offer as she would, by the verdict and by typing each old value back.
-fn trips_offered(mine: Study) -> List<Int> {
-  search(mine).offers.map(offer => {
-    expect clean_trips(offer.study) == offer.trips
+fn trips_offered(mine: Study, availability: Availability = 100) -> List<Int> {
+  search(mine, availability).offers.map(offer => {
+    expect clean_trips(offer.study, availability) == offer.trips
     var restored: List<Stage> = offer.study.plan.stages
     for change in offer.changes {
       (at, field) = (change.entry.at, change.entry.field)
@@ -17,7 +17,7 @@ fn trips_offered(mine: Study) -> List<Int> {
       var without = copy offer.study, stages: List<Stage> = offer.study.plan.stages
       stages[at].move = with_value(stages[at].move, field, change.before)
       without.plan.stages = stages
-      expect (clean_trips(without) else 0) < offer.trips
+      expect (clean_trips(without, availability) else -1) < offer.trips
     }
 
     var undone = copy offer.study
@@ -34,9 +34,9 @@ test "Today gains one trip, or at least two" {
 
 // These are from the release before availability. Each change is a stage's place, a field and its
 // new value.
-test "the examples' offers are those that they always had" {
+test "at 100%, the examples' offers are those that they always had" {
   set_time_limit(120s)
-  offered = example.first_shelf.versions.flat_map(version => search(version.study).offers)
+  offered = example.first_shelf.versions.flat_map(version => search(version.study, 100).offers)
   expect offered.map(offer => offer.trips) == [25, 26, 26, 27]
   expect offered.map(offer => offer.changes.map(it => (it.entry.at, it.entry.field, it.after))) == [
     [(0, :speed, 71), (1, :time, 62)],
@@ -50,7 +50,7 @@ test "Today gains a trip with its cruise and its last creep locked, and keeps th
   set_time_limit(120s)
   var mine = copy example.today
   for id in [6, 10] { edits.set_lock(edit mine.plan, :stage(id), true) }
-  offers = search(mine).offers
+  offers = search(mine, 100).offers
   expect offers[0].trips == 25
   for offer in offers {
     stages = offer.study.plan.stages
@@ -77,7 +77,7 @@ test "the most is offered for a trip that isn't clean, even if it's fewer than i
 }
 
 test "the roomy trip gains one trip by its braking's time alone" {
-  expect search(roomy_trip()).offers is [offer]
+  expect search(roomy_trip(), 100).offers is [offer]
     and offer.trips == 27
     and offer.changes is [Change { entry: Entry { at: 2, field: :time }, after, .. }]
     and 84 <= after <= 166
@@ -86,7 +86,7 @@ test "the roomy trip gains one trip by its braking's time alone" {
 test "a hundredth of a m/s² decides whether the roomy trip can gain two" {
   var mine = roomy_trip()
   mine.hoist.allowed_acceleration = 1.43
-  expect search(mine).offers is [fewest, most]
+  expect search(mine, 100).offers is [fewest, most]
     and (fewest.trips, most.trips) == (27, 28)
     and most.changes == [Change { entry: Entry { at: 2, field: :time }, before: 200, after: 70 }]
 
@@ -96,16 +96,16 @@ test "a hundredth of a m/s² decides whether the roomy trip can gain two" {
 
 test "a quicker cycle that gains no trip is reported, and isn't offered" {
   var mine = roomy_trip(braking: 16.6)
-  expect search(mine) == Findings { offers: [], quickest: 1292 }
+  expect search(mine, 100) == Findings { offers: [], quickest: 1292 }
   edits.set_lock(edit mine.plan, :stage(3), true)
-  expect search(mine) == Findings { offers: [], quickest: 1333 }
+  expect search(mine, 100) == Findings { offers: [], quickest: 1333 }
 }
 
 test "a motor that can't lift the ore gets no offer" {
   set_time_limit(120s)
   var mine = copy example.today
   mine.hoist.peak_pull = 300
-  expect search(mine) == Findings { offers: [], quickest: none }
+  expect search(mine, 100) == Findings { offers: [], quickest: none }
 }
 
 fn roomy_with(moves: [Move]) -> Study {
@@ -131,7 +131,7 @@ test "waits are left as they are, and so is a stop on the way" {
   set_time_limit(120s)
   mine =
     roomy_with([:hold(5), ramp(2, 9), ramp(0, 9), ramp(0, 7), ramp(10, 10), :cruise, ramp(0, 20)])
-  offers = search(mine).offers
+  offers = search(mine, 100).offers
   expect offers.size == 2
   for offer in offers {
     stages = offer.study.plan.stages
@@ -143,6 +143,46 @@ test "waits are left as they are, and so is a stop on the way" {
 test "the stages' ids have no say in the offers" {
   var renumbered = roomy_trip()
   renumbered.plan.stages = renumbered.plan.stages.map(stage => Stage { ..stage, id: 9 - stage.id })
-  expect search(renumbered).offers.map(it => it.changes)
-    == search(roomy_trip()).offers.map(it => it.changes)
+  expect search(renumbered, 100).offers.map(it => it.changes)
+    == search(roomy_trip(), 100).offers.map(it => it.changes)
+}
+
+// Today makes 18 trips in 2700 s, and so does the 144.0 s trip that it's offered at 100%.
+test "at 75%, Today is offered more trips in the available time" {
+  set_time_limit(120s)
+  expect trips_offered(example.today, availability: 75) is [19, ..]
+}
+
+// The roomy trip can come down from 135.0 s to 129.2 s. At 50%, 14 trips need 128.5 s, and at 74%,
+// 20 need 133.2 s.
+test "the availability decides whether a quicker cycle is offered, and how much quicker" {
+  expect search(roomy_trip(), 50) == Findings { offers: [], quickest: 1292 }
+  expect search(roomy_trip(), 74).offers is [offer]
+    and offer.trips == 20
+    and offer.changes == [Change { entry: Entry { at: 2, field: :time }, before: 200, after: 164 }]
+}
+
+test "at any availability, the roomy trip is offered the extra trips that its braking can gain" {
+  set_time_limit(120s)
+  availability = each(10, 11, 15, 37, 63, 99)
+  (own, most) = (360 * availability / 1350, 360 * availability / 1292)
+  expect trips_offered(roomy_trip(), availability) == if most > own { [most] } else { [] }
+}
+
+// With these stops, the roomy trip takes 361.0 s, and can come down to 355.2 s. At 10%, there
+// are 360.
+test "a clean trip that fits no whole trip can be offered its first" {
+  set_time_limit(120s)
+  var mine = roomy_trip()
+  mine.plan.changeover = 226
+  expect clean_trips(mine, 10) == 0 and trips_offered(mine, availability: 10) == [1]
+  mine.plan.changeover = 240
+  expect trips_offered(mine, availability: 10) == []
+}
+
+test "a trip that isn't clean is offered one that is, even if that fits no whole trip" {
+  set_time_limit(120s)
+  var mine = roomy_trip(braking: 2)
+  mine.plan.changeover = 240
+  expect trips_offered(mine, availability: 10) == [0]
 }

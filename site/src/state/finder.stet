@@ -1,6 +1,7 @@
 // The search for offers, which runs in a worker so that the page stays usable.
 import worker
 import ../rules/offers { Offer }
+import ../rules/output { full_availability }
 import ../rules/search { Findings, search }
 import ../rules/study { Study }
 import ./draft
@@ -30,7 +31,7 @@ task find {
   restart on @asked
 
   study = copy @asked else return
-  found = await worker.run(() => search(study))
+  found = await worker.run(() => search(study, full_availability))
   @answer = if found is some(findings) { :done(findings) } else { :failed_to_start }
 }
 

@@ -53,7 +53,7 @@ view Outcome(findings: Findings) {
 
   <strong>"No offer was found. "</strong>
   "The search can't try every trip, so one may still exist."
-  if clean_trips(draft.current) is not none
+  if clean_trips(draft.current, full_availability) is not none
       and draft.output is some(output)
       and findings.quickest is some(quickest) {
     needed = draft.analysis.cycle - output.to_next
@@ -63,7 +63,7 @@ view Outcome(findings: Findings) {
 
 // A lone offer is the most that was found, but is better named by its gain if that's just one trip.
 fn name_of(offers: [Offer], at: Int) -> Str {
-  is_one_more = clean_trips(draft.current) == offers[at].trips - 1
+  is_one_more = clean_trips(draft.current, full_availability) == offers[at].trips - 1
   if at < offers.size - 1 or is_one_more { "One more trip" } else { "The most" }
 }
 
