@@ -6,6 +6,7 @@ import widgets/toasts
 import widgets/tooltips
 import ./state/draft
 import ./state/playback
+import ./views/availability { AvailabilityField }
 import ./views/charts { Charts }
 import ./views/editor { Editor }
 import ./views/figures { Figures }
@@ -69,6 +70,7 @@ view Header() {
       <h1>"Mine Hoist Trip Shaper"</h1>
       <p>"Take seconds off a lift, and see what they cost the motor and the rope."</p>
     </hgroup>
+    <AvailabilityField/>
     <div class="row">
       <button
         class="ghost icon"

@@ -3,9 +3,9 @@ import storage
 import extra/undo
 import ../rules/edits { Nudge }
 import ../rules/example
-import ../rules/output { full_availability }
 import ../rules/plan { Part, Ramp }
 import ../rules/study { Study, analyze }
+import ./availability
 
 var history = undo.History<Study>.new()
 
@@ -17,7 +17,7 @@ var trial: Nudge? = none
 
 pub live current = with_trial(@kept.value)
 pub live analysis = analyze(@current)
-pub live output = @analysis.output(full_availability)
+pub live output = @analysis.output(availability.percent)
 pub live is_unreadable = @kept.is_unreadable
 pub live can_undo = @history.can_undo()
 pub live can_redo = @history.can_redo()

@@ -1,22 +1,28 @@
 // The search for offers, which runs in a worker so that the page stays usable.
 import worker
 import ../rules/offers { Offer }
-import ../rules/output { full_availability }
+import ../rules/output { Availability }
 import ../rules/search { Findings, search }
 import ../rules/study { Study }
+import ./availability
 import ./draft
 
 pub type Progress = idle | searching | done(Findings) | failed_to_start
 
-// The study that was searched, and what has come of it.
-var asked: Study? = none
+// Offers are only good for the study and the availability that they were found for.
+data Question { study: Study, availability: Availability }
+
+live question = Question { study: draft.current, availability: availability.percent }
+
+// What was searched, and what has come of it.
+var asked: Question? = none
 var answer = Progress.idle
 
-pub live progress = if @asked == draft.current { @answer } else { Progress.idle }
+pub live progress = if @asked == @question { @answer } else { Progress.idle }
 
 pub fn start() {
   draft.catch_up()
-  @asked = draft.current
+  @asked = @question
   @answer = :searching
 }
 
@@ -30,20 +36,20 @@ task find {
   run while @progress == :searching
   restart on @asked
 
-  study = copy @asked else return
-  found = await worker.run(() => search(study, full_availability))
+  searched = copy @asked else return
+  found = await worker.run(() => search(searched.study, searched.availability))
   @answer = if found is some(findings) { :done(findings) } else { :failed_to_start }
 }
 
 // Offers that have gone don't come back if the edit is undone.
 task forget_after_an_edit {
-  restart on draft.current
+  restart on @question
 
-  if @asked != draft.current { cancel() }
+  if @asked != @question { cancel() }
 }
 
 // If this tab has missed another's edit, the offer is for a trip that has gone.
 pub fn use(offer: Offer) {
-  searched = copy @asked
+  searched = copy @asked?.study
   draft.change(it => if it == searched { it = offer.study })
 }

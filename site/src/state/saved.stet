@@ -4,9 +4,9 @@ import widgets/dialog
 import widgets/toasts
 import ../rules/comparison { summary_of }
 import ../rules/example
-import ../rules/output { full_availability }
 import ../rules/salvage { salvage }
 import ../rules/study { analyze }
+import ./availability
 import ./draft
 
 live kept = storage.slot("versions", example.first_shelf, from_text: salvage)
@@ -15,14 +15,14 @@ live kept = storage.slot("versions", example.first_shelf, from_text: salvage)
 live whole = storage.slot("versions", example.first_shelf)
 
 pub live shelf = @kept.value
-pub live summaries = @shelf.versions.map(version => summary_of(version, full_availability))
+pub live summaries = @shelf.versions.map(version => summary_of(version, availability.percent))
 pub live is_unreadable = @kept.is_unreadable
 pub live is_damaged = @whole.is_unreadable
 pub live is_stored = not @kept.has_failed
 
 pub live baseline = @shelf.versions.first_where(version => version.id == @shelf.baseline)
 pub live baseline_analysis = @baseline.map(version => analyze(version.study))
-pub live baseline_output = @baseline_analysis?.output(full_availability)
+pub live baseline_output = @baseline_analysis?.output(availability.percent)
 
 pub fn compare_with(id: Int?) { @kept.change(it => it.compare_with(id)) }
 

@@ -57,6 +57,16 @@ pub fn cruise_time(tab: BrowserTab) -> Text { tab.texts(css(".fitted"))[0] }
 // The output, the cycle time, the heating and the bounce.
 pub fn figures(tab: BrowserTab) -> List<Text> { tab.texts(css(".figures .value")) }
 
+// A column of the table of versions.
+pub fn cells(tab: BrowserTab, column: Int) -> List<Text> {
+  tab.texts(css(".versions tbody tr:has(.name) > :nth-child({column})"))
+}
+
+pub fn save_as(tab: BrowserTab, name: Str) {
+  tab.click("Save version")
+  enter(tab, css("dialog input"), name)
+}
+
 pub fn faults(tab: BrowserTab) -> List<Text> { tab.texts(css(".fault")) }
 
 // The value that a line in a chart has at each time.

@@ -4,11 +4,11 @@ import icons { Icon }
 import extra/data_table { column }
 import ../rules/comparison { Summary, summary_of }
 import ../rules/offers { Offer, clean_trips }
-import ../rules/output { full_availability }
 import ../rules/retiming { Change, Field }
 import ../rules/search { Findings }
 import ../rules/shelf { Version }
 import ../rules/units { MetersPerSecond, Seconds }
+import ../state/availability
 import ../state/draft
 import ../state/finder
 import ./format
@@ -53,7 +53,7 @@ view Outcome(findings: Findings) {
 
   <strong>"No offer was found. "</strong>
   "The search can't try every trip, so one may still exist."
-  if clean_trips(draft.current, full_availability) is not none
+  if clean_trips(draft.current, availability.percent) is not none
       and draft.output is some(output)
       and findings.quickest is some(quickest) {
     needed = draft.analysis.cycle - output.to_next
@@ -63,7 +63,7 @@ view Outcome(findings: Findings) {
 
 // A lone offer is the most that was found, but is better named by its gain if that's just one trip.
 fn name_of(offers: [Offer], at: Int) -> Str {
-  is_one_more = clean_trips(draft.current, full_availability) == offers[at].trips - 1
+  is_one_more = clean_trips(draft.current, availability.percent) == offers[at].trips - 1
   if at < offers.size - 1 or is_one_more { "One more trip" } else { "The most" }
 }
 
@@ -71,13 +71,13 @@ view Offers(offers: List<Offer>) {
   live summaries = List.filled_by(offers.size, at => {
     summary_of(
       Version { id: at + 1, name: name_of(offers, at), study: offers[at].study },
-      full_availability,
+      availability.percent,
     )
   })
 
   <Comparison
     summaries={
-      [summary_of(Version { id: 0, name: "Your trip", study: draft.current }, full_availability)]
+      [summary_of(Version { id: 0, name: "Your trip", study: draft.current }, availability.percent)]
         + @summaries
     }
   />

@@ -1,6 +1,6 @@
 import test_tabs { BrowserTab, css, wait }
 import ../rules/helpers as studies { roomy_trip }
-import ./helpers { enter, figures, open_new_page, open_study }
+import ./helpers { cells, enter, figures, open_new_page, open_study, save_as }
 
 with test_tabs
 
@@ -75,6 +75,55 @@ test "the roomy trip gets one offer, and two once it may brake at 1.43 m/s²" {
   find(tab)
   expect column_at(tab, 1)[1] == "27" and column_at(tab, 2)[..3] == ["840", "28", "128.5 s"]
   expect tab.texts(css(".offer:last-child li")) == ["4. Brake time 20.0 → 7.0 s"]
+}
+
+test "at 50%, an offer has the same tonnes beside her trip, in the editor and as a version" {
+  set_time_limit(120s)
+  tab = open_study(roomy_trip())
+  enter(tab, "4. Brake time", "5")
+  tab.click("Hoist")
+  enter(tab, "Allowed acceleration, m/s²", "1.43")
+  enter(tab, "Availability, %", "50")
+  expect figures(tab)[..2] == ["420 t/h", "127.5 s"]
+  expect tab.texts(css(".caution")) == ["Stage 4 reaches 2.00 m/s², where 1.43 m/s² is allowed."]
+
+  find(tab)
+  expect offered(tab) == ["The most"] and column_at(tab, 0)[..3] == ["420", "14", "127.5 s"]
+  expect column_at(tab, 1)[..3] == ["420", "14", "128.5 s"]
+  expect tab.texts(css(".offer li")) == ["4. Brake time 5.0 → 7.0 s"]
+  tab.click("Use this: The most")
+  expect figures(tab)[..2] == ["420 t/h", "128.5 s"]
+  save_as(tab, "Roomy")
+  expect cells(tab, 2)[0] == "420" and cells(tab, 5)[0] == "128.5 s"
+}
+
+// At 74% there are 2664 s, so 20 trips need 133.2 s. At 50%, 14 need 128.5 s.
+test "one more trip is one more in the available time" {
+  set_time_limit(120s)
+  tab = open_study(roomy_trip())
+  enter(tab, "Availability, %", "74")
+  find(tab)
+  expect offered(tab) == ["One more trip"] and column_at(tab, 0)[..2] == ["570", "19"]
+  expect column_at(tab, 1)[..3] == ["600", "20", "133.2 s"]
+
+  enter(tab, "Availability, %", "50")
+  find(tab)
+  expect offered(tab) == []
+  expect outcome(tab).ends_with("found is 129.2 s, and one more trip needs 128.5 s.")
+}
+
+test "another availability takes the offers away, or drops the search, for good" {
+  set_time_limit(120s)
+  tab = open_study(roomy_trip())
+  is_finished = each(true, false)
+  tab.click("Find the seconds")
+  if is_finished { wait(1s) }
+  expect outcome(tab).starts_with(if is_finished { "Found 1 offer." } else { "Searching" })
+  for percent in ["75", "100"] {
+    enter(tab, "Availability, %", percent)
+    wait(1s)
+    expect outcome(tab) == "" and offered(tab) == []
+  }
 }
 
 const none_found = "No offer was found. The search can't try every trip, so one may still exist."

@@ -1,20 +1,11 @@
 import json
 import test_tabs { BrowserTab, css, wait }
 import ../rules/old_mine { old_today }
-import ./helpers { enter, figures, line, open_new_page, open_page, style }
+import ./helpers { cells, enter, figures, line, open_new_page, open_page, save_as, style }
 
 with test_tabs
 
 fn names(tab: BrowserTab) -> List<Text> { tab.texts(css(".versions .name")) }
-
-fn cells(tab: BrowserTab, column: Int) -> List<Text> {
-  tab.texts(css(".versions tbody tr:has(.name) > :nth-child({column})"))
-}
-
-fn save_as(tab: BrowserTab, name: Str) {
-  tab.click("Save version")
-  enter(tab, css("dialog input"), name)
-}
 
 fn tamper(tab: BrowserTab, sound: Str, damaged: Str) {
   kept = tab.stored(:local, "versions") else panic("nothing has been kept")

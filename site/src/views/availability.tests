@@ -1,0 +1,118 @@
+import test_tabs { BrowserTab, css }
+import ./helpers { cells, enter, faults, figures, open_new_page, open_page, save_as }
+
+with test_tabs
+
+const field = "Availability, %"
+
+fn today_at(percent: Int) -> BrowserTab {
+  tab = open_new_page()
+  enter(tab, field, "{percent}")
+  tab
+}
+
+test "it starts at 100, with nothing stored or with what an earlier release stored" {
+  is_new = each(true, false)
+  tab = if is_new { open_new_page() } else { open_page() }
+  expect tab.value(field) == "100"
+  expect cells(tab, 2) == if is_new { ["810", "750", "720"] } else { ["900", "810", "780"] }
+}
+
+// 2700 s fit 20, 18 and 18 of the examples' trips, and 1800 s fit 13, 12 and 12.
+test "it changes the whole trips and the tonnes, and no other figure" {
+  tab = open_new_page()
+  others = [5, 6, 7, 8, 9].map(column => cells(tab, column))
+  enter(tab, field, "75")
+  expect figures(tab) == ["540 t/h", "147.4 s", "96%", "119 mm"]
+  expect tab.texts(css(".output .detail")) == ["18 trips of 30 t"]
+  expect tab.is_visible("Accepted.") and tab.is_disabled("Undo")
+  expect cells(tab, 2) == ["600", "540", "540"] and cells(tab, 3) == ["+60", "±0", "±0"]
+  expect cells(tab, 4) == ["20", "18", "18"]
+  expect [5, 6, 7, 8, 9].map(column => cells(tab, column)) == others
+
+  enter(tab, field, "50")
+  expect figures(tab)[0] == "360 t/h" and cells(tab, 2) == ["390", "360", "360"]
+  enter(tab, field, "100")
+  expect figures(tab)[0] == "720 t/h" and cells(tab, 2) == ["810", "750", "720"]
+}
+
+test "a version that's saved at one availability is shown at whichever applies" {
+  tab = today_at(75)
+  tab.click("Hoist")
+  enter(tab, "Ore in each trip, t", "28")
+  expect figures(tab)[0] == "504 t/h" and tab.texts(css(".output .change")) == ["−36 vs Today"]
+  save_as(tab, "Light")
+  expect [2, 3].map(column => cells(tab, column)[3]) == ["504", "−36"]
+  enter(tab, field, "100")
+  expect [2, 3].map(column => cells(tab, column)[3]) == ["672", "−48"]
+}
+
+test "it isn't unsaved work, earns no badge, and outlasts opening a version and a reload" {
+  tab = today_at(80)
+  tab.click("Open Tuned to the rope")
+  for _ in 0..2 {
+    expect tab.count(css("dialog")) == 0 and tab.count(css(".versions .badge")) == 0
+    expect tab.value(field) == "80" and figures(tab)[..2] == ["600 t/h", "143.0 s"]
+    tab.reload()
+  }
+}
+
+test "Undo and Redo leave it alone" {
+  tab = open_new_page()
+  enter(tab, "1. Load time", "11")
+  enter(tab, field, "75")
+  tab.click("Undo")
+  expect tab.value(field) == "75" and figures(tab)[..2] == ["540 t/h", "147.4 s"]
+  enter(tab, field, "50")
+  tab.click("Redo")
+  expect tab.value(field) == "50" and figures(tab)[..2] == ["360 t/h", "146.4 s"]
+}
+
+test "only a whole number from 10 to 100 is taken" {
+  tab = today_at(75)
+  for entry in ["9", "101", "85.5", ""] {
+    enter(tab, field, entry)
+    tab.click("4×")
+    expect tab.value(field) == "75" and figures(tab)[0] == "540 t/h"
+  }
+
+  for (entry, output) in [("10", "60 t/h"), ("100", "720 t/h")] {
+    enter(tab, field, entry)
+    expect figures(tab)[0] == output
+  }
+}
+
+test "a trip is refused just as it is at 100" {
+  tab = today_at(75)
+  enter(tab, "4. Accelerate time", "10")
+  reasons = faults(tab)
+  expect figures(tab)[0] == "Refused"
+  expect tab.texts(css(".fault strong")).has("Too fast in Collar.")
+  expect tab.texts(css(".fault strong")).has("Too fast in Worn guides.")
+  enter(tab, field, "100")
+  expect faults(tab) == reasons
+}
+
+test "if what's kept can't be read, it's 100, and nothing else is lost" {
+  set_time_limit(120s)
+  tab = today_at(75)
+  enter(tab, "1. Load time", "11")
+  save_as(tab, "Mine")
+  for damaged in ["", "9", "101", "85.5", "null", `"75"`, `{`] {
+    tab.store(:local, "availability", damaged)
+    tab.reload()
+    expect tab.value(field) == "100" and figures(tab)[..2] == ["720 t/h", "146.4 s"]
+    expect cells(tab, 2) == ["810", "750", "720", "720"]
+  }
+
+  enter(tab, field, "50")
+  tab.reload()
+  expect tab.value(field) == "50"
+}
+
+test "two tabs share it, and it doesn't cost either of them an Undo" {
+  (first, second) = (open_new_page(), open_new_page())
+  enter(first, "1. Load time", "11")
+  enter(second, field, "75")
+  expect first.value(field) == "75" and figures(first)[0] == "540 t/h" and first.is_enabled("Undo")
+}
