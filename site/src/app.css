@@ -1,6 +1,7 @@
 main { display: grid; grid-template-columns: minmax(0, 1fr); gap: 0.8rem; max-width: 112rem; margin: auto; padding: 0.9rem clamp(0.6rem, 2vw, 1.25rem) 5rem; }
 header { display: flex; flex-wrap: wrap; align-items: center; justify-content: space-between; gap: 0.75rem; scroll-margin: 1rem; }
 header .row { gap: 0.3rem; }
+hgroup { flex-grow: 1; }
 h1 { font-size: 1.3rem; }
 hgroup p { margin: 0; color: var(--muted-foreground); }
 

@@ -6,5 +6,6 @@ import ../rules/output { Availability, full_availability }
 live kept = storage.slot<Availability>("availability", full_availability)
 
 pub live percent = @kept.value
+pub live is_reduced = @percent < full_availability
 
 pub fn set(to: Availability) { @kept.set(to) }

@@ -1,5 +1,5 @@
 import test_tabs { BrowserTab, css }
-import ./helpers { cells, enter, faults, figures, open_new_page, open_page, save_as }
+import ./helpers { cells, enter, faults, figures, open_new_page, open_page, save_as, style }
 
 with test_tabs
 
@@ -115,4 +115,66 @@ test "two tabs share it, and it doesn't cost either of them an Undo" {
   enter(first, "1. Load time", "11")
   enter(second, field, "75")
   expect first.value(field) == "75" and figures(first)[0] == "540 t/h" and first.is_enabled("Undo")
+}
+
+fn mentions(tab: BrowserTab) -> List<Text> {
+  tab.texts(css(".output .availability, #versions hgroup strong")).map(text => Text(text.trim()))
+}
+
+test "below 100, the output and the table say what it is, even with no output and no versions" {
+  tab = today_at(99)
+  said: List<Text> = ["99% availability", "Every version is at 99% availability."]
+  expect mentions(tab) == said and tab.has_text(css(".versions thead"), "Tonnes per hour at 99%")
+  enter(tab, field, "100")
+  expect mentions(tab) == [] and not tab.has_text(css(".versions thead"), "%")
+
+  enter(tab, field, "99")
+  enter(tab, "4. Accelerate time", "10")
+  for name in tab.texts(css(".versions .name")) { tab.press_in("Delete {name}", "enter") }
+  expect figures(tab)[0] == "Refused" and mentions(tab) == said
+}
+
+// 18 trips take 2653.2 s of the 2700, and 19 need a cycle of 142.1 s.
+test "cutting what the page says gains a trip in the available time, and a tenth less doesn't" {
+  tab = today_at(75)
+  expect tab.texts(css(".next")) == [
+    "At 75% availability, an hour fits 18 whole trips, with 46.8 s left over. Cut 5.3 s from the cycle to fit one more.",
+  ]
+  expect style(tab, css(".hour > div")).contains("98.27%")
+  enter(tab, "1. Load time", "6.8")
+  expect figures(tab)[..2] == ["540 t/h", "142.2 s"]
+  enter(tab, "1. Load time", "6.7")
+  expect figures(tab)[..2] == ["570 t/h", "142.1 s"]
+}
+
+test "a trip that's longer than the available time is accepted and saved, with 0 t/h" {
+  tab = today_at(10)
+  enter(tab, "1. Load time", "230")
+  expect figures(tab)[..2] == ["0 t/h", "365.4 s"] and tab.is_visible("Accepted.")
+  expect tab.has_text(css(".next"), "fits 0 whole trips, with 360.0 s left over. Cut 5.4 s")
+  expect tab.count(css(".hour > div")) == 0
+
+  save_as(tab, "Slow")
+  expect cells(tab, 2) == ["60", "60", "60", "0"] and cells(tab, 3)[3] == "−60"
+  for name in tab.texts(css(".versions .name"))[..3] { tab.press_in("Delete {name}", "enter") }
+  expect cells(tab, 2) == ["0"] and tab.count(css(".tonnage .bar > span")) == 0
+}
+
+// Chromium rounds each box to a 64th of a pixel, so two lines and a box of two lines differ by
+// that.
+fn figures_height(tab: BrowserTab) -> F64 { tab.bounding_box(css(".figures")).height.round() }
+
+test "below 100 the page fits any screen, and a refusal doesn't move the chart under the figures" {
+  set_time_limit(120s)
+  tab = today_at(75)
+  for width in [360, 800, 1280] {
+    tab.resize(width, 800)
+    expect not tab.overflows_horizontally(css("html, .availability"))
+    height = figures_height(tab)
+    for (entry, time) in [("4. Accelerate time", "10"), ("5. Hold time", "200")] {
+      enter(tab, entry, time)
+      expect figures(tab)[0] == "Refused" and figures_height(tab) == height
+      tab.click("Undo")
+    }
+  }
 }

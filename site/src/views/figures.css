@@ -4,14 +4,16 @@
 /* These keep their height, so the chart below stays put while it's dragged. */
 dt, dd { margin: 0; overflow: hidden; text-overflow: ellipsis; white-space: nowrap; }
 .change strong { color: var(--foreground); }
-dt, .detail, .change { color: var(--muted-foreground); font-size: 0.78rem; }
+dt, .detail, .change, .availability { color: var(--muted-foreground); font-size: 0.78rem; }
 .value { font-size: clamp(1.35rem, 4cqi, 1.7rem); font-weight: 700; letter-spacing: -0.02em; line-height: 1.25; font-variant-numeric: tabular-nums; }
 
 .output .value { color: var(--primary-text); }
 .figures > .refused { border-color: var(--destructive); background: var(--destructive-soft); }
 .refused .value, .refused .detail { color: var(--destructive); }
-.refused .detail { max-height: 2lh; white-space: normal; }
+.refused .detail { white-space: normal; }
+.figures:has(.change) .refused .detail { height: 2lh; }
 .figures:not(:has(.change)) .detail { white-space: nowrap; }
+.availability { white-space: normal; }
 .over .value { color: var(--warning); }
 
 .gauge { display: flex; align-items: center; gap: 0.5rem; }

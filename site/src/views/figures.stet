@@ -1,6 +1,7 @@
 // The four figures that a trip is judged by.
 import ../rules/strain { Gauge }
 import ../rules/units { in_seconds }
+import ../state/availability
 import ../state/draft
 import ../state/saved
 import ./format
@@ -22,6 +23,9 @@ pub view Figures() {
       } else {
         <dd class="value">"Refused"</dd>
         <dd class="detail">{headline(draft.analysis.faults[0])}</dd>
+      }
+      if availability.is_reduced {
+        <dd class="availability">"{availability.percent}% availability"</dd>
       }
     </div>
     <div class="panel">

@@ -1,9 +1,10 @@
 // Says whether the trip is accepted, and what's wrong with it if anything is.
 import icons { Icon }
-import ../rules/output { Output }
+import ../rules/output { Output, available_ticks }
 import ../rules/shaft { Skip }
 import ../rules/trip { Fault }
-import ../rules/units { set_speed_of, ticks_per_hour }
+import ../rules/units { set_speed_of }
+import ../state/availability
 import ../state/draft
 import ./format
 import ./offers { FindButton, Search }
@@ -110,18 +111,25 @@ view Caution(children: view()) {
   <p class="warning caution"><Icon name={icons.triangle_alert}/><span>children()</span></p>
 }
 
-// An hour as a bar, with a block for each whole trip.
+// The available part of an hour as a bar, with a block for each whole trip.
 view Hour(output: Output, cycle: Int) {
-  live used = 100.0 * F64(output.trips * cycle) / F64(ticks_per_hour)
+  live used = 100.0 * F64(output.trips * cycle) / F64(available_ticks(availability.percent))
 
   <div class="hour" aria-hidden="true">
-    <div
-      style.width="{@used.round_to(2)}%"
-      style.background-size="{100.0 / F64(output.trips)}% 100%"
-    ></div>
+    if output.trips > 0 {
+      <div
+        style.width="{@used.round_to(2)}%"
+        style.background-size="{100.0 / F64(output.trips)}% 100%"
+      ></div>
+    }
   </div>
   <small class="next">
-    "An hour fits {output.trips.with_noun("whole trip")}, with {format.seconds(output.spare)} left over. "
+    if availability.is_reduced {
+      "At {availability.percent}% availability, an hour"
+    } else {
+      "An hour"
+    }
+    " fits {output.trips.with_noun("whole trip")}, with {format.seconds(output.spare)} left over. "
     <strong>"Cut {format.seconds(output.to_next)} from the cycle to fit one more."</strong>
   </small>
 }

@@ -3,13 +3,17 @@ import icons { Icon }
 import extra/data_table { column }
 import ../rules/comparison { Summary }
 import ../rules/strain { Gauge }
+import ../state/availability
 import ../state/draft
 import ../state/saved
 import ./format
 
 live columns = [
   column("name", "Version", cell_class: "wrap"),
-  column("tonnes", "Tonnes per hour"),
+  column(
+    "tonnes",
+    "Tonnes per hour{if availability.is_reduced { " at {availability.percent}%" } else { "" }}",
+  ),
   column("gain", "Gain, t/h", numeric: true, has_data: false),
   column("trips", "Whole trips"),
   column("cycle", "Cycle"),
@@ -34,7 +38,12 @@ pub view Versions() {
     <header>
       <hgroup>
         <h2 id="versions-title">"Saved versions"</h2>
-        <p>"Only whole trips count, so a few seconds may be worth a full skip, or nothing."</p>
+        <p>
+          "Only whole trips count, so a few seconds may be worth a full skip, or nothing."
+          if availability.is_reduced {
+            <strong>" Every version is at {availability.percent}% availability."</strong>
+          }
+        </p>
       </hgroup>
       if not saved.summaries.is_empty() { <Tools/> }
     </header>
@@ -105,7 +114,9 @@ view Tonnage(summary: Summary) {
   if summary.tonnes is some(tonnes) and @most_tonnes is some(most) {
     <span class="tonnage">
       <span class="bar">
-        <span style.width="{(100.0 * F64(tonnes) / F64(most)).round_to(1)}%"></span>
+        if tonnes > 0 {
+          <span style.width="{(100.0 * F64(tonnes) / F64(most)).round_to(1)}%"></span>
+        }
       </span>
       <strong>{format.tonnes(tonnes)}</strong>
     </span>
