@@ -59,7 +59,7 @@ test "the help opens, and Escape closes it" {
   tab = open_page()
   tab.click("How it works")
   expect tab.has_text(css("dialog"), "with 10% more for friction")
-  expect tab.texts(css("dialog h3"))[5..7] == ["Find the seconds", "Locks"]
+  expect tab.texts(css("dialog h3"))[5..8] == ["Find the seconds", "Locks", "Availability"]
   tab.press("escape")
   expect tab.count(css("dialog")) == 0
 }

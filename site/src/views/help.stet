@@ -16,6 +16,7 @@ pub view HelpButton(children: view()) {
       </p>
       <Explanation/>
       <Searching/>
+      <Availability/>
       <h3>"Keys"</h3>
       <p>"The arrow keys move a corner of the speed chart, and Shift makes their steps larger."</p>
       children()
@@ -79,5 +80,20 @@ view Searching() {
     "its ends. So locking a creep also fixes the speed that leads into it. A locked cruise keeps its "
     "speed, and still resizes. A lock changes no figure, and you can still edit the stage by hand. "
     "Locks are kept with the trip and with each version."
+  </p>
+}
+
+view Availability() {
+  <h3>"Availability"</h3>
+  <p>
+    "This is the share of each hour in which the hoist is free to lift ore. Tonnes per hour count "
+    "the whole trips that fit in that time: 75% leaves 2700 s, which fits 18 trips of 147.4 s. So a "
+    "figure may not be just 75% of what it was, and a trip that's longer than that time gives 0 t/h. "
+    "The search counts trips in the same way, and changing the availability clears its offers."
+  </p>
+  <p>
+    "It changes no verdict or warning, and heating is still that of trips run back to back. One "
+    "figure applies to your trip and to every version. It's kept in this browser, and opening a "
+    "version or pressing Undo leaves it alone."
   </p>
 }
