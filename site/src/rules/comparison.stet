@@ -33,6 +33,10 @@ pub fn summary_of(version: Version, availability: Availability) -> Summary {
   claim result.is_too_steep == (result.acceleration > result.allowed_acceleration)
   claim (result.trips is not none) == is_accepted and (result.tonnes is not none) == is_accepted
 
+  // A version's row and an offer's column show what the editor does for the same study.
+  claim result.trips == analyze(study).output(availability)?.trips
+  claim result.tonnes == analyze(study).output(availability)?.tonnes
+
   // A row's own figures agree: its trips all end within the available time, one more wouldn't, and
   // each delivers one payload. A hundredth of an hour is written out, so as not to share the
   // code's.
@@ -72,5 +76,31 @@ pub proof fn worse_never_ranks_higher(better: Version, worse: Version, availabil
     prove 0 <= few <= many
     scaling_keeps_order(few, many, better.study.hoist.payload.units)
     scaling_keeps_order(worse.study.hoist.payload.units, better.study.hoist.payload.units, few)
+  }
+}
+
+// A lower availability never shows more ore, and changes no figure but the trips and the tonnes.
+pub proof fn less_time_never_lifts_more(
+  version: Version,
+  lower: Availability,
+  higher: Availability,
+) {
+  require lower <= higher
+
+  spec low = summary_of(version, lower)
+  spec high = summary_of(version, higher)
+  claim low == Summary { ..high, trips: low.trips, tonnes: low.tonnes }
+  claim (low.tonnes is none) == (high.tonnes is none)
+  claim if low.tonnes is some(fewer) and high.tonnes is some(more) { 0 <= fewer <= more }
+}
+
+// She's never promised more than the hoist could lift if it ran for all of its available time, even
+// counting the part of a trip at the end. At 100%, an accepted trip always delivers a load.
+pub proof fn never_promises_too_much(version: Version, availability: Availability) {
+  spec row = summary_of(version, availability)
+  spec payload = version.study.hoist.payload
+  claim if row.tonnes is some(tonnes) {
+    100 * tonnes.units * row.cycle.units <= availability * Seconds(3600).units * payload.units
+      and (if availability == 100 { tonnes >= payload })
   }
 }

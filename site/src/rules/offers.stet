@@ -153,9 +153,9 @@ fn usable_cycle(mine: Study, stages: Stages) -> Int? {
 }
 
 // Whoever uses an offer sees each locked stage and each wait in the timetable as it was, apart from
-// the cruise's time. If her trip was clean, she also gets more ore.
+// the cruise's time.
 pub proof fn never_costs_her(mine: Study, offer: Offer, at: Int, availability: Availability) {
-  require is_sound(offer, mine, availability) and offer.trips > trips_to_beat(mine, availability)
+  require is_sound(offer, mine, availability)
   require 0 <= at < mine.plan.stages.size
 
   spec stage = mine.plan.stages[at]
@@ -164,7 +164,11 @@ pub proof fn never_costs_her(mine: Study, offer: Offer, at: Int, availability: A
   claim if stage.is_locked or (was.from == 0 and was.to == 0) {
     now.from == was.from and now.to == was.to and (stage.is_cruise() or now.ticks == was.ticks)
   }
+}
 
+// If her trip was clean, an offer gets her more ore at the availability that it was found for.
+pub proof fn always_gains_ore(mine: Study, offer: Offer, availability: Availability) {
+  require is_sound(offer, mine, availability) and offer.trips > trips_to_beat(mine, availability)
   claim if is_clean(mine) and analyze(mine).output(availability) is some(had) {
     analyze(offer.study).output(availability) is some(output) and output.tonnes > had.tonnes
   }

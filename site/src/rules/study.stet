@@ -76,6 +76,8 @@ pub fn Study.is_too_steep(self, leg: Leg) -> Bool { leg.acceleration > @hoist.al
 
 // Nothing else in an analysis depends on the availability.
 pub fn Analysis.output(self, availability: Availability) -> Output? {
+  claim if result is some(output) { output.tonnes.units == output.trips * @payload.units }
+
   @trip.map(trip => hourly_output(trip, @payload, availability))
 }
 
