@@ -101,6 +101,14 @@ def check(tab, url):
     tab.click(".offer:last-child button")
     assert tab.text(".verdict").startswith("Accepted.") and not tab.text(".caution")
 
+    # The availability has to reach the worker: at 100%, Today's first offer would still give 540.
+    tab.run("localStorage.clear(); localStorage.availability = '75'; document.body.remove()")
+    tab.open(url)
+    took, _ = tab.search("Today at 75%")
+    assert took <= 10 and tab.text(".output .value") == "540 t/h"
+    tab.click(".offer:first-child button")
+    assert tab.text(".output .value") == "570 t/h"
+
 
 chromium = os.environ.get("CHROME_PATH") or shutil.which("chromium")
 if not chromium:
