@@ -112,17 +112,22 @@ numbers, as stretches of constant acceleration, so these hold exactly.
   its speed, rounded up. No accepted trip is quicker than the top speed allows.
 - **The timetable fills the cycle,** with no gap or overlap. It has a leg for each stop and stage, in
   order, with that one's time, speeds, heights and steepest acceleration.
-- **Hourly output counts only whole trips,** and as many as fit. The cut that's said to fit one more
-  trip is the least that does.
-- **A saved version's tonnes per hour are its own whole trips times its own payload.** It never has
-  more than an accepted version that's as quick and carries as much.
+- **Hourly output counts only whole trips,** and as many as fit in the available share of 3600 s. So
+  it's never more than the hoist could lift in that time. The cut that's said to fit one more trip
+  is the least that does.
+- **Lowering the availability never raises a trip's tonnes per hour.** It doesn't change whether the
+  trip is accepted, nor its cycle, heating, bounce, pull or acceleration, or which are over a limit.
+- **A saved version's tonnes per hour are its own whole trips times its own payload.** At any one
+  availability, they're what its study gives in the editor or as an offer, and never more than those
+  of an accepted version that's as quick and carries as much.
 - **No two versions have the same id or name,** whatever was in storage. Saving, deleting or putting
   back a version changes no other. One that's put back has the study that it had, and its name and
   id too if those are free. If stored ids or names clash, they're changed, and every study is kept.
-- **Every offer is a clean trip, with the whole trips that it's said to have.** It has your shaft,
-  hoist, loading, dumping and changeover, and your stages in their order, with their locks. A
-  locked stage or a wait keeps its entries and the speeds at both its ends, and a speed of 0 stays 0.
-  The search only proposes trips, and each is put through these checks before it's offered.
+- **Every offer is a clean trip, with the whole trips that it's said to have** at the availability
+  that was searched. It has your shaft, hoist, loading, dumping and changeover, and your stages in
+  their order, with their locks. A locked stage or a wait keeps its entries and the speeds at both
+  its ends, and a speed of 0 stays 0. The search only proposes trips, and each is put through these
+  checks before it's offered.
 - **An offer lists just the entries that it changes,** with their old and new values. Putting back
   any one of them loses a whole trip, or leaves the trip not clean.
 - **A clean trip gets at most two offers, each with more whole trips and more tonnes,** and any other
@@ -171,6 +176,9 @@ notice, and the others are kept. The next save sets the damaged text aside, unde
   release before locks stored, on Today.
 - How well the search does, on the examples and on some small trips that were worked out by hand,
   and that it repeats its offers. That a lock changes no figure, and stays with its stage.
+- That the examples' offers at 100% are those of the release before availability.
+- That the page gives one availability to the editor, the versions and the search, keeps it apart
+  from the trip, and drops the offers when it changes.
 - That a search of Today takes under 10 s, and that the page answers and can cancel during the
   largest study's. test/search.py tries those on the built site, and needs Python.
 - All that the page shows and does: its figures, charts and preview, the order of the ranking,
