@@ -118,6 +118,7 @@ pub fn choose_offers(mine: Study, proposals: [Stages], availability: Availabilit
   better = proposals
     .filter_map(proposal => offer_of(mine, proposal, availability))
     .filter(offer => offer.trips > (own_trips else -1))
+  prove every offer in better { is_sound(offer, mine, availability) }
   most = better.min_by(offer => (-offer.trips, offer.changes.size)) else return []
   fewest = better.min_by(offer => (offer.trips, offer.changes.size)) else return []
   if own_trips is none or fewest.trips == most.trips { [most] } else { [fewest, most] }

@@ -76,6 +76,11 @@ pub fn Study.is_too_steep(self, leg: Leg) -> Bool { leg.acceleration > @hoist.al
 
 // Nothing else in an analysis depends on the availability.
 pub fn Analysis.output(self, availability: Availability) -> Output? {
+  claim match @trip {
+    some(trip) => result == hourly_output(trip, @payload, availability)
+    none => result is none
+  }
+
   claim if result is some(output) { output.tonnes.units == output.trips * @payload.units }
 
   @trip.map(trip => hourly_output(trip, @payload, availability))
