@@ -86,82 +86,96 @@ button by the verdict searches for clean trips, and changes nothing until you us
 
 ## The rules, and what's proved
 
-The rules are in site/src/rules, which has no vars or views. The motion is worked out in whole
-numbers, as stretches of constant acceleration, so these hold exactly.
+These are proved for every trip that can be entered, apart from what's under "Where the proofs stop".
+Their code is in site/src/rules. It works out the motion in whole numbers, a tenth of a second at a
+time, so they hold exactly.
+
+### The trip and its verdict
 
 - **Every accepted trip ends at rest at the dumping level.** It starts from rest at the loading
   pocket, and never goes down, or above the dumping level. It never jumps: any change of speed or
   height takes at least a tenth of a second.
-- **Each stage's speed goes one way,** and stays between its two ends, whatever its easing.
+- **Within a stage, the speed only rises, only falls or stays the same,** whatever the easing.
 - **No accepted trip has either skip over a limit that binds it, at any depth** in that limit's zone,
   or over the top speed anywhere. Depths are told apart to 5 micrometers. A new zone binds both.
-- **Every plan gets a verdict, and is refused only if it misses the dumping level, doesn't stop,
-  speeds, or takes over an hour.** A refusal gives just those reasons that are true, with how far
-  the trip misses by and the speed that it ends at. It names each zone and skip that's over, and
-  none that keeps to its limit or isn't bound by it. A refused trip has no output, and can't be
-  saved as a version.
-- **The stages that are too fast are all those in which either skip is over a limit,** and no others.
-  A cruise with no room passes no depth, so it's never one.
-- **A trip is found too steep just when some change of speed is above the allowed acceleration,**
-  braking included. Equal passes, and it never refuses a trip. A stage's steepest acceleration is
-  its change of speed, over its time less the easing that fits, rounded up to 0.01 m/s². The stage
-  that's named has the highest such figure, and is the earliest that does.
+- **Every trip gets a verdict, and is refused only if it misses the dumping level, doesn't stop,
+  speeds, or takes over an hour.** A refusal gives all the reasons that are true and no others, with
+  how far the trip misses by, the speed that it ends at, and each zone and skip that's over. A
+  refused trip has no output, and can't be saved as a version.
+- **A stage is too fast if either skip is over a limit during it,** and never otherwise.
+- **A trip is too steep if a change of speed is above the allowed acceleration,** braking included,
+  and never otherwise. Equal passes, and being too steep never refuses a trip. A stage's steepest
+  acceleration is its change of speed, divided by its time less the easing that fits, rounded up to
+  0.01 m/s². The warning names the steepest stage, or the earliest on a tie.
 - **The cruise fills the shaft** whenever it has speed and the other stages leave room. Each of
   those covers its mean speed times its time, whatever its easing.
-- **The cycle is the sum of the times that were entered and the cruise's,** which is its length over
-  its speed, rounded up. No accepted trip is quicker than the top speed allows.
-- **The timetable fills the cycle,** with no gap or overlap. It has a leg for each stop and stage, in
-  order, with that one's time, speeds, heights and steepest acceleration.
+- **The cycle is the times that you entered plus the cruise's,** which is its length over its speed,
+  rounded up. No accepted trip is quicker than the top speed allows.
+- **The stops and stages follow one another in order, and fill the cycle** with no gap or overlap.
+  Each is listed with its own time, speeds, heights and steepest acceleration.
+
+### Output and versions
+
 - **Hourly output counts only whole trips,** and as many as fit in the available share of 3600 s. So
   it's never more than the hoist could lift in that time. The cut that's said to fit one more trip
   is the least that does.
 - **Lowering the availability never raises a trip's tonnes per hour.** It doesn't change whether the
   trip is accepted, nor its cycle, heating, bounce, pull or acceleration, or which are over a limit.
-- **A saved version's tonnes per hour are its own whole trips times its own payload.** At any one
-  availability, they're what its study gives in the editor or as an offer, and never more than those
-  of an accepted version that's as quick and carries as much.
-- **No two versions have the same id or name,** whatever was in storage. Saving, deleting or putting
-  back a version changes no other. One that's put back has the study that it had, and its name and
-  id too if those are free. If stored ids or names clash, they're changed, and every study is kept.
+- **A version's tonnes per hour are its own whole trips times its own payload.** At any one
+  availability, the same entries give the same tonnes in the editor, as an offer and as a version.
+  An accepted version that's as quick as another, and carries as much, never gives fewer.
+- **No two versions have the same id or name.** If stored ones clash, they're renumbered or renamed,
+  and none is dropped for it.
+- **Saving, deleting or putting back a version changes no other.** One that's put back has the entries
+  that it had, and its name too if that's free.
+
+### Offers
+
 - **Every offer is a clean trip, with the whole trips that it's said to have** at the availability
-  that was searched. It has your shaft, hoist, loading, dumping and changeover, and your stages in
-  their order, with their locks. A locked stage or a wait keeps its entries and the speeds at both
-  its ends, and a speed of 0 stays 0. The search only proposes trips, and each is put through these
-  checks before it's offered.
-- **An offer lists just the entries that it changes,** with their old and new values. Putting back
-  any one of them loses a whole trip, or leaves the trip not clean.
-- **A clean trip gets at most two offers, each with more whole trips and more tonnes,** and any other
-  trip gets at most one. Among the proposals that pass, with their needless changes put back, the
-  last offer has the most trips, and a clean trip's first has the fewest extra. The quickest cycle
-  that's reported is that of a clean trip that keeps your locks, and is no longer than a clean
-  trip's own.
+  that was searched. Each trip that the search finds is checked for this before it's offered.
+- **An offer keeps what it must:** your shaft, hoist, loading, dumping and changeover, and your stages
+  in their order, with their locks. A locked stage or a wait keeps its entries and the speeds at both
+  its ends, and a speed of 0 stays 0.
+- **An offer lists every entry that it changes, and no other,** with the old and new values. Putting
+  back any one of them loses a whole trip, or leaves the trip not clean.
+- **A clean trip gets at most two offers, each with more whole trips and more tonnes.** The second has
+  more trips than the first. Any other trip gets at most one offer, which may give fewer tonnes, or 0.
+- **The "quickest clean cycle" that's reported is no longer than your own clean trip's.**
 
 ### Where the proofs stop
 
-- That the search proposes anything good, or ends, is only tested. "Clean" goes by the same
-  estimates of heating, pull and bounce as the verdict does, and those are only tested too.
-- Only fitting and judging a trip are proved never to panic. The rest is proved for calls that return.
-- The conversions of meters and m/s to whole units are proved to agree. Those back again are tested.
+- **Nothing is proved of the page itself,** which reads your entries, keeps them, passes them to these
+  rules and shows the answers. So what Undo, opening a version or a reload does is only tested.
+- **Heating, pull and bounce are estimates, and are only tested.** So "clean" is proved to mean that
+  those estimates are within their limits, and not that the estimates are right.
+- **That the search finds anything, or ends, is only tested.** A search that never made an offer would
+  keep every rule above. Picking the offers with the fewest extra and the most trips is proved, and
+  so is picking the quickest clean cycle that keeps your locks. That the search gives those steps
+  all that it found, and reports what they pick, is only tested.
+- Only the verdict is proved always to give an answer. The rest is proved right whenever it gives one.
+- Turning meters and m/s into whole numbers is proved. Turning them back, to show them, is only tested.
 - No limit binds the rising skip above the dumping level, or the descending one below the pocket.
   Such a trip is already refused for overshooting.
 - A change of speed that's too steep only gets a warning. Rope slip itself isn't modeled.
 - Names are compared exactly, so "Today" and "today" are two names. Tidying the spaces in a typed
   name is only tested.
-- No claim covers the page, which passes the entries to these rules and shows their answers.
 
 ### Checked at run time
 
 Each entry's range is checked when it's edited or read from storage. So are the limits on how many
 stages and zones there are, that their ids differ, and that a plan has one cruise. A stored trip that
 fails gives way to the example, with a notice. A stored version that fails is left out, with a
-notice, and the others are kept. The next save sets the damaged text aside, under the storage key
-"versions.replaced", if there's room.
+notice, and the others are kept. But if the list itself can't be read, as when it's cut short, all
+the versions give way to the examples, with a notice. If there's room, the next save sets the damaged
+text aside, under the storage key "versions.replaced", or "versions.unread" for a whole list.
 
 ### Only tested
 
 - The preview's speed, height and load, and so the shape of the easing, against a plain model on
   generated plans. The pull and the heating are tested on generated hoists too.
 - That a stage's steepest acceleration is the most that its preview reaches, on generated plans.
+  That isn't so if the easing takes up the whole stage. The preview then misses the steepest instant,
+  so the peak pull reads low, and can miss a warning: 541 kN for 565 in a stage of one second.
 - The bounce, against a slow model that makes the same assumptions, on generated trips and hoists
   from the whole of the fields' ranges. They agree to 0.1% of the peak at every tick. Those trips
   have two ramps of up to 20 s, and reach 10 m/s or more.
