@@ -69,3 +69,73 @@ These are gaps that README.md or a test names. I saw each, and don't count them 
 - **Is one copy of the versions enough?** Cutting the last 300 characters off their stored text loses
   all six, with a notice. The next save sets the text aside, but the page can't bring it back. A
   deleted version can be put back for only 10 s.
+
+## 2027-01-08, a second look, at 1993c20
+
+Two more small bugs, in dragging and in typing. The two above are still open, as the code hasn't
+changed. I found no wrong verdict, lost work or panic. The first question below may matter more than
+any of the bugs.
+
+### What I tried
+
+All of it was on the built site, in Chromium, and kept to what the review above left out.
+
+- 150 generated studies against a model written for this review, with smooth easing and steps of
+  4 ms. The heating, the stages marked "too fast" and the speeds in all 230 reasons agreed. The pull
+  was at worst 7.5% low, in a stage that's all easing, as above. The bounce was within 4% on 140. It
+  read 5% low on that same study, and high on nine, by at most 23% (5 mm) or 18 mm (6%).
+- Searches of 103 odd plans: no brake, the cruise first or last, stops on the way, random locks, and
+  24 stages of 300 s. Each of the 42 offers that I used was clean, with the figures that it showed.
+  The slowest search, of 24 stages in 3880 s, took 36 s, where README.md says about 20. A search
+  whose files can't be loaded says so, and works on the next try.
+- Where each corner of the chart can be grabbed, at seven sizes of window. Dragging, typing and
+  tapping by touch, on a phone's screen.
+- Other ways to write a number, the mouse wheel over a field, Ctrl+Z in dialogs and after Open and
+  "Use this", 302 steps of Undo, and each stage's "Ease for one swing of the rope".
+- Sorting 26 versions by each column, both ways.
+
+### Bugs, worst first
+
+**1. Dragging the loading's corner, or the last creep's, changes the next stage instead.**
+
+- **Input:** with nothing stored, in a window of 1440 × 900, press on the very middle of the speed
+  chart's first dot, the orange one at 12 s. Drag it 15 px to the left, and let go.
+- **Right answer:** loading falls to about 8 s, and no other entry changes. That dot ends the
+  loading, and the chart says "Drag a corner". Typing 8.0 gives 750 t/h, with no warning.
+- **What it did:** loading stayed at 12.0 s, and stage 2 went from 2.0 s to 0.1 s. That gives 720 t/h,
+  with 843 mm of bounce and three warnings. The label at the pointer does name stage 2, and Undo
+  takes it back.
+- Likewise, dragging the middle of the dot that ends "11. Creep" 8 px to the left sets stage 12 to
+  0.1 s, and leaves the creep alone.
+- Each of these dots is drawn clearly apart from the next, yet most of the first grabs stage 2: 65%
+  of it at 1536 px wide, 75% at 1440, 93% at 1280, and all of it at 390. At 1920 its middle works.
+
+**2. A good number is turned away if it has an extra 0 at the end.**
+
+- **Input:** in Today, type 12.50 for stage 1's time, and press Tab.
+- **Right answer:** loading takes 12.5 s. That's in range and a whole number of tenths, and the
+  speeds in the next column are written in just this way, as 0.50 and 10.00.
+- **What it did:** it went back to 12.0, and said only "1. Load time: This isn't valid." Nothing says
+  what to change, where a limit of 8.333 is told its two nearest values.
+- It's the same for an easing of 1.50 or 0.00, 28.50 t of ore, a zone's end at 950.00 m, a limit of
+  8.500 m/s, a rated pull of 300.0 kN, and an availability of 75.0.
+
+### For the owner to decide
+
+I don't count these as bugs.
+
+- **Should the descending skip's bounce count?** Only the rising skip's is estimated, and neither
+  README.md nor "How it works" says so. At the last stop, that skip is on 40 m of rope and the other
+  is on 1040 m, so a hard stop looks free, and the search uses it. Open Tuned to the rope, search, and
+  use the offer, which cuts stage 12 to 0.9 s. The page shows 63 mm and no warning. By the page's own
+  kind of spring, my model gives the rising skip 63 mm too, but takes the descending one from 44 mm
+  to **194 mm, where 150 is allowed**. In Today, setting stage 12 to 0.7 s gives it 181 mm, and the
+  page still shows 119.
+- **Should the line beside the fields on a small screen show every warning?** It shows only that of a
+  steep stage. At 390 px wide, set Today's ore to 40 t. The line is green, and says "Accepted:
+  960 t/h, 147.4 s". The 167% heating and the pull of 581 kN are warned of only off the screen.
+- **Is a single skip to be supported?** README.md says to enter its return as the changeover, and that
+  the heating then reads low. Flat out with a changeover of 110 s goes from 102% to 56%, and loses
+  that warning. Nothing on the page says that the figure is low.
+- **Will the site be put in a folder of a web server?** As it's released, it runs only at a server's
+  top. In a folder, it shows just "This page did not load fully", and README.md doesn't mention that.
