@@ -1,5 +1,5 @@
-import test_tabs { css }
-import ./helpers { enter, faults, figures, open_page, pick, style }
+import test_tabs { BrowserTab, css }
+import ./helpers { enter, faults, figures, open_new_page, open_page, pick, save_as, style }
 
 with test_tabs
 
@@ -100,4 +100,49 @@ test "the verdict starts at the top of its panel, however tall that is" {
   for _ in 0..3 { pick(tab, "1. Load", "Add a wait below") }
   panel = tab.bounding_box(css(".verdict"))
   expect panel.height > 200.0 and tab.bounding_box(css(".verdict .success")).y - panel.y < 20.0
+}
+
+// The ticket's figures are from another model, so they may be 3 mm either way.
+fn bounce_is_about(tab: BrowserTab, millimeters: Int) -> Bool {
+  shown = figures(tab)[3].replace(" mm", "").to_int() else panic("that isn't a bounce")
+  (shown - millimeters).abs() <= 3
+}
+
+fn cautions(tab: BrowserTab) -> List<Text> { tab.texts(css(".caution")) }
+
+const descending_warning = "The descending skip would bounce more than the 150 mm allowed."
+
+test "a hard last stop bounces the descending skip, in the editor and as a version" {
+  tab = open_new_page()
+  enter(tab, "12. Brake time", "0.7")
+  expect figures(tab)[..2] == ["720 t/h", "146.1 s"] and bounce_is_about(tab, 181)
+  expect tab.is_visible("Accepted.") and cautions(tab) == [descending_warning]
+
+  save_as(tab, "Hard stop")
+  expect tab.texts(css(".versions .name"))[2] == "Hard stop"
+  expect tab.texts(css(".versions tr:nth-child(3) .warning")) == [figures(tab)[3]]
+
+  enter(tab, "12. Brake time", "1.0")
+  expect bounce_is_about(tab, 147) and cautions(tab) == []
+  enter(tab, "12. Brake time", "1.5")
+  expect figures(tab)[3] == "119 mm"
+}
+
+test "a tuned trip with a hard last stop is warned of, and one as quick without it is clean" {
+  tab = open_new_page()
+  tab.click("Open Tuned to the rope")
+  enter(tab, "6. Accelerate speed", "15.95")
+  for (leg, time) in [("6. Accelerate", "7.6"), ("11. Creep", "4.7"), ("12. Brake", "0.9")] {
+    enter(tab, "{leg} time", time)
+  }
+
+  expect figures(tab)[..2] == ["780 t/h", "138.4 s"] and bounce_is_about(tab, 194)
+  expect cautions(tab) == [descending_warning]
+
+  for (leg, time) in [("3. Creep", "4.6"), ("11. Creep", "4.5"), ("12. Brake", "1.5")] {
+    enter(tab, "{leg} time", time)
+  }
+
+  expect figures(tab)[..2] == ["780 t/h", "138.4 s"] and bounce_is_about(tab, 81)
+  expect cautions(tab) == []
 }
