@@ -6,19 +6,24 @@ import ./helpers { Brief }
 import ./hoist { Hoist, Tenths }
 import ./motion { fit }
 import ./plan { Plan, numbered, ramp }
+import ./shaft { Skip }
+import ./study { Study }
 import ./units { Meters, MetersPerSecond, Seconds, ShaftDepth, Tonnes }
 
 // In tonnes, kN and meters. `settling` is how fast pouring ore lowers the point of rest.
 data Rope { mass: F64, stiffness: F64, drag: F64, settling: F64 }
 
-fn rope_at(frame: Frame, seconds: F64, hoist: Hoist, depth: F64) -> Rope {
-  height = min(frame.height + frame.speed * seconds, depth)
-  length = depth + 40.0 - height
-  ore = F64(hoist.payload) * (frame.fill + frame.flow * seconds)
+// The descending skip starts at the dumping level, and never has any ore.
+fn rope_at(skip: Skip, frame: Frame, seconds: F64, hoist: Hoist, depth: F64) -> Rope {
+  wound = min(frame.height + frame.speed * seconds, depth)
+  length = 40.0 + if skip == :rising { depth - wound } else { wound }
+  height = depth + 40.0 - length
+  payload = if skip == :rising { F64(hoist.payload) } else { 0.0 }
+  ore = payload * (frame.fill + frame.flow * seconds)
   mass = F64(hoist.skip_mass) + ore + F64(hoist.rope_mass) / 1000.0 * (height + length / 3.0)
   stiffness = 1000.0 * F64(hoist.rope_stiffness) / length
   drag = F64(hoist.damping) / 100.0 * 2.0 * (stiffness * mass).sqrt()
-  Rope { mass, stiffness, drag, settling: F64(hoist.payload) * 9.81 * frame.flow / stiffness }
+  Rope { mass, stiffness, drag, settling: payload * 9.81 * frame.flow / stiffness }
 }
 
 // How fast the skip's sag below its point of rest is changing, and how fast its sinking is.
@@ -42,10 +47,17 @@ fn Rope.step(self, sag: F64, sinking: F64, seconds: F64) -> (F64, F64) {
 type Winding = by_ticks | smooth
 
 // Returns the bounce at the start of each tick, and its peak at any time.
-fn slow_bounce(frames: [Frame], hoist: Hoist, depth: F64, winding: Winding) -> (List<F64>, F64) {
+fn slow_bounce(
+  skip: Skip,
+  frames: [Frame],
+  hoist: Hoist,
+  depth: F64,
+  winding: Winding,
+) -> (List<F64>, F64) {
   var bounces = List<F64>(), widest = 0.0, sag = 0.0, sinking = 0.0, last_acceleration = 0.0
   for frame in frames {
-    halfway = rope_at(frame, 0.05, hoist, depth)
+    halfway = rope_at(skip, frame, 0.05, hoist, depth)
+    upward = if skip == :rising { frame.acceleration } else { -frame.acceleration }
 
     // That's about 200 steps to a swing, however stiff the rope.
     steps = (3.0 * (halfway.stiffness / halfway.mass).sqrt()).to_int_clamped(20, 10_000)
@@ -53,11 +65,11 @@ fn slow_bounce(frames: [Frame], hoist: Hoist, depth: F64, winding: Winding) -> (
     for step in 0..steps {
       rope = match winding {
         :by_ticks => halfway
-        :smooth => rope_at(frame, (F64(step) + 0.5) * seconds, hoist, depth)
+        :smooth => rope_at(skip, frame, (F64(step) + 0.5) * seconds, hoist, depth)
       }
 
       if step == 0 {
-        sag -= rope.mass * (frame.acceleration - last_acceleration) / rope.stiffness
+        sag -= rope.mass * (upward - last_acceleration) / rope.stiffness
         bounces.push(-sag)
         widest = max(widest, sag.abs())
       }
@@ -66,7 +78,7 @@ fn slow_bounce(frames: [Frame], hoist: Hoist, depth: F64, winding: Winding) -> (
       widest = max(widest, sag.abs())
     }
 
-    last_acceleration = frame.acceleration
+    last_acceleration = upward
   }
 
   (bounces, widest)
@@ -74,6 +86,21 @@ fn slow_bounce(frames: [Frame], hoist: Hoist, depth: F64, winding: Winding) -> (
 
 fn played(plan: Plan, hoist: Hoist, depth: ShaftDepth) -> Estimate {
   estimate(plan, fit(plan.stages, depth), hoist, F64(depth))
+}
+
+// The furthest that either skip swings, in meters.
+fn slow_peak(frames: [Frame], hoist: Hoist, depth: F64, winding: Winding) -> F64 {
+  max(
+    slow_bounce(:rising, frames, hoist, depth, winding).1,
+    slow_bounce(:descending, frames, hoist, depth, winding).1,
+  )
+}
+
+// Whether neither skip bounces more than is allowed, to within the model's own 0.1%.
+pub fn keeps_both_skips_steady(study: Study) -> Bool {
+  frames = played(study.plan, study.hoist, study.shaft.depth).frames
+  1000.0 * slow_peak(frames, study.hoist, F64(study.shaft.depth), :by_ticks)
+    <= 1.001 * F64(study.hoist.allowed_bounce)
 }
 
 // This only keeps a trip short enough to follow in small steps.
@@ -90,8 +117,10 @@ test "on any hoist, the bounce at every tick is the slow model's, to 0.1% of its
   stages = numbered([ramp(speed, rising, rise_easing), :cruise, ramp(0, braking, brake_easing)])
   found = played(Plan { loading, stages, dumping, changeover: 3 }, hoist, depth)
 
-  (bounces, widest) = slow_bounce(found.frames, hoist, F64(depth), :by_ticks)
-  expect (found.peak_bounce - widest).abs() <= 0.001 * widest
+  peak = slow_peak(found.frames, hoist, F64(depth), :by_ticks)
+  expect (found.peak_bounce - peak).abs() <= 0.001 * peak
+
+  (bounces, widest) = slow_bounce(:rising, found.frames, hoist, F64(depth), :by_ticks)
   for tick, frame in found.frames {
     expect (frame.bounce - bounces[tick]).abs() <= 0.001 * widest
   }
@@ -124,6 +153,6 @@ test "on a usual hoist, the peak bounce is within 2% of a smoothly wound rope's"
   stages = numbered([ramp(speed, rising, easing), :cruise, ramp(0, braking, easing)])
   found = played(Plan { loading, stages, dumping, changeover: 3 }, hoist, depth)
 
-  (_, widest) = slow_bounce(found.frames, hoist, F64(depth), :smooth)
+  widest = slow_peak(found.frames, hoist, F64(depth), :smooth)
   expect (found.peak_bounce - widest).abs() <= 0.02 * widest
 }

@@ -3,12 +3,15 @@ import ./example
 import ./helpers { roomy_trip }
 import ./plan { Move, numbered, ramp }
 import ./retiming { Change, Field, is_retiming, value_of }
+import ./rope_model { keeps_both_skips_steady }
 import ./study { analyze }
 
-// Checks each offer as she would, by the verdict and by typing each old value back.
+// Checks each offer by the slow model of the ropes, and as she would, by the verdict and by typing
+// each old value back.
 fn trips_offered(mine: Study, availability: Availability = 100) -> List<Int> {
   search(mine, availability).offers.map(offer => {
     expect clean_trips(offer.study, availability) == offer.trips
+    expect keeps_both_skips_steady(offer.study)
     var restored: List<Stage> = offer.study.plan.stages
     for change in offer.changes {
       (at, field) = (change.entry.at, change.entry.field)
@@ -30,6 +33,11 @@ fn trips_offered(mine: Study, availability: Availability = 100) -> List<Int> {
 test "Today gains one trip, or at least two" {
   set_time_limit(120s)
   expect trips_offered(example.today) is [25, most] and most >= 26
+}
+
+test "Tuned to the rope gains a trip" {
+  set_time_limit(120s)
+  expect trips_offered(example.first_shelf.versions[1].study).max() is some(most) and most >= 26
 }
 
 // These are from the release before availability. Each change is a stage's place, a field and its
