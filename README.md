@@ -20,9 +20,12 @@ only in Chromium.
 - **Describe your mine** under "Shaft and limits" and "Hoist". Each zone binds both skips, or just
   the rising or the descending one. An accepted verdict names those that bind just one.
 - **Zones from an earlier release open as "Rising only",** which is how they were judged, so their
-  trips keep their verdicts and figures. Its hoists are allowed an acceleration of 1.20 m/s².
+  trips keep their verdicts and output. Its hoists are allowed an acceleration of 1.20 m/s².
 - **Watch the skip** in the preview, or click a chart to see that moment. In the plots, ↑ is the
   rising skip and ↓ the descending one.
+- **Peak bounce is the larger of the two skips',** wherever it's shown, warned of or searched by, and
+  for versions that were saved earlier too. The warning names the skip that bounces more, or the
+  rising one if they're the same to the millimeter.
 - **Save versions,** which are ranked by tonnes per hour and compared with one that you choose. They
   and the trip that you're editing are kept in this browser only. Opening a version replaces the
   stages, the shaft and the hoist, so it asks first if those aren't saved.
@@ -132,7 +135,8 @@ time, so they hold exactly.
 ### Offers
 
 - **Every offer is a clean trip, with the whole trips that it's said to have** at the availability
-  that was searched. Each trip that the search finds is checked for this before it's offered.
+  that was searched. Each trip that the search finds is checked for this before it's offered. So
+  neither skip's estimated bounce is more than is allowed.
 - **An offer keeps what it must:** your shaft, hoist, loading, dumping and changeover, and your stages
   in their order, with their locks. A locked stage or a wait keeps its entries and the speeds at both
   its ends, and a speed of 0 stays 0.
@@ -176,9 +180,9 @@ text aside, under the storage key "versions.replaced", or "versions.unread" for 
 - That a stage's steepest acceleration is the most that its preview reaches, on generated plans.
   That isn't so if the easing takes up the whole stage. The preview then misses the steepest instant,
   so the peak pull reads low, and can miss a warning: 541 kN for 565 in a stage of one second.
-- The bounce, against a slow model that makes the same assumptions, on generated trips and hoists
-  from the whole of the fields' ranges. They agree to 0.1% of the peak at every tick. Those trips
-  have two ramps of up to 20 s, and reach 10 m/s or more.
+- Each skip's bounce, against a slow model that makes the same assumptions, on generated trips and
+  hoists from the whole of the fields' ranges. They agree to 0.1% of the peak at every tick. Those
+  trips have two ramps of up to 20 s, and reach 10 m/s or more. The model also checks some offers.
 - The estimate holds the rope's length and load fixed for each tenth of a second. On usual hoists,
   its peak is within 2% of a smoothly wound rope's. On extreme ones it can be further off: it has
   read about 20% low (0.7 mm) and 20% high (10 mm) for a very stiff rope and a skip filled in 0.1 s.
@@ -190,7 +194,7 @@ text aside, under the storage key "versions.replaced", or "versions.unread" for 
   release before locks stored, on Today.
 - How well the search does, on the examples and on some small trips that were worked out by hand,
   and that it repeats its offers. That a lock changes no figure, and stays with its stage.
-- That the examples' offers at 100% are those of the release before availability.
+- That the examples' offers at 100% don't change unnoticed.
 - That the page gives one availability to the editor, the versions and the search, keeps it apart
   from the trip, and drops the offers when it changes.
 - That a search of Today takes under 10 s, and that the page answers and can cancel during the
@@ -217,8 +221,10 @@ The brief left these open.
   have one speed, so a broken top speed is reported once, at the rising skip's depth.
 - Depths are below the dumping level. A zone includes its ends, and stays put if the pocket moves.
 - Times are in tenths of a second. The cruise's is rounded up, so output is never overstated.
-- The skip is one mass on one damped spring, and heating goes by the mean square of the pull. Those
+- Each skip is one mass on one damped spring, and heating goes by the mean square of the pull. Those
   are estimates, so too much of either gives a warning, and doesn't refuse the trip.
+- The descending skip starts still at the dumping level, and stays empty through the cycle. Neither
+  skip's swing reaches the other, or is carried into the next cycle.
 - The warning of a steep change of speed is given for a refused trip too. It isn't among the reasons.
 - A version that's put back, or read from storage, gets " (restored)" after a name that's taken.
 

@@ -3,11 +3,13 @@
 import ./hoist { Hoist, gravity }
 import ./motion { Motion, Stretch }
 import ./plan { Plan }
+import ./shaft { Skip }
 import ./spring { Spring, Swing }
 import ./units { in_meters, in_meters_per_second, in_seconds, ticks_per_hour }
 
-// How things stand at the start of a tick, in meters, seconds and kN. `fill` runs from 0 for an
-// empty skip to 1, and `bounce` is how far the skip is above where a steady pull would hold it.
+// How things stand at the start of a tick, in meters, seconds and kN. The motion and the load are
+// the rising skip's, and `fill` runs from 0 for an empty skip to 1. A bounce is how far a skip is
+// above where a steady pull would hold it.
 pub data Frame {
   height: F64,
   fill: F64,
@@ -15,27 +17,38 @@ pub data Frame {
   speed: F64 = 0.0,
   acceleration: F64 = 0.0,
   pull: F64 = 0.0,
-  bounce: F64 = 0.0,
+  rising_bounce: F64 = 0.0,
+  descending_bounce: F64 = 0.0,
 }
 
-// `heating` is the motor's mean heat as a share of what it's rated for.
+pub fn Frame.bounce(self, skip: Skip) -> F64 {
+  if skip == :rising { @rising_bounce } else { @descending_bounce }
+}
+
+// Each bounce is that skip's widest. `heating` is the motor's mean heat as a share of what it's
+// rated for.
 pub data Estimate {
   frames: List<Frame>,
-  peak_bounce: F64,
+  rising_bounce: F64,
+  descending_bounce: F64,
   peak_pull: F64,
   rms_pull: F64,
   heating: F64,
 }
 
+pub fn Estimate.peak_bounce(self) -> F64 { max(@rising_bounce, @descending_bounce) }
+
 pub fn estimate(plan: Plan, motion: Motion, hoist: Hoist, depth: F64) -> Estimate {
   var frames = cycle_frames(plan, motion)
   add_pull(edit frames, hoist, depth)
-  peak_bounce = add_bounce(edit frames, hoist, depth)
+  rising_bounce = add_bounce(edit frames, :rising, hoist, depth)
+  descending_bounce = add_bounce(edit frames, :descending, hoist, depth)
 
   // Heat goes by the square of the current, and the current goes by the pull.
   mean_square = frames.sum(frame => frame.pull * frame.pull) / F64(frames.size)
   Estimate {
-    peak_bounce,
+    rising_bounce,
+    descending_bounce,
     peak_pull: peak(frames, frame => frame.pull),
     rms_pull: mean_square.sqrt(),
     heating: mean_square / F64(hoist.rated_pull).powi(2),
@@ -96,20 +109,29 @@ fn add_pull(edit frames: List<Frame>, hoist: Hoist, depth: F64) {
 // A change in acceleration moves the point where the skip would hang still. The skip can't jump
 // there, so it's left that far off, and swings. Flowing ore moves that point steadily, so when the
 // flow starts or stops, it's the skip's speed that's left off. Returns the widest swing.
-fn add_bounce(edit frames: List<Frame>, hoist: Hoist, depth: F64) -> F64 {
+fn add_bounce(edit frames: List<Frame>, skip: Skip, hoist: Hoist, depth: F64) -> F64 {
   var swing = Swing {}, widest = 0.0, last_flow = 0.0, last_acceleration = 0.0
   for edit frame in frames {
-    spring = spring_during(frame, hoist, depth)
-    swing.offset += (frame.acceleration - last_acceleration) * spring.mass / spring.stiffness
-    swing.rate += (frame.flow - last_flow) * F64(hoist.payload) * gravity / spring.stiffness
-    frame.bounce = swing.offset
+    own = if skip == :rising { copy frame } else { frame.mirrored(depth) }
+    spring = spring_during(own, hoist, depth)
+    swing.offset += (own.acceleration - last_acceleration) * spring.mass / spring.stiffness
+    swing.rate += (own.flow - last_flow) * F64(hoist.payload) * gravity / spring.stiffness
+    match skip {
+      :rising => frame.rising_bounce = swing.offset
+      :descending => frame.descending_bounce = swing.offset
+    }
 
     widest = max(widest, spring.widest_swing(swing, in_seconds(1)))
     swing = spring.swing_after(swing, in_seconds(1))
-    (last_flow, last_acceleration) = (frame.flow, frame.acceleration)
+    (last_flow, last_acceleration) = (own.flow, own.acceleration)
   }
 
   widest
+}
+
+// The descending skip's motion and load. It starts at the dumping level, and stays empty.
+fn Frame.mirrored(self, depth: F64) -> Frame {
+  Frame { height: depth - @height, fill: 0.0, speed: -@speed, acceleration: -@acceleration }
 }
 
 // For the whole of a tick, the rope is taken to be as it is halfway through.

@@ -47,17 +47,17 @@ test "heating is the mean square of the pull over the whole cycle" {
 
 test "a sudden start bounces the skip by its mass times the acceleration over the stiffness" {
   first_swing = from_stillness(0)[..25]
-  expect (peak(first_swing, frame => frame.bounce) - 50.0 / 316.0).abs() < 0.001
-  expect first_swing[0].bounce > 0.15 and first_swing[12].bounce < -0.15
+  expect (peak(first_swing, frame => frame.rising_bounce) - 50.0 / 316.0).abs() < 0.001
+  expect first_swing[0].rising_bounce > 0.15 and first_swing[12].rising_bounce < -0.15
 }
 
 test "easing for one period of the rope leaves it almost still, and half a period doesn't" {
-  expect peak(from_stillness(2.5)[30..70], frame => frame.bounce) < 0.002
-  expect peak(from_stillness(1.2)[30..70], frame => frame.bounce) > 0.1
+  expect peak(from_stillness(2.5)[30..70], frame => frame.rising_bounce) < 0.002
+  expect peak(from_stillness(1.2)[30..70], frame => frame.rising_bounce) > 0.1
 }
 
 test "the swing that loading leaves is carried up the shaft" {
-  expect peak(played(lift(2.5)).frames[130..170], frame => frame.bounce) > 0.04
+  expect peak(played(lift(2.5)).frames[130..170], frame => frame.rising_bounce) > 0.04
 }
 
 test "ore that's dropped in at once bounces the skip by its weight over the stiffness" {
@@ -65,15 +65,15 @@ test "ore that's dropped in at once bounces the skip by its weight over the stif
   frames = played(plan, Hoist { ..machine, damping: 5 }).frames
 
   // While it pours, the skip already follows by (ω t)² / 6 + ζ ω t of that, which is 2.7% at 40 t.
-  expect (frames[1].bounce - 0.973 * 196.2 / 316.0).abs() < 0.001
+  expect (frames[1].rising_bounce - 0.973 * 196.2 / 316.0).abs() < 0.001
 
   // With 5% damping, each swing is exp(-0.1 π) of the one before.
-  expect (frames[26].bounce / frames[1].bounce - 0.730).abs() < 0.002
+  expect (frames[26].rising_bounce / frames[1].rising_bounce - 0.730).abs() < 0.002
 }
 
 test "any hoist gives an estimate" (hoist: Hoist) {
   found = played(lift(), hoist)
-  expect found.peak_bounce.is_finite() and found.heating.is_finite()
+  expect found.peak_bounce().is_finite() and found.heating.is_finite()
 }
 
 test "only the first hour of a crawl is played" {
@@ -107,5 +107,5 @@ fn plain_peak_bounce(frames: [Frame]) -> F64 {
 test "each example's bounce is within 0.3 mm of the plain model's" {
   study = example.first_shelf.versions[each(0..3)].study
   found = estimate(study.plan, fit(study.plan.stages, 1000), study.hoist, 1000.0)
-  expect (found.peak_bounce - plain_peak_bounce(found.frames)).abs() < 0.0003
+  expect (found.peak_bounce() - plain_peak_bounce(found.frames)).abs() < 0.0003
 }

@@ -27,3 +27,11 @@ test "the tuned example eases each large change of speed for one period of the r
       and change.easing == study.rope_period(legs[at + 1])
   }
 }
+
+// The descending skips' figures are the ticket's, which may be 3 mm either way.
+test "each example's peak bounce is its rising skip's" {
+  (at, rising, descending) = each((0, 119, 62), (1, 63, 44), (2, 210, 150))
+  strain = analyze(first_shelf.versions[at].study).strain
+  expect strain.bounce.value == rising and strain.bouncier_skip() == :rising
+  expect (strain.descending_bounce - descending).abs() <= 3
+}

@@ -44,9 +44,9 @@ pub fn Hoist.pull(self, acceleration: F64, depth: F64) -> F64 {
 // The skip and its rope, as one mass on one spring. The tail rope hangs from the skip, and a third
 // of a spring's own mass swings with its load.
 pub fn Hoist.spring(self, height: F64, depth: F64, fill: F64 = 1.0) -> Spring {
-  // A refused trip may overshoot, and is still previewed.
-  above = max(depth - height, 0.0) + headroom
-  below = min(height, depth)
+  // A refused trip may take a skip past either end of the shaft, and is still previewed.
+  below = height.clamp(0.0, depth)
+  above = depth - below + headroom
   ropes = (below + above / 3.0) * F64(@rope_mass) / 1000.0
   Spring {
     mass: F64(@skip_mass) + fill * F64(@payload) + ropes,

@@ -12,13 +12,14 @@ pub fn with_stages(study: Study, stages: Stages) -> Study {
   Study { ..study, plan: Plan { ..study.plan, stages: copy stages } }
 }
 
-// It's accepted, with no warning of heating, pull, bounce or acceleration.
+// It's accepted, with no warning of heating, pull, acceleration or either skip's bounce.
 pub spec fn is_clean(study: Study) -> Bool {
   (strain, hoist) = (analyze(study).strain, study.hoist)
   judge(study.plan, study.shaft) is :accepted(_)
     and strain.heating.value <= 100
     and strain.pull.value <= hoist.peak_pull
-    and strain.bounce.value <= hoist.allowed_bounce
+    and strain.rising_bounce <= hoist.allowed_bounce
+    and strain.descending_bounce <= hoist.allowed_bounce
     and analyze(study).steepest.acceleration <= hoist.allowed_acceleration
 }
 

@@ -106,7 +106,7 @@ pub fn keeps_both_skips_steady(study: Study) -> Bool {
 // This only keeps a trip short enough to follow in small steps.
 type Brisk = MetersPerSecond where 10 <= it <= 30
 
-test "on any hoist, the bounce at every tick is the slow model's, to 0.1% of its peak" (
+test "on any hoist, each skip's bounce at every tick is the slow model's, to 0.1% of its peak" (
   hoist: Hoist,
   depth: ShaftDepth,
   speed: Brisk,
@@ -117,13 +117,19 @@ test "on any hoist, the bounce at every tick is the slow model's, to 0.1% of its
   stages = numbered([ramp(speed, rising, rise_easing), :cruise, ramp(0, braking, brake_easing)])
   found = played(Plan { loading, stages, dumping, changeover: 3 }, hoist, depth)
 
-  peak = slow_peak(found.frames, hoist, F64(depth), :by_ticks)
-  expect (found.peak_bounce - peak).abs() <= 0.001 * peak
+  var peak = 0.0
+  for skip in Skip.all {
+    own_peak = if skip == :rising { found.rising_bounce } else { found.descending_bounce }
+    (bounces, widest) = slow_bounce(skip, found.frames, hoist, F64(depth), :by_ticks)
+    expect (own_peak - widest).abs() <= 0.001 * widest
+    for tick, frame in found.frames {
+      expect (frame.bounce(skip) - bounces[tick]).abs() <= 0.001 * widest
+    }
 
-  (bounces, widest) = slow_bounce(:rising, found.frames, hoist, F64(depth), :by_ticks)
-  for tick, frame in found.frames {
-    expect (frame.bounce - bounces[tick]).abs() <= 0.001 * widest
+    peak = max(peak, widest)
   }
+
+  expect (found.peak_bounce() - peak).abs() <= 0.001 * peak
 }
 
 type UsualMass = Tonnes where 5 <= it <= 60
@@ -154,5 +160,5 @@ test "on a usual hoist, the peak bounce is within 2% of a smoothly wound rope's"
   found = played(Plan { loading, stages, dumping, changeover: 3 }, hoist, depth)
 
   widest = slow_peak(found.frames, hoist, F64(depth), :smooth)
-  expect (found.peak_bounce - widest).abs() <= 0.02 * widest
+  expect (found.peak_bounce() - widest).abs() <= 0.02 * widest
 }

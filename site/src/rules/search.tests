@@ -40,16 +40,22 @@ test "Tuned to the rope gains a trip" {
   expect trips_offered(example.first_shelf.versions[1].study).max() is some(most) and most >= 26
 }
 
-// These are from the release before availability. Each change is a stage's place, a field and its
-// new value.
-test "at 100%, the examples' offers are those that they always had" {
+// This notices any change to what's offered. Each change is a stage's place, a field and its new
+// value.
+test "at 100%, the examples' offers stay the same" {
   set_time_limit(120s)
   offered = example.first_shelf.versions.flat_map(version => search(version.study, 100).offers)
   expect offered.map(offer => offer.trips) == [25, 26, 26, 27]
   expect offered.map(offer => offer.changes.map(it => (it.entry.at, it.entry.field, it.after))) == [
-    [(0, :speed, 71), (1, :time, 62)],
-    [(0, :speed, 98), (1, :time, 45), (4, :speed, 1592), (9, :time, 49)],
-    [(4, :speed, 1595), (4, :time, 76), (9, :time, 47), (10, :time, 9)],
+    [(0, :speed, 68), (1, :time, 62)],
+    [
+      (0, :speed, 98), (1, :time, 40), (2, :time, 129), (8, :speed, 100), (8, :time, 128),
+      (9, :time, 42),
+    ],
+    [
+      (2, :time, 132), (2, :easing, 4), (3, :time, 224), (4, :speed, 1588), (4, :time, 75),
+      (9, :time, 41),
+    ],
     [(4, :time, 67), (6, :time, 53)],
   ]
 }

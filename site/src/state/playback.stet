@@ -26,7 +26,7 @@ fn between(from: Frame, to: Frame, share: F64) -> Frame {
   Frame {
     ..from,
     height: from.height + (to.height - from.height) * share,
-    bounce: from.bounce + (to.bounce - from.bounce) * share,
+    rising_bounce: from.rising_bounce + (to.rising_bounce - from.rising_bounce) * share,
   }
 }
 

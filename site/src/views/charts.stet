@@ -35,7 +35,10 @@ view BounceChart(seconds: F64) {
     view caption() { "Dashes mark the {@bounce.limit} mm allowed" }
     view drawing() {
       <path class="rating" d="M0 {@bounce.limit} H{seconds} M0 {-@bounce.limit} H{seconds}"/>
-      <polyline class="line bounce" points={line_of(@frames, frame => frame.bounce * 1000.0)}/>
+      <polyline
+        class="line bounce"
+        points={line_of(@frames, frame => frame.rising_bounce * 1000.0)}
+      />
     }
   </Chart>
 }

@@ -48,9 +48,14 @@ view Explanation() {
   </p>
   <h3>"Bounce"</h3>
   <p>
-    "The skip is treated as one mass on a spring that stiffens as the rope shortens. Bounce is how "
+    "Each skip is treated as one mass on a spring that stiffens as its rope shortens. Bounce is how "
     "far it swings from where a steady pull would hold it. Easing brings an acceleration in and out "
     "gradually, and if it lasts for one swing of the rope, the bounce that it starts nearly cancels."
+  </p>
+  <p>
+    "Peak bounce is the larger of the two skips'. The descending skip is taken to start still at the "
+    "dumping level, and to stay empty through the cycle. It makes the last stop on its longest rope, "
+    "so a hard stop there can bounce it far more than the rising one."
   </p>
   <h3>"Motor heating"</h3>
   <p>

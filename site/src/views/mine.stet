@@ -45,7 +45,7 @@ pub view Ground() {
 pub view Machinery(frame: Frame, depth: F64) {
   live y = y_of(frame.height, depth)
   live other_y = min(pocket_y + dump_y - @y, pocket_y)
-  live skip_y = @y - most_bounce * (frame.bounce * bounce_scale / most_bounce).tanh()
+  live skip_y = @y - most_bounce * (frame.rising_bounce * bounce_scale / most_bounce).tanh()
 
   <g class="other-skip">
     <path d="M104 {wheel_y} V{@other_y - 26.0}"/>

@@ -85,7 +85,10 @@ test "at 50%, an offer has the same tonnes beside her trip, in the editor and as
   enter(tab, "Allowed acceleration, m/s²", "1.43")
   enter(tab, "Availability, %", "50")
   expect figures(tab)[..2] == ["420 t/h", "127.5 s"]
-  expect tab.texts(css(".caution")) == ["Stage 4 reaches 2.00 m/s², where 1.43 m/s² is allowed."]
+  expect tab.texts(css(".caution")) == [
+    "Stage 4 reaches 2.00 m/s², where 1.43 m/s² is allowed.",
+    "The descending skip would bounce more than the 300 mm allowed.",
+  ]
 
   find(tab)
   expect offered(tab) == ["The most"] and column_at(tab, 0)[..3] == ["420", "14", "127.5 s"]

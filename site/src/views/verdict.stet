@@ -92,7 +92,9 @@ view Cautions() {
     </Caution>
   }
   if @strain.bounce.is_over() {
-    <Caution>"The skip would bounce more than the {@strain.bounce.limit} mm allowed."</Caution>
+    <Caution>
+      "The {@strain.bouncier_skip().name} skip would bounce more than the {@strain.bounce.limit} mm allowed."
+    </Caution>
   }
 }
 

@@ -71,7 +71,7 @@ test "a harsh trip is accepted with warnings" {
     "Stage 6 reaches 8.00 m/s², where 1.20 m/s² is allowed.",
     "Trip after trip, the motor would overheat.",
     "It needs a pull of 1931 kN, and the motor's peak is 560 kN.",
-    "The skip would bounce more than the 150 mm allowed.",
+    "The rising skip would bounce more than the 150 mm allowed.",
   ]
 }
 
@@ -79,7 +79,10 @@ test "a stop that could slip the ropes is accepted, with a warning" {
   tab = open_page()
   enter(tab, "10. Brake time", "0.2")
   expect tab.is_visible("Accepted.") and figures(tab)[..2] == ["780 t/h", "135.8 s"]
-  expect tab.texts(css(".caution")) == ["Stage 10 reaches 4.00 m/s², where 1.20 m/s² is allowed."]
+  expect tab.texts(css(".caution")) == [
+    "Stage 10 reaches 4.00 m/s², where 1.20 m/s² is allowed.",
+    "The descending skip would bounce more than the 150 mm allowed.",
+  ]
 }
 
 test "the warning names the steepest stage, and the earliest on a tie, even in a refused trip" {
