@@ -121,7 +121,11 @@ fn add_bounce(edit frames: List<Frame>, skip: Skip, hoist: Hoist, depth: F64) ->
       :descending => frame.descending_bounce = swing.offset
     }
 
-    widest = max(widest, spring.widest_swing(swing, in_seconds(1)))
+    // Finding a crest is slow, and few ticks could have the widest.
+    if spring.could_pass(swing, widest) {
+      widest = max(widest, spring.widest_swing(swing, in_seconds(1)))
+    }
+
     swing = spring.swing_after(swing, in_seconds(1))
     (last_flow, last_acceleration) = (own.flow, own.acceleration)
   }

@@ -32,6 +32,12 @@ pub fn Spring.swing_after(self, swing: Swing, seconds: F64) -> Swing {
   }
 }
 
+// A swing only ever loses energy, and this is whether it has enough to get that far.
+pub fn Spring.could_pass(self, swing: Swing, distance: F64) -> Bool {
+  @stiffness * (swing.offset * swing.offset - distance * distance) + @mass * swing.rate * swing.rate
+    > 0.0
+}
+
 // The furthest that the mass gets within this time, which may be at a crest partway through.
 pub fn Spring.widest_swing(self, swing: Swing, seconds: F64) -> F64 {
   to_crest = swing.rate.atan2(-@quarter_on(swing).rate).floor_mod(pi) / @damped_frequency()
