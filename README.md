@@ -25,7 +25,7 @@ only in Chromium.
   rising skip and ↓ the descending one.
 - **Peak bounce is the larger of the two skips',** wherever it's shown, warned of or searched by, and
   for versions that were saved earlier too. The warning names the skip that bounces more, or the
-  rising one if they're the same to the millimeter.
+  rising one if they're the same to the millimeter. The bounce chart shows both.
 - **Save versions,** which are ranked by tonnes per hour and compared with one that you choose. They
   and the trip that you're editing are kept in this browser only. Opening a version replaces the
   stages, the shaft and the hoist, so it asks first if those aren't saved.

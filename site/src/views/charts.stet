@@ -1,5 +1,6 @@
 // The speed, the bounce and the motor's pull, on one time axis.
 import ../rules/estimate { peak }
+import ../rules/shaft { Skip }
 import ../rules/units { in_seconds }
 import ../state/draft
 import ../state/saved
@@ -32,13 +33,23 @@ view BounceChart(seconds: F64) {
   live high = margin * F64(max(@bounce.value, @bounce.limit))
 
   <Chart name="Bounce, mm" scale={Scale { seconds, low: -@high, high: @high }} class="bounce-chart">
-    view caption() { "Dashes mark the {@bounce.limit} mm allowed" }
+    view caption() {
+      for skip in Skip.all {
+        <span class="skip-key {skip.name}">
+          "{skip.label} {skip.arrow} {draft.analysis.strain.bounce_of(skip)}"
+        </span>
+        " "
+      }
+      <span>"Dashes mark the {@bounce.limit} mm allowed"</span>
+    }
     view drawing() {
       <path class="rating" d="M0 {@bounce.limit} H{seconds} M0 {-@bounce.limit} H{seconds}"/>
-      <polyline
-        class="line bounce"
-        points={line_of(@frames, frame => frame.rising_bounce * 1000.0)}
-      />
+      for skip in Skip.all {
+        <polyline
+          class="line bounce {skip.name}"
+          points={line_of(@frames, frame => frame.bounce(skip) * 1000.0)}
+        />
+      }
     }
   </Chart>
 }

@@ -20,11 +20,25 @@ test "each chart draws its own measure, and follows an edit" {
   expect ["5", "25", "80", "130"].map(time => pull[time].round()) == [0.0, 465.0, 324.0, 0.0]
   expect tab.is_visible("Peak 466, RMS 302. Dashes mark the rated 310")
 
-  bounce = line(tab, ".bounce-chart .line").values()
+  bounce = line(tab, ".bounce-chart .line.rising").values()
   expect bounce.all(mm => mm.abs() <= 127.0) and bounce.any(mm => mm.abs() > 126.0)
 
   enter(tab, "6. Accelerate speed", "15")
   expect line(tab, ".speed-chart .line")["80"] == 15.0
+}
+
+test "the bounce chart draws both skips, and says which is which" {
+  tab = open_new_page()
+  enter(tab, "12. Brake time", "0.7")
+  expect tab.texts(css(".skip-key")) == ["Rising ↑ 119", "Descending ↓ 182"]
+
+  // Loading sets off only the rising skip, and the last stop ends at 133.1 s.
+  (rising, descending) = (line(tab, ".bounce.rising"), line(tab, ".bounce.descending"))
+  expect rising["5"] != 0.0 and descending["5"] == 0.0
+  expect rising.values().all(mm => mm.abs() <= 119.0)
+  expect descending.any(
+    (time, mm) => mm.abs() > 178.0 and time.to_float() is some(at) and at >= 133.1
+  )
 }
 
 test "a limit is shaded while the skip is in its zone, wherever retiming puts that" {
