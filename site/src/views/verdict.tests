@@ -149,3 +149,19 @@ test "a tuned trip with a hard last stop is warned of, and one as quick without 
   expect figures(tab)[..2] == ["780 t/h", "138.4 s"] and bounce_is_about(tab, 81)
   expect cautions(tab) == []
 }
+
+// The pull is 323.7 kN for the ore, and 200.88 t at 1.2 m/s².
+test "easing doesn't hide a pull that's over the motor's peak" {
+  tab = open_new_page()
+  (time, easing) = each(("0.5", "0"), ("1.0", "0.5"))
+  enter(tab, "2. Accelerate speed", "0.60")
+  enter(tab, "2. Accelerate time", time)
+  enter(tab, "2. Accelerate easing", easing)
+  tab.click("Hoist")
+  enter(tab, "Bounce allowed, mm", "300")
+  expect cautions(tab) == ["It needs a pull of 565 kN, and the motor's peak is 560 kN."]
+  if time == "1.0" { expect figures(tab)[1..3] == ["146.3 s", "96%"] }
+
+  enter(tab, "Peak pull, kN", "565")
+  expect tab.is_visible("Accepted.") and cautions(tab) == []
+}
