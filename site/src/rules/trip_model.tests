@@ -156,28 +156,50 @@ fn last_set_speed(plan: Plan) -> F64 {
   0.0
 }
 
+// The acceleration of each change of speed at its steepest. Drawn against time, it's a trapezoid
+// whose area is that change, or a triangle if it's all easing.
+fn steepest_instants(plan: Plan) -> List<F64> {
+  var instants = List<F64>(), speed = 0.0
+  for stage in plan.stages {
+    :ramp(change) = stage.move else continue
+    time = F64(change.time)
+    level_time = time - 2.0 * F64(min(change.easing.units, change.time.units / 2)) / 10.0
+    if F64(change.to) != speed {
+      instants.push(2.0 * (F64(change.to) - speed) / (time + level_time))
+    }
+
+    speed = F64(change.to)
+  }
+
+  instants
+}
+
 test "on any hoist, the pull and the heating are the plain model's" (
   sketch: Sketch,
   depth: ShaftDepth,
   hoist: Hoist,
 ) {
   set_time_limit(120s)
-  analysis = analyze(sketch.study(depth, hoist))
+  study = sketch.study(depth, hoist)
+  analysis = analyze(study)
   one_side = F64(hoist.skip_mass) + (F64(depth) + 40.0) * F64(hoist.rope_mass) / 1000.0
   moving = 2.0 * one_side + F64(hoist.payload) + F64(hoist.turning_mass)
+  steady = 1.1 * 9.81 * F64(hoist.payload)
 
-  var heat = 0.0, hardest = 0.0
+  var hardest = 0.0
+  for instant in steepest_instants(study.plan) {
+    hardest = max(hardest, (steady + moving * instant).abs())
+  }
+
+  var heat = 0.0
   for frame in analysis.estimate.frames {
     is_braked = frame.speed == 0.0 and frame.acceleration == 0.0
-    pull = if is_braked {
-      0.0
-    } else {
-      1.1 * 9.81 * F64(hoist.payload) + moving * frame.acceleration
-    }
-
+    pull = if is_braked { 0.0 } else { steady + moving * frame.acceleration }
     expect (frame.pull - pull).abs() < 1e-6
     heat += (pull / F64(hoist.rated_pull)).powi(2)
-    hardest = max(hardest, pull.abs())
+
+    // No tick needs more than the peak, but for the rounding of its speeds to 0.1 mm/s.
+    expect pull.abs() <= F64(analysis.strain.pull.value) + 0.001 * moving
   }
 
   expect is_rounded_up(analysis.strain.pull.value, hardest)
