@@ -26,6 +26,9 @@ only in Chromium.
 - **Peak bounce is the larger of the two skips',** wherever it's shown, warned of or searched by, and
   for versions that were saved earlier too. The warning names the skip that bounces more, or the
   rising one if they're the same to the millimeter. The bounce chart shows both.
+- **Peak pull is that of the steepest instant of any stage,** in braking too, and before that
+  acceleration is rounded. The pull's chart and the heating go by each tenth of a second's mean, so
+  the chart can stay below the peak in a stage that's all easing.
 - **Save versions,** which are ranked by tonnes per hour and compared with one that you choose. They
   and the trip that you're editing are kept in this browser only. Opening a version replaces the
   stages, the shaft and the hoist, so it asks first if those aren't saved.
@@ -136,7 +139,7 @@ time, so they hold exactly.
 
 - **Every offer is a clean trip, with the whole trips that it's said to have** at the availability
   that was searched. Each trip that the search finds is checked for this before it's offered. So
-  neither skip's estimated bounce is more than is allowed.
+  neither skip's estimated bounce is more than is allowed, nor is the estimated peak pull.
 - **An offer keeps what it must:** your shaft, hoist, loading, dumping and changeover, and your stages
   in their order, with their locks. A locked stage or a wait keeps its entries and the speeds at both
   its ends, and a speed of 0 stays 0.
@@ -178,8 +181,9 @@ text aside, under the storage key "versions.replaced", or "versions.unread" for 
 - The preview's speed, height and load, and so the shape of the easing, against a plain model on
   generated plans. The pull and the heating are tested on generated hoists too.
 - That a stage's steepest acceleration is the most that its preview reaches, on generated plans.
-  That isn't so if the easing takes up the whole stage. The preview then misses the steepest instant,
-  so the peak pull reads low, and can miss a warning: 541 kN for 565 in a stage of one second.
+  That isn't so if the easing takes up the whole stage, whose steepest instant the preview misses.
+- The peak pull, against each stage's steepest instant as it's worked out from the entries, on
+  generated plans and hoists.
 - Each skip's bounce, against a slow model that makes the same assumptions, on generated trips and
   hoists from the whole of the fields' ranges. They agree to 0.1% of the peak at every tick. Those
   trips have two ramps of up to 20 s, and reach 10 m/s or more. The model also checks some offers.

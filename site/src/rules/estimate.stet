@@ -5,7 +5,7 @@ import ./motion { Motion, Stretch }
 import ./plan { Plan }
 import ./shaft { Skip }
 import ./spring { Spring, Swing }
-import ./units { in_meters, in_meters_per_second, in_seconds, ticks_per_hour }
+import ./units { SetSpeed, in_meters, in_meters_per_second, in_seconds, ticks_per_hour }
 
 // How things stand at the start of a tick, in meters, seconds and kN. The motion and the load are
 // the rising skip's, and `fill` runs from 0 for an empty skip to 1. A bounce is how far a skip is
@@ -49,7 +49,7 @@ pub fn estimate(plan: Plan, motion: Motion, hoist: Hoist, depth: F64) -> Estimat
   Estimate {
     rising_bounce,
     descending_bounce,
-    peak_pull: peak(frames, frame => frame.pull),
+    peak_pull: peak_pull(plan, hoist, depth),
     rms_pull: mean_square.sqrt(),
     heating: mean_square / F64(hoist.rated_pull).powi(2),
     frames,
@@ -104,6 +104,21 @@ fn add_pull(edit frames: List<Frame>, hoist: Hoist, depth: F64) {
       frame.pull = hoist.pull(frame.acceleration, depth)
     }
   }
+}
+
+// A frame has its tick's mean pull, which can miss the steepest instant, so this goes by the
+// stages. A steady speed takes less than the acceleration that led to it.
+fn peak_pull(plan: Plan, hoist: Hoist, depth: F64) -> F64 {
+  var hardest = 0.0, speed: SetSpeed = 0
+  for stage in plan.stages {
+    if stage.move is :ramp(ramp) and ramp.to != speed {
+      steepest = F64(ramp.to - speed) / in_seconds(ramp.effective_ticks())
+      hardest = max(hardest, hoist.pull(steepest, depth).abs())
+      speed = ramp.to
+    }
+  }
+
+  hardest
 }
 
 // A change in acceleration moves the point where the skip would hang still. The skip can't jump

@@ -45,6 +45,12 @@ test "heating is the mean square of the pull over the whole cycle" {
   expect (found.heating - 1.069).abs() < 0.001
 }
 
+test "the peak pull is that of the steepest instant, even in braking that's all easing" {
+  // Losing 10 m/s in 2 s reaches 10 m/s², so the motor holds back 1500 kN less the ore's 215.82.
+  found = played(plan_of([ramp(10, 10), :cruise, ramp(0, 2, easing: each(1, 5))]))
+  expect (found.peak_pull - 1284.18).abs() < 0.001
+}
+
 test "a sudden start bounces the skip by its mass times the acceleration over the stiffness" {
   first_swing = from_stillness(0)[..25]
   expect (peak(first_swing, frame => frame.rising_bounce) - 50.0 / 316.0).abs() < 0.001

@@ -13,6 +13,10 @@ pub data Ramp is Json { to: SetSpeed, time: StageTime, easing: Pause = 0 }
 // A ramp has room for no more easing than half its time.
 pub fn Ramp.easing_ticks(self) -> Int { min(@easing.units, @time.units / 2) }
 
+// The time that it would take at its steepest throughout. Each eased end does half the work of its
+// time, so between them they cost one easing.
+pub fn Ramp.effective_ticks(self) -> Int { @time.units - @easing_ticks() }
+
 // A hold keeps the speed that it's given for a set time. The cruise keeps it for as long as it
 // takes to fill the shaft.
 pub type Move = ramp(Ramp) | hold(StageTime) | cruise

@@ -23,9 +23,7 @@ pub spec fn is_steepest_of(stages: [Stage], at: Int, shown: MetersPerSecondSquar
     and (shown == 0 or is_steeper(stages, at, shown.units - 1))
 }
 
-// Each eased end does half the work of its time, so between them they cost one easing.
 pub fn steepest_acceleration(move: Move, from: Speed, to: Speed) -> MetersPerSecondSquared {
   :ramp(ramp) = move else return 0
-  ticks = ramp.time.units - ramp.easing_ticks()
-  MetersPerSecondSquared.units((to - from).abs().ceil_div(10 * ticks))
+  MetersPerSecondSquared.units((to - from).abs().ceil_div(10 * ramp.effective_ticks()))
 }

@@ -198,8 +198,8 @@ test "on any hoist, the pull and the heating are the plain model's" (
     expect (frame.pull - pull).abs() < 1e-6
     heat += (pull / F64(hoist.rated_pull)).powi(2)
 
-    // No tick needs more than the peak, but for the rounding of its speeds to 0.1 mm/s.
-    expect pull.abs() <= F64(analysis.strain.pull.value) + 0.001 * moving
+    // No tick needs more than the peak, but for the rounding of each of its two speeds to 0.1 mm/s.
+    expect pull.abs() <= F64(analysis.strain.pull.value) + 0.002 * moving
   }
 
   expect is_rounded_up(analysis.strain.pull.value, hardest)

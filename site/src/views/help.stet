@@ -61,7 +61,8 @@ view Explanation() {
   <p>
     "The motor lifts the ore, with {short(100.0 * friction_share)}% more for friction, and accelerates all that moves. Heating "
     "is the mean square of that pull through the cycle, over the square of the rated pull. At rest "
-    "the brake holds the load, and a fan keeps cooling the motor."
+    "the brake holds the load, and a fan keeps cooling the motor. Peak pull is that of the steepest "
+    "instant of any stage, in braking too, so it can be more than the chart's tenths of a second show."
   </p>
 }
 
