@@ -1,5 +1,5 @@
 import test_tabs { BrowserTab, css }
-import ./helpers { figures, open_new_page }
+import ./helpers { enter, figures, open_new_page }
 
 with test_tabs
 
@@ -35,4 +35,62 @@ test "one Ctrl+Z too many after an edit does nothing" {
   for _ in 0..3 { tab.press("ctrl+z") }
   tab.click(css("h1"))
   expect tab.value(availability) == "75" and figures(tab)[0] == "540 t/h"
+}
+
+const focused = css("input[type='number']:focus")
+
+// Tabs to each of a sheet's number fields, or to the availability for "". So a field that's added
+// later is tried too.
+fn in_each_number_field(tab: BrowserTab, sheet: Str, visit: fn()) {
+  if sheet == "" {
+    tab.focus(availability)
+    return visit()
+  }
+
+  tab.click(sheet)
+  for _ in 0..tab.count(css(".sheet input[type='number']")) {
+    tab.press("tab")
+    while tab.count(focused) == 0 { tab.press("tab") }
+    visit()
+  }
+}
+
+test "in every number field, the keys undo and redo the trip, once any typing is taken back" {
+  set_time_limit(240s)
+  tab = today_at_75()
+  tab.press_in("End of 1. Load", "right")
+  in_each_number_field(tab, each("", "Stages", "Shaft and limits", "Hoist"), () => {
+    entered = tab.value(focused)
+    tab.type(focused, "11")
+    tab.press("ctrl+z")
+    expect tab.value(focused) == entered and figures(tab)[..2] == ["540 t/h", "147.5 s"]
+    tab.press("ctrl+z")
+    expect figures(tab)[1] == "147.4 s" and tab.is_disabled("Undo")
+    tab.press("ctrl+shift+z")
+    expect figures(tab)[1] == "147.5 s" and tab.value(focused) == entered
+  })
+}
+
+type Place = title | own_field | stage_field | zone_name | version_name | help
+
+test "wherever the focus is, no key for undo or redo changes an availability that's entered" {
+  set_time_limit(240s)
+  tab = open_new_page()
+  for percent in ["50", "75"] { enter(tab, availability, percent) }
+  match Place.all[each(0..Place.all.size)] {
+    :title => tab.click(css("h1"))
+    :own_field => {}
+    :stage_field => tab.click("1. Load time")
+    :zone_name => for target in ["Shaft and limits", "Zone 1 name"] { tab.click(target) }
+    :version_name => tab.click("Save version")
+    :help => tab.click("How it works")
+  }
+
+  for key in ["ctrl+z", "ctrl+z", "ctrl+y", "ctrl+shift+z", "ctrl+z", "escape"] {
+    tab.press(key)
+    expect tab.value(availability) == "75"
+  }
+
+  tab.click(css("h1"))
+  expect tab.value(availability) == "75" and tab.stored(:local, "availability") == "75"
 }
