@@ -17,6 +17,9 @@ only in Chromium.
 - **Shape the trip** by dragging the speed chart's corners, or by typing in the list of stages. The
   cruise resizes itself to fit the shaft. A stage's menu adds or removes stages, and can match its
   easing to one swing of the rope, which cancels most of the bounce that it starts.
+- **Ctrl+Z and Ctrl+Shift+Z do what Undo and Redo do,** in a number field too. If you've typed there
+  and not yet entered it, Ctrl+Z takes back just that typing. The browser's own undo, as in its
+  menu, never changes a number field.
 - **Describe your mine** under "Shaft and limits" and "Hoist". Each zone binds both skips, or just
   the rising or the descending one. An accepted verdict names those that bind just one.
 - **Zones from an earlier release open as "Rising only",** which is how they were judged, so their
@@ -55,8 +58,8 @@ lift ore. It's a whole number from 10 to 100, and starts at 100.
 - **It changes no verdict or warning,** nor a trip's cycle, bounce, pull or acceleration. Heating is
   still that of trips run back to back. An accepted trip that's longer than the available time is
   still accepted and can be saved, and gives 0 t/h.
-- **It's one figure for the whole page,** and no part of a version. Opening a version and Undo leave
-  it alone, and changing it isn't unsaved work and earns no badge.
+- **It's one figure for the whole page,** and no part of a version. Opening a version leaves it alone,
+  as do Undo and Redo, by button or by key. Changing it isn't unsaved work, and earns no badge.
 - **It's kept in this browser,** apart from the trip and the versions. If it's missing or can't be
   read, it's 100.
 

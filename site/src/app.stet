@@ -12,6 +12,7 @@ import ./views/editor { Editor }
 import ./views/figures { Figures }
 import ./views/handles
 import ./views/help { HelpButton }
+import ./views/number_field { redo_keys, undo_keys }
 import ./views/preview { Preview }
 import ./views/saving { SaveButton }
 import ./views/verdict { Verdict }
@@ -23,8 +24,8 @@ const config = site.Config { wasm: ["site/src/rules/search"] }
 type Action = undo | redo | play | cancel_drag
 
 const commands: List<Command<Action>> = [
-  Command { id: :undo, label: "Undo", keys: "mod+z" },
-  Command { id: :redo, label: "Redo", keys: "mod+shift+z" },
+  Command { id: :undo, label: "Undo", keys: undo_keys },
+  Command { id: :redo, label: "Redo", keys: redo_keys },
   Command { id: :play, label: "Play or pause", keys: "p" },
   Command { id: :cancel_drag, label: "Cancel a drag", keys: "escape" },
 ]

@@ -1,2 +1,2 @@
 label { flex-wrap: nowrap; white-space: nowrap; }
-label input[type="number"] { width: 3.6rem; }
+label :global(input[type="number"]) { width: 3.6rem; }

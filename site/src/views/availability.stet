@@ -1,11 +1,11 @@
 // The field for the hoist's availability.
 import ../state/availability
+import ./number_field { NumberField }
 
 pub view AvailabilityField() {
   <label class="row">
     "Availability, %"
-    <input
-      type="number"
+    <NumberField
       min="10"
       max="100"
       step="1"

@@ -4,8 +4,8 @@ ul { margin: 0 0 0.75rem; padding: 0; list-style: none; }
 .headings > :not(:first-child) { text-align: end; }
 .zone-row { padding-block: 0.55rem; }
 .zone-row + .zone-row { border-top: 1px solid var(--border); }
-.zone-row input { min-width: 0; }
+.zone-row :global(input) { min-width: 0; }
 .binds { display: flex; grid-column: 1 / -2; align-items: center; justify-content: end; gap: 0.5rem; }
 .binds select { width: 12.3rem; }
 .zone-row small { grid-column: 1 / -1; }
-.broken input { border-color: var(--destructive); background: var(--destructive-soft); }
+.broken :global(input) { border-color: var(--destructive); background: var(--destructive-soft); }

@@ -3,6 +3,7 @@ import icons { Icon }
 import ../rules/edits
 import ../rules/shaft { Binding, Zone, max_zones }
 import ../state/draft
+import ./number_field { NumberField }
 
 pub view Limits() {
   live shaft = draft.current.shaft
@@ -10,8 +11,7 @@ pub view Limits() {
   <div class="field-pairs">
     <label>
       "Loading pocket's depth, m"
-      <input
-        type="number"
+      <NumberField
         min="20"
         max="4000"
         step="0.1"
@@ -21,8 +21,7 @@ pub view Limits() {
     </label>
     <label>
       "Top speed, m/s"
-      <input
-        type="number"
+      <NumberField
         min="0.1"
         max="30"
         step="0.01"
@@ -66,8 +65,7 @@ view ZoneRow(zone: Zone, label: Str) {
       value={zone.name}
       on.change={if not value.is_blank() { change(it => it.name = value.trim()) }}
     />
-    <input
-      type="number"
+    <NumberField
       min="0"
       max="4000"
       step="0.1"
@@ -75,8 +73,7 @@ view ZoneRow(zone: Zone, label: Str) {
       value={zone.from}
       on.change={change(it => it.from = value)}
     />
-    <input
-      type="number"
+    <NumberField
       min="0"
       max="4000"
       step="0.1"
@@ -84,8 +81,7 @@ view ZoneRow(zone: Zone, label: Str) {
       value={zone.to}
       on.change={change(it => it.to = value)}
     />
-    <input
-      type="number"
+    <NumberField
       min="0.1"
       max="30"
       step="0.01"

@@ -1,6 +1,7 @@
 // The fields for the hoist's masses, rope and motor.
 import ../rules/hoist { Hoist, Mass, Rating }
 import ../state/draft
+import ./number_field { NumberField }
 
 fn change(make_change: pure fn(edit Hoist)) { draft.change(it => make_change(edit it.hoist)) }
 
@@ -24,8 +25,7 @@ pub view Machine() {
   <div class="field-pairs">
     <label>
       "Mass, kg/m"
-      <input
-        type="number"
+      <NumberField
         min="0.1"
         max="500"
         step="0.1"
@@ -40,8 +40,7 @@ pub view Machine() {
     />
     <label>
       "Damping, % of critical"
-      <input
-        type="number"
+      <NumberField
         min="0"
         max="50"
         step="0.1"
@@ -74,8 +73,7 @@ pub view Machine() {
     />
     <label>
       "Allowed acceleration, m/s²"
-      <input
-        type="number"
+      <NumberField
         min="0.1"
         max="10"
         step="0.01"
@@ -88,26 +86,12 @@ pub view Machine() {
 
 view MassField(label: Str, mass: Mass, on.change: Mass) {
   <label>
-    {label} <input
-      type="number"
-      min="1"
-      max="1000"
-      step="0.1"
-      value={mass}
-      on.change={on.change(value)}
-    />
+    {label} <NumberField min="1" max="1000" step="0.1" value={mass} on.change={on.change(value)}/>
   </label>
 }
 
 view RatingField(label: Str, rating: Rating, on.change: Rating) {
   <label>
-    {label} <input
-      type="number"
-      min="1"
-      max="10000"
-      step="1"
-      value={rating}
-      on.change={on.change(value)}
-    />
+    {label} <NumberField min="1" max="10000" step="1" value={rating} on.change={on.change(value)}/>
   </label>
 }

@@ -8,6 +8,7 @@ import ../rules/plan { Move, Part, Ramp, StageTime }
 import ../rules/units { Seconds, in_meters, in_meters_per_second, length_of, set_speed_of }
 import ../state/draft
 import ./format
+import ./number_field { NumberField }
 
 pub view Stages() {
   live legs = draft.analysis.legs
@@ -101,8 +102,7 @@ view Fields(leg: Leg) {
         if leg.ticks > 0 { "fits the shaft" } else if leg.to == 0 { "no speed" } else { "no room" }
       </small>
     }
-    none if leg.part is :changeover => <input
-      type="number"
+    none if leg.part is :changeover => <NumberField
       min="0"
       max="300"
       step="0.1"
@@ -120,8 +120,7 @@ view HeldSpeed(leg: Leg) {
 }
 
 view TimeField(leg: Leg, time: StageTime) {
-  <input
-    type="number"
+  <NumberField
     min="0.1"
     max="300"
     step="0.1"
@@ -133,8 +132,7 @@ view TimeField(leg: Leg, time: StageTime) {
 }
 
 view RampFields(leg: Leg, ramp: Ramp) {
-  <input
-    type="number"
+  <NumberField
     min="0"
     max="30"
     step="0.01"
@@ -144,8 +142,7 @@ view RampFields(leg: Leg, ramp: Ramp) {
     on.change={draft.change_ramp(leg.part, it => it.to = value)}
   />
   <TimeField leg={leg} time={ramp.time}/>
-  <input
-    type="number"
+  <NumberField
     min="0"
     max="300"
     step="0.1"

@@ -94,3 +94,36 @@ test "wherever the focus is, no key for undo or redo changes an availability tha
   tab.click(css("h1"))
   expect tab.value(availability) == "75" and tab.stored(:local, "availability") == "75"
 }
+
+test "Ctrl+Z takes back typing that wouldn't be taken, with no complaint" {
+  set_time_limit(120s)
+  tab = open_new_page()
+  enter(tab, "1. Load time", "11")
+  for key in each("0 0", "backspace backspace").split(' ') { tab.press(key) }
+  tab.press("ctrl+z")
+  expect tab.value("1. Load time") == "11" and tab.count(css("input:invalid")) == 0
+  tab.click(css("h1"))
+  expect figures(tab)[1] == "146.4 s" and not tab.is_visible("Dismiss")
+}
+
+test "after an entry is turned away, Ctrl+Z does just what the Undo button does" {
+  set_time_limit(120s)
+  tab = open_new_page()
+  enter(tab, "1. Load time", "11")
+  enter(tab, "13. Dump time", "301")
+  expect tab.is_visible("Dismiss")
+  if each(true, false) { tab.press("ctrl+z") } else { tab.click("Undo") }
+  expect figures(tab)[1] == "147.4 s" and tab.value("13. Dump time") == "10.0"
+}
+
+test "with typing that isn't entered, Ctrl+Shift+Z does just what the Redo button does" {
+  set_time_limit(120s)
+  tab = open_new_page()
+  enter(tab, "1. Load time", "11")
+  tab.click("Undo")
+  (typed, cycle) = each(("8", "145.4 s"), ("301", "146.4 s"))
+  tab.type("13. Dump time", typed)
+  if each(true, false) { tab.press("ctrl+shift+z") } else { tab.click("Redo") }
+  expect figures(tab)[1] == cycle and tab.is_disabled("Redo")
+  expect tab.value("1. Load time") == if typed == "301" { "11.0" } else { "12.0" }
+}

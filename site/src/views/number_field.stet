@@ -1,0 +1,54 @@
+// The field for any number. Its caller gives it a value, a range and a step, as for an input.
+import browser
+import widgets/shortcuts { Keys }
+import ../state/draft
+
+pub const undo_keys: Keys = "mod+z"
+pub const redo_keys: Keys = "mod+shift+z"
+
+pub view NumberField(...input) {
+  // What the field held before she began typing, until that typing is entered.
+  var before_typing: Text? = none
+
+  // The browser's own undo goes to the last field that was typed in, wherever the focus is, and
+  // even if that typing has been entered. So it's never allowed here.
+  fn begin_edit(handle: EventHandle) {
+    edit_event = browser.event_of(handle)?.as<InputEvent>() else panic("it's an input event")
+    if edit_event.input_type.starts_with("history") { return edit_event.prevent_default() }
+    if @before_typing is none { @before_typing = field_of(handle).value }
+  }
+
+  fn press(event: KeyEvent) {
+    keys = shortcuts.keys_of(event)
+    if keys != undo_keys and keys != redo_keys { return }
+    event.prevent_default()
+    field = field_of(event.handle)
+    if keys == redo_keys and not draft.can_redo { return }
+    if keys == undo_keys and @before_typing.take() is some(text) and text != field.value {
+      field.value = text
+      return
+    }
+
+    // A press of either button leaves the field first, which enters or drops what's in it.
+    if @before_typing is not none or not field.validity.valid {
+      field.blur()
+      await next_draw()
+      field.focus()
+    }
+
+    if keys == undo_keys { draft.step_back() } else { draft.step_forward() }
+  }
+
+  <input
+    type="number"
+    on.beforeinput={begin_edit(event.handle)}
+    on.change={@before_typing = none}
+    on.blur={@before_typing = none}
+    on.keydown={await press(event)}
+    ...
+  />
+}
+
+fn field_of(handle: EventHandle) -> HTMLInputElement {
+  browser.event_of(handle)?.target?.as<HTMLInputElement>() else panic("it's a field's event")
+}
