@@ -127,3 +127,29 @@ test "with typing that isn't entered, Ctrl+Shift+Z does just what the Redo butto
   expect figures(tab)[1] == cycle and tab.is_disabled("Redo")
   expect tab.value("1. Load time") == if typed == "301" { "11.0" } else { "12.0" }
 }
+
+test "a good number is taken with an extra 0" {
+  set_time_limit(120s)
+  tab = open_new_page()
+  enter(tab, "1. Load time", "12.50")
+  expect figures(tab)[1] == "147.9 s"
+  tab.click("Hoist")
+  enter(tab, "Ore in each trip, t", "28.50")
+  expect figures(tab)[0] == "684 t/h"
+
+  for (sheet, field, typed, kept) in [
+    ("Stages", "4. Accelerate easing", "1.50", "1.5"),
+    ("Shaft and limits", "Zone 3 to", "950.00", "950.0"),
+    ("Shaft and limits", "Zone 2 limit", "8.500", "8.50"),
+    ("Hoist", "Rated pull, kN", "300.0", "300"),
+    ("Hoist", availability, "75.0", "75"),
+    ("Stages", "1. Load time", "12.55", "12.5"),
+    ("Stages", availability, "75.5", "75"),
+    ("Stages", availability, "101.0", "75"),
+  ] {
+    tab.click(sheet)
+    tab.type(field, typed)
+    tab.click(css("h1"))
+    expect tab.value(field) == kept
+  }
+}
