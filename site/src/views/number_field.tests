@@ -153,3 +153,25 @@ test "a good number is taken with an extra 0" {
     expect tab.value(field) == kept
   }
 }
+
+fn stored(tab: BrowserTab) -> List<Text?> {
+  ["draft", "availability"].map(key => tab.stored(:local, key))
+}
+
+test "in every number field, zeros at the end make no difference, and a finer digit still does" {
+  set_time_limit(240s)
+  tab = today_at_75()
+  in_each_number_field(tab, each("", "Stages", "Shaft and limits", "Hoist"), () => {
+    // An arrow key gives a number that's good for this field, and what entering it should do.
+    tab.press("up")
+    (good, with_good) = (tab.value(focused), stored(tab))
+    tab.press("down")
+    without = stored(tab)
+    padded = "{good}{if good.has('.') { "" } else { "." }}00000000000000000000"
+
+    enter(tab, focused, "{padded}1")
+    expect stored(tab) == without and without != with_good
+    enter(tab, focused, padded)
+    expect stored(tab) == with_good and tab.count(css("input:invalid")) == 0
+  })
+}
