@@ -20,6 +20,8 @@ only in Chromium.
 - **Ctrl+Z and Ctrl+Shift+Z do what Undo and Redo do,** in a number field too. If you've typed there
   and not yet entered it, Ctrl+Z takes back just that typing. The browser's own undo, as in its
   menu, never changes a number field.
+- **Zeros at the end of a number's decimals make no difference,** so 12.50 s is 12.5. A number that's
+  too fine or out of range is turned away, with a notice.
 - **Describe your mine** under "Shaft and limits" and "Hoist". Each zone binds both skips, or just
   the rising or the descending one. An accepted verdict names those that bind just one.
 - **Zones from an earlier release open as "Rising only",** which is how they were judged, so their

@@ -18,6 +18,13 @@ pub view NumberField(...input) {
     if @before_typing is none { @before_typing = field_of(handle).value }
   }
 
+  // The caller's handler runs next, and turns away a number with more decimals than its type has.
+  fn enter(field: HTMLInputElement) {
+    @before_typing = none
+    tidied = without_extra_zeros(field.value, places: field.step.cut('.').1?.size else 0)
+    if tidied != field.value { field.value = tidied }
+  }
+
   fn press(event: KeyEvent) {
     keys = shortcuts.keys_of(event)
     if keys != undo_keys and keys != redo_keys { return }
@@ -42,12 +49,27 @@ pub view NumberField(...input) {
   <input
     type="number"
     on.beforeinput={begin_edit(event.handle)}
-    on.change={@before_typing = none}
+    on.change={enter(field_of(event.handle))}
     on.blur={@before_typing = none}
     on.keydown={await press(event)}
     ...
   />
 }
+
+// Leaves off the zeros at the end of a number's decimals, but for those in its first `places`.
+fn without_extra_zeros(typed: Str, places: Int) -> Text {
+  point = typed.find('.') else return typed
+  exponent = typed.find_in(ascii_set("eE")) else typed.size
+  var end = exponent
+  while end > point + 1 + places and typed[end - 1] == '0' { end -= 1 }
+  if end == point + 1 { end = point }
+  typed[..end] + typed[exponent..]
+}
+
+expect ["12.500", "12.00", "12.550", "100", "1.000e10"].map(typed => without_extra_zeros(typed, 1))
+  == ["12.5", "12.0", "12.55", "100", "1.0e10"]
+
+expect without_extra_zeros("100.00", 0) == "100"
 
 fn field_of(handle: EventHandle) -> HTMLInputElement {
   browser.event_of(handle)?.target?.as<HTMLInputElement>() else panic("it's a field's event")
