@@ -1,7 +1,12 @@
 import json
-import test_tabs { BrowserTab, css }
+import test_tabs { BoundingBox, BrowserTab, css }
+import ../rules/edits
+import ../rules/example
 import ../rules/old_mine { old_today }
-import ./helpers { enter, figures, open_page, pick }
+import ../rules/plan { Plan }
+import ../rules/study { Study, analyze }
+import ../rules/units { Seconds }
+import ./helpers { enter, figures, open_new_page, open_page, pick }
 
 with test_tabs
 
@@ -165,4 +170,42 @@ test "once the button is up, the page shows what's kept, whatever became of the 
   expect tab.count(css(".handles.dragging")) == 0
   tab.reload()
   expect figures(tab) == shown
+}
+
+// Where an element's middle is in the plot.
+fn middle_of(tab: BrowserTab, box: BoundingBox) -> (F64, F64) {
+  origin = tab.bounding_box(plot)
+  (box.x + box.width / 2.0 - origin.x, box.y + box.height / 2.0 - origin.y)
+}
+
+fn kept_plan(tab: BrowserTab) -> Plan {
+  kept = tab.stored(:local, "draft") else panic("nothing has been changed")
+  json.try_decode<Study>(kept)?.plan else panic("it can't be read")
+}
+
+// Whether the trip is Today, but for the time of the leg that has this title.
+fn is_only_retimed(tab: BrowserTab, title: Str) -> Bool {
+  leg = analyze(example.today).legs.first_where(it => it.title() == title) else panic("no such leg")
+  var plan = kept_plan(tab)
+  if plan == example.today.plan { return false }
+  edits.set_time(edit plan, leg.part, Seconds.units(leg.ticks))
+  plan == example.today.plan
+}
+
+test "dragging the middle of a dot retimes its own stage, though the next is close by" {
+  set_time_limit(240s)
+  tab = open_new_page()
+  tab.resize(each(390, 1280, 1440, 1920), 900)
+  drags = [("1. Load", -8.0), ("11. Creep", -8.0), ("2. Accelerate", 8.0), ("12. Brake", 8.0)]
+  for (title, right) in drags {
+    before = tab.value("{title} time").to_float() else panic("that isn't a time")
+    (x, y) = middle_of(tab, tab.bounding_box("End of {title}"))
+    tab.point_at(plot, x, y)
+    tab.pointer_down()
+    tab.point_at(plot, x + right, y)
+    tab.pointer_up()
+    expect is_only_retimed(tab, title)
+    expect tab.value("{title} time").to_float() is some(after) and (after - before) * right > 0.0
+    tab.press("ctrl+z")
+  }
 }
