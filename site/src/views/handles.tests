@@ -1,5 +1,7 @@
 import json
+import random
 import test_tabs { BoundingBox, BrowserTab, css }
+import ../rules/corners { corners_of }
 import ../rules/edits
 import ../rules/example
 import ../rules/old_mine { old_today }
@@ -206,6 +208,47 @@ test "dragging the middle of a dot retimes its own stage, though the next is clo
     tab.pointer_up()
     expect is_only_retimed(tab, title)
     expect tab.value("{title} time").to_float() is some(after) and (after - before) * right > 0.0
+    tab.press("ctrl+z")
+  }
+}
+
+// The browser's own layout says which dot is nearest, so this shares no sums with the page.
+test "a press near any dot takes the nearest, whose stage the label names" {
+  set_time_limit(240s)
+  tab = open_new_page()
+  (width, is_finger) = each((390, true), (390, false), (900, true), (1440, false))
+  tab.resize(width, 900)
+  corners = corners_of(analyze(example.today).legs)
+  middles = tab.bounding_boxes(css(".handle")).map(box => middle_of(tab, box))
+  var rng = random.new(width)
+  for middle in middles + middles {
+    (x, y) = (middle.0 + 14.0 * rng.float() - 7.0, middle.1 + 14.0 * rng.float() - 7.0)
+    distances = middles.map(it => (it.0 - x).hypot(it.1 - y))
+    nearest = distances.sorted()
+
+    // The browser may round a point that's halfway between two dots either way.
+    if nearest[1] - nearest[0] < 0.1 { continue }
+    corner = corners[distances.find(nearest[0]) else panic("it's one of them")]
+    label = "{corner.leg.title()}: {Seconds.units(corner.leg.ticks)} s"
+
+    if is_finger {
+      tab.finger_down(plot, x, y)
+      expect tab.texts(css(".handle span")) == [label]
+      tab.finger_move(plot, x - 20.0, y)
+      tab.finger_up()
+    } else {
+      tab.point_at(plot, x, y)
+      expect tab.texts(css(".handle span")) == [label]
+      tab.pointer_down()
+      tab.point_at(plot, x - 20.0, y)
+      expect tab.texts(css(".handle span")) is [shown] and shown.starts_with(corner.leg.title())
+      tab.pointer_up()
+
+      // So the arrow keys go on with the same dot.
+      expect tab.is_focused(corner.name())
+    }
+
+    expect is_only_retimed(tab, corner.leg.title())
     tab.press("ctrl+z")
   }
 }
