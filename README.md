@@ -17,6 +17,8 @@ only in Chromium.
 - **Shape the trip** by dragging the speed chart's corners, or by typing in the list of stages. The
   cruise resizes itself to fit the shaft. A stage's menu adds or removes stages, and can match its
   easing to one swing of the rope, which cancels most of the bounce that it starts.
+- **A press on the chart's dots takes the one whose middle is nearest,** by mouse or finger, and the
+  label at the pointer names its stage. Of two in one place, it's the later.
 - **Ctrl+Z and Ctrl+Shift+Z do what Undo and Redo do,** in a number field too. If you've typed there
   and not yet entered it, Ctrl+Z takes back just that typing. The browser's own undo, as in its
   menu, never changes a number field.

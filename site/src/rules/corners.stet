@@ -16,6 +16,11 @@ pub fn Corner.speed(self) -> Speed {
   if @is_start { @leg.from } else { @leg.to }
 }
 
+// It's still the same corner once its leg has been retimed.
+pub fn Corner.is_same_as(self, other: Corner) -> Bool {
+  @leg.part == other.leg.part and @is_start == other.is_start
+}
+
 pub fn Corner.name(self) -> Text {
   "{if @is_start { "Start" } else { "End" }} of {@leg.title()}"
 }

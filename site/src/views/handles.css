@@ -1,13 +1,15 @@
 .handles { position: absolute; inset: 0; pointer-events: none; }
-.handles.dragging { pointer-events: auto; }
+.handles.dragging { cursor: grab; pointer-events: auto; }
 
+/* They're round and of one size, so a pointer that's over any is over the nearest too. */
 .handle {
   position: absolute;
-  width: 18px;
+  width: 26px;
   min-width: 0;
   height: 26px;
   min-height: 0;
   padding: 0;
+  border-radius: 50%;
   translate: -50% -50%;
   background: radial-gradient(circle, var(--card) 2.5px, var(--phase) 3.2px 5.6px, transparent 6.2px);
   cursor: grab;
@@ -15,10 +17,13 @@
   touch-action: none;
 }
 
-.handle:is(:hover, :focus-visible, :active) {
+.handle:is(.aimed, :focus-visible) {
   z-index: 1;
   background: radial-gradient(circle, var(--phase) 5px, var(--foreground) 5.6px 7px, transparent 7.6px);
 }
+
+/* This is on top, so that it's the one that a press gives the focus. */
+.handle.aimed { z-index: 2; }
 
 .handle span {
   display: none;
@@ -34,4 +39,4 @@
   pointer-events: none;
 }
 .handle .leftward { right: 0; left: auto; }
-.handle:is(:hover, :focus-visible, :active) span { display: block; }
+.handle.aimed span, .handles:not(:has(.aimed)) :focus-visible span { display: block; }

@@ -14,6 +14,35 @@ type Grip { corner: Corner, scale: Scale, pointer: Int, x: F64, y: F64 }
 
 var grip: Grip? = none
 
+// A place in the plot, and the plot's size, in pixels.
+data Spot { x: F64, y: F64, width: F64, height: F64 }
+
+fn spot_of(event: PointerEvent) -> Spot {
+  Spot { x: event.x, y: event.y, width: event.width, height: event.height }
+}
+
+// Where a corner's dot is drawn, as percentages of the plot from its left and from its top.
+fn place_of(corner: Corner, scale: Scale) -> (F64, F64) {
+  (
+    min(scale.across(in_seconds(corner.tick())), 100.0),
+    max(scale.down(in_meters_per_second(corner.speed())), 0.0),
+  )
+}
+
+// Handles overlap, so the one that's under the pointer needn't be the one that she means. Of two in
+// one place, the later is drawn on top.
+fn nearest(corners: [Corner], scale: Scale, spot: Spot) -> Corner {
+  corners.reversed().min_by(corner => {
+    (left, top) = place_of(corner, scale)
+    (left / 100.0 * spot.width - spot.x).hypot(top / 100.0 * spot.height - spot.y)
+  }) else panic("the loading has a corner")
+}
+
+// A finger doesn't hover first, so the browser gives its tap's focus to whichever is on top.
+fn focus_nearest(corners: [Corner], scale: Scale, spot: Spot) {
+  if corners.find(nearest(corners, scale, spot)) is some(at) { Window.focus_match(".handle", at) }
+}
+
 // The axes stand still during a drag, or the corner would run away from the pointer.
 pub live held_scale = @grip?.scale
 
@@ -54,7 +83,7 @@ task cancel_on_blur {
   cancel_drag()
 }
 
-// Nor is one that's let go outside the chart, once the held corner has gone.
+// An undo, or another tab, may take the held corner away.
 task cancel_without_corner {
   run while @grip is some(held) and not is_drawn(held.corner)
 
@@ -62,8 +91,7 @@ task cancel_without_corner {
 }
 
 fn is_drawn(corner: Corner) -> Bool {
-  corners_of(draft.analysis.legs)
-    .any(it => it.leg.part == corner.leg.part and it.is_start == corner.is_start)
+  corners_of(draft.analysis.legs).any(it => it.is_same_as(corner))
 }
 
 fn move_by_key(corner: Corner, event: KeyEvent) {
@@ -82,24 +110,45 @@ fn move_by_key(corner: Corner, event: KeyEvent) {
 }
 
 pub view Handles(scale: Scale) {
+  // Where the pointer is, if it's over a handle.
+  var pointer: Spot? = none
+
+  fn hover(event: PointerEvent) {
+    @pointer = if event.target_is_self { none } else { spot_of(event) }
+  }
+
+  corners = corners_of(draft.analysis.legs)
+  aimed = if @grip is some(held) {
+    some(held.corner)
+  } else {
+    @pointer.map(spot => nearest(corners, scale, spot))
+  }
+
   <div
     class="handles"
-    on.pointermove={follow(event)}
+    on.pointerdown={grab(nearest(corners, scale, spot_of(event)), scale, event)}
+    on.pointerover={hover(event)}
+    on.pointermove={
+      hover(event)
+      follow(event)
+    }
+    on.pointerleave={@pointer = none}
     on.pointerup={release(event)}
     on.pointercancel={cancel_drag()}
+    on.click={if event.touch { focus_nearest(corners, scale, spot_of(event)) }}
     class.dragging={@grip is not none}
   >
-    for corner in corners_of(draft.analysis.legs) key (corner.leg.part, corner.is_start) {
+    for corner in corners key (corner.leg.part, corner.is_start) {
+      (left, top) = place_of(corner, scale)
       <button
         class="plain handle phase-{corner.leg.phase.name}"
         aria-label={corner.name()}
-        style.left="{min(scale.across(in_seconds(corner.tick())), 100.0)}%"
-        style.top="{max(scale.down(in_meters_per_second(corner.speed())), 0.0)}%"
-        on.pointerdown={grab(corner, scale, event)}
-        on.pointermove={}
+        class.aimed={aimed?.is_same_as(corner) == true}
+        style.left="{left}%"
+        style.top="{top}%"
         on.keydown={move_by_key(corner, event)}
       >
-        <span class.leftward={scale.across(in_seconds(corner.tick())) > 50.0}>
+        <span class.leftward={left > 50.0}>
           "{corner.leg.title()}: {format.seconds(corner.leg.ticks)}"
         </span>
       </button>

@@ -252,3 +252,25 @@ test "a press near any dot takes the nearest, whose stage the label names" {
     tab.press("ctrl+z")
   }
 }
+
+test "a press takes the dot that she saw, though her typing moves it as she presses" {
+  tab = open_new_page()
+  tab.resize(1440, 900)
+  (x, y) = middle_of(tab, tab.bounding_box("End of 2. Accelerate"))
+  tab.type("1. Load time", "14")
+  tab.point_at(plot, x, y)
+  tab.pointer_down()
+  tab.point_at(plot, x + 8.0, y)
+  tab.pointer_up()
+  expect kept_plan(tab).loading == 14 and tab.value("2. Accelerate time") != "2.0"
+}
+
+test "a tap gives the nearest dot the focus, for the arrow keys" {
+  tab = open_new_page()
+  tab.resize(390, 900)
+  (x, y) = middle_of(tab, tab.bounding_box("End of 1. Load"))
+  tab.finger_down(plot, x, y)
+  tab.finger_up()
+  tab.press("left")
+  expect is_only_retimed(tab, "1. Load")
+}
