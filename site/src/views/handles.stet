@@ -126,6 +126,7 @@ pub view Handles(scale: Scale) {
 
   <div
     class="handles"
+    role="presentation"
     on.pointerdown={grab(nearest(corners, scale, spot_of(event)), scale, event)}
     on.pointerover={hover(event)}
     on.pointermove={
