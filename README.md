@@ -62,8 +62,8 @@ lift ore. It's a whole number from 10 to 100, and starts at 100.
 - **It changes no verdict or warning,** nor a trip's cycle, bounce, pull or acceleration. Heating is
   still that of trips run back to back. An accepted trip that's longer than the available time is
   still accepted and can be saved, and gives 0 t/h.
-- **It's one figure for the whole page,** and no part of a version. Opening a version leaves it alone,
-  as do Undo and Redo, by button or by key. Changing it isn't unsaved work, and earns no badge.
+- **It's one figure for the whole page,** and no part of a version. Opening a version leaves it
+  alone, as do Undo and Redo, by button or by key. Changing it isn't unsaved work, and earns no badge.
 - **It's kept in this browser,** apart from the trip and the versions. If it's missing or can't be
   read, it's 100.
 
@@ -120,6 +120,8 @@ time, so they hold exactly.
   and never otherwise. Equal passes, and being too steep never refuses a trip. A stage's steepest
   acceleration is its change of speed, divided by its time less the easing that fits, rounded up to
   0.01 m/s². The warning names the steepest stage, or the earliest on a tie.
+- **Peak bounce is the larger of the two skips' estimates,** once each is in whole millimeters. The
+  skip that's picked for the warning bounces no less than the other, and is the rising one on a tie.
 - **The cruise fills the shaft** whenever it has speed and the other stages leave room. Each of
   those covers its mean speed times its time, whatever its easing.
 - **The cycle is the times that you entered plus the cruise's,** which is its length over its speed,
@@ -161,7 +163,8 @@ time, so they hold exactly.
 - **Nothing is proved of the page itself,** which reads your entries, keeps them, passes them to these
   rules and shows the answers. So what Undo, opening a version or a reload does is only tested.
 - **Heating, pull and bounce are estimates, and are only tested.** So "clean" is proved to mean that
-  those estimates are within their limits, and not that the estimates are right.
+  those estimates are within their limits, and not that the estimates are right. That includes
+  turning them into whole percents, kN and millimeters.
 - **That the search finds anything, or ends, is only tested.** A search that never made an offer would
   keep every rule above. Picking the offers with the fewest extra and the most trips is proved, and
   so is picking the quickest clean cycle that keeps your locks. That the search gives those steps
@@ -208,6 +211,8 @@ text aside, under the storage key "versions.replaced", or "versions.unread" for 
 - That the examples' offers at 100% don't change unnoticed.
 - That the page gives one availability to the editor, the versions and the search, keeps it apart
   from the trip, and drops the offers when it changes.
+- The keys for Undo and Redo, and zeros at the end, in every number field. That a press takes the
+  nearest dot, at random places around Today's dots.
 - That a search of Today takes under 10 s, and that the page answers and can cancel during the
   largest study's. test/search.py tries those on the built site, and needs Python.
 - All that the page shows and does: its figures, charts and preview, the order of the ranking,
