@@ -1,10 +1,10 @@
 import test_tabs { css }
-import ./views/helpers { cruise_time, enter, faults, figures, open_new_page, open_page }
+import ./views/helpers { cruise_time, enter, faults, figures, open_new_page, open_old_today }
 
 with test_tabs
 
 test "edits can be undone and redone, by the buttons or the keys" {
-  tab = open_page()
+  tab = open_old_today()
   expect tab.is_disabled("Undo")
   enter(tab, "5. Hold time", "30")
   enter(tab, "6. Accelerate speed", "16")
@@ -18,14 +18,14 @@ test "edits can be undone and redone, by the buttons or the keys" {
 }
 
 test "the trip outlasts a reload, even if it's refused" {
-  tab = open_page()
+  tab = open_old_today()
   enter(tab, "5. Hold time", "20")
   tab.reload()
   expect tab.value("5. Hold time") == "20.0" and figures(tab)[0] == "Refused"
 }
 
 test "two tabs edit one trip, and neither can undo the other's work" {
-  (first, second) = (open_page(), open_page())
+  (first, second) = (open_old_today(), open_old_today())
   enter(first, "1. Load time", "10")
   enter(second, "11. Dump time", "9")
   expect figures(first)[1] == "134.5 s" and first.is_disabled("Undo")
@@ -33,7 +33,7 @@ test "two tabs edit one trip, and neither can undo the other's work" {
 
 test "a damaged trip gives way to the example, with a notice" {
   set_time_limit(120s)
-  tab = open_page()
+  tab = open_old_today()
   enter(tab, "1. Load time", "10")
   kept = tab.stored(:local, "draft") else panic("the trip was just kept")
   (sound, damaged) =
@@ -44,7 +44,7 @@ test "a damaged trip gives way to the example, with a notice" {
 }
 
 test "editing goes on when the browser's storage is full" {
-  tab = open_page()
+  tab = open_old_today()
   tab.set_storage_full(true)
   enter(tab, "1. Load time", "10")
   enter(tab, "11. Dump time", "9")
@@ -56,7 +56,7 @@ test "editing goes on when the browser's storage is full" {
 }
 
 test "the help opens, and Escape closes it" {
-  tab = open_page()
+  tab = open_old_today()
   tab.click("How it works")
   expect tab.has_text(css("dialog"), "with 10% more for friction")
   expect tab.texts(css("dialog h3"))[5..8] == ["Find the seconds", "Locks", "Availability"]
@@ -65,7 +65,7 @@ test "the help opens, and Escape closes it" {
 }
 
 test "the page fits a phone, a tablet and a laptop" {
-  tab = open_page()
+  tab = open_old_today()
   for width in [360, 800, 1280] {
     tab.resize(width, 800)
     expect not tab.overflows_horizontally(css("html"))
@@ -73,7 +73,7 @@ test "the page fits a phone, a tablet and a laptop" {
 }
 
 test "on a phone, a refusal shows beside the fields" {
-  tab = open_page()
+  tab = open_old_today()
   tab.resize(390, 800)
   expect tab.is_visible("Accepted: 780 t/h, 137.5 s")
   enter(tab, "5. Hold time", "20")
@@ -81,14 +81,14 @@ test "on a phone, a refusal shows beside the fields" {
 }
 
 test "on a phone, a trip that's too steep isn't called accepted without a warning" {
-  tab = open_page()
+  tab = open_old_today()
   tab.resize(390, 800)
   enter(tab, "10. Brake time", "0.2")
   expect tab.texts(css(".gist")) == ["Accepted: 780 t/h, 135.8 s. Stage 10 is too steep."]
 }
 
 test "the hardest jolt that can be entered is still judged exactly" {
-  tab = open_page()
+  tab = open_old_today()
   enter(tab, "2. Accelerate speed", "30")
   enter(tab, "2. Accelerate time", "0.1")
   tab.click("Shaft and limits")
@@ -100,7 +100,7 @@ test "the hardest jolt that can be entered is still judged exactly" {
 
 test "a crawl is refused, and the preview copes when it's undone" {
   set_time_limit(120s)
-  tab = open_page()
+  tab = open_old_today()
   enter(tab, "6. Accelerate speed", "0.01")
   expect figures(tab)[..2] == ["Refused", "17.9 h"]
   tab.type("Time in the cycle", "35999")
@@ -115,7 +115,7 @@ test "random use never breaks the page" {
 
 test "a tab that missed another's edit doesn't erase it, whatever it does next" {
   set_time_limit(120s)
-  tab = open_page()
+  tab = open_old_today()
   enter(tab, "1. Load time", "10")
   enter(tab, "1. Load time", "11")
   tab.click("Undo")

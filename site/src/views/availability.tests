@@ -1,20 +1,15 @@
 import test_tabs { BrowserTab, css }
-import ./helpers { cells, enter, faults, figures, open_new_page, open_page, save_as, style }
+import ./helpers {
+  availability_field, cells, enter, faults, figures, open_new_page, open_old_today, open_today_at,
+  save_as, style,
+}
 
 with test_tabs
 
-const field = "Availability, %"
-
-fn today_at(percent: Int) -> BrowserTab {
-  tab = open_new_page()
-  enter(tab, field, "{percent}")
-  tab
-}
-
 test "it starts at 100, with nothing stored or with what an earlier release stored" {
   is_new = each(true, false)
-  tab = if is_new { open_new_page() } else { open_page() }
-  expect tab.value(field) == "100"
+  tab = if is_new { open_new_page() } else { open_old_today() }
+  expect tab.value(availability_field) == "100"
   expect cells(tab, 2) == if is_new { ["810", "750", "720"] } else { ["900", "810", "780"] }
 }
 
@@ -22,7 +17,7 @@ test "it starts at 100, with nothing stored or with what an earlier release stor
 test "it changes the whole trips and the tonnes, and no other figure" {
   tab = open_new_page()
   others = [5, 6, 7, 8, 9].map(column => cells(tab, column))
-  enter(tab, field, "75")
+  enter(tab, availability_field, "75")
   expect figures(tab) == ["540 t/h", "147.4 s", "96%", "119 mm"]
   expect tab.texts(css(".output .detail")) == ["18 trips of 30 t"]
   expect tab.is_visible("Accepted.") and tab.is_disabled("Undo")
@@ -30,29 +25,29 @@ test "it changes the whole trips and the tonnes, and no other figure" {
   expect cells(tab, 4) == ["20", "18", "18"]
   expect [5, 6, 7, 8, 9].map(column => cells(tab, column)) == others
 
-  enter(tab, field, "50")
+  enter(tab, availability_field, "50")
   expect figures(tab)[0] == "360 t/h" and cells(tab, 2) == ["390", "360", "360"]
-  enter(tab, field, "100")
+  enter(tab, availability_field, "100")
   expect figures(tab)[0] == "720 t/h" and cells(tab, 2) == ["810", "750", "720"]
 }
 
 test "a version that's saved at one availability is shown at whichever applies" {
-  tab = today_at(75)
+  tab = open_today_at(75)
   tab.click("Hoist")
   enter(tab, "Ore in each trip, t", "28")
   expect figures(tab)[0] == "504 t/h" and tab.texts(css(".output .change")) == ["−36 vs Today"]
   save_as(tab, "Light")
   expect [2, 3].map(column => cells(tab, column)[3]) == ["504", "−36"]
-  enter(tab, field, "100")
+  enter(tab, availability_field, "100")
   expect [2, 3].map(column => cells(tab, column)[3]) == ["672", "−48"]
 }
 
 test "it isn't unsaved work, earns no badge, and outlasts opening a version and a reload" {
-  tab = today_at(80)
+  tab = open_today_at(80)
   tab.click("Open Tuned to the rope")
   for _ in 0..2 {
     expect tab.count(css("dialog")) == 0 and tab.count(css(".versions .badge")) == 0
-    expect tab.value(field) == "80" and figures(tab)[..2] == ["600 t/h", "143.0 s"]
+    expect tab.value(availability_field) == "80" and figures(tab)[..2] == ["600 t/h", "143.0 s"]
     tab.reload()
   }
 }
@@ -60,61 +55,63 @@ test "it isn't unsaved work, earns no badge, and outlasts opening a version and 
 test "Undo and Redo leave it alone" {
   tab = open_new_page()
   enter(tab, "1. Load time", "11")
-  enter(tab, field, "75")
+  enter(tab, availability_field, "75")
   tab.click("Undo")
-  expect tab.value(field) == "75" and figures(tab)[..2] == ["540 t/h", "147.4 s"]
-  enter(tab, field, "50")
+  expect tab.value(availability_field) == "75" and figures(tab)[..2] == ["540 t/h", "147.4 s"]
+  enter(tab, availability_field, "50")
   tab.click("Redo")
-  expect tab.value(field) == "50" and figures(tab)[..2] == ["360 t/h", "146.4 s"]
+  expect tab.value(availability_field) == "50" and figures(tab)[..2] == ["360 t/h", "146.4 s"]
 }
 
 test "only a whole number from 10 to 100 is taken" {
-  tab = today_at(75)
+  tab = open_today_at(75)
   for entry in ["9", "101", "85.5", ""] {
-    enter(tab, field, entry)
+    enter(tab, availability_field, entry)
     tab.click("4×")
-    expect tab.value(field) == "75" and figures(tab)[0] == "540 t/h"
+    expect tab.value(availability_field) == "75" and figures(tab)[0] == "540 t/h"
   }
 
   for (entry, output) in [("10", "60 t/h"), ("100", "720 t/h")] {
-    enter(tab, field, entry)
+    enter(tab, availability_field, entry)
     expect figures(tab)[0] == output
   }
 }
 
 test "a trip is refused just as it is at 100" {
-  tab = today_at(75)
+  tab = open_today_at(75)
   enter(tab, "4. Accelerate time", "10")
   reasons = faults(tab)
   expect figures(tab)[0] == "Refused"
   expect tab.texts(css(".fault strong")).has("Too fast in Collar.")
   expect tab.texts(css(".fault strong")).has("Too fast in Worn guides.")
-  enter(tab, field, "100")
+  enter(tab, availability_field, "100")
   expect faults(tab) == reasons
 }
 
 test "if what's kept can't be read, it's 100, and nothing else is lost" {
   set_time_limit(120s)
-  tab = today_at(75)
+  tab = open_today_at(75)
   enter(tab, "1. Load time", "11")
   save_as(tab, "Mine")
   for damaged in ["", "9", "101", "85.5", "null", `"75"`, `{`] {
     tab.store(:local, "availability", damaged)
     tab.reload()
-    expect tab.value(field) == "100" and figures(tab)[..2] == ["720 t/h", "146.4 s"]
+    expect tab.value(availability_field) == "100" and figures(tab)[..2] == ["720 t/h", "146.4 s"]
     expect cells(tab, 2) == ["810", "750", "720", "720"]
   }
 
-  enter(tab, field, "50")
+  enter(tab, availability_field, "50")
   tab.reload()
-  expect tab.value(field) == "50"
+  expect tab.value(availability_field) == "50"
 }
 
 test "two tabs share it, and it doesn't cost either of them an Undo" {
   (first, second) = (open_new_page(), open_new_page())
   enter(first, "1. Load time", "11")
-  enter(second, field, "75")
-  expect first.value(field) == "75" and figures(first)[0] == "540 t/h" and first.is_enabled("Undo")
+  enter(second, availability_field, "75")
+  expect first.value(availability_field) == "75"
+    and figures(first)[0] == "540 t/h"
+    and first.is_enabled("Undo")
 }
 
 fn mentions(tab: BrowserTab) -> List<Text> {
@@ -122,13 +119,13 @@ fn mentions(tab: BrowserTab) -> List<Text> {
 }
 
 test "below 100, the output and the table say what it is, even with no output and no versions" {
-  tab = today_at(99)
+  tab = open_today_at(99)
   said: List<Text> = ["99% availability", "Every version is at 99% availability."]
   expect mentions(tab) == said and tab.has_text(css(".versions thead"), "Tonnes per hour at 99%")
-  enter(tab, field, "100")
+  enter(tab, availability_field, "100")
   expect mentions(tab) == [] and not tab.has_text(css(".versions thead"), "%")
 
-  enter(tab, field, "99")
+  enter(tab, availability_field, "99")
   enter(tab, "4. Accelerate time", "10")
   for name in tab.texts(css(".versions .name")) { tab.press_in("Delete {name}", "enter") }
   expect figures(tab)[0] == "Refused" and mentions(tab) == said
@@ -136,7 +133,7 @@ test "below 100, the output and the table say what it is, even with no output an
 
 // 18 trips take 2653.2 s of the 2700, and 19 need a cycle of 142.1 s.
 test "cutting what the page says gains a trip in the available time, and a tenth less doesn't" {
-  tab = today_at(75)
+  tab = open_today_at(75)
   expect tab.texts(css(".next")) == [
     "At 75% availability, an hour fits 18 whole trips, with 46.8 s left over. Cut 5.3 s from the cycle to fit one more.",
   ]
@@ -148,7 +145,7 @@ test "cutting what the page says gains a trip in the available time, and a tenth
 }
 
 test "a trip that's longer than the available time is accepted and saved, with 0 t/h" {
-  tab = today_at(10)
+  tab = open_today_at(10)
   enter(tab, "1. Load time", "230")
   expect figures(tab)[..2] == ["0 t/h", "365.4 s"] and tab.is_visible("Accepted.")
   expect tab.has_text(css(".next"), "fits 0 whole trips, with 360.0 s left over. Cut 5.4 s")
@@ -166,7 +163,7 @@ fn figures_height(tab: BrowserTab) -> F64 { tab.bounding_box(css(".figures")).he
 
 test "below 100 the page fits any screen, and a refusal doesn't move the chart under the figures" {
   set_time_limit(120s)
-  tab = today_at(75)
+  tab = open_today_at(75)
   for width in [360, 800, 1280] {
     tab.resize(width, 800)
     expect not tab.overflows_horizontally(css("html, .availability"))

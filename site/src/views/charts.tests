@@ -4,13 +4,13 @@ import ../rules/old_mine { old_today }
 import ../rules/shaft { Binding, SpeedLimit, Zone }
 import ../rules/units { Depth, Meters }
 import ./helpers {
-  any_overlap, enter, faults, line, open_new_page, open_page, open_plain_trip, style,
+  any_overlap, enter, faults, line, open_new_page, open_old_today, open_plain_trip, style,
 }
 
 with test_tabs
 
 test "each chart draws its own measure, and follows an edit" {
-  tab = open_page()
+  tab = open_old_today()
   speed = line(tab, ".speed-chart .line")
   expect ["5", "16", "25", "40", "80", "120", "130"].map(time => speed[time])
     == [0.0, 0.5, 5.25, 10.0, 14.0, 0.8, 0.0]
@@ -42,7 +42,7 @@ test "the bounce chart draws both skips, and says which is which" {
 }
 
 test "a limit is shaded while the skip is in its zone, wherever retiming puts that" {
-  tab = open_page()
+  tab = open_old_today()
 
   // The hold starts at 32 s, 64 m short of the worn guides, which are 160 m long.
   expect tab.attribute(css(".limit[y='10']"), "x") == "38.4"
@@ -54,13 +54,13 @@ test "a limit is shaded while the skip is in its zone, wherever retiming puts th
 }
 
 test "a click on a chart shows that moment" {
-  tab = open_page()
+  tab = open_old_today()
   tab.click(css(".bounce-chart svg"))
   expect tab.texts(css(".readings dt"))[0] == "7. Cruise"
 }
 
 test "the stages' colors and the axes' labels are in their places" {
-  tab = open_page()
+  tab = open_old_today()
   cruise = line(tab, ".area.phase-cruise").keys()
   expect cruise[..2] == ["62", "62.1"] and cruise.last() == "94.5"
 
@@ -71,7 +71,7 @@ test "the stages' colors and the axes' labels are in their places" {
 }
 
 test "a zone that's passed between two ticks is shaded too" {
-  tab = open_page()
+  tab = open_old_today()
   tab.click("Shaft and limits")
   tab.click("Add a zone")
   enter(tab, "Zone 5 from", "499.5")
@@ -81,7 +81,7 @@ test "a zone that's passed between two ticks is shaded too" {
 
 test "a zone of any length can be seen on the speed chart, if the skip passes through it" {
   set_time_limit(120s)
-  tab = open_page()
+  tab = open_old_today()
   tab.resize(each(360, 1280), 800)
   shade = css(".limit[y='0.1']")
 
@@ -139,7 +139,7 @@ test "a band's name says whose it is, and is clear of the other skip's" {
 }
 
 test "the zones that an overshoot rushes through are named" {
-  tab = open_page()
+  tab = open_old_today()
   enter(tab, "5. Hold time", "80")
   for name in ["Collar", "Dump scrolls"] { expect tab.has_text(css(".limit-names"), name) }
 }

@@ -1,10 +1,10 @@
 import test_tabs { css }
-import ./helpers { any_overlap, enter, open_new_page, open_page }
+import ./helpers { any_overlap, enter, open_new_page, open_old_today }
 
 with test_tabs
 
 test "an overshoot's line is clear of the title" {
-  tab = open_page()
+  tab = open_old_today()
   enter(tab, "5. Hold time", "80")
   expect not tab.bounding_box(css(".by-depth.rising"))
     .overlaps(tab.bounding_box(css("text.heading")))
@@ -12,7 +12,7 @@ test "an overshoot's line is clear of the title" {
 
 test "however far a trip goes, all that's plotted is below the headings and inside the picture" {
   set_time_limit(120s)
-  tab = open_page()
+  tab = open_old_today()
   tab.resize(each(360, 1280), 800)
   for time in ["23", "70", "73", "80", "300"] {
     enter(tab, "5. Hold time", time)
@@ -28,7 +28,7 @@ test "however far a trip goes, all that's plotted is below the headings and insi
 }
 
 test "each skip has its own line, and its own marker" {
-  tab = open_page()
+  tab = open_old_today()
   expect tab.texts(css(".key")) == ["Rising ↑", "Descending ↓"]
 
   // At 40 s the speed is 10 m/s, with the rising skip 156 m up and the other 156 m down.
@@ -41,7 +41,7 @@ test "each skip has its own line, and its own marker" {
 }
 
 test "a zone that binds one skip says which, however thin it is" {
-  tab = open_page()
+  tab = open_old_today()
   tab.click("Shaft and limits")
   tab.type("Zone 2 binds", "Both skips")
   tab.type("Zone 4 binds", "Descending only")

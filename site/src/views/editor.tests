@@ -1,10 +1,10 @@
 import test_tabs { css }
-import ./helpers { cruise_time, enter, faults, figures, line, open_page }
+import ./helpers { cruise_time, enter, faults, figures, line, open_old_today }
 
 with test_tabs
 
 test "a new zone refuses the trip once its limit is lowered, until it's moved or removed" {
-  tab = open_page()
+  tab = open_old_today()
   tab.click("Shaft and limits")
   tab.click("Add a zone")
   expect faults(tab) == []
@@ -33,14 +33,14 @@ test "a new zone refuses the trip once its limit is lowered, until it's moved or
 }
 
 test "a lower top speed refuses the cruise" {
-  tab = open_page()
+  tab = open_old_today()
   tab.click("Shaft and limits")
   enter(tab, "Top speed, m/s", "13.99")
   expect faults(tab)[0].starts_with("Too fast in Open shaft.")
 }
 
 test "moving the pocket resizes the cruise, and leaves the zones where they are" {
-  tab = open_page()
+  tab = open_old_today()
   tab.click("Shaft and limits")
   enter(tab, "Loading pocket's depth, m", "1050")
   expect tab.texts(css(".fault strong"))
@@ -53,14 +53,14 @@ test "moving the pocket resizes the cruise, and leaves the zones where they are"
 }
 
 test "there's room for twelve zones" {
-  tab = open_page()
+  tab = open_old_today()
   tab.click("Shaft and limits")
   for _ in 0..8 { tab.click("Add a zone") }
   expect tab.is_disabled("Add a zone") and tab.count(css(".zone-row")) == 12
 }
 
 test "the hoist's masses reach the output and the pull" {
-  tab = open_page()
+  tab = open_old_today()
   tab.click("Hoist")
   enter(tab, "Ore in each trip, t", "20.5")
   enter(tab, "Empty skip, t", "10")
@@ -73,7 +73,7 @@ test "the hoist's masses reach the output and the pull" {
 }
 
 test "the hoist's ratings and rope reach the warnings" {
-  tab = open_page()
+  tab = open_old_today()
   tab.click("Hoist")
   enter(tab, "Rated pull, kN", "155")
   enter(tab, "Peak pull, kN", "465")
@@ -86,7 +86,7 @@ test "the hoist's ratings and rope reach the warnings" {
 }
 
 test "an old hoist is allowed 1.20 m/s², and can be allowed from 0.10 to 10.00" {
-  tab = open_page()
+  tab = open_old_today()
   tab.click("Hoist")
   field = "Allowed acceleration, m/s²"
   for (entry, kept) in [("0.09", "1.20"), ("0.10", "0.10"), ("10.01", "0.10"), ("10.00", "10.00")] {

@@ -8,7 +8,7 @@ import ../rules/old_mine { old_today }
 import ../rules/plan { Plan }
 import ../rules/study { Study, analyze }
 import ../rules/units { Seconds }
-import ./helpers { enter, figures, open_new_page, open_page, pick }
+import ./helpers { enter, figures, open_new_page, open_old_today, pick }
 
 with test_tabs
 
@@ -26,7 +26,7 @@ fn move_to(tab: BrowserTab, seconds: F64, speed: F64) {
 }
 
 fn hold_at(seconds: F64, speed: F64) -> BrowserTab {
-  tab = open_page()
+  tab = open_old_today()
   tab.resize(1800, 1000)
   move_to(tab, seconds, speed)
   tab.pointer_down()
@@ -71,7 +71,7 @@ test "Escape abandons a drag" {
 }
 
 test "a touch that's interrupted changes nothing" {
-  tab = open_page()
+  tab = open_old_today()
   (x, y) = place(tab, 62.0, 14.0)
   tab.finger_down(plot, x, y)
   tab.finger_move(plot, x + 40.0, y)
@@ -81,7 +81,7 @@ test "a touch that's interrupted changes nothing" {
 }
 
 test "the arrow keys move a corner, and stop at the end of its range" {
-  tab = open_page()
+  tab = open_old_today()
   for key in ["right", "shift+right", "up"] { tab.press_in("End of 6. Accelerate", key) }
   expect (tab.value("6. Accelerate time"), tab.value("6. Accelerate speed")) == ("8.1", "14.10")
   for _ in 0..5 { tab.press_in("End of 3. Creep", "shift+left") }
@@ -96,7 +96,7 @@ test "a corner after the cruise follows the pointer too, though the cruise shrin
 }
 
 test "a speed that has just been typed outlasts a sideways drag of its corner" {
-  tab = open_page()
+  tab = open_old_today()
   tab.resize(1800, 1000)
   tab.type("6. Accelerate speed", "13")
   move_to(tab, 62.0, 14.0)
@@ -112,7 +112,7 @@ type Timing = just_before | in_another_tab | undone_meanwhile
 test "a drag adds its own move to a stage, however that stage has just been changed" {
   set_time_limit(180s)
   (timing, field) = (Timing.all[each(0..Timing.all.size)], each("time", "speed"))
-  tab = open_page()
+  tab = open_old_today()
   tab.resize(1800, 1000)
   if timing is not :in_another_tab { tab.type("6. Accelerate {field}", "13") }
   if timing is :undone_meanwhile {
@@ -137,7 +137,7 @@ test "a drag adds its own move to a stage, however that stage has just been chan
 }
 
 test "a drag doesn't stick once its stage has been undone" {
-  tab = open_page()
+  tab = open_old_today()
   tab.resize(1800, 1000)
   pick(tab, "5. Hold", "Add a hold below")
   move_to(tab, 57.0, 10.0)

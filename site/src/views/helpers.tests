@@ -7,10 +7,10 @@ import ../rules/plan { Plan, numbered, ramp }
 import ../rules/shaft { Shaft, Zone }
 import ../rules/study { Study }
 
-// Opens Old Today and its versions, unless another tab has stored something. Most figures in the
-// tests were worked out by hand for those. With reduced motion the preview starts paused, so that a
-// test doesn't pay for its frames.
-pub fn open_page(is_playing: Bool = false) -> BrowserTab {
+// Opens Old Today and its versions, as the first release stored them, unless another tab has stored
+// something. Most figures in the tests were worked out by hand for those. With reduced motion the
+// preview starts paused, so that a test doesn't pay for its frames.
+pub fn open_old_today(is_playing: Bool = false) -> BrowserTab {
   tab = open_blank_tab()
   for (key, text) in [("draft", stored_draft), ("versions", stored_versions)] {
     if tab.stored(:local, key) is none { tab.store(:local, key, text) }
@@ -26,6 +26,16 @@ pub fn open_new_page() -> BrowserTab {
   tab = open_blank_tab()
   tab.set_reduced_motion(true)
   tab.visit("/")
+  tab
+}
+
+pub const availability_field = "Availability, %"
+
+// Opens the examples, and enters this availability.
+pub fn open_today_at(percent: Int) -> BrowserTab {
+  tab = open_new_page()
+  tab.type(availability_field, "{percent}")
+  tab.press("tab")
   tab
 }
 

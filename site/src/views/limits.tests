@@ -1,6 +1,6 @@
 import test_tabs { BrowserTab, css }
 import ../rules/shaft { Zone }
-import ./helpers { enter, faults, figures, open_new_page, open_page, open_plain_trip }
+import ./helpers { enter, faults, figures, open_new_page, open_old_today, open_plain_trip }
 
 with test_tabs
 
@@ -16,7 +16,7 @@ test "the opening mine's zones bind both skips, so the verdict names none" {
 }
 
 test "Old Today's zones open as rising only, and the verdict says so" {
-  tab = open_page()
+  tab = open_old_today()
   tab.click("Shaft and limits")
   expect choices(tab) == ["rising", "rising", "rising", "rising"]
   expect figures(tab)[..2] == ["780 t/h", "137.5 s"]
@@ -33,7 +33,7 @@ test "Old Today's zones open as rising only, and the verdict says so" {
 }
 
 test "Old Today is refused once the worn guides bind both skips, until that's undone" {
-  tab = open_page()
+  tab = open_old_today()
   tab.click("Shaft and limits")
   tab.type("Zone 3 binds", "Both skips")
   expect faults(tab) == [

@@ -1,32 +1,23 @@
 import test_tabs { BrowserTab, css }
-import ./helpers { enter, figures, open_new_page }
+import ./helpers { availability_field, enter, figures, open_new_page, open_today_at }
 
 with test_tabs
 
-const availability = "Availability, %"
-
-fn today_at_75() -> BrowserTab {
-  tab = open_new_page()
-  tab.type(availability, "75")
-  tab.press("tab")
-  tab
-}
-
 test "Ctrl+Z in a field brings back the trip that a version replaced, and not the availability" {
-  tab = today_at_75()
+  tab = open_today_at(75)
   tab.click("Open Flat out")
   tab.click("1. Load time")
   tab.press("ctrl+z")
-  expect figures(tab)[..2] == ["540 t/h", "147.4 s"] and tab.value(availability) == "75"
+  expect figures(tab)[..2] == ["540 t/h", "147.4 s"] and tab.value(availability_field) == "75"
   tab.press("ctrl+shift+z")
-  expect figures(tab)[..2] == ["600 t/h", "130.0 s"] and tab.value(availability) == "75"
+  expect figures(tab)[..2] == ["600 t/h", "130.0 s"] and tab.value(availability_field) == "75"
   tab.click(css("h1"))
   tab.reload()
-  expect figures(tab)[0] == "600 t/h" and tab.value(availability) == "75"
+  expect figures(tab)[0] == "600 t/h" and tab.value(availability_field) == "75"
 }
 
 test "one Ctrl+Z too many after an edit does nothing" {
-  tab = today_at_75()
+  tab = open_today_at(75)
   tab.type("4. Accelerate time", "15")
   tab.press("tab")
   expect figures(tab)[1] == "148.0 s"
@@ -34,7 +25,7 @@ test "one Ctrl+Z too many after an edit does nothing" {
   expect tab.value("4. Accelerate time") == "14.0" and figures(tab)[1] == "147.4 s"
   for _ in 0..3 { tab.press("ctrl+z") }
   tab.click(css("h1"))
-  expect tab.value(availability) == "75" and figures(tab)[0] == "540 t/h"
+  expect tab.value(availability_field) == "75" and figures(tab)[0] == "540 t/h"
 }
 
 const focused = css("input[type='number']:focus")
@@ -43,7 +34,7 @@ const focused = css("input[type='number']:focus")
 // later is tried too.
 fn in_each_number_field(tab: BrowserTab, sheet: Str, visit: fn()) {
   if sheet == "" {
-    tab.focus(availability)
+    tab.focus(availability_field)
     return visit()
   }
 
@@ -57,7 +48,7 @@ fn in_each_number_field(tab: BrowserTab, sheet: Str, visit: fn()) {
 
 test "in every number field, the keys undo and redo the trip, once any typing is taken back" {
   set_time_limit(240s)
-  tab = today_at_75()
+  tab = open_today_at(75)
   tab.press_in("End of 1. Load", "right")
   in_each_number_field(tab, each("", "Stages", "Shaft and limits", "Hoist"), () => {
     entered = tab.value(focused)
@@ -76,7 +67,7 @@ type Place = title | own_field | stage_field | zone_name | version_name | help
 test "wherever the focus is, no key for undo or redo changes an availability that's entered" {
   set_time_limit(240s)
   tab = open_new_page()
-  for percent in ["50", "75"] { enter(tab, availability, percent) }
+  for percent in ["50", "75"] { enter(tab, availability_field, percent) }
   match Place.all[each(0..Place.all.size)] {
     :title => tab.click(css("h1"))
     :own_field => {}
@@ -88,11 +79,11 @@ test "wherever the focus is, no key for undo or redo changes an availability tha
 
   for key in ["ctrl+z", "ctrl+z", "ctrl+y", "ctrl+shift+z", "ctrl+z", "escape"] {
     tab.press(key)
-    expect tab.value(availability) == "75"
+    expect tab.value(availability_field) == "75"
   }
 
   tab.click(css("h1"))
-  expect tab.value(availability) == "75" and tab.stored(:local, "availability") == "75"
+  expect tab.value(availability_field) == "75" and tab.stored(:local, "availability") == "75"
 }
 
 test "Ctrl+Z takes back typing that wouldn't be taken, with no complaint" {
@@ -142,10 +133,10 @@ test "a good number is taken with an extra 0" {
     ("Shaft and limits", "Zone 3 to", "950.00", "950.0"),
     ("Shaft and limits", "Zone 2 limit", "8.500", "8.50"),
     ("Hoist", "Rated pull, kN", "300.0", "300"),
-    ("Hoist", availability, "75.0", "75"),
+    ("Hoist", availability_field, "75.0", "75"),
     ("Stages", "1. Load time", "12.55", "12.5"),
-    ("Stages", availability, "75.5", "75"),
-    ("Stages", availability, "101.0", "75"),
+    ("Stages", availability_field, "75.5", "75"),
+    ("Stages", availability_field, "101.0", "75"),
   ] {
     tab.click(sheet)
     tab.type(field, typed)
@@ -160,7 +151,7 @@ fn stored(tab: BrowserTab) -> List<Text?> {
 
 test "in every number field, zeros at the end make no difference, and a finer digit still does" {
   set_time_limit(240s)
-  tab = today_at_75()
+  tab = open_today_at(75)
   in_each_number_field(tab, each("", "Stages", "Shaft and limits", "Hoist"), () => {
     // An arrow key gives a number that's good for this field, and what entering it should do.
     tab.press("up")

@@ -1,6 +1,6 @@
 import test_tabs { BrowserTab, css, wait }
 import ../rules/helpers as studies { roomy_trip }
-import ./helpers { cells, enter, figures, open_new_page, open_study, save_as }
+import ./helpers { availability_field, cells, enter, figures, open_new_page, open_study, save_as }
 
 with test_tabs
 
@@ -83,7 +83,7 @@ test "at 50%, an offer has the same tonnes beside her trip, in the editor and as
   enter(tab, "4. Brake time", "5")
   tab.click("Hoist")
   enter(tab, "Allowed acceleration, m/s²", "1.43")
-  enter(tab, "Availability, %", "50")
+  enter(tab, availability_field, "50")
   expect figures(tab)[..2] == ["420 t/h", "127.5 s"]
   expect tab.texts(css(".caution")) == [
     "Stage 4 reaches 2.00 m/s², where 1.43 m/s² is allowed.",
@@ -104,12 +104,12 @@ test "at 50%, an offer has the same tonnes beside her trip, in the editor and as
 test "one more trip is one more in the available time" {
   set_time_limit(120s)
   tab = open_study(roomy_trip())
-  enter(tab, "Availability, %", "74")
+  enter(tab, availability_field, "74")
   find(tab)
   expect offered(tab) == ["One more trip"] and column_at(tab, 0)[..2] == ["570", "19"]
   expect column_at(tab, 1)[..3] == ["600", "20", "133.2 s"]
 
-  enter(tab, "Availability, %", "50")
+  enter(tab, availability_field, "50")
   find(tab)
   expect offered(tab) == []
   expect outcome(tab).ends_with("found is 129.2 s, and one more trip needs 128.5 s.")
@@ -123,7 +123,7 @@ test "another availability takes the offers away, or drops the search, for good"
   if is_finished { wait(1s) }
   expect outcome(tab).starts_with(if is_finished { "Found 1 offer." } else { "Searching" })
   for percent in ["75", "100"] {
-    enter(tab, "Availability, %", percent)
+    enter(tab, availability_field, percent)
     wait(1s)
     expect outcome(tab) == "" and offered(tab) == []
   }

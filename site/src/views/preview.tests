@@ -1,10 +1,10 @@
 import test_tabs { css, wait }
-import ./helpers { open_page }
+import ./helpers { open_old_today }
 
 with test_tabs
 
 test "the preview plays by itself, pauses, and starts over at the end" {
-  tab = open_page(is_playing: true)
+  tab = open_old_today(is_playing: true)
   tab.set_frame_rate(5)
   wait(10s)
   expect tab.texts(css(".readings dt"))[0] == "5. Hold"
@@ -21,7 +21,7 @@ test "the preview plays by itself, pauses, and starts over at the end" {
 }
 
 test "the slider shows any moment, in figures and in the picture" {
-  tab = open_page(is_playing: true)
+  tab = open_old_today(is_playing: true)
   tab.type("Time in the cycle", "60")
   expect tab.texts(css(".readings dd")) == ["6.0 s", "1000.0 m", "0.0 m/s"]
   expect tab.attribute(css(".skip .ore"), "height") == "11.5"
@@ -38,12 +38,12 @@ test "the slider shows any moment, in figures and in the picture" {
 }
 
 test "a zone is drawn at its depths" {
-  tab = open_page(is_playing: true)
+  tab = open_old_today(is_playing: true)
   expect tab.count(css(".zone rect[y='468'][height='80'][x='263.5']")) == 1
 }
 
 test "the skip is drawn at its depth, and moved by its bounce" {
-  tab = open_page()
+  tab = open_old_today()
 
   // At 33 s it's 86 m up, which is at 575 in the picture. It has also bounced up by over 100 mm,
   // which is drawn as 7 or 8 more.

@@ -1,19 +1,19 @@
 import test_tabs { BrowserTab, css }
 import ./helpers {
-  cruise_time, enter, faults, figures, open_new_page, open_page, open_plain_trip, pick,
+  cruise_time, enter, faults, figures, open_new_page, open_old_today, open_plain_trip, pick,
 }
 
 with test_tabs
 
 test "each leg shows where it is in the shaft" {
-  expect open_page().texts(css(".leg .title small")) == [
+  expect open_old_today().texts(css(".leg .title small")) == [
     "at 1000 m", "1000 → 999.5 m", "999.5 → 997.5 m", "997.5 → 924 m", "924 → 694 m", "694 → 610 m",
     "610 → 155.2 m", "155.2 → 7.2 m", "7.2 → 0.8 m", "0.8 → 0 m", "at 0 m", "until the next load",
   ]
 }
 
 test "the cruise is resized as the stages are edited" {
-  tab = open_page()
+  tab = open_old_today()
   expect cruise_time(tab) == "32.5"
 
   // 70 m more at the lower speed leave 384.8 m.
@@ -26,7 +26,7 @@ test "the cruise is resized as the stages are edited" {
 }
 
 test "an entry that's out of range or isn't a number changes nothing, and says why" {
-  tab = open_page()
+  tab = open_old_today()
   for entry in ["0", "-3", "301", "", "2.55"] {
     enter(tab, "5. Hold time", entry)
     expect cruise_time(tab) == "32.5"
@@ -37,7 +37,7 @@ test "an entry that's out of range or isn't a number changes nothing, and says w
 }
 
 test "a stage can be added and removed" {
-  tab = open_page()
+  tab = open_old_today()
   pick(tab, "5. Hold", "Add a change of speed below")
   expect tab.value("6. Hold speed") == "10.00" and cruise_time(tab) == "31.1"
   pick(tab, "1. Load", "Add a wait below")
@@ -47,7 +47,7 @@ test "a stage can be added and removed" {
 }
 
 test "a stage can be moved, and then runs at the speed of its new place" {
-  tab = open_page()
+  tab = open_old_today()
   tab.focus(css(".stages > li:nth-child(4) > button"))
   for key in ["space", "down", "space"] { tab.press(key) }
   expect tab.value("6. Hold time") == "23.0" and cruise_time(tab) == "26.0"
@@ -55,7 +55,7 @@ test "a stage can be moved, and then runs at the speed of its new place" {
 }
 
 test "easing can be matched to the rope, and says when it doesn't fit" {
-  tab = open_page()
+  tab = open_old_today()
   pick(tab, "2. Accelerate", "Ease for one swing of the rope (2.6 s)")
   expect tab.value("2. Accelerate easing") == "2.6" and cruise_time(tab) == "32.5"
   expect tab.texts(css(".remark")) == ["Only 1.0 s of easing fits at each end."]
@@ -68,7 +68,7 @@ test "easing can be matched to the rope, and says when it doesn't fit" {
 }
 
 test "every stage that's over a limit is marked, and one that's at the limit isn't" {
-  tab = open_page()
+  tab = open_old_today()
   enter(tab, "5. Hold time", "10")
   expect faults(tab) is [reason]
     and reason.starts_with("Too fast in Worn guides.")
@@ -78,7 +78,7 @@ test "every stage that's over a limit is marked, and one that's at the limit isn
 }
 
 test "the stages in which the descending skip is over a limit are marked too" {
-  tab = open_page()
+  tab = open_old_today()
   tab.click("Shaft and limits")
   tab.type("Zone 3 binds", "Both skips")
   tab.click("Stages")
@@ -88,7 +88,7 @@ test "the stages in which the descending skip is over a limit are marked too" {
 fn steepest(tab: BrowserTab) -> List<Text> { tab.texts(css(".steepest")) }
 
 test "each change of speed shows its steepest acceleration, and is marked if that's too much" {
-  tab = open_page()
+  tab = open_old_today()
   expect steepest(tab) == ["0.25", "0.71", "0.62", "0.68", "0.40"].map(it => "steepest {it} m/s²")
   expect tab.count(css(".leg.steep")) == 0
 
@@ -136,7 +136,7 @@ test "any stage can be locked, which changes no figure, and it can still be edit
 }
 
 test "a lock moves with its stage, is undone like any edit, and isn't given to a new stage" {
-  tab = open_page()
+  tab = open_old_today()
   tab.click("Lock 5. Hold")
   tab.focus("Move 5. Hold")
   for key in ["space", "down", "space"] { tab.press(key) }

@@ -1,12 +1,12 @@
 import test_tabs { BrowserTab, css }
-import ./helpers { enter, faults, figures, open_new_page, open_page, pick, save_as, style }
+import ./helpers { enter, faults, figures, open_new_page, open_old_today, pick, save_as, style }
 
 with test_tabs
 
 // The heating and the bounce are from a separate integration, in steps of a millisecond. It gave
 // 94.8% and 126.99 mm.
 test "Old Today is accepted, with its figures" {
-  tab = open_page()
+  tab = open_old_today()
   expect figures(tab) == ["780 t/h", "137.5 s", "95%", "127 mm"]
   expect tab.texts(css(".figures .detail"))
     == ["26 trips of 30 t", "25.0 s at rest", "max 100", "max 150"]
@@ -16,7 +16,7 @@ test "Old Today is accepted, with its figures" {
 }
 
 test "cutting what the page says gains a trip, and a tenth less gains nothing" {
-  tab = open_page()
+  tab = open_old_today()
   expect tab.texts(css(".next")) == [
     "An hour fits 26 whole trips, with 25.0 s left over. Cut 4.2 s from the cycle to fit one more.",
   ]
@@ -27,7 +27,7 @@ test "cutting what the page says gains a trip, and a tenth less gains nothing" {
 }
 
 test "retiming that slips a fast stretch into a slow zone is refused" {
-  tab = open_page()
+  tab = open_old_today()
   enter(tab, "5. Hold time", "22.4")
   expect faults(tab) == []
 
@@ -44,14 +44,14 @@ test "retiming that slips a fast stretch into a slow zone is refused" {
 }
 
 test "a trip that doesn't stop is refused" {
-  tab = open_page()
+  tab = open_old_today()
   pick(tab, "10. Brake", "Remove")
   expect faults(tab)
     == ["Doesn't stop. The last stage ends at 0.80 m/s. Finish with a change of speed to 0."]
 }
 
 test "a trip that misses the dumping level says by how much" {
-  tab = open_page()
+  tab = open_old_today()
   enter(tab, "5. Hold time", "70")
   expect faults(tab)[0].contains("ends 15.2 m above")
 
@@ -61,7 +61,7 @@ test "a trip that misses the dumping level says by how much" {
 }
 
 test "a harsh trip is accepted with warnings" {
-  tab = open_page()
+  tab = open_old_today()
   enter(tab, "6. Accelerate easing", "0")
   enter(tab, "6. Accelerate time", "0.5")
   expect tab.is_visible("Accepted.") and tab.count(css(".figures .over")) == 2
@@ -76,7 +76,7 @@ test "a harsh trip is accepted with warnings" {
 }
 
 test "a stop that could slip the ropes is accepted, with a warning" {
-  tab = open_page()
+  tab = open_old_today()
   enter(tab, "10. Brake time", "0.2")
   expect tab.is_visible("Accepted.") and figures(tab)[..2] == ["780 t/h", "135.8 s"]
   expect tab.texts(css(".caution")) == [
@@ -86,7 +86,7 @@ test "a stop that could slip the ropes is accepted, with a warning" {
 }
 
 test "the warning names the steepest stage, and the earliest on a tie, even in a refused trip" {
-  tab = open_page()
+  tab = open_old_today()
   enter(tab, "2. Accelerate time", "0.3")
   enter(tab, "10. Brake time", "0.4")
   expect tab.texts(css(".caution"))[0].starts_with("Stage 10 reaches 2.00 m/s²")
@@ -98,7 +98,7 @@ test "the warning names the steepest stage, and the earliest on a tie, even in a
 }
 
 test "the verdict starts at the top of its panel, however tall that is" {
-  tab = open_page()
+  tab = open_old_today()
   tab.resize(1440, 900)
   for _ in 0..3 { pick(tab, "1. Load", "Add a wait below") }
   panel = tab.bounding_box(css(".verdict"))

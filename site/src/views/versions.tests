@@ -1,7 +1,7 @@
 import json
 import test_tabs { BrowserTab, css, wait }
 import ../rules/old_mine { old_today }
-import ./helpers { cells, enter, figures, line, open_new_page, open_page, save_as, style }
+import ./helpers { cells, enter, figures, line, open_new_page, open_old_today, save_as, style }
 
 with test_tabs
 
@@ -15,7 +15,7 @@ fn tamper(tab: BrowserTab, sound: Str, damaged: Str) {
 
 // The heating and the pull were worked out separately, and estimate.tests checks the bounces.
 test "the old examples are ranked by tonnes per hour" {
-  tab = open_page()
+  tab = open_old_today()
   expect names(tab) == ["Flat out", "Tuned to the rope", "Today"]
   expect cells(tab, 2) == ["900", "810", "780"]
   expect cells(tab, 4) == ["30", "27", "26"]
@@ -39,7 +39,7 @@ test "of the opening examples, tuning gains a trip and halves the bounce, and fl
 }
 
 test "a saved version takes its place by tonnes and then by time, and doesn't follow later edits" {
-  tab = open_page()
+  tab = open_old_today()
   enter(tab, "11. Dump time", "9")
   save_as(tab, " Quick dump ")
   tab.click("Hoist")
@@ -51,7 +51,7 @@ test "a saved version takes its place by tonnes and then by time, and doesn't fo
 }
 
 test "tonnes are ranked as numbers, whatever their digits, and to the tenth" {
-  tab = open_page()
+  tab = open_old_today()
   tab.click("Hoist")
   for payload in ["3.7", "40", "34.6"] {
     enter(tab, "Ore in each trip, t", payload)
@@ -63,14 +63,14 @@ test "tonnes are ranked as numbers, whatever their digits, and to the tenth" {
 }
 
 test "a refused trip isn't saved, even if the entry that spoils it was still being typed" {
-  tab = open_page()
+  tab = open_old_today()
   tab.type("5. Hold time", "20")
   tab.click("Save version")
   expect tab.is_visible("Only an accepted trip can be saved.") and tab.count(css("dialog")) == 0
 }
 
 test "a version's steepest acceleration is marked if it's over what its own hoist allows" {
-  tab = open_page()
+  tab = open_old_today()
   enter(tab, "10. Brake time", "0.2")
   save_as(tab, "Hard stop")
   tab.click("Hoist")
@@ -82,7 +82,7 @@ test "a version's steepest acceleration is marked if it's over what its own hois
 }
 
 test "a name can't be used twice" {
-  tab = open_page()
+  tab = open_old_today()
   save_as(tab, "Today")
   expect tab.is_visible("Another version has that name.")
   tab.click("Cancel")
@@ -90,7 +90,7 @@ test "a name can't be used twice" {
 }
 
 test "opening a version can be undone" {
-  tab = open_page()
+  tab = open_old_today()
   enter(tab, "11. Dump time", "9")
   tab.click("Open Flat out")
   tab.click("Replace")
@@ -101,7 +101,7 @@ test "opening a version can be undone" {
 }
 
 test "a deleted version can be put back, even once its name has been taken" {
-  tab = open_page()
+  tab = open_old_today()
   tab.click("Delete Flat out")
   save_as(tab, "Flat out")
   tab.click("Put it back")
@@ -109,14 +109,14 @@ test "a deleted version can be put back, even once its name has been taken" {
 }
 
 test "with every version deleted, the table says what to do" {
-  tab = open_page()
+  tab = open_old_today()
   for name in names(tab) { tab.click("Delete {name}") }
   tab.reload()
   expect tab.is_visible("There are none. Shape a trip, and press Save version.")
 }
 
 test "two tabs that are naming a version at once both keep theirs" {
-  (first, second) = (open_page(), open_page())
+  (first, second) = (open_old_today(), open_old_today())
   first.click("Save version")
   second.click("Save version")
   first.click("Save")
@@ -125,14 +125,14 @@ test "two tabs that are naming a version at once both keep theirs" {
 }
 
 test "a version that was made too fast in storage has no output" {
-  tab = open_page()
+  tab = open_old_today()
   tab.click("Delete Tuned to the rope")
   tamper(tab, `"to":16.00`, `"to":17.00`)
   expect names(tab) == ["Today", "Flat out"] and cells(tab, 2) == ["780", "Refused"]
 }
 
 test "a stored count that's too low doesn't give a new version the id of an old one" {
-  tab = open_page()
+  tab = open_old_today()
   tab.click("Delete Tuned to the rope")
   tamper(tab, `"next_id":4`, `"next_id":1`)
   save_as(tab, "Mine")
@@ -141,7 +141,7 @@ test "a stored count that's too low doesn't give a new version the id of an old 
 }
 
 test "stored versions that share an id and a name are both kept, and told apart" {
-  tab = open_page()
+  tab = open_old_today()
   tab.click("Delete Tuned to the rope")
   tamper(tab, `"id":3,"name":"Flat out"`, `"id":1,"name":"Today"`)
   expect names(tab) == ["Today (restored)", "Today"] and cells(tab, 3) == ["+120", "±0"]
@@ -151,7 +151,7 @@ test "stored versions that share an id and a name are both kept, and told apart"
 }
 
 test "a version can be put back after the storage has been cleared, before or after the next save" {
-  tab = open_page()
+  tab = open_old_today()
   save_as(tab, "First")
   tab.click("Delete First")
   tab.store(:local, "versions", none)
@@ -168,7 +168,7 @@ test "a version can be put back after the storage has been cleared, before or af
 }
 
 test "the trip and the versions are compared with the chosen version" {
-  tab = open_page()
+  tab = open_old_today()
   tab.click("Open Tuned to the rope")
   expect cells(tab, 3) == ["+120", "+30", "±0"]
   expect tab.texts(css(".change"))
@@ -184,7 +184,7 @@ test "the trip and the versions are compared with the chosen version" {
 }
 
 test "a version with other limits or another hoist says so" {
-  tab = open_page()
+  tab = open_old_today()
   tab.click("Shaft and limits")
   tab.click("Remove Worn guides")
   save_as(tab, "New guides")
@@ -196,7 +196,7 @@ test "a version with other limits or another hoist says so" {
 }
 
 test "a look at a version doesn't cost her the mine that she entered" {
-  tab = open_page()
+  tab = open_old_today()
   tab.click("Shaft and limits")
   enter(tab, "Loading pocket's depth, m", "1050")
   tab.click("Open Flat out")
@@ -226,7 +226,7 @@ fn Work.make(self, tab: BrowserTab) {
 
 test "no control among the versions replaces unsaved work, unless she agrees" {
   set_time_limit(180s)
-  tab = open_page()
+  tab = open_old_today()
   Work.all[each(0..Work.all.size)].make(tab)
   work = tab.stored(:local, "draft") else panic("the work was just kept")
 
@@ -241,7 +241,7 @@ test "no control among the versions replaces unsaved work, unless she agrees" {
 }
 
 test "opening an older version doesn't lift a new speed limit unnoticed" {
-  tab = open_page()
+  tab = open_old_today()
   tab.click("Shaft and limits")
   enter(tab, "Top speed, m/s", "14")
   save_as(tab, "Derated")
@@ -251,7 +251,7 @@ test "opening an older version doesn't lift a new speed limit unnoticed" {
 }
 
 test "a version with looser limits is still marked once the baseline has gone" {
-  tab = open_page()
+  tab = open_old_today()
   tab.click("Shaft and limits")
   enter(tab, "Top speed, m/s", "14")
   save_as(tab, "Derated")
@@ -274,7 +274,7 @@ fn with_each_number_changed(text: Str) -> List<Text> {
 
 test "a difference in any entry for the shaft or the hoist is marked, and is told on opening" {
   set_time_limit(240s)
-  tab = open_page()
+  tab = open_old_today()
   (part, badge, news) = each(
     (json.encode(old_today().shaft), "Other shaft or limits", "the shaft or its limits"),
     (json.encode(old_today().hoist), "Other hoist", "the hoist"),
@@ -294,7 +294,7 @@ test "a difference in any entry for the shaft or the hoist is marked, and is tol
 }
 
 test "a tab that missed another's unsaved work still asks before replacing it" {
-  tab = open_page()
+  tab = open_old_today()
   work = json.encode(old_today()).replace(`"hold":8.0`, `"hold":9.0`)
   tab.store(:local, "draft", work, is_heard: false)
   tab.click("Open Flat out")
@@ -303,7 +303,7 @@ test "a tab that missed another's unsaved work still asks before replacing it" {
 }
 
 test "one version that can't be read doesn't take the others with it" {
-  tab = open_page()
+  tab = open_old_today()
   save_as(tab, "Mine")
   tamper(tab, `"to":16.00`, `"to":31.00`)
   damaged = tab.stored(:local, "versions")
@@ -322,7 +322,7 @@ test "one version that can't be read doesn't take the others with it" {
 }
 
 test "stored versions that aren't a list give way to the examples, with a notice" {
-  tab = open_page()
+  tab = open_old_today()
   tab.store(:local, "versions", "[")
   expect names(tab).size == 3 and tab.has_text(css(".alert"), "these are the examples")
 }
@@ -339,7 +339,7 @@ test "damage to any stored field costs only the version that it's in" {
     ("A", `{"id":2,"name":"B","study":` + study + `}]}`),
   ]
 
-  tab = open_page()
+  tab = open_old_today()
   sound = pieces.map(piece => piece.1).join("")
   for (left, piece) in pieces {
     for at in 0..piece.size {
@@ -354,7 +354,7 @@ test "damage to any stored field costs only the version that it's in" {
 }
 
 test "the page says that a version is saved only if it outlasts a reload" {
-  tab = open_page()
+  tab = open_old_today()
   is_full = each(true, false)
   tab.set_storage_full(is_full)
   save_as(tab, "Mine")
@@ -365,7 +365,7 @@ test "the page says that a version is saved only if it outlasts a reload" {
 }
 
 test "spaces that don't show can't make a name that's taken into a new one" {
-  tab = open_page()
+  tab = open_old_today()
   save_as(tab, each("Flat  out", "Flat\u{a0}out", "Today\u{a0}", "\u{3000}Today"))
   expect tab.is_visible("Another version has that name.")
 }
