@@ -1,5 +1,7 @@
 import test_tabs { css }
-import ./views/helpers { cruise_time, enter, faults, figures, open_new_page, open_old_today }
+import ./views/helpers {
+  cruise_time, enter, faults, figures, open_new_page, open_old_today, rewrite_draft,
+}
 
 with test_tabs
 
@@ -35,10 +37,9 @@ test "a damaged trip gives way to the example, with a notice" {
   set_time_limit(120s)
   tab = open_old_today()
   enter(tab, "1. Load time", "10")
-  kept = tab.stored(:local, "draft") else panic("the trip was just kept")
   (sound, damaged) =
     each((`"cruise"`, `{"hold":1}`), (`"id":2,"name"`, `"id":1,"name"`), ("23.0", "0"))
-  tab.store(:local, "draft", kept.replace(sound, damaged))
+  rewrite_draft(tab, sound, damaged)
   tab.reload()
   expect figures(tab)[1] == "147.4 s" and tab.has_text(css(".alert"), "couldn't be read")
 }
@@ -119,8 +120,7 @@ test "a tab that missed another's edit doesn't erase it, whatever it does next" 
   enter(tab, "1. Load time", "10")
   enter(tab, "1. Load time", "11")
   tab.click("Undo")
-  kept = tab.stored(:local, "draft") else panic("the trip was just kept")
-  tab.store(:local, "draft", kept.replace(`"hold":8.0`, `"hold":9.0`), is_heard: false)
+  rewrite_draft(tab, `"hold":8.0`, `"hold":9.0`, is_heard: false)
 
   step = each("type", "nudge", "reorder", "Undo", "Redo")
   match step {

@@ -28,7 +28,8 @@ test "the tuned example eases each large change of speed for one period of the r
   }
 }
 
-// The descending skips' figures are the ticket's, which may be 3 mm either way.
+// The descending skips' figures were worked out by a separate model of the ropes, which isn't in
+// this project, so they may be 3 mm either way.
 test "each example's peak bounce is its rising skip's" {
   (at, rising, descending) = each((0, 119, 62), (1, 63, 44), (2, 210, 150))
   strain = analyze(first_shelf.versions[at].study).strain

@@ -1,10 +1,10 @@
-import json
 import test_tabs { BrowserTab, css }
 import ../rules/old_mine { old_today }
 import ../rules/shaft { Binding, SpeedLimit, Zone }
 import ../rules/units { Depth, Meters }
 import ./helpers {
-  any_overlap, enter, faults, line, open_new_page, open_old_today, open_plain_trip, style,
+  any_overlap, enter, faults, line, open_new_page, open_old_today, open_plain_trip, store_draft,
+  style,
 }
 
 with test_tabs
@@ -101,7 +101,7 @@ test "a zone of any length can be seen on the speed chart, if the skip passes th
 fn show_zone(tab: BrowserTab, from: Depth, to: Depth) {
   var study = old_today()
   study.shaft.zones = [Zone { id: 1, name: "Slow", from, to, limit: 0.1 }]
-  tab.store(:local, "draft", json.encode(study))
+  store_draft(tab, study)
 }
 
 test "the amber covers each skip's time in a zone that binds it, and is red if that skip is over" {

@@ -1,5 +1,5 @@
 import test_tabs { css }
-import ./helpers { cruise_time, enter, faults, figures, line, open_old_today }
+import ./helpers { cautions, cruise_time, enter, faults, figures, line, open_old_today }
 
 with test_tabs
 
@@ -78,11 +78,11 @@ test "the hoist's ratings and rope reach the warnings" {
   enter(tab, "Rated pull, kN", "155")
   enter(tab, "Peak pull, kN", "465")
   enter(tab, "Bounce allowed, mm", "126")
-  expect figures(tab)[2] == "380%" and tab.count(css(".caution")) == 3
+  expect figures(tab)[2] == "380%" and cautions(tab).size == 3
 
   (field, entry) = each(("Stiffness EA, MN", "4000"), ("Damping, % of critical", "30"))
   enter(tab, field, entry)
-  expect tab.count(css(".caution")) == 2
+  expect cautions(tab).size == 2
 }
 
 test "an old hoist is allowed 1.20 m/s², and can be allowed from 0.10 to 10.00" {

@@ -8,7 +8,9 @@ import ../rules/old_mine { old_today }
 import ../rules/plan { Plan }
 import ../rules/study { Study, analyze }
 import ../rules/units { Seconds }
-import ./helpers { enter, figures, open_new_page, open_old_today, pick }
+import ./helpers {
+  draft_text, enter, figures, open_new_page, open_old_today, pick, rewrite_draft, store_draft,
+}
 
 with test_tabs
 
@@ -125,7 +127,7 @@ test "a drag adds its own move to a stage, however that stage has just been chan
   move_to(tab, 67.0, 15.0)
   if timing is :in_another_tab {
     (usual, entered) = if field == "time" { (":7.0", ":13.0") } else { (":14.00", ":13.00") }
-    tab.store(:local, "draft", json.encode(old_today()).replace(usual, entered))
+    rewrite_draft(tab, usual, entered)
   }
 
   if timing is :undone_meanwhile { tab.press("ctrl+z") }
@@ -164,7 +166,7 @@ test "once the button is up, the page shows what's kept, whatever became of the 
     stages[..4] + stages[5..6] + stages[4..5] + stages[6..],
     stages[..1] + stages[5..7] + stages[1..5] + stages[7..],
   )
-  tab.store(:local, "draft", json.encode(study))
+  store_draft(tab, study)
   move_to(tab, 90.0, 25.0)
   tab.pointer_up()
 
@@ -181,8 +183,7 @@ fn middle_of(tab: BrowserTab, box: BoundingBox) -> (F64, F64) {
 }
 
 fn kept_plan(tab: BrowserTab) -> Plan {
-  kept = tab.stored(:local, "draft") else panic("nothing has been changed")
-  json.try_decode<Study>(kept)?.plan else panic("it can't be read")
+  json.try_decode<Study>(draft_text(tab))?.plan else panic("it can't be read")
 }
 
 // Whether the trip is Today, but for the time of the leg that has this title.

@@ -48,8 +48,32 @@ pub fn open_plain_trip(zones: List<Zone> = []) -> BrowserTab {
 
 pub fn open_study(study: Study) -> BrowserTab {
   tab = open_new_page()
-  tab.store(:local, "draft", json.encode(study))
+  store_draft(tab, study)
   tab
+}
+
+// The trip that's being edited, as the browser keeps it.
+pub fn draft_text(tab: BrowserTab) -> Text { stored_text(tab, "draft") }
+
+// The page hears of this as of another tab's edit.
+pub fn store_draft(tab: BrowserTab, study: Study) { tab.store(:local, "draft", json.encode(study)) }
+
+// A tab that's frozen doesn't hear of the change.
+pub fn rewrite_draft(tab: BrowserTab, from: Str, to: Str, is_heard: Bool = true) {
+  tab.store(:local, "draft", rewritten(draft_text(tab), from, to), is_heard)
+}
+
+pub fn rewrite_versions(tab: BrowserTab, from: Str, to: Str) {
+  tab.store(:local, "versions", rewritten(stored_text(tab, "versions"), from, to))
+}
+
+fn stored_text(tab: BrowserTab, key: Str) -> Text {
+  tab.stored(:local, key) else panic("nothing has been kept")
+}
+
+fn rewritten(text: Str, from: Str, to: Str) -> Text {
+  if not text.contains(from) { panic("there's nothing to rewrite") }
+  text.replace(from, to)
 }
 
 pub fn enter(tab: BrowserTab, field: Str, text: Str) {
@@ -78,6 +102,8 @@ pub fn save_as(tab: BrowserTab, name: Str) {
 }
 
 pub fn faults(tab: BrowserTab) -> List<Text> { tab.texts(css(".fault")) }
+
+pub fn cautions(tab: BrowserTab) -> List<Text> { tab.texts(css(".caution")) }
 
 // The value that a line in a chart has at each time.
 pub fn line(tab: BrowserTab, selector: Str) -> Map<Text, F64> {

@@ -1,6 +1,9 @@
 import test_tabs { BrowserTab, css, wait }
 import ../rules/helpers as studies { roomy_trip }
-import ./helpers { availability_field, cells, enter, figures, open_new_page, open_study, save_as }
+import ./helpers {
+  availability_field, cautions, cells, draft_text, enter, figures, open_new_page, open_study,
+  rewrite_draft, save_as, store_draft,
+}
 
 with test_tabs
 
@@ -34,7 +37,7 @@ test "using either of Today's offers gives its figures, as one step that saves n
     expect figures(tab) == ["{shown[0]} t/h", shown[2], shown[3], shown[4]]
     expect tab.screen().contains("Peak {shown[5].replace(" kN", "")}, RMS")
     expect tab.texts(css(".steepest")).max() == "steepest {shown[6]}"
-    expect tab.is_visible("Accepted.") and tab.count(css(".caution")) == 0
+    expect tab.is_visible("Accepted.") and cautions(tab) == []
     expect ["1. Load", "13. Dump", "14. Changeover"].map(leg => tab.value("{leg} time"))
       == ["12.0", "10.0", "3.0"]
     expect offered(tab) == [] and tab.count(css(".versions .name")) == 3
@@ -85,7 +88,7 @@ test "at 50%, an offer has the same tonnes beside her trip, in the editor and as
   enter(tab, "Allowed acceleration, m/s²", "1.43")
   enter(tab, availability_field, "50")
   expect figures(tab)[..2] == ["420 t/h", "127.5 s"]
-  expect tab.texts(css(".caution")) == [
+  expect cautions(tab) == [
     "Stage 4 reaches 2.00 m/s², where 1.43 m/s² is allowed.",
     "The descending skip would bounce more than the 300 mm allowed.",
   ]
@@ -148,9 +151,9 @@ test "a motor that can't lift the ore gets no offer, and the trip is as it was" 
   tab = open_new_page()
   tab.click("Hoist")
   enter(tab, "Peak pull, kN", "300")
-  kept = tab.stored(:local, "draft")
+  kept = draft_text(tab)
   find(tab)
-  expect outcome(tab) == none_found and tab.stored(:local, "draft") == kept
+  expect outcome(tab) == none_found and draft_text(tab) == kept
 }
 
 test "any change takes the offers away, or drops the search, and undoing it brings nothing back" {
@@ -161,7 +164,6 @@ test "any change takes the offers away, or drops the search, and undoing it brin
     tab.click("Find the seconds")
     if is_finished { wait(1s) }
     expect outcome(tab).starts_with(if is_finished { "Found 1 offer." } else { "Searching" })
-    kept = tab.stored(:local, "draft") else panic("the trip was stored")
     match step {
       "limit" => {
         tab.click("Shaft and limits")
@@ -175,11 +177,11 @@ test "any change takes the offers away, or drops the search, and undoing it brin
         tab.press_in("Open Flat out", "enter")
         tab.click("Replace")
       }
-      else => tab.store(:local, "draft", kept.replace(`"dumping":10.0`, `"dumping":9.0`))
+      else => rewrite_draft(tab, `"dumping":10.0`, `"dumping":9.0`)
     }
 
     expect outcome(tab) == "" and offered(tab) == []
-    if step == "other tab" { tab.store(:local, "draft", kept) } else { tab.click("Undo") }
+    if step == "other tab" { store_draft(tab, roomy_trip()) } else { tab.click("Undo") }
     wait(1s)
     expect outcome(tab) == "" and figures(tab)[1] == "135.0 s"
   }
@@ -210,8 +212,7 @@ test "cancelling a search leaves no offer, and nothing to undo" {
 test "an offer doesn't replace an edit that this tab missed" {
   tab = open_study(roomy_trip())
   find(tab)
-  kept = tab.stored(:local, "draft") else panic("the trip was stored")
-  tab.store(:local, "draft", kept.replace(`"dumping":10.0`, `"dumping":9.0`), is_heard: false)
+  rewrite_draft(tab, `"dumping":10.0`, `"dumping":9.0`, is_heard: false)
   tab.click("Use this: One more trip")
   expect figures(tab)[1] == "134.0 s" and offered(tab) == [] and tab.is_disabled("Undo")
 }

@@ -1,6 +1,7 @@
 import test_tabs { BrowserTab, css }
 import ./helpers {
-  cruise_time, enter, faults, figures, open_new_page, open_old_today, open_plain_trip, pick,
+  cautions, cruise_time, enter, faults, figures, open_new_page, open_old_today, open_plain_trip,
+  pick,
 }
 
 with test_tabs
@@ -100,12 +101,12 @@ test "each change of speed shows its steepest acceleration, and is marked if tha
 
 test "easing steepens a stage by as much of it as fits, and just what's allowed passes" {
   tab = open_plain_trip()
-  warning = css(".caution", text: "Stage 2 reaches 1.25 m/s², where 1.20 m/s² is allowed.")
+  warning = "Stage 2 reaches 1.25 m/s², where 1.20 m/s² is allowed."
   expect steepest(tab) == ["steepest 1.00 m/s²", "steepest 0.50 m/s²"]
   expect not tab.has_text(css(".verdict"), "m/s²")
 
   enter(tab, "2. Accelerate easing", "2")
-  expect steepest(tab)[0] == "too steep: 1.25 m/s²" and tab.is_visible(warning)
+  expect steepest(tab)[0] == "too steep: 1.25 m/s²" and cautions(tab).has(warning)
   expect figures(tab)[1] == "135.0 s"
 
   tab.click("Hoist")

@@ -1,5 +1,7 @@
 import test_tabs { BrowserTab, css }
-import ./helpers { enter, faults, figures, open_new_page, open_old_today, pick, save_as, style }
+import ./helpers {
+  cautions, enter, faults, figures, open_new_page, open_old_today, pick, save_as, style,
+}
 
 with test_tabs
 
@@ -10,7 +12,7 @@ test "Old Today is accepted, with its figures" {
   expect figures(tab) == ["780 t/h", "137.5 s", "95%", "127 mm"]
   expect tab.texts(css(".figures .detail"))
     == ["26 trips of 30 t", "25.0 s at rest", "max 100", "max 150"]
-  expect tab.is_visible("Accepted.") and tab.count(css(".caution")) == 0
+  expect tab.is_visible("Accepted.") and cautions(tab) == []
   expect style(tab, css(".hour > div")).contains("99.31%")
   expect style(tab, css(".figures > :nth-child(3) .bar > span")).contains("63%")
 }
@@ -67,7 +69,7 @@ test "a harsh trip is accepted with warnings" {
   expect tab.is_visible("Accepted.") and tab.count(css(".figures .over")) == 2
 
   // The pull is 323.7 kN for the ore, and 200.88 t at 8 m/s².
-  expect tab.texts(css(".caution")) == [
+  expect cautions(tab) == [
     "Stage 6 reaches 8.00 m/s², where 1.20 m/s² is allowed.",
     "Trip after trip, the motor would overheat.",
     "It needs a pull of 1931 kN, and the motor's peak is 560 kN.",
@@ -79,7 +81,7 @@ test "a stop that could slip the ropes is accepted, with a warning" {
   tab = open_old_today()
   enter(tab, "10. Brake time", "0.2")
   expect tab.is_visible("Accepted.") and figures(tab)[..2] == ["780 t/h", "135.8 s"]
-  expect tab.texts(css(".caution")) == [
+  expect cautions(tab) == [
     "Stage 10 reaches 4.00 m/s², where 1.20 m/s² is allowed.",
     "The descending skip would bounce more than the 150 mm allowed.",
   ]
@@ -89,12 +91,12 @@ test "the warning names the steepest stage, and the earliest on a tie, even in a
   tab = open_old_today()
   enter(tab, "2. Accelerate time", "0.3")
   enter(tab, "10. Brake time", "0.4")
-  expect tab.texts(css(".caution"))[0].starts_with("Stage 10 reaches 2.00 m/s²")
+  expect cautions(tab)[0].starts_with("Stage 10 reaches 2.00 m/s²")
   enter(tab, "2. Accelerate speed", "0.6")
-  expect tab.texts(css(".caution"))[0].starts_with("Stage 2 reaches 2.00 m/s²")
+  expect cautions(tab)[0].starts_with("Stage 2 reaches 2.00 m/s²")
   enter(tab, "5. Hold time", "10")
   expect faults(tab).size == 1
-  expect tab.texts(css(".caution")) == ["Stage 2 reaches 2.00 m/s², where 1.20 m/s² is allowed."]
+  expect cautions(tab) == ["Stage 2 reaches 2.00 m/s², where 1.20 m/s² is allowed."]
 }
 
 test "the verdict starts at the top of its panel, however tall that is" {
@@ -105,13 +107,12 @@ test "the verdict starts at the top of its panel, however tall that is" {
   expect panel.height > 200.0 and tab.bounding_box(css(".verdict .success")).y - panel.y < 20.0
 }
 
-// The ticket's figures are from another model, so they may be 3 mm either way.
+// The bounces below were worked out by a separate model of the ropes, which isn't in this project,
+// so they may be 3 mm either way.
 fn bounce_is_about(tab: BrowserTab, millimeters: Int) -> Bool {
   shown = figures(tab)[3].replace(" mm", "").to_int() else panic("that isn't a bounce")
   (shown - millimeters).abs() <= 3
 }
-
-fn cautions(tab: BrowserTab) -> List<Text> { tab.texts(css(".caution")) }
 
 const descending_warning = "The descending skip would bounce more than the 150 mm allowed."
 

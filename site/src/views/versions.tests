@@ -1,17 +1,14 @@
 import json
 import test_tabs { BrowserTab, css, wait }
 import ../rules/old_mine { old_today }
-import ./helpers { cells, enter, figures, line, open_new_page, open_old_today, save_as, style }
+import ./helpers {
+  cells, draft_text, enter, figures, line, open_new_page, open_old_today, rewrite_draft,
+  rewrite_versions, save_as, store_draft, style,
+}
 
 with test_tabs
 
 fn names(tab: BrowserTab) -> List<Text> { tab.texts(css(".versions .name")) }
-
-fn tamper(tab: BrowserTab, sound: Str, damaged: Str) {
-  kept = tab.stored(:local, "versions") else panic("nothing has been kept")
-  if not kept.contains(sound) { panic("there's nothing to tamper with") }
-  tab.store(:local, "versions", kept.replace(sound, damaged))
-}
 
 // The heating and the pull were worked out separately, and estimate.tests checks the bounces.
 test "the old examples are ranked by tonnes per hour" {
@@ -127,14 +124,14 @@ test "two tabs that are naming a version at once both keep theirs" {
 test "a version that was made too fast in storage has no output" {
   tab = open_old_today()
   tab.click("Delete Tuned to the rope")
-  tamper(tab, `"to":16.00`, `"to":17.00`)
+  rewrite_versions(tab, `"to":16.00`, `"to":17.00`)
   expect names(tab) == ["Today", "Flat out"] and cells(tab, 2) == ["780", "Refused"]
 }
 
 test "a stored count that's too low doesn't give a new version the id of an old one" {
   tab = open_old_today()
   tab.click("Delete Tuned to the rope")
-  tamper(tab, `"next_id":4`, `"next_id":1`)
+  rewrite_versions(tab, `"next_id":4`, `"next_id":1`)
   save_as(tab, "Mine")
   tab.press_in("Delete Mine", "enter")  // A toast is in the pointer's way.
   expect names(tab) == ["Flat out", "Today"]
@@ -143,7 +140,7 @@ test "a stored count that's too low doesn't give a new version the id of an old 
 test "stored versions that share an id and a name are both kept, and told apart" {
   tab = open_old_today()
   tab.click("Delete Tuned to the rope")
-  tamper(tab, `"id":3,"name":"Flat out"`, `"id":1,"name":"Today"`)
+  rewrite_versions(tab, `"id":3,"name":"Flat out"`, `"id":1,"name":"Today"`)
   expect names(tab) == ["Today (restored)", "Today"] and cells(tab, 3) == ["+120", "±0"]
   tab.click("Delete Today")
   tab.reload()
@@ -228,14 +225,14 @@ test "no control among the versions replaces unsaved work, unless she agrees" {
   set_time_limit(180s)
   tab = open_old_today()
   Work.all[each(0..Work.all.size)].make(tab)
-  work = tab.stored(:local, "draft") else panic("the work was just kept")
+  work = draft_text(tab)
 
   tab.type("Compare with", "Flat out")
   for name in names(tab) {
     for button in ["Open {name}", "Delete {name}"] {
       tab.press_in(button, "enter")
       tab.press("escape")
-      expect tab.stored(:local, "draft") == work
+      expect draft_text(tab) == work
     }
   }
 }
@@ -285,7 +282,8 @@ test "a difference in any entry for the shaft or the hoist is marked, and is tol
 
   for changed in with_each_number_changed(part) {
     wait(1m)  // The last toast goes.
-    tab.store(:local, "draft", json.encode(old_today()).replace(part, changed))
+    store_draft(tab, old_today())
+    rewrite_draft(tab, part, changed)
     expect tab.texts(css(".badge")) == [badge, badge, badge]
     tab.click("Open Today")
     tab.click("Replace")
@@ -295,17 +293,17 @@ test "a difference in any entry for the shaft or the hoist is marked, and is tol
 
 test "a tab that missed another's unsaved work still asks before replacing it" {
   tab = open_old_today()
-  work = json.encode(old_today()).replace(`"hold":8.0`, `"hold":9.0`)
-  tab.store(:local, "draft", work, is_heard: false)
+  rewrite_draft(tab, `"hold":8.0`, `"hold":9.0`, is_heard: false)
+  work = draft_text(tab)
   tab.click("Open Flat out")
   tab.click("Cancel")
-  expect tab.stored(:local, "draft") == work
+  expect draft_text(tab) == work
 }
 
 test "one version that can't be read doesn't take the others with it" {
   tab = open_old_today()
   save_as(tab, "Mine")
-  tamper(tab, `"to":16.00`, `"to":31.00`)
+  rewrite_versions(tab, `"to":16.00`, `"to":31.00`)
   damaged = tab.stored(:local, "versions")
   tab.reload()
   expect names(tab) == ["Tuned to the rope", "Today", "Mine"] and cells(tab, 3)[0] == "+30"
