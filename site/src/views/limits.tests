@@ -1,6 +1,8 @@
 import test_tabs { BrowserTab, css }
 import ../rules/shaft { Zone }
-import ./helpers { enter, faults, figures, open_new_page, open_old_today, open_plain_trip }
+import ./helpers {
+  cruise_time, enter, faults, figures, open_new_page, open_old_today, open_plain_trip,
+}
 
 with test_tabs
 
@@ -83,4 +85,60 @@ test "a zone for the descending skip lets the rising one by" {
   expect faults(tab) == [
     "Too fast in Foot. Stage 4 runs the descending skip at 8.01 m/s at a depth of 935.9 m, where the limit is 8.00 m/s.",
   ]
+}
+
+test "a new zone refuses the trip once its limit is lowered, until it's moved or removed" {
+  tab = open_old_today()
+  tab.click("Shaft and limits")
+  tab.click("Add a zone")
+  expect faults(tab) == []
+
+  enter(tab, "Zone 5 name", " Wet ground ")
+  enter(tab, "Zone 5 name", "  ")
+  enter(tab, "Zone 5 limit", "12")
+  expect faults(tab) == [
+    "Too fast in Wet ground. Stage 7 runs the rising skip at 14.00 m/s at a depth of 500 m, where the limit is 12.00 m/s.",
+    "Too fast in Wet ground. Stage 7 runs the descending skip at 14.00 m/s at a depth of 400 m, where the limit is 12.00 m/s.",
+  ]
+  expect tab.count(css(".zone-row.broken")) == 1
+
+  enter(tab, "Zone 5 from", "800")
+  expect faults(tab).size == 2
+
+  // The rising skip is now clear of it, and the descending one is once it starts at 900 m.
+  enter(tab, "Zone 5 to", "900")
+  expect faults(tab).size == 1
+  enter(tab, "Zone 5 from", "900")
+  expect faults(tab) == []
+
+  enter(tab, "Zone 5 limit", "5")
+  tab.click("Remove Wet ground")
+  expect faults(tab) == [] and tab.count(css(".zone-row")) == 4
+}
+
+test "a lower top speed refuses the cruise" {
+  tab = open_old_today()
+  tab.click("Shaft and limits")
+  enter(tab, "Top speed, m/s", "13.99")
+  expect faults(tab)[0].starts_with("Too fast in Open shaft.")
+}
+
+test "moving the pocket resizes the cruise, and leaves the zones where they are" {
+  tab = open_old_today()
+  tab.click("Shaft and limits")
+  enter(tab, "Loading pocket's depth, m", "1050")
+  expect tab.texts(css(".fault strong"))
+    == ["Too fast in Worn guides.", "Too fast in Loading pocket."]
+
+  enter(tab, "Loading pocket's depth, m", "860")
+  expect faults(tab) == [] and tab.is_visible("The skip never passes through this zone.")
+  tab.click("Stages")
+  expect cruise_time(tab) == "22.5"
+}
+
+test "there's room for twelve zones" {
+  tab = open_old_today()
+  tab.click("Shaft and limits")
+  for _ in 0..8 { tab.click("Add a zone") }
+  expect tab.is_disabled("Add a zone") and tab.count(css(".zone-row")) == 12
 }
