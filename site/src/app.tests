@@ -37,8 +37,12 @@ test "a damaged trip gives way to the example, with a notice" {
   set_time_limit(120s)
   tab = open_old_today()
   enter(tab, "1. Load time", "10")
-  (sound, damaged) =
-    each((`"cruise"`, `{"hold":1}`), (`"id":2,"name"`, `"id":1,"name"`), ("23.0", "0"))
+  (sound, damaged) = each(
+    (`"cruise"`, `{"hold":1}`),
+    (`"id":2,"name"`, `"id":1,"name"`),
+    (`"id":2,"name"`, `"id":0,"name"`),
+    ("23.0", "0"),
+  )
   rewrite_draft(tab, sound, damaged)
   tab.reload()
   expect figures(tab)[1] == "147.4 s" and tab.has_text(css(".alert"), "couldn't be read")

@@ -176,3 +176,14 @@ test "every broken limit is named in both plots, whole and clear of the others, 
     expect box.y + box.height <= plot.y + plot.height
   }
 }
+
+test "the pull's line stays below its peak in a stage that's all easing" {
+  tab = open_new_page()
+  for (field, entry) in [("speed", "0.60"), ("time", "1.0"), ("easing", "0.5")] {
+    enter(tab, "2. Accelerate {field}", entry)
+  }
+
+  expect tab.has_text(css(".pull-chart figcaption"), "Peak 565,")
+  expect line(tab, ".pull-chart .line").values().map(pull => pull.round().to_int_clamped()).max()
+    == 541
+}

@@ -275,3 +275,10 @@ test "a tap gives the nearest dot the focus, for the arrow keys" {
   tab.press("left")
   expect is_only_retimed(tab, "1. Load")
 }
+
+test "the corner at a stage's start changes its time, and no speed" {
+  tab = open_new_page()
+  for key in ["shift+left", "up"] { tab.press_in("Start of 8. Brake", key) }
+  expect is_only_retimed(tab, "8. Brake")
+  expect tab.value("8. Brake time") == "8.0" and figures(tab)[1] == "147.6 s"
+}

@@ -142,3 +142,24 @@ test "there's room for twelve zones" {
   for _ in 0..8 { tab.click("Add a zone") }
   expect tab.is_disabled("Add a zone") and tab.count(css(".zone-row")) == 12
 }
+
+test "the top speed is named with no arrow, even beside a zone that's just like it" {
+  tab = open_new_page()
+  tab.click("Shaft and limits")
+  enter(tab, "Top speed, m/s", "13.99")
+  reason = "Too fast in Open shaft."
+  expect tab.texts(css(".fault strong")) == [reason]
+  expect tab.texts(css(".limit-name.broken")) == ["Open shaft"]
+  expect tab.texts(css(".zone.broken text")) == ["Open shaft"]
+
+  tab.click("Add a zone")
+  for (field, entry) in [("name", "Open shaft"), ("from", "0"), ("to", "1000")] {
+    enter(tab, "Zone 5 {field}", entry)
+  }
+
+  tab.type("Zone 5 binds", "Rising only")
+  expect tab.value("Zone 5 limit") == "13.99"
+    and tab.texts(css(".fault strong")) == [reason, reason]
+  expect tab.texts(css(".limit-name.broken")) == ["Open shaft ↑", "Open shaft"]
+  expect tab.texts(css(".zone.broken text")) == ["Open shaft ↑ only", "Open shaft"]
+}

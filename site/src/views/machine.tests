@@ -1,5 +1,5 @@
 import test_tabs { css }
-import ./helpers { cautions, enter, figures, line, open_old_today }
+import ./helpers { cautions, enter, figures, line, open_new_page, open_old_today }
 
 with test_tabs
 
@@ -38,4 +38,35 @@ test "an old hoist is allowed 1.20 m/s², and can be allowed from 0.10 to 10.00"
     tab.click("4×")
     expect tab.value(field) == kept
   }
+}
+
+const edges: List<(Text, Text, Text, Text)> = [
+  (
+    "Bounce allowed, mm",
+    "119",
+    "118",
+    "The rising skip would bounce more than the 118 mm allowed.",
+  ),
+  ("Peak pull, kN", "466", "465", "It needs a pull of 466 kN, and the motor's peak is 465 kN."),
+  (
+    "Allowed acceleration, m/s²",
+    "0.71",
+    "0.70",
+    "Stage 4 reaches 0.71 m/s², where 0.70 m/s² is allowed.",
+  ),
+  ("Rated pull, kN", "304", "303", "Trip after trip, the motor would overheat."),
+]
+
+test "each warning starts just past its limit, and comes alone" {
+  set_time_limit(120s)
+  (field, enough, too_little, warning) = edges[each(0..edges.size)]
+  tab = open_new_page()
+  tab.click("Hoist")
+  enter(tab, field, enough)
+  expect cautions(tab) == []
+  if field == "Rated pull, kN" { expect figures(tab)[2] == "100%" }
+
+  enter(tab, field, too_little)
+  expect cautions(tab) == [warning] and tab.is_visible("Accepted.") and figures(tab)[0] == "720 t/h"
+  if field == "Rated pull, kN" { expect figures(tab)[2] == "101%" }
 }

@@ -166,3 +166,54 @@ test "in every number field, zeros at the end make no difference, and a finer di
     expect stored(tab) == with_good and tab.count(css("input:invalid")) == 0
   })
 }
+
+// A stage's title changes with its speed, so this field is found by its place.
+const first_speed = css(".stages > li:first-child input.speed")
+
+// Each has a field, one step below its range, the range's two ends, and one step above it.
+table ranges_on(sheet: Str) -> List<(Text, Text)> {
+  "Stages"           => [
+    ("1. Load time", "0 0.1 300 300.1"),
+    ("14. Changeover time", "-0.1 0 300 300.1"),
+    ("4. Accelerate easing", "-0.1 0 300 300.1"),
+    (first_speed, "-0.01 0 30 30.01"),
+  ]
+  "Shaft and limits" => [
+    ("Loading pocket's depth, m", "19.9 20 4000 4000.1"),
+    ("Zone 1 from", "-0.1 0 4000 4000.1"),
+    ("Zone 1 to", "-0.1 0 4000 4000.1"),
+    ("Top speed, m/s", "0.09 0.1 30 30.01"),
+    ("Zone 1 limit", "0.09 0.1 30 30.01"),
+  ]
+  else               => [
+    ("Ore in each trip, t", "0.9 1 1000 1000.1"),
+    ("Empty skip, t", "0.9 1 1000 1000.1"),
+    ("Wheel and motor, t", "0.9 1 1000 1000.1"),
+    ("Mass, kg/m", "0 0.1 500 500.1"),
+    ("Damping, % of critical", "-0.1 0 50 50.1"),
+    ("Stiffness EA, MN", "0 1 10000 10001"),
+    ("Bounce allowed, mm", "0 1 10000 10001"),
+    ("Rated pull, kN", "0 1 10000 10001"),
+    ("Peak pull, kN", "0 1 10000 10001"),
+  ]
+}
+
+test "each field takes both ends of its range, and turns away one step beyond either" {
+  set_time_limit(240s)
+  tab = open_new_page()
+  sheet = each("Stages", "Shaft and limits", "Hoist")
+  tab.click(sheet)
+  for (field, numbers) in ranges_on(sheet) {
+    [below, least, most, above] = numbers.split(' ').list() else panic("there are four")
+    expect tab.attribute(field, "min") == least and tab.attribute(field, "max") == most
+    for (end, beyond) in [(most, above), (least, below)] {
+      before = stored(tab)
+      enter(tab, field, end)
+      taken = stored(tab)
+      enter(tab, field, beyond)
+      tab.press("tab")
+      expect taken != before and stored(tab) == taken
+      expect tab.value(field).to_float() == end.to_float()
+    }
+  }
+}

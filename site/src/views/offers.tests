@@ -228,3 +228,20 @@ test "two offers fit a phone, a tablet and a laptop" {
     expect not tab.overflows_horizontally(css("html, .search, .comparison"))
   }
 }
+
+// README.md's example follows these steps.
+test "Today's offer of one more trip can be used, saved and compared" {
+  set_time_limit(120s)
+  tab = open_new_page()
+  expect figures(tab)[..2] == ["720 t/h", "147.4 s"]
+  find(tab)
+  expect tab.texts(css(".offer:first-child li"))
+    == ["2. Accelerate speed 0.50 → 0.68 m/s", "3. Creep time 9.5 → 6.2 s"]
+
+  tab.click("Use this: One more trip")
+  expect figures(tab) == ["750 t/h", "144.0 s", "96%", "144 mm"] and cautions(tab) == []
+  save_as(tab, "Quicker creep")
+  expect tab.texts(css(".versions .name"))
+    == ["Flat out", "Tuned to the rope", "Quicker creep", "Today"]
+  expect cells(tab, 3)[2] == "+30"
+}

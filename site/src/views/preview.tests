@@ -1,5 +1,5 @@
 import test_tabs { css, wait }
-import ./helpers { open_old_today }
+import ./helpers { open_new_page, open_old_today }
 
 with test_tabs
 
@@ -51,4 +51,13 @@ test "the skip is drawn at its depth, and moved by its bounce" {
   place = tab.attribute(css(".skip"), "transform") else ""
   y = place.replace("translate(72,", "").replace(")", "").to_float() else panic("no place")
   expect 566.5 < y < 568.5
+}
+
+test "with the focus in no field, P plays the preview and pauses it" {
+  tab = open_new_page()
+  tab.click(css("h1"))
+  tab.press("p")
+  expect tab.is_visible("Pause") and not tab.is_visible("Play")
+  tab.press("p")
+  expect tab.is_visible("Play") and not tab.is_visible("Pause")
 }

@@ -164,3 +164,11 @@ test "locks are kept with the trip and with each version" {
   tab.press_in("Open Locked", "enter")
   expect locked(tab) == ["7. Cruise", "11. Creep"]
 }
+
+test "easing for one swing goes by the rising skip's rope, and can add to the other's bounce" {
+  tab = open_new_page()
+  expect tab.texts(css(".skip-key")) == ["Rising ↑ 119", "Descending ↓ 62"]
+  pick(tab, "12. Brake", "Ease for one swing of the rope (0.6 s)")
+  expect tab.texts(css(".skip-key")) == ["Rising ↑ 119", "Descending ↓ 82"]
+  expect figures(tab)[3] == "119 mm"
+}

@@ -367,3 +367,23 @@ test "spaces that don't show can't make a name that's taken into a new one" {
   save_as(tab, each("Flat  out", "Flat\u{a0}out", "Today\u{a0}", "\u{3000}Today"))
   expect tab.is_visible("Another version has that name.")
 }
+
+test "sorting by bounce goes by the skip that bounces more, and sorting again reverses it" {
+  tab = open_new_page()
+  enter(tab, "12. Brake time", "0.7")
+  save_as(tab, "Hard stop")
+  heading = css(".versions th button", text: "Bounce")
+  tab.press_in(heading, "enter")
+  expect names(tab) == ["Tuned to the rope", "Today", "Hard stop", "Flat out"]
+  expect cells(tab, 7) == ["63 mm", "119 mm", "182 mm", "210 mm"]
+  tab.press_in(heading, "enter")
+  expect names(tab) == ["Flat out", "Hard stop", "Today", "Tuned to the rope"]
+}
+
+test "sorting by the steepest stage goes by its acceleration" {
+  tab = open_new_page()
+  enter(tab, "12. Brake time", "0.7")
+  save_as(tab, "Hard stop")
+  tab.press_in(css(".versions th button", text: "Steepest"), "enter")
+  expect cells(tab, 9) == ["0.71 m/s²", "0.86 m/s²", "1.15 m/s²", "1.50 m/s²"]
+}
