@@ -1,15 +1,15 @@
-// Plays a cycle through, tick by tick, to estimate the bounce and the motor's heating. This is in
+// Estimates the bounce, the motor's heating and its peak pull. The first two come from playing a
+// cycle through, tick by tick, and the peak pull from each stage's steepest instant. This is in
 // floating point, and has no say in whether a trip is accepted.
 import ./hoist { Hoist, gravity }
 import ./motion { Motion, Stretch }
 import ./plan { Plan }
-import ./shaft { Skip }
+import ./shaft { PerSkip, Skip }
 import ./spring { Spring, Swing }
 import ./units { SetSpeed, in_meters, in_meters_per_second, in_seconds, ticks_per_hour }
 
 // How things stand at the start of a tick, in meters, seconds and kN. The motion and the load are
-// the rising skip's, and `fill` runs from 0 for an empty skip to 1. A bounce is how far a skip is
-// above where a steady pull would hold it.
+// the rising skip's, and `fill` runs from 0 for an empty skip to 1.
 pub data Frame {
   height: F64,
   fill: F64,
@@ -17,38 +17,33 @@ pub data Frame {
   speed: F64 = 0.0,
   acceleration: F64 = 0.0,
   pull: F64 = 0.0,
-  rising_bounce: F64 = 0.0,
-  descending_bounce: F64 = 0.0,
 }
 
-pub fn Frame.bounce(self, skip: Skip) -> F64 {
-  if skip == :rising { @rising_bounce } else { @descending_bounce }
-}
+// How many meters a skip is above where a steady pull would hold it, at the start of each tick. Its
+// widest swing may come between two ticks.
+pub data Bounce { by_tick: List<F64>, widest: F64 }
 
-// Each bounce is that skip's widest. `heating` is the motor's mean heat as a share of what it's
-// rated for.
+// `heating` is the motor's mean heat as a share of what it's rated for.
 pub data Estimate {
   frames: List<Frame>,
-  rising_bounce: F64,
-  descending_bounce: F64,
+  bounces: PerSkip<Bounce>,
   peak_pull: F64,
   rms_pull: F64,
   heating: F64,
 }
 
-pub fn Estimate.peak_bounce(self) -> F64 { max(@rising_bounce, @descending_bounce) }
+pub fn Estimate.widest_bounces(self) -> PerSkip<F64> {
+  PerSkip.by(skip => @bounces.of(skip).widest)
+}
 
 pub fn estimate(plan: Plan, motion: Motion, hoist: Hoist, depth: F64) -> Estimate {
   var frames = cycle_frames(plan, motion)
   add_pull(edit frames, hoist, depth)
-  rising_bounce = add_bounce(edit frames, :rising, hoist, depth)
-  descending_bounce = add_bounce(edit frames, :descending, hoist, depth)
 
   // Heat goes by the square of the current, and the current goes by the pull.
   mean_square = frames.sum(frame => frame.pull * frame.pull) / F64(frames.size)
   Estimate {
-    rising_bounce,
-    descending_bounce,
+    bounces: PerSkip.by(skip => bounce_of(skip, frames, hoist, depth)),
     peak_pull: peak_pull(plan, hoist, depth),
     rms_pull: mean_square.sqrt(),
     heating: mean_square / F64(hoist.rated_pull).powi(2),
@@ -56,9 +51,9 @@ pub fn estimate(plan: Plan, motion: Motion, hoist: Hoist, depth: F64) -> Estimat
   }
 }
 
-pub fn peak(frames: [Frame], measure: fn(Frame) -> F64) -> F64 {
+pub fn peak<T>(samples: [T], measure: fn(T) -> F64) -> F64 {
   var largest = 0.0
-  for frame in frames { largest = max(largest, measure(frame).abs()) }
+  for sample in samples { largest = max(largest, measure(sample).abs()) }
   largest
 }
 
@@ -123,18 +118,16 @@ fn peak_pull(plan: Plan, hoist: Hoist, depth: F64) -> F64 {
 
 // A change in acceleration moves the point where the skip would hang still. The skip can't jump
 // there, so it's left that far off, and swings. Flowing ore moves that point steadily, so when the
-// flow starts or stops, it's the skip's speed that's left off. Returns the widest swing.
-fn add_bounce(edit frames: List<Frame>, skip: Skip, hoist: Hoist, depth: F64) -> F64 {
+// flow starts or stops, it's the skip's speed that's left off.
+fn bounce_of(skip: Skip, frames: [Frame], hoist: Hoist, depth: F64) -> Bounce {
   var swing = Swing {}, widest = 0.0, last_flow = 0.0, last_acceleration = 0.0
-  for edit frame in frames {
+  var by_tick = List.filled(frames.size, 0.0)
+  for tick, frame in frames {
     own = if skip == :rising { copy frame } else { frame.mirrored(depth) }
     spring = spring_during(own, hoist, depth)
     swing.offset += (own.acceleration - last_acceleration) * spring.mass / spring.stiffness
     swing.rate += (own.flow - last_flow) * F64(hoist.payload) * gravity / spring.stiffness
-    match skip {
-      :rising => frame.rising_bounce = swing.offset
-      :descending => frame.descending_bounce = swing.offset
-    }
+    by_tick[tick] = swing.offset
 
     // Finding a crest is slow, and few ticks could have the widest.
     if spring.could_pass(swing, widest) {
@@ -145,7 +138,7 @@ fn add_bounce(edit frames: List<Frame>, skip: Skip, hoist: Hoist, depth: F64) ->
     (last_flow, last_acceleration) = (own.flow, own.acceleration)
   }
 
-  widest
+  Bounce { by_tick, widest }
 }
 
 // The descending skip's motion and load. It starts at the dumping level, and stays empty.

@@ -23,12 +23,18 @@ fn played(plan: Plan, hoist: Hoist = machine) -> Estimate {
 
 fn lift(easing: Pause = 0) -> Plan { plan_of([ramp(10, 10, easing), :cruise, ramp(0, 10)]) }
 
-// The frames from when the skip moves off. It has the same mass, but so little of that is loaded,
-// and so gently, that it starts still.
-fn from_stillness(easing: Pause) -> List<Frame> {
-  hoist = Hoist { ..machine, payload: 1, skip_mass: 39 }
-  played(Plan { ..lift(easing), loading: 300 }, hoist).frames[3000..]
+fn rising_bounce(plan: Plan, hoist: Hoist = machine) -> List<F64> {
+  played(plan, hoist).bounces.rising.by_tick
 }
+
+// The rising skip's bounce from when it moves off. It has the same mass, but so little of that is
+// loaded, and so gently, that it starts still.
+fn from_stillness(easing: Pause) -> List<F64> {
+  hoist = Hoist { ..machine, payload: 1, skip_mass: 39 }
+  rising_bounce(Plan { ..lift(easing), loading: 300 }, hoist)[3000..]
+}
+
+fn widest_of(bounce: [F64]) -> F64 { peak(bounce, meters => meters) }
 
 test "the rope's period shortens as the skip rises" {
   expect (machine.spring(0.0, 960.0).period() - 2.499).abs() < 0.001
@@ -53,52 +59,55 @@ test "the peak pull is that of the steepest instant, even in braking that's all 
 
 test "a sudden start bounces the skip by its mass times the acceleration over the stiffness" {
   first_swing = from_stillness(0)[..25]
-  expect (peak(first_swing, frame => frame.rising_bounce) - 50.0 / 316.0).abs() < 0.001
-  expect first_swing[0].rising_bounce > 0.15 and first_swing[12].rising_bounce < -0.15
+  expect (widest_of(first_swing) - 50.0 / 316.0).abs() < 0.001
+  expect first_swing[0] > 0.15 and first_swing[12] < -0.15
 }
 
 test "easing for one period of the rope leaves it almost still, and half a period doesn't" {
-  expect peak(from_stillness(2.5)[30..70], frame => frame.rising_bounce) < 0.002
-  expect peak(from_stillness(1.2)[30..70], frame => frame.rising_bounce) > 0.1
+  expect widest_of(from_stillness(2.5)[30..70]) < 0.002
+  expect widest_of(from_stillness(1.2)[30..70]) > 0.1
 }
 
 test "the swing that loading leaves is carried up the shaft" {
-  expect peak(played(lift(2.5)).frames[130..170], frame => frame.rising_bounce) > 0.04
+  expect widest_of(rising_bounce(lift(2.5))[130..170]) > 0.04
 }
 
 test "ore that's dropped in at once bounces the skip by its weight over the stiffness" {
   plan = Plan { ..plan_of([:hold(10), :cruise]), loading: 0.1 }
-  frames = played(plan, Hoist { ..machine, damping: 5 }).frames
+  bounce = rising_bounce(plan, Hoist { ..machine, damping: 5 })
 
   // While it pours, the skip already follows by (ω t)² / 6 + ζ ω t of that, which is 2.7% at 40 t.
-  expect (frames[1].rising_bounce - 0.973 * 196.2 / 316.0).abs() < 0.001
+  expect (bounce[1] - 0.973 * 196.2 / 316.0).abs() < 0.001
 
   // With 5% damping, each swing is exp(-0.1 π) of the one before.
-  expect (frames[26].rising_bounce / frames[1].rising_bounce - 0.730).abs() < 0.002
+  expect (bounce[26] / bounce[1] - 0.730).abs() < 0.002
 }
 
 test "any hoist gives an estimate" (hoist: Hoist) {
   found = played(lift(), hoist)
-  expect found.peak_bounce().is_finite() and found.heating.is_finite()
+  expect Skip.all.all(skip => found.bounces.of(skip).widest.is_finite())
+  expect found.heating.is_finite()
 }
 
 test "only the first hour of a crawl is played" {
   expect played(plan_of([ramp(0.01, 1), :cruise, ramp(0, 1)])).frames.size == 36_000
 }
 
-// A slow, plain model of the example's rope, which follows the skip's sag in steps of a
-// millisecond.
-fn plain_peak_bounce(frames: [Frame]) -> F64 {
+// A slow, plain model of the example's ropes, which follows a skip's sag in steps of a millisecond.
+fn plain_widest_bounce(skip: Skip, frames: [Frame]) -> F64 {
+  (start, upward, payload) = if skip == :rising { (0.0, 1.0, 30.0) } else { (1000.0, -1.0, 0.0) }
   var sag = 0.0, sinking = 0.0, still_sag = 0.0, last_acceleration = 0.0, widest = 0.0
   for frame in frames {
+    acceleration = upward * frame.acceleration
     for step in 0..100 {
       time = F64(step) / 1000.0
-      (height, ore) = (frame.height + frame.speed * time, 30.0 * (frame.fill + frame.flow * time))
+      height = start + upward * (frame.height + frame.speed * time)
+      ore = payload * (frame.fill + frame.flow * time)
       rope = 1040.0 - height
       (mass, stiffness) = (28.0 + ore + 0.036 * (height + rope / 3.0), 440_000.0 / rope)
-      settling = 30.0 * 9.81 * frame.flow / stiffness
-      still_sag += settling / 1000.0 + mass * (frame.acceleration - last_acceleration) / stiffness
-      last_acceleration = frame.acceleration
+      settling = payload * 9.81 * frame.flow / stiffness
+      still_sag += settling / 1000.0 + mass * (acceleration - last_acceleration) / stiffness
+      last_acceleration = acceleration
 
       drag = 0.04 * (stiffness * mass).sqrt() * (sinking - settling)
       sinking -= (stiffness * (sag - still_sag) + drag) / mass / 1000.0
@@ -110,8 +119,10 @@ fn plain_peak_bounce(frames: [Frame]) -> F64 {
   widest
 }
 
-test "each example's bounce is within 0.3 mm of the plain model's" {
+test "in each example, each skip's bounce is within 0.3 mm of the plain model's" {
   study = example.first_shelf.versions[each(0..3)].study
   found = estimate(study.plan, fit(study.plan.stages, 1000), study.hoist, 1000.0)
-  expect (found.peak_bounce() - plain_peak_bounce(found.frames)).abs() < 0.0003
+  for skip in Skip.all {
+    expect (found.bounces.of(skip).widest - plain_widest_bounce(skip, found.frames)).abs() < 0.0003
+  }
 }

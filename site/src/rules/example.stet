@@ -49,7 +49,7 @@ pub const today = Study {
   },
 }
 
-// Each large change of speed eases for one period of the rope.
+// Each large change of speed eases for one period of the rising skip's rope.
 const tuned = Plan {
   ..today.plan,
   stages: numbered([

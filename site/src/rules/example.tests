@@ -19,12 +19,12 @@ test "the opening mine's zones bind both skips" {
   expect zones.size == 4 and zones.all(zone => zone.binds == :both)
 }
 
-test "the tuned example eases each large change of speed for one period of the rope" {
+test "the tuned example eases each large change of speed for one period of the rising skip's rope" {
   study = first_shelf.versions[1].study
   legs = analyze(study).legs
   for at in [2, 4, 6, 8] {
     expect study.plan.stages[at].move is :ramp(change)
-      and change.easing == study.rope_period(legs[at + 1])
+      and change.easing == study.rising_rope_period(legs[at + 1])
   }
 }
 
@@ -33,6 +33,6 @@ test "the tuned example eases each large change of speed for one period of the r
 test "each example's peak bounce is its rising skip's" {
   (at, rising, descending) = each((0, 119, 62), (1, 63, 44), (2, 210, 150))
   strain = analyze(first_shelf.versions[at].study).strain
-  expect strain.bounce.value == rising and strain.bouncier_skip() == :rising
-  expect (strain.descending_bounce - descending).abs() <= 3
+  expect strain.bounce.value == rising and strain.skip_bounces.skip_with_larger() == :rising
+  expect (strain.skip_bounces.descending - descending).abs() <= 3
 }

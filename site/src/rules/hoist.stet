@@ -41,8 +41,8 @@ pub fn Hoist.pull(self, acceleration: F64, depth: F64) -> F64 {
   F64(@payload) * gravity * (1.0 + friction_share) + moving * acceleration
 }
 
-// The skip and its rope, as one mass on one spring. The tail rope hangs from the skip, and a third
-// of a spring's own mass swings with its load.
+// Either skip and its rope, as one mass on one spring. The tail rope hangs from the skip, and a
+// third of a spring's own mass swings with its load.
 pub fn Hoist.spring(self, height: F64, depth: F64, fill: F64 = 1.0) -> Spring {
   // A refused trip may take a skip past either end of the shaft, and is still previewed.
   below = height.clamp(0.0, depth)

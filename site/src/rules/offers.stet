@@ -18,8 +18,8 @@ pub spec fn is_clean(study: Study) -> Bool {
   judge(study.plan, study.shaft) is :accepted(_)
     and strain.heating.value <= 100
     and strain.pull.value <= hoist.peak_pull
-    and strain.rising_bounce <= hoist.allowed_bounce
-    and strain.descending_bounce <= hoist.allowed_bounce
+    and strain.skip_bounces.rising <= hoist.allowed_bounce
+    and strain.skip_bounces.descending <= hoist.allowed_bounce
     and analyze(study).steepest.acceleration <= hoist.allowed_acceleration
 }
 

@@ -119,17 +119,17 @@ test "on any hoist, each skip's bounce at every tick is the slow model's, to 0.1
 
   var peak = 0.0
   for skip in Skip.all {
-    own_peak = if skip == :rising { found.rising_bounce } else { found.descending_bounce }
+    estimated = found.bounces.of(skip)
     (bounces, widest) = slow_bounce(skip, found.frames, hoist, F64(depth), :by_ticks)
-    expect (own_peak - widest).abs() <= 0.001 * widest
-    for tick, frame in found.frames {
-      expect (frame.bounce(skip) - bounces[tick]).abs() <= 0.001 * widest
+    expect (estimated.widest - widest).abs() <= 0.001 * widest
+    for tick, bounce in bounces {
+      expect (estimated.by_tick[tick] - bounce).abs() <= 0.001 * widest
     }
 
     peak = max(peak, widest)
   }
 
-  expect (found.peak_bounce() - peak).abs() <= 0.001 * peak
+  expect (found.widest_bounces().larger() - peak).abs() <= 0.001 * peak
 }
 
 type UsualMass = Tonnes where 5 <= it <= 60
@@ -160,5 +160,5 @@ test "on a usual hoist, the peak bounce is within 2% of a smoothly wound rope's"
   found = played(Plan { loading, stages, dumping, changeover: 3 }, hoist, depth)
 
   widest = slow_peak(found.frames, hoist, F64(depth), :smooth)
-  expect (found.peak_bounce() - widest).abs() <= 0.02 * widest
+  expect (found.widest_bounces().larger() - widest).abs() <= 0.02 * widest
 }

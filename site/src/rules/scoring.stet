@@ -43,7 +43,7 @@ pub fn excess_of(study: Study, motion: Motion, cycle: Int, most: F64, edit work:
   work += played.frames.size
   excess += 3.0 * share_over(played.heating * 100.0, 100.0)
   excess += share_over(played.peak_pull, F64(hoist.peak_pull))
-  excess += 0.2 * share_over(played.peak_bounce() * 1000.0, F64(hoist.allowed_bounce))
+  excess += 0.2 * share_over(played.widest_bounces().larger() * 1000.0, F64(hoist.allowed_bounce))
   if excess > most { none } else { excess }
 }
 

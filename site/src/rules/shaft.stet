@@ -1,4 +1,5 @@
 // The shaft, and the speed limits in it. Depths are measured down from the dumping level.
+import fields
 import json { Json }
 import ./units { Depth, MetersPerSecond, ShaftDepth, length_of }
 
@@ -12,6 +13,28 @@ pub table Skip | label: Str   | arrow: Str {
   rising       | "Rising"     | "↑"
   descending   | "Descending" | "↓"
 }
+
+// A figure that each skip has, such as its bounce.
+pub data PerSkip<T> { rising: T, descending: T }
+pub PerSkip<T: fields.Fields> is fields.Fields
+
+pub fn PerSkip.by<T: Owned>(figure_of: fn(Skip) -> T) -> PerSkip<T> {
+  PerSkip { rising: figure_of(:rising), descending: figure_of(:descending) }
+}
+
+pub fn PerSkip.of<T>(self, skip: Skip) -> read T {
+  match skip {
+    :rising => @rising
+    :descending => @descending
+  }
+}
+
+// A tie goes to the rising skip.
+pub fn PerSkip.skip_with_larger<T: Ordered>(self) -> Skip {
+  if @descending > @rising { :descending } else { :rising }
+}
+
+pub fn PerSkip.larger<T: Ordered + Copy>(self) -> T { @of(@skip_with_larger()) }
 
 // The skips that a zone's limit applies to.
 pub table Binding is Json | label: Str {

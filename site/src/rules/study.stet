@@ -94,9 +94,10 @@ pub fn Analysis.breaks(self, zone: Zone) -> Bool { @breaches().any(breach => bre
 
 pub fn Analysis.leg(self, part: Part) -> Leg? { @legs.first_where(leg => leg.part == part) }
 
-// The rope's period where a leg starts, which is where its rope is longest. Easing for just this
-// long sets off almost no swing there.
-pub fn Study.rope_period(self, leg: Leg) -> Pause {
+// The period of the rising skip's rope where a leg starts, which is where that rope is longest.
+// Easing for just this long sets off almost no swing in it there. The descending skip's rope has
+// another period, so the same easing can add to that skip's bounce.
+pub fn Study.rising_rope_period(self, leg: Leg) -> Pause {
   period = @hoist.spring(in_meters(leg.bottom), F64(@shaft.depth)).period()
   Seconds.units((period * F64(ticks_per_second)).round().to_int_clamped(0, 3000))
 }

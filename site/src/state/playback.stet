@@ -16,18 +16,17 @@ pub live leg =
   draft.analysis.legs.first_where(leg => @tick < leg.end()) else panic("every tick is in a leg")
 
 // The picture is drawn more often than there are ticks, so it moves smoothly from one to the next.
-pub live smooth_frame = between(
-  @frame,
-  draft.analysis.estimate.frames[min(@tick + 1, @last_tick)],
-  min(@elapsed - F64(@tick), 1.0),
-)
+pub live smooth_frame = Frame {
+  ..@frame,
+  height: smoothed(draft.analysis.estimate.frames, it => it.height),
+}
 
-fn between(from: Frame, to: Frame, share: F64) -> Frame {
-  Frame {
-    ..from,
-    height: from.height + (to.height - from.height) * share,
-    rising_bounce: from.rising_bounce + (to.rising_bounce - from.rising_bounce) * share,
-  }
+// The picture shows only the rising skip's bounce.
+pub live smooth_bounce = smoothed(draft.analysis.estimate.bounces.rising.by_tick, meters => meters)
+
+fn smoothed<T>(samples: [T], measure: fn(T) -> F64) -> F64 {
+  (from, to) = (measure(samples[@tick]), measure(samples[min(@tick + 1, @last_tick)]))
+  from + (to - from) * min(@elapsed - F64(@tick), 1.0)
 }
 
 pub fn toggle() { @is_playing = not @is_playing }

@@ -1,5 +1,8 @@
 import test_tabs { BrowserTab, css }
-import ./helpers { availability_field, cells, enter, faults, figures, open_new_page, open_old_today, open_today_at, save_as, style }
+import ./helpers {
+  availability_field, cells, enter, faults, figures, open_new_page, open_old_today, open_today_at,
+  save_as, style,
+}
 
 with test_tabs
 

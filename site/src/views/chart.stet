@@ -18,10 +18,10 @@ fn Scale.marks(self, count: Int) -> List<F64> {
   (sizes + sizes[1..].map(size => -size)).filter(mark => @low <= mark <= @high)
 }
 
-// `start` is the tick of the first of these frames.
-pub fn line_of(frames: [Frame], measure: fn(Frame) -> F64, start: Int = 0) -> Text {
-  ticks = ticks_to_draw(frames, measure)
-  ticks.map(tick => point(in_seconds(start + tick), measure(frames[tick]))).join(" ")
+// There's one sample for each tick, and `start` is the tick of the first.
+pub fn line_of<T>(samples: [T], measure: fn(T) -> F64, start: Int = 0) -> Text {
+  ticks = ticks_to_draw(samples, measure)
+  ticks.map(tick => point(in_seconds(start + tick), measure(samples[tick]))).join(" ")
 }
 
 pub view Chart(

@@ -36,7 +36,7 @@ view BounceChart(seconds: F64) {
     view caption() {
       for skip in Skip.all {
         <span class="skip-key {skip.name}">
-          "{skip.label} {skip.arrow} {draft.analysis.strain.bounce_of(skip)}"
+          "{skip.label} {skip.arrow} {draft.analysis.strain.skip_bounces.of(skip)}"
         </span>
         " "
       }
@@ -47,7 +47,10 @@ view BounceChart(seconds: F64) {
       for skip in Skip.all {
         <polyline
           class="line bounce {skip.name}"
-          points={line_of(@frames, frame => frame.bounce(skip) * 1000.0)}
+          points={line_of(
+            draft.analysis.estimate.bounces.of(skip).by_tick,
+            meters => meters * 1000.0,
+          )}
         />
       }
     }

@@ -1,4 +1,5 @@
-// A section through the mine, with the skip on its rope. Its colors are in mine.css.
+// A section through the mine, with the rising skip bouncing on its rope. Its colors are in
+// mine.css.
 import ../rules/estimate { Frame }
 import ./plotting { point }
 
@@ -42,10 +43,10 @@ pub view Ground() {
   <path class="bin" d="M8 114 h42 v8 l-14 10 v4 h-14 v-4 l-14 -10 z"/>
 }
 
-pub view Machinery(frame: Frame, depth: F64) {
+pub view Machinery(frame: Frame, bounce: F64, depth: F64) {
   live y = y_of(frame.height, depth)
   live other_y = min(pocket_y + dump_y - @y, pocket_y)
-  live skip_y = @y - most_bounce * (frame.rising_bounce * bounce_scale / most_bounce).tanh()
+  live skip_y = @y - most_bounce * (bounce * bounce_scale / most_bounce).tanh()
 
   <g class="other-skip">
     <path d="M104 {wheel_y} V{@other_y - 26.0}"/>

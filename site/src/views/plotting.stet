@@ -12,16 +12,16 @@ pub fn axis_marks(top: F64, count: Int) -> List<F64> {
   List.filled_by((top / step + 1e-9).to_int_clamped(0, count) + 1, i => F64(i) * step)
 }
 
-// The ticks to draw. A long cycle is thinned to the lowest and highest of each run of frames, so
+// The ticks to draw. A long cycle is thinned to the lowest and highest of each run of samples, so
 // that no peak is lost.
-pub fn ticks_to_draw(frames: [Frame], measure: fn(Frame) -> F64) -> List<Int> {
-  if frames.size <= most_points { return List.filled_by(frames.size, tick => tick) }
+pub fn ticks_to_draw<T>(samples: [T], measure: fn(T) -> F64) -> List<Int> {
+  if samples.size <= most_points { return List.filled_by(samples.size, tick => tick) }
 
-  run_size = frames.size.ceil_div(most_points / 2)
+  run_size = samples.size.ceil_div(most_points / 2)
   var ticks = List<Int>()
-  for start in 0..frames.size by run_size {
-    var run = List.filled_by(min(run_size, frames.size - start), i => start + i)
-    run.sort_by(tick => measure(frames[tick]))
+  for start in 0..samples.size by run_size {
+    var run = List.filled_by(min(run_size, samples.size - start), i => start + i)
+    run.sort_by(tick => measure(samples[tick]))
     ticks.extend([run[0], run[run.size - 1]].sorted())
   }
 
@@ -47,9 +47,9 @@ expect axis_marks(17.0, 4) == [0.0, 5.0, 10.0, 15.0]
 expect spread([10.0, 11.0, 50.0, 98.0, 99.0], 5.0, 100.0) == [10.0, 15.0, 50.0, 95.0, 100.0]
 
 test "thinning keeps a peak of a single tick" {
-  var frames = List.filled(36_000, Frame { height: 0.0, fill: 0.0 })
-  frames[12_345].pull = 9.0
-  frames[12_346].pull = -9.0
-  ticks = ticks_to_draw(frames, frame => frame.pull)
+  var pulls = List.filled(36_000, 0.0)
+  pulls[12_345] = 9.0
+  pulls[12_346] = -9.0
+  ticks = ticks_to_draw(pulls, pull => pull)
   expect ticks.size == 3000 and ticks.has(12_345) and ticks.has(12_346)
 }

@@ -17,7 +17,7 @@ pub view Preview() {
     >
       <Ground/>
       <DepthPlot/>
-      <Machinery frame={playback.smooth_frame} depth={@depth}/>
+      <Machinery frame={playback.smooth_frame} bounce={playback.smooth_bounce} depth={@depth}/>
       <DepthMarker frame={playback.smooth_frame}/>
     </svg>
     <dl class="readings">

@@ -179,7 +179,7 @@ view Actions(leg: Leg) {
   <Menu class="actions ghost icon small" aria-label="More for {leg.title()}">
     view label() { <Icon name={icons.ellipsis_vertical}/> }
     if @move is some(:ramp(_)) {
-      period = draft.current.rope_period(leg)
+      period = draft.current.rising_rope_period(leg)
       <MenuItem on.click={draft.change_ramp(leg.part, it => it.easing = period)}>
         "Ease for one swing of the rope ({period} s)"
       </MenuItem>

@@ -93,7 +93,7 @@ view Cautions() {
   }
   if @strain.bounce.is_over() {
     <Caution>
-      "The {@strain.bouncier_skip().name} skip would bounce more than the {@strain.bounce.limit} mm allowed."
+      "The {@strain.skip_bounces.skip_with_larger().name} skip would bounce more than the {@strain.bounce.limit} mm allowed."
     </Caution>
   }
 }
