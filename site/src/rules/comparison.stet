@@ -5,7 +5,7 @@ import ./shelf { Version }
 import ./strain { Strain }
 import ./study { analyze }
 import ./trip { judge, planned_cycle }
-import ./units { MetersPerSecondSquared, Seconds, Tonnes }
+import ./units { Seconds, Tonnes }
 
 pub data Summary {
   key id: Int,
@@ -14,9 +14,6 @@ pub data Summary {
   trips: Int?,
   cycle: Seconds,
   strain: Strain,
-  acceleration: MetersPerSecondSquared,  // That of its steepest stage.
-  allowed_acceleration: MetersPerSecondSquared,
-  is_too_steep: Bool,
 }
 
 pub Summary is fields.Fields
@@ -28,9 +25,10 @@ pub fn summary_of(version: Version, availability: Availability) -> Summary {
   claim result.id == version.id and result.name == version.name
   claim result.cycle.units == planned_cycle(study.plan, study.shaft.depth)
   claim result.strain == analyze(study).strain
-  claim result.acceleration == analyze(study).steepest.acceleration
-  claim result.allowed_acceleration == study.hoist.allowed_acceleration
-  claim result.is_too_steep == (result.acceleration > result.allowed_acceleration)
+  spec steepest = analyze(study).steepest.acceleration
+  claim result.strain.acceleration.value == steepest.units
+  claim result.strain.acceleration.limit == study.hoist.allowed_acceleration.units
+  claim result.strain.acceleration.is_over() == (steepest > study.hoist.allowed_acceleration)
   claim (result.trips is not none) == is_accepted and (result.tonnes is not none) == is_accepted
 
   // A version's row and an offer's column show what the editor does for the same study.
@@ -55,9 +53,6 @@ pub fn summary_of(version: Version, availability: Availability) -> Summary {
     trips: output?.trips,
     cycle: Seconds.units(analysis.cycle),
     strain: analysis.strain,
-    acceleration: analysis.steepest.acceleration,
-    allowed_acceleration: version.study.hoist.allowed_acceleration,
-    is_too_steep: analysis.is_too_steep,
   }
 }
 

@@ -29,9 +29,7 @@ pub fn clean_trips(study: Study, availability: Availability) -> Int? {
   claim (result is not none) == is_clean(study)
 
   analysis = analyze(study)
-  strain = analysis.strain
-  is_strained = strain.heating.is_over() or strain.pull.is_over() or strain.bounce.is_over()
-  if is_strained or analysis.is_too_steep { none } else { analysis.output(availability)?.trips }
+  if analysis.warnings().is_empty() { analysis.output(availability)?.trips } else { none }
 }
 
 pub data Offer { study: Study, trips: Int, changes: List<Change> }

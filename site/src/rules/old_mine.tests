@@ -82,7 +82,8 @@ test "a version from before locks opens unlocked, with the figures that it had" 
   expect shelf.versions[0].study.plan.stages.count(stage => not stage.is_locked) == 11
 
   summary = summary_of(shelf.versions[0], 100)
-  expect summary.cycle == 147.4 and summary.tonnes == 720 and summary.acceleration == 0.71
+  expect summary.cycle == 147.4 and summary.tonnes == 720
   strain = summary.strain
   expect [strain.heating.value, strain.bounce.value, strain.pull.value] == [96, 119, 466]
+  expect strain.acceleration.value == 71
 }

@@ -1,4 +1,5 @@
-// Tells a search how far a trip is from being clean. This only steers, and decides nothing.
+// Tells a search how far a trip is from being clean. This only steers, and decides nothing. So
+// it doesn't go by the gauges of strain.stet, whose rounding would hide a small gain.
 import ./estimate { estimate }
 import ./motion { Motion }
 import ./retiming { speed_into }

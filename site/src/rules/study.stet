@@ -9,7 +9,7 @@ import ./plan { Part, Pause, Plan }
 import ./shaft { Shaft, Zone }
 import ./speeding { Breach, marks_speeding, speeding_stages }
 import ./steepness { is_steeper }
-import ./strain { Strain, strain_of }
+import ./strain { Measure, Strain, strain_of }
 import ./trip { Fault, Trip, cycle_of, judge, planned_cycle }
 import ./units { Seconds, Tonnes, in_meters, ticks_per_second }
 
@@ -20,7 +20,6 @@ pub data Analysis {
   cycle: Int,
   legs: List<Leg>,
   steepest: Leg,
-  is_too_steep: Bool,
   estimate: Estimate,
   strain: Strain,
   payload: Tonnes,
@@ -40,12 +39,15 @@ pub fn analyze(study: Study) -> Analysis {
   claim result.cycle == planned_cycle(study.plan, study.shaft.depth)
   claim is_timetable(result.legs, study.plan, study.shaft.depth)
   claim marks_speeding(result.too_fast, fit(study.plan.stages, study.shaft.depth), study.shaft)
-  claim result.is_too_steep == any at in 0..study.plan.stages.size {
+  claim result.warnings().has(:acceleration) == any at in 0..study.plan.stages.size {
     is_steeper(study.plan.stages, at, study.hoist.allowed_acceleration.units)
   }
 
   claim is_first_steepest(result.steepest, result.legs)
-  claim result.is_too_steep == (result.steepest.acceleration > study.hoist.allowed_acceleration)
+  claim result.strain.acceleration.value == result.steepest.acceleration.units
+  claim result.strain.acceleration.limit == study.hoist.allowed_acceleration.units
+  claim result.warnings().has(:acceleration)
+    == (result.steepest.acceleration > study.hoist.allowed_acceleration)
 
   motion = fit(study.plan.stages, study.shaft.depth)
   played = estimate(study.plan, motion, study.hoist, F64(study.shaft.depth))
@@ -55,8 +57,7 @@ pub fn analyze(study: Study) -> Analysis {
     cycle: cycle_of(study.plan, motion),
     legs,
     steepest,
-    is_too_steep: study.is_too_steep(steepest),
-    strain: strain_of(played, study.hoist),
+    strain: strain_of(steepest, played, study.hoist),
     estimate: played,
     payload: study.hoist.payload,
   }
@@ -72,7 +73,7 @@ pub fn analyze(study: Study) -> Analysis {
   analysis
 }
 
-pub fn Study.is_too_steep(self, leg: Leg) -> Bool { leg.acceleration > @hoist.allowed_acceleration }
+pub fn Analysis.warnings(self) -> List<Measure> { @strain.warnings(is_refused: @trip is none) }
 
 // Nothing else in an analysis depends on the availability.
 pub fn Analysis.output(self, availability: Availability) -> Output? {

@@ -15,6 +15,7 @@ table Sheet | label: Str {
 
 pub view Editor() {
   var sheet = Sheet.stages
+  live is_too_steep = draft.analysis.warnings().has(:acceleration)
 
   <section class="panel" aria-label="Editor">
     <tabs.Tabs
@@ -34,9 +35,9 @@ pub view Editor() {
       }
     </tabs.Panel>
     if draft.output is some(output) {
-      <p class="gist {if draft.analysis.is_too_steep { "warning" } else { "success" }}">
+      <p class="gist {if @is_too_steep { "warning" } else { "success" }}">
         "Accepted: {format.tonnes(output.tonnes)} t/h, {format.seconds(draft.analysis.cycle)}"
-        if draft.analysis.is_too_steep { ". Stage {draft.analysis.steepest.number} is too steep." }
+        if @is_too_steep { ". Stage {draft.analysis.steepest.number} is too steep." }
       </p>
     } else {
       <p class="gist danger">"Refused: {headline(draft.analysis.faults[0])}"</p>

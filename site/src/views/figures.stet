@@ -1,5 +1,5 @@
 // The four figures that a trip is judged by.
-import ../rules/strain { Gauge }
+import ../rules/strain { Measure }
 import ../rules/units { in_seconds }
 import ../state/availability
 import ../state/draft
@@ -8,7 +8,6 @@ import ./format
 import ./verdict { headline }
 
 pub view Figures() {
-  live strain = draft.analysis.strain
   live standing = draft.analysis.legs.sum(leg => if leg.bottom == leg.top { leg.ticks } else { 0 })
 
   <dl class="figures">
@@ -36,26 +35,19 @@ pub view Figures() {
         amount={saved.baseline_analysis.map(it => in_seconds(draft.analysis.cycle - it.cycle))}
       />
     </div>
-    <Dial
-      label="Motor heating"
-      unit="%"
-      gauge={@strain.heating}
-      baseline={saved.baseline_analysis?.strain.heating}
-    />
-    <Dial
-      label="Peak bounce"
-      unit=" mm"
-      gauge={@strain.bounce}
-      baseline={saved.baseline_analysis?.strain.bounce}
-    />
+    <Dial label="Motor heating" measure={:heating}/>
+    <Dial label="Peak bounce" measure={:bounce}/>
   </dl>
 }
 
 // The limit is marked two thirds of the way along the bar.
-view Dial(label: Str, unit: Str, gauge: Gauge, baseline: Gauge?) {
+view Dial(label: Str, measure: Measure) {
+  gauge = draft.analysis.strain.gauge(measure)
+  baseline = saved.baseline_analysis?.strain.gauge(measure)
+
   <div class="panel" class.over={gauge.is_over()}>
     <dt>{label}</dt>
-    <dd class="value">"{gauge.value}{unit}"</dd>
+    <dd class="value">{format.reading(measure, gauge.value)}</dd>
     <dd class="detail gauge">
       <span class="bar">
         <span style.width="{min(200 * gauge.value / (3 * gauge.limit), 100)}%"></span>

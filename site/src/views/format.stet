@@ -1,5 +1,6 @@
 // How figures are written.
-import ../rules/units { Seconds, Tonnes, in_meters, ticks_per_hour }
+import ../rules/strain { Measure }
+import ../rules/units { MetersPerSecondSquared, Seconds, Tonnes, in_meters, ticks_per_hour }
 
 pub fn seconds(ticks: Int) -> Text {
   if ticks >= 2 * ticks_per_hour { return "{short(F64(ticks) / F64(ticks_per_hour), 1)} h" }
@@ -12,6 +13,15 @@ pub fn meters(length: Int) -> Text { "{short(in_meters(length), 1)} m" }
 pub fn exact_meters(length: Int) -> Text { "{short(in_meters(length), 4)} m" }
 
 pub fn tonnes(mass: Tonnes) -> Text { short(F64(mass), 1) }
+
+// A gauge's value or its limit, with its unit.
+pub fn reading(measure: Measure, amount: Int) -> Text {
+  if measure == :acceleration {
+    return "{MetersPerSecondSquared.units(amount)}{measure.unit}"
+  }
+
+  "{amount}{measure.unit}"
+}
 
 pub fn change(amount: F64) -> Text {
   "{if amount > 0.0 { "+" } else if amount < 0.0 { "−" } else { "±" }}{short(amount.abs(), 1)}"

@@ -7,12 +7,13 @@ import ../rules/offers { Offer, clean_trips }
 import ../rules/retiming { Change, Field }
 import ../rules/search { Findings }
 import ../rules/shelf { Version }
+import ../rules/strain { Measure }
 import ../rules/units { MetersPerSecond, Seconds }
 import ../state/availability
 import ../state/draft
 import ../state/finder
 import ./format
-import ./versions { GaugeReading, SteepestReading }
+import ./reading { Reading, table_order }
 
 pub view FindButton() {
   <button class="find" disabled={finder.progress == :searching} on.click={finder.start()}>
@@ -117,32 +118,30 @@ fn typed(field: Field, value: Int) -> Text {
   if field == :speed { "{MetersPerSecond.units(value)}" } else { "{Seconds.units(value)}" }
 }
 
-table Figure   | label: Str {
-  tonnes       | "Tonnes per hour"
-  trips        | "Whole trips"
-  cycle        | "Cycle"
-  heating      | "Heating"
-  bounce       | "Bounce"
-  pull         | "Peak pull"
-  acceleration | "Steepest"
-}
+type Figure = tonnes | trips | cycle | strain(Measure)
+Figure is fields.Fields
 
-data Row is fields.Fields { figure: Figure }
+data Row is fields.Fields { label: Text, figure: Figure }
+
+const rows: List<Row> = [
+  Row { label: "Tonnes per hour", figure: :tonnes },
+  Row { label: "Whole trips", figure: :trips },
+  Row { label: "Cycle", figure: :cycle },
+] + table_order.map(measure => Row { label: measure.label, figure: :strain(measure) })
 
 // Each trip has a column, whose field is its summary's id.
 view Comparison(summaries: List<Summary>) {
-  live columns = [column("figure", "Figure", sortable: false)] + summaries.map(
+  live columns = [column("label", "Figure", sortable: false)] + summaries.map(
     it => column("{it.id}", it.name, sortable: false, numeric: true, has_data: false)
   )
-  live table =
-    data_table.table(Figure.all.map(figure => Row { figure }), row => row.figure.name, @columns)
+  live table = data_table.table(rows, row => row.label, @columns)
 
   <data_table.Table table={@table} label="Offers beside your trip" cards={false} class="comparison">
     view cell(row, field) {
       if summaries.first_where(it => "{it.id}" == field) is some(summary) {
         <Value figure={row.figure} summary={summary}/>
       } else {
-        {row.figure.label}
+        {row.label}
       }
     }
   </data_table.Table>
@@ -153,9 +152,6 @@ view Value(figure: Figure, summary: Summary) {
     :tonnes => <strong>{summary.tonnes.map(format.tonnes) else "Refused"}</strong>
     :trips => if summary.trips is some(trips) { "{trips}" } else { "–" }
     :cycle => "{format.seconds(summary.cycle.units)}"
-    :heating => <GaugeReading gauge={summary.strain.heating} unit="%"/>
-    :bounce => <GaugeReading gauge={summary.strain.bounce} unit=" mm"/>
-    :pull => <GaugeReading gauge={summary.strain.pull} unit=" kN"/>
-    :acceleration => <SteepestReading summary={summary}/>
+    :strain(measure) => <Reading strain={summary.strain} measure={measure}/>
   }
 }

@@ -5,6 +5,7 @@ import widgets/menus { Menu, MenuItem }
 import ../rules/edits
 import ../rules/legs { Leg, steady_phase }
 import ../rules/plan { Move, Part, Ramp, StageTime }
+import ../rules/strain { acceleration_gauge }
 import ../rules/units { Seconds, in_meters, in_meters_per_second, length_of, set_speed_of }
 import ../state/draft
 import ./format
@@ -48,11 +49,12 @@ fn reorder(move: sortable.Move<Part>) {
 
 view Row(leg: Leg) {
   live is_speeding = leg.part is :stage(id) and draft.analysis.too_fast.has(id)
+  live is_too_steep = acceleration_gauge(leg, draft.current.hoist).is_over()
   live is_locked = edits.is_locked(draft.current.plan, leg.part)
 
   <div
     class="leg phase-{leg.phase.name}"
-    class.steep={draft.current.is_too_steep(leg)}
+    class.steep={@is_too_steep}
     class.speeding={@is_speeding}
     class.locked={@is_locked}
   >
@@ -67,7 +69,7 @@ view Row(leg: Leg) {
     if leg.part is :loading | :stage(_) { <Actions leg={leg}/> }
     if edits.move_of(draft.current.plan, leg.part) is some(:ramp(ramp)) {
       <small class="steepest">
-        if draft.current.is_too_steep(leg) { "too steep: " } else { "steepest " }
+        if @is_too_steep { "too steep: " } else { "steepest " }
         "{leg.acceleration} m/s²"
       </small>
       if ramp.easing_ticks() < ramp.easing.units {

@@ -2,6 +2,7 @@
 import icons { Icon }
 import ../rules/output { Output, available_ticks }
 import ../rules/shaft { Skip }
+import ../rules/strain { Measure }
 import ../rules/trip { Fault }
 import ../rules/units { set_speed_of }
 import ../state/availability
@@ -37,7 +38,7 @@ view Judgment() {
         <span><strong>"{headline(fault)}. "</strong>{explanation(fault)}</span>
       </p>
     }
-    if draft.output is none { <Steepness/> }
+    if draft.output is none { <Cautions/> }
   </div>
 }
 
@@ -80,37 +81,24 @@ view OneSkipZones(skip: Skip) {
 }
 
 view Cautions() {
-  live strain = draft.analysis.strain
-
-  <Steepness/>
-  if @strain.heating.is_over() {
-    <Caution>"Trip after trip, the motor would overheat."</Caution>
-  }
-  if @strain.pull.is_over() {
-    <Caution>
-      "It needs a pull of {@strain.pull.value} kN, and the motor's peak is {@strain.pull.limit} kN."
-    </Caution>
-  }
-  if @strain.bounce.is_over() {
-    <Caution>
-      "The {@strain.skip_bounces.skip_with_larger().name} skip would bounce more than the {@strain.bounce.limit} mm allowed."
-    </Caution>
+  for measure in draft.analysis.warnings() {
+    <p class="warning caution">
+      <Icon name={icons.triangle_alert}/><span>{caution(measure)}</span>
+    </p>
   }
 }
 
-view Steepness() {
-  live leg = draft.analysis.steepest
-  live allowed = draft.current.hoist.allowed_acceleration
-
-  if draft.analysis.is_too_steep {
-    <Caution>
-      "Stage {@leg.number} reaches {@leg.acceleration} m/s², where {@allowed} m/s² is allowed."
-    </Caution>
+fn caution(measure: Measure) -> Text {
+  strain = draft.analysis.strain
+  gauge = strain.gauge(measure)
+  (value, limit) = (format.reading(measure, gauge.value), format.reading(measure, gauge.limit))
+  match measure {
+    :acceleration =>
+      "Stage {draft.analysis.steepest.number} reaches {value}, where {limit} is allowed."
+    :heating => "Trip after trip, the motor would overheat."
+    :pull => "It needs a pull of {value}, and the motor's peak is {limit}."
+    :bounce => "The {strain.skip_bounces.skip_with_larger().name} skip would bounce more than the {limit} allowed."
   }
-}
-
-view Caution(children: view()) {
-  <p class="warning caution"><Icon name={icons.triangle_alert}/><span>children()</span></p>
 }
 
 // The available part of an hour as a bar, with a block for each whole trip.

@@ -9,8 +9,7 @@ select { width: 11rem; }
 .versions :global(:is(table, thead, tr, th)) { --row-background: var(--card); background-color: var(--card); }
 .badge { margin-inline-start: 0.5rem; }
 .name { overflow-wrap: anywhere; }
-.tonnage, .reading, .buttons { display: inline-flex; align-items: center; gap: 0.5rem; }
-.reading > span { display: flex; }
+.tonnage, .buttons { display: inline-flex; align-items: center; gap: 0.5rem; }
 .bar { width: clamp(4rem, 14vw, 16rem); }
 .bar > span { display: block; height: 0.7rem; border-radius: 2px; background: var(--ore); }
 .tonnage strong { min-width: 3em; }

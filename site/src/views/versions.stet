@@ -2,11 +2,15 @@
 import icons { Icon }
 import extra/data_table { column }
 import ../rules/comparison { Summary }
-import ../rules/strain { Gauge }
+import ../rules/strain { Measure }
 import ../state/availability
 import ../state/draft
 import ../state/saved
 import ./format
+import ./reading { Reading, table_order }
+
+// The table sorts a measure's column by this field of a summary.
+fn field_of(measure: Measure) -> Text { "strain.{measure.name}.value" }
 
 live columns = [
   column("name", "Version", cell_class: "wrap"),
@@ -17,12 +21,9 @@ live columns = [
   column("gain", "Gain, t/h", numeric: true, has_data: false),
   column("trips", "Whole trips"),
   column("cycle", "Cycle"),
-  column("strain.heating.value", "Heating"),
-  column("strain.bounce.value", "Bounce"),
-  column("strain.pull.value", "Peak pull"),
-  column("acceleration", "Steepest"),
-  data_table.actions_column("Actions", width: 130),
 ]
+  + table_order.map(measure => column(field_of(measure), measure.label))
+  + [data_table.actions_column("Actions", width: 130)]
 
 live most_tonnes = saved.summaries.filter_map(summary => summary.tonnes).max()
 
@@ -68,12 +69,12 @@ pub view Versions() {
           "gain" => <Gain summary={summary}/>
           "tonnes" => <Tonnage summary={summary}/>
           "cycle" => "{summary.cycle} s"
-          "strain.heating.value" => <GaugeReading gauge={summary.strain.heating} unit="%"/>
-          "strain.bounce.value" => <GaugeReading gauge={summary.strain.bounce} unit=" mm"/>
-          "strain.pull.value" => <GaugeReading gauge={summary.strain.pull} unit=" kN"/>
-          "acceleration" => <SteepestReading summary={summary}/>
           "actions" => <Buttons summary={summary}/>
-          else => "{@table.cell_text(summary, field)}"
+          else => if table_order.first_where(it => field_of(it) == field) is some(measure) {
+            <Reading strain={summary.strain} measure={measure}/>
+          } else {
+            "{@table.cell_text(summary, field)}"
+          }
         }
       }
     </data_table.Table>
@@ -123,30 +124,6 @@ view Tonnage(summary: Summary) {
   } else {
     <span class="danger">"Refused"</span>
   }
-}
-
-pub view SteepestReading(summary: Summary) {
-  <Reading
-    value="{summary.acceleration}"
-    limit="{summary.allowed_acceleration}"
-    unit=" m/s²"
-    is_over={summary.is_too_steep}
-  />
-}
-
-pub view GaugeReading(gauge: Gauge, unit: Str) {
-  <Reading value="{gauge.value}" limit="{gauge.limit}" unit={unit} is_over={gauge.is_over()}/>
-}
-
-view Reading(value: Str, limit: Str, unit: Str, is_over: Bool) {
-  <span class="reading" class.warning={is_over}>
-    if is_over {
-      <span role="img" aria-label="Over its limit" data-tip="The limit is {limit}{unit}">
-        <Icon name={icons.triangle_alert}/>
-      </span>
-    }
-    "{value}{unit}"
-  </span>
 }
 
 view Buttons(summary: Summary) {
