@@ -1,7 +1,8 @@
 // The changes that can be made to a plan or a shaft. One whose stage or zone has gone does nothing.
 import ./plan { Move, Part, Plan, Ramp, Stage, StageTime, max_stages }
+import ./ranges { range_of }
 import ./shaft { Shaft, Zone, max_zones }
-import ./units { MetersPerSecond, Seconds }
+import ./units { MetersPerSecond, Seconds, SetSpeed }
 
 pub fn move_of(plan: Plan, part: Part) -> Move? {
   plan.stages.first_where(stage => part == :stage(stage.id))?.move
@@ -65,8 +66,12 @@ pub data Nudge { part: Part, time: Seconds, speed: MetersPerSecond }
 // Each figure stops at the end of its range.
 pub fn apply(edit plan: Plan, nudge: Nudge) {
   time = time_of(plan, nudge.part) else return
-  set_time(edit plan, nudge.part, (time + nudge.time).clamp(0.1, 300))
-  change_ramp(edit plan, nudge.part, ramp => ramp.to = (ramp.to + nudge.speed).clamp(0, 30))
+  set_time(edit plan, nudge.part, range_of<StageTime>.clamp(time + nudge.time))
+  change_ramp(
+    edit plan,
+    nudge.part,
+    ramp => ramp.to = range_of<SetSpeed>.clamp(ramp.to + nudge.speed),
+  )
 }
 
 pub fn can_add(plan: Plan) -> Bool { plan.stages.size < max_stages }

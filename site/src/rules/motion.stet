@@ -1,7 +1,7 @@
 // Turns a plan's stages into the motion of the hoist, and sizes the cruise to fit the shaft.
 import ./plan { Move, Ramp, Stage, Stages }
 import ./ramps { covered, ends_balance, goes_one_way, is_on_the_way, ramp_speed }
-import ./units { ShaftDepth, Speed, length_of, speed_of }
+import ./units { ShaftDepth, Speed, length_of, max_length, speed_of }
 
 // A piece of one stage in which the acceleration is constant. `bottom` and `top` are heights above
 // the loading pocket.
@@ -88,7 +88,7 @@ pub spec fn planned_ticks(move: Move, speed: Int, cruise_length: Int) -> Int {
 }
 
 pub spec fn travel_ticks(stages: [Stage], cruise_length: Int) -> Int {
-  claim if 0 <= cruise_length <= length_of(4000) { 0 <= result <= stages.size * length_of(4000) }
+  claim if 0 <= cruise_length <= max_length { 0 <= result <= stages.size * max_length }
 
   last = stages.last() else return 0
   earlier = stages[..stages.size - 1]

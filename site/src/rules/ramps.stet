@@ -1,6 +1,6 @@
 // The shape of a change of speed, tick by tick.
 import ./plan { Ramp }
-import ./units { Speed, speed_of }
+import ./units { Speed, max_speed, speed_of }
 
 // The second half of a ramp mirrors the first, so their roundings cancel, and the ramp is exactly
 // as long with easing as without.
@@ -47,7 +47,7 @@ pub proof fn goes_one_way(ramp: Ramp, from: Speed, tick: Int) {
 
 // In a ramp's first half, the change that's been made only grows, and to no more than half.
 proof fn early_change_grows(ramp: Ramp, change: Int, tick: Int) {
-  require 0 <= 2 * tick < ramp.time.units and change.abs() <= speed_of(30)
+  require 0 <= 2 * tick < ramp.time.units and change.abs() <= max_speed
 
   spec made = early_change(ramp, change, tick)
   claim is_on_the_way(0, made, made, change / 2)

@@ -1,13 +1,14 @@
 // What a search may change in a plan's stages, and what it has changed.
 import ./motion { speed_after }
-import ./plan { Move, Ramp, Stage, Stages }
+import ./plan { Move, Pause, Ramp, Stage, StageTime, Stages }
+import ./ranges { Range, range_of }
 import ./units { MetersPerSecond, Seconds, SetSpeed, speed_of }
 
-// `least` and `most` are the ends of what can be typed, in the field's smallest step.
-pub table Field | unit: Str | least: Int | most: Int {
-  speed         | "m/s"     | 0          | 3000
-  time          | "s"       | 1          | 3000
-  easing        | "s"       | 0          | 3000
+// `range` is what can be typed in the field.
+pub table Field | unit: Str | range: Range {
+  speed         | "m/s"     | range_of<SetSpeed>
+  time          | "s"       | range_of<StageTime>
+  easing        | "s"       | range_of<Pause>
 }
 
 // One field of the stage at this position.
@@ -27,7 +28,7 @@ pub fn value_of(move: Move, field: Field) -> Int? {
 }
 
 pub fn with_value(move: Move, field: Field, value: Int) -> Move {
-  require value_of(move, field) is not none and field.least <= value <= field.most
+  require value_of(move, field) is not none and field.range.least <= value <= field.range.most
   claim every other: Field {
     value_of(result, other) == if other == field { some(value) } else { value_of(move, other) }
   }

@@ -2,7 +2,7 @@
 // covers every height, including those that are passed between two ticks.
 import ./motion { Motion, Stretch }
 import ./shaft { Binding, Shaft, Skip, Zone }
-import ./units { MetersPerSecond, ShaftDepth, Speed, length_of, speed_of }
+import ./units { MetersPerSecond, ShaftDepth, Speed, length_of, max_speed, speed_of }
 
 // A skip's highest speed in a zone that's slower than that, with its stage and its own depth.
 pub data Breach { zone: Zone, skip: Skip, stage: Int, depth: Int, speed: MetersPerSecond }
@@ -140,7 +140,7 @@ fn breach_by(stretch: Stretch, zone: Zone, skip: Skip, depth: ShaftDepth) -> Bre
 
 // A speed only changes within a tick's length, so `squared_speed` can't overflow.
 spec fn is_short_or_steady(stretch: Stretch) -> Bool {
-  stretch.from == stretch.to or stretch.top - stretch.bottom <= 2 * speed_of(30)
+  stretch.from == stretch.to or stretch.top - stretch.bottom <= 2 * max_speed
 }
 
 // This is rounded up. A stretch with no length passes no height, and so has no speed to judge.
@@ -150,9 +150,8 @@ fn squared_speed(stretch: Stretch, height: Int) -> Int {
 
   if stretch.bottom == stretch.top { return 0 }
   (start, end) = (stretch.from * stretch.from, stretch.to * stretch.to)
-  prove (end - start).abs() <= speed_of(30) * speed_of(30)
-  prove (end - start).abs() * (height - stretch.bottom)
-    <= speed_of(30) * speed_of(30) * 2 * speed_of(30)
+  prove (end - start).abs() <= max_speed * max_speed
+  prove (end - start).abs() * (height - stretch.bottom) <= max_speed * max_speed * 2 * max_speed
   start + ((end - start) * (height - stretch.bottom)).ceil_div(stretch.top - stretch.bottom)
 }
 

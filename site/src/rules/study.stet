@@ -6,6 +6,7 @@ import ./legs { Leg, is_first_steepest, is_timetable, legs_of, steepest_leg }
 import ./motion { fit }
 import ./output { Availability, Output, hourly_output }
 import ./plan { Part, Pause, Plan }
+import ./ranges { range_of }
 import ./shaft { Shaft, Zone }
 import ./speeding { Breach, marks_speeding, speeding_stages }
 import ./steepness { is_steeper }
@@ -100,5 +101,5 @@ pub fn Analysis.leg(self, part: Part) -> Leg? { @legs.first_where(leg => leg.par
 // another period, so the same easing can add to that skip's bounce.
 pub fn Study.rising_rope_period(self, leg: Leg) -> Pause {
   period = @hoist.spring(in_meters(leg.bottom), F64(@shaft.depth)).period()
-  Seconds.units((period * F64(ticks_per_second)).round().to_int_clamped(0, 3000))
+  range_of<Pause>.clamp(Seconds.units((period * F64(ticks_per_second)).round().to_int_clamped()))
 }

@@ -58,9 +58,9 @@ fn get(stages: [Stage], entry: Entry) -> Int {
 
 // A value stops at the end of its range. A speed stays above 0, or a hold would become a wait.
 fn set(edit stages: List<Stage>, entry: Entry, value: Int) {
-  least = if entry.field == :speed { 1 } else { entry.field.least }
+  least = if entry.field == :speed { 1 } else { entry.field.range.least }
   stages[entry.at].move =
-    with_value(stages[entry.at].move, entry.field, value.clamp(least, entry.field.most))
+    with_value(stages[entry.at].move, entry.field, value.clamp(least, entry.field.range.most))
 }
 
 fn time_of(stages: [Stage], at: Int) -> Int { get(stages, Entry { at, field: :time }) }

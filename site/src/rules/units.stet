@@ -1,5 +1,6 @@
 // What people type is a decimal, and the motion is worked out from it in whole numbers of small
 // units. Nothing is lost to rounding, so "at the dumping level" can mean exactly that.
+import ./ranges { range_of }
 
 pub type Seconds = Decimal(1)
 pub type Meters = Decimal(1)
@@ -17,11 +18,13 @@ pub const ticks_per_second = 10
 pub const ticks_per_hour = 3600 * ticks_per_second
 
 // A speed is in tenths of a millimeter per second.
-pub type Speed = Int where 0 <= it <= 300_000
+pub type Speed = Int where 0 <= it <= max_speed
+pub const max_speed = range_of<SetSpeed>.most * 100
 
 // A length is in units of 5 micrometers. That makes the length that's covered in one tick the sum
 // of the speeds at the tick's two ends.
 const lengths_per_meter = 200_000
+pub const max_length = length_of(Meters.units(range_of<Depth>.most))
 
 pub fn speed_of(speed: SetSpeed) -> Speed { speed.units * 100 }
 

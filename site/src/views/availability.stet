@@ -1,4 +1,6 @@
 // The field for the hoist's availability.
+import ../rules/output { Availability }
+import ../rules/ranges { range_of }
 import ../state/availability
 import ./number_field { NumberField }
 
@@ -6,9 +8,7 @@ pub view AvailabilityField() {
   <label class="row">
     "Availability, %"
     <NumberField
-      min="10"
-      max="100"
-      step="1"
+      range={range_of<Availability>}
       value={availability.percent}
       on.change={availability.set(value)}
     />

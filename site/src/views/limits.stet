@@ -1,34 +1,28 @@
 // The fields for the shaft's depth and its speed limits.
 import icons { Icon }
 import ../rules/edits
-import ../rules/shaft { Binding, Zone, max_zones }
+import ../rules/ranges { range_of }
+import ../rules/shaft { Binding, SpeedLimit, Zone, max_zones }
+import ../rules/units { Depth, ShaftDepth }
 import ../state/draft
-import ./number_field { NumberField }
+import ./number_field { LabeledField, NumberField }
 
 pub view Limits() {
   live shaft = draft.current.shaft
 
   <div class="field-pairs">
-    <label>
-      "Loading pocket's depth, m"
-      <NumberField
-        min="20"
-        max="4000"
-        step="0.1"
-        value={@shaft.depth}
-        on.change={draft.change(it => it.shaft.depth = value)}
-      />
-    </label>
-    <label>
-      "Top speed, m/s"
-      <NumberField
-        min="0.1"
-        max="30"
-        step="0.01"
-        value={@shaft.top_speed}
-        on.change={draft.change(it => it.shaft.top_speed = value)}
-      />
-    </label>
+    <LabeledField
+      label="Loading pocket's depth, m"
+      range={range_of<ShaftDepth>}
+      value={@shaft.depth}
+      on.change={draft.change(it => it.shaft.depth = value)}
+    />
+    <LabeledField
+      label="Top speed, m/s"
+      range={range_of<SpeedLimit>}
+      value={@shaft.top_speed}
+      on.change={draft.change(it => it.shaft.top_speed = value)}
+    />
   </div>
   <h2>"Slow zones"</h2>
   <p class="hint">
@@ -66,25 +60,19 @@ view ZoneRow(zone: Zone, label: Str) {
       on.change={if not value.is_blank() { change(it => it.name = value.trim()) }}
     />
     <NumberField
-      min="0"
-      max="4000"
-      step="0.1"
+      range={range_of<Depth>}
       aria-label="{label} from"
       value={zone.from}
       on.change={change(it => it.from = value)}
     />
     <NumberField
-      min="0"
-      max="4000"
-      step="0.1"
+      range={range_of<Depth>}
       aria-label="{label} to"
       value={zone.to}
       on.change={change(it => it.to = value)}
     />
     <NumberField
-      min="0.1"
-      max="30"
-      step="0.01"
+      range={range_of<SpeedLimit>}
       aria-label="{label} limit"
       value={zone.limit}
       on.change={change(it => it.limit = value)}

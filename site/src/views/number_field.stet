@@ -1,12 +1,18 @@
-// The field for any number. Its caller gives it a value, a range and a step, as for an input.
+// The field for any number. Its caller gives it a value, as for an input, and the range of its
+// type.
 import browser
 import widgets/shortcuts { Keys }
+import ../rules/ranges { Range }
 import ../state/draft
 
 pub const undo_keys: Keys = "mod+z"
 pub const redo_keys: Keys = "mod+shift+z"
 
-pub view NumberField(...input) {
+pub view LabeledField(label: Str, range: Range, ...input) {
+  <label>{label} <NumberField range={range} .../></label>
+}
+
+pub view NumberField(range: Range, ...input) {
   // What the field held before she began typing, until that typing is entered.
   var before_typing: Text? = none
 
@@ -21,7 +27,7 @@ pub view NumberField(...input) {
   // The caller's handler runs next, and turns away a number with more decimals than its type has.
   fn enter(field: HTMLInputElement) {
     @before_typing = none
-    tidied = without_extra_zeros(field.value, places: field.step.cut('.').1?.size else 0)
+    tidied = without_extra_zeros(field.value, range.places)
     if tidied != field.value { field.value = tidied }
   }
 
@@ -48,6 +54,9 @@ pub view NumberField(...input) {
 
   <input
     type="number"
+    min={range.text(range.least)}
+    max={range.text(range.most)}
+    step={range.text(1)}
     on.beforeinput={begin_edit(event.handle)}
     on.change={enter(field_of(event.handle))}
     on.blur={@before_typing = none}

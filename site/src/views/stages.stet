@@ -4,9 +4,12 @@ import extra/sortable { Sortable }
 import widgets/menus { Menu, MenuItem }
 import ../rules/edits
 import ../rules/legs { Leg, steady_phase }
-import ../rules/plan { Move, Part, Ramp, StageTime }
+import ../rules/plan { Move, Part, Pause, Ramp, StageTime }
+import ../rules/ranges { range_of }
 import ../rules/strain { acceleration_gauge }
-import ../rules/units { Seconds, in_meters, in_meters_per_second, length_of, set_speed_of }
+import ../rules/units {
+  Seconds, SetSpeed, in_meters, in_meters_per_second, length_of, set_speed_of,
+}
 import ../state/draft
 import ./format
 import ./number_field { NumberField }
@@ -105,9 +108,7 @@ view Fields(leg: Leg) {
       </small>
     }
     none if leg.part is :changeover => <NumberField
-      min="0"
-      max="300"
-      step="0.1"
+      range={range_of<Pause>}
       class="time"
       aria-label="{leg.title()} time"
       value={@plan.changeover}
@@ -123,9 +124,7 @@ view HeldSpeed(leg: Leg) {
 
 view TimeField(leg: Leg, time: StageTime) {
   <NumberField
-    min="0.1"
-    max="300"
-    step="0.1"
+    range={range_of<StageTime>}
     class="time"
     aria-label="{leg.title()} time"
     value={time}
@@ -135,9 +134,7 @@ view TimeField(leg: Leg, time: StageTime) {
 
 view RampFields(leg: Leg, ramp: Ramp) {
   <NumberField
-    min="0"
-    max="30"
-    step="0.01"
+    range={range_of<SetSpeed>}
     class="speed"
     aria-label="{leg.title()} speed"
     value={ramp.to}
@@ -145,9 +142,7 @@ view RampFields(leg: Leg, ramp: Ramp) {
   />
   <TimeField leg={leg} time={ramp.time}/>
   <NumberField
-    min="0"
-    max="300"
-    step="0.1"
+    range={range_of<Pause>}
     class="easing"
     aria-label="{leg.title()} easing"
     value={ramp.easing}
