@@ -3,7 +3,7 @@
 import ./estimate { estimate }
 import ./motion { Motion }
 import ./retiming { speed_into }
-import ./shaft { Skip, Zone }
+import ./shaft { Limit, Skip }
 import ./speeding { find_breach }
 import ./steepness { steepest_acceleration }
 import ./study { Study }
@@ -29,13 +29,13 @@ pub fn excess_of(study: Study, motion: Motion, cycle: Int, most: F64, edit work:
     excess += 0.3 * share_over(F64(steepest), F64(hoist.allowed_acceleration))
   }
 
-  for zone in shaft.limits() {
+  for limit in shaft.limits() {
     for skip in Skip.all {
       if excess > most { return none }
       work += motion.stretches.size / 40
-      breach = find_breach(motion, zone, skip, shaft.depth) else continue
-      excess += 0.3 * share_over(F64(breach.speed), F64(zone.limit))
-      excess += 10.0 * ticks_gained(motion, zone, skip, shaft.depth) / F64(cycle)
+      breach = find_breach(motion, limit, skip, shaft.depth) else continue
+      excess += 0.3 * share_over(F64(breach.speed), F64(limit.speed()))
+      excess += 10.0 * ticks_gained(motion, limit, skip, shaft.depth) / F64(cycle)
     }
   }
 
@@ -48,11 +48,11 @@ pub fn excess_of(study: Study, motion: Motion, cycle: Int, most: F64, edit work:
   if excess > most { none } else { excess }
 }
 
-// The time that's gained by speeding in a zone. Unlike the highest speed there, it falls as a fast
+// The time that's gained by breaking a limit. Unlike the highest speed under it, it falls as a fast
 // stretch is moved out.
-fn ticks_gained(motion: Motion, zone: Zone, skip: Skip, depth: ShaftDepth) -> F64 {
-  (entry, exit) = zone.heights(skip, depth)
-  allowed = 2 * speed_of(zone.limit)
+fn ticks_gained(motion: Motion, limit: Limit, skip: Skip, depth: ShaftDepth) -> F64 {
+  (entry, exit) = limit.heights(skip, depth)
+  allowed = 2 * speed_of(limit.speed())
   motion.stretches.sum(stretch => {
     (inside, step) =
       (min(stretch.top, exit) - max(stretch.bottom, entry), stretch.from + stretch.to)

@@ -43,6 +43,15 @@ pub table Binding is Json | label: Str {
   descending              | "Descending only"
 }
 
+// This is none for a zone that binds both.
+pub fn Binding.only_skip(self) -> Skip? {
+  match self {
+    :both => none
+    :rising => :rising
+    :descending => :descending
+  }
+}
+
 // A zone includes both of its ends. They may be in either order, so that they can be edited one at
 // a time.
 pub data Zone is Json {
@@ -58,34 +67,7 @@ pub fn Zone.shallow_end(self) -> Depth { min(@from, @to) }
 
 pub fn Zone.deep_end(self) -> Depth { max(@from, @to) }
 
-pub fn Zone.applies_to(self, skip: Skip) -> Bool {
-  match @binds {
-    :both => true
-    :rising => skip == :rising
-    :descending => skip == :descending
-  }
-}
-
-// This is none for a zone that binds both.
-pub fn Zone.only_skip(self) -> Skip? {
-  match @binds {
-    :both => none
-    :rising => :rising
-    :descending => :descending
-  }
-}
-
-// The rising skip's heights when this skip enters the zone and when it leaves. No limit applies
-// below the pocket, so a zone that's wholly there gives an entry above its exit.
-pub fn Zone.heights(self, skip: Skip, depth: ShaftDepth) -> (Int, Int) {
-  pocket = length_of(depth)
-  (shallow, deep) = (length_of(@shallow_end()), min(length_of(@deep_end()), pocket))
-  match skip {
-    :rising => (pocket - deep, pocket - shallow)
-    :descending => (shallow, deep)
-  }
-}
-
+// The page numbers zones from 1, so a stored one whose id is lower has been damaged.
 pub type Zones = List<Zone>
   where it.size <= max_zones
     and it.all(zone => zone.id > 0 and it.count(other => other.id == zone.id) == 1)
@@ -93,17 +75,56 @@ pub type Zones = List<Zone>
 // `depth` is that of the loading pocket.
 pub data Shaft is Json { depth: ShaftDepth, top_speed: SpeedLimit, zones: Zones }
 
-// The hoist's top speed is checked as one more zone, which covers the whole shaft. The skips have
-// one speed, so checking the rising one is enough, and gives one reason for a refusal.
-pub fn Shaft.limits(self) -> List<Zone> {
-  // The claims about speeding go by this list, so it has to be what she entered, and nothing more.
-  claim result.size == @zones.size + 1 and result[..@zones.size] == @zones
-  claim result.last() is some(open)
-    and open.from == 0
-    and open.to == @depth
-    and open.limit == @top_speed
-    and open.binds == :rising
+// A limit on speed: one of the zones, or the hoist's top speed all the way down to the pocket.
+pub type Limit = zone(Zone) | top_speed(speed: SpeedLimit, pocket: ShaftDepth)
 
-  @zones
-    + [Zone { id: 0, name: "Open shaft", from: 0, to: @depth, limit: @top_speed, binds: :rising }]
+pub fn Shaft.limits(self) -> List<Limit> {
+  // The claims about speeding go by this list, so it has to be what she entered, and nothing more.
+  claim result.size == @zones.size + 1
+  claim every i, zone in @zones { result[i] == :zone(zone) }
+  claim result[@zones.size] == :top_speed(@top_speed, @depth)
+
+  @zones.map(zone => Limit.zone(zone)) + [Limit.top_speed(@top_speed, @depth)]
+}
+
+pub fn Limit.name(self) -> Str {
+  if self is :zone(zone) { zone.name } else { "Open shaft" }
+}
+
+pub fn Limit.speed(self) -> SpeedLimit {
+  match self {
+    :zone(zone) => zone.limit
+    :top_speed(speed, _) => speed
+  }
+}
+
+pub fn Limit.shallow_end(self) -> Depth {
+  if self is :zone(zone) { zone.shallow_end() } else { 0 }
+}
+
+pub fn Limit.deep_end(self) -> Depth {
+  match self {
+    :zone(zone) => zone.deep_end()
+    :top_speed(_, pocket) => pocket
+  }
+}
+
+// The skips have one speed, so checking the rising one against the top speed is enough, and gives
+// one reason for a refusal.
+pub fn Limit.applies_to(self, skip: Skip) -> Bool {
+  match self {
+    :zone(zone) => zone.binds.only_skip() is none or zone.binds.only_skip() == skip
+    :top_speed(..) => skip == :rising
+  }
+}
+
+// The rising skip's heights when this skip comes under the limit and when it leaves. No limit
+// applies below the pocket, so a zone that's wholly there gives an entry above its exit.
+pub fn Limit.heights(self, skip: Skip, depth: ShaftDepth) -> (Int, Int) {
+  pocket = length_of(depth)
+  (shallow, deep) = (length_of(@shallow_end()), min(length_of(@deep_end()), pocket))
+  match skip {
+    :rising => (pocket - deep, pocket - shallow)
+    :descending => (shallow, deep)
+  }
 }

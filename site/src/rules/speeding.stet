@@ -1,11 +1,11 @@
 // Checks a motion against a speed limit. The check goes by height alone and never by time, and it
 // covers every height, including those that are passed between two ticks.
 import ./motion { Motion, Stretch }
-import ./shaft { Binding, Shaft, Skip, Zone }
+import ./shaft { Binding, Limit, Shaft, Skip, SpeedLimit }
 import ./units { MetersPerSecond, ShaftDepth, Speed, length_of, max_speed, speed_of }
 
-// A skip's highest speed in a zone that's slower than that, with its stage and its own depth.
-pub data Breach { zone: Zone, skip: Skip, stage: Int, depth: Int, speed: MetersPerSecond }
+// A skip's highest speed where a limit is slower than that, with its stage and its own depth.
+pub data Breach { limit: Limit, skip: Skip, stage: Int, depth: Int, speed: MetersPerSecond }
 
 // Under constant acceleration, the square of the speed changes evenly with height.
 pub spec fn is_faster_at(stretch: Stretch, height: Int, limit: Int) -> Bool {
@@ -28,46 +28,72 @@ spec fn depth_at(height: Int, skip: Skip, depth: ShaftDepth) -> Int {
   if skip == :rising { length_of(depth) - height } else { height }
 }
 
-// Whether a zone's limit applies to a skip, when the rising one is at this height. None applies
-// below the pocket.
-pub spec fn is_bound_at(height: Int, zone: Zone, skip: Skip, depth: ShaftDepth) -> Bool {
-  (here, from, to) = (depth_at(height, skip, depth), length_of(zone.from), length_of(zone.to))
-  is_for_the_other = zone.binds == if skip == :rising { Binding.descending } else { Binding.rising }
-  not is_for_the_other and here <= length_of(depth) and (from <= here <= to or to <= here <= from)
-}
-
-pub spec fn keeps_to(stretch: Stretch, zone: Zone, skip: Skip, depth: ShaftDepth) -> Bool {
-  every height: Int {
-    not (is_bound_at(height, zone, skip, depth)
-      and is_faster_at(stretch, height, speed_of(zone.limit)))
+// The claims read a limit by these two, and not by the methods that the check uses.
+pub spec fn allowed_by(limit: Limit) -> SpeedLimit {
+  match limit {
+    :zone(zone) => zone.limit
+    :top_speed(speed, _) => speed
   }
 }
 
-// It names a depth that's in its zone, and a speed that's over that zone's limit.
+spec fn covers(limit: Limit, depth: Int) -> Bool {
+  match limit {
+    :zone(zone) => {
+      (from, to) = (length_of(zone.from), length_of(zone.to))
+      from <= depth <= to or to <= depth <= from
+    }
+    :top_speed(_, pocket) => 0 <= depth <= length_of(pocket)
+  }
+}
+
+// Whether a limit applies to a skip, when the rising one is at this height. None applies below the
+// pocket.
+pub spec fn is_bound_at(height: Int, limit: Limit, skip: Skip, depth: ShaftDepth) -> Bool {
+  here = depth_at(height, skip, depth)
+  is_for_the_other = match limit {
+    :zone(zone) => zone.binds == if skip == :rising { Binding.descending } else { Binding.rising }
+    :top_speed(..) => skip == :descending
+  }
+
+  not is_for_the_other and here <= length_of(depth) and covers(limit, here)
+}
+
+pub spec fn keeps_to(stretch: Stretch, limit: Limit, skip: Skip, depth: ShaftDepth) -> Bool {
+  every height: Int {
+    not (is_bound_at(height, limit, skip, depth)
+      and is_faster_at(stretch, height, speed_of(allowed_by(limit))))
+  }
+}
+
+// It names a depth that its limit covers, and a speed that's over that limit.
 pub spec fn is_over_its_limit(breach: Breach) -> Bool {
-  (from, to) = (length_of(breach.zone.from), length_of(breach.zone.to))
-  min(from, to) <= breach.depth <= max(from, to) and breach.speed > breach.zone.limit
+  covers(breach.limit, breach.depth) and breach.speed > allowed_by(breach.limit)
 }
 
 // The stretch is in the stage that's named, and is over the limit as the skip passes that depth.
 spec fn is_made_by(breach: Breach, stretch: Stretch, depth: ShaftDepth) -> Bool {
   height = if breach.skip == :rising { length_of(depth) - breach.depth } else { breach.depth }
-  stretch.stage == breach.stage and is_faster_at(stretch, height, speed_of(breach.zone.limit))
+  stretch.stage == breach.stage
+    and is_faster_at(stretch, height, speed_of(allowed_by(breach.limit)))
 }
 
-pub fn find_breach(motion: Motion, zone: Zone, skip: Skip, depth: ShaftDepth) -> Breach? {
+pub fn find_breach(motion: Motion, limit: Limit, skip: Skip, depth: ShaftDepth) -> Breach? {
   claim (result is none)
-    == every stretch in motion.stretches { keeps_to(stretch, zone, skip, depth) }
+    == every stretch in motion.stretches { keeps_to(stretch, limit, skip, depth) }
   claim if result is some(breach) {
-    breach.zone == zone
+    breach.limit == limit
       and breach.skip == skip
       and is_over_its_limit(breach)
       and any stretch in motion.stretches { is_made_by(breach, stretch, depth) }
   }
 
+  if not limit.applies_to(skip) { return none }
+
+  // A search spends much of its time in this loop, so the heights are worked out just once.
+  heights = limit.heights(skip, depth)
   var worst: Breach? = none
   for stretch in motion.stretches {
-    breach = breach_by(stretch, zone, skip, depth) else continue
+    breach = breach_by(stretch, limit, skip, depth, heights) else continue
     if worst is some(other) and other.speed >= breach.speed { continue }
     worst = breach
   }
@@ -76,8 +102,8 @@ pub fn find_breach(motion: Motion, zone: Zone, skip: Skip, depth: ShaftDepth) ->
 }
 
 spec fn is_speeding(stretch: Stretch, shaft: Shaft) -> Bool {
-  any zone in shaft.limits() {
-    any skip: Skip { not keeps_to(stretch, zone, skip, shaft.depth) }
+  any limit in shaft.limits() {
+    any skip: Skip { not keeps_to(stretch, limit, skip, shaft.depth) }
   }
 }
 
@@ -96,46 +122,53 @@ pub fn speeding_stages(motion: Motion, shaft: Shaft) -> List<Int> {
   var stages = List<Int>()
   for stretch in motion.stretches {
     if stages.has(stretch.stage) { continue }
-    if limits.any(zone => is_over(stretch, zone, shaft.depth)) { stages.push(stretch.stage) }
+    if limits.any(limit => is_over(stretch, limit, shaft.depth)) { stages.push(stretch.stage) }
   }
 
   stages
 }
 
-fn is_over(stretch: Stretch, zone: Zone, depth: ShaftDepth) -> Bool {
+fn is_over(stretch: Stretch, limit: Limit, depth: ShaftDepth) -> Bool {
   proved require is_short_or_steady(stretch)
-  claim result == any skip: Skip { not keeps_to(stretch, zone, skip, depth) }
+  claim result == any skip: Skip { not keeps_to(stretch, limit, skip, depth) }
 
-  breach_by(stretch, zone, :rising, depth) is not none
-    or breach_by(stretch, zone, :descending, depth) is not none
+  Skip.all.any(skip => {
+    limit.applies_to(skip)
+      and breach_by(stretch, limit, skip, depth, limit.heights(skip, depth)) is not none
+  })
 }
 
-fn breach_by(stretch: Stretch, zone: Zone, skip: Skip, depth: ShaftDepth) -> Breach? {
+fn breach_by(
+  stretch: Stretch,
+  limit: Limit,
+  skip: Skip,
+  depth: ShaftDepth,
+  heights: (Int, Int),
+) -> Breach? {
   proved require is_short_or_steady(stretch)
-  claim (result is none) == keeps_to(stretch, zone, skip, depth)
+  proved require limit.applies_to(skip) and heights == limit.heights(skip, depth)
+  claim (result is none) == keeps_to(stretch, limit, skip, depth)
   claim if result is some(breach) {
-    breach.zone == zone
+    breach.limit == limit
       and breach.skip == skip
       and is_over_its_limit(breach)
       and is_made_by(breach, stretch, depth)
   }
 
-  if not zone.applies_to(skip) { return none }
-  limit = speed_of(zone.limit)
-  (lowest, highest) = zone.heights(skip, depth)
+  (lowest, highest) = heights
   (entry, exit) = (max(stretch.bottom, lowest), min(stretch.top, highest))
   if entry > exit { return none }
 
-  // A stretch only gains speed or only loses it, so it's fastest at one end of its part in the
-  // zone.
+  // A stretch only gains speed or only loses it, so it's fastest at one end of its part under
+  // the limit.
   fastest = if stretch.from < stretch.to { exit } else { entry }
-  square = squared_speed(stretch, fastest)
-  prove is_bound_at(fastest, zone, skip, depth)
-  prove (square > limit * limit) == is_faster_at(stretch, fastest, limit)
+  (square, allowed) = (squared_speed(stretch, fastest), speed_of(limit.speed()))
+  prove is_bound_at(fastest, limit, skip, depth)
+  prove (square > allowed * allowed) == is_faster_at(stretch, fastest, allowed)
 
-  if square <= limit * limit { return none }
+  if square <= allowed * allowed { return none }
   own_depth = if skip == :rising { length_of(depth) - fastest } else { fastest }
-  Breach { zone, skip, stage: stretch.stage, depth: own_depth, speed: root_of(square) }
+  Breach { limit, skip, stage: stretch.stage, depth: own_depth, speed: root_of(square) }
 }
 
 // A speed only changes within a tick's length, so `squared_speed` can't overflow.

@@ -1,13 +1,14 @@
 import ./plan { numbered, ramp }
 import ./motion { fit }
-import ./shaft { SpeedLimit }
+import ./shaft { Zone }
 import ./units { Depth }
 
 // The skip reaches 10 m/s at 1 m/s², and stops in the same way. So within 50 m of either end, the
 // square of its speed is twice its distance from that end.
 fn breach_in(from: Depth, to: Depth, limit: SpeedLimit) -> (Int, Int, MetersPerSecond)? {
   motion = fit(numbered([ramp(10, 10), :cruise, ramp(0, 10)]), 1000)
-  breach = try find_breach(motion, Zone { id: 1, name: "Slow", from, to, limit }, :rising, 1000)
+  zone = Zone { id: 1, name: "Slow", from, to, limit }
+  breach = try find_breach(motion, :zone(zone), :rising, 1000)
   (breach.stage, breach.depth, breach.speed)
 }
 

@@ -7,7 +7,7 @@ import ./motion { fit }
 import ./output { Availability, Output, hourly_output }
 import ./plan { Part, Pause, Plan }
 import ./ranges { range_of }
-import ./shaft { Shaft, Zone }
+import ./shaft { Limit, Shaft }
 import ./speeding { Breach, marks_speeding, speeding_stages }
 import ./steepness { is_steeper }
 import ./strain { Measure, Strain, strain_of }
@@ -92,7 +92,9 @@ pub fn Analysis.breaches(self) -> List<Breach> {
   @faults.filter_map(fault => if fault is :speeding(breach) { some(breach) } else { none })
 }
 
-pub fn Analysis.breaks(self, zone: Zone) -> Bool { @breaches().any(breach => breach.zone == zone) }
+pub fn Analysis.breaks(self, limit: Limit) -> Bool {
+  @breaches().any(breach => breach.limit == limit)
+}
 
 pub fn Analysis.leg(self, part: Part) -> Leg? { @legs.first_where(leg => leg.part == part) }
 

@@ -2,7 +2,7 @@ import ./example
 import ./helpers { open_shaft, plan_of }
 import ./old_mine { old_today }
 import ./plan { Move, Ramp, Stage, ramp }
-import ./shaft { Binding, SpeedLimit }
+import ./shaft { Binding, SpeedLimit, Zone }
 import ./units { Depth, ShaftDepth, in_meters }
 
 test "Old Today's timetable is the one that's worked out by hand" {

@@ -2,8 +2,10 @@
 // trip that keeps the rules.
 import ./motion { Motion, Stretch, cruise_room, fit, ticks_in, travel_ticks }
 import ./plan { Plan }
-import ./shaft { Shaft, Skip, Zone }
-import ./speeding { Breach, find_breach, is_faster_at, is_faster_between, is_bound_at, keeps_to }
+import ./shaft { Limit, Shaft, Skip, Zone }
+import ./speeding {
+  Breach, allowed_by, find_breach, is_faster_at, is_faster_between, is_bound_at, keeps_to,
+}
 import ./units { Depth, Seconds, ShaftDepth, Speed, length_of, speed_of, ticks_per_hour }
 
 // An accepted trip. `cycle` is the ticks from the start of its loading to the start of the next.
@@ -22,22 +24,22 @@ pub type Fault =
 pub type Verdict = accepted(Trip) | refused(List<Fault>)
 
 pub spec fn keeps_limits(motion: Motion, shaft: Shaft) -> Bool {
-  every zone in shaft.limits() {
+  every limit in shaft.limits() {
     every skip: Skip {
-      every stretch in motion.stretches { keeps_to(stretch, zone, skip, shaft.depth) }
+      every stretch in motion.stretches { keeps_to(stretch, limit, skip, shaft.depth) }
     }
   }
 }
 
 // Each skip has a fault for each limit that it breaks, and none for one that it keeps to.
 pub spec fn names_broken_limits(faults: [Fault], motion: Motion, shaft: Shaft) -> Bool {
-  every zone in shaft.limits() {
+  every limit in shaft.limits() {
     every skip: Skip {
       is_named = any fault in faults {
-        fault is :speeding(breach) and breach.zone == zone and breach.skip == skip
+        fault is :speeding(breach) and breach.limit == limit and breach.skip == skip
       }
 
-      is_named != every stretch in motion.stretches { keeps_to(stretch, zone, skip, shaft.depth) }
+      is_named != every stretch in motion.stretches { keeps_to(stretch, limit, skip, shaft.depth) }
     }
   }
 }
@@ -80,7 +82,7 @@ pub fn judge(plan: Plan, shaft: Shaft) -> Verdict {
         :falls_short(length) => faults.has(fault) == (0 < length and length == -excess)
         :still_moving(speed) => faults.has(fault) == (0 < speed and speed == fitted.speed)
         :over_an_hour => faults.has(fault) == (planned > Seconds(3600).units)
-        :speeding(breach) => if faults.has(fault) { shaft.limits().has(breach.zone) }
+        :speeding(breach) => if faults.has(fault) { shaft.limits().has(breach.limit) }
       }
     }
   }
@@ -102,27 +104,27 @@ fn speeding_faults(motion: Motion, shaft: Shaft) -> List<Fault> {
   claim result.is_empty() == keeps_limits(motion, shaft)
   claim names_broken_limits(result, motion, shaft)
   claim every fault in result {
-    fault is :speeding(breach) and shaft.limits().has(breach.zone)
+    fault is :speeding(breach) and shaft.limits().has(breach.limit)
   }
 
-  faults = shaft.limits().flat_map(zone => zone_faults(motion, zone, shaft.depth))
-  prove every zone in shaft.limits() {
-    every fault in zone_faults(motion, zone, shaft.depth) { faults.has(fault) }
+  faults = shaft.limits().flat_map(limit => limit_faults(motion, limit, shaft.depth))
+  prove every limit in shaft.limits() {
+    every fault in limit_faults(motion, limit, shaft.depth) { faults.has(fault) }
   }
 
   prove every fault in faults {
-    fault is :speeding(breach) and zone_faults(motion, breach.zone, shaft.depth).has(fault)
+    fault is :speeding(breach) and limit_faults(motion, breach.limit, shaft.depth).has(fault)
   }
 
   faults
 }
 
-// There's one fault for each skip that's over the zone's limit, with the rising one's first.
-fn zone_faults(motion: Motion, zone: Zone, depth: ShaftDepth) -> List<Fault> {
-  claim every fault in result { fault is :speeding(breach) and breach.zone == zone }
+// There's one fault for each skip that's over the limit, with the rising one's first.
+fn limit_faults(motion: Motion, limit: Limit, depth: ShaftDepth) -> List<Fault> {
+  claim every fault in result { fault is :speeding(breach) and breach.limit == limit }
   claim every skip: Skip {
     is_named = any fault in result { fault is :speeding(breach) and breach.skip == skip }
-    is_named != every stretch in motion.stretches { keeps_to(stretch, zone, skip, depth) }
+    is_named != every stretch in motion.stretches { keeps_to(stretch, limit, skip, depth) }
   }
 
   claim every skip: Skip {
@@ -130,8 +132,8 @@ fn zone_faults(motion: Motion, zone: Zone, depth: ShaftDepth) -> List<Fault> {
   }
 
   var faults = List<Fault>()
-  if find_breach(motion, zone, :rising, depth) is some(up) { faults.push(:speeding(up)) }
-  if find_breach(motion, zone, :descending, depth) is some(down) { faults.push(:speeding(down)) }
+  if find_breach(motion, limit, :rising, depth) is some(up) { faults.push(:speeding(up)) }
+  if find_breach(motion, limit, :descending, depth) is some(down) { faults.push(:speeding(down)) }
   faults
 }
 
@@ -198,15 +200,15 @@ pub proof fn dials_never_show_speeding(trip: Trip, at: Int) {
     return
   }
 
-  prove every zone in trip.shaft.limits() {
+  prove every limit in trip.shaft.limits() {
     every skip: Skip {
-      if is_bound_at(stretch.top, zone, skip, trip.shaft.depth) {
-        stretch.to <= speed_of(zone.limit)
+      if is_bound_at(stretch.top, limit, skip, trip.shaft.depth) {
+        stretch.to <= speed_of(allowed_by(limit))
       }
     }
   } by {
-    prove if stretch.to > speed_of(zone.limit) {
-      is_faster_at(stretch, stretch.top, speed_of(zone.limit))
+    prove if stretch.to > speed_of(allowed_by(limit)) {
+      is_faster_at(stretch, stretch.top, speed_of(allowed_by(limit)))
     }
   }
 }
@@ -221,10 +223,10 @@ pub proof fn never_rushes_through(trip: Trip, stretch: Stretch, zone: Zone, dept
   spec has_descending = zone.binds != :rising and stretch.bottom < length_of(depth) < stretch.top
   claim if has_rising or has_descending { min(stretch.from, stretch.to) <= speed_of(zone.limit) }
 
-  prove trip.shaft.limits().has(zone)
-  prove if has_rising { is_bound_at(height, zone, :rising, trip.shaft.depth) }
+  prove trip.shaft.limits().has(:zone(zone))
+  prove if has_rising { is_bound_at(height, :zone(zone), :rising, trip.shaft.depth) }
   prove if has_descending {
-    is_bound_at(length_of(depth), zone, :descending, trip.shaft.depth)
+    is_bound_at(length_of(depth), :zone(zone), :descending, trip.shaft.depth)
   }
 
   is_faster_between(stretch, height, speed_of(zone.limit))

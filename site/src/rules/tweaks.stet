@@ -38,7 +38,7 @@ fn Tweaker.new_value(self, stages: [Stage], entry: Entry, edit rng: Rng) -> Int 
   // The best speed is often just at a limit.
   if entry.field == :speed and rng.chance(0.2) {
     limits = @mine.shaft.limits()
-    return limits[rng.below(limits.size)].limit.units
+    return limits[rng.below(limits.size)].speed().units
   }
 
   // Bounce dips wherever the easing matches the rope, and small steps wouldn't get from dip to dip.

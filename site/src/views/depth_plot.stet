@@ -1,7 +1,7 @@
 // Each skip's speed against its depth, drawn beside the shaft and at its scale, with the limits
 // shaded.
 import ../rules/estimate { Frame, peak }
-import ../rules/shaft { Skip, Zone }
+import ../rules/shaft { Limit, Skip }
 import ../state/draft
 import ./format { short }
 import ./mine { dump_y, overshoot_y, pocket_y, y_of }
@@ -15,7 +15,7 @@ live depth = F64(draft.current.shaft.depth)
 live fastest = peak(draft.analysis.estimate.frames, frame => frame.speed)
 live full_scale = 1.1 * max(@fastest, F64(draft.current.shaft.top_speed))
 live ticks = ticks_to_draw(draft.analysis.estimate.frames, frame => frame.speed)
-live zones = draft.current.shaft.limits().filter(zone => F64(zone.shallow_end()) <= @depth)
+live limits = draft.current.shaft.limits().filter(limit => F64(limit.shallow_end()) <= @depth)
 
 fn x_of(speed: F64) -> F64 { left + (right - left) * min(speed / @full_scale, 1.0) }
 
@@ -49,7 +49,7 @@ pub view DepthPlot() {
     <path class="grid" d="M{left} {y_at(mark)} H{right}"/>
     <text x={left - 6.0} y={y_at(mark) + 4.0} text-anchor="end">"{short(mark)} m"</text>
   }
-  for zone in @zones.reversed() { <Limit zone={zone}/> }
+  for limit in @limits.reversed() key limit { <Shade limit={limit}/> }
   for skip in Skip.all {
     <polyline class="by-depth {skip.name}" points={line_of(skip)}/>
   }
@@ -64,37 +64,35 @@ view Key(skip: Skip, x: F64) {
 }
 
 // A thin zone is thickened, so that it can be seen.
-fn height_of(zone: Zone) -> F64 {
-  max(y_at(F64(zone.deep_end())) - y_at(F64(zone.shallow_end())), 2.5)
+fn height_of(limit: Limit) -> F64 {
+  max(y_at(F64(limit.deep_end())) - y_at(F64(limit.shallow_end())), 2.5)
 }
 
-// The speeds that a zone forbids.
-view Limit(zone: Zone) {
-  live x = x_of(F64(zone.limit))
+// The speeds that a limit forbids.
+view Shade(limit: Limit) {
+  live x = x_of(F64(limit.speed()))
 
-  <g class="zone" class.broken={draft.analysis.breaks(zone)}>
-    <rect x={@x} y={y_at(F64(zone.shallow_end()))} width={right - @x} height={height_of(zone)}/>
+  <g class="zone" class.broken={draft.analysis.breaks(limit)}>
+    <rect x={@x} y={y_at(F64(limit.shallow_end()))} width={right - @x} height={height_of(limit)}/>
   </g>
 }
 
-// The top speed is among the limits too, but isn't one of her zones.
-fn is_hers(zone: Zone) -> Bool { draft.current.shaft.zones.has(zone) }
+// The top speed is named only when it's broken.
+fn is_named(limit: Limit) -> Bool { limit is :zone(_) or draft.analysis.breaks(limit) }
 
-fn is_named(zone: Zone) -> Bool { is_hers(zone) or draft.analysis.breaks(zone) }
-
-fn name_y(zone: Zone) -> F64 {
-  y_at(F64(zone.shallow_end())) + (height_of(zone) / 2.0 + 4.0).clamp(12.0, 16.0)
+fn name_y(limit: Limit) -> F64 {
+  y_at(F64(limit.shallow_end())) + (height_of(limit) / 2.0 + 4.0).clamp(12.0, 16.0)
 }
 
 view Names() {
-  live named = @zones.filter(zone => is_named(zone)).sorted_by(zone => zone.shallow_end())
-  live places = spread(@named.map(zone => name_y(zone)), name_height, pocket_y + name_height)
+  live named = @limits.filter(limit => is_named(limit)).sorted_by(limit => limit.shallow_end())
+  live places = spread(@named.map(limit => name_y(limit)), name_height, pocket_y + name_height)
 
-  for i, zone in @named {
-    <g class="zone" class.broken={draft.analysis.breaks(zone)}>
+  for i, limit in @named key limit {
+    <g class="zone" class.broken={draft.analysis.breaks(limit)}>
       <text x={right - 4.0} y={@places[i]} text-anchor="end">
-        {zone.name}
-        if is_hers(zone) and zone.only_skip() is some(skip) {
+        {limit.name()}
+        if limit is :zone(zone) and zone.binds.only_skip() is some(skip) {
           <tspan class={skip.name}>" {skip.arrow} only"</tspan>
         }
       </text>

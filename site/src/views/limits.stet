@@ -52,7 +52,7 @@ view ZoneRow(zone: Zone, label: Str) {
     draft.change(it => edits.change_zone(edit it.shaft, id, make_change))
   }
 
-  <li class="zone-row" class.broken={draft.analysis.breaks(zone)}>
+  <li class="zone-row" class.broken={draft.analysis.breaks(:zone(zone))}>
     <input
       aria-label="{label} name"
       maxlength="40"

@@ -1,6 +1,6 @@
 // Speed against time, with each stage in its color, and the limits where the skips meet them.
 import ../rules/legs { Leg }
-import ../rules/shaft { Skip, Zone }
+import ../rules/shaft { Limit, Skip }
 import ../rules/units { in_meters, in_seconds }
 import ../state/draft
 import ../state/saved
@@ -11,27 +11,28 @@ import ./plotting { point }
 // A broken limit's name has this many hundredths of the chart's width, however narrow its band.
 const broken_name_columns = 28
 
-// The seconds at which a skip enters a zone that binds it, and leaves. Retiming moves these.
-data Band { zone: Zone, skip: Skip, entry: F64, exit: F64, is_broken: Bool }
+// The seconds at which a skip comes under a limit, and leaves. Retiming moves these.
+data Band { limit: Limit, skip: Skip, entry: F64, exit: F64, is_broken: Bool }
 
 live frames = draft.analysis.estimate.frames
 
-live bands = draft.current.shaft.limits().flat_map(zone => {
-  Skip.all.filter(skip => zone.applies_to(skip)).map(skip => band_of(zone, skip))
+live bands = draft.current.shaft.limits().flat_map(limit => {
+  Skip.all.filter(skip => limit.applies_to(skip)).map(skip => band_of(limit, skip))
 })
 
-fn band_of(zone: Zone, skip: Skip) -> Band {
-  (lowest, highest) = zone.heights(skip, draft.current.shaft.depth)
+fn band_of(limit: Limit, skip: Skip) -> Band {
+  (lowest, highest) = limit.heights(skip, draft.current.shaft.depth)
   if lowest > highest {
-    return Band { zone, skip, entry: 0.0, exit: 0.0, is_broken: false }
+    return Band { limit, skip, entry: 0.0, exit: 0.0, is_broken: false }
   }
 
   Band {
-    zone,
+    limit,
     skip,
     entry: in_seconds(@frames.partition_point(frame => frame.height < in_meters(lowest))),
     exit: in_seconds(@frames.partition_point(frame => frame.height <= in_meters(highest))),
-    is_broken: draft.analysis.breaches().any(breach => breach.zone == zone and breach.skip == skip),
+    is_broken: draft.analysis.breaches()
+      .any(breach => breach.limit == limit and breach.skip == skip),
   }
 }
 
@@ -48,8 +49,8 @@ pub view SpeedChart(scale: Scale) {
       }
     }
     view drawing() {
-      for band in @bands.sorted_by(band => band.is_broken) key (band.zone.id, band.skip) {
-        <Limit band={band} scale={scale}/>
+      for band in @bands.sorted_by(band => band.is_broken) key (band.limit, band.skip) {
+        <Shade band={band} scale={scale}/>
       }
       for leg in draft.analysis.legs {
         if leg.top > leg.bottom {
@@ -61,7 +62,7 @@ pub view SpeedChart(scale: Scale) {
     }
     view overlay() {
       <div class="limit-names">
-        for band in @bands.sorted_by(band => not band.is_broken) key (band.zone.id, band.skip) {
+        for band in @bands.sorted_by(band => not band.is_broken) key (band.limit, band.skip) {
           <LimitName band={band} scale={scale}/>
         }
       </div>
@@ -83,14 +84,14 @@ fn area_of(leg: Leg) -> Text {
 }
 
 // A zone that's soon passed is widened, so that it can be seen.
-view Limit(band: Band, scale: Scale) {
+view Shade(band: Band, scale: Scale) {
   least_width = if band.is_reached() { scale.seconds / 200.0 } else { 0.0 }
 
   <rect
     class="limit"
     class.broken={band.is_broken}
     x={band.entry}
-    y={F64(band.zone.limit)}
+    y={F64(band.limit.speed())}
     width={max((band.exit - band.entry).round_to(1), least_width)}
     height={scale.high}
   />
@@ -100,15 +101,15 @@ view Limit(band: Band, scale: Scale) {
 // those. A limit that's kept is named only where its band has room.
 view LimitName(band: Band, scale: Scale) {
   (start, end) = (column_at(band.entry, scale), column_at(band.exit, scale))
-  is_zone = draft.current.shaft.zones.has(band.zone)
-  name = if is_zone { "{band.zone.name} {band.skip.arrow}" } else { band.zone.name }
+  is_zone = band.limit is :zone(_)
+  name = if is_zone { "{band.limit.name()} {band.skip.arrow}" } else { band.limit.name() }
 
   if band.is_broken and band.is_reached() {
     first = ((start + end - broken_name_columns) / 2).clamp(0, 100 - broken_name_columns)
     <span class="limit-name broken" style.grid-column="{first + 1} / span {broken_name_columns}">
       {name}
     </span>
-  } else if is_zone and end - start >= 9 and scale.down(F64(band.zone.limit)) >= 25.0 {
+  } else if is_zone and end - start >= 9 and scale.down(F64(band.limit.speed())) >= 25.0 {
     <span class="limit-name" style.grid-column="{start + 1} / {end + 1}">{name}</span>
   }
 }

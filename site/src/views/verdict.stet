@@ -47,7 +47,7 @@ pub fn headline(fault: Fault) -> Text {
     :overshoots(_) => "Overshoots"
     :falls_short(_) => "Falls short"
     :still_moving(_) => "Doesn't stop"
-    :speeding(breach) => "Too fast in {breach.zone.name}"
+    :speeding(breach) => "Too fast in {breach.limit.name()}"
     :over_an_hour => "Takes over an hour"
   }
 }
@@ -60,7 +60,7 @@ fn explanation(fault: Fault) -> Text {
       "The last stage ends at {set_speed_of(speed)} m/s. Finish with a change of speed to 0."
     :speeding(breach) => {
       leg = draft.analysis.leg(:stage(breach.stage)) else panic("every stage has a leg")
-      "Stage {leg.number} runs the {breach.skip.name} skip at {breach.speed} m/s at a depth of {format.meters(breach.depth)}, where the limit is {breach.zone.limit} m/s."
+      "Stage {leg.number} runs the {breach.skip.name} skip at {breach.speed} m/s at a depth of {format.meters(breach.depth)}, where the limit is {breach.limit.speed()} m/s."
     }
     :over_an_hour =>
       "Not one trip would be completed, and only the first hour's travel is previewed."
@@ -70,7 +70,7 @@ fn explanation(fault: Fault) -> Text {
 // "Every speed limit" says nothing of the other skip in these zones.
 view OneSkipZones(skip: Skip) {
   live names =
-    draft.current.shaft.zones.filter(zone => zone.only_skip() == skip).map(zone => zone.name)
+    draft.current.shaft.zones.filter(zone => zone.binds.only_skip() == skip).map(zone => zone.name)
 
   if not @names.is_empty() {
     <p class="one-skip">
