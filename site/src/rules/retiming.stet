@@ -56,28 +56,28 @@ pub fn speed_into(stages: [Stage], at: Int) -> SetSpeed {
 
 // They're the same stages, in the same order. One that's locked or is a wait keeps its entries and
 // the speeds at both its ends, and a speed of 0 stays 0.
-pub spec fn keeps_what_it_must(mine: [Stage], other: [Stage]) -> Bool {
-  mine.size == other.size and every at in 0..mine.size {
-    (from, to) = (speed_after(mine[..at]), speed_after(mine[..at + 1]))
+pub spec fn keeps_what_it_must(original: [Stage], other: [Stage]) -> Bool {
+  original.size == other.size and every at in 0..original.size {
+    (from, to) = (speed_after(original[..at]), speed_after(original[..at + 1]))
     keeps_ends = speed_after(other[..at]) == from and speed_after(other[..at + 1]) == to
-    other[at].id == mine[at].id
-      and other[at].is_locked == mine[at].is_locked
-      and (other[at].move is :ramp(_)) == (mine[at].move is :ramp(_))
-      and (other[at].move is :hold(_)) == (mine[at].move is :hold(_))
-      and (if mine[at].is_locked or from + to == 0 { other[at] == mine[at] and keeps_ends })
+    other[at].id == original[at].id
+      and other[at].is_locked == original[at].is_locked
+      and (other[at].move is :ramp(_)) == (original[at].move is :ramp(_))
+      and (other[at].move is :hold(_)) == (original[at].move is :hold(_))
+      and (if original[at].is_locked or from + to == 0 { other[at] == original[at] and keeps_ends })
       and (if to == 0 { speed_after(other[..at + 1]) == 0 })
   }
 }
 
-pub fn is_retiming(mine: [Stage], other: [Stage]) -> Bool {
-  claim result == keeps_what_it_must(mine, other)
+pub fn is_retiming(original: [Stage], other: [Stage]) -> Bool {
+  claim result == keeps_what_it_must(original, other)
 
-  if mine.size != other.size { return false }
-  for at, stage in mine {
+  if original.size != other.size { return false }
+  for at, stage in original {
     if not is_same_stage(stage, other[at]) { return false }
-    if is_fixed(mine, at) and stage.move != other[at].move { return false }
-    if is_fixed(mine, at) and speed_into(mine, at) != speed_into(other, at) { return false }
-    if speed_into(mine, at + 1) == 0 and speed_into(other, at + 1) != 0 { return false }
+    if is_fixed(original, at) and stage.move != other[at].move { return false }
+    if is_fixed(original, at) and speed_into(original, at) != speed_into(other, at) { return false }
+    if speed_into(original, at + 1) == 0 and speed_into(other, at + 1) != 0 { return false }
   }
 
   true
@@ -123,23 +123,23 @@ fn leads_into_a_lock(stages: [Stage], at: Int) -> Bool {
 pub data Change { key entry: Entry, before: Int, after: Int }
 
 // These are all the entries that differ, with both their values, and no others.
-pub spec fn lists_changes(changes: [Change], mine: [Stage], other: [Stage]) -> Bool {
+pub spec fn lists_changes(changes: [Change], original: [Stage], other: [Stage]) -> Bool {
   every change: Change {
     (at, field) = (change.entry.at, change.entry.field)
     changes.has(change)
-      == (0 <= at < min(mine.size, other.size)
-        and value_of(mine[at].move, field) == change.before
+      == (0 <= at < min(original.size, other.size)
+        and value_of(original[at].move, field) == change.before
         and value_of(other[at].move, field) == change.after
         and change.before != change.after)
   }
 }
 
-pub fn changes_between(mine: [Stage], other: [Stage]) -> List<Change> {
-  require mine.size == other.size
-  claim lists_changes(result, mine, other)
+pub fn changes_between(original: [Stage], other: [Stage]) -> List<Change> {
+  require original.size == other.size
+  claim lists_changes(result, original, other)
 
   var changes = List<Change>()
-  for at, stage in mine {
+  for at, stage in original {
     for field in Field.all {
       before = value_of(stage.move, field) else continue
       after = value_of(other[at].move, field) else continue
@@ -170,36 +170,37 @@ pub fn put_back(stages: Stages, change: Change) -> Stages {
 }
 
 // Putting back an entry never breaks a lock, even one on a later stage.
-pub proof fn putting_back_keeps(mine: Stages, other: Stages, change: Change) {
-  require keeps_what_it_must(mine, other) and 0 <= change.entry.at < mine.size
-  require value_of(mine[change.entry.at].move, change.entry.field) == change.before
-  claim keeps_what_it_must(mine, put_back(other, change))
+pub proof fn putting_back_keeps(original: Stages, other: Stages, change: Change) {
+  require keeps_what_it_must(original, other) and 0 <= change.entry.at < original.size
+  require value_of(original[change.entry.at].move, change.entry.field) == change.before
+  claim keeps_what_it_must(original, put_back(other, change))
 
   restored = put_back(other, change)
-  prove every at in 0..=mine.size { has_either_speed(restored, mine, other, at) } by {
-    speeds_come_from_either(restored, mine, other, at)
+  prove every at in 0..=original.size { has_either_speed(restored, original, other, at) } by {
+    speeds_come_from_either(restored, original, other, at)
   }
 }
 
-spec fn has_either_speed(mixed: [Stage], mine: [Stage], other: [Stage], at: Int) -> Bool {
-  require 0 <= at <= mixed.size and mixed.size == mine.size and mixed.size == other.size
+spec fn has_either_speed(mixed: [Stage], original: [Stage], other: [Stage], at: Int) -> Bool {
+  require 0 <= at <= mixed.size and mixed.size == original.size and mixed.size == other.size
 
   speed = speed_after(mixed[..at])
-  speed == speed_after(mine[..at]) or speed == speed_after(other[..at])
+  speed == speed_after(original[..at]) or speed == speed_after(other[..at])
 }
 
-proof fn speeds_come_from_either(mixed: [Stage], mine: [Stage], other: [Stage], at: Int) {
-  require 0 <= at <= mixed.size and mixed.size == mine.size and mixed.size == other.size
+proof fn speeds_come_from_either(mixed: [Stage], original: [Stage], other: [Stage], at: Int) {
+  require 0 <= at <= mixed.size and mixed.size == original.size and mixed.size == other.size
   require every i, stage in mixed {
-    (speed, hers, theirs) = (
+    (speed, original_speed, other_speed) = (
       value_of(stage.move, :speed),
-      value_of(mine[i].move, :speed),
+      value_of(original[i].move, :speed),
       value_of(other[i].move, :speed),
     )
-    (hers is none) == (theirs is none) and (speed == hers or speed == theirs)
+    (original_speed is none) == (other_speed is none)
+      and (speed == original_speed or speed == other_speed)
   }
 
-  claim has_either_speed(mixed, mine, other, at)
+  claim has_either_speed(mixed, original, other, at)
 
-  if at > 0 { speeds_come_from_either(mixed, mine, other, at - 1) }
+  if at > 0 { speeds_come_from_either(mixed, original, other, at - 1) }
 }

@@ -8,11 +8,11 @@ import ./tweaks { Tweaker }
 
 test "a trip has no excess just when it's clean, for tweaks of each example" {
   set_time_limit(120s)
-  mine = example.first_shelf.versions[each(0..3)].study
-  tweaker = Tweaker { mine, free: free_entries(mine.plan.stages), return_share: 0.0 }
-  var rng = random.new(1), study = copy mine, work = 0
+  original = example.first_shelf.versions[each(0..3)].study
+  tweaker = Tweaker { original, free: free_entries(original.plan.stages), return_share: 0.0 }
+  var rng = random.new(1), study = copy original, work = 0
   for _ in 0..300 {
-    study.plan.stages = tweaker.tweak(mine.plan.stages, edit rng)
+    study.plan.stages = tweaker.tweak(original.plan.stages, edit rng)
     motion = fit(study.plan.stages, study.shaft.depth)
     excess = excess_of(study, motion, cycle_of(study.plan, motion), 0.0, edit work)
     expect (excess == 0.0) == (clean_trips(study, 100) is not none)

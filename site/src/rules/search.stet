@@ -12,50 +12,52 @@ import ./trip { planned_cycle }
 // `quickest` is the shortest clean cycle that was found, in ticks.
 pub data Findings { offers: List<Offer>, quickest: Int? }
 
-export fn search(mine: Study, availability: Availability) -> Findings {
+// Here and throughout the search, `original` is the study as she entered it.
+export fn search(original: Study, availability: Availability) -> Findings {
   claim every offer in result.offers {
-    is_sound(offer, mine, availability) and offer.trips > trips_to_beat(mine, availability)
+    is_sound(offer, original, availability) and offer.trips > trips_to_beat(original, availability)
   }
 
-  claim result.offers.size <= if is_clean(mine) { 2 } else { 1 }
+  claim result.offers.size <= if is_clean(original) { 2 } else { 1 }
   claim if result.offers.size == 2 { result.offers[0].trips < result.offers[1].trips }
-  claim if is_clean(mine) {
-    result.quickest is some(cycle) and cycle <= planned_cycle(mine.plan, mine.shaft.depth)
+  claim if is_clean(original) {
+    result.quickest is some(cycle) and cycle <= planned_cycle(original.plan, original.shaft.depth)
   }
 
-  proposals = propose(mine, availability)
+  proposals = propose(original, availability)
   Findings {
-    offers: choose_offers(mine, proposals, availability),
-    quickest: quickest_cycle(mine, proposals),
+    offers: choose_offers(original, proposals, availability),
+    quickest: quickest_cycle(original, proposals),
   }
 }
 
-fn propose(mine: Study, availability: Availability) -> List<Stages> {
-  quickest = find_quickest(mine)
+fn propose(original: Study, availability: Availability) -> List<Stages> {
+  quickest = find_quickest(original)
   if quickest.excess > 0.0 { return [] }
 
   available = available_ticks(availability)
   most = available / quickest.cycle
-  goals: List<Int> = match clean_trips(mine, availability) {
+  goals: List<Int> = match clean_trips(original, availability) {
     some(own) if most <= own => []
     some(own) if most > own + 1 => [own + 1, most]
     else => [most]
   }
 
-  goals.map(trips => anneal(mine, quickest.stages, :least_change(trips, available), seed: 5).stages)
-    + [quickest.stages]
+  goals.map(
+    trips => anneal(original, quickest.stages, :least_change(trips, available), seed: 5).stages
+  ) + [quickest.stages]
 }
 
 // A strict walk soon gets to something clean, and a lax one can cross to something better.
-fn find_quickest(mine: Study) -> Candidate {
-  start = brought_to_rest(mine.plan.stages)
-  var best = anneal(mine, start, :quickest, seed: 1, strictness: 10.0)
+fn find_quickest(original: Study) -> Candidate {
+  start = brought_to_rest(original.plan.stages)
+  var best = anneal(original, start, :quickest, seed: 1, strictness: 10.0)
   for (seed, strictness) in [(2, 0.3), (3, 0.1)] {
-    found = anneal(mine, start, :quickest, seed, strictness)
+    found = anneal(original, start, :quickest, seed, strictness)
     if found.rank() < best.rank() { best = found }
   }
 
-  anneal(mine, best.stages, :quickest, seed: 4)
+  anneal(original, best.stages, :quickest, seed: 4)
 }
 
 // A trip has to end at rest, and no tweak sets a speed to 0.

@@ -8,8 +8,8 @@ import ./study { analyze }
 
 // Checks each offer by the slow model of the ropes, and as she would, by the verdict and by typing
 // each old value back.
-fn trips_offered(mine: Study, availability: Availability = 100) -> List<Int> {
-  search(mine, availability).offers.map(offer => {
+fn trips_offered(original: Study, availability: Availability = 100) -> List<Int> {
+  search(original, availability).offers.map(offer => {
     expect clean_trips(offer.study, availability) == offer.trips
     expect keeps_both_skips_steady(offer.study)
     var restored: List<Stage> = offer.study.plan.stages
@@ -25,7 +25,7 @@ fn trips_offered(mine: Study, availability: Availability = 100) -> List<Int> {
 
     var undone = copy offer.study
     undone.plan.stages = restored
-    expect undone == mine
+    expect undone == original
     offer.trips
   })
 }
@@ -62,9 +62,9 @@ test "at 100%, the examples' offers stay the same" {
 
 test "Today gains a trip with its cruise and its last creep locked, and keeps them" {
   set_time_limit(120s)
-  var mine = copy example.today
-  for id in [6, 10] { edits.set_lock(edit mine.plan, :stage(id), true) }
-  offers = search(mine, 100).offers
+  var original = copy example.today
+  for id in [6, 10] { edits.set_lock(edit original.plan, :stage(id), true) }
+  offers = search(original, 100).offers
   expect offers[0].trips == 25
   for offer in offers {
     stages = offer.study.plan.stages
@@ -75,19 +75,19 @@ test "Today gains a trip with its cruise and its last creep locked, and keeps th
 
 test "a trip that's refused or warned of gets one offer" {
   set_time_limit(120s)
-  var mine = copy example.today
+  var original = copy example.today
   match each("too fast", "flat out", "overshoots") {
-    "too fast" => edits.set_time(edit mine.plan, :stage(3), 10)
-    "flat out" => mine = example.first_shelf.versions[2].study
-    else => edits.set_time(edit mine.plan, :stage(4), 80)
+    "too fast" => edits.set_time(edit original.plan, :stage(3), 10)
+    "flat out" => original = example.first_shelf.versions[2].study
+    else => edits.set_time(edit original.plan, :stage(4), 80)
   }
 
-  expect trips_offered(mine) is [most] and most >= 26
+  expect trips_offered(original) is [most] and most >= 26
 }
 
 test "the most is offered for a trip that isn't clean, even if it's fewer than it has" {
-  var mine = roomy_trip(braking: 2)
-  expect analyze(mine).output(100)?.trips == 28 and trips_offered(mine) == [27]
+  var original = roomy_trip(braking: 2)
+  expect analyze(original).output(100)?.trips == 28 and trips_offered(original) == [27]
 }
 
 test "the roomy trip gains one trip by its braking's time alone" {
@@ -98,28 +98,28 @@ test "the roomy trip gains one trip by its braking's time alone" {
 }
 
 test "a hundredth of a m/s² decides whether the roomy trip can gain two" {
-  var mine = roomy_trip()
-  mine.hoist.allowed_acceleration = 1.43
-  expect search(mine, 100).offers is [fewest, most]
+  var original = roomy_trip()
+  original.hoist.allowed_acceleration = 1.43
+  expect search(original, 100).offers is [fewest, most]
     and (fewest.trips, most.trips) == (27, 28)
     and most.changes == [Change { entry: Entry { at: 2, field: :time }, before: 200, after: 70 }]
 
-  mine.hoist.allowed_acceleration = 1.42
-  expect trips_offered(mine) == [27]
+  original.hoist.allowed_acceleration = 1.42
+  expect trips_offered(original) == [27]
 }
 
 test "a quicker cycle that gains no trip is reported, and isn't offered" {
-  var mine = roomy_trip(braking: 16.6)
-  expect search(mine, 100) == Findings { offers: [], quickest: 1292 }
-  edits.set_lock(edit mine.plan, :stage(3), true)
-  expect search(mine, 100) == Findings { offers: [], quickest: 1333 }
+  var original = roomy_trip(braking: 16.6)
+  expect search(original, 100) == Findings { offers: [], quickest: 1292 }
+  edits.set_lock(edit original.plan, :stage(3), true)
+  expect search(original, 100) == Findings { offers: [], quickest: 1333 }
 }
 
 test "a motor that can't lift the ore gets no offer" {
   set_time_limit(120s)
-  var mine = copy example.today
-  mine.hoist.peak_pull = 300
-  expect search(mine, 100) == Findings { offers: [], quickest: none }
+  var original = copy example.today
+  original.hoist.peak_pull = 300
+  expect search(original, 100) == Findings { offers: [], quickest: none }
 }
 
 fn roomy_with(moves: [Move]) -> Study {
@@ -130,10 +130,10 @@ fn roomy_with(moves: [Move]) -> Study {
 
 test "a trip that doesn't stop is brought to rest, unless a lock keeps its last speed" {
   set_time_limit(120s)
-  var mine = roomy_with([ramp(10, 10), :cruise, ramp(1, 20)])
-  expect trips_offered(mine) == [37]
-  edits.set_lock(edit mine.plan, :stage(3), true)
-  expect trips_offered(mine) == []
+  var original = roomy_with([ramp(10, 10), :cruise, ramp(1, 20)])
+  expect trips_offered(original) == [37]
+  edits.set_lock(edit original.plan, :stage(3), true)
+  expect trips_offered(original) == []
 }
 
 test "a trip whose cruise is at rest can gain trips, though its other stages must fill the shaft" {
@@ -143,9 +143,9 @@ test "a trip whose cruise is at rest can gain trips, though its other stages mus
 
 test "waits are left as they are, and so is a stop on the way" {
   set_time_limit(120s)
-  mine =
+  original =
     roomy_with([:hold(5), ramp(2, 9), ramp(0, 9), ramp(0, 7), ramp(10, 10), :cruise, ramp(0, 20)])
-  offers = search(mine, 100).offers
+  offers = search(original, 100).offers
   expect offers.size == 2
   for offer in offers {
     stages = offer.study.plan.stages
@@ -187,16 +187,16 @@ test "at any availability, the roomy trip is offered the extra trips that its br
 // are 360.
 test "a clean trip that fits no whole trip can be offered its first" {
   set_time_limit(120s)
-  var mine = roomy_trip()
-  mine.plan.changeover = 226
-  expect clean_trips(mine, 10) == 0 and trips_offered(mine, availability: 10) == [1]
-  mine.plan.changeover = 240
-  expect trips_offered(mine, availability: 10) == []
+  var original = roomy_trip()
+  original.plan.changeover = 226
+  expect clean_trips(original, 10) == 0 and trips_offered(original, availability: 10) == [1]
+  original.plan.changeover = 240
+  expect trips_offered(original, availability: 10) == []
 }
 
 test "a trip that isn't clean is offered one that is, even if that fits no whole trip" {
   set_time_limit(120s)
-  var mine = roomy_trip(braking: 2)
-  mine.plan.changeover = 240
-  expect trips_offered(mine, availability: 10) == [0]
+  var original = roomy_trip(braking: 2)
+  original.plan.changeover = 240
+  expect trips_offered(original, availability: 10) == [0]
 }

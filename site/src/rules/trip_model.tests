@@ -61,10 +61,10 @@ fn room_to_cruise(study: Study) -> Int {
   max(room, 0)
 }
 
-// The skip at the start of a tick.
-data Skip { height: F64 = 0.0, speed: F64 = 0.0, fill: F64 = 0.0 }
+// The rising skip at the start of a tick.
+data Snapshot { height: F64 = 0.0, speed: F64 = 0.0, fill: F64 = 0.0 }
 
-type Journal { ticks: List<Skip> = [], now: Skip = Skip {} }
+type Journal { ticks: List<Snapshot> = [], now: Snapshot = Snapshot {} }
 
 fn Journal.run(edit self, ticks: Int, gain: F64 = 0.0, pour: F64 = 0.0) {
   for _ in 0..ticks {
@@ -76,7 +76,7 @@ fn Journal.run(edit self, ticks: Int, gain: F64 = 0.0, pour: F64 = 0.0) {
 }
 
 // A crawl is cut short, since only its first hour is previewed.
-fn plain_cycle(study: Study) -> List<Skip> {
+fn plain_cycle(study: Study) -> List<Snapshot> {
   var journal = Journal {}, set_speed: SetSpeed = 0
   journal.run(study.plan.loading.units, pour: 1.0)
   for stage in study.plan.stages {

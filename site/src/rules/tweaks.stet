@@ -7,7 +7,7 @@ import ./study { Study }
 import ./units { ShaftDepth, length_of, speed_of }
 
 // Only the `free` entries are changed. `return_share` is how often one goes back to her own value.
-pub data Tweaker { mine: Study, free: List<Entry>, return_share: F64 } where free.size > 0
+pub data Tweaker { original: Study, free: List<Entry>, return_share: F64 } where free.size > 0
 
 pub fn Tweaker.tweak(self, before: [Stage], edit rng: Rng) -> List<Stage> {
   var stages: List<Stage> = before, chosen = List<Entry>()
@@ -21,11 +21,14 @@ pub fn Tweaker.tweak(self, before: [Stage], edit rng: Rng) -> List<Stage> {
   holds = times.filter(entry => before[entry.at].move is :hold(_))
   if rng.chance(0.6) { keep_accelerations(edit stages, before, times) }
   if rng.chance(0.6) { keep_places(edit stages, before, holds) }
-  if rng.choice(holds) is some(hold) { fill_shaft(edit stages, hold, @mine.shaft.depth) }
+  if rng.choice(holds) is some(hold) { fill_shaft(edit stages, hold, @original.shaft.depth) }
 
   // An easing that's offered has to fit its stage.
   for entry in @free {
-    if entry.field != :easing or get(stages, entry) == get(@mine.plan.stages, entry) { continue }
+    if entry.field != :easing or get(stages, entry) == get(@original.plan.stages, entry) {
+      continue
+    }
+
     set(edit stages, entry, min(get(stages, entry), time_of(stages, entry.at) / 2))
   }
 
@@ -33,11 +36,11 @@ pub fn Tweaker.tweak(self, before: [Stage], edit rng: Rng) -> List<Stage> {
 }
 
 fn Tweaker.new_value(self, stages: [Stage], entry: Entry, edit rng: Rng) -> Int {
-  if rng.chance(@return_share) { return get(@mine.plan.stages, entry) }
+  if rng.chance(@return_share) { return get(@original.plan.stages, entry) }
 
   // The best speed is often just at a limit.
   if entry.field == :speed and rng.chance(0.2) {
-    limits = @mine.shaft.limits()
+    limits = @original.shaft.limits()
     return limits[rng.below(limits.size)].speed().units
   }
 

@@ -23,14 +23,14 @@ test "any plan can be tweaked, and is still a retiming of itself" (
   }
 
   stages.insert(Int(cruise) % (stages.size + 1), Stage { id: 0, move: :cruise })
-  var mine = roomy_trip()
-  mine.plan.stages = copy stages
+  var original = roomy_trip()
+  original.plan.stages = copy stages
   free = free_entries(stages)
   if free.is_empty() { return }
 
-  tweaker = Tweaker { mine, free, return_share: 0.1 }
+  tweaker = Tweaker { original, free, return_share: 0.1 }
   for _ in 0..100 {
     stages = tweaker.tweak(stages, edit rng)
-    expect is_retiming(tweaker.mine.plan.stages, stages)
+    expect is_retiming(tweaker.original.plan.stages, stages)
   }
 }

@@ -92,7 +92,7 @@ test "if what's kept can't be read, it's 100, and nothing else is lost" {
   set_time_limit(120s)
   tab = open_today_at(75)
   enter(tab, "1. Load time", "11")
-  save_as(tab, "Mine")
+  save_as(tab, "Trial")
   for damaged in ["", "9", "101", "85.5", "null", `"75"`, `{`] {
     tab.store(:local, "availability", damaged)
     tab.reload()

@@ -132,8 +132,8 @@ test "a stored count that's too low doesn't give a new version the id of an old 
   tab = open_old_today()
   tab.click("Delete Tuned to the rope")
   rewrite_versions(tab, `"next_id":4`, `"next_id":1`)
-  save_as(tab, "Mine")
-  tab.press_in("Delete Mine", "enter")  // A toast is in the pointer's way.
+  save_as(tab, "Trial")
+  tab.press_in("Delete Trial", "enter")  // A toast is in the pointer's way.
   expect names(tab) == ["Flat out", "Today"]
 }
 
@@ -302,19 +302,19 @@ test "a tab that missed another's unsaved work still asks before replacing it" {
 
 test "one version that can't be read doesn't take the others with it" {
   tab = open_old_today()
-  save_as(tab, "Mine")
+  save_as(tab, "Trial")
   rewrite_versions(tab, `"to":16.00`, `"to":31.00`)
   damaged = tab.stored(:local, "versions")
   tab.reload()
-  expect names(tab) == ["Tuned to the rope", "Today", "Mine"] and cells(tab, 3)[0] == "+30"
+  expect names(tab) == ["Tuned to the rope", "Today", "Trial"] and cells(tab, 3)[0] == "+30"
   expect tab.texts(css(".alert"))
     == ["Some of the saved versions' data couldn't be read. These are the ones that could."]
 
   // The next save leaves it out, but what was stored is set aside first.
-  tab.type("Compare with", "Mine")
+  tab.type("Compare with", "Trial")
   expect tab.count(css(".alert")) == 0
   tab.reload()
-  expect names(tab) == ["Tuned to the rope", "Today", "Mine"]
+  expect names(tab) == ["Tuned to the rope", "Today", "Trial"]
   tab.click("Delete Today")
   expect tab.stored(:local, "versions.replaced") == damaged
 }
@@ -355,11 +355,11 @@ test "the page says that a version is saved only if it outlasts a reload" {
   tab = open_old_today()
   is_full = each(true, false)
   tab.set_storage_full(is_full)
-  save_as(tab, "Mine")
-  is_said_saved = tab.is_visible("Saved “Mine”.")
-  expect tab.screen().contains("“Mine” couldn't be stored") == is_full
+  save_as(tab, "Trial")
+  is_said_saved = tab.is_visible("Saved “Trial”.")
+  expect tab.screen().contains("“Trial” couldn't be stored") == is_full
   tab.reload()
-  expect is_said_saved == names(tab).has("Mine") and is_said_saved != is_full
+  expect is_said_saved == names(tab).has("Trial") and is_said_saved != is_full
 }
 
 test "spaces that don't show can't make a name that's taken into a new one" {
