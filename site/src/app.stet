@@ -8,9 +8,9 @@ import ./state/draft
 import ./state/playback
 import ./views/availability { AvailabilityField }
 import ./views/charts { Charts }
+import ./views/corners
 import ./views/editor { Editor }
 import ./views/figures { Figures }
-import ./views/handles
 import ./views/help { HelpButton }
 import ./views/number_field { redo_keys, undo_keys }
 import ./views/preview { Preview }
@@ -35,7 +35,7 @@ fn perform(chosen: Action) {
     :undo => draft.step_back()
     :redo => draft.step_forward()
     :play => playback.toggle()
-    :cancel_drag => handles.cancel_drag()
+    :cancel_drag => corners.cancel_drag()
   }
 }
 

@@ -5,7 +5,7 @@ import ../rules/units { in_seconds }
 import ../state/draft
 import ../state/saved
 import ./chart { Chart, Scale, TimeAxis, line_of }
-import ./handles
+import ./corners
 import ./plotting { point }
 import ./speed_chart { SpeedChart }
 
@@ -18,7 +18,7 @@ live duration = in_seconds((@longest + 1).round_up(100))
 live fastest = max(peak(@frames, frame => frame.speed), F64(draft.current.shaft.top_speed))
 
 pub view Charts() {
-  live scale = handles.held_scale else Scale { seconds: @duration, high: margin * @fastest }
+  live scale = corners.held_scale else Scale { seconds: @duration, high: margin * @fastest }
 
   <section class="charts panel" aria-label="Charts">
     <SpeedChart scale={@scale}/>

@@ -5,7 +5,7 @@ import ../rules/units { in_meters, in_seconds }
 import ../state/draft
 import ../state/saved
 import ./chart { Chart, Scale, line_of }
-import ./handles { Handles }
+import ./corners { Corners }
 import ./plotting { point }
 
 // A broken limit's name has this many hundredths of the chart's width, however narrow its band.
@@ -66,7 +66,7 @@ pub view SpeedChart(scale: Scale) {
           <LimitName band={band} scale={scale}/>
         }
       </div>
-      <Handles scale={scale}/>
+      <Corners scale={scale}/>
     }
   </Chart>
 }

@@ -1,8 +1,8 @@
-.handles { position: absolute; inset: 0; pointer-events: none; }
-.handles.dragging { cursor: grab; pointer-events: auto; }
+.corners { position: absolute; inset: 0; pointer-events: none; }
+.corners.dragging { cursor: grab; pointer-events: auto; }
 
 /* They're round and of one size, so a pointer that's over any is over the nearest too. */
-.handle {
+.corner {
   position: absolute;
   width: 26px;
   min-width: 0;
@@ -17,15 +17,15 @@
   touch-action: none;
 }
 
-.handle:is(.aimed, :focus-visible) {
+.corner:is(.aimed, :focus-visible) {
   z-index: 1;
   background: radial-gradient(circle, var(--phase) 5px, var(--foreground) 5.6px 7px, transparent 7.6px);
 }
 
 /* This is on top, so that it's the one that a press gives the focus. */
-.handle.aimed { z-index: 2; }
+.corner.aimed { z-index: 2; }
 
-.handle span {
+.corner span {
   display: none;
   position: absolute;
   bottom: 100%;
@@ -38,5 +38,5 @@
   white-space: nowrap;
   pointer-events: none;
 }
-.handle .leftward { right: 0; left: auto; }
-.handle.aimed span, .handles:not(:has(.aimed)) :focus-visible span { display: block; }
+.corner .leftward { right: 0; left: auto; }
+.corner.aimed span, .corners:not(:has(.aimed)) :focus-visible span { display: block; }

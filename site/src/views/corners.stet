@@ -1,4 +1,4 @@
-// The handles on the speed chart's corners, which are dragged or moved with the arrow keys.
+// The speed chart's corners, as buttons that are dragged or moved with the arrow keys.
 import ../rules/corners { Corner, corners_of }
 import ../rules/edits
 import ../rules/units { in_meters_per_second, in_seconds }
@@ -21,7 +21,7 @@ fn spot_of(event: PointerEvent) -> Spot {
   Spot { x: event.x, y: event.y, width: event.width, height: event.height }
 }
 
-// Where a corner's dot is drawn, as percentages of the plot from its left and from its top.
+// Where a corner is drawn, as percentages of the plot from its left and from its top.
 fn place_of(corner: Corner, scale: Scale) -> (F64, F64) {
   (
     min(scale.across(in_seconds(corner.tick())), 100.0),
@@ -29,7 +29,7 @@ fn place_of(corner: Corner, scale: Scale) -> (F64, F64) {
   )
 }
 
-// Handles overlap, so the one that's under the pointer needn't be the one that she means. Of two in
+// Corners overlap, so the one that's under the pointer needn't be the one that she means. Of two in
 // one place, the later is drawn on top.
 fn nearest(corners: [Corner], scale: Scale, spot: Spot) -> Corner {
   corners.reversed().min_by(corner => {
@@ -40,7 +40,7 @@ fn nearest(corners: [Corner], scale: Scale, spot: Spot) -> Corner {
 
 // A finger doesn't hover first, so the browser gives its tap's focus to whichever is on top.
 fn focus_nearest(corners: [Corner], scale: Scale, spot: Spot) {
-  if corners.find(nearest(corners, scale, spot)) is some(at) { Window.focus_match(".handle", at) }
+  if corners.find(nearest(corners, scale, spot)) is some(at) { Window.focus_match(".corner", at) }
 }
 
 // The axes stand still during a drag, or the corner would run away from the pointer.
@@ -109,8 +109,8 @@ fn move_by_key(corner: Corner, event: KeyEvent) {
   draft.change(it => edits.apply(edit it.plan, nudge))
 }
 
-pub view Handles(scale: Scale) {
-  // Where the pointer is, if it's over a handle.
+pub view Corners(scale: Scale) {
+  // Where the pointer is, if it's over a corner.
   var pointer: Spot? = none
 
   fn hover(event: PointerEvent) {
@@ -125,7 +125,7 @@ pub view Handles(scale: Scale) {
   }
 
   <div
-    class="handles"
+    class="corners"
     role="presentation"
     on.pointerdown={grab(nearest(corners, scale, spot_of(event)), scale, event)}
     on.pointerover={hover(event)}
@@ -142,7 +142,7 @@ pub view Handles(scale: Scale) {
     for corner in corners key (corner.leg.part, corner.is_start) {
       (left, top) = place_of(corner, scale)
       <button
-        class="plain handle phase-{corner.leg.phase.name}"
+        class="plain corner phase-{corner.leg.phase.name}"
         aria-label={corner.name()}
         class.aimed={aimed?.is_same_as(corner) == true}
         style.left="{left}%"

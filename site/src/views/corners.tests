@@ -171,7 +171,7 @@ test "once the button is up, the page shows what's kept, whatever became of the 
   tab.pointer_up()
 
   shown = figures(tab)
-  expect tab.count(css(".handles.dragging")) == 0
+  expect tab.count(css(".corners.dragging")) == 0
   tab.reload()
   expect figures(tab) == shown
 }
@@ -195,7 +195,7 @@ fn is_only_retimed(tab: BrowserTab, title: Str) -> Bool {
   plan == example.today.plan
 }
 
-test "dragging the middle of a dot retimes its own stage, though the next is close by" {
+test "dragging the middle of a corner retimes its own stage, though the next is close by" {
   set_time_limit(240s)
   tab = open_new_page()
   tab.resize(each(390, 1280, 1440, 1920), 900)
@@ -213,39 +213,39 @@ test "dragging the middle of a dot retimes its own stage, though the next is clo
   }
 }
 
-// The browser's own layout says which dot is nearest, so this shares no sums with the page.
-test "a press near any dot takes the nearest, whose stage the label names" {
+// The browser's own layout says which corner is nearest, so this shares no sums with the page.
+test "a press near any corner takes the nearest, whose stage the label names" {
   set_time_limit(240s)
   tab = open_new_page()
   (width, is_finger) = each((390, true), (390, false), (900, true), (1440, false))
   tab.resize(width, 900)
   corners = corners_of(analyze(example.today).legs)
-  middles = tab.bounding_boxes(css(".handle")).map(box => middle_of(tab, box))
+  middles = tab.bounding_boxes(css(".corner")).map(box => middle_of(tab, box))
   var rng = random.new(width)
   for middle in middles + middles {
     (x, y) = (middle.0 + 14.0 * rng.float() - 7.0, middle.1 + 14.0 * rng.float() - 7.0)
     distances = middles.map(it => (it.0 - x).hypot(it.1 - y))
     nearest = distances.sorted()
 
-    // The browser may round a point that's halfway between two dots either way.
+    // The browser may round a point that's halfway between two corners either way.
     if nearest[1] - nearest[0] < 0.1 { continue }
     corner = corners[distances.find(nearest[0]) else panic("it's one of them")]
     label = "{corner.leg.title()}: {Seconds.units(corner.leg.ticks)} s"
 
     if is_finger {
       tab.finger_down(plot, x, y)
-      expect tab.texts(css(".handle span")) == [label]
+      expect tab.texts(css(".corner span")) == [label]
       tab.finger_move(plot, x - 20.0, y)
       tab.finger_up()
     } else {
       tab.point_at(plot, x, y)
-      expect tab.texts(css(".handle span")) == [label]
+      expect tab.texts(css(".corner span")) == [label]
       tab.pointer_down()
       tab.point_at(plot, x - 20.0, y)
-      expect tab.texts(css(".handle span")) is [shown] and shown.starts_with(corner.leg.title())
+      expect tab.texts(css(".corner span")) is [shown] and shown.starts_with(corner.leg.title())
       tab.pointer_up()
 
-      // So the arrow keys go on with the same dot.
+      // So the arrow keys go on with the same corner.
       expect tab.is_focused(corner.name())
     }
 
@@ -254,7 +254,7 @@ test "a press near any dot takes the nearest, whose stage the label names" {
   }
 }
 
-test "a press takes the dot that she saw, though her typing moves it as she presses" {
+test "a press takes the corner that she saw, though her typing moves it as she presses" {
   tab = open_new_page()
   tab.resize(1440, 900)
   (x, y) = middle_of(tab, tab.bounding_box("End of 2. Accelerate"))
@@ -266,7 +266,7 @@ test "a press takes the dot that she saw, though her typing moves it as she pres
   expect kept_plan(tab).loading == 14 and tab.value("2. Accelerate time") != "2.0"
 }
 
-test "a tap gives the nearest dot the focus, for the arrow keys" {
+test "a tap gives the nearest corner the focus, for the arrow keys" {
   tab = open_new_page()
   tab.resize(390, 900)
   (x, y) = middle_of(tab, tab.bounding_box("End of 1. Load"))
