@@ -66,12 +66,11 @@ pub data Nudge { part: Part, time: Seconds, speed: MetersPerSecond }
 // Each figure stops at the end of its range.
 pub fn apply(edit plan: Plan, nudge: Nudge) {
   time = time_of(plan, nudge.part) else return
-  set_time(edit plan, nudge.part, range_of<StageTime>.clamp(time + nudge.time))
-  change_ramp(
-    edit plan,
-    nudge.part,
-    ramp => ramp.to = range_of<SetSpeed>.clamp(ramp.to + nudge.speed),
-  )
+  ticks = range_of<StageTime>.clamp((time + nudge.time).units)
+  set_time(edit plan, nudge.part, Seconds.units(ticks))
+  change_ramp(edit plan, nudge.part, ramp => {
+    ramp.to = MetersPerSecond.units(range_of<SetSpeed>.clamp((ramp.to + nudge.speed).units))
+  })
 }
 
 pub fn can_add(plan: Plan) -> Bool { plan.stages.size < max_stages }

@@ -9,11 +9,7 @@ pub data Range { least: Int, most: Int, places: Int }
 // The type has to be a number `where least <= it <= most`. Any other stops the build.
 pub const range_of<T: fields.Fields>: Range = read_range(fields.shape<T>())
 
-pub fn Range.clamp<D: Decimal>(self, value: D) -> D {
-  require D.places == @places
-
-  D.units(value.units.clamp(@least, @most))
-}
+pub fn Range.clamp(self, steps: Int) -> Int { steps.clamp(@least, @most) }
 
 // How a number of steps is typed.
 pub fn Range.text(self, steps: Int) -> Text { "{F64(steps) / F64(Int(10).pow(@places))}" }

@@ -12,6 +12,6 @@ test "steps are written as they're typed, with no zeros at the end" {
 }
 
 test "a number stops at the nearer end of a range" {
-  expect [Hundredths(0.09), 0.1, 7.25, 30, 30.01].map(it => range_of<Fine>.clamp(it))
-    == [0.1, 0.1, 7.25, 30, 30]
+  expect [9, 10, 725, 3000, 3001].map(steps => range_of<Fine>.clamp(steps))
+    == [10, 10, 725, 3000, 3000]
 }

@@ -156,6 +156,10 @@ fn breach_by(
   }
 
   (lowest, highest) = heights
+  prove every height: Int {
+    is_bound_at(height, limit, skip, depth) == (lowest <= height <= highest)
+  }
+
   (entry, exit) = (max(stretch.bottom, lowest), min(stretch.top, highest))
   if entry > exit { return none }
 
@@ -163,7 +167,11 @@ fn breach_by(
   // the limit.
   fastest = if stretch.from < stretch.to { exit } else { entry }
   (square, allowed) = (squared_speed(stretch, fastest), speed_of(limit.speed()))
-  prove is_bound_at(fastest, limit, skip, depth)
+  prove is_bound_at(fastest, limit, skip, depth) and allowed == speed_of(allowed_by(limit))
+  prove every height in entry..=exit {
+    if is_faster_at(stretch, height, allowed) { is_faster_at(stretch, fastest, allowed) }
+  }
+
   prove (square > allowed * allowed) == is_faster_at(stretch, fastest, allowed)
 
   if square <= allowed * allowed { return none }

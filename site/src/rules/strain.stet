@@ -37,6 +37,11 @@ pub fn Strain.gauge(self, measure: Measure) -> Gauge {
 }
 
 pub fn Strain.warnings(self, is_refused: Bool) -> List<Measure> {
+  claim every measure: Measure {
+    result.has(measure)
+      == (@gauge(measure).is_over() and (measure == :acceleration or not is_refused))
+  }
+
   Measure.all.filter(it => @gauge(it).is_over() and (it.outlasts_refusal or not is_refused))
 }
 

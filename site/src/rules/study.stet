@@ -54,6 +54,11 @@ pub fn analyze(study: Study) -> Analysis {
   played = estimate(study.plan, motion, study.hoist, F64(study.shaft.depth))
   legs = legs_of(study.plan, motion, proof_only(study.shaft.depth))
   steepest = steepest_leg(legs)
+  prove (steepest.acceleration > study.hoist.allowed_acceleration)
+    == any at in 0..study.plan.stages.size {
+      is_steeper(study.plan.stages, at, study.hoist.allowed_acceleration.units)
+    }
+
   var analysis = Analysis {
     cycle: cycle_of(study.plan, motion),
     legs,
@@ -103,5 +108,5 @@ pub fn Analysis.leg(self, part: Part) -> Leg? { @legs.first_where(leg => leg.par
 // another period, so the same easing can add to that skip's bounce.
 pub fn Study.rising_rope_period(self, leg: Leg) -> Pause {
   period = @hoist.spring(in_meters(leg.bottom), F64(@shaft.depth)).period()
-  range_of<Pause>.clamp(Seconds.units((period * F64(ticks_per_second)).round().to_int_clamped()))
+  Seconds.units(range_of<Pause>.clamp((period * F64(ticks_per_second)).round().to_int_clamped()))
 }

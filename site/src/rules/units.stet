@@ -19,7 +19,11 @@ pub const ticks_per_hour = 3600 * ticks_per_second
 
 // A speed is in tenths of a millimeter per second.
 pub type Speed = Int where 0 <= it <= max_speed
-pub const max_speed = range_of<SetSpeed>.most * 100
+
+// The proofs need this written out, so a test holds it to the range that can be typed.
+pub const max_speed = 300_000
+
+expect max_speed == speed_of(MetersPerSecond.units(range_of<SetSpeed>.most))
 
 // A length is in units of 5 micrometers. That makes the length that's covered in one tick the sum
 // of the speeds at the tick's two ends.
